@@ -1,0 +1,31 @@
+# Notes
+
+## Open questions
+The brief leaves these open. Each says what the app does today.
+
+- **May a rehearsal count as doing the task alone?** It counts for any stage, so a task can be handed over on rehearsals only. Rehearsals are marked wherever they're shown.
+- **Does a date count once it has passed, if it hasn't been recorded?** No. The task may then show as short until she records it, which is safer than promising a handover on a date that may have been missed.
+- **Can a task have two occasions on one day?** No. An occasion is known by its task and its date, which is what stops one from being entered twice and counted twice.
+- **Can anyone else sign off, as when she's ill?** No, not even an admin.
+
+## Rules that must always hold
+Who may see and do what:
+- **An engineer** has one handover, with her last day and her tasks. Only she can change it, and only she records its occasions. She can invite successors.
+- **A successor** sees the tasks that are theirs, with their dates, and what was recorded about them. They don't see anyone else's tasks, or what was recorded about an earlier successor. They can change nothing in a handover.
+- **An admin** gives out the roles and can read every handover, but can change only their own.
+- **Anyone else** sees nothing of a handover, and can't tell whether it exists. Nobody joins without an invitation.
+
+Progress:
+- A successor first watches a task, then does it under her eye, then does it alone, each on a later day than the one before.
+- One occasion advances a learner by at most one stage, even if it's recorded twice.
+- Nobody signs off their own progress, and nobody is their own successor.
+- Nothing is recorded before its day has come, or for a day after her last.
+- A record is never overwritten, moved or dropped by a change to a task's dates. It only goes if she undoes it, or removes the whole task.
+
+The forecast:
+- Every task that can't be handed over by her last day shows exactly how many occasions are missing. That's the stages still to pass, less the unrecorded dates from today through her last day.
+- Every other task shows the day that it was handed over, or will be.
+
+## Other rules
+- Her last day counts as a working day. It can be moved to any day from today to five years ahead.
+- "Today" is the date in the handover's time zone, which starts as that of the device that she set it up on.
