@@ -1,0 +1,64 @@
+import test_tabs { css }
+import server/scenarios { anonymous, wait }
+import ./account { signed_in }
+import ./helpers { day, retiring }
+import ./main { play }
+import ./people { invited }
+
+with scenarios
+
+test "an engineer starts her handover, and later moves her last day" with test_tabs {
+  play(() => {
+    tab = invited("Marta", :engineer).0.open_tab("/")
+    tab.type("Your last day", "2027-02-26")
+    tab.click("Start my handover")
+    expect tab.is_visible("That day has already passed.")
+    tab.type("Your last day", "2027-10-29")
+    tab.click("Start my handover")
+    expect tab.texts(css("hgroup p")) == ["Last day Friday, October 29, 2027 · 242 days to go"]
+
+    tab.click("Change last day")
+    tab.type("Your last day", "2027-03-02")
+    tab.click("Save")
+    expect tab.texts(css("hgroup p")) == ["Last day Tuesday, March 2, 2027 · 1 day to go"]
+  })
+}
+
+test "a last day is from today to five years ahead" {
+  play(() => {
+    (marta, _) = retiring("Marta", "2027-03-01")
+    for refused in ["2027-02-28", "2032-03-02", "9999-12-31"] {
+      moving = Server.handovers.move_last_day(Edit.of(day("2027-03-01"), day(refused)))
+      expect marta.send(moving) fails e and e.kind is :invalid
+    }
+
+    _ = marta.send(Server.handovers.move_last_day(Edit.of(day("2027-03-01"), day("2032-03-01"))))
+  })
+}
+
+test "only an engineer starts a handover, and only once" {
+  play(() => {
+    starting = Server.handovers.start(day("2027-12-31"), "UTC")
+    expect invited("Sam").0.send(starting) fails e and e.kind is :forbidden
+    expect retiring("Marta").0.send(starting) fails e and e.message.contains("already started")
+  })
+}
+
+test "an admin can read a handover, and a colleague or a visitor can't" {
+  play(() => {
+    reading = Server.handovers.overview(retiring("Marta").1)
+    expect not signed_in("admin").send(reading).is_mine
+    expect retiring("Olga").0.send(reading) fails e and e.kind is :not_found
+    expect anonymous().send(reading) fails e and e.kind is :signed_out
+  })
+}
+
+test "today is the date at the plant" {
+  play(() => {
+    (marta, id) = invited("Marta", :engineer)
+    (zone, today) = each(("Pacific/Auckland", "2027-03-02"), ("Nowhere/Known", "2027-03-01"))
+    marta.send(Server.handovers.start(day("2027-10-29"), zone))
+    wait(3h)
+    expect marta.send(Server.handovers.overview(id)).today == day(today)
+  })
+}
