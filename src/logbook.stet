@@ -1,0 +1,138 @@
+// One task's occasions, and what was recorded about each.
+//
+// Progress isn't stored, but counted from the records. A day has one occasion and an occasion has
+// one record, so there's nowhere to put a second advance.
+import calls
+import time { Date }
+import ../share/stages { Kind, Outcome, Remark, Stage, stage_count }
+
+// A record names its learner, since a task's successor can change.
+pub data Record { learner_id: Text, stage: Stage, outcome: Outcome, remark: Remark }
+pub data Occasion { kind: Kind, record: Record? = none }
+pub data Logbook { occasions: Map<Date, Occasion> = Map() }
+
+pub fn Occasion.advances(self, learner_id: Str) -> Bool {
+  @record is some(record) and record.learner_id == learner_id and record.outcome is :passed
+}
+
+pub fn Logbook.record_on(self, date: Date) -> Record? { @occasions.get(date)?.record }
+
+pub fn Logbook.stages_passed(self, learner_id: Str) -> Int {
+  @occasions.count((_, occasion) => occasion.advances(learner_id))
+}
+
+// Returns none once the learner has done the task alone.
+pub fn Logbook.next_stage(self, learner_id: Str) -> Stage? {
+  Stage.all.get(@stages_passed(learner_id))
+}
+
+pub fn Logbook.has_passed_since(self, learner_id: Str, date: Date) -> Bool {
+  @occasions.any((other, occasion) => other > date and occasion.advances(learner_id))
+}
+
+// Whether the learner's next stage could be recorded for this date, once it has come.
+pub fn Logbook.is_open(self, learner_id: Str, date: Date) -> Bool {
+  @occasions.get(date) is some(occasion)
+    and occasion.record is none
+    and @stages_passed(learner_id) < stage_count
+    and not @has_passed_since(learner_id, date)
+}
+
+// Whether each sign-off is for the stage that follows those which its learner had passed by then.
+pub fn Logbook.is_in_order(self) -> Bool {
+  @occasions.all((date, occasion) => {
+    record = occasion.record else return true
+    record.outcome is not :passed or Int(record.stage) == @passed_before(record.learner_id, date)
+  })
+}
+
+fn Logbook.passed_before(self, learner_id: Str, date: Date) -> Int {
+  @occasions.count((other, occasion) => other < date and occasion.advances(learner_id))
+}
+
+// A day that already has an occasion keeps it.
+pub fn Logbook.add(edit self, date: Date, kind: Kind) {
+  claim @occasions.has(date)
+  claim every other, occasion in old @occasions { @occasions.get(other) == occasion }
+  claim if (old self).is_in_order() { @is_in_order() }
+
+  if not @occasions.has(date) { @occasions[date] = Occasion { kind } }
+}
+
+pub fn Logbook.remove(edit self, date: Date) {
+  claim every other: Date { @record_on(other) == (old self).record_on(other) }
+  claim if (old self).is_in_order() { @is_in_order() }
+
+  if @record_on(date) is not none {
+    fail calls.invalid("That occasion has been recorded. Undo the record first.")
+  }
+
+  @occasions.swap_remove(date)
+}
+
+// Records the learner's attempt at their next stage.
+pub fn Logbook.record(edit self, learner_id: Str, date: Date, outcome: Outcome, remark: Remark) {
+  claim succeeds == (old self).is_open(learner_id, date)
+  claim if fails { identical(self, old self) } else { @record_on(date) is not none }
+  claim every person: Text {
+    advance = if succeeds and person == learner_id and outcome is :passed { 1 } else { 0 }
+    @stages_passed(person) == (old self).stages_passed(person) + advance
+  }
+
+  claim if (old self).is_in_order() { @is_in_order() }
+
+  stage = @stage_to_record(learner_id, date)
+  @occasions[date].record = Record { learner_id, stage, outcome, remark }
+}
+
+// Returns the stage that a record for this date would be about, or says why there can't be one.
+pub fn Logbook.stage_to_record(self, learner_id: Str, date: Date) -> Stage {
+  occasion = @occasions.get(date) else fail calls.invalid("That date has been moved or removed.")
+  if occasion.record is not none {
+    fail calls.invalid("That occasion is already recorded, so it hasn't been counted again.")
+  }
+
+  stage = @next_stage(learner_id) else fail calls.invalid("This task is already handed over.")
+  if @has_passed_since(learner_id, date) {
+    fail calls.invalid("A later occasion has been signed off. Undo that one first.")
+  }
+
+  stage
+}
+
+// A sign-off can't be undone while a later one rests on it.
+pub fn Logbook.may_undo(self, date: Date) -> Bool {
+  @record_on(date) is some(record)
+    and (record.outcome is not :passed or not @has_passed_since(record.learner_id, date))
+}
+
+pub fn Logbook.undo(edit self, date: Date) {
+  claim if succeeds { @record_on(date) is none }
+  claim every person: Text { @stages_passed(person) <= (old self).stages_passed(person) }
+  claim if (old self).is_in_order() { @is_in_order() }
+
+  if @record_on(date) is none { fail calls.invalid("That record has already been undone.") }
+  if not @may_undo(date) {
+    fail calls.invalid("A later sign-off rests on this one. Undo that one first.")
+  }
+
+  @occasions[date].record = none
+}
+
+// However an occasion is recorded twice, and for whomever, nobody gains more than one stage.
+pub proof fn recording_twice_advances_once(
+  before: Logbook,
+  date: Date,
+  first: Record,
+  second: Record,
+  person: Text,
+) {
+  claim recorded(recorded(before, date, first), date, second).stages_passed(person)
+    <= before.stages_passed(person) + 1
+}
+
+spec fn recorded(before: Logbook, date: Date, attempt: Record) -> Logbook {
+  var after = copy before
+  after.record(attempt.learner_id, date, attempt.outcome, attempt.remark) catch _ {}
+  after
+}
