@@ -12,7 +12,23 @@ pub data Occasion { kind: Kind, record: Record? = none }
 pub data Logbook { occasions: Map<Date, Occasion> = Map() }
 
 pub fn Occasion.advances(self, learner_id: Str) -> Bool {
+  // The code and the other claims all call this, so only this claim would notice a mistake in it.
+  claim result == (@record?.learner_id == learner_id and @record?.outcome == Outcome.passed)
+
   @record is some(record) and record.learner_id == learner_id and record.outcome is :passed
+}
+
+pub spec fn is_rising(dates: [Date]) -> Bool {
+  every i in 0..dates.size {
+    every j in 0..i { dates[j] < dates[i] }
+  }
+}
+
+pub fn Logbook.dates(self) -> List<Date> {
+  claim every date: Date { result.has(date) == @occasions.has(date) }
+  claim is_rising(result)
+
+  @occasions.keys().sorted()
 }
 
 pub fn Logbook.record_on(self, date: Date) -> Record? { @occasions.get(date)?.record }
@@ -38,6 +54,30 @@ pub fn Logbook.is_open(self, learner_id: Str, date: Date) -> Bool {
     and not @has_passed_since(learner_id, date)
 }
 
+// The days on which the learner passed a stage, from the first.
+pub fn Logbook.sign_off_dates(self, learner_id: Str) -> List<Date> {
+  claim result.size == @stages_passed(learner_id)
+  claim every date: Date {
+    result.has(date) == (@occasions.get(date)?.advances(learner_id) == true)
+  }
+
+  @occasions.filter((_, occasion) => occasion.advances(learner_id)).keys().sorted()
+}
+
+// The dates that `is_open` accepts, from the first.
+pub fn Logbook.open_dates(self, learner_id: Str) -> List<Date> {
+  claim every date: Date { result.has(date) == @is_open(learner_id, date) }
+  claim is_rising(result)
+
+  sign_offs = @sign_off_dates(learner_id)
+  if sign_offs.size >= stage_count { return [] }
+  prove every date: Date {
+    sign_offs.any(signed => signed > date) == @has_passed_since(learner_id, date)
+  }
+
+  @dates().filter(date => @record_on(date) is none and not sign_offs.any(signed => signed > date))
+}
+
 // Whether each sign-off is for the stage that follows those which its learner had passed by then.
 pub fn Logbook.is_in_order(self) -> Bool {
   @occasions.all((date, occasion) => {
@@ -60,6 +100,7 @@ pub fn Logbook.add(edit self, date: Date, kind: Kind) {
 }
 
 pub fn Logbook.remove(edit self, date: Date) {
+  claim if succeeds { not @occasions.has(date) }
   claim every other: Date { @record_on(other) == (old self).record_on(other) }
   claim if (old self).is_in_order() { @is_in_order() }
 

@@ -1,0 +1,41 @@
+// When a task will be handed over, or how far it falls short.
+import time { Date }
+import ../share/stages { stage_count }
+import ./logbook { Logbook, is_rising }
+
+// `spare` is how many more occasions there are than the handover needs.
+pub type Outlook = handed_over(on: Date) | on_track(on: Date, spare: Int) | short(missing: Int)
+
+// The dates on which the learner can still pass a stage before the engineer leaves, from the first.
+// One that has gone by isn't counted on, since it may have been missed.
+pub fn chances(logbook: Logbook, learner_id: Str, today: Date, last_day: Date) -> List<Date> {
+  claim every date: Date {
+    result.has(date) == (today <= date <= last_day and logbook.is_open(learner_id, date))
+  }
+
+  claim is_rising(result)
+
+  logbook.open_dates(learner_id).filter(date => today <= date <= last_day)
+}
+
+pub fn outlook(logbook: Logbook, learner_id: Str, today: Date, last_day: Date) -> Outlook {
+  spec needed = stage_count - logbook.stages_passed(learner_id)
+  spec available = chances(logbook, learner_id, today, last_day)
+  claim match result {
+    :handed_over(on) => needed <= 0 and logbook.occasions.get(on)?.advances(learner_id) == true
+    :on_track(on, spare) =>
+      needed > 0 and spare >= 0 and spare == available.size - needed and on == available[needed - 1]
+    :short(missing) => missing > 0 and missing == needed - available.size
+  }
+
+  // She's never told to count on a day that has gone, or on which she'll have left.
+  claim if result is :on_track(on, _) { today <= on <= last_day and logbook.record_on(on) is none }
+
+  sign_offs = logbook.sign_off_dates(learner_id)
+  if sign_offs.size >= stage_count { return :handed_over(sign_offs[stage_count - 1]) }
+
+  stages_left = stage_count - sign_offs.size
+  dates = chances(logbook, learner_id, today, last_day)
+  if dates.size < stages_left { return :short(stages_left - dates.size) }
+  :on_track(dates[stages_left - 1], dates.size - stages_left)
+}
