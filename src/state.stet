@@ -3,9 +3,12 @@
 import time { Date }
 import tzdata
 import server/members
+import server/private_rows { Private }
 import server/saved_state
 import server/store
+import ./logbook { Logbook }
 import ./roles { Role }
+import ./task_rules
 
 // A form shows the message that follows each `where`.
 pub type UserName = Text
@@ -18,10 +21,29 @@ pub fn Handover.today(self, now: Moment) -> Date {
   tzdata.load(@zone)?.to_local(now).date else time.date(now)
 }
 
+pub type Title = Text
+  where not it.is_blank() and it.char_count() <= 100, "Name the task, in up to 100 characters."
+
+pub type KnowHow = Text where it.char_count() <= 10_000, "Keep this to 10,000 characters."
+
+pub data Task { title: Title, know_how: KnowHow, successor_id: Text, logbook: Logbook = Logbook {} }
+
+pub data TaskIndexes { engineer: store.Index<Text>, successor: store.Index<Text> }
+
+pub TaskIndexes is store.Indexes<Text, Private<Task>> {
+  fn add_keys(edit self, _id: Text, stored: Private<Task>) {
+    @engineer.add(stored.owner)
+    @successor.add(stored.read_for_index(@successor).successor_id)
+  }
+}
+
 pub type State {
   // By user id. Show these to others, and not email addresses.
   pub names: store.Table<Text, UserName> = store.Table(),
   pub handovers: store.Table<Text, Handover> = store.Table(),  // by the engineer's id
+
+  // By id. A task says how someone is getting on at work, so it's private. Its engineer owns it.
+  pub tasks: store.Table<Text, Private<Task>, store.InMemory, TaskIndexes> = store.Table(),
 }
 
 pub State is store.Tables
@@ -46,7 +68,7 @@ pub State is saved_state.Stored {
   // This runs after every change, whichever mutation, job or sign-up made it. If a rule is broken,
   // nothing is saved.
   fn rules(before: State, after: State, edit tx: saved_state.Tx) {
-    State { names, handovers } = after
+    State { names, handovers, tasks } = after
 
     only_own_name = names.all_changes(before.names, (member_id, _, _) => member_id == tx.user_id)
     tx.guard_rule(
@@ -54,7 +76,42 @@ pub State is saved_state.Stored {
       only_own_name or tx.role >= Role.engineer.rank(),
     )
 
-    only_own_handover = handovers.all_changes(before.handovers, (id, _, _) => id == tx.user_id)
-    tx.guard_rule("only its engineer can change a handover", only_own_handover)
+    // The rest are also proved for every mutation, including any that's added later.
+    own_handover = tx.keeps_rule(
+      "only its engineer can change a handover",
+      handovers.all_changes(before.handovers, (id, _, _) => id == tx.user_id),
+    )
+    proved require own_handover
+
+    own_tasks = tx.keeps_rule(
+      "only its engineer can change a task",
+      tasks.all_old_rows(before.tasks, stored => stored.owner == tx.user_id)
+        and tasks.all_new_values(before.tasks, stored => stored.owner, id => id == tx.user_id),
+    )
+    proved require own_tasks
+
+    no_own_sign_off = tx.keeps_rule(
+      "nobody is their own successor, or signs off their own progress",
+      task_rules.teaches_others(before, after, tx.user_id),
+    )
+    proved require no_own_sign_off
+
+    records_stay = tx.keeps_rule(
+      "a record is never overwritten, moved or dropped",
+      task_rules.keeps_records(before, after),
+    )
+    proved require records_stay
+
+    in_order = tx.keeps_rule(
+      "stages are passed in order, one to an occasion",
+      task_rules.keeps_order(before, after),
+    )
+    proved require in_order
+
+    in_time = tx.keeps_rule(
+      "nothing is recorded before its day, or after the last day",
+      task_rules.records_in_time(before, after, handovers.get(tx.user_id), tx.now),
+    )
+    proved require in_time
   }
 }

@@ -1,18 +1,50 @@
 // These tests break each rule in `State.rules` on purpose. The mutations never do, so nothing else
 // would notice if a rule were weakened or removed.
+import ../share/stages { Stage }
 import ./helpers { day }
+import ./logbook { Occasion, Record }
+
+const now = day("2027-03-10").start_of_day()
 
 fn leaving_on(last_day: Str) -> Handover { Handover { last_day: day(last_day), zone: "UTC" } }
 
-// Returns whether the rules let `user_id` make this edit, starting from a State in which Ann has
-// a handover.
-fn is_allowed(user_id: Str, role: Int = 0, make_edit: fn(edit State)) -> Bool {
+fn passed(learner_id: Str, stage: Stage) -> Occasion {
+  Occasion { kind: :routine, record: Record { learner_id, stage, outcome: :passed, remark: "" } }
+}
+
+// Sam watched this on the 1st of March, and it's now the 10th.
+fn boiler() -> Task {
+  var task = Task { title: "Boiler", know_how: "", successor_id: "sam" }
+  task.logbook.occasions[day("2027-03-01")] = passed("sam", :watch)
+  task
+}
+
+// Returns the rule that `user_id` would break by this edit, of a State in which Ann has one task.
+fn broken_rule(user_id: Str, role: Int = 0, make_edit: fn(edit State)) -> Text? {
   var before = State {}
   before.handovers.insert("ann", leaving_on("2027-10-29"))
-  var after = copy before, tx = saved_state.fake_tx(user_id, Moment.epoch(), role)
+  before.tasks.insert("boiler", Private("ann", boiler()))
+  var after = copy before, tx = saved_state.fake_tx(user_id, now, role)
   make_edit(edit after)
   saved_state.run_rules(before, after, edit tx)
-  tx.broken_rule is none  // It's an Error, whose text() is the rule's message, or else its name.
+  tx.broken_rule.map(error => "{error.text()}")
+}
+
+fn is_allowed(user_id: Str, role: Int = 0, make_edit: fn(edit State)) -> Bool {
+  broken_rule(user_id, role, make_edit) is none
+}
+
+// Returns the rule that Ann would break by giving her task this occasion, or "".
+fn broken_by_occasion(date: Str, occasion: Occasion?, last_day: Str = "2027-10-29") -> Text {
+  var task = boiler()
+  task.logbook.occasions.swap_remove(day(date))
+  if occasion is some(added) { task.logbook.occasions[day(date)] = added }
+  broken = broken_rule("ann", current => {
+    current.handovers.put("ann", leaving_on(last_day))
+    current.tasks.put("boiler", Private("ann", task))
+  })
+
+  broken else ""
 }
 
 test "only staff can set someone else's name" {
@@ -26,4 +58,38 @@ test "only its engineer can change a handover" {
   expect is_allowed("ann", current => current.handovers.put("ann", sooner))
   expect not is_allowed("bo", Role.admin.rank(), current => current.handovers.put("ann", sooner))
   expect not is_allowed("bo", current => current.handovers.remove("ann"))
+}
+
+test "only its engineer can change a task" {
+  expect is_allowed("ann", current => current.tasks.remove("boiler"))
+  expect not is_allowed("sam", Role.admin.rank(), current => current.tasks.remove("boiler"))
+  blank = Task { title: "Pumps", know_how: "", successor_id: "sam" }
+  expect not is_allowed("bo", current => current.tasks.put("boiler", Private("bo", blank)))
+  expect not is_allowed("bo", current => current.tasks.put("pumps", Private("ann", blank)))
+}
+
+test "nobody is their own successor, or signs off their own progress" {
+  own = Task { ..boiler(), successor_id: "ann" }
+  expect not is_allowed("ann", current => current.tasks.put("boiler", Private("ann", own)))
+  expect broken_by_occasion("2027-03-05", passed("ann", :watch)).contains("their own")
+}
+
+test "a record can be undone, but never overwritten or dropped" {
+  expect broken_by_occasion("2027-03-01", Occasion { kind: :routine }) == ""
+  expect broken_by_occasion("2027-03-01", passed("bo", :watch)).contains("overwritten")
+  expect broken_by_occasion("2027-03-01", none).contains("dropped")
+}
+
+test "stages are passed in order" {
+  expect broken_by_occasion("2027-03-05", passed("sam", :supervised)) == ""
+  expect broken_by_occasion("2027-03-05", passed("sam", each(:watch, :alone))).contains("in order")
+  expect broken_by_occasion("2027-02-05", passed("sam", each(:watch, :supervised)))
+    .contains("in order")
+}
+
+test "nothing is recorded before its day, or after the last day" {
+  next = passed("sam", :supervised)
+  expect broken_by_occasion("2027-03-10", next, last_day: "2027-03-10") == ""
+  expect broken_by_occasion("2027-03-11", next).contains("before its day")
+  expect broken_by_occasion("2027-03-10", next, last_day: "2027-03-09").contains("after the last")
 }
