@@ -1,9 +1,9 @@
 // The stages that a successor goes through, and what can be recorded about an attempt at one.
 
-pub table Stage | label: Str | past: Str {
-  watch      | "Watch"             | "Watched"
-  supervised | "Do it supervised"  | "Did it supervised"
-  alone      | "Do it alone"       | "Did it alone"
+pub table Stage | label: Str         | past: Str {
+  watch         | "Watch"            | "Watched"
+  supervised    | "Do it supervised" | "Did it supervised"
+  alone         | "Do it alone"      | "Did it alone"
 }
 
 pub const stage_count = 3

@@ -2,19 +2,91 @@
 // test the user themselves.
 import calls
 import server/backend { User }
+import server/private_rows { Private }
 import ./roles { Role }
-import ./state { Handover, State }
+import ./state { Handover, State, Task }
+
+const no_handover = "There's no such handover, or you have no part in it."
+const no_task = "That task has been removed, or you have no part in it."
 
 pub fn is_admin(user: User) -> Bool { user.role >= Role.admin.rank() }
 
-// Returns a handover that the user may read. To anyone else, it doesn't exist.
+pub fn sees_everything(user: User, engineer_id: Str) -> Bool {
+  user.id == engineer_id or is_admin(user)
+}
+
+// ## Reading
+
+// Returns a handover that the user has a part in. To anyone else, it doesn't exist.
 pub fn handover(db: State, user: User, engineer_id: Str) -> Handover {
-  if user.id != engineer_id and not is_admin(user) { fail calls.not_found(no_handover) }
+  if not sees_everything(user, engineer_id) and not teachers(db, user).has(engineer_id) {
+    fail calls.not_found(no_handover)
+  }
+
   db.handovers.get(engineer_id) else fail calls.not_found(no_handover)
 }
 
-const no_handover = "There's no such handover, or you have no part in it."
+// The ids of the engineers who have named the user as a successor.
+pub fn teachers(db: State, user: User) -> Set<Text> {
+  Set.of(db.tasks.all_with_key(it => it.successor, user.id).map(row => row.value().owner))
+}
+
+// Returns as much of a task as the user may see, or none if it's nothing to do with them.
+pub fn visible_task(user: User, stored: Private<Task>) -> Task? {
+  claim if result is some(task) and user.id != stored.owner and user.role < Role.admin.rank() {
+    task.successor_id == user.id and every _, occasion in task.logbook.occasions {
+      occasion.record is none or occasion.record?.learner_id == user.id
+    }
+  }
+
+  var task = copy try stored.read(private_rows.read_as(stored.owner))
+  if sees_everything(user, stored.owner) { return task }
+  if task.successor_id != user.id { return none }
+  task.logbook.occasions.retain((_, occasion) => {
+    occasion.record is none or occasion.record?.learner_id == user.id
+  })
+
+  task
+}
+
+// The tasks of one handover that the user may see, by id.
+pub fn tasks(db: State, user: User, engineer_id: Str) -> Map<Text, Task> {
+  var visible = Map<Text, Task>()
+  for row in db.tasks.all_with_key(it => it.engineer, engineer_id) {
+    if visible_task(user, row.value()) is some(task) { visible[row.key()] = task }
+  }
+
+  visible
+}
+
+// Returns a task that the user may see, with the id of its engineer.
+pub fn task(db: State, user: User, id: Str) -> (Task, Text) {
+  stored = db.tasks.get(id) else fail calls.not_found(no_task)
+  (visible_task(user, stored) else fail calls.not_found(no_task), stored.owner)
+}
+
+// ## Changing
 
 pub fn own_handover(db: State, user: User) -> Handover {
   db.handovers.get(user.id) else fail calls.forbidden("You haven't started a handover of your own.")
+}
+
+// Returns a task that the user may change.
+pub fn own_task(db: State, user: User, id: Str) -> Task {
+  claim if succeeds { db.tasks.row(id)?.owner == user.id }
+
+  stored = db.tasks.get(id) else fail calls.not_found(no_task)
+  if visible_task(user, stored) is none { fail calls.not_found(no_task) }
+  stored.read(private_rows.read_as(user.id))
+    else fail calls.forbidden("Only the engineer who is handing this task over can do that.")
+}
+
+pub fn check_successor(db: State, user: User, successor_id: Str) {
+  if successor_id == user.id {
+    fail calls.invalid("You can't be your own successor.", field: "successor_id")
+  }
+
+  if not db.names.has(successor_id) {
+    fail calls.invalid("Choose a successor from the list.", field: "successor_id")
+  }
 }

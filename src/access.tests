@@ -2,9 +2,10 @@ import server/access_test { Customer }
 import server/scenarios { anonymous }
 import server/two_worlds
 import ./account { joined, signed_in }
-import ./helpers { retiring }
+import ./helpers { day, retiring }
 import ./main { play }
 import ./people { invited }
+import ./tasks { Details }
 
 // This fails if a user can see or change what's another's, or use what's only for staff. It finds
 // each export by itself, so keep it when you replace the example. If the app is meant to share
@@ -15,6 +16,7 @@ test "each route keeps users apart" with scenarios {
     :shared("/_calls/account/join"),
     :shared("/_calls/reset/*"),
     :shared("/_calls/people/*"),  // Every engineer can see and invite successors.
+    :shared_input("/_calls/tasks/*", "successor_id"),  // Any colleague can be named as one.
   ])
 }
 
@@ -47,8 +49,14 @@ fn set_up_users(name: Str) -> Customer {
   expect signed_out.post("/_calls/sign_out", "").status() == 204
   ((clerk, _), (leaver, leaver_id)) =
     (invited("clerk-{name}", :engineer), invited("left-{name}", :engineer))
+  (successor, successor_id) = invited("new-{name}")
+  for id in [successor_id, copy leaver_id] {
+    details = Details { title: "Boiler of {name}", successor_id: id, know_how: "Ask {name}" }
+    _ = user.send(Server.tasks.add(details, day("2027-03-01"), :monthly))
+  }
+
   Customer {
-    people: [user],
+    people: [user, successor],
     staff: [copy admin, copy clerk],  // They may see every user's data.
     refused: [(signed_out, "/_calls/account/me"), (clerk, only_for_admins)],
     leavers: [(leaver, admin.new_call(Server.people.set_disabled(leaver_id, true)))],

@@ -5,6 +5,8 @@ import tzdata
 import server/backend { Now, Staff, Tx, User }
 import ./access
 import ./account
+import ./forecast { Outlook }
+import ./progress { Progress }
 import ./state { Handover, State }
 
 pub data Overview {
@@ -13,25 +15,41 @@ pub data Overview {
   is_mine: Bool,
   today: Date,
   last_day: Date,
+  tasks: List<Progress>,  // those that the user may see, with the most worrying first
 }
 
 export query overview(user: User, db: State, now: Now, engineer_id: Text) -> Overview {
   handover = access.handover(db, user, engineer_id)
+  (today, last_day) = (handover.today(now), handover.last_day)
+  var tasks = access.tasks(db, user, engineer_id)
+    .map((id, task) => progress.describe(db, id, task, today, last_day))
+  tasks.sort_by(task => urgency(task.outlook))
+
   Overview {
     engineer_id,
     engineer: account.name_of(db, engineer_id),
     is_mine: engineer_id == user.id,
-    today: handover.today(now),
-    last_day: handover.last_day,
+    today,
+    last_day,
+    tasks,
+  }
+}
+
+// Puts the tasks that lack most first, then those that finish latest, and then the finished ones.
+fn urgency(outlook: Outlook) -> (Int, Int) {
+  match outlook {
+    :short(missing) => (0, -missing)
+    :on_track(on, _) => (1, -on.day_number())
+    :handed_over(on) => (2, -on.day_number())
   }
 }
 
 // `zone` comes from the browser, and not from the engineer, so one that's unknown isn't refused.
-export mutation start(staff: Staff, edit db: State, edit tx: Tx, last_day: Date, zone: Text) {
-  if db.handovers.has(staff.id) { fail calls.invalid("You've already started your handover.") }
+export mutation start(_: Staff, edit db: State, edit tx: Tx, last_day: Date, zone: Text) {
+  if db.handovers.has(tx.user_id) { fail calls.invalid("You've already started your handover.") }
   handover = Handover { last_day, zone: if tzdata.load(zone) is none { "UTC" } else { zone } }
   check_last_day(last_day, handover.today(tx.now))
-  db.handovers.insert(staff.id, handover)
+  db.handovers.insert(tx.user_id, handover)
 }
 
 export mutation move_last_day(user: User, edit db: State, edit tx: Tx, change: Edit<Date>) -> Date {

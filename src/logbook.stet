@@ -90,19 +90,33 @@ fn Logbook.passed_before(self, learner_id: Str, date: Date) -> Int {
   @occasions.count((other, occasion) => other < date and occasion.advances(learner_id))
 }
 
+// What a change to the dates has to leave as it was.
+pub spec fn Logbook.has_records_of(self, earlier: Logbook) -> Bool {
+  every date: Date { @record_on(date) == earlier.record_on(date) }
+    and every person: Text { @stages_passed(person) == earlier.stages_passed(person) }
+    and (@is_in_order() or not earlier.is_in_order())
+}
+
 // A day that already has an occasion keeps it.
 pub fn Logbook.add(edit self, date: Date, kind: Kind) {
-  claim @occasions.has(date)
-  claim every other, occasion in old @occasions { @occasions.get(other) == occasion }
-  claim if (old self).is_in_order() { @is_in_order() }
+  claim @occasions.has(date) and @has_records_of(old self)
 
   if not @occasions.has(date) { @occasions[date] = Occasion { kind } }
 }
 
+pub fn Logbook.add_all(edit self, dates: [Date], kind: Kind) {
+  claim @has_records_of(old self)
+
+  for date in dates {
+    invariant @has_records_of(old self)
+
+    @add(date, kind)
+  }
+}
+
 pub fn Logbook.remove(edit self, date: Date) {
   claim if succeeds { not @occasions.has(date) }
-  claim every other: Date { @record_on(other) == (old self).record_on(other) }
-  claim if (old self).is_in_order() { @is_in_order() }
+  claim @has_records_of(old self)
 
   if @record_on(date) is not none {
     fail calls.invalid("That occasion has been recorded. Undo the record first.")

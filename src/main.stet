@@ -12,12 +12,17 @@ import server/earlier_pages
 import server/http
 import server/private_rows
 import server/saved_state
+import ./access
 import ./people
 import ./routes
 import ./state { database }
 
-// Only the rules can look inside a saved task.
-claim never uses private_rows.read_as except [state.State.rules]
+// Only the rules and these two can look inside a saved task, and each says whom it lets in.
+claim never uses private_rows.read_as except [
+  access.visible_task,
+  access.own_task,
+  state.State.rules,
+]
 
 fn main() {
   system.private_file_modes()  // so that this machine's other users can't read what it saves

@@ -1,0 +1,46 @@
+// Putting dates in a task's logbook.
+import calls
+import time { Date }
+import ../share/repeats { Repeat }
+import ./logbook { Logbook }
+
+// A weekly task needs about half of this, even if the last day is five years off.
+const most_occasions = 600
+
+// Repeats go on for a year after the last day. The successor then knows what's coming, and the
+// forecast stays right if the engineer stays a little longer.
+pub fn add_routine(
+  edit logbook: Logbook,
+  first: Date,
+  repeat: Repeat,
+  today: Date,
+  last_day: Date,
+) {
+  check_near(first, today)
+  if first < today and repeat is not :once {
+    fail calls.invalid("Start the repeats from the next date that's still to come.", field: "first")
+  }
+
+  dates = repeat.dates(first, last_day.plus_months(12) else last_day)
+  if dates.all(date => logbook.occasions.has(date)) {
+    fail calls.invalid("That's already in the plan.", field: "first")
+  }
+
+  logbook.add_all(dates, :routine)
+  check_size(logbook)
+}
+
+// A date may be in the past, so that an occasion which has already happened can be recorded.
+fn check_near(date: Date, today: Date) {
+  earliest = today.plus_months(-12) else today
+  latest = today.plus_months(120) else today
+  if date < earliest or date > latest {
+    fail calls.invalid("Check the year. A date can be up to one year ago, or ten years ahead.")
+  }
+}
+
+fn check_size(logbook: Logbook) {
+  if logbook.occasions.size > most_occasions {
+    fail calls.invalid("A task can have up to {most_occasions} dates.")
+  }
+}

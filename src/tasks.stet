@@ -1,0 +1,41 @@
+// Listing a task, and saying who will take it over.
+import calls
+import time { Date }
+import server/backend { Tx, User }
+import server/private_rows { Private }
+import ../share/repeats { Repeat }
+import ./access
+import ./schedule
+import ./state { KnowHow, State, Task, Title }
+
+pub data Details { title: Title, successor_id: Text, know_how: KnowHow }
+
+const most_tasks = 300
+
+// `first` is none for a task that has no date yet, such as an emergency procedure.
+export mutation add(
+  user: User,
+  edit db: State,
+  edit tx: Tx,
+  details: Details,
+  first: Date?,
+  repeat: Repeat,
+) -> Text {
+  handover = access.own_handover(db, user)
+  if db.tasks.count_by(it => it.engineer, user.id) >= most_tasks {
+    fail calls.invalid("A handover can have up to {most_tasks} tasks.")
+  }
+
+  Details { title, successor_id, know_how } = details
+  access.check_successor(db, user, successor_id)
+  var task = Task { title, successor_id, know_how }
+  if first is some(date) {
+    schedule.add_routine(edit task.logbook, date, repeat, handover.today(tx.now), handover.last_day)
+  } else if repeat is not :once {
+    fail calls.invalid("Say when it next comes around.", field: "first")
+  }
+
+  id = tx.new_id()
+  db.tasks.insert(id, Private(user.id, task))
+  id
+}

@@ -1,0 +1,60 @@
+import server/scenarios { anonymous }
+import ./account { signed_in }
+import ./handovers
+import ./helpers { day, new_plant, retiring }
+import ./main { play }
+import ./people { invited }
+
+with scenarios
+
+test "tasks are listed with the most worrying first" {
+  play(() => {
+    plant = new_plant()
+    _ = plant.add_task("Weekly", "2027-03-03", :weekly)
+    _ = plant.add_task("Yearly", "2027-06-14", :yearly)
+    _ = plant.add_task("Quarterly", "2027-04-01", :quarterly)
+    _ = plant.add_task("Never", "", :once)
+    _ = plant.add_task("Twice", "2027-04-29", :half_yearly)
+    listed = plant.marta.send(Server.handovers.overview(plant.marta_id)).tasks
+    expect listed.map(task => "{task.title}") == ["Never", "Yearly", "Twice", "Quarterly", "Weekly"]
+    expect listed.map(task => task.outlook) == [
+      :short(3),
+      :short(2),
+      :short(1),
+      :on_track(day("2027-10-01"), 0),
+      :on_track(day("2027-03-17"), 32),
+    ]
+  })
+}
+
+test "a task is refused if its successor or its first date makes no sense" {
+  play(() => {
+    plant = new_plant()
+    expect plant.add_task("Boiler", "", :once, successor_id: plant.marta_id) fails e
+      and e.message == "You can't be your own successor."
+    expect plant.add_task("Boiler", "", :once, successor_id: "nobody") fails e
+      and e.message == "Choose a successor from the list."
+    expect plant.add_task("Boiler", "", :weekly) fails e and e.message.starts_with("Say when")
+    expect plant.add_task("Boiler", "2027-02-28", :weekly) fails e
+      and e.message.contains("still to come")
+    for far_off in ["2026-02-28", "2037-03-02", "0027-03-02"] {
+      expect plant.add_task("Boiler", far_off, :once) fails e and e.message.starts_with("Check the")
+    }
+
+    expect plant.marta.send(Server.handovers.overview(plant.marta_id)).tasks.is_empty()
+  })
+}
+
+test "a successor sees only their own tasks, and only once they have one" {
+  play(() => {
+    plant = new_plant()
+    (bo, bo_id) = invited("Bo")
+    _ = plant.add_task("Boiler", "2027-06-14", :yearly)
+    reading = Server.handovers.overview(plant.marta_id)
+    expect bo.send(reading) fails e and e.kind is :not_found
+
+    _ = plant.add_task("Pumps", "2027-06-14", :yearly, successor_id: bo_id)
+    expect bo.send(reading).tasks.map(task => "{task.title}") == ["Pumps"]
+    expect signed_in("admin").send(reading).tasks.size == 2
+  })
+}
