@@ -16,6 +16,7 @@ test "each route keeps users apart" with scenarios {
     :shared("/_calls/account/join"),
     :shared("/_calls/reset/*"),
     :shared("/_calls/people/*"),  // Every engineer can see and invite successors.
+    :shared_reply("/_calls/tasks/candidates"),
     :shared_input("/_calls/tasks/*", "successor_id"),  // Any colleague can be named as one.
   ])
 }

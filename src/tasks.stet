@@ -1,6 +1,7 @@
 // Listing a task, and saying who will take it over.
 import calls
 import time { Date }
+import unicode
 import server/backend { Tx, User }
 import server/private_rows { Private }
 import ../share/repeats { Repeat }
@@ -10,7 +11,23 @@ import ./state { KnowHow, State, Task, Title }
 
 pub data Details { title: Title, successor_id: Text, know_how: KnowHow }
 
+// Someone who could take a task over, and how many of this engineer's they have already.
+pub data Candidate { key id: Text, name: Text, task_count: Int }
+
 const most_tasks = 300
+
+export query candidates(user: User, db: State) -> List<Candidate> {
+  _ = access.own_handover(db, user)
+  own_tasks = access.tasks(db, user, user.id)
+  others = db.names.all().to_map().filter((id, _) => id != user.id)
+  listed = others.map((id, name) => Candidate {
+    id,
+    name,
+    task_count: own_tasks.count((_, task) => task.successor_id == id),
+  })
+
+  listed.sorted_by(candidate => unicode.name_key(candidate.name))
+}
 
 // `first` is none for a task that has no date yet, such as an emergency procedure.
 export mutation add(

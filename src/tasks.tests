@@ -1,7 +1,8 @@
-import server/scenarios { anonymous }
+import test_tabs { css }
+import server/scenarios
 import ./account { signed_in }
 import ./handovers
-import ./helpers { day, new_plant, retiring }
+import ./helpers { day, new_plant }
 import ./main { play }
 import ./people { invited }
 
@@ -56,5 +57,40 @@ test "a successor sees only their own tasks, and only once they have one" {
     _ = plant.add_task("Pumps", "2027-06-14", :yearly, successor_id: bo_id)
     expect bo.send(reading).tasks.map(task => "{task.title}") == ["Pumps"]
     expect signed_in("admin").send(reading).tasks.size == 2
+  })
+}
+
+// ## Through the page
+
+test "an engineer adds a task, and is told at once that it won't come around enough"
+    with test_tabs {
+  play(() => {
+    tab = new_plant().marta.open_tab("/")
+    expect tab.is_visible("No tasks yet")
+    tab.click("Add a task")
+    tab.type("Task", "Relief valve test")
+    tab.type("Successor", "Sam (0 tasks)")
+    tab.type("Next date", "2027-04-29")
+    tab.type("Repeats", "Twice a year")
+    expect tab.texts(css("output"))
+      == ["It comes around 2 times from today to your last day. A handover takes 3 occasions."]
+    tab.click("Add task")
+    expect tab.texts(css(".verdict strong")) == ["1 occasion missing"]
+    tab.click("Add a task")
+    expect tab.texts(css("[name=successor_id] option"))
+      == ["Choose someone", "Admin (0 tasks)", "Sam (1 task)"]
+  })
+}
+
+test "the totals count tasks and missing occasions separately" with test_tabs {
+  play(() => {
+    plant = new_plant()
+    _ = plant.add_task("Yearly", "2027-06-14", :yearly)
+    _ = plant.add_task("Never", "", :once)
+    _ = plant.add_task("Quarterly", "2027-04-01", :quarterly)
+    tab = plant.marta.open_tab("/")
+    expect tab.texts(css(".stats dd")) == ["2", "5", "1", "0 of 3"]
+    expect tab.texts(css(".verdict strong"))
+      == ["3 occasions missing", "2 occasions missing", "Hands over Oct 1, 2027"]
   })
 }

@@ -1,14 +1,20 @@
 // One engineer's handover.
 import editing { Draft }
+import icons { Icon }
 import locale
 import time { Date }
 import ../../src/handovers { Overview }
+import ../../src/progress { Progress }
 import ./layout { Field, FormButtons, FormDialog, Shell }
+import ./outlooks
+import ./task_forms { NewTaskDialog }
+import ./timeline { Timeline }
 
 view HandoverScreen(engineer_id: Text) at "/handovers/{engineer_id}" in Shell {
   live overview = await Server.handovers.overview(engineer_id)
   live title = if @overview.is_mine { "My handover" } else { "{@overview.engineer}'s handover" }
   var is_moving_last_day = false
+  var is_adding_task = false
 
   <title>{@title}</title>
   <header>
@@ -18,11 +24,57 @@ view HandoverScreen(engineer_id: Text) at "/handovers/{engineer_id}" in Shell {
     </hgroup>
     if @overview.is_mine {
       <button class="ghost" on.click={@is_moving_last_day = true}>"Change last day"</button>
+      <button class="primary" on.click={@is_adding_task = true}>
+        <Icon name={icons.plus}/>"Add a task"
+      </button>
     }
   </header>
+  if @overview.tasks.is_empty() {
+    <NoTasks is_mine={@overview.is_mine}/>
+  } else {
+    <Totals tasks={@overview.tasks}/>
+    <section>
+      <h2>"Timeline"</h2>
+      <Timeline overview={@overview}/>
+    </section>
+  }
+  if @is_adding_task {
+    <NewTaskDialog overview={@overview} on.close={@is_adding_task = false}/>
+  }
   if @is_moving_last_day {
     <LastDayDialog last_day={@overview.last_day} on.close={@is_moving_last_day = false}/>
   }
+}
+
+view NoTasks(is_mine: Bool) {
+  <div class="empty">
+    <h2>"No tasks yet"</h2>
+    if is_mine {
+      <p>
+        "Start with the jobs that come around least often, since those are the ones that run out of time."
+      </p>
+      <p>
+        "You can "<a href="/people">"invite your successors"</a>" first, if they aren't here yet."
+      </p>
+    }
+  </div>
+}
+
+view Totals(tasks: [Progress]) {
+  live missing = tasks.sum(task => outlooks.missing(task.outlook))
+
+  <dl class="stats">
+    <div>
+      <dt>"Falling short"</dt>
+      <dd class.danger={@missing > 0}>"{tasks.count(task => task.outlook is :short(_))}"</dd>
+    </div>
+    <div><dt>"Occasions missing"</dt><dd class.danger={@missing > 0}>"{@missing}"</dd></div>
+    <div><dt>"On track"</dt><dd>"{tasks.count(task => task.outlook is :on_track(_, _))}"</dd></div>
+    <div>
+      <dt>"Handed over"</dt>
+      <dd>"{tasks.count(task => task.outlook is :handed_over(_))} of {tasks.size}"</dd>
+    </div>
+  </dl>
 }
 
 fn countdown(overview: Overview) -> Text {
