@@ -5,6 +5,7 @@ import server/backend { User }
 import server/private_rows { Private }
 import ./roles { Role }
 import ./state { Handover, State, Task }
+import ./task_rules
 
 const no_handover = "There's no such handover, or you have no part in it."
 const no_task = "That task has been removed, or you have no part in it."
@@ -73,12 +74,22 @@ pub fn own_handover(db: State, user: User) -> Handover {
 
 // Returns a task that the user may change.
 pub fn own_task(db: State, user: User, id: Str) -> Task {
-  claim if succeeds { db.tasks.row(id)?.owner == user.id }
+  claim if succeeds {
+    task_rules.is_saved(db, id, user.id, result) and result.successor_id != user.id
+  }
 
   stored = db.tasks.get(id) else fail calls.not_found(no_task)
   if visible_task(user, stored) is none { fail calls.not_found(no_task) }
-  stored.read(private_rows.read_as(user.id))
+  own = stored.read(private_rows.read_as(user.id))
     else fail calls.forbidden("Only the engineer who is handing this task over can do that.")
+  if own.successor_id == user.id { panic("nobody is saved as their own successor") }
+  own
+}
+
+pub fn save_own_task(edit db: State, user: User, id: Str, take task: Task) {
+  claim task_rules.is_saved(db, id, user.id, old task)
+
+  db.tasks.put(id, Private(user.id, task))
 }
 
 pub fn check_successor(db: State, user: User, successor_id: Str) {

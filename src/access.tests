@@ -1,10 +1,12 @@
+import calls { Seen }
 import server/access_test { Customer }
 import server/scenarios { anonymous }
 import server/two_worlds
 import ./account { joined, signed_in }
-import ./helpers { day, retiring }
+import ./helpers { day, retiring, undoing }
 import ./main { play }
 import ./people { invited }
+import ./records { Attempt }
 import ./tasks { Details }
 
 // This fails if a user can see or change what's another's, or use what's only for staff. It finds
@@ -53,7 +55,11 @@ fn set_up_users(name: Str) -> Customer {
   (successor, successor_id) = invited("new-{name}")
   for id in [successor_id, copy leaver_id] {
     details = Details { title: "Boiler of {name}", successor_id: id, know_how: "Ask {name}" }
-    _ = user.send(Server.tasks.add(details, day("2027-03-01"), :monthly))
+    task_id = user.send(Server.tasks.add(details, day("2027-03-01"), :monthly))
+    attempt = Attempt { task_id, date: day("2027-03-01"), learner_id: id, stage: :watch }
+    user.send(Server.records.record(Seen.of(attempt), :passed, "Seen by {name}"))
+    user.send(undoing(user, task_id, "2027-03-01"))
+    user.send(Server.records.record(Seen.of(attempt), :passed, "Seen by {name}"))
   }
 
   Customer {

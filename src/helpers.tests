@@ -1,10 +1,14 @@
 // What the tests share. A scene starts on Monday 2027-03-01.
+import calls { ExportCall, Seen }
 import time { Date }
 import server/scenarios { TestClient }
 import ../share/repeats { Repeat }
+import ../share/stages { Outcome, Stage }
+import ./account { signed_in }
 import ./handovers
 import ./people { invited }
 import ./progress { Progress }
+import ./records { Attempt, ShownRecord }
 import ./tasks { Details }
 import ./state { Title }
 
@@ -37,7 +41,39 @@ pub fn Plant.add_task(
   @marta.send(Server.tasks.add(details, Date.parse(first), repeat))
 }
 
-pub fn Plant.progress(self, task_id: Str) -> Progress {
-  listed = @marta.send(Server.handovers.overview(@marta_id)).tasks
-  copy (listed.first_where(task => task.id == task_id) else panic("there's no such task"))
+pub fn Plant.progress(self, task_id: Str) -> Progress { progress_of(@marta, task_id) }
+
+fn progress_of(engineer: TestClient, task_id: Str) -> Progress {
+  overview = engineer.send(Server.handovers.overview(engineer.send(Server.account.me()).id))
+  copy (overview.tasks.first_where(task => task.id == task_id) else panic("there's no such task"))
+}
+
+// The call that would undo a task's record for one date, as the page now shows it.
+pub fn undoing(engineer: TestClient, task_id: Str, date: Str) -> ExportCall<()> {
+  entries = progress_of(engineer, task_id).entries
+  some(:recorded(result)) = entries.first_where(entry => entry.date == day(date))?.standing
+    else panic("that isn't recorded")
+  Server.records.undo(Seen.of(ShownRecord { task_id, date: day(date), result }))
+}
+
+// The call that the page makes to record how Sam did at a stage.
+pub fn Plant.recording(
+  self,
+  task_id: Str,
+  date: Str,
+  stage: Stage,
+  outcome: Outcome = :passed,
+) -> ExportCall<()> {
+  attempt = Attempt { task_id, date: day(date), learner_id: @sam_id, stage }
+  Server.records.record(Seen.of(attempt), outcome, "")
+}
+
+pub fn Plant.sign_off(self, task_id: Str, date: Str, stage: Stage) {
+  @marta.send(@recording(task_id, date, stage))
+}
+
+// Sessions don't last for months, so this signs both of them in again.
+pub fn Plant.skip_days(edit self, days: Int) {
+  scenarios.move_clock(24h * days)
+  (@marta, @sam) = (signed_in("Marta"), signed_in("Sam"))
 }

@@ -125,10 +125,17 @@ pub fn Logbook.remove(edit self, date: Date) {
   @occasions.swap_remove(date)
 }
 
+pub spec fn Logbook.differs_only_on(self, date: Date, earlier: Logbook) -> Bool {
+  @occasions.has(date) == earlier.occasions.has(date) and every other: Date {
+    other == date or @occasions.get(other) == earlier.occasions.get(other)
+  }
+}
+
 // Records the learner's attempt at their next stage.
 pub fn Logbook.record(edit self, learner_id: Str, date: Date, outcome: Outcome, remark: Remark) {
   claim succeeds == (old self).is_open(learner_id, date)
   claim if fails { identical(self, old self) } else { @record_on(date) is not none }
+  claim @differs_only_on(date, old self)
   claim every person: Text {
     advance = if succeeds and person == learner_id and outcome is :passed { 1 } else { 0 }
     @stages_passed(person) == (old self).stages_passed(person) + advance
@@ -163,6 +170,7 @@ pub fn Logbook.may_undo(self, date: Date) -> Bool {
 
 pub fn Logbook.undo(edit self, date: Date) {
   claim if succeeds { @record_on(date) is none }
+  claim @differs_only_on(date, old self)
   claim every person: Text { @stages_passed(person) <= (old self).stages_passed(person) }
   claim if (old self).is_in_order() { @is_in_order() }
 

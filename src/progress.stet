@@ -3,6 +3,7 @@ import time { Date }
 import ../share/stages { Kind, Outcome, Stage, stage_count }
 import ./account
 import ./forecast { Outlook }
+import ./logbook { Record }
 import ./state { State, Task }
 
 pub data Progress {
@@ -15,7 +16,9 @@ pub data Progress {
   entries: List<Entry>,  // by date
 }
 
-pub data Entry { key date: Date, kind: Kind, standing: Standing }
+// `is_due` and `can_undo` say whether the engineer could record the occasion now, or undo its
+// record.
+pub data Entry { key date: Date, kind: Kind, standing: Standing, is_due: Bool, can_undo: Bool }
 
 pub type Standing =
   | recorded(Result)
@@ -31,42 +34,55 @@ pub data Result { learner: Text, is_current: Bool, stage: Stage, outcome: Outcom
 
 pub fn describe(db: State, id: Str, task: Task, today: Date, last_day: Date) -> Progress {
   (logbook, learner_id) = (task.logbook, task.successor_id)
-  stages_passed = logbook.stages_passed(learner_id)
-  chances = forecast.chances(logbook, learner_id, today, last_day)
-  latest_sign_off = logbook.sign_off_dates(learner_id).max()
+  calendar = Calendar {
+    stages_passed: logbook.stages_passed(learner_id),
+    latest_sign_off: logbook.sign_off_dates(learner_id).max(),
+    chances: forecast.chances(logbook, learner_id, today, last_day),
+    last_day,
+  }
 
-  var entries = List<Entry>()
-  for date in logbook.dates() {
-    standing: Standing = if logbook.record_on(date) is some(record) {
-      :recorded(Result {
-        learner: account.name_of(db, record.learner_id),
-        is_current: record.learner_id == learner_id,
-        stage: record.stage,
-        outcome: record.outcome,
-        remark: record.remark,
-      })
-    } else if chances.find(date) is some(position) {
-      if Stage.all.get(stages_passed + position) is some(stage) { :planned(stage) } else { :spare }
-    } else if latest_sign_off is some(signed) and date < signed {
-      :passed_over
-    } else if stages_passed >= stage_count {
-      :successors_own
-    } else if date > last_day {
-      :too_late
-    } else {
-      :overdue
+  entries = logbook.dates().map(date => {
+    occasion = logbook.occasions[date]
+    standing: Standing = match occasion.record {
+      some(record) => :recorded(result_of(db, task, record))
+      none => calendar.standing_of(date)
     }
 
-    entries.push(Entry { date, kind: logbook.occasions[date].kind, standing })
-  }
+    is_due = standing is :overdue or (date == today and standing is :planned(_))
+    Entry { date, kind: occasion.kind, standing, is_due, can_undo: logbook.may_undo(date) }
+  })
 
   Progress {
     id,
     title: task.title,
     successor_id: task.successor_id,
     successor: account.name_of(db, task.successor_id),
-    stages_passed,
+    stages_passed: calendar.stages_passed,
     outlook: forecast.outlook(logbook, learner_id, today, last_day),
     entries,
   }
+}
+
+pub fn result_of(db: State, task: Task, record: Record) -> Result {
+  Result {
+    learner: account.name_of(db, record.learner_id),
+    is_current: record.learner_id == task.successor_id,
+    stage: record.stage,
+    outcome: record.outcome,
+    remark: record.remark,
+  }
+}
+
+// What decides the standing of a task's unrecorded dates.
+data Calendar { stages_passed: Int, latest_sign_off: Date?, chances: List<Date>, last_day: Date }
+
+fn Calendar.standing_of(self, date: Date) -> Standing {
+  if @chances.find(date) is some(position) {
+    stage = Stage.all.get(@stages_passed + position) else return :spare
+    return :planned(stage)
+  }
+
+  if @latest_sign_off is some(signed) and date < signed { return :passed_over }
+  if @stages_passed >= stage_count { return :successors_own }
+  if date > @last_day { :too_late } else { :overdue }
 }

@@ -5,6 +5,7 @@ import ./account
 import ./account_mail
 import ./handovers
 import ./people
+import ./records
 import ./reset
 import ./tasks
 import ./state { database }
@@ -21,6 +22,7 @@ pub fn add(edit router: backend.Router) {
   account.add_routes(edit router)
   handovers.add_routes(edit router)
   people.add_routes(edit router)
+  records.add_routes(edit router)
   reset.add_routes(edit router)
   tasks.add_routes(edit router)
   backend.add_sign_out(edit router, database)

@@ -38,6 +38,13 @@ fn all_edits(before: State, after: State, holds: fn(Logbook, Task) -> Bool) -> B
   })
 }
 
+// Tells a proof which task the rules will find in a row.
+pub spec fn is_saved(db: State, id: Str, owner: Str, task: Task) -> Bool {
+  db.tasks.row(id)?.owner == owner
+    and opened(db.tasks.row(id)) is some(saved)
+    and identical(saved, task)
+}
+
 fn opened(row: Private<Task>?) -> Task? {
   stored = try row
   stored.read(private_rows.read_as(stored.owner))

@@ -13,6 +13,7 @@ pub view NewTaskDialog(overview: Overview, on.close) {
   <FormDialog title="Add a task" on.close={on.close()}>
     <form
       on.submit={
+        // allow(unchecked-edit): This adds a task, so it replaces nothing.
         _ = await Server.tasks.add(form)
         toasts.show("The task was added.", kind: :success)
         form.reset()

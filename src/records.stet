@@ -1,0 +1,49 @@
+// Recording how an occasion went, and undoing a record that was a mistake.
+import calls { Seen }
+import time { Date }
+import server/backend { Tx, User }
+import ../share/stages { Outcome, Remark, Stage }
+import ./access
+import ./progress { Result }
+import ./state { State }
+
+// What the engineer believes that she's signing. If the task now has another successor, or they've
+// reached another stage, she's refused, and doesn't sign something that she hasn't read.
+pub data Attempt { task_id: Text, date: Date, learner_id: Text, stage: Stage }
+
+pub data ShownRecord { task_id: Text, date: Date, result: Result }
+
+export mutation record(
+  user: User,
+  edit db: State,
+  edit tx: Tx,
+  seen: Seen<Attempt>,
+  outcome: Outcome,
+  remark: Remark,
+) {
+  Attempt { task_id, date, .. } = seen.value
+  var task = access.own_task(db, user, task_id)
+  handover = access.own_handover(db, user)
+  learner_id = copy task.successor_id
+  stage = task.logbook.stage_to_record(learner_id, date)
+  if date > handover.today(tx.now) { fail calls.invalid("That day hasn't come yet.") }
+  if date > handover.last_day { fail calls.invalid("That's after your last day.") }
+  seen.check_unchanged(
+    Attempt { task_id, date, learner_id, stage },
+    message: "This task's stage or successor has changed. Close this, and look at it again.",
+  )
+
+  task.logbook.record(learner_id, date, outcome, remark)
+  access.save_own_task(edit db, user, task_id, task)
+}
+
+export mutation undo(user: User, edit db: State, seen: Seen<ShownRecord>) {
+  ShownRecord { task_id, date, .. } = seen.value
+  var task = access.own_task(db, user, task_id)
+  if task.logbook.record_on(date) is some(saved) {
+    seen.check_unchanged(ShownRecord { task_id, date, result: progress.result_of(db, task, saved) })
+  }
+
+  task.logbook.undo(date)
+  access.save_own_task(edit db, user, task_id, task)
+}

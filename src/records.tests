@@ -1,0 +1,122 @@
+import tasks as concurrent
+import server/scenarios { anonymous, kill, start }
+import ./account { signed_in }
+import ./helpers { day, new_plant, retiring, undoing }
+import ./main { play }
+import ./people { invited }
+
+with scenarios
+
+test "three occasions hand a task over, and survive a restart" {
+  play(() => {
+    var plant = new_plant()
+    boiler = plant.add_task("Boiler", "2027-03-01", :weekly)
+    plant.sign_off(boiler, "2027-03-01", :watch)
+    plant.skip_days(21)
+    plant.marta.send(plant.recording(boiler, "2027-03-08", :supervised, :needs_another_go))
+    plant.sign_off(boiler, "2027-03-15", :supervised)
+    expect plant.progress(boiler).outlook == :on_track(day("2027-03-22"), 31)
+    plant.sign_off(boiler, "2027-03-22", :alone)
+    kill()
+    start([])
+    expect plant.progress(boiler).outlook == :handed_over(day("2027-03-22"))
+  })
+}
+
+test "an occasion that's recorded twice advances its learner once" {
+  play(() => {
+    plant = new_plant()
+    boiler = plant.add_task("Boiler", "2027-03-01", :weekly)
+    plant.sign_off(boiler, "2027-03-01", :watch)
+    expect plant.sign_off(boiler, "2027-03-01", each(:watch, :supervised)) fails e
+      and e.message == "That occasion is already recorded, so it hasn't been counted again."
+    expect plant.progress(boiler).stages_passed == 1
+  })
+}
+
+test "of several devices that record an occasion at once, just one is counted" {
+  play(() => {
+    simulate(only: [], () => {
+      plant = new_plant()
+      boiler = plant.add_task("Boiler", "2027-03-01", :weekly)
+      stages: List<Stage> = [:watch, :supervised, :watch, :alone]
+      attempts = stages.map(stage => plant.recording(boiler, "2027-03-01", stage))
+      replies = concurrent.map_index(attempts.size, i => plant.marta.post_call(attempts[i]))
+      expect replies.count(reply => reply.status() == 200) == 1
+      expect plant.progress(boiler).stages_passed == 1
+    })
+  })
+}
+
+test "a record is saved once, even if the server crashes or its disk fails" {
+  play(() => {
+    plant = new_plant()
+    boiler = plant.add_task("Boiler", "2027-03-01", :weekly)
+    same_call = plant.marta.with_header("idempotency-key", "first-record")
+    _ = simulate(() => same_call.post_call(plant.recording(boiler, "2027-03-01", :watch)))
+    same_call.send(plant.recording(boiler, "2027-03-01", :watch))
+    expect plant.progress(boiler).stages_passed == 1
+  })
+}
+
+test "only the engineer signs off or undoes, and not the learner, even if they're an admin" {
+  play(() => {
+    plant = new_plant()
+    boiler = plant.add_task("Boiler", "2027-03-01", :weekly)
+    admin = signed_in("admin")
+    admin.send(Server.people.set_role(plant.sam_id, each(:successor, :admin)))
+    (sam, olga) = (signed_in("Sam"), retiring("Olga").0)
+    recording = plant.recording(boiler, "2027-03-01", :watch)
+    expect sam.send(recording) fails e and e.message.starts_with("Only the engineer")
+    expect admin.send(recording) fails e and e.kind is :forbidden
+    expect olga.send(recording) fails e and e.kind is :not_found
+    expect anonymous().send(recording) fails e and e.kind is :signed_out
+
+    plant.marta.send(recording)
+    expect sam.send(undoing(plant.marta, boiler, "2027-03-01")) fails e and e.kind is :forbidden
+    expect plant.progress(boiler).stages_passed == 1
+  })
+}
+
+test "a day can't be recorded before it comes, if it isn't planned, or after the last day" {
+  play(() => {
+    var plant = new_plant()
+    boiler = plant.add_task("Boiler", "2027-10-23", :weekly)
+    expect plant.sign_off(boiler, "2027-10-23", :watch) fails e
+      and e.message.contains("hasn't come")
+    expect plant.sign_off(boiler, "2027-03-01", :watch) fails e and e.message.contains("removed")
+    plant.skip_days(250)
+    expect plant.sign_off(boiler, "2027-10-30", :watch) fails e and e.message.contains("your last")
+    plant.sign_off(boiler, "2027-10-23", :watch)
+    expect plant.progress(boiler).outlook == :short(2)
+  })
+}
+
+test "a date that has gone by isn't counted on until it's recorded" {
+  play(() => {
+    var plant = new_plant()
+    boiler = plant.add_task("Boiler", "2027-03-01", :quarterly)
+    expect plant.progress(boiler).outlook == :on_track(day("2027-09-01"), 0)
+    plant.skip_days(1)
+    expect plant.progress(boiler).outlook == :short(1)
+    plant.sign_off(boiler, "2027-03-01", :watch)
+    expect plant.progress(boiler).outlook == :on_track(day("2027-09-01"), 0)
+  })
+}
+
+test "a screen that's behind can't sign off a stage, or undo a record, that it didn't show" {
+  play(() => {
+    var plant = new_plant()
+    boiler = plant.add_task("Boiler", "2027-03-01", :weekly)
+    plant.skip_days(7)
+    plant.marta.send(plant.recording(boiler, "2027-03-01", :watch, :missed))
+    late_undo = undoing(plant.marta, boiler, "2027-03-01")
+    plant.marta.send(late_undo)
+    expect plant.marta.send(late_undo) fails e and e.message.contains("already been undone")
+
+    plant.sign_off(boiler, "2027-03-01", :watch)
+    expect plant.marta.send(late_undo) fails e and e.code == "changed_elsewhere"
+    expect plant.sign_off(boiler, "2027-03-08", :watch) fails e and e.code == "changed_elsewhere"
+    expect plant.progress(boiler).stages_passed == 1
+  })
+}
