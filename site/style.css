@@ -19,3 +19,4 @@
 .sign-in-again::backdrop { background: var(--background) }
 fieldset[name=code] { display: contents }
 .pair { display: grid; grid-template-columns: repeat(auto-fit, minmax(11rem, 1fr)); gap: 1rem; align-items: start }
+.know-how { white-space: pre-wrap; overflow-wrap: anywhere; max-width: 70ch }

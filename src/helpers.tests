@@ -41,16 +41,13 @@ pub fn Plant.add_task(
   @marta.send(Server.tasks.add(details, Date.parse(first), repeat))
 }
 
-pub fn Plant.progress(self, task_id: Str) -> Progress { progress_of(@marta, task_id) }
-
-fn progress_of(engineer: TestClient, task_id: Str) -> Progress {
-  overview = engineer.send(Server.handovers.overview(engineer.send(Server.account.me()).id))
-  copy (overview.tasks.first_where(task => task.id == task_id) else panic("there's no such task"))
+pub fn Plant.progress(self, task_id: Str) -> Progress {
+  @marta.send(Server.tasks.one(task_id)).progress
 }
 
 // The call that would undo a task's record for one date, as the page now shows it.
 pub fn undoing(engineer: TestClient, task_id: Str, date: Str) -> ExportCall<()> {
-  entries = progress_of(engineer, task_id).entries
+  entries = engineer.send(Server.tasks.one(task_id)).progress.entries
   some(:recorded(result)) = entries.first_where(entry => entry.date == day(date))?.standing
     else panic("that isn't recorded")
   Server.records.undo(Seen.of(ShownRecord { task_id, date: day(date), result }))

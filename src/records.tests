@@ -1,5 +1,6 @@
 import tasks as concurrent
-import server/scenarios { anonymous, kill, start }
+import test_tabs { css }
+import server/scenarios { anonymous, becomes_true, kill, start, wait }
 import ./account { signed_in }
 import ./helpers { day, new_plant, retiring, undoing }
 import ./main { play }
@@ -118,5 +119,74 @@ test "a screen that's behind can't sign off a stage, or undo a record, that it d
     expect plant.marta.send(late_undo) fails e and e.code == "changed_elsewhere"
     expect plant.sign_off(boiler, "2027-03-08", :watch) fails e and e.code == "changed_elsewhere"
     expect plant.progress(boiler).stages_passed == 1
+  })
+}
+
+// ## Through the page
+
+test "an engineer signs off an occasion with a remark, which the successor reads" with test_tabs {
+  play(() => {
+    plant = new_plant()
+    boiler = plant.add_task("Boiler", "2027-03-01", :half_yearly)
+    (hers, his) = (plant.marta.open_tab("/tasks/{boiler}"), plant.sam.open_tab("/tasks/{boiler}"))
+    expect his.count(css("main td button")) == 0
+    hers.click("Record Mar 1, 2027")
+    hers.type(css("textarea"), "Asked good questions.")
+    hers.click("Save record")
+    expect becomes_true(15s, () => his.is_visible("Asked good questions."))
+    for tab in [hers, his] {
+      expect tab.texts(css(".stages strong")) == ["Watched", "Do it supervised", "Do it alone"]
+      expect tab.texts(css(".stages small")) == ["Mar 1, 2027", "Sep 1, 2027", "No date for this"]
+      expect tab.texts(css(".verdict strong, .verdict small"))
+        == ["1 occasion missing", "Sam has 2 stages to pass, with 1 date left up to Oct 29, 2027."]
+      expect tab.texts(css("td .status"))
+        == ["Watched", "Do it supervised", "After the last day", "After the last day"]
+    }
+  })
+}
+
+test "an attempt that needs another go costs a date, until it's undone" with test_tabs {
+  play(() => {
+    plant = new_plant()
+    tab = plant.marta.open_tab("/tasks/{plant.add_task("Boiler", "2027-03-01", :quarterly)}")
+    tab.click("Record Mar 1, 2027")
+    tab.click("Watched, but needs another go")
+    tab.click("Save record")
+    expect tab.texts(css(".verdict strong")) == ["1 occasion missing"]
+    tab.click("Undo Mar 1, 2027")
+    tab.click("Undo record")
+    expect tab.texts(css(".verdict strong")) == ["Hands over Sep 1, 2027"]
+  })
+}
+
+test "a record counts once, whatever the network does, and a second device is told" with test_tabs {
+  play(() => {
+    plant = new_plant()
+    boiler = plant.add_task("Boiler", "2027-03-01", :weekly)
+    laptop = plant.marta.open_tab("/tasks/{boiler}")
+    phone = plant.marta.open_tab("/tasks/{boiler}", browser: "phone")
+    for tab in [laptop, phone] { tab.click("Record Mar 1, 2027") }
+    laptop.set_network(each(:lost_request(1), :lost_reply(1), :repeat(5s)))
+    laptop.click("Save record")
+    wait(45s)
+    expect not laptop.is_visible("Save record")
+    phone.click("Save record")
+    expect phone.is_visible("That occasion is already recorded, so it hasn't been counted again.")
+    expect plant.progress(boiler).stages_passed == 1
+  })
+}
+
+test "she's warned before a sign-off passes over a date that's unrecorded" with test_tabs {
+  play(() => {
+    var plant = new_plant()
+    boiler = plant.add_task("Boiler", "2027-03-01", :weekly)
+    plant.skip_days(8)
+    tab = plant.marta.open_tab("/tasks/{boiler}")
+    tab.click("Record Mar 8, 2027")
+    expect tab.has_text(css("dialog"), "Mar 1, 2027 isn't recorded yet.")
+    tab.click("Save record")
+    expect tab.texts(css("td .status"))[..5]
+      == ["Not used", "Watched", "Do it supervised", "Do it alone", "Spare"]
+    expect not tab.is_visible("Record Mar 1, 2027")
   })
 }

@@ -2,10 +2,12 @@
 import calls
 import time { Date }
 import unicode
-import server/backend { Tx, User }
+import server/backend { Now, Tx, User }
 import server/private_rows { Private }
 import ../share/repeats { Repeat }
 import ./access
+import ./account
+import ./progress { Progress }
 import ./schedule
 import ./state { KnowHow, State, Task, Title }
 
@@ -14,7 +16,37 @@ pub data Details { title: Title, successor_id: Text, know_how: KnowHow }
 // Someone who could take a task over, and how many of this engineer's they have already.
 pub data Candidate { key id: Text, name: Text, task_count: Int }
 
+// One task, with what its screen needs to know about the handover that it's in.
+pub data TaskPage {
+  progress: Progress,
+  details: Details,
+  engineer_id: Text,
+  engineer: Text,
+  is_mine: Bool,
+  today: Date,
+  last_day: Date,
+}
+
 const most_tasks = 300
+
+fn details_of(task: Task) -> Details {
+  Details { title: task.title, successor_id: task.successor_id, know_how: task.know_how }
+}
+
+export query one(user: User, db: State, now: Now, id: Text) -> TaskPage {
+  (task, engineer_id) = access.task(db, user, id)
+  handover = access.handover(db, user, engineer_id)
+  (today, last_day) = (handover.today(now), handover.last_day)
+  TaskPage {
+    progress: progress.describe(db, id, task, today, last_day),
+    details: details_of(task),
+    engineer_id,
+    engineer: account.name_of(db, engineer_id),
+    is_mine: engineer_id == user.id,
+    today,
+    last_day,
+  }
+}
 
 export query candidates(user: User, db: State) -> List<Candidate> {
   _ = access.own_handover(db, user)

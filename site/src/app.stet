@@ -10,6 +10,7 @@ import ./people_screen
 import ./reset_screens
 import ./sign_in { SignInForm }
 import ./start_screen
+import ./task_screen
 
 const config = site.Config {}
 

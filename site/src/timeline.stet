@@ -11,7 +11,9 @@ pub view Timeline(overview: Overview) {
 
 view TaskRow(task: Progress) {
   <li>
-    <div class="name">{task.title}<small>{task.successor}</small></div>
+    <div class="name">
+      <a href="/tasks/{task.id}">{task.title}</a><small>{task.successor}</small>
+    </div>
     <div class="verdict">
       <strong class={outlooks.tone(task.outlook)}>{outlooks.headline(task.outlook)}</strong>
       if outlooks.margin(task.outlook) is some(margin) { <small>{margin}</small> }

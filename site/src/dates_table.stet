@@ -1,0 +1,91 @@
+// A task's dates, with the engineer's buttons for each.
+import calls
+import fields
+import locale
+import time { Date }
+import extra/data_table
+import widgets/dialog
+import ../../src/progress { Entry }
+import ../../src/records { ShownRecord }
+import ../../src/tasks { TaskPage }
+import ./record_dialog { Recording, recording_of }
+import ./standings
+
+data DateRow { date: Date }
+
+DateRow is fields.Fields
+
+pub view DatesTable(page: TaskPage, on.record: Recording) {
+  live columns = [
+    data_table.column("date", "Date", width: 260),
+    data_table.column("standing", "What it's for", cell_class: "wrap", has_data: false),
+    data_table.actions_column("Actions", width: 200),
+  ]
+  live rows = page.progress.entries.map(entry => DateRow { date: entry.date })
+  live table = data_table.table(@rows, row => "{row.date}", @columns, default_sort: "date")
+
+  <data_table.Table table={@table} label="Dates" empty="This task has no dates yet.">
+    view cell(row, field) {
+      entry = page.progress.entries.first_where(it => it.date == row.date) else return
+      match field {
+        "date" => <DateCell entry={entry} today={page.today}/>
+        "standing" => <StandingCell entry={entry}/>
+        else => if page.is_mine {
+          <Actions page={page} entry={entry} on.record={on.record(value)}/>
+        }
+      }
+    }
+  </data_table.Table>
+  if @table.page_count > 1 { <data_table.Footer table={@table}/> }
+}
+
+view DateCell(entry: Entry, today: Date) {
+  <span class="day">"{locale.date(entry.date, :short_weekday)}, {locale.date(entry.date)}"</span>
+  if entry.date == today { " " <span class="badge primary">"Today"</span> }
+  if entry.kind is :rehearsal { " " <span class="badge">"Rehearsal"</span> }
+}
+
+view StandingCell(entry: Entry) {
+  live tone: Literal = match entry.standing {
+    _ if standings.signed_off(entry) is not none => "success"
+    :overdue => "warning"
+    :planned(_) => "primary"
+    else => "muted"
+  }
+
+  <span class="status {@tone}">{standings.words(entry.standing)}</span>
+  if entry.standing is :recorded(result) and not result.remark.is_blank() {
+    <p class="know-how muted">{result.remark}</p>
+  }
+}
+
+view Actions(page: TaskPage, entry: Entry, on.record: Recording) {
+  if entry.is_due and recording_of(page.progress, entry.date) is some(recording) {
+    <button
+      class="small primary"
+      aria-label="Record {locale.date(entry.date)}"
+      on.click={on.record(recording)}
+    >
+      "Record"
+    </button>
+  }
+  if entry.can_undo and entry.standing is :recorded(result) {
+    <UndoButton shown={ShownRecord { task_id: page.progress.id, date: entry.date, result }}/>
+  }
+}
+
+view UndoButton(shown: ShownRecord) {
+  live decision = calls.deciding_on(shown)
+
+  fn undo() {
+    question = "Undo the record for {locale.date(shown.date)}?"
+    detail = "Its remark goes too. You can then record the occasion again."
+    if await dialog.confirm(question, detail: detail, accept: "Undo record", is_destructive: true) {
+      await Server.records.undo(@decision.seen)
+    }
+  }
+
+  <button class="small ghost" aria-label="Undo {locale.date(shown.date)}" on.click={await undo()}>
+    "Undo"
+  </button>
+}

@@ -1,0 +1,74 @@
+// One task: its three stages, what its successor needs to know, and all of its dates.
+import avatar { Avatar }
+import icons { Icon }
+import locale
+import ../../share/stages { Stage }
+import ../../src/progress { Progress }
+import ../../src/tasks
+import ./dates_table { DatesTable }
+import ./layout { Shell }
+import ./outlooks
+import ./record_dialog { RecordDialog, Recording }
+import ./standings { StageIcon }
+
+view TaskScreen(id: Text) at "/tasks/{id}" in Shell {
+  live page = await Server.tasks.one(id)
+  live task = @page.progress
+  var recording: Recording? = none
+
+  <title>{@task.title}</title>
+  <a class="back" href="/handovers/{@page.engineer_id}">
+    <Icon name={icons.arrow_left}/>
+    if @page.is_mine { "My handover" } else { "{@page.engineer}'s handover" }
+  </a>
+  <header>
+    <hgroup>
+      <h1>{@task.title}</h1>
+      <p class="row"><Avatar name={@task.successor}/>"Going to {@task.successor}"</p>
+    </hgroup>
+  </header>
+  <div class="alert verdict {outlooks.tone(@task.outlook)}">
+    <p>
+      <strong>{outlooks.headline(@task.outlook)}</strong>
+      <small>{outlooks.explanation(@task, @page.last_day)}</small>
+    </p>
+  </div>
+  <ol class="stages">
+    for stage in Stage.all key stage { <StageCard task={@task} stage={stage}/> }
+  </ol>
+  if not @page.details.know_how.is_blank() {
+    <section>
+      <h2>"What to know"</h2>
+      <p class="know-how">{@page.details.know_how}</p>
+    </section>
+  }
+  <section>
+    <header><h2>"Dates"</h2></header>
+    <DatesTable page={@page} on.record={@recording = value}/>
+  </section>
+  if @recording is some(recording) {
+    <RecordDialog recording={recording} on.close={@recording = none}/>
+  }
+}
+
+view StageCard(task: Progress, stage: Stage) {
+  live entry = standings.entry_for(task, stage)
+  live is_passed = Int(stage) < task.stages_passed
+
+  <li class="card" class.passed={@is_passed} class.missing={@entry is none}>
+    <span class="disc"><StageIcon stage={stage}/></span>
+    <div>
+      <strong>
+        if @is_passed { {stage.past} } else { {stage.label} }
+      </strong>
+      <small>
+        if @entry is some(entry) {
+          {locale.date(entry.date)}
+          if entry.kind is :rehearsal { " · rehearsal" }
+        } else {
+          "No date for this"
+        }
+      </small>
+    </div>
+  </li>
+}
