@@ -3,7 +3,7 @@ import server/access_test { Customer }
 import server/scenarios { anonymous }
 import server/two_worlds
 import ./account { joined, signed_in }
-import ./helpers { day, retiring, undoing }
+import ./helpers { day, new_plant, retiring, undoing }
 import ./main { play }
 import ./people { invited }
 import ./records { Attempt }
@@ -36,6 +36,25 @@ test "only staff can tell what a member's email address is" with scenarios {
       () => admin.post_call(Server.people.invite("Ann", "ann@example.com", :successor)),
       () => admin.post_call(Server.people.invite("Ann", "amy@example.com", :successor)),
     )
+  })
+}
+
+test "a successor can't tell what's written about a colleague, even on a task that's now theirs"
+    with scenarios {
+  set_time_limit(5m)
+  two_worlds.run(play, worlds => {
+    plant = new_plant()
+    (bo, bo_id) = invited("Bo")
+    task_id = plant.add_task("Boiler", "2027-03-01", :yearly)
+    seen =
+      Seen.of(Attempt { task_id, date: day("2027-03-01"), learner_id: plant.sam_id, stage: :watch })
+    _ = worlds.secretly_either(
+      owner: plant.marta,
+      outsiders: [bo, retiring("Olga").0, anonymous()],
+      () => plant.marta.post_call(Server.records.record(seen, :passed, "Careful")),
+      () => plant.marta.post_call(Server.records.record(seen, :needs_another_go, "Careless")),
+    )
+    plant.reassign(task_id, bo_id)
   })
 }
 

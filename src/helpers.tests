@@ -1,5 +1,5 @@
 // What the tests share. A scene starts on Monday 2027-03-01.
-import calls { ExportCall, Seen }
+import calls { Edit, ExportCall, Seen }
 import time { Date }
 import server/scenarios { TestClient }
 import ../share/repeats { Repeat }
@@ -73,4 +73,9 @@ pub fn Plant.sign_off(self, task_id: Str, date: Str, stage: Stage) {
 pub fn Plant.skip_days(edit self, days: Int) {
   scenarios.move_clock(24h * days)
   (@marta, @sam) = (signed_in("Marta"), signed_in("Sam"))
+}
+
+pub fn Plant.reassign(self, task_id: Str, successor_id: Str) {
+  was = @marta.send(Server.tasks.one(task_id)).details
+  _ = @marta.send(Server.tasks.change(task_id, Edit.of(was, Details { ..was, successor_id })))
 }

@@ -1,5 +1,5 @@
 // Listing a task, and saying who will take it over.
-import calls
+import calls { Edit, Seen }
 import time { Date }
 import unicode
 import server/backend { Now, Tx, User }
@@ -26,6 +26,9 @@ pub data TaskPage {
   today: Date,
   last_day: Date,
 }
+
+// What the engineer knows that she's about to lose.
+pub data Removal { id: Text, details: Details, record_count: Int }
 
 const most_tasks = 300
 
@@ -87,4 +90,23 @@ export mutation add(
   id = tx.new_id()
   db.tasks.insert(id, Private(user.id, task))
   id
+}
+
+// A new successor starts from watching. The last one's records stay, and count again if they
+// return.
+export mutation change(user: User, edit db: State, id: Text, change: Edit<Details>) -> Details {
+  task = access.own_task(db, user, id)
+  details = change.over(details_of(task))
+  Details { title, successor_id, know_how } = details
+  if successor_id != task.successor_id { access.check_successor(db, user, successor_id) }
+  access.save_own_task(edit db, user, id, Task { ..task, title, successor_id, know_how })
+  details
+}
+
+export mutation remove(user: User, edit db: State, seen: Seen<Removal>) {
+  id = seen.value.id
+  task = access.own_task(db, user, id)
+  record_count = task.logbook.occasions.count((_, occasion) => occasion.record is not none)
+  seen.check_unchanged(Removal { id, details: details_of(task), record_count })
+  db.tasks.remove(id)
 }

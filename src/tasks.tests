@@ -60,6 +60,53 @@ test "a successor sees only their own tasks, and only once they have one" {
   })
 }
 
+test "a new successor starts from watching, and the first takes up where they left off" {
+  play(() => {
+    plant = new_plant()
+    (bo, bo_id) = invited("Bo")
+    boiler = plant.add_task("Boiler", "2027-03-01", :quarterly)
+    plant.sign_off(boiler, "2027-03-01", :watch)
+    plant.reassign(boiler, bo_id)
+    expect plant.progress(boiler).outlook == :short(1)
+    expect plant.sam.send(Server.tasks.one(boiler)) fails e and e.kind is :not_found
+
+    his_view = bo.send(Server.tasks.one(boiler)).progress
+    expect his_view.outlook == :short(1) and his_view.entries[0].date == day("2027-06-01")
+    plant.reassign(boiler, plant.sam_id)
+    expect plant.progress(boiler).outlook == :on_track(day("2027-09-01"), 0)
+    expect plant.reassign(boiler, plant.marta_id) fails e and e.message.contains("your own")
+  })
+}
+
+test "a screen that's behind can't sign off the wrong person, or remove a record unseen" {
+  play(() => {
+    plant = new_plant()
+    boiler = plant.add_task("Boiler", "2027-03-01", :quarterly)
+    details = plant.marta.send(Server.tasks.one(boiler)).details
+    plant.reassign(boiler, invited("Bo").1)
+    expect plant.sign_off(boiler, "2027-03-01", :watch) fails e and e.code == "changed_elsewhere"
+
+    plant.reassign(boiler, plant.sam_id)
+    plant.sign_off(boiler, "2027-03-01", :watch)
+    removing = Server.tasks.remove(Seen.of(Removal { id: boiler, details, record_count: 0 }))
+    expect plant.marta.send(removing) fails e and e.code == "changed_elsewhere"
+  })
+}
+
+test "a successor or an admin can't edit or remove a task" {
+  play(() => {
+    plant = new_plant()
+    id = plant.add_task("Boiler", "2027-03-01", :quarterly)
+    details = plant.sam.send(Server.tasks.one(id)).details
+    for reader in [copy plant.sam, signed_in("admin")] {
+      changing = Server.tasks.change(id, Edit.of(details, Details { ..details, title: "Tea" }))
+      expect reader.send(changing) fails e and e.kind is :forbidden
+      removing = Server.tasks.remove(Seen.of(Removal { id, details, record_count: 0 }))
+      expect reader.send(removing) fails e and e.kind is :forbidden
+    }
+  })
+}
+
 // ## Through the page
 
 test "an engineer adds a task, and is told at once that it won't come around enough"
@@ -92,5 +139,27 @@ test "the totals count tasks and missing occasions separately" with test_tabs {
     expect tab.texts(css(".stats dd")) == ["2", "5", "1", "0 of 3"]
     expect tab.texts(css(".verdict strong"))
       == ["3 occasions missing", "2 occasions missing", "Hands over Oct 1, 2027"]
+  })
+}
+
+test "an engineer gives a task to someone else, and then removes it" with test_tabs {
+  play(() => {
+    plant = new_plant()
+    _ = invited("Bo")
+    boiler = plant.add_task("Boiler", "2027-03-01", :quarterly)
+    plant.sign_off(boiler, "2027-03-01", :watch)
+    tab = plant.marta.open_tab("/tasks/{boiler}")
+    tab.click("Edit")
+    tab.type("Successor", "Bo (0 tasks)")
+    tab.type("What they need to know", "The key is in the top drawer.")
+    expect tab.has_text(css("dialog"), "starts by watching")
+    tab.click("Save")
+    expect tab.is_visible("The key is in the top drawer.")
+    expect tab.texts(css("td .status"))[..2] == ["Watched (Sam, an earlier successor)", "Watch"]
+
+    tab.click("Remove")
+    expect tab.is_visible("Its dates and 1 record go with it, for good.")
+    tab.click("Remove task")
+    expect tab.is_visible("No tasks yet")
   })
 }

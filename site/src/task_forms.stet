@@ -1,10 +1,11 @@
-// The form that adds a task.
+// The forms that add a task and edit one.
+import editing { Draft }
 import time { Date }
 import widgets/toasts
 import ../../share/repeats { Repeat }
 import ../../share/stages { stage_count }
 import ../../src/handovers { Overview }
-import ../../src/tasks { Candidate }
+import ../../src/tasks { Candidate, Details }
 import ./layout { Field, FormButtons, FormDialog }
 
 pub view NewTaskDialog(overview: Overview, on.close) {
@@ -31,6 +32,39 @@ pub view NewTaskDialog(overview: Overview, on.close) {
       <RepeatFields today={overview.today} last_day={overview.last_day}/>
       <label>"What they need to know" <textarea name="know_how" rows="3"></textarea></label>
       <FormButtons submit="Add task" on.cancel={on.close()}/>
+    </form>
+  </FormDialog>
+}
+
+pub view EditTaskDialog(id: Text, details: Details, on.close) {
+  live candidates = Server.tasks.candidates()
+  var draft = Draft.of(details)
+
+  <FormDialog title="Edit this task" on.close={on.close()}>
+    <form
+      edits={edit @draft}
+      key={id}
+      on.submit={
+        await Server.tasks.change(id, form)
+        on.close()
+      }
+    >
+      <Field label="Task" value={edit @draft.title} required autofocus/>
+      <label>
+        "Successor"
+        <select value={edit @draft.successor_id}>
+          <CandidateOptions candidates={@candidates else []}/>
+        </select>
+      </label>
+      if @draft.successor_id.text() != details.successor_id {
+        <p class="alert warning">
+          "Progress belongs to a person, so someone who is new to this task starts by watching."
+        </p>
+      }
+      <label>
+        "What they need to know" <textarea value={edit @draft.know_how} rows="5"></textarea>
+      </label>
+      <FormButtons submit="Save" on.cancel={on.close()}/>
     </form>
   </FormDialog>
 }

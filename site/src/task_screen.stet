@@ -1,15 +1,19 @@
 // One task: its three stages, what its successor needs to know, and all of its dates.
 import avatar { Avatar }
+import calls
 import icons { Icon }
 import locale
+import router
+import widgets/dialog
 import ../../share/stages { Stage }
 import ../../src/progress { Progress }
-import ../../src/tasks
+import ../../src/tasks { Removal, TaskPage }
 import ./dates_table { DatesTable }
 import ./layout { Shell }
 import ./outlooks
 import ./record_dialog { RecordDialog, Recording }
 import ./standings { StageIcon }
+import ./task_forms { EditTaskDialog }
 
 view TaskScreen(id: Text) at "/tasks/{id}" in Shell {
   live page = await Server.tasks.one(id)
@@ -26,6 +30,7 @@ view TaskScreen(id: Text) at "/tasks/{id}" in Shell {
       <h1>{@task.title}</h1>
       <p class="row"><Avatar name={@task.successor}/>"Going to {@task.successor}"</p>
     </hgroup>
+    if @page.is_mine { <TaskButtons page={@page}/> }
   </header>
   <div class="alert verdict {outlooks.tone(@task.outlook)}">
     <p>
@@ -48,6 +53,33 @@ view TaskScreen(id: Text) at "/tasks/{id}" in Shell {
   </section>
   if @recording is some(recording) {
     <RecordDialog recording={recording} on.close={@recording = none}/>
+  }
+}
+
+view TaskButtons(page: TaskPage) {
+  live record_count = page.progress.entries.count(entry => entry.standing is :recorded(_))
+  live removal = Removal {
+    id: page.progress.id,
+    details: page.details,
+    record_count: @record_count,
+  }
+
+  live decision = calls.deciding_on(@removal)
+  var is_editing = false
+
+  fn remove() {
+    detail = "Its dates and {@record_count.with_noun("record", "records")} go with it, for good."
+    question = "Remove “{page.details.title}”?"
+    if await dialog.confirm(question, detail: detail, accept: "Remove task", is_destructive: true) {
+      await Server.tasks.remove(@decision.seen)
+      router.replace("/handovers/{page.engineer_id}")
+    }
+  }
+
+  <button class="ghost" on.click={await remove()}><Icon name={icons.trash}/>"Remove"</button>
+  <button on.click={@is_editing = true}><Icon name={icons.pencil}/>"Edit"</button>
+  if @is_editing {
+    <EditTaskDialog id={page.progress.id} details={page.details} on.close={@is_editing = false}/>
   }
 }
 
