@@ -20,6 +20,7 @@ pub data Candidate { key id: Text, name: Text, task_count: Int }
 pub data TaskPage {
   progress: Progress,
   details: Details,
+  removal: Removal,
   engineer_id: Text,
   engineer: Text,
   is_mine: Bool,
@@ -28,12 +29,17 @@ pub data TaskPage {
 }
 
 // What the engineer knows that she's about to lose.
-pub data Removal { id: Text, details: Details, record_count: Int }
+pub data Removal { id: Text, title: Text, record_count: Int }
 
 const most_tasks = 300
 
 fn details_of(task: Task) -> Details {
   Details { title: task.title, successor_id: task.successor_id, know_how: task.know_how }
+}
+
+fn removal_of(id: Str, task: Task) -> Removal {
+  record_count = task.logbook.occasions.count((_, occasion) => occasion.record is not none)
+  Removal { id, title: task.title, record_count }
 }
 
 export query one(user: User, db: State, now: Now, id: Text) -> TaskPage {
@@ -43,6 +49,7 @@ export query one(user: User, db: State, now: Now, id: Text) -> TaskPage {
   TaskPage {
     progress: progress.describe(db, id, task, today, last_day),
     details: details_of(task),
+    removal: removal_of(id, task),
     engineer_id,
     engineer: account.name_of(db, engineer_id),
     is_mine: engineer_id == user.id,
@@ -106,7 +113,6 @@ export mutation change(user: User, edit db: State, id: Text, change: Edit<Detail
 export mutation remove(user: User, edit db: State, seen: Seen<Removal>) {
   id = seen.value.id
   task = access.own_task(db, user, id)
-  record_count = task.logbook.occasions.count((_, occasion) => occasion.record is not none)
-  seen.check_unchanged(Removal { id, details: details_of(task), record_count })
+  seen.check_unchanged(removal_of(id, task))
   db.tasks.remove(id)
 }

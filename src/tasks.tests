@@ -82,13 +82,12 @@ test "a screen that's behind can't sign off the wrong person, or remove a record
   play(() => {
     plant = new_plant()
     boiler = plant.add_task("Boiler", "2027-03-01", :quarterly)
-    details = plant.marta.send(Server.tasks.one(boiler)).details
+    removing = Server.tasks.remove(Seen.of(plant.marta.send(Server.tasks.one(boiler)).removal))
     plant.reassign(boiler, invited("Bo").1)
     expect plant.sign_off(boiler, "2027-03-01", :watch) fails e and e.code == "changed_elsewhere"
 
     plant.reassign(boiler, plant.sam_id)
     plant.sign_off(boiler, "2027-03-01", :watch)
-    removing = Server.tasks.remove(Seen.of(Removal { id: boiler, details, record_count: 0 }))
     expect plant.marta.send(removing) fails e and e.code == "changed_elsewhere"
   })
 }
@@ -101,7 +100,7 @@ test "a successor or an admin can't edit or remove a task" {
     for reader in [copy plant.sam, signed_in("admin")] {
       changing = Server.tasks.change(id, Edit.of(details, Details { ..details, title: "Tea" }))
       expect reader.send(changing) fails e and e.kind is :forbidden
-      removing = Server.tasks.remove(Seen.of(Removal { id, details, record_count: 0 }))
+      removing = Server.tasks.remove(Seen.of(Removal { id, title: "Boiler", record_count: 0 }))
       expect reader.send(removing) fails e and e.kind is :forbidden
     }
   })

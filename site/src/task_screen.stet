@@ -7,7 +7,7 @@ import router
 import widgets/dialog
 import ../../share/stages { Stage }
 import ../../src/progress { Progress }
-import ../../src/tasks { Removal, TaskPage }
+import ../../src/tasks { TaskPage }
 import ./dates_table { DatesTable }
 import ./layout { Shell }
 import ./outlooks
@@ -57,18 +57,12 @@ view TaskScreen(id: Text) at "/tasks/{id}" in Shell {
 }
 
 view TaskButtons(page: TaskPage) {
-  live record_count = page.progress.entries.count(entry => entry.standing is :recorded(_))
-  live removal = Removal {
-    id: page.progress.id,
-    details: page.details,
-    record_count: @record_count,
-  }
-
-  live decision = calls.deciding_on(@removal)
+  live decision = calls.deciding_on(page.removal)
   var is_editing = false
 
   fn remove() {
-    detail = "Its dates and {@record_count.with_noun("record", "records")} go with it, for good."
+    records = page.removal.record_count.with_noun("record", "records")
+    detail = "Its dates and {records} go with it, for good."
     question = "Remove “{page.details.title}”?"
     if await dialog.confirm(question, detail: detail, accept: "Remove task", is_destructive: true) {
       await Server.tasks.remove(@decision.seen)
