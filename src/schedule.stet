@@ -1,8 +1,9 @@
-// Putting dates in a task's logbook.
+// Which dates may go in a task's logbook.
 import calls
 import time { Date }
+import zone
 import ../share/repeats { Repeat }
-import ./logbook { Logbook }
+import ./logbook { Logbook, Occasion }
 
 // A weekly task needs about half of this, even if the last day is five years off.
 const most_occasions = 600
@@ -29,6 +30,37 @@ pub fn add_routine(
   logbook.add_all(dates, :routine)
   check_size(logbook)
 }
+
+// Removes the unrecorded routine dates from today on.
+pub fn clear_routine(edit logbook: Logbook, today: Date) {
+  claim logbook.has_records_of(old logbook)
+
+  unrecorded = Occasion { kind: :routine }
+  for date in logbook.dates() {
+    invariant logbook.has_records_of(old logbook)
+
+    if date >= today and logbook.occasions.get(date) == unrecorded { logbook.remove(date) }
+  }
+}
+
+pub fn move(edit logbook: Logbook, from: Date, to: Date, today: Date) {
+  kind = logbook.occasions.get(from)?.kind
+    else fail calls.invalid("That date has already been moved or removed.")
+  check_near(to, today)
+  logbook.remove(from)
+  check_free(logbook, to)
+  logbook.add(to, kind)
+}
+
+fn check_free(logbook: Logbook, date: Date) {
+  if logbook.occasions.has(date) {
+    fail calls.invalid(
+      "This task already has an occasion on {in_words(date)}, and a day can only count once."
+    )
+  }
+}
+
+fn in_words(date: Date) -> Text { zone.format("%-d %B %Y", date.start_of_day()) }
 
 // A date may be in the past, so that an occasion which has already happened can be recorded.
 fn check_near(date: Date, today: Date) {

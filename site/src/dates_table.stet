@@ -1,6 +1,7 @@
 // A task's dates, with the engineer's buttons for each.
 import calls
 import fields
+import icons { Icon }
 import locale
 import time { Date }
 import extra/data_table
@@ -8,14 +9,17 @@ import widgets/dialog
 import ../../src/progress { Entry }
 import ../../src/records { ShownRecord }
 import ../../src/tasks { TaskPage }
+import ./date_forms { MoveDateDialog }
 import ./record_dialog { Recording, recording_of }
 import ./standings
+import ../../src/dates
 
 data DateRow { date: Date }
 
 DateRow is fields.Fields
 
 pub view DatesTable(page: TaskPage, on.record: Recording) {
+  var moving: Date? = none
   live columns = [
     data_table.column("date", "Date", width: 260),
     data_table.column("standing", "What it's for", cell_class: "wrap", has_data: false),
@@ -31,12 +35,20 @@ pub view DatesTable(page: TaskPage, on.record: Recording) {
         "date" => <DateCell entry={entry} today={page.today}/>
         "standing" => <StandingCell entry={entry}/>
         else => if page.is_mine {
-          <Actions page={page} entry={entry} on.record={on.record(value)}/>
+          <Actions
+            page={page}
+            entry={entry}
+            on.record={on.record(value)}
+            on.move={@moving = entry.date}
+          />
         }
       }
     }
   </data_table.Table>
   if @table.page_count > 1 { <data_table.Footer table={@table}/> }
+  if @moving is some(date) {
+    <MoveDateDialog task_id={page.progress.id} from={date} on.close={@moving = none}/>
+  }
 }
 
 view DateCell(entry: Entry, today: Date) {
@@ -59,18 +71,35 @@ view StandingCell(entry: Entry) {
   }
 }
 
-view Actions(page: TaskPage, entry: Entry, on.record: Recording) {
+view Actions(page: TaskPage, entry: Entry, on.record: Recording, on.move) {
+  live day = locale.date(entry.date)
+
+  fn remove() {
+    if await dialog.confirm("Remove {@day}?", accept: "Remove date", is_destructive: true) {
+      await Server.dates.remove(page.progress.id, entry.date)
+    }
+  }
+
   if entry.is_due and recording_of(page.progress, entry.date) is some(recording) {
-    <button
-      class="small primary"
-      aria-label="Record {locale.date(entry.date)}"
-      on.click={on.record(recording)}
-    >
+    <button class="small primary" aria-label="Record {@day}" on.click={on.record(recording)}>
       "Record"
     </button>
   }
   if entry.can_undo and entry.standing is :recorded(result) {
     <UndoButton shown={ShownRecord { task_id: page.progress.id, date: entry.date, result }}/>
+  }
+  if entry.standing is not :recorded(_) {
+    <button class="small ghost icon" aria-label="Move {@day}" data-tip="Move" on.click={on.move()}>
+      <Icon name={icons.calendar_arrow_down}/>
+    </button>
+    <button
+      class="small ghost icon"
+      aria-label="Remove {@day}"
+      data-tip="Remove"
+      on.click={await remove()}
+    >
+      <Icon name={icons.x}/>
+    </button>
   }
 }
 

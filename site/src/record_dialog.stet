@@ -27,6 +27,7 @@ pub view RecordDialog(recording: Recording, on.close) {
   live attempt = recording.attempt
 
   fn save(outcome: Outcome, remark: Remark) {
+    // allow(unchecked-edit): No refresh changes a Recording.
     await Server.records.record(Seen.of(@attempt), outcome, remark)
     toasts.show("The occasion was recorded.", kind: :success)
   }
@@ -35,6 +36,7 @@ pub view RecordDialog(recording: Recording, on.close) {
     <form
       key={(@attempt.task_id, @attempt.date)}
       on.submit={
+        // allow(unchecked-edit): This adds a record, and the server never replaces one.
         await save(form)
         form.reset()
         on.close()

@@ -8,6 +8,7 @@ import widgets/dialog
 import ../../share/stages { Stage }
 import ../../src/progress { Progress }
 import ../../src/tasks { TaskPage }
+import ./date_forms { AddDatesDialog }
 import ./dates_table { DatesTable }
 import ./layout { Shell }
 import ./outlooks
@@ -19,6 +20,7 @@ view TaskScreen(id: Text) at "/tasks/{id}" in Shell {
   live page = await Server.tasks.one(id)
   live task = @page.progress
   var recording: Recording? = none
+  var is_adding_dates = false
 
   <title>{@task.title}</title>
   <a class="back" href="/handovers/{@page.engineer_id}">
@@ -48,9 +50,19 @@ view TaskScreen(id: Text) at "/tasks/{id}" in Shell {
     </section>
   }
   <section>
-    <header><h2>"Dates"</h2></header>
+    <header>
+      <h2>"Dates"</h2>
+      if @page.is_mine {
+        <button on.click={@is_adding_dates = true}>
+          <Icon name={icons.calendar_plus}/>"Add dates"
+        </button>
+      }
+    </header>
     <DatesTable page={@page} on.record={@recording = value}/>
   </section>
+  if @is_adding_dates {
+    <AddDatesDialog page={@page} on.close={@is_adding_dates = false}/>
+  }
   if @recording is some(recording) {
     <RecordDialog recording={recording} on.close={@recording = none}/>
   }
