@@ -6,6 +6,10 @@ import ./logbook { Logbook, is_rising }
 // `spare` is how many more occasions there are than the handover needs.
 pub type Outlook = handed_over(on: Date) | on_track(on: Date, spare: Int) | short(missing: Int)
 
+pub fn Outlook.missing(self) -> Int {
+  if self is :short(count) { count } else { 0 }
+}
+
 // The dates on which the learner can still pass a stage before the engineer leaves, from the first.
 // One that has gone by isn't counted on, since it may have been missed.
 pub fn chances(logbook: Logbook, learner_id: Str, today: Date, last_day: Date) -> List<Date> {

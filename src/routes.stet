@@ -7,6 +7,7 @@ import ./dates
 import ./handovers
 import ./people
 import ./records
+import ./rehearsals
 import ./reset
 import ./tasks
 import ./state { database }
@@ -25,6 +26,7 @@ pub fn add(edit router: backend.Router) {
   handovers.add_routes(edit router)
   people.add_routes(edit router)
   records.add_routes(edit router)
+  rehearsals.add_routes(edit router)
   reset.add_routes(edit router)
   tasks.add_routes(edit router)
   backend.add_sign_out(edit router, database)

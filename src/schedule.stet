@@ -31,6 +31,31 @@ pub fn add_routine(
   check_size(logbook)
 }
 
+// A rehearsal is only worth arranging if it could count, so any other is refused.
+pub fn add_rehearsals(
+  edit logbook: Logbook,
+  learner_id: Str,
+  dates: [Date],
+  today: Date,
+  last_day: Date,
+) {
+  claim logbook.has_records_of(old logbook)
+
+  for date in dates {
+    invariant logbook.has_records_of(old logbook)
+
+    check_near(date, today)
+    check_free(logbook, date)
+    if date > last_day {
+      fail calls.invalid("{in_words(date)} is after your last day.")
+    }
+
+    logbook.add(date, :rehearsal)
+    check_size(logbook)
+    _ = logbook.stage_to_record(learner_id, date)
+  }
+}
+
 // Removes the unrecorded routine dates from today on.
 pub fn clear_routine(edit logbook: Logbook, today: Date) {
   claim logbook.has_records_of(old logbook)

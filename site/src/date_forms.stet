@@ -1,9 +1,12 @@
-// The forms that add dates to a task, and move one.
+// The forms that add dates and rehearsals to a task, and move a date.
 import locale
 import time { Date }
 import ../../src/dates
+import ../../src/progress { Progress }
+import ../../src/rehearsals
 import ../../src/tasks { TaskPage }
 import ./layout { Field, FormButtons, FormDialog }
+import ./outlooks
 import ./task_forms { RepeatFields }
 
 pub view AddDatesDialog(page: TaskPage, on.close) {
@@ -24,6 +27,36 @@ pub view AddDatesDialog(page: TaskPage, on.close) {
       </label>
       <FormButtons submit="Save dates" on.cancel={on.close()}/>
     </form>
+  </FormDialog>
+}
+
+pub view RehearsalsDialog(task: Progress, on.close) {
+  live suggested = Server.rehearsals.suggest(task.id)
+
+  <FormDialog title="Rehearse: {task.title}" on.close={on.close()}>
+    <p class="muted">
+      "A rehearsal counts like any other occasion. These dates are only suggestions, so change them or leave some blank."
+    </p>
+    if @suggested is some(suggested) {
+      <form
+        key={task.id}
+        on.submit={
+          // allow(unchecked-edit): The fields start from suggestions, and not from what's saved.
+          await Server.rehearsals.add(task.id, form)
+          form.reset()
+          on.close()
+        }
+      >
+        if suggested.size < outlooks.missing(task.outlook) {
+          <p class="alert warning">"There aren't enough days left before your last day."</p>
+        }
+        for i in 0..max(1, suggested.size) {
+          default = suggested.get(i).map(date => "{date}") else ""
+          <Field label="Rehearsal {i + 1}" name="dates" type="date" value={default}/>
+        }
+        <FormButtons submit="Add to the plan" on.cancel={on.close()}/>
+      </form>
+    }
   </FormDialog>
 }
 

@@ -8,7 +8,7 @@ import widgets/dialog
 import ../../share/stages { Stage }
 import ../../src/progress { Progress }
 import ../../src/tasks { TaskPage }
-import ./date_forms { AddDatesDialog }
+import ./date_forms { AddDatesDialog, RehearsalsDialog }
 import ./dates_table { DatesTable }
 import ./layout { Shell }
 import ./outlooks
@@ -21,6 +21,7 @@ view TaskScreen(id: Text) at "/tasks/{id}" in Shell {
   live task = @page.progress
   var recording: Recording? = none
   var is_adding_dates = false
+  var is_rehearsing = false
 
   <title>{@task.title}</title>
   <a class="back" href="/handovers/{@page.engineer_id}">
@@ -39,6 +40,11 @@ view TaskScreen(id: Text) at "/tasks/{id}" in Shell {
       <strong>{outlooks.headline(@task.outlook)}</strong>
       <small>{outlooks.explanation(@task, @page.last_day)}</small>
     </p>
+    if @page.is_mine and @task.outlook is not :handed_over(_) {
+      <button class.primary={@task.outlook is :short(_)} on.click={@is_rehearsing = true}>
+        "Add rehearsals"
+      </button>
+    }
   </div>
   <ol class="stages">
     for stage in Stage.all key stage { <StageCard task={@task} stage={stage}/> }
@@ -60,6 +66,9 @@ view TaskScreen(id: Text) at "/tasks/{id}" in Shell {
     </header>
     <DatesTable page={@page} on.record={@recording = value}/>
   </section>
+  if @is_rehearsing {
+    <RehearsalsDialog task={@task} on.close={@is_rehearsing = false}/>
+  }
   if @is_adding_dates {
     <AddDatesDialog page={@page} on.close={@is_adding_dates = false}/>
   }

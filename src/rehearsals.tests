@@ -1,0 +1,104 @@
+import test_tabs { css }
+import server/scenarios
+import ./account { signed_in }
+import ./helpers { day, new_plant }
+import ./main { play }
+
+with scenarios
+
+const monday = day("2027-03-01")
+
+fn suggestions(taken: [Str], busy: [Str], last_day: Str, wanted: Int) -> List<Text> {
+  var logbook = Logbook {}
+  logbook.add_all(taken.map(day), :routine)
+  days = best_days(logbook, Set.of(busy.map(day)), monday, day(last_day), wanted)
+  spread(days, wanted).map(date => "{date}")
+}
+
+test "suggestions are spread over the weekdays that are free" {
+  expect suggestions([], [], "2027-03-12", 2) == ["2027-03-05", "2027-03-10"]
+  expect suggestions(["2027-03-03"], ["2027-03-04"], "2027-03-07", 2)
+    == ["2027-03-02", "2027-03-05"]
+}
+
+test "when time is short, busy days and weekends are suggested too" {
+  taken: [Str] = ["2027-03-01", "2027-03-02", "2027-03-03"]
+  expect suggestions(taken, ["2027-03-04"], "2027-03-06", 2) == ["2027-03-04", "2027-03-05"]
+  expect suggestions(taken, [], "2027-03-06", 3) == ["2027-03-04", "2027-03-05", "2027-03-06"]
+  expect suggestions(taken, [], "2027-03-04", 3) == ["2027-03-04"]
+  expect suggestions([], [], "2027-02-28", 3).is_empty()
+}
+
+test "each rehearsal makes up for exactly one missing occasion" {
+  play(() => {
+    plant = new_plant()
+    drill = plant.add_task("Drill", "", :once)
+    for (date, missing) in [("2027-10-29", 2), ("2027-03-01", 1), ("2027-06-01", 0)] {
+      plant.marta.send(Server.rehearsals.add(drill, [some(day(date))]))
+      expect plant.progress(drill).outlook.missing() == missing
+    }
+
+    plant.sign_off(drill, "2027-03-01", :watch)
+    expect plant.progress(drill).outlook == :on_track(day("2027-10-29"), 0)
+  })
+}
+
+test "a suggestion avoids a day on which the successor has another task" {
+  play(() => {
+    plant = new_plant()
+    drill = plant.add_task("Drill", "2027-04-01", :half_yearly)
+    first = plant.marta.send(Server.rehearsals.suggest(drill))
+    _ = plant.add_task("Boiler", "{first[0]}", :once)
+    second = plant.marta.send(Server.rehearsals.suggest(drill))
+    expect first.size == 1 and second.size == 1 and first != second
+  })
+}
+
+test "rehearsals are all refused if one of them couldn't count" {
+  play(() => {
+    plant = new_plant()
+    drill = plant.add_task("Drill", "2027-03-01", :once)
+    plant.sign_off(drill, "2027-03-01", :watch)
+    for (date, reason) in [
+      ("2027-10-30", "30 October 2027 is after your last day."),
+      ("2027-03-01", "a day can only count once"),
+      ("2027-05-05", "a day can only count once"),
+      ("2027-02-20", "A later occasion has been signed off."),
+    ] {
+      adding = Server.rehearsals.add(drill, [some(day("2027-05-05")), some(day(date))])
+      expect plant.marta.send(adding) fails e and e.message.contains(reason)
+    }
+
+    expect plant.marta.send(Server.rehearsals.add(drill, [none])) fails e and e.kind is :invalid
+    expect plant.progress(drill).entries.size == 1
+  })
+}
+
+test "a successor or an admin can't add a rehearsal" {
+  play(() => {
+    plant = new_plant()
+    adding = Server.rehearsals.add(plant.add_task("Drill", "", :once), [some(monday)])
+    for reader in [copy plant.sam, signed_in("admin")] {
+      expect reader.send(adding) fails e and e.kind is :forbidden
+    }
+  })
+}
+
+test "an engineer closes a yearly task's gap with the suggested rehearsals" with test_tabs {
+  play(() => {
+    plant = new_plant()
+    tab = plant.marta.open_tab("/tasks/{plant.add_task("Shutdown", "2027-06-14", :yearly)}")
+    tab.click("Add rehearsals")
+    expect tab.count(css("dialog input")) == 2
+    tab.type("Rehearsal 1", "2027-04-06")
+    tab.type("Rehearsal 2", "")
+    tab.click("Add to the plan")
+    expect tab.texts(css(".verdict strong")) == ["1 occasion missing"]
+
+    tab.click("Add rehearsals")
+    expect tab.value("Rehearsal 1") == "2027-07-02"
+    tab.click("Add to the plan")
+    expect tab.texts(css(".stages small"))
+      == ["Apr 6, 2027 · rehearsal", "Jun 14, 2027", "Jul 2, 2027 · rehearsal"]
+  })
+}
