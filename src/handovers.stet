@@ -15,7 +15,9 @@ pub data Overview {
   is_mine: Bool,
   today: Date,
   last_day: Date,
-  tasks: List<Progress>,  // those that the user may see, with the most worrying first
+
+  // Those that the user may see, with the most worrying first. Their dates stop at the last day.
+  tasks: List<Progress>,
 }
 
 export query overview(user: User, db: State, now: Now, engineer_id: Text) -> Overview {
@@ -23,6 +25,7 @@ export query overview(user: User, db: State, now: Now, engineer_id: Text) -> Ove
   (today, last_day) = (handover.today(now), handover.last_day)
   var tasks = access.tasks(db, user, engineer_id)
     .map((id, task) => progress.describe(db, id, task, today, last_day))
+  for edit task in tasks { task.entries.retain(entry => entry.date <= last_day) }
   tasks.sort_by(task => urgency(task.outlook))
 
   Overview {

@@ -9,6 +9,7 @@ import ./handovers
 import ./people { invited }
 import ./progress { Progress }
 import ./records { Attempt, ShownRecord }
+import ./rehearsals
 import ./tasks { Details }
 import ./state { Title }
 
@@ -78,4 +79,30 @@ pub fn Plant.skip_days(edit self, days: Int) {
 pub fn Plant.reassign(self, task_id: Str, successor_id: Str) {
   was = @marta.send(Server.tasks.one(task_id)).details
   _ = @marta.send(Server.tasks.change(task_id, Edit.of(was, Details { ..was, successor_id })))
+}
+
+// A handover as it might stand in the middle of April, with a task in each kind of state.
+pub fn busy_plant() -> Plant {
+  var plant = new_plant()
+  (priya, jonas) = (invited("Priya Raman").1, invited("Jonas Berg").1)
+  water = plant.add_task("Boiler water chemistry", "2027-03-03", :weekly)
+  valves = plant.add_task("Relief valve pop tests", "2027-03-16", :half_yearly)
+  shutdown = plant.add_task("Annual boiler shutdown and inspection", "2027-07-19", :yearly)
+  _ = plant.add_task(
+    "Emissions report to the regulator",
+    "2028-01-31",
+    :yearly,
+    successor_id: priya,
+  )
+  _ = plant.add_task("Cooling tower clean", "2027-04-22", :quarterly, successor_id: priya)
+  _ = plant.add_task("Standby generator load test", "2027-04-09", :monthly, successor_id: jonas)
+  _ = plant.add_task("Steam trap survey", "2027-04-14", :fortnightly, successor_id: jonas)
+  plant.skip_days(44)
+  plant.sign_off(water, "2027-03-03", :watch)
+  plant.marta.send(plant.recording(water, "2027-03-10", :supervised, :needs_another_go))
+  plant.sign_off(water, "2027-03-17", :supervised)
+  plant.sign_off(water, "2027-03-31", :alone)
+  plant.sign_off(valves, "2027-03-16", :watch)
+  plant.marta.send(Server.rehearsals.add(shutdown, [some(day("2027-05-25"))]))
+  plant
 }

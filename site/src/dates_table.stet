@@ -1,7 +1,6 @@
 // A task's dates, with the engineer's buttons for each.
 import calls
 import fields
-import icons { Icon }
 import locale
 import time { Date }
 import extra/data_table
@@ -23,7 +22,7 @@ pub view DatesTable(page: TaskPage, on.record: Recording) {
   live columns = [
     data_table.column("date", "Date", width: 260),
     data_table.column("standing", "What it's for", cell_class: "wrap", has_data: false),
-    data_table.actions_column("Actions", width: 200),
+    data_table.actions_column("Actions", width: 260),
   ]
   live rows = page.progress.entries.map(entry => DateRow { date: entry.date })
   live table = data_table.table(@rows, row => "{row.date}", @columns, default_sort: "date")
@@ -89,16 +88,9 @@ view Actions(page: TaskPage, entry: Entry, on.record: Recording, on.move) {
     <UndoButton shown={ShownRecord { task_id: page.progress.id, date: entry.date, result }}/>
   }
   if entry.standing is not :recorded(_) {
-    <button class="small ghost icon" aria-label="Move {@day}" data-tip="Move" on.click={on.move()}>
-      <Icon name={icons.calendar_arrow_down}/>
-    </button>
-    <button
-      class="small ghost icon"
-      aria-label="Remove {@day}"
-      data-tip="Remove"
-      on.click={await remove()}
-    >
-      <Icon name={icons.x}/>
+    <button class="small ghost" aria-label="Move {@day}" on.click={on.move()}>"Move"</button>
+    <button class="small ghost" aria-label="Remove {@day}" on.click={await remove()}>
+      "Remove"
     </button>
   }
 }

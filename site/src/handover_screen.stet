@@ -35,7 +35,7 @@ view HandoverScreen(engineer_id: Text) at "/handovers/{engineer_id}" in Shell {
     <Totals tasks={@overview.tasks}/>
     <section>
       <h2>"Timeline"</h2>
-      <Timeline overview={@overview}/>
+      <Timeline tasks={@overview.tasks} today={@overview.today} last_day={@overview.last_day}/>
     </section>
   }
   if @is_adding_task {

@@ -7,7 +7,7 @@ pub view StageIcon(stage: Stage) {
   match stage {
     :watch => <Icon name={icons.eye}/>
     :supervised => <Icon name={icons.users}/>
-    :alone => <Icon name={icons.user_check}/>
+    :alone => <Icon name={icons.wrench}/>
   }
 }
 

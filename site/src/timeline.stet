@@ -1,22 +1,123 @@
-// Shows when each task will be handed over, or how far it falls short.
-import ../../src/handovers { Overview }
-import ../../src/progress { Progress }
+// Shows when each task will be handed over, or how far it falls short. A row has a mark for each
+// date up to the last day, and beyond that an empty ring for each occasion that's missing.
+import locale
+import time { Date }
+import ../../share/stages { Stage, stage_count }
+import ../../src/progress { Entry, Progress }
 import ./outlooks
+import ./scale { Scale }
+import ./standings { StageIcon }
 
-pub view Timeline(overview: Overview) {
-  <ul class="timeline">
-    for task in overview.tasks { <TaskRow task={task}/> }
-  </ul>
+pub view Timeline(tasks: [Progress], today: Date, last_day: Date) {
+  live first_dates = tasks.filter_map(task => task.entries.first()?.date)
+  live scale = Scale(@first_dates + [today], last_day)
+
+  <div class="timeline">
+    <Axis scale={@scale} today={today}/>
+    <ul>
+      for task in tasks { <TaskRow task={task} scale={@scale} today={today}/> }
+    </ul>
+    <Legend/>
+  </div>
 }
 
-view TaskRow(task: Progress) {
+view Axis(scale: Scale, today: Date) {
+  <div class="axis" aria-hidden="true">
+    <div class="track">
+      for month in scale.months() key month {
+        <span class="month" style.left="{scale.start_of(month)}%">
+          {locale.month_name(month.month, short: true)}
+          if month.month == 1 or scale.start.months_until(scale.last_day) >= 12 {
+            <small>"{month.year}"</small>
+          }
+        </span>
+      }
+      if today <= scale.last_day {
+        <span class="today-flag" style.left="{scale.middle_of(today)}%">"Today"</span>
+      }
+    </div>
+    <div class="beyond">"Last day"<small>{locale.date(scale.last_day, :month_and_day)}</small></div>
+  </div>
+}
+
+view TaskRow(task: Progress, scale: Scale, today: Date) {
+  live missing = outlooks.missing(task.outlook)
+  live tone = outlooks.tone(task.outlook)
+
   <li>
     <div class="name">
-      <a href="/tasks/{task.id}">{task.title}</a><small>{task.successor}</small>
+      <a href="/tasks/{task.id}">{task.title}</a>
+      <small>{task.successor}</small>
+    </div>
+    <div class="track">
+      for month in scale.months() key month {
+        <span class="gridline" style.left="{scale.start_of(month)}%"></span>
+      }
+      if today <= scale.last_day {
+        <span class="today" style.left="{scale.middle_of(today)}%"></span>
+      }
+      if bar_of(task, scale) is some((from, to)) {
+        <span class="bar {@tone}" style.left="{from}%" style.width="{to - from}%"></span>
+      }
+      for entry in task.entries {
+        <Mark entry={entry} position={scale.middle_of(entry.date)}/>
+      }
+    </div>
+    <div class="beyond">
+      for stage in Stage.all[stage_count - @missing..] key stage {
+        label = "No date for: {stage.label}"
+        <span class="disc missing" role="img" aria-label={label} data-tip={label}>
+          <StageIcon stage={stage}/>
+        </span>
+      }
     </div>
     <div class="verdict">
-      <strong class={outlooks.tone(task.outlook)}>{outlooks.headline(task.outlook)}</strong>
+      <strong class={@tone}>{outlooks.headline(task.outlook)}</strong>
       if outlooks.margin(task.outlook) is some(margin) { <small>{margin}</small> }
     </div>
   </li>
+}
+
+// A bar runs from the first stage to the handover, or off the end if there won't be one.
+fn bar_of(task: Progress, scale: Scale) -> (F64, F64)? {
+  first = try standings.entry_for(task, :watch)
+  end = match task.outlook {
+    :handed_over(on) | :on_track(on, _) => scale.middle_of(on)
+    :short(_) => 100.0
+  }
+
+  (scale.middle_of(first.date), end)
+}
+
+view Mark(entry: Entry, position: F64) {
+  live rehearsal = if entry.kind is :rehearsal { " (rehearsal)" } else { "" }
+  live label = "{locale.date(entry.date)}: {standings.words(entry.standing)}{@rehearsal}"
+  live passed = standings.signed_off(entry)
+  live stage = if entry.standing is :planned(planned) { some(planned) } else { @passed }
+
+  <span
+    class={if @stage is none { "mark tick" } else { "mark disc" }}
+    class.passed={@passed is not none}
+    class.overdue={entry.standing is :overdue}
+    class.rehearsal={entry.kind is :rehearsal}
+    style.left="{position}%"
+    role="img"
+    aria-label={@label}
+    data-tip={@label}
+  >
+    if @stage is some(stage) { <StageIcon stage={stage}/> }
+  </span>
+}
+
+view Legend() {
+  <div class="legend" aria-hidden="true">
+    for stage in Stage.all key stage {
+      <span><span class="disc"><StageIcon stage={stage}/></span>{stage.label}</span>
+    }
+    <span><span class="disc passed"></span>"Signed off"</span>
+    <span><span class="disc rehearsal"></span>"Rehearsal"</span>
+    <span><span class="disc missing"></span>"Missing"</span>
+    <span><span class="tick overdue"></span>"Not recorded"</span>
+    <span><span class="tick"></span>"Other date"</span>
+  </div>
 }

@@ -1,0 +1,70 @@
+// Reads the timeline back, and compares it with answers that were worked out by hand.
+import calls { Edit }
+import test_tabs { BrowserTab, css }
+import server/scenarios
+import ./helpers { busy_plant, day, new_plant }
+import ./main { play }
+import ./handovers
+import ./rehearsals
+
+with scenarios, test_tabs
+
+test "each task shows when it's handed over, or exactly how many occasions it lacks" {
+  play(() => {
+    tab = busy_plant().marta.open_tab("/")
+    expect tab.texts(css(".timeline .name a, .timeline .verdict > *")) == [
+      "Emissions report to the regulator", "3 occasions missing",
+      "Relief valve pop tests", "1 occasion missing",
+      "Annual boiler shutdown and inspection", "1 occasion missing",
+      "Cooling tower clean", "Hands over Oct 22, 2027", "No date to spare",
+      "Standby generator load test", "Hands over Jul 9, 2027", "3 dates to spare",
+      "Steam trap survey", "Hands over May 12, 2027", "12 dates to spare",
+      "Boiler water chemistry", "Handed over Mar 31, 2027",
+    ]
+    rings = [1, 2, 3, 4].map(row => tab.count(css(".timeline li:nth-child({row}) .missing")))
+    expect rings == [3, 1, 1, 0]
+    expect tab.texts(css(".stats dd")) == ["3", "5", "3", "1 of 7"]
+  })
+}
+
+fn style_of(tab: BrowserTab, target: Str) -> Text { tab.attribute(target, "style") else "" }
+
+test "a mark is drawn at its date, and a bar runs from the first stage to the handover" {
+  play(() => {
+    // From the 1st of March through the 19th of April is 50 days, so each takes 2% of the track.
+    plant = new_plant()
+    _ = plant.marta.send(
+      Server.handovers.move_last_day(Edit.of(day("2027-10-29"), day("2027-04-19")))
+    )
+    boiler = plant.add_task("Boiler", "2027-03-01", :monthly)
+    plant.sign_off(boiler, "2027-03-01", :watch)
+    plant.marta.send(Server.rehearsals.add(boiler, [
+      some(day("2027-03-11")), some(day("2027-04-19")),
+    ]))
+
+    tab = plant.marta.open_tab("/")
+    expect tab.count(css(".timeline .mark")) == 4 and tab.texts(css(".month")) == ["Mar", "Apr"]
+    for (kind, label, left) in [
+      (".disc.passed", "Mar 1, 2027: Watched", 1),
+      (".disc.rehearsal", "Mar 11, 2027: Do it supervised (rehearsal)", 21),
+      (".disc:not(.passed)", "Apr 1, 2027: Do it alone", 63),
+      (".tick", "Apr 19, 2027: Spare (rehearsal)", 99),
+    ] {
+      expect style_of(tab, css("{kind}[aria-label='{label}']")) == "left: {left}%;"
+    }
+
+    expect style_of(tab, css(".bar")) == "left: 1%; width: 62%;"
+    expect style_of(tab, css(".today")) == "left: 1%;"
+  })
+}
+
+test "after the last day, a task that wasn't finished still shows what it lacked" {
+  play(() => {
+    var plant = new_plant()
+    plant.sign_off(plant.add_task("Boiler", "2027-03-01", :monthly), "2027-03-01", :watch)
+    plant.skip_days(300)
+    tab = plant.marta.open_tab("/")
+    expect tab.texts(css(".verdict strong")) == ["2 occasions missing"]
+    expect tab.has_text(css("hgroup"), "That has passed") and tab.count(css(".today")) == 0
+  })
+}
