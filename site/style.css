@@ -20,3 +20,6 @@
 fieldset[name=code] { display: contents }
 .pair { display: grid; grid-template-columns: repeat(auto-fit, minmax(11rem, 1fr)); gap: 1rem; align-items: start }
 .know-how { white-space: pre-wrap; overflow-wrap: anywhere; max-width: 70ch }
+a.title { color: inherit; font-weight: 600; text-decoration: none }
+a.title:hover { text-decoration: underline }
+.successors { max-width: 100%; overflow-x: auto }

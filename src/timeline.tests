@@ -12,15 +12,16 @@ with scenarios, test_tabs
 test "each task shows when it's handed over, or exactly how many occasions it lacks" {
   play(() => {
     tab = busy_plant().marta.open_tab("/")
-    expect tab.texts(css(".timeline .name a, .timeline .verdict > *")) == [
-      "Emissions report to the regulator", "3 occasions missing",
-      "Relief valve pop tests", "1 occasion missing",
-      "Annual boiler shutdown and inspection", "1 occasion missing",
-      "Cooling tower clean", "Hands over Oct 22, 2027", "No date to spare",
-      "Standby generator load test", "Hands over Jul 9, 2027", "3 dates to spare",
-      "Steam trap survey", "Hands over May 12, 2027", "12 dates to spare",
-      "Boiler water chemistry", "Handed over Mar 31, 2027",
-    ]
+    expect tab.texts(css(".timeline .name a, .timeline .verdict strong, .timeline .verdict small"))
+      == [
+        "Emissions report to the regulator", "3 occasions missing",
+        "Relief valve pop tests", "1 occasion missing",
+        "Annual boiler shutdown and inspection", "1 occasion missing",
+        "Cooling tower clean", "Hands over Oct 22, 2027", "No date to spare",
+        "Standby generator load test", "Hands over Jul 9, 2027", "3 dates to spare",
+        "Steam trap survey", "Hands over May 12, 2027", "12 dates to spare",
+        "Boiler water chemistry", "Handed over Mar 31, 2027",
+      ]
     rings = [1, 2, 3, 4].map(row => tab.count(css(".timeline li:nth-child({row}) .missing")))
     expect rings == [3, 1, 1, 0]
     expect tab.texts(css(".stats dd")) == ["3", "5", "3", "1 of 7"]
@@ -66,5 +67,45 @@ test "after the last day, a task that wasn't finished still shows what it lacked
     tab = plant.marta.open_tab("/")
     expect tab.texts(css(".verdict strong")) == ["2 occasions missing"]
     expect tab.has_text(css("hgroup"), "That has passed") and tab.count(css(".today")) == 0
+  })
+}
+
+test "the timeline can be narrowed to one successor, and a gap closed from it" {
+  play(() => {
+    tab = busy_plant().marta.open_tab("/")
+    expect tab.texts(css(".successors button"))
+      == ["Everyone", "Jonas Berg (2)", "Priya Raman (2)", "Sam (3)"]
+    tab.click("Priya Raman (2)")
+    expect tab.texts(css(".timeline .name a"))
+      == ["Emissions report to the regulator", "Cooling tower clean"]
+
+    tab.click("Add rehearsals for Emissions report to the regulator")
+    tab.click("Add to the plan")
+    expect tab.count(css(".timeline li .rehearsal")) == 3 and tab.count(css("li .missing")) == 0
+    expect tab.texts(css(".stats dd")) == ["2", "2", "4", "1 of 7"]
+  })
+}
+
+test "the engineer sees what she has to record, and what's next" {
+  play(() => {
+    plant = busy_plant()
+    tab = plant.marta.open_tab("/")
+    expect tab.texts(css(".due a, .due small")) == [
+      "Standby generator load test", "Apr 9 · Jonas Berg",
+      "Steam trap survey", "Today · Jonas Berg",
+    ]
+    expect tab.texts(css(".upcoming small, .upcoming .badge")) == [
+      "Apr 22 · Priya Raman", "Watch",
+      "Apr 28 · Jonas Berg", "Do it supervised",
+      "May 9 · Jonas Berg", "Watch",
+    ]
+
+    tab.click("Record Standby generator load test")
+    tab.click("Save record")
+    expect tab.texts(css(".due a")) == ["Steam trap survey"]
+    expect tab.is_visible("Hands over Jun 9, 2027")
+
+    his = plant.sam.open_tab("/handovers/{plant.marta_id}")
+    expect his.count(css(".timeline li")) == 3 and his.count(css("main button")) == 0
   })
 }

@@ -5,12 +5,17 @@ import locale
 import time { Date }
 import ../../src/handovers { Overview }
 import ../../src/progress { Progress }
+import ./date_forms { RehearsalsDialog }
 import ./layout { Field, FormButtons, FormDialog, Shell }
 import ./outlooks
 import ./task_forms { NewTaskDialog }
 import ./timeline { Timeline }
+import ./to_do { ToDo }
 
-view HandoverScreen(engineer_id: Text) at "/handovers/{engineer_id}" in Shell {
+view HandoverScreen(
+  engineer_id: Text,
+  edit successor: Text = "",
+) at "/handovers/{engineer_id}" in Shell {
   live overview = await Server.handovers.overview(engineer_id)
   live title = if @overview.is_mine { "My handover" } else { "{@overview.engineer}'s handover" }
   var is_moving_last_day = false
@@ -33,16 +38,52 @@ view HandoverScreen(engineer_id: Text) at "/handovers/{engineer_id}" in Shell {
     <NoTasks is_mine={@overview.is_mine}/>
   } else {
     <Totals tasks={@overview.tasks}/>
-    <section>
-      <h2>"Timeline"</h2>
-      <Timeline tasks={@overview.tasks} today={@overview.today} last_day={@overview.last_day}/>
-    </section>
+    if @overview.is_mine { <ToDo tasks={@overview.tasks} today={@overview.today}/> }
+    <TimelineSection overview={@overview} successor_id={edit @successor}/>
   }
   if @is_adding_task {
     <NewTaskDialog overview={@overview} on.close={@is_adding_task = false}/>
   }
   if @is_moving_last_day {
     <LastDayDialog last_day={@overview.last_day} on.close={@is_moving_last_day = false}/>
+  }
+}
+
+// The buttons for successors show how the tasks are shared out, and narrow the timeline to one's.
+view TimelineSection(overview: Overview, edit successor_id: Text) {
+  live successors = Map
+    .of(overview.tasks, task => (task.successor_id, task.successor))
+    .into_list()
+    .sorted_by(((_, name)) => copy name)
+  live theirs = overview.tasks.filter(task => task.successor_id == @successor_id)
+  var rehearsing: Text? = none
+
+  <section>
+    <header>
+      <h2>"Timeline"</h2>
+      if @successors.size > 1 {
+        <div class="segmented successors" role="group" aria-label="Successor">
+          <button aria-pressed={@theirs.is_empty()} on.click={@successor_id = ""}>
+            "Everyone"
+          </button>
+          for (id, name) in @successors key id {
+            <button aria-pressed={id == @successor_id} on.click={@successor_id = id}>
+              "{name} ({overview.tasks.count(task => task.successor_id == id)})"
+            </button>
+          }
+        </div>
+      }
+    </header>
+    <Timeline
+      tasks={if @theirs.is_empty() { overview.tasks } else { @theirs }}
+      today={overview.today}
+      last_day={overview.last_day}
+      may_rehearse={overview.is_mine}
+      on.rehearse={@rehearsing = value}
+    />
+  </section>
+  if overview.tasks.first_where(task => task.id == @rehearsing) is some(task) {
+    <RehearsalsDialog task={task} on.close={@rehearsing = none}/>
   }
 }
 

@@ -13,9 +13,8 @@ li { min-height: 3.9rem; break-inside: avoid }
 li:hover { background: var(--muted) }
 
 .name { grid-area: name; align-self: center; padding: .5rem 1.25rem .5rem 0; overflow-wrap: anywhere }
-.name a { color: inherit; font-weight: 600; text-decoration: none }
-.name a:hover { text-decoration: underline }
 .verdict { grid-area: verdict; align-self: center; padding-left: .9rem; font-size: .9rem }
+.verdict button { display: block; font-size: .82rem }
 .track { grid-area: track; position: relative }
 .track > * { position: absolute }
 
@@ -71,7 +70,7 @@ li .beyond {
   .axis { grid-template: "track beyond" / 1fr 5rem }
   .name { padding: .7rem 0 0 }
   .verdict { padding: 0 }
-  .name small, .verdict small { display: inline; margin-left: .5rem }
+  .name small, .verdict small, .verdict button { display: inline; margin-left: .5rem }
   .track { margin-left: .6rem }
   .beyond { padding-left: .7rem }
   .month:nth-child(even) { display: none }

@@ -8,14 +8,32 @@ import ./outlooks
 import ./scale { Scale }
 import ./standings { StageIcon }
 
-pub view Timeline(tasks: [Progress], today: Date, last_day: Date) {
+pub view Timeline(
+  tasks: [Progress],
+  today: Date,
+  last_day: Date,
+  may_rehearse: Bool,
+  on.rehearse: Text,
+) {
   live first_dates = tasks.filter_map(task => task.entries.first()?.date)
   live scale = Scale(@first_dates + [today], last_day)
 
   <div class="timeline">
     <Axis scale={@scale} today={today}/>
     <ul>
-      for task in tasks { <TaskRow task={task} scale={@scale} today={today}/> }
+      for task in tasks {
+        <TaskRow task={task} scale={@scale} today={today}>
+          if may_rehearse and task.outlook is :short(_) {
+            <button
+              class="link"
+              aria-label="Add rehearsals for {task.title}"
+              on.click={on.rehearse(task.id)}
+            >
+              "Add rehearsals"
+            </button>
+          }
+        </TaskRow>
+      }
     </ul>
     <Legend/>
   </div>
@@ -40,13 +58,13 @@ view Axis(scale: Scale, today: Date) {
   </div>
 }
 
-view TaskRow(task: Progress, scale: Scale, today: Date) {
+view TaskRow(task: Progress, scale: Scale, today: Date, children: view()) {
   live missing = outlooks.missing(task.outlook)
   live tone = outlooks.tone(task.outlook)
 
   <li>
     <div class="name">
-      <a href="/tasks/{task.id}">{task.title}</a>
+      <a class="title" href="/tasks/{task.id}">{task.title}</a>
       <small>{task.successor}</small>
     </div>
     <div class="track">
@@ -74,6 +92,7 @@ view TaskRow(task: Progress, scale: Scale, today: Date) {
     <div class="verdict">
       <strong class={@tone}>{outlooks.headline(task.outlook)}</strong>
       if outlooks.margin(task.outlook) is some(margin) { <small>{margin}</small> }
+      children()
     </div>
   </li>
 }
