@@ -12,13 +12,21 @@ pub type UserName = state.UserName
 pub fn name_of(db: State, user_id: Str) -> Text { db.names.get(user_id) else "" }
 
 // Who is signed in, and which screens are for them.
-pub data Me { id: Text, name: UserName, has_handover: Bool, is_staff: Bool, is_admin: Bool }
+pub data Me {
+  id: Text,
+  name: UserName,
+  has_handover: Bool,
+  is_learner: Bool,
+  is_staff: Bool,
+  is_admin: Bool,
+}
 
 export query me(user: User, db: State) -> Me {
   Me {
     id: user.id,
     name: db.names.get(user.id) else panic("every account has a name"),
     has_handover: db.handovers.has(user.id),
+    is_learner: not access.teachers(db, user).is_empty(),
     is_staff: user.role >= Role.engineer.rank(),
     is_admin: access.is_admin(user),
   }

@@ -15,17 +15,18 @@ pub data Overview {
   is_mine: Bool,
   today: Date,
   last_day: Date,
-
-  // Those that the user may see, with the most worrying first. Their dates stop at the last day.
-  tasks: List<Progress>,
+  tasks: List<Progress>,  // those that the user may see, with the most worrying first
 }
 
 export query overview(user: User, db: State, now: Now, engineer_id: Text) -> Overview {
+  describe(db, user, now, engineer_id).up_to_last_day()
+}
+
+pub fn describe(db: State, user: User, now: Moment, engineer_id: Str) -> Overview {
   handover = access.handover(db, user, engineer_id)
   (today, last_day) = (handover.today(now), handover.last_day)
   var tasks = access.tasks(db, user, engineer_id)
     .map((id, task) => progress.describe(db, id, task, today, last_day))
-  for edit task in tasks { task.entries.retain(entry => entry.date <= last_day) }
   tasks.sort_by(task => urgency(task.outlook))
 
   Overview {
@@ -36,6 +37,13 @@ export query overview(user: User, db: State, now: Now, engineer_id: Text) -> Ove
     last_day,
     tasks,
   }
+}
+
+// Leaves out the dates that a timeline has no place for.
+pub fn Overview.up_to_last_day(self) -> Overview {
+  var shorter = copy self
+  for edit task in shorter.tasks { task.entries.retain(entry => entry.date <= @last_day) }
+  shorter
 }
 
 // Puts the tasks that lack most first, then those that finish latest, and then the finished ones.

@@ -2,9 +2,10 @@
 import calls { CallError }
 import router
 import site
-import ../../src/account
+import ../../src/account { Me }
 import ./layout { Doorway, Shell }
 import ./account_screen
+import ./agenda_screen
 import ./handover_screen
 import ./people_screen
 import ./reset_screens
@@ -18,15 +19,14 @@ const config = site.Config {}
 view Home() at "/" in Shell {
   live me = await Server.account.me()
 
-  task go_on {
-    if @me.has_handover {
-      router.replace("/handovers/{@me.id}")
-    } else if @me.is_staff {
-      router.replace("/start")
-    }
-  }
+  task go_on { router.replace(first_screen(@me)) }
 
   <title>"Handover"</title>
+}
+
+fn first_screen(me: Me) -> Href {
+  if me.has_handover { return "/handovers/{me.id}" }
+  if me.is_staff and not me.is_learner { "/start" } else { "/dates" }
 }
 
 // This takes a screen's place if there's no such address, or if a query that the screen awaits is

@@ -34,6 +34,14 @@ pub view Shell(children: view()) in Layout {
 
   task live { await Server.follow_changes() }
 
+  // Every outlook depends on today's date, which changes with nothing being saved.
+  task follow_the_date {
+    loop {
+      await sleep(15m)
+      Server.refresh()
+    }
+  }
+
   <div class="shell">
     <header>
       <a class="brand" href="/"><Icon name={icons.hard_hat}/>"Handover"</a>
@@ -42,6 +50,9 @@ pub view Shell(children: view()) in Layout {
           <NavLink to="/handovers/{@me.id}"><Icon name={icons.chart_gantt}/>"My handover"</NavLink>
         } else if @me.is_staff {
           <NavLink to="/start"><Icon name={icons.chart_gantt}/>"My handover"</NavLink>
+        }
+        if @me.is_learner or not @me.is_staff {
+          <NavLink to="/dates"><Icon name={icons.calendar_days}/>"My dates"</NavLink>
         }
         if @me.is_staff {
           <NavLink to="/people"><Icon name={icons.contact}/>"People"</NavLink>

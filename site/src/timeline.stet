@@ -12,7 +12,7 @@ pub view Timeline(
   tasks: [Progress],
   today: Date,
   last_day: Date,
-  may_rehearse: Bool,
+  may_rehearse: Bool = false,
   on.rehearse: Text,
 ) {
   live first_dates = tasks.filter_map(task => task.entries.first()?.date)

@@ -1,0 +1,68 @@
+// A successor's next dates, and the timeline of the tasks that they're taking over.
+import icons { Icon }
+import locale
+import ../../src/agenda { Appointment }
+import ./layout { Shell }
+import ./standings { StageIcon }
+import ./timeline { Timeline }
+
+view AgendaScreen() at "/dates" in Shell {
+  live agenda = await Server.agenda.mine()
+
+  <title>"My dates"</title>
+  <hgroup>
+    <h1>"My dates"</h1>
+    <p>"You watch each task, then do it supervised, and then do it alone."</p>
+  </hgroup>
+  if @agenda.handovers.is_empty() {
+    <p class="empty">"No task has been passed to you yet. When one is, its dates will be here."</p>
+  } else if @agenda.appointments.is_empty() {
+    <p class="empty">"Your tasks have no dates coming up."</p>
+  }
+  <ol class="appointments">
+    for appointment in @agenda.appointments key (appointment.task_id, appointment.date) {
+      <AppointmentCard appointment={appointment}/>
+    }
+  </ol>
+  for handover in @agenda.handovers {
+    <section>
+      <h2>"Taking over from {handover.engineer}"</h2>
+      <Timeline tasks={handover.tasks} today={handover.today} last_day={handover.last_day}/>
+    </section>
+  }
+}
+
+view AppointmentCard(appointment: Appointment) {
+  live date = appointment.date
+
+  <li class="card" class.soon={appointment.days_away < 7}>
+    <time datetime="{@date}">
+      <small>{locale.date(@date, :short_month)}</small>
+      <strong>"{@date.day}"</strong>
+      <small>{locale.date(@date, :short_weekday)}</small>
+    </time>
+    <div>
+      <a class="title" href="/tasks/{appointment.task_id}">{appointment.title}</a>
+      <p class="stage">
+        if appointment.stage is some(stage) {
+          <StageIcon stage={stage}/>{stage.label}
+        } else {
+          <Icon name={icons.circle_check}/>"It's yours now"
+        }
+      </p>
+      <small class="when">
+        {how_soon(appointment.days_away)}
+        if appointment.kind is :rehearsal { " · rehearsal" }
+        if appointment.stage is not none { " · from {appointment.engineer}" }
+      </small>
+    </div>
+  </li>
+}
+
+fn how_soon(days: Int) -> Text {
+  match days {
+    0 => "Today"
+    1 => "Tomorrow"
+    else => "In {days} days"
+  }
+}

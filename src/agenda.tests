@@ -1,0 +1,57 @@
+import test_tabs { css }
+import server/scenarios { wait }
+import ./account { signed_in }
+import ./helpers { busy_plant, day, new_plant, retiring }
+import ./main { play }
+import ./people { invited }
+import ./tasks { Details }
+
+with scenarios, test_tabs
+
+test "a successor sees their own next dates in order, and what each is for" {
+  play(() => {
+    tab = busy_plant().sam.open_tab("/")
+    expect tab.texts(css(".appointments a, .appointments .stage, .appointments .when")) == [
+      "Boiler water chemistry", "It's yours now", "Today",
+      "Annual boiler shutdown and inspection", "Watch", "In 41 days · rehearsal · from Marta",
+      "Annual boiler shutdown and inspection", "Do it supervised", "In 96 days · from Marta",
+      "Relief valve pop tests", "Do it supervised", "In 155 days · from Marta",
+    ]
+    expect tab.texts(css("li:nth-child(2) time > *")) == ["May", "25", "Tue"]
+    expect tab.texts(css(".verdict strong"))
+      == ["1 occasion missing", "1 occasion missing", "Handed over Mar 31, 2027"]
+    expect not tab.received_text().contains("Priya")
+  })
+}
+
+test "dates from two engineers are merged, and an admin's list has only their own" {
+  play(() => {
+    plant = new_plant()
+    _ = plant.add_task("Boiler", "2027-03-02", :half_yearly)
+    _ = plant.add_task("Pumps", "2027-03-03", :once, successor_id: invited("Bo").1)
+    details = Details { title: "Chiller", successor_id: plant.sam_id, know_how: "" }
+    _ = retiring("Olga").0.send(Server.tasks.add(details, day("2027-03-11"), :once))
+    signed_in("admin").send(Server.people.set_role(plant.sam_id, :admin))
+    expect signed_in("Sam").open_tab("/dates").texts(css(".when"))
+      == ["Tomorrow · from Marta", "In 10 days · from Olga", "In 185 days · from Marta"]
+  })
+}
+
+test "a screen that's left open overnight moves on to the new day" {
+  set_time_limit(2m)
+  play(() => {
+    plant = new_plant()
+    _ = plant.add_task("Boiler", "2027-03-02", :once)
+    scenarios.move_clock(14h + 50m)
+    tab = signed_in("Sam").open_tab("/")
+    expect tab.texts(css(".when")) == ["Tomorrow · from Marta"]
+    wait(16m)
+    expect tab.texts(css(".when")) == ["Today · from Marta"]
+  })
+}
+
+test "someone with no tasks is told so" {
+  play(() => {
+    expect invited("Bo").0.open_tab("/").has_text(css(".empty"), "No task has been passed to you")
+  })
+}
