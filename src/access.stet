@@ -27,6 +27,15 @@ pub fn handover(db: State, user: User, engineer_id: Str) -> Handover {
   db.handovers.get(engineer_id) else fail calls.not_found(no_handover)
 }
 
+// The ids of everyone who has a handover.
+pub fn all_engineers(db: State, user: User) -> List<Text> {
+  if not is_admin(user) {
+    fail calls.forbidden("Only an admin can see every handover.")
+  }
+
+  db.handovers.all().keys()
+}
+
 // The ids of the engineers who have named the user as a successor.
 pub fn teachers(db: State, user: User) -> Set<Text> {
   Set.of(db.tasks.all_with_key(it => it.successor, user.id).map(row => row.value().owner))

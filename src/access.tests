@@ -1,6 +1,6 @@
 import calls { Seen }
 import server/access_test { Customer }
-import server/scenarios { anonymous }
+import server/scenarios { TestClient, anonymous }
 import server/two_worlds
 import ./account { joined, signed_in }
 import ./helpers { day, new_plant, retiring, undoing }
@@ -60,31 +60,35 @@ test "a successor can't tell what's written about a colleague, even on a task th
 
 // List what a lower role may use after `except`, so that a route that's added later is refused too.
 const only_for_admins = """
-  /_calls/people/* except /_calls/people/list /_calls/people/invite /_calls/people/withdraw
+  /_calls/handovers/all /_calls/people/* except /_calls/people/list /_calls/people/invite /_calls/people/withdraw
   /_calls/people/set_disabled
   """
 
 // This is called for each of two users, on one server. If the test can't make an export work, it
 // prints a line to add here, and a release waits for that.
 fn set_up_users(name: Str) -> Customer {
-  (user, signed_out, admin) = (retiring(name).0, joined("old-{name}"), signed_in("admin"))
+  ((user, user_id), signed_out, admin) = (retiring(name), joined("old-{name}"), signed_in("admin"))
   expect signed_out.post("/_calls/sign_out", "").status() == 204
-  ((clerk, _), (leaver, leaver_id)) =
-    (invited("clerk-{name}", :engineer), invited("left-{name}", :engineer))
+  ((clerk, _), (leaver, leaver_id)) = (retiring("clerk-{name}"), invited("left-{name}", :engineer))
   (successor, successor_id) = invited("new-{name}")
-  for id in [successor_id, copy leaver_id] {
-    details = Details { title: "Boiler of {name}", successor_id: id, know_how: "Ask {name}" }
-    task_id = user.send(Server.tasks.add(details, day("2027-03-01"), :monthly))
-    attempt = Attempt { task_id, date: day("2027-03-01"), learner_id: id, stage: :watch }
-    user.send(Server.records.record(Seen.of(attempt), :passed, "Seen by {name}"))
-    user.send(undoing(user, task_id, "2027-03-01"))
-    user.send(Server.records.record(Seen.of(attempt), :passed, "Seen by {name}"))
-  }
-
+  teach(user, successor_id, name)
+  teach(user, leaver_id, name)
+  teach(clerk, user_id, name)
   Customer {
     people: [user, successor],
     staff: [copy admin, copy clerk],  // They may see every user's data.
+    staff_only: ["/_calls/handovers/all"],
     refused: [(signed_out, "/_calls/account/me"), (clerk, only_for_admins)],
     leavers: [(leaver, admin.new_call(Server.people.set_disabled(leaver_id, true)))],
   }
+}
+
+// Adds a task that has a record, by calls that the test can then copy.
+fn teach(engineer: TestClient, learner_id: Str, name: Str) {
+  details = Details { title: "Boiler of {name}", successor_id: learner_id, know_how: "Ask {name}" }
+  task_id = engineer.send(Server.tasks.add(details, day("2027-03-01"), :monthly))
+  seen = Seen.of(Attempt { task_id, date: day("2027-03-01"), learner_id, stage: :watch })
+  engineer.send(Server.records.record(seen, :passed, "Seen by {name}"))
+  engineer.send(undoing(engineer, task_id, "2027-03-01"))
+  engineer.send(Server.records.record(seen, :passed, "Seen by {name}"))
 }

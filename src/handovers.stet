@@ -1,5 +1,6 @@
 // An engineer's handover as a whole, and her last day.
 import calls { Edit }
+import fields
 import time { Date }
 import tzdata
 import server/backend { Now, Staff, Tx, User }
@@ -53,6 +54,34 @@ fn urgency(outlook: Outlook) -> (Int, Int) {
     :on_track(on, _) => (1, -on.day_number())
     :handed_over(on) => (2, -on.day_number())
   }
+}
+
+// A handover's totals, for the admin's list.
+pub data Summary {
+  engineer_id: Text,
+  engineer: Text,
+  last_day: Date,
+  tasks: Int,
+  handed_over: Int,
+  short: Int,
+  missing: Int,
+}
+
+pub Summary is fields.Fields
+
+export query all(user: User, db: State, now: Now) -> List<Summary> {
+  access.all_engineers(db, user).map(id => {
+    Overview { engineer_id, engineer, last_day, tasks, .. } = describe(db, user, now, id)
+    Summary {
+      engineer_id,
+      engineer,
+      last_day,
+      tasks: tasks.size,
+      handed_over: tasks.count(task => task.outlook is :handed_over(_)),
+      short: tasks.count(task => task.outlook is :short(_)),
+      missing: tasks.sum(task => task.outlook.missing()),
+    }
+  })
 }
 
 // `zone` comes from the browser, and not from the engineer, so one that's unknown isn't refused.

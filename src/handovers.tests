@@ -1,7 +1,7 @@
 import test_tabs { css }
 import server/scenarios { anonymous, wait }
 import ./account { signed_in }
-import ./helpers { day, retiring }
+import ./helpers { busy_plant, day, retiring }
 import ./main { play }
 import ./people { invited }
 
@@ -60,5 +60,22 @@ test "today is the date at the plant" {
     marta.send(Server.handovers.start(day("2027-10-29"), zone))
     wait(3h)
     expect marta.send(Server.handovers.overview(id)).today == day(today)
+  })
+}
+
+test "an admin sees each handover's totals, soonest first, and can only read one" with test_tabs {
+  play(() => {
+    expect signed_in("admin").open_tab("/").is_visible("Nobody has started one yet")
+    plant = busy_plant()
+    _ = retiring("Olga", "2027-06-30")
+    tab = signed_in("admin").open_tab("/")
+    expect tab.texts(css("tbody td")) == [
+      "Olga", "Jun 30, 2027", "0", "0", "0", "0",
+      "Marta", "Oct 29, 2027", "7", "1", "3", "5",
+    ]
+    tab.click("Marta")
+    expect tab.count(css(".timeline li")) == 7
+    expect tab.count(css("main button")) == tab.count(css(".successors button"))
+    expect plant.marta.send(Server.handovers.all()) fails e and e.kind is :forbidden
   })
 }

@@ -7,6 +7,7 @@ import ./layout { Doorway, Shell }
 import ./account_screen
 import ./agenda_screen
 import ./handover_screen
+import ./handovers_screen
 import ./people_screen
 import ./reset_screens
 import ./sign_in { SignInForm }
@@ -26,6 +27,7 @@ view Home() at "/" in Shell {
 
 fn first_screen(me: Me) -> Href {
   if me.has_handover { return "/handovers/{me.id}" }
+  if me.is_admin { return "/handovers" }
   if me.is_staff and not me.is_learner { "/start" } else { "/dates" }
 }
 

@@ -54,6 +54,9 @@ pub view Shell(children: view()) in Layout {
         if @me.is_learner or not @me.is_staff {
           <NavLink to="/dates"><Icon name={icons.calendar_days}/>"My dates"</NavLink>
         }
+        if @me.is_admin {
+          <NavLink to="/handovers"><Icon name={icons.factory}/>"All handovers"</NavLink>
+        }
         if @me.is_staff {
           <NavLink to="/people"><Icon name={icons.contact}/>"People"</NavLink>
         }
