@@ -24,6 +24,7 @@ Progress:
 
 The forecast:
 - Every task that can't be handed over by her last day shows exactly how many occasions are missing. That's the stages still to pass, less the unrecorded dates from today through her last day.
+- A task whose successor has left by her last day needs a new one, and shows how many occasions someone new would lack.
 - Every other task shows the day that it was handed over, or will be.
 
 ## Other rules

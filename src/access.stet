@@ -106,7 +106,7 @@ pub fn check_successor(db: State, user: User, successor_id: Str) {
     fail calls.invalid("You can't be your own successor.", field: "successor_id")
   }
 
-  if not db.names.has(successor_id) {
+  if not db.names.has(successor_id) or db.leavers.has(successor_id) {
     fail calls.invalid("Choose a successor from the list.", field: "successor_id")
   }
 }

@@ -1,14 +1,8 @@
 // When a task will be handed over, or how far it falls short.
 import time { Date }
+import ../share/outlook { Outlook }
 import ../share/stages { stage_count }
 import ./logbook { Logbook, is_rising }
-
-// `spare` is how many more occasions there are than the handover needs.
-pub type Outlook = handed_over(on: Date) | on_track(on: Date, spare: Int) | short(missing: Int)
-
-pub fn Outlook.missing(self) -> Int {
-  if self is :short(count) { count } else { 0 }
-}
 
 // The dates on which the learner can still pass a stage before the engineer leaves, from the first.
 // One that has gone by isn't counted on, since it may have been missed.
@@ -22,7 +16,7 @@ pub fn chances(logbook: Logbook, learner_id: Str, today: Date, last_day: Date) -
   logbook.open_dates(learner_id).filter(date => today <= date <= last_day)
 }
 
-pub fn outlook(logbook: Logbook, learner_id: Str, today: Date, last_day: Date) -> Outlook {
+pub fn outlook_for(logbook: Logbook, learner_id: Str, today: Date, last_day: Date) -> Outlook {
   spec needed = stage_count - logbook.stages_passed(learner_id)
   spec available = chances(logbook, learner_id, today, last_day)
   claim match result {
@@ -30,6 +24,7 @@ pub fn outlook(logbook: Logbook, learner_id: Str, today: Date, last_day: Date) -
     :on_track(on, spare) =>
       needed > 0 and spare >= 0 and spare == available.size - needed and on == available[needed - 1]
     :short(missing) => missing > 0 and missing == needed - available.size
+    :vacant(_) => false
   }
 
   // She's never told to count on a day that has gone, or on which she'll have left.

@@ -4,9 +4,9 @@ import fields
 import time { Date }
 import tzdata
 import server/backend { Now, Staff, Tx, User }
+import ../share/outlook { Outlook }
 import ./access
 import ./account
-import ./forecast { Outlook }
 import ./progress { Progress }
 import ./state { Handover, State }
 
@@ -27,7 +27,7 @@ pub fn describe(db: State, user: User, now: Moment, engineer_id: Str) -> Overvie
   handover = access.handover(db, user, engineer_id)
   (today, last_day) = (handover.today(now), handover.last_day)
   var tasks = access.tasks(db, user, engineer_id)
-    .map((id, task) => progress.describe(db, id, task, today, last_day))
+    .map((id, task) => progress.describe(db, id, task, handover, today))
   tasks.sort_by(task => urgency(task.outlook))
 
   Overview {
@@ -47,9 +47,11 @@ pub fn Overview.up_to_last_day(self) -> Overview {
   shorter
 }
 
-// Puts the tasks that lack most first, then those that finish latest, and then the finished ones.
+// Puts first the tasks that have no successor, then those that lack most, then those that finish
+// latest, and then the finished ones.
 fn urgency(outlook: Outlook) -> (Int, Int) {
   match outlook {
+    :vacant(missing) => (-1, -missing)
     :short(missing) => (0, -missing)
     :on_track(on, _) => (1, -on.day_number())
     :handed_over(on) => (2, -on.day_number())
@@ -78,7 +80,7 @@ export query all(user: User, db: State, now: Now) -> List<Summary> {
       last_day,
       tasks: tasks.size,
       handed_over: tasks.count(task => task.outlook is :handed_over(_)),
-      short: tasks.count(task => task.outlook is :short(_)),
+      short: tasks.count(task => task.outlook.falls_short()),
       missing: tasks.sum(task => task.outlook.missing()),
     }
   })

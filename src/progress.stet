@@ -1,10 +1,12 @@
 // A task as the screens show it: how far its successor has come, and what each date is for.
+import calls
 import time { Date }
+import ../share/outlook { Outlook }
 import ../share/stages { Kind, Outcome, Stage, stage_count }
 import ./account
-import ./forecast { Outlook }
+import ./forecast
 import ./logbook { Record }
-import ./state { State, Task }
+import ./state { Handover, State, Task }
 
 pub data Progress {
   key id: Text,
@@ -32,8 +34,26 @@ pub type Standing =
 // `is_current` is false if it's about someone who is no longer the task's successor.
 pub data Result { learner: Text, is_current: Bool, stage: Stage, outcome: Outcome, remark: Text }
 
-pub fn describe(db: State, id: Str, task: Task, today: Date, last_day: Date) -> Progress {
-  (logbook, learner_id) = (task.logbook, task.successor_id)
+// Nobody has this id, so it has passed no stage.
+const newcomer = ""
+
+// Whether a task's successor has gone while the engineer was still here. What they had learned has
+// gone with them.
+fn is_vacant(db: State, task: Task, handover: Handover) -> Bool {
+  db.leavers.get(task.successor_id) is some(left_at)
+    and handover.today(left_at) <= handover.last_day
+}
+
+pub fn check_has_successor(db: State, task: Task, handover: Handover) {
+  if is_vacant(db, task, handover) {
+    fail calls.invalid("This task's successor has left. Give it to someone else first.")
+  }
+}
+
+pub fn describe(db: State, id: Str, task: Task, handover: Handover, today: Date) -> Progress {
+  (logbook, last_day, has_left) = (task.logbook, handover.last_day, is_vacant(db, task, handover))
+  learner_id: Str = if has_left { newcomer } else { task.successor_id }
+  expected = forecast.outlook_for(logbook, learner_id, today, last_day)
   calendar = Calendar {
     stages_passed: logbook.stages_passed(learner_id),
     latest_sign_off: logbook.sign_off_dates(learner_id).max(),
@@ -44,11 +64,11 @@ pub fn describe(db: State, id: Str, task: Task, today: Date, last_day: Date) -> 
   entries = logbook.dates().map(date => {
     occasion = logbook.occasions[date]
     standing: Standing = match occasion.record {
-      some(record) => :recorded(result_of(db, task, record))
+      some(record) => :recorded(result_of(db, task, handover, record))
       none => calendar.standing_of(date)
     }
 
-    is_due = standing is :overdue or (date == today and standing is :planned(_))
+    is_due = not has_left and date <= today and standing is :overdue | :planned(_)
     Entry { date, kind: occasion.kind, standing, is_due, can_undo: logbook.may_undo(date) }
   })
 
@@ -58,15 +78,15 @@ pub fn describe(db: State, id: Str, task: Task, today: Date, last_day: Date) -> 
     successor_id: task.successor_id,
     successor: account.name_of(db, task.successor_id),
     stages_passed: calendar.stages_passed,
-    outlook: forecast.outlook(logbook, learner_id, today, last_day),
+    outlook: if has_left { :vacant(expected.missing()) } else { expected },
     entries,
   }
 }
 
-pub fn result_of(db: State, task: Task, record: Record) -> Result {
+pub fn result_of(db: State, task: Task, handover: Handover, record: Record) -> Result {
   Result {
     learner: account.name_of(db, record.learner_id),
-    is_current: record.learner_id == task.successor_id,
+    is_current: record.learner_id == task.successor_id and not is_vacant(db, task, handover),
     stage: record.stage,
     outcome: record.outcome,
     remark: record.remark,

@@ -24,6 +24,7 @@ export mutation record(
   Attempt { task_id, date, .. } = seen.value
   var task = access.own_task(db, user, task_id)
   handover = access.own_handover(db, user)
+  progress.check_has_successor(db, task, handover)
   learner_id = copy task.successor_id
   stage = task.logbook.stage_to_record(learner_id, date)
   if date > handover.today(tx.now) { fail calls.invalid("That day hasn't come yet.") }
@@ -41,7 +42,8 @@ export mutation undo(user: User, edit db: State, seen: Seen<ShownRecord>) {
   ShownRecord { task_id, date, .. } = seen.value
   var task = access.own_task(db, user, task_id)
   if task.logbook.record_on(date) is some(saved) {
-    seen.check_unchanged(ShownRecord { task_id, date, result: progress.result_of(db, task, saved) })
+    result = progress.result_of(db, task, access.own_handover(db, user), saved)
+    seen.check_unchanged(ShownRecord { task_id, date, result })
   }
 
   task.logbook.undo(date)

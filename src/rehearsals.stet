@@ -5,6 +5,7 @@ import server/backend { Now, Tx, User }
 import ./access
 import ./forecast
 import ./logbook { Logbook }
+import ./progress
 import ./schedule
 import ./state { State }
 
@@ -13,7 +14,7 @@ export query suggest(user: User, db: State, now: Now, task_id: Text) -> List<Dat
   task = access.own_task(db, user, task_id)
   handover = access.own_handover(db, user)
   (today, last_day) = (handover.today(now), handover.last_day)
-  wanted = max(1, forecast.outlook(task.logbook, task.successor_id, today, last_day).missing())
+  wanted = max(1, forecast.outlook_for(task.logbook, task.successor_id, today, last_day).missing())
 
   var busy = Set<Date>()
   for _, other in access.tasks(db, user, user.id) {
@@ -49,6 +50,7 @@ fn spread(days: List<Date>, count: Int) -> List<Date> {
 export mutation add(user: User, edit db: State, edit tx: Tx, task_id: Text, dates: List<Date?>) {
   var task = access.own_task(db, user, task_id)
   handover = access.own_handover(db, user)
+  progress.check_has_successor(db, task, handover)
   chosen = dates.filter_map(date => date)
   if chosen.is_empty() { fail calls.invalid("Choose a date.") }
   today = handover.today(tx.now)

@@ -40,6 +40,7 @@ pub TaskIndexes is store.Indexes<Text, Private<Task>> {
 pub type State {
   // By user id. Show these to others, and not email addresses.
   pub names: store.Table<Text, UserName> = store.Table(),
+  pub leavers: store.Table<Text, Moment> = store.Table(),      // when each left, by user id
   pub handovers: store.Table<Text, Handover> = store.Table(),  // by the engineer's id
 
   // By id. A task says how someone is getting on at work, so it's private. Its engineer owns it.
@@ -68,12 +69,17 @@ pub State is saved_state.Stored {
   // This runs after every change, whichever mutation, job or sign-up made it. If a rule is broken,
   // nothing is saved.
   fn rules(before: State, after: State, edit tx: saved_state.Tx) {
-    State { names, handovers, tasks } = after
+    State { names, leavers, handovers, tasks } = after
 
     only_own_name = names.all_changes(before.names, (member_id, _, _) => member_id == tx.user_id)
     tx.guard_rule(
       "only staff can set someone else's name",
       only_own_name or tx.role >= Role.engineer.rank(),
+    )
+
+    tx.guard_rule(
+      "only staff can say that someone has left",
+      tx.role >= Role.engineer.rank() or leavers.all_changes(before.leavers, (_, _, _) => false),
     )
 
     // The rest are also proved for every mutation, including any that's added later.

@@ -53,6 +53,11 @@ test "only staff can set someone else's name" {
   expect is_allowed("bo", Role.engineer.rank(), current => current.names.put("ann", "Ann"))
 }
 
+test "only staff can say that someone has left" {
+  expect not is_allowed("bo", current => current.leavers.put("sam", now))
+  expect is_allowed("ann", Role.engineer.rank(), current => current.leavers.put("sam", now))
+}
+
 test "only its engineer can change a handover" {
   sooner = leaving_on("2027-06-30")
   expect is_allowed("ann", current => current.handovers.put("ann", sooner))

@@ -47,7 +47,7 @@ export query one(user: User, db: State, now: Now, id: Text) -> TaskPage {
   handover = access.handover(db, user, engineer_id)
   (today, last_day) = (handover.today(now), handover.last_day)
   TaskPage {
-    progress: progress.describe(db, id, task, today, last_day),
+    progress: progress.describe(db, id, task, handover, today),
     details: details_of(task),
     removal: removal_of(id, task),
     engineer_id,
@@ -61,7 +61,7 @@ export query one(user: User, db: State, now: Now, id: Text) -> TaskPage {
 export query candidates(user: User, db: State) -> List<Candidate> {
   _ = access.own_handover(db, user)
   own_tasks = access.tasks(db, user, user.id)
-  others = db.names.all().to_map().filter((id, _) => id != user.id)
+  others = db.names.all().to_map().filter((id, _) => id != user.id and not db.leavers.has(id))
   listed = others.map((id, name) => Candidate {
     id,
     name,

@@ -6,7 +6,6 @@ import ../../src/progress { Progress }
 import ../../src/rehearsals
 import ../../src/tasks { TaskPage }
 import ./layout { Field, FormButtons, FormDialog }
-import ./outlooks
 import ./task_forms { RepeatFields }
 
 pub view AddDatesDialog(page: TaskPage, on.close) {
@@ -47,7 +46,7 @@ pub view RehearsalsDialog(task: Progress, on.close) {
           on.close()
         }
       >
-        if suggested.size < outlooks.missing(task.outlook) {
+        if suggested.size < task.outlook.missing() {
           <p class="alert warning">"There aren't enough days left before your last day."</p>
         }
         for i in 0..max(1, suggested.size) {

@@ -7,7 +7,6 @@ import ../../src/handovers { Overview }
 import ../../src/progress { Progress }
 import ./date_forms { RehearsalsDialog }
 import ./layout { Field, FormButtons, FormDialog, Shell }
-import ./outlooks
 import ./task_forms { NewTaskDialog }
 import ./timeline { Timeline }
 import ./to_do { ToDo }
@@ -102,12 +101,13 @@ view NoTasks(is_mine: Bool) {
 }
 
 view Totals(tasks: [Progress]) {
-  live missing = tasks.sum(task => outlooks.missing(task.outlook))
+  live short = tasks.count(task => task.outlook.falls_short())
+  live missing = tasks.sum(task => task.outlook.missing())
 
   <dl class="stats">
     <div>
       <dt>"Falling short"</dt>
-      <dd class.danger={@missing > 0}>"{tasks.count(task => task.outlook is :short(_))}"</dd>
+      <dd class.danger={@short > 0}>"{@short}"</dd>
     </div>
     <div><dt>"Occasions missing"</dt><dd class.danger={@missing > 0}>"{@missing}"</dd></div>
     <div><dt>"On track"</dt><dd>"{tasks.count(task => task.outlook is :on_track(_, _))}"</dd></div>

@@ -1,17 +1,13 @@
 // The words and colors for a task's outlook.
 import locale
 import time { Date }
+import ../../share/outlook { Outlook }
 import ../../share/stages { stage_count }
-import ../../src/forecast { Outlook }
 import ../../src/progress { Progress }
-
-pub fn missing(outlook: Outlook) -> Int {
-  if outlook is :short(count) { count } else { 0 }
-}
 
 pub fn tone(outlook: Outlook) -> Literal {
   match outlook {
-    :short(_) => "danger"
+    :short(_) | :vacant(_) => "danger"
     :on_track(_, 0) => "warning"
     :on_track(_, _) => "primary"
     :handed_over(_) => "success"
@@ -20,16 +16,23 @@ pub fn tone(outlook: Outlook) -> Literal {
 
 pub fn headline(outlook: Outlook) -> Text {
   match outlook {
-    :short(count) => "{count.with_noun("occasion", "occasions")} missing"
+    :short(count) => occasions_missing(count)
+    :vacant(_) => "Needs a new successor"
     :on_track(on, _) => "Hands over {locale.date(on)}"
     :handed_over(on) => "Handed over {locale.date(on)}"
   }
 }
 
-// Says how much can go wrong before a task that's on track falls short.
+fn occasions_missing(count: Int) -> Text { "{count.with_noun("occasion", "occasions")} missing" }
+
+// Says how much room there is, where the headline doesn't.
 pub fn margin(outlook: Outlook) -> Text? {
-  :on_track(_, spare) = outlook else return none
-  if spare == 0 { "No date to spare" } else { "{spare.with_noun("date", "dates")} to spare" }
+  match outlook {
+    :on_track(_, 0) => "No date to spare"
+    :on_track(_, spare) => "{spare.with_noun("date", "dates")} to spare"
+    :vacant(count) if count > 0 => occasions_missing(count)
+    else => none
+  }
 }
 
 // Gives the sum behind the headline.
@@ -38,6 +41,9 @@ pub fn explanation(task: Progress, last_day: Date) -> Text {
   match task.outlook {
     :handed_over(_) => "{task.successor} has done it alone."
     :on_track(_, _) => "That's if each occasion goes well. {margin(task.outlook) else ""}."
+    :vacant(0) => "{task.successor} has left. Edit the task to give it to someone else."
+    :vacant(count) =>
+      "{task.successor} has left. Someone new would have {occasions_missing(count)}."
     :short(count) => {
       needs = "{task.successor} has {stages_left.with_noun("stage", "stages")} to pass"
       dates = (stages_left - count).with_noun("date", "dates")

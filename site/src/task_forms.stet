@@ -53,6 +53,10 @@ pub view EditTaskDialog(id: Text, details: Details, on.close) {
       <label>
         "Successor"
         <select value={edit @draft.successor_id}>
+          if @candidates is some(listed)
+              and not listed.any(person => person.id == details.successor_id) {
+            <option value={details.successor_id}>"Someone who has left"</option>
+          }
           <CandidateOptions candidates={@candidates else []}/>
         </select>
       </label>

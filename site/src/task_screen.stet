@@ -40,7 +40,7 @@ view TaskScreen(id: Text) at "/tasks/{id}" in Shell {
       <strong>{outlooks.headline(@task.outlook)}</strong>
       <small>{outlooks.explanation(@task, @page.last_day)}</small>
     </p>
-    if @page.is_mine and @task.outlook is not :handed_over(_) {
+    if @page.is_mine and @task.outlook is :short(_) | :on_track(_, _) {
       <button class.primary={@task.outlook is :short(_)} on.click={@is_rehearsing = true}>
         "Add rehearsals"
       </button>

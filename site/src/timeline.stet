@@ -59,7 +59,7 @@ view Axis(scale: Scale, today: Date) {
 }
 
 view TaskRow(task: Progress, scale: Scale, today: Date, children: view()) {
-  live missing = outlooks.missing(task.outlook)
+  live missing = task.outlook.missing()
   live tone = outlooks.tone(task.outlook)
 
   <li>
@@ -102,7 +102,7 @@ fn bar_of(task: Progress, scale: Scale) -> (F64, F64)? {
   first = try standings.entry_for(task, :watch)
   end = match task.outlook {
     :handed_over(on) | :on_track(on, _) => scale.middle_of(on)
-    :short(_) => 100.0
+    :short(_) | :vacant(_) => 100.0
   }
 
   (scale.middle_of(first.date), end)

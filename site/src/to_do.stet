@@ -15,6 +15,7 @@ pub view ToDo(tasks: [Progress], today: Date) {
     .filter_map(task => some((copy task, try task.entries.first_where(entry => entry.is_due))))
     .sorted_by(((_, entry)) => entry.date)
   live upcoming = tasks
+    .filter(task => task.outlook is not :vacant(_))
     .flat_map(task => task.entries.filter(is_lesson).map(entry => (copy task, copy entry)))
     .sorted_by(((_, entry)) => entry.date)
 
