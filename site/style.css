@@ -23,3 +23,4 @@ fieldset[name=code] { display: contents }
 a.title { color: inherit; font-weight: 600; text-decoration: none }
 a.title:hover { text-decoration: underline }
 .successors { max-width: 100%; overflow-x: auto }
+.person { display: inline-flex; gap: .6rem; align-items: center; font-weight: 600 }
