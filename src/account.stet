@@ -1,5 +1,5 @@
 // Joining, signing in, and a user's own account.
-import calls
+import calls { Edit }
 import server/backend { Password, Session, User }
 import ../share/joining { anyone_may_join }
 import ./access
@@ -10,6 +10,10 @@ import ./state { database, State }
 pub type UserName = state.UserName
 
 pub fn name_of(db: State, user_id: Str) -> Text { db.names.get(user_id) else "" }
+
+fn own_name(db: State, user: User) -> UserName {
+  db.names.get(user.id) else panic("every account has a name")
+}
 
 // Who is signed in, and which screens are for them.
 pub data Me {
@@ -24,12 +28,18 @@ pub data Me {
 export query me(user: User, db: State) -> Me {
   Me {
     id: user.id,
-    name: db.names.get(user.id) else panic("every account has a name"),
+    name: own_name(db, user),
     has_handover: db.handovers.has(user.id),
     is_learner: not access.teachers(db, user).is_empty(),
     is_staff: user.role >= Role.engineer.rank(),
     is_admin: access.is_admin(user),
   }
+}
+
+export mutation rename(user: User, edit db: State, change: Edit<UserName>) -> UserName {
+  name = change.over(own_name(db, user))
+  db.names.put(user.id, name)
+  name
 }
 
 // The page calls this twice: the first call mails a code, and the second brings it. Without that, a

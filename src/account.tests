@@ -82,3 +82,12 @@ test "nobody joins without the code that was mailed to their address" with scena
     expect anonymous().send(Server.account.sign_in("bo@example.com", "a-password")) fails _
   })
 }
+
+test "the first admin puts their own name in place of Admin" with scenarios, test_tabs {
+  play(() => {
+    tab = signed_in("admin").open_tab("/account")
+    tab.type("Your name", "Dana Whitlock")
+    tab.click("Change name")
+    expect signed_in("admin").send(Server.account.me()).name == "Dana Whitlock"
+  })
+}
