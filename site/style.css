@@ -2,7 +2,6 @@
 
 @palette { color: #1d5c8f; gray: cool }
 
-/* The people who use this have been reading small print for forty years. */
 :root { --font-size: 16px }
 
 .doorway { padding-top: 10vh }

@@ -3,7 +3,7 @@ import calls { CallError }
 import router
 import site
 import ../../src/account { Me }
-import ./layout { Doorway, Shell }
+import ./layout { Doorway, Layout, Shell }
 import ./account_screen
 import ./agenda_screen
 import ./handover_screen
@@ -33,12 +33,16 @@ fn first_screen(me: Me) -> Href {
 
 // This takes a screen's place if there's no such address, or if a query that the screen awaits is
 // refused.
-view ErrorPage(error: CallError) at else in Doorway {
-  // If a session has just ended, the layout is already offering a sign-in.
-  if error.kind is :signed_out and not Server.session_ended {
-    <SignInForm/>
-  } else {
-    <h1>{error.message}</h1>
-    <a href="/">"Go to the first screen"</a>
-  }
+view ErrorPage(error: CallError) at else in Layout {
+  <Doorway>
+    // If a session has just ended, the layout is already offering a sign-in.
+    if error.kind is :signed_out and not Server.session_ended {
+      <SignInForm/>
+    } else {
+      <div class="empty">
+        <h1>{error.message}</h1>
+        <a href="/">"Go to your first screen"</a>
+      </div>
+    }
+  </Doorway>
 }

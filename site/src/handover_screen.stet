@@ -142,6 +142,9 @@ view LastDayDialog(last_day: Date, on.close) {
       }
     >
       <Field label="Your last day" type="date" value={edit @draft} required autofocus/>
+      <p class="muted">
+        "A repeating task has dates for a year past the last day that it was planned for. If you stay longer than that, add more on its screen."
+      </p>
       <FormButtons submit="Save" on.cancel={on.close()}/>
     </form>
   </FormDialog>

@@ -9,7 +9,7 @@ import ../../src/account
 import ./sign_in { SignInAgain }
 
 // Goes around every screen.
-view Layout(children: view()) {
+pub view Layout(children: view()) {
   <title>"Handover"</title>
   if Server.session_ended { <SignInAgain/> }
 
@@ -20,13 +20,16 @@ view Layout(children: view()) {
   if Server.session_ended { <title>"Sign in again"</title> }
 }
 
-// Goes around the screens that need no account.
-pub view Doorway(children: view()) in Layout {
+// The frame of a screen that needs no account.
+pub view Doorway(children: view()) {
   <main class="flow narrow doorway">
     <p class="brand"><Icon name={icons.hard_hat}/>"Handover"</p>
     children()
   </main>
 }
+
+// Goes around the screens for resetting a password.
+pub view Outside(children: view()) in Layout { <Doorway>children()</Doorway> }
 
 // Goes around the screens of someone who is signed in.
 pub view Shell(children: view()) in Layout {

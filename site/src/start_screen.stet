@@ -20,4 +20,12 @@ view StartScreen() at "/start" in Shell {
     <Field label="Your last day" name="last_day" type="date" required autofocus/>
     <button class="primary">"Start my handover"</button>
   </form>
+  <section>
+    <h2>"What comes next"</h2>
+    <ol>
+      <li>"List each of your recurring tasks, with its dates and who will take it over."</li>
+      <li>"They watch it, do it under your eye, and then do it alone. You sign off each step."</li>
+      <li>"Where a task won't come around three times, you'll see how many rehearsals to add."</li>
+    </ol>
+  </section>
 }

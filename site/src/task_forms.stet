@@ -98,7 +98,7 @@ pub view RepeatFields(today: Date, last_day: Date) {
   <output class="muted">
     if @first is some(date) and date >= today {
       count = @repeat.dates(date, last_day).count(each_date => each_date <= last_day)
-      "That gives it {count.with_noun("occasion", "occasions")} from today to your last day. "
+      "That's {count.with_noun("occasion", "occasions")} by your last day. "
     }
     "A handover takes {stage_count}."
   </output>

@@ -1,5 +1,5 @@
 .back { display: inline-flex; gap: .35rem; align-items: center; justify-self: start; text-decoration: none }
-hgroup .row { --gap: .5rem }
+hgroup .row { --gap: .5rem; margin-top: .4rem }
 
 .verdict { display: flex; flex-wrap: wrap; gap: .75rem; align-items: center; justify-content: space-between }
 .verdict p { flex: 1 1 18rem; margin: 0 }

@@ -69,7 +69,7 @@ li .beyond {
   .axis, li { --disc: 1.2rem; grid-template: "name name" "verdict verdict" "track beyond" 2.4rem / 1fr 5rem }
   .axis { grid-template: "track beyond" / 1fr 5rem }
   .name { padding: .7rem 0 0 }
-  .verdict { padding: 0 }
+  .verdict { padding: 0 0 .35rem }
   .name small, .verdict small, .verdict button { display: inline; margin-left: .5rem }
   .track { margin-left: .6rem }
   .beyond { padding-left: .7rem }
