@@ -1,13 +1,12 @@
 // What a successor has coming, from every engineer that they're taking over from.
 import time { Date }
 import server/backend { Now, User }
-import ../share/stages { Kind, Stage }
+import ../share/stages { Kind }
 import ./access
 import ./handovers { Overview }
-import ./progress { Entry, Progress }
+import ./progress { Entry, Progress, Standing }
 import ./state { State }
 
-// `stage` is none for a task that has been handed over, and is simply theirs to do.
 pub data Appointment {
   task_id: Text,
   title: Text,
@@ -15,7 +14,7 @@ pub data Appointment {
   date: Date,
   days_away: Int,
   kind: Kind,
-  stage: Stage?,
+  standing: Standing,
 }
 
 pub data Agenda { appointments: List<Appointment> = [], handovers: List<Overview> = [] }
@@ -38,11 +37,16 @@ export query mine(user: User, db: State, now: Now) -> Agenda {
   agenda
 }
 
-// A date for each stage that's left, or else the next on which they do the task as their own.
+// A date for each stage that's planned, or else the next on which the task will fall to them,
+// whether they're ready or not.
 fn next_entries(task: Progress, today: Date) -> List<Entry> {
-  own = task.entries.first_where(entry => entry.standing is :successors_own and entry.date >= today)
-  if own is some(entry) { return [copy entry] }
-  task.entries.filter(entry => entry.standing is :planned(_))
+  planned = task.entries.filter(entry => entry.standing is :planned(_))
+  if not planned.is_empty() { return planned }
+  on_their_own = task.entries.first_where(entry => {
+    entry.date >= today and entry.standing is :successors_own | :too_late
+  })
+
+  if on_their_own is some(entry) { [copy entry] } else { [] }
 }
 
 fn appointment(overview: Overview, task: Progress, entry: Entry) -> Appointment {
@@ -53,6 +57,6 @@ fn appointment(overview: Overview, task: Progress, entry: Entry) -> Appointment 
     date: entry.date,
     days_away: entry.date.day_number() - overview.today.day_number(),
     kind: entry.kind,
-    stage: if entry.standing is :planned(stage) { stage } else { none },
+    standing: entry.standing,
   }
 }

@@ -24,6 +24,15 @@ test "a successor sees their own next dates in order, and what each is for" {
   })
 }
 
+test "a successor is warned of a task that next comes around once the engineer has gone" {
+  play(() => {
+    plant = new_plant()
+    _ = plant.add_task("Emissions report", "2028-01-31", :quarterly)
+    expect plant.sam.open_tab("/").texts(css(".stage, .when"))
+      == ["After the last day", "In 336 days · from Marta"]
+  })
+}
+
 test "dates from two engineers are merged, and an admin's list has only their own" {
   play(() => {
     plant = new_plant()

@@ -8,3 +8,4 @@ time strong { font-size: 1.5rem }
 .soon time small { color: inherit }
 
 .stage { display: flex; gap: .4rem; align-items: center; margin: 0; color: var(--primary-text) }
+.unready { color: var(--destructive) }

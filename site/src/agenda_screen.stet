@@ -43,17 +43,17 @@ view AppointmentCard(appointment: Appointment) {
     </time>
     <div>
       <a class="title" href="/tasks/{appointment.task_id}">{appointment.title}</a>
-      <p class="stage">
-        if appointment.stage is some(stage) {
-          <StageIcon stage={stage}/>{stage.label}
-        } else {
-          <Icon name={icons.circle_check}/>"It's yours now"
-        }
-      </p>
+      match appointment.standing {
+        :planned(stage) => <p class="stage"><StageIcon stage={stage}/>{stage.label}</p>
+        :too_late => <p class="stage unready">
+          <Icon name={icons.triangle_alert}/>"After the last day"
+        </p>
+        else => <p class="stage"><Icon name={icons.circle_check}/>"It's yours now"</p>
+      }
       <small class="when">
         {how_soon(appointment.days_away)}
         if appointment.kind is :rehearsal { " · rehearsal" }
-        if appointment.stage is not none { " · from {appointment.engineer}" }
+        if appointment.standing is not :successors_own { " · from {appointment.engineer}" }
       </small>
     </div>
   </li>
