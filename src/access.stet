@@ -12,7 +12,7 @@ const no_task = "That task has been removed, or you have no part in it."
 
 pub fn is_admin(user: User) -> Bool { user.role >= Role.admin.rank() }
 
-pub fn sees_everything(user: User, engineer_id: Str) -> Bool {
+fn sees_everything(user: User, engineer_id: Str) -> Bool {
   user.id == engineer_id or is_admin(user)
 }
 

@@ -5,6 +5,7 @@ import ./account { signed_in }
 import ./helpers { day, new_plant, retiring, undoing }
 import ./main { play }
 import ./people { invited }
+import ./dates
 
 with scenarios
 
@@ -45,6 +46,23 @@ test "of several devices that record an occasion at once, just one is counted" {
       replies = concurrent.map_index(attempts.size, i => plant.marta.post_call(attempts[i]))
       expect replies.count(reply => reply.status() == 200) == 1
       expect plant.progress(boiler).stages_passed == 1
+    })
+  })
+}
+
+test "an occasion that's recorded and moved at once is one or the other, and not both" {
+  play(() => {
+    simulate(only: [], () => {
+      plant = new_plant()
+      boiler = plant.add_task("Boiler", "2027-03-01", :once)
+      racing = [
+        plant.recording(boiler, "2027-03-01", :watch),
+        Server.dates.move(boiler, day("2027-03-01"), day("2027-03-02")),
+      ]
+      replies = concurrent.map_index(racing.size, i => plant.marta.post_call(racing[i]))
+      expect replies.count(reply => reply.status() == 200) == 1
+      after = plant.progress(boiler)
+      expect after.entries.size == 1 and after.outlook == :short(2)
     })
   })
 }

@@ -161,3 +161,21 @@ test "an engineer gives a task to someone else, and then removes it" with test_t
     expect tab.is_visible("No tasks yet")
   })
 }
+
+test "an edit doesn't overwrite one from another device unasked" with test_tabs {
+  play(() => {
+    plant = new_plant()
+    address = "/tasks/{plant.add_task("Boiler", "", :once)}"
+    (laptop, phone) =
+      (plant.marta.open_tab(address), plant.marta.open_tab(address, browser: "phone"))
+    for (tab, title) in [(laptop, "Boiler one"), (phone, "Boiler two")] {
+      tab.click("Edit")
+      tab.type("Task", title)
+    }
+
+    laptop.click("Save")
+    phone.click("Save")
+    expect phone.has_text(css("dialog"), "This changed to “Boiler one” while you were editing")
+    expect laptop.texts(css("h1")) == ["Boiler one"]
+  })
+}

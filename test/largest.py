@@ -1,0 +1,96 @@
+#!/usr/bin/env python3
+"""Fills a handover to its limits in the built server, restarts it, and reads the forecast back."""
+import datetime
+import http.client
+import json
+import os
+import socket
+import subprocess
+import tempfile
+import time
+import uuid
+from contextlib import contextmanager
+
+MOST_TASKS = 300
+ADMIN = {"email": "admin@example.com", "password": "a-long-password"}
+
+
+class Client:
+    def __init__(self, port):
+        self.port = port
+        self.cookie = ""
+
+    def call(self, name, /, **arguments):
+        connection = http.client.HTTPConnection("127.0.0.1", self.port, timeout=60)
+        connection.request("POST", f"/_calls/{name}", json.dumps(arguments), {
+            "content-type": "application/json",
+            "origin": f"http://127.0.0.1:{self.port}",
+            "idempotency-key": str(uuid.uuid4()),
+            "cookie": self.cookie,
+        })
+        reply = connection.getresponse()
+        self.cookie = reply.getheader("set-cookie", self.cookie).split(";")[0]
+        body = reply.read()
+        if reply.status >= 300:
+            raise RuntimeError(f"{name}: {reply.status} {body.decode()}")
+        return json.loads(body) if body else None
+
+
+def wait_for(port):
+    for _ in range(600):
+        try:
+            return socket.create_connection(("127.0.0.1", port)).close()
+        except ConnectionRefusedError:
+            time.sleep(0.05)
+    raise RuntimeError("the server didn't start")
+
+
+@contextmanager
+def signed_in(data):
+    port = int(os.environ["PORT"])
+    settings = {"DATA": data, "SMTP": "log",
+                "ADMIN_EMAIL": ADMIN["email"], "ADMIN_PASSWORD": ADMIN["password"]}
+    server = subprocess.Popen([os.environ["PROGRAM"]], env=os.environ | settings,
+                              stdout=subprocess.DEVNULL, stderr=subprocess.DEVNULL)
+    try:
+        wait_for(port)
+        client = Client(port)
+        client.call("account/sign_in", **ADMIN)
+        yield client
+    finally:
+        server.terminate()
+        server.wait()
+
+
+def fill(client, first):
+    client.call("handovers/start", last_day=str(first + datetime.timedelta(weeks=259)), zone="UTC")
+    client.call("people/invite", name="Sam", email="sam@example.com", role="successor")
+    details = {"title": "Round", "know_how": "x" * 10_000,
+               "successor_id": client.call("tasks/candidates")[0]["id"]}
+    weekly = {"details": details, "first": str(first), "repeat": "weekly"}
+    for _ in range(MOST_TASKS):
+        client.call("tasks/add", **weekly)
+    try:
+        client.call("tasks/add", **weekly)
+    except RuntimeError as refusal:
+        assert "up to 300 tasks" in str(refusal), refusal
+    else:
+        raise AssertionError("one task too many was accepted")
+
+
+def main():
+    first = datetime.date.today() + datetime.timedelta(days=3)
+    with tempfile.TemporaryDirectory() as folder:
+        with signed_in(f"{folder}/data") as client:
+            fill(client, first)
+        with signed_in(f"{folder}/data") as client:
+            began = time.monotonic()
+            overview = client.call("handovers/overview", engineer_id=client.call("account/me")["id"])
+            print(f"The overview took {time.monotonic() - began:.2f} s.")
+
+    expected = {"on_track": [str(first + datetime.timedelta(weeks=2)), 257]}
+    outlooks = [task["outlook"] for task in overview["tasks"]]
+    assert outlooks == [expected] * MOST_TASKS, outlooks[0]
+
+
+main()
