@@ -65,8 +65,9 @@ test "withdrawing an invitation leaves its tasks without a successor" {
 test "a handover that's over isn't reopened when a successor leaves later" {
   play(() => {
     var plant = busy_plant()
-    plant.skip_days(199)
+    (days, still_handed_over) = each((198, 0), (199, 1))  // The last day is 198 days off.
+    plant.skip_days(days)
     signed_in("admin").send(Server.people.set_disabled(plant.sam_id, true))
-    expect signed_in("admin").send(Server.handovers.all())[0].handed_over == 1
+    expect signed_in("admin").send(Server.handovers.all())[0].handed_over == still_handed_over
   })
 }

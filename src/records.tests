@@ -208,3 +208,23 @@ test "she's warned before a sign-off passes over a date that's unrecorded" with 
     expect not tab.is_visible("Record Mar 1, 2027")
   })
 }
+
+test "the screen says why past dates don't count, and offers to undo only the latest sign-off"
+    with test_tabs {
+  play(() => {
+    var plant = new_plant()
+    boiler = plant.add_task("Boiler", "2027-10-15", :weekly)
+    plant.skip_days(242)
+    tab = plant.marta.open_tab("/tasks/{boiler}")
+    expect tab.texts(css(".verdict small")) == [
+      "Sam has 3 stages to pass, with 1 date left up to Oct 29, 2027. A past date doesn't count until it's recorded, and 2 aren't yet.",
+    ]
+
+    plant.sign_off(boiler, "2027-10-15", :watch)
+    plant.sign_off(boiler, "2027-10-22", :supervised)
+    plant.skip_days(1)
+    later = plant.marta.open_tab("/tasks/{boiler}", browser: "phone")
+    expect later.is_visible("Undo Oct 22, 2027") and not later.is_visible("Undo Oct 15, 2027")
+    expect later.is_visible("Record Oct 29, 2027")
+  })
+}

@@ -3,6 +3,7 @@ import server/scenarios
 import ./account { signed_in }
 import ./helpers { day, new_plant }
 import ./main { play }
+import ./dates
 
 with scenarios
 
@@ -100,5 +101,17 @@ test "an engineer closes a yearly task's gap with the suggested rehearsals" with
     tab.click("Add to the plan")
     expect tab.texts(css(".stages small"))
       == ["Apr 6, 2027 · rehearsal", "Jun 14, 2027", "Jul 2, 2027 · rehearsal"]
+  })
+}
+
+test "a rehearsal stays one when it's moved, and when the routine dates are replaced" {
+  play(() => {
+    plant = new_plant()
+    drill = plant.add_task("Drill", "2027-04-01", :once)
+    plant.marta.send(Server.rehearsals.add(drill, [some(day("2027-05-05"))]))
+    plant.marta.send(Server.dates.move(drill, day("2027-05-05"), day("2027-05-06")))
+    plant.marta.send(Server.dates.add(drill, day("2027-06-01"), :once, true))
+    expect plant.progress(drill).entries.map(entry => "{entry.date} {entry.kind.name}")
+      == ["2027-05-06 rehearsal", "2027-06-01 routine"]
   })
 }

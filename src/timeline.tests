@@ -66,6 +66,7 @@ test "after the last day, a task that wasn't finished still shows what it lacked
     plant.skip_days(300)
     tab = plant.marta.open_tab("/")
     expect tab.texts(css(".verdict strong")) == ["2 occasions missing"]
+    expect style_of(tab, css(".bar")).contains("width: 99.79")  // It runs to the end.
     expect tab.has_text(css("hgroup"), "That has passed") and tab.count(css(".today")) == 0
   })
 }
