@@ -20,7 +20,7 @@ pub fn outlook_for(logbook: Logbook, learner_id: Str, today: Date, last_day: Dat
   spec needed = stage_count - logbook.stages_passed(learner_id)
   spec available = chances(logbook, learner_id, today, last_day)
   claim match result {
-    :handed_over(on) => needed <= 0 and logbook.occasions.get(on)?.advances(learner_id) == true
+    :handed_over(on) => needed <= 0 and on == logbook.sign_off_dates(learner_id)[stage_count - 1]
     :on_track(on, spare) =>
       needed > 0 and spare >= 0 and spare == available.size - needed and on == available[needed - 1]
     :short(missing) => missing > 0 and missing == needed - available.size

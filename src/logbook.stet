@@ -61,6 +61,8 @@ pub fn Logbook.sign_off_dates(self, learner_id: Str) -> List<Date> {
     result.has(date) == (@occasions.get(date)?.advances(learner_id) == true)
   }
 
+  claim is_rising(result)
+
   @occasions.filter((_, occasion) => occasion.advances(learner_id)).keys().sorted()
 }
 
