@@ -10,7 +10,7 @@ The brief leaves these open. Each says what the app does today.
 
 ## Rules that must always hold
 Who may see and do what:
-- **An engineer** has one handover, with her last day and her tasks. Only she can change it, and only she records its occasions. She can invite successors.
+- **An engineer** has one handover, with her last day and her tasks. Only she can change it, and only she records its occasions. She can invite successors, sees everyone's name and email address, and can mark any successor as having left, which shuts them out.
 - **A successor** sees the tasks that are theirs, with their dates, and what was recorded about them. They don't see anyone else's tasks, or what was recorded about an earlier successor. They can change nothing in a handover.
 - **An admin** gives out the roles and can read every handover, but can change only their own.
 - **Anyone else** sees nothing of a handover, and can't tell whether it exists. Nobody joins without an invitation.
@@ -30,3 +30,10 @@ The forecast:
 ## Other rules
 - Her last day counts as a working day. It can be moved to any day from today to five years ahead.
 - "Today" is the date in the handover's time zone, which starts as that of the device that she set it up on.
+- An occasion is recorded as signed off, as needing another go, or as missed. Only the first advances the learner, but each uses the occasion up.
+- Once a stage is signed off, earlier dates that weren't recorded no longer can be. Sign-offs are undone from the latest back.
+- Progress belongs to a person. A new successor starts by watching, and an earlier one who gets the task back takes up where they left off.
+- A repeating task starts today or later, and gets dates through a year after the last day, as that stands when they're added. They aren't moved off weekends.
+- A single date can be up to a year ago, so that what has already happened can be recorded, or up to ten years ahead.
+- A rehearsal is refused if it couldn't count when it's added. Suggested ones are spread over the weekdays that are left, and avoid the successor's other tasks in this handover where there's room.
+- A handover has up to 300 tasks, and a task up to 600 dates.
