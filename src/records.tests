@@ -38,9 +38,9 @@ test "an occasion that's recorded twice advances its learner once" {
 
 test "of several devices that record an occasion at once, just one is counted" {
   play(() => {
+    plant = new_plant()
+    boiler = plant.add_task("Boiler", "2027-03-01", :weekly)
     simulate(only: [], () => {
-      plant = new_plant()
-      boiler = plant.add_task("Boiler", "2027-03-01", :weekly)
       stages: List<Stage> = [:watch, :supervised, :watch, :alone]
       attempts = stages.map(stage => plant.recording(boiler, "2027-03-01", stage))
       replies = concurrent.map_index(attempts.size, i => plant.marta.post_call(attempts[i]))
@@ -52,9 +52,9 @@ test "of several devices that record an occasion at once, just one is counted" {
 
 test "an occasion that's recorded and moved at once is one or the other, and not both" {
   play(() => {
+    plant = new_plant()
+    boiler = plant.add_task("Boiler", "2027-03-01", :once)
     simulate(only: [], () => {
-      plant = new_plant()
-      boiler = plant.add_task("Boiler", "2027-03-01", :once)
       racing = [
         plant.recording(boiler, "2027-03-01", :watch),
         Server.dates.move(boiler, day("2027-03-01"), day("2027-03-02")),
