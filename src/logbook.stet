@@ -24,6 +24,26 @@ pub spec fn is_rising(dates: [Date]) -> Bool {
   }
 }
 
+// ## The words that claims use
+// No code calls these, so a slip in the code can't change what a claim says.
+
+pub spec fn Logbook.is_unrecorded(self, date: Date) -> Bool {
+  @occasions.has(date) and @occasions[date].record is none
+}
+
+pub spec fn Logbook.is_signed_off(self, learner_id: Str, date: Date) -> Bool {
+  @occasions.get(date)?.record is some(Record { learner_id: id, outcome: :passed, .. })
+    and id == learner_id
+}
+
+pub spec fn Logbook.sign_off_count(self, learner_id: Str) -> Int {
+  @occasions.count((_, occasion) => {
+    occasion.record?.learner_id == learner_id and occasion.record?.outcome == Outcome.passed
+  })
+}
+
+// ## Reading
+
 pub fn Logbook.dates(self) -> List<Date> {
   claim every date: Date { result.has(date) == @occasions.has(date) }
   claim is_rising(result)
@@ -31,23 +51,44 @@ pub fn Logbook.dates(self) -> List<Date> {
   @occasions.keys().sorted()
 }
 
-pub fn Logbook.record_on(self, date: Date) -> Record? { @occasions.get(date)?.record }
+pub fn Logbook.record_on(self, date: Date) -> Record? {
+  claim result == if @occasions.has(date) { @occasions[date].record } else { none }
+
+  @occasions.get(date)?.record
+}
 
 pub fn Logbook.stages_passed(self, learner_id: Str) -> Int {
+  claim result == @sign_off_count(learner_id)
+
   @occasions.count((_, occasion) => occasion.advances(learner_id))
 }
 
 // Returns none once the learner has done the task alone.
 pub fn Logbook.next_stage(self, learner_id: Str) -> Stage? {
+  claim result == match @sign_off_count(learner_id) {
+    0 => some(Stage.watch)
+    1 => some(Stage.supervised)
+    2 => some(Stage.alone)
+    else => none
+  }
+
   Stage.all.get(@stages_passed(learner_id))
 }
 
 pub fn Logbook.has_passed_since(self, learner_id: Str, date: Date) -> Bool {
+  claim result == any later: Date { date < later and @is_signed_off(learner_id, later) }
+
   @occasions.any((other, occasion) => other > date and occasion.advances(learner_id))
 }
 
 // Whether the learner's next stage could be recorded for this date, once it has come.
 pub fn Logbook.is_open(self, learner_id: Str, date: Date) -> Bool {
+  spec follows_sign_offs = every day: Date {
+    if @is_signed_off(learner_id, day) { day < date }
+  }
+
+  claim result == (@is_unrecorded(date) and @sign_off_count(learner_id) < 3 and follows_sign_offs)
+
   @occasions.get(date) is some(occasion)
     and occasion.record is none
     and @stages_passed(learner_id) < stage_count
@@ -91,6 +132,25 @@ pub fn Logbook.is_in_order(self) -> Bool {
 fn Logbook.passed_before(self, learner_id: Str, date: Date) -> Int {
   @occasions.count((other, occasion) => other < date and occasion.advances(learner_id))
 }
+
+// What `is_in_order` means to a learner. A later day has a later stage, and no stage is beyond
+// their number of sign-offs, so none has been skipped.
+pub proof fn order_skips_no_stage(logbook: Logbook, learner_id: Text, date: Date) {
+  require logbook.is_in_order() and logbook.is_signed_off(learner_id, date)
+
+  spec stage = logbook.stage_on(date)
+  claim every later: Date {
+    if date < later and logbook.is_signed_off(learner_id, later) { stage < logbook.stage_on(later) }
+  }
+
+  claim stage < logbook.sign_off_count(learner_id)
+}
+
+spec fn Logbook.stage_on(self, date: Date) -> Int {
+  if @occasions.get(date)?.record is some(record) { Int(record.stage) } else { -1 }
+}
+
+// ## Changing
 
 // What a change to the dates has to leave as it was.
 pub spec fn Logbook.has_records_of(self, earlier: Logbook) -> Bool {
@@ -166,11 +226,18 @@ pub fn Logbook.stage_to_record(self, learner_id: Str, date: Date) -> Stage {
 
 // A sign-off can't be undone while a later one rests on it.
 pub fn Logbook.may_undo(self, date: Date) -> Bool {
+  spec is_rested_on = any learner_id: Text {
+    @is_signed_off(learner_id, date) and @has_passed_since(learner_id, date)
+  }
+
+  claim result == (@occasions.has(date) and not @is_unrecorded(date) and not is_rested_on)
+
   @record_on(date) is some(record)
     and (record.outcome is not :passed or not @has_passed_since(record.learner_id, date))
 }
 
 pub fn Logbook.undo(edit self, date: Date) {
+  claim succeeds == (old self).may_undo(date)
   claim if succeeds { @record_on(date) is none }
   claim @differs_only_on(date, old self)
   claim every person: Text { @stages_passed(person) <= (old self).stages_passed(person) }
