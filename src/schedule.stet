@@ -17,6 +17,8 @@ pub fn add_routine(
   today: Date,
   last_day: Date,
 ) {
+  claim logbook.has_records_of(old logbook)
+
   check_near(first, today)
   if first < today and repeat is not :once {
     fail calls.invalid("Start the repeats from the next date that's still to come.", field: "first")
@@ -69,6 +71,8 @@ pub fn clear_routine(edit logbook: Logbook, today: Date) {
 }
 
 pub fn move(edit logbook: Logbook, from: Date, to: Date, today: Date) {
+  claim logbook.has_records_of(old logbook)
+
   kind = logbook.occasions.get(from)?.kind
     else fail calls.invalid("That date has already been moved or removed.")
   check_near(to, today)

@@ -12,10 +12,25 @@ fn passed(learner_id: Str, stage: Stage) -> Occasion {
   Occasion { kind: :routine, record: Record { learner_id, stage, outcome: :passed, remark: "" } }
 }
 
-// Sam watched this on the 1st of March, and it's now the 10th.
+const unrecorded = Occasion { kind: :routine }
+
+const missed = Occasion {
+  kind: :routine,
+  record: Record { learner_id: "sam", stage: :watch, outcome: :missed, remark: "" },
+}
+
+// Sam missed this in February and watched it on the 1st of March. It's now the 10th.
 fn boiler() -> Task {
-  var task = Task { title: "Boiler", know_how: "", successor_id: "sam" }
-  task.logbook.occasions[day("2027-03-01")] = passed("sam", :watch)
+  Task { title: "Boiler", know_how: "", successor_id: "sam" }
+    .having("2027-02-01", missed)
+    .having("2027-03-01", passed("sam", :watch))
+    .having("2027-04-01", unrecorded)
+}
+
+fn Task.having(self, date: Str, occasion: Occasion?) -> Task {
+  var task = copy self
+  task.logbook.occasions.swap_remove(day(date))
+  if occasion is some(added) { task.logbook.occasions[day(date)] = added }
   task
 }
 
@@ -36,9 +51,11 @@ fn is_allowed(user_id: Str, role: Int = 0, make_edit: fn(edit State)) -> Bool {
 
 // Returns the rule that Ann would break by giving her task this occasion, or "".
 fn broken_by_occasion(date: Str, occasion: Occasion?, last_day: Str = "2027-10-29") -> Text {
-  var task = boiler()
-  task.logbook.occasions.swap_remove(day(date))
-  if occasion is some(added) { task.logbook.occasions[day(date)] = added }
+  broken_by_task(boiler().having(date, occasion), last_day)
+}
+
+// Returns the rule that Ann would break by saving this in place of her task, or "".
+fn broken_by_task(task: Task, last_day: Str = "2027-10-29") -> Text {
   broken = broken_rule("ann", current => {
     current.handovers.put("ann", leaving_on(last_day))
     current.tasks.put("boiler", Private("ann", task))
@@ -83,6 +100,22 @@ test "a record can be undone, but never overwritten or dropped" {
   expect broken_by_occasion("2027-03-01", Occasion { kind: :routine }) == ""
   expect broken_by_occasion("2027-03-01", passed("bo", :watch)).contains("overwritten")
   expect broken_by_occasion("2027-03-01", none).contains("dropped")
+}
+
+test "a record that's cleared along with anything else has been dropped, and not undone" {
+  undone = boiler().having("2027-03-01", unrecorded)
+  for task in [
+    undone.having("2027-05-01", unrecorded),
+    undone.having("2027-04-01", none),
+    undone.having("2027-03-01", Occasion { kind: :rehearsal }),
+    undone.having("2027-03-02", passed("sam", :watch)),
+    undone.having("2027-02-01", unrecorded),
+    Task { ..undone, successor_id: "bo" },
+  ] {
+    expect broken_by_task(task).contains("dropped")
+  }
+
+  expect broken_by_task(boiler().having("2027-04-01", none).having("2027-05-01", unrecorded)) == ""
 }
 
 test "stages are passed in order" {

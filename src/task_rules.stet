@@ -1,4 +1,5 @@
 // What `State.rules` asks of each change to a task.
+import time { Date }
 import server/private_rows { Private }
 import ./logbook { Logbook }
 import ./state { Handover, State, Task }
@@ -6,35 +7,47 @@ import ./state { Handover, State, Task }
 pub fn teaches_others(before: State, after: State, user_id: Str) -> Bool {
   all_edits(before, after, (was, task) => {
     task.successor_id != user_id
-      and task.logbook.stages_passed(user_id) <= was.stages_passed(user_id)
+      and task.logbook.stages_passed(user_id) <= was.logbook.stages_passed(user_id)
   })
 }
 
 // An occasion that was recorded is still there, with the same record unless that has been undone.
 pub fn keeps_records(before: State, after: State) -> Bool {
-  all_edits(before, after, (was, task) => was.occasions.all((date, earlier) => {
-    if earlier.record is none { return true }
-    task.logbook.occasions.get(date) is some(later)
-      and (later.record is none or later.record == earlier.record)
+  all_edits(before, after, (was, task) => was.logbook.occasions.all((date, earlier) => {
+    earlier.record is none
+      or task.logbook.record_on(date) == earlier.record
+      or is_undo(was, task, date)
   }))
 }
 
+// An undo clears one record and leaves the rest of the task alone. So a record can't go as a side
+// effect of a change to the dates, to the successor or to another record.
+fn is_undo(was: Task, task: Task, date: Date) -> Bool {
+  var undone = copy was
+  if edit undone.logbook.occasions.get(date) is some(occasion) { occasion.record = none }
+  task == undone
+}
+
 pub fn keeps_order(before: State, after: State) -> Bool {
-  all_edits(before, after, (was, task) => task.logbook.is_in_order() or not was.is_in_order())
+  all_edits(
+    before,
+    after,
+    (was, task) => task.logbook.is_in_order() or not was.logbook.is_in_order(),
+  )
 }
 
 pub fn records_in_time(before: State, after: State, handover: Handover?, now: Moment) -> Bool {
   all_edits(before, after, (was, task) => task.logbook.occasions.all((date, occasion) => {
-    if occasion.record is none or was.record_on(date) is not none { return true }
+    if occasion.record is none or was.logbook.record_on(date) is not none { return true }
     handover is some(hers) and date <= hers.today(now) and date <= hers.last_day
   }))
 }
 
-// Tests each task that was added or edited, beside the logbook that it had. A new one's was empty.
-fn all_edits(before: State, after: State, holds: fn(Logbook, Task) -> Bool) -> Bool {
+// Tests each task that was added or edited, beside what it was. A new one had an empty logbook.
+fn all_edits(before: State, after: State, holds: fn(Task, Task) -> Bool) -> Bool {
   after.tasks.all_changes(before.tasks, (_, old_row, new_row) => {
     task = opened(new_row) else return true
-    holds(opened(old_row)?.logbook else Logbook {}, task)
+    holds(opened(old_row) else Task { ..task, logbook: Logbook {} }, task)
   })
 }
 

@@ -95,6 +95,7 @@ export mutation add(
   }
 
   id = tx.new_id()
+  prove every _, occasion in task.logbook.occasions { occasion.record is none }
   db.tasks.insert(id, Private(user.id, task))
   id
 }
