@@ -108,6 +108,18 @@ pub State is saved_state.Stored {
     )
     proved require records_stay
 
+    about_successor = tx.keeps_rule(
+      "a new record is about the task's successor",
+      task_rules.records_successor(before, after),
+    )
+    proved require about_successor
+
+    one_stage = tx.keeps_rule(
+      "a change advances a learner by at most one stage of a task",
+      task_rules.advances_one_stage(before, after),
+    )
+    proved require one_stage
+
     in_order = tx.keeps_rule(
       "stages are passed in order, one to an occasion",
       task_rules.keeps_order(before, after),

@@ -118,6 +118,22 @@ test "a record that's cleared along with anything else has been dropped, and not
   expect broken_by_task(boiler().having("2027-04-01", none).having("2027-05-01", unrecorded)) == ""
 }
 
+test "a new record is about the task's successor" {
+  expect broken_by_occasion("2027-03-05", passed("bo", :watch)).contains("the task's successor")
+  bos = Task { ..boiler(), successor_id: "bo" }
+  expect broken_by_task(bos) == ""
+  expect broken_by_task(bos.having("2027-03-05", passed("bo", :watch))) == ""
+  expect broken_by_task(bos.having("2027-03-05", each(missed, passed("sam", :supervised))))
+    .contains("the task's successor")
+}
+
+test "a change advances a learner by at most one stage, even in a new task" {
+  supervised = boiler().having("2027-03-05", passed("sam", :supervised))
+  expect broken_by_task(supervised.having("2027-03-06", passed("sam", :alone))).contains("at most")
+  adding = broken_rule("ann", current => current.tasks.put("pumps", Private("ann", supervised)))
+  expect adding?.contains("at most") == true
+}
+
 test "stages are passed in order" {
   expect broken_by_occasion("2027-03-05", passed("sam", :supervised)) == ""
   expect broken_by_occasion("2027-03-05", passed("sam", each(:watch, :alone))).contains("in order")

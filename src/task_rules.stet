@@ -28,6 +28,22 @@ fn is_undo(was: Task, task: Task, date: Date) -> Bool {
   task == undone
 }
 
+// A task's new records are all about its successor.
+pub fn records_successor(before: State, after: State) -> Bool {
+  all_edits(before, after, (was, task) => task.logbook.occasions.all((date, occasion) => {
+    record = occasion.record else return true
+    was.logbook.record_on(date) is not none or record.learner_id == task.successor_id
+  }))
+}
+
+// Nobody else can advance at all, since no new record is about them.
+pub fn advances_one_stage(before: State, after: State) -> Bool {
+  all_edits(before, after, (was, task) => {
+    learner_id = task.successor_id
+    task.logbook.stages_passed(learner_id) <= was.logbook.stages_passed(learner_id) + 1
+  })
+}
+
 pub fn keeps_order(before: State, after: State) -> Bool {
   all_edits(
     before,
