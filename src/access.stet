@@ -43,6 +43,10 @@ pub fn teachers(db: State, user: User) -> Set<Text> {
 
 // Returns as much of a task as the user may see, or none if it's nothing to do with them.
 pub fn visible_task(user: User, stored: Private<Task>) -> Task? {
+  claim if user.id == stored.owner or user.role >= Role.admin.rank() {
+    identical(result, task_rules.task_in(stored))
+  }
+
   claim if result is some(task) and user.id != stored.owner and user.role < Role.admin.rank() {
     task.successor_id == user.id and every _, occasion in task.logbook.occasions {
       occasion.record is none or occasion.record?.learner_id == user.id
@@ -61,12 +65,29 @@ pub fn visible_task(user: User, stored: Private<Task>) -> Task? {
 
 // The tasks of one handover that the user may see, by id.
 pub fn tasks(db: State, user: User, engineer_id: Str) -> Map<Text, Task> {
+  claim every id: Text {
+    identical(result.get(id), listed_as(db, user, engineer_id, id))
+  }
+
   var visible = Map<Text, Task>()
   for row in db.tasks.all_with_key(it => it.engineer, engineer_id) {
+    invariant every id: Text {
+      if _rest.rows_left().has(id) {
+        not visible.has(id)
+      } else {
+        identical(visible.get(id), listed_as(db, user, engineer_id, id))
+      }
+    }
+
     if visible_task(user, row.value()) is some(task) { visible[row.key()] = task }
   }
 
   visible
+}
+
+spec fn listed_as(db: State, user: User, engineer_id: Str, id: Str) -> Task? {
+  stored = try db.tasks.row(id)
+  if stored.owner == engineer_id { visible_task(user, stored) } else { none }
 }
 
 // Returns a task that the user may see, with the id of its engineer.

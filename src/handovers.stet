@@ -98,8 +98,20 @@ export mutation move_last_day(user: User, edit db: State, edit tx: Tx, change: E
   handover = access.own_handover(db, user)
   last_day = change.over(handover.last_day)
   if last_day != handover.last_day { check_last_day(last_day, handover.today(tx.now)) }
+  if last_day < handover.last_day { check_covers_records(db, user, last_day) }
   db.handovers.put(user.id, Handover { ..handover, last_day })
   last_day
+}
+
+// It isn't enough that the day is still to come, since a clock can be put back.
+fn check_covers_records(db: State, user: User, last_day: Date) {
+  has_later = access.tasks(db, user, user.id).any((_, task) => {
+    task.logbook.occasions.any((date, occasion) => date > last_day and occasion.record is not none)
+  })
+
+  if has_later {
+    fail calls.invalid("An occasion has been recorded for a later day than that.")
+  }
 }
 
 fn check_last_day(last_day: Date, today: Date) {

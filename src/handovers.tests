@@ -1,7 +1,7 @@
 import test_tabs { css }
 import server/scenarios { anonymous, wait }
 import ./account { signed_in }
-import ./helpers { busy_plant, day, retiring }
+import ./helpers { busy_plant, day, new_plant, retiring }
 import ./main { play }
 import ./people { invited }
 
@@ -33,6 +33,21 @@ test "a last day is from today to five years ahead" {
     }
 
     _ = marta.send(Server.handovers.move_last_day(Edit.of(day("2027-03-01"), day("2032-03-01"))))
+  })
+}
+
+test "a last day can't be moved to before a record, even if the server's clock is put back" {
+  play(() => {
+    var plant = new_plant()
+    boiler = plant.add_task("Boiler", "2027-03-04", :once)
+    plant.skip_days(3)
+    plant.sign_off(boiler, "2027-03-04", :watch)
+    plant.skip_days(-2)
+    too_soon = Server.handovers.move_last_day(Edit.of(day("2027-10-29"), day("2027-03-03")))
+    expect plant.marta.send(too_soon) fails e and e.message.contains("recorded for a later day")
+    _ = plant.marta.send(
+      Server.handovers.move_last_day(Edit.of(day("2027-10-29"), day("2027-03-04")))
+    )
   })
 }
 

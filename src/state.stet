@@ -131,5 +131,30 @@ pub State is saved_state.Stored {
       task_rules.records_in_time(before, after, handovers.get(tx.user_id), tx.now),
     )
     proved require in_time
+
+    after_records = tx.keeps_rule(
+      "a last day isn't moved to before a record",
+      task_rules.last_day_follows_records(before, after),
+    )
+    proved require after_records
+  }
+
+  // This runs after every change too, and on all the rows when a new build starts.
+  fn invariants(before: State, after: State, edit checks: saved_state.Checks) {
+    State { handovers, tasks, .. } = after
+
+    in_handover = checks.keeps_rule(
+      "a task is part of a handover",
+      tasks.all_new_values(before.tasks, stored => stored.owner, id => handovers.has(id)),
+    )
+    proved require in_handover
+
+    no_tasks_left = checks.keeps_rule(
+      "a handover that has tasks isn't removed",
+      handovers.all_changes(before.handovers, (id, _, _) => {
+        handovers.has(id) or tasks.count_by(it => it.engineer, id) == 0
+      }),
+    )
+    proved require no_tasks_left
   }
 }

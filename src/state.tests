@@ -147,3 +147,23 @@ test "nothing is recorded before its day, or after the last day" {
   expect broken_by_occasion("2027-03-11", next).contains("before its day")
   expect broken_by_occasion("2027-03-10", next, last_day: "2027-03-09").contains("after the last")
 }
+
+test "a last day isn't moved to before a record" {
+  expect is_allowed("ann", current => current.handovers.put("ann", leaving_on("2027-03-01")))
+  broken = broken_rule("ann", current => current.handovers.put("ann", leaving_on("2027-02-28")))
+  expect broken?.contains("before a record") == true
+}
+
+test "no task is left without a handover" {
+  broken = broken_rule("ann", current => current.handovers.remove("ann"))
+  expect broken?.contains("has tasks") == true
+  expect is_allowed("ann", current => {
+    current.tasks.remove("boiler")
+    current.handovers.remove("ann")
+  })
+
+  blank = Task { title: "Pumps", know_how: "", successor_id: "sam" }
+  expect is_allowed("ann", current => current.tasks.put("pumps", Private("ann", blank)))
+  homeless = broken_rule("bo", current => current.tasks.put("pumps", Private("bo", blank)))
+  expect homeless?.contains("part of a handover") == true
+}

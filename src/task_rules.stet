@@ -1,4 +1,4 @@
-// What `State.rules` asks of each change to a task.
+// What `State.rules` asks of each change to a task, or to the last day that its records depend on.
 import time { Date }
 import server/private_rows { Private }
 import ./logbook { Logbook }
@@ -59,6 +59,20 @@ pub fn records_in_time(before: State, after: State, handover: Handover?, now: Mo
   }))
 }
 
+// Only a last day that's brought forward can leave a record behind, so no other reads the tasks.
+pub fn last_day_follows_records(before: State, after: State) -> Bool {
+  after.handovers.all_changes(before.handovers, (engineer_id, was, handover) => {
+    (some(earlier), some(hers)) = (was, handover) else return true
+    if hers.last_day >= earlier.last_day { return true }
+    after.tasks.all_with_key(it => it.engineer, engineer_id).values().all(stored => {
+      task = opened(stored) else return true
+      task.logbook.occasions.all(
+        (date, occasion) => occasion.record is none or date <= hers.last_day
+      )
+    })
+  })
+}
+
 // Tests each task that was added or edited, beside what it was. A new one had an empty logbook.
 fn all_edits(before: State, after: State, holds: fn(Task, Task) -> Bool) -> Bool {
   after.tasks.all_changes(before.tasks, (_, old_row, new_row) => {
@@ -73,6 +87,8 @@ pub spec fn is_saved(db: State, id: Str, owner: Str, task: Task) -> Bool {
     and opened(db.tasks.row(id)) is some(saved)
     and identical(saved, task)
 }
+
+pub spec fn task_in(row: Private<Task>?) -> Task? { opened(row) }
 
 fn opened(row: Private<Task>?) -> Task? {
   stored = try row
