@@ -2,6 +2,7 @@
 import time { Date }
 import ../share/outlook { Outlook }
 import ../share/stages { stage_count }
+import ./forecast_rules { same_dates, usable_dates }
 import ./logbook { Logbook, is_rising }
 
 // The dates on which the learner can still pass a stage before the engineer leaves, from the first.
@@ -27,14 +28,18 @@ pub fn outlook_for(logbook: Logbook, learner_id: Str, today: Date, last_day: Dat
     :vacant(_) => false
   }
 
+  claim forecast_rules.is_outlook_for(result, logbook, learner_id, today, last_day)
+
   // She's never told to count on a day that has gone, or on which she'll have left.
   claim if result is :on_track(on, _) { today <= on <= last_day and logbook.record_on(on) is none }
 
   sign_offs = logbook.sign_off_dates(learner_id)
+  proof same_dates(sign_offs, forecast_rules.sign_off_dates(logbook, learner_id))
   if sign_offs.size >= stage_count { return :handed_over(sign_offs[stage_count - 1]) }
 
   stages_left = stage_count - sign_offs.size
   dates = chances(logbook, learner_id, today, last_day)
+  proof same_dates(dates, usable_dates(logbook, learner_id, today, last_day))
   if dates.size < stages_left { return :short(stages_left - dates.size) }
   :on_track(dates[stages_left - 1], dates.size - stages_left)
 }

@@ -121,6 +121,15 @@ pub fn Logbook.open_dates(self, learner_id: Str) -> List<Date> {
   @dates().filter(date => @record_on(date) is none and not sign_offs.any(signed => signed > date))
 }
 
+// The occasions that someone who starts afresh could still use.
+pub fn Logbook.unrecorded_part(self) -> Logbook {
+  claim every date: Date {
+    result.occasions.has(date) == @is_unrecorded(date) and result.record_on(date) is none
+  }
+
+  Logbook { occasions: @occasions.filter((_, occasion) => occasion.record is none) }
+}
+
 // Whether each sign-off is for the stage that follows those which its learner had passed by then.
 pub fn Logbook.is_in_order(self) -> Bool {
   @occasions.all((date, occasion) => {

@@ -5,7 +5,8 @@ import ../share/outlook { Outlook }
 import ../share/stages { Kind, Outcome, Stage, stage_count }
 import ./account
 import ./forecast
-import ./logbook { Record }
+import ./forecast_rules { is_outlook_of, same_dates, unrecorded_dates, usable_dates }
+import ./logbook { Logbook, Record }
 import ./state { Handover, State, Task }
 
 pub data Progress {
@@ -34,9 +35,6 @@ pub type Standing =
 // `is_current` is false if it's about someone who is no longer the task's successor.
 pub data Result { learner: Text, is_current: Bool, stage: Stage, outcome: Outcome, remark: Text }
 
-// Nobody has this id, so it has passed no stage.
-const newcomer = ""
-
 // Whether a task's successor has gone while the engineer was still here. What they had learned has
 // gone with them.
 fn is_vacant(db: State, task: Task, handover: Handover) -> Bool {
@@ -51,14 +49,18 @@ pub fn check_has_successor(db: State, task: Task, handover: Handover) {
 }
 
 pub fn describe(db: State, id: Str, task: Task, handover: Handover, today: Date) -> Progress {
+  claim result.id == id and result.successor_id == task.successor_id
+  claim is_outlook_of(result.outlook, db, task, handover, today)
+
   (logbook, last_day, has_left) = (task.logbook, handover.last_day, is_vacant(db, task, handover))
-  learner_id: Str = if has_left { newcomer } else { task.successor_id }
-  expected = forecast.outlook_for(logbook, learner_id, today, last_day)
-  calendar = Calendar {
-    stages_passed: logbook.stages_passed(learner_id),
-    latest_sign_off: logbook.sign_off_dates(learner_id).max(),
-    chances: forecast.chances(logbook, learner_id, today, last_day),
-    last_day,
+  calendar = if has_left {
+    calendar_for(logbook.unrecorded_part(), task.successor_id, today, last_day)
+  } else {
+    calendar_for(logbook, task.successor_id, today, last_day)
+  }
+
+  if has_left {
+    proof same_dates(calendar.chances, unrecorded_dates(logbook, today, last_day))
   }
 
   entries = logbook.dates().map(date => {
@@ -78,7 +80,7 @@ pub fn describe(db: State, id: Str, task: Task, handover: Handover, today: Date)
     successor_id: task.successor_id,
     successor: account.name_of(db, task.successor_id),
     stages_passed: calendar.stages_passed,
-    outlook: if has_left { :vacant(expected.missing()) } else { expected },
+    outlook: if has_left { :vacant(calendar.outlook.missing()) } else { calendar.outlook },
     entries,
   }
 }
@@ -94,7 +96,23 @@ pub fn result_of(db: State, task: Task, handover: Handover, record: Record) -> R
 }
 
 // What decides the standing of a task's unrecorded dates.
-data Calendar { stages_passed: Int, latest_sign_off: Date?, chances: List<Date>, last_day: Date }
+data Calendar {
+  outlook: Outlook,
+  stages_passed: Int,
+  latest_sign_off: Date?,
+  chances: List<Date>,
+  last_day: Date,
+}
+
+fn calendar_for(logbook: Logbook, learner_id: Str, today: Date, last_day: Date) -> Calendar {
+  Calendar {
+    outlook: forecast.outlook_for(logbook, learner_id, today, last_day),
+    stages_passed: logbook.stages_passed(learner_id),
+    latest_sign_off: logbook.sign_off_dates(learner_id).max(),
+    chances: forecast.chances(logbook, learner_id, today, last_day),
+    last_day,
+  }
+}
 
 fn Calendar.standing_of(self, date: Date) -> Standing {
   if @chances.find(date) is some(position) {

@@ -1,0 +1,98 @@
+// What the screens have to say about a task, in the words of NOTES.md. Only claims call these, and
+// they call none of the code that they judge.
+import time { Date }
+import ../share/outlook { Outlook }
+import ./logbook { Logbook, is_rising }
+import ./state { Handover, State, Task }
+
+pub spec fn is_outlook_of(
+  outlook: Outlook,
+  db: State,
+  task: Task,
+  handover: Handover,
+  today: Date,
+) -> Bool {
+  if has_left(db, task, handover) {
+    dates_left = unrecorded_dates(task.logbook, today, handover.last_day)
+    outlook is :vacant(missing) and missing == max(0, 3 - dates_left.size)
+  } else {
+    is_outlook_for(outlook, task.logbook, task.successor_id, today, handover.last_day)
+  }
+}
+
+pub spec fn has_left(db: State, task: Task, handover: Handover) -> Bool {
+  db.leavers.row(task.successor_id) is some(left_at)
+    and handover.today(left_at) <= handover.last_day
+}
+
+pub spec fn is_outlook_for(
+  outlook: Outlook,
+  logbook: Logbook,
+  learner_id: Str,
+  today: Date,
+  last_day: Date,
+) -> Bool {
+  sign_offs = sign_off_dates(logbook, learner_id)
+  usable = usable_dates(logbook, learner_id, today, last_day)
+  needed = 3 - sign_offs.size
+  match outlook {
+    :handed_over(on) => needed <= 0 and on == sign_offs[2]
+    :on_track(on, spare) =>
+      0 < needed <= usable.size and on == usable[needed - 1] and spare == usable.size - needed
+    :short(missing) => missing > 0 and missing == needed - usable.size
+    :vacant(_) => false
+  }
+}
+
+spec fn all_dates(logbook: Logbook) -> [Date] {
+  claim is_rising(result)
+  claim every date: Date { result.has(date) == logbook.occasions.has(date) }
+
+  logbook.occasions.keys().sorted()
+}
+
+pub spec fn sign_off_dates(logbook: Logbook, learner_id: Str) -> [Date] {
+  claim is_rising(result)
+  claim every date: Date { result.has(date) == logbook.is_signed_off(learner_id, date) }
+
+  all_dates(logbook).filter(date => logbook.is_signed_off(learner_id, date))
+}
+
+pub spec fn unrecorded_dates(logbook: Logbook, today: Date, last_day: Date) -> [Date] {
+  claim is_rising(result)
+  claim every date: Date {
+    result.has(date) == (today <= date <= last_day and logbook.is_unrecorded(date))
+  }
+
+  all_dates(logbook).filter(date => today <= date <= last_day and logbook.is_unrecorded(date))
+}
+
+// These are all the unrecorded dates, unless the clock has been put back to before a sign-off.
+pub spec fn usable_dates(logbook: Logbook, learner_id: Str, today: Date, last_day: Date) -> [Date] {
+  claim is_rising(result)
+  claim every date: Date {
+    result.has(date)
+      == (today <= date <= last_day
+        and logbook.is_unrecorded(date)
+        and follows_sign_offs(logbook, learner_id, date))
+  }
+
+  unrecorded_dates(logbook, today, last_day)
+    .filter(date => follows_sign_offs(logbook, learner_id, date))
+}
+
+pub spec fn follows_sign_offs(logbook: Logbook, learner_id: Str, date: Date) -> Bool {
+  every signed: Date {
+    if logbook.is_signed_off(learner_id, signed) { signed < date }
+  }
+}
+
+pub proof fn same_dates(a: [Date], b: [Date]) {
+  require is_rising(a) and is_rising(b)
+  require every date: Date { a.has(date) == b.has(date) }
+  claim a == b
+
+  if a.size > 0 { prove b.has(a[0]) }
+  if b.size > 0 { prove a.has(b[0]) }
+  if a.size > 0 and b.size > 0 { same_dates(a[1..], b[1..]) }
+}
