@@ -13,8 +13,15 @@ pub fn chances(logbook: Logbook, learner_id: Str, today: Date, last_day: Date) -
   }
 
   claim is_rising(result)
+  spec usable = usable_dates(logbook, learner_id, today, last_day)
+  claim if logbook.sign_off_count(learner_id) < 3 { result == usable }
 
-  logbook.open_dates(learner_id).filter(date => today <= date <= last_day)
+  dates = logbook.open_dates(learner_id).filter(date => today <= date <= last_day)
+  prove if logbook.sign_off_count(learner_id) < 3 { dates == usable } by {
+    same_dates(dates, usable)
+  }
+
+  dates
 }
 
 pub fn outlook_for(logbook: Logbook, learner_id: Str, today: Date, last_day: Date) -> Outlook {
@@ -39,7 +46,6 @@ pub fn outlook_for(logbook: Logbook, learner_id: Str, today: Date, last_day: Dat
 
   stages_left = stage_count - sign_offs.size
   dates = chances(logbook, learner_id, today, last_day)
-  proof same_dates(dates, usable_dates(logbook, learner_id, today, last_day))
   if dates.size < stages_left { return :short(stages_left - dates.size) }
   :on_track(dates[stages_left - 1], dates.size - stages_left)
 }

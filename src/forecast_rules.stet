@@ -2,7 +2,9 @@
 // they call none of the code that they judge.
 import time { Date }
 import ../share/outlook { Outlook }
+import ../share/stages { Stage }
 import ./logbook { Logbook, is_rising }
+import ./progress { Entry, Progress }
 import ./state { Handover, State, Task }
 
 pub spec fn is_outlook_of(
@@ -44,7 +46,59 @@ pub spec fn is_outlook_for(
   }
 }
 
-spec fn all_dates(logbook: Logbook) -> [Date] {
+// A task's stage and its dates, beside the outlook that they have to agree with.
+pub spec fn is_plan_of(
+  shown: Progress,
+  db: State,
+  task: Task,
+  handover: Handover,
+  today: Date,
+) -> Bool {
+  (logbook, learner_id, is_vacant) = (task.logbook, task.successor_id, has_left(db, task, handover))
+  passed = if is_vacant { 0 } else { logbook.sign_off_count(learner_id) }
+  usable = if is_vacant {
+    unrecorded_dates(logbook, today, handover.last_day)
+  } else {
+    usable_dates(logbook, learner_id, today, handover.last_day)
+  }
+
+  shown.stages_passed == passed
+    and shown.entries.map(entry => entry.date) == all_dates(logbook)
+    and every entry in shown.entries {
+      shows_record(entry, logbook)
+        and plans_stage(entry, usable, passed)
+        and entry.is_due
+          == (not is_vacant and may_record(task, entry.date, today, handover.last_day))
+    }
+}
+
+spec fn shows_record(entry: Entry, logbook: Logbook) -> Bool {
+  match (entry.standing, logbook.occasions.get(entry.date)?.record) {
+    (:recorded(shown), some(saved)) =>
+      shown.stage == saved.stage and shown.outcome == saved.outcome and shown.remark == saved.remark
+    (:recorded(_), none) | (_, some(_)) => false
+    else => true
+  }
+}
+
+// The stages that are left take the usable dates in order, and no other date is given one.
+spec fn plans_stage(entry: Entry, usable: [Date], passed: Int) -> Bool {
+  every stage: Stage {
+    place = Int(stage) - passed
+    (entry.standing == :planned(stage))
+      == (0 <= place < usable.size and usable[place] == entry.date)
+  }
+}
+
+pub spec fn may_record(task: Task, date: Date, today: Date, last_day: Date) -> Bool {
+  date <= today
+    and date <= last_day
+    and task.logbook.is_unrecorded(date)
+    and task.logbook.sign_off_count(task.successor_id) < 3
+    and follows_sign_offs(task.logbook, task.successor_id, date)
+}
+
+pub spec fn all_dates(logbook: Logbook) -> [Date] {
   claim is_rising(result)
   claim every date: Date { result.has(date) == logbook.occasions.has(date) }
 

@@ -5,7 +5,7 @@ import ../share/outlook { Outlook }
 import ../share/stages { Kind, Outcome, Stage, stage_count }
 import ./account
 import ./forecast
-import ./forecast_rules { is_outlook_of, same_dates, unrecorded_dates, usable_dates }
+import ./forecast_rules { all_dates, is_outlook_of, is_plan_of, same_dates, unrecorded_dates }
 import ./logbook { Logbook, Record }
 import ./state { Handover, State, Task }
 
@@ -51,6 +51,7 @@ pub fn check_has_successor(db: State, task: Task, handover: Handover) {
 pub fn describe(db: State, id: Str, task: Task, handover: Handover, today: Date) -> Progress {
   claim result.id == id and result.successor_id == task.successor_id
   claim is_outlook_of(result.outlook, db, task, handover, today)
+  claim is_plan_of(result, db, task, handover, today)
 
   (logbook, last_day, has_left) = (task.logbook, handover.last_day, is_vacant(db, task, handover))
   calendar = if has_left {
@@ -62,6 +63,14 @@ pub fn describe(db: State, id: Str, task: Task, handover: Handover, today: Date)
   if has_left {
     proof same_dates(calendar.chances, unrecorded_dates(logbook, today, last_day))
   }
+
+  proof same_dates(logbook.dates(), all_dates(logbook))
+  prove if calendar.latest_sign_off is some(signed) {
+    logbook.is_signed_off(task.successor_id, signed)
+  }
+
+  // If today's occasion can be used, it's the first that can, so it's never a spare.
+  prove if calendar.chances.has(today) { calendar.chances.find(today) == 0 }
 
   entries = logbook.dates().map(date => {
     occasion = logbook.occasions[date]
