@@ -1,6 +1,7 @@
 // Who may see and do what. Queries and mutations get their rows from these functions, and don't
 // test the user themselves.
 import calls
+import time { Date }
 import server/backend { User }
 import server/private_rows { Private }
 import ./roles { Role }
@@ -20,6 +21,8 @@ fn sees_everything(user: User, engineer_id: Str) -> Bool {
 
 // Returns a handover that the user has a part in. To anyone else, it doesn't exist.
 pub fn handover(db: State, user: User, engineer_id: Str) -> Handover {
+  claim if succeeds { db.handovers.row(engineer_id) == result }
+
   if not sees_everything(user, engineer_id) and not teachers(db, user).has(engineer_id) {
     fail calls.not_found(no_handover)
   }
@@ -41,10 +44,32 @@ pub fn teachers(db: State, user: User) -> Set<Text> {
   Set.of(db.tasks.all_with_key(it => it.successor, user.id).map(row => row.value().owner))
 }
 
+pub spec fn may_see(user: User, stored: Private<Task>) -> Bool {
+  user.id == stored.owner
+    or user.role >= Role.admin.rank()
+    or task_rules.task_in(stored)?.successor_id == user.id
+}
+
+// Whether this is the saved task, less at most the occasions that were recorded about someone other
+// than its successor.
+pub spec fn is_copy_of(task: Task, saved: Task) -> Bool {
+  task.successor_id == saved.successor_id and every date: Date {
+    task.logbook.occasions.get(date) == saved.logbook.occasions.get(date)
+      or (not task.logbook.occasions.has(date)
+        and saved.logbook.occasions.get(date)?.record is some(record)
+        and record.learner_id != saved.successor_id)
+  }
+}
+
 // Returns as much of a task as the user may see, or none if it's nothing to do with them.
 pub fn visible_task(user: User, stored: Private<Task>) -> Task? {
   claim if user.id == stored.owner or user.role >= Role.admin.rank() {
     identical(result, task_rules.task_in(stored))
+  }
+
+  claim (result is not none) == may_see(user, stored)
+  claim if result is some(task) and task_rules.task_in(stored) is some(saved) {
+    is_copy_of(task, saved)
   }
 
   claim if result is some(task) and user.id != stored.owner and user.role < Role.admin.rank() {
@@ -85,13 +110,16 @@ pub fn tasks(db: State, user: User, engineer_id: Str) -> Map<Text, Task> {
   visible
 }
 
-spec fn listed_as(db: State, user: User, engineer_id: Str, id: Str) -> Task? {
+pub spec fn listed_as(db: State, user: User, engineer_id: Str, id: Str) -> Task? {
   stored = try db.tasks.row(id)
   if stored.owner == engineer_id { visible_task(user, stored) } else { none }
 }
 
 // Returns a task that the user may see, with the id of its engineer.
 pub fn task(db: State, user: User, id: Str) -> (Task, Text) {
+  claim succeeds == (db.tasks.row(id) is some(stored) and may_see(user, stored))
+  claim if succeeds { identical(some(result.0), listed_as(db, user, result.1, id)) }
+
   stored = db.tasks.get(id) else fail calls.not_found(no_task)
   (visible_task(user, stored) else fail calls.not_found(no_task), stored.owner)
 }

@@ -10,6 +10,7 @@ import ./account
 import ./progress { Progress }
 import ./schedule
 import ./state { KnowHow, State, Task, Title }
+import ./view_rules { is_true_view }
 
 pub data Details { title: Title, successor_id: Text, know_how: KnowHow }
 
@@ -43,11 +44,17 @@ fn removal_of(id: Str, task: Task) -> Removal {
 }
 
 export query one(user: User, db: State, now: Now, id: Text) -> TaskPage {
+  claim if succeeds {
+    result.progress.id == id and is_true_view(result.progress, db, user, now)
+  }
+
   (task, engineer_id) = access.task(db, user, id)
   handover = access.handover(db, user, engineer_id)
   (today, last_day) = (handover.today(now), handover.last_day)
+  shown = progress.describe(db, id, task, handover, today)
+  proof view_rules.described_copy_is_true(shown, db, user, now, engineer_id, task, handover)
   TaskPage {
-    progress: progress.describe(db, id, task, handover, today),
+    progress: shown,
     details: details_of(task),
     removal: removal_of(id, task),
     engineer_id,

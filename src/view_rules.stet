@@ -1,0 +1,87 @@
+// What a query may send about a task, judged by the saved rows and by who is asking.
+import time { Date }
+import server/backend { User }
+import ../share/outlook { Outlook }
+import ./access
+import ./forecast_rules {
+  is_outlook_of, same_dates, sign_off_dates, unrecorded_dates, usable_dates,
+}
+import ./progress { Progress }
+import ./roles { Role }
+import ./state { Handover, State, Task }
+import ./task_rules
+
+// The outlook is that of the whole task, even for a successor who is only given a part of it.
+pub spec fn is_true_view(shown: Progress, db: State, user: User, now: Moment) -> Bool {
+  stored = db.tasks.row(shown.id) else return false
+  task = task_rules.task_in(stored) else return false
+  handover = db.handovers.row(stored.owner) else return false
+  sees_everything = user.id == stored.owner or user.role >= Role.admin.rank()
+
+  is_outlook_of(shown.outlook, db, task, handover, handover.today(now))
+    and (sees_everything or (task.successor_id == user.id and has_only_own_records(shown, task)))
+}
+
+spec fn has_only_own_records(shown: Progress, task: Task) -> Bool {
+  every entry in shown.entries {
+    if task.logbook.occasions.get(entry.date)?.record is some(record) {
+      record.learner_id == task.successor_id
+    }
+  }
+}
+
+// What's left out of a successor's copy makes no difference to the outlook.
+pub proof fn copy_has_same_outlook(
+  outlook: Outlook,
+  db: State,
+  task: Task,
+  saved: Task,
+  handover: Handover,
+  today: Date,
+) {
+  require access.is_copy_of(task, saved)
+  claim is_outlook_of(outlook, db, task, handover, today)
+    == is_outlook_of(outlook, db, saved, handover, today)
+
+  (part, whole, learner_id, last_day) =
+    (task.logbook, saved.logbook, saved.successor_id, handover.last_day)
+  same_dates(sign_off_dates(part, learner_id), sign_off_dates(whole, learner_id))
+  same_dates(unrecorded_dates(part, today, last_day), unrecorded_dates(whole, today, last_day))
+  same_dates(
+    usable_dates(part, learner_id, today, last_day),
+    usable_dates(whole, learner_id, today, last_day),
+  )
+}
+
+// So two people who ask at the same moment are given the same outlook.
+pub proof fn views_agree(
+  db: State,
+  now: Moment,
+  one: User,
+  ones: Progress,
+  other: User,
+  others: Progress,
+) {
+  require is_true_view(ones, db, one, now) and is_true_view(others, db, other, now)
+  claim if ones.id == others.id { ones.outlook == others.outlook }
+}
+
+pub proof fn described_copy_is_true(
+  shown: Progress,
+  db: State,
+  user: User,
+  now: Moment,
+  engineer_id: Str,
+  task: Task,
+  handover: Handover,
+) {
+  require identical(some(task), access.listed_as(db, user, engineer_id, shown.id))
+  require db.handovers.row(engineer_id) == handover
+  require is_outlook_of(shown.outlook, db, task, handover, handover.today(now))
+  require forecast_rules.is_plan_of(shown, db, task, handover, handover.today(now))
+  claim is_true_view(shown, db, user, now)
+
+  if task_rules.task_in(db.tasks.row(shown.id)) is some(saved) {
+    copy_has_same_outlook(shown.outlook, db, task, saved, handover, handover.today(now))
+  }
+}
