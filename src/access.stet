@@ -21,7 +21,9 @@ fn sees_everything(user: User, engineer_id: Str) -> Bool {
 
 // Returns a handover that the user has a part in. To anyone else, it doesn't exist.
 pub fn handover(db: State, user: User, engineer_id: Str) -> Handover {
-  claim if succeeds { db.handovers.row(engineer_id) == result }
+  claim if succeeds {
+    has_part(db, user, engineer_id) and db.handovers.row(engineer_id) == result
+  }
 
   if not sees_everything(user, engineer_id) and not teachers(db, user).has(engineer_id) {
     fail calls.not_found(no_handover)
@@ -41,7 +43,28 @@ pub fn all_engineers(db: State, user: User) -> List<Text> {
 
 // The ids of the engineers who have named the user as a successor.
 pub fn teachers(db: State, user: User) -> Set<Text> {
-  Set.of(db.tasks.all_with_key(it => it.successor, user.id).map(row => row.value().owner))
+  claim every engineer_id in result { is_taught_by(db, user, engineer_id) }
+
+  var engineer_ids = Set<Text>()
+  for row in db.tasks.all_with_key(it => it.successor, user.id) {
+    invariant every engineer_id in engineer_ids { is_taught_by(db, user, engineer_id) }
+
+    prove task_rules.task_in(db.tasks.row(row.key()))?.successor_id == user.id
+    engineer_ids.add(row.value().owner)
+  }
+
+  engineer_ids
+}
+
+pub spec fn has_part(db: State, user: User, engineer_id: Str) -> Bool {
+  user.id == engineer_id or user.role >= Role.admin.rank() or is_taught_by(db, user, engineer_id)
+}
+
+spec fn is_taught_by(db: State, user: User, engineer_id: Str) -> Bool {
+  any id: Text {
+    db.tasks.row(id)?.owner == engineer_id
+      and task_rules.task_in(db.tasks.row(id))?.successor_id == user.id
+  }
 }
 
 pub spec fn may_see(user: User, stored: Private<Task>) -> Bool {

@@ -6,6 +6,7 @@ import ./access
 import ./handovers { Overview }
 import ./progress { Entry, Progress, Standing }
 import ./state { State }
+import ./view_rules { is_true_view }
 
 pub data Appointment {
   task_id: Text,
@@ -20,8 +21,14 @@ pub data Appointment {
 pub data Agenda { appointments: List<Appointment> = [], handovers: List<Overview> = [] }
 
 export query mine(user: User, db: State, now: Now) -> Agenda {
+  claim if succeeds {
+    every overview in result.handovers { is_own_part(overview, db, user, now) }
+  }
+
   var agenda = Agenda {}
   for engineer_id in access.teachers(db, user) {
+    invariant every listed in agenda.handovers { is_own_part(listed, db, user, now) }
+
     var overview = handovers.describe(db, user, now, engineer_id)
     overview.tasks.retain(task => task.successor_id == user.id)
     for task in overview.tasks {
@@ -30,11 +37,19 @@ export query mine(user: User, db: State, now: Now) -> Agenda {
       }
     }
 
-    agenda.handovers.push(overview.up_to_last_day())
+    shorter = overview.up_to_last_day()
+    proof view_rules.parts_are_true(shorter.tasks, overview.tasks, db, user, now)
+    agenda.handovers.push(shorter)
   }
 
   agenda.appointments.sort_by(appointment => appointment.date)
   agenda
+}
+
+spec fn is_own_part(overview: Overview, db: State, user: User, now: Moment) -> Bool {
+  access.has_part(db, user, overview.engineer_id) and every shown in overview.tasks {
+    shown.successor_id == user.id and is_true_view(shown, db, user, now)
+  }
 }
 
 // A date for each stage that's planned, or else the next on which the task will fall to them,

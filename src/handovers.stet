@@ -8,7 +8,9 @@ import ../share/outlook { Outlook }
 import ./access
 import ./account
 import ./progress { Progress }
+import ./roles { Role }
 import ./state { Handover, State }
+import ./view_rules { is_part_of, is_true_overview, is_true_view }
 
 pub data Overview {
   key engineer_id: Text,
@@ -20,14 +22,30 @@ pub data Overview {
 }
 
 export query overview(user: User, db: State, now: Now, engineer_id: Text) -> Overview {
-  describe(db, user, now, engineer_id).up_to_last_day()
+  claim if succeeds {
+    result.engineer_id == engineer_id and is_true_overview(result, db, user, now)
+  }
+
+  whole = describe(db, user, now, engineer_id)
+  shorter = whole.up_to_last_day()
+  proof view_rules.parts_are_true(shorter.tasks, whole.tasks, db, user, now)
+  shorter
 }
 
 pub fn describe(db: State, user: User, now: Moment, engineer_id: Str) -> Overview {
+  claim if succeeds {
+    result.engineer_id == engineer_id and is_true_overview(result, db, user, now)
+  }
+
   handover = access.handover(db, user, engineer_id)
   (today, last_day) = (handover.today(now), handover.last_day)
-  var tasks = access.tasks(db, user, engineer_id)
-    .map((id, task) => progress.describe(db, id, task, handover, today))
+  var tasks = access.tasks(db, user, engineer_id).map((id, task) => {
+    shown = progress.describe(db, id, task, handover, today)
+    proof view_rules.described_copy_is_true(shown, db, user, now, engineer_id, task, handover)
+    shown
+  })
+
+  prove every shown in tasks { is_true_view(shown, db, user, now) }
   tasks.sort_by(task => urgency(task.outlook))
 
   Overview {
@@ -42,6 +60,9 @@ pub fn describe(db: State, user: User, now: Moment, engineer_id: Str) -> Overvie
 
 // Leaves out the dates that a timeline has no place for.
 pub fn Overview.up_to_last_day(self) -> Overview {
+  claim result.engineer_id == @engineer_id and result.tasks.size == @tasks.size
+  claim every i in 0..@tasks.size { is_part_of(result.tasks[i], @tasks[i]) }
+
   var shorter = copy self
   for edit task in shorter.tasks { task.entries.retain(entry => entry.date <= @last_day) }
   shorter
@@ -72,6 +93,8 @@ pub data Summary {
 pub Summary is fields.Fields
 
 export query all(user: User, db: State, now: Now) -> List<Summary> {
+  claim if succeeds { user.role >= Role.admin.rank() }
+
   access.all_engineers(db, user).map(id => {
     Overview { engineer_id, engineer, last_day, tasks, .. } = describe(db, user, now, id)
     Summary {

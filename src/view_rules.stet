@@ -6,6 +6,7 @@ import ./access
 import ./forecast_rules {
   is_outlook_of, same_dates, sign_off_dates, unrecorded_dates, usable_dates,
 }
+import ./handovers { Overview }
 import ./progress { Progress }
 import ./roles { Role }
 import ./state { Handover, State, Task }
@@ -13,6 +14,8 @@ import ./task_rules
 
 // The outlook is that of the whole task, even for a successor who is only given a part of it.
 pub spec fn is_true_view(shown: Progress, db: State, user: User, now: Moment) -> Bool {
+  opaque
+
   stored = db.tasks.row(shown.id) else return false
   task = task_rules.task_in(stored) else return false
   handover = db.handovers.row(stored.owner) else return false
@@ -28,6 +31,46 @@ spec fn has_only_own_records(shown: Progress, task: Task) -> Bool {
       record.learner_id == task.successor_id
     }
   }
+}
+
+// An overview is for someone who has a part in the handover. It has each task that they may see,
+// and no other.
+pub spec fn is_true_overview(overview: Overview, db: State, user: User, now: Moment) -> Bool {
+  access.has_part(db, user, overview.engineer_id)
+    and (every shown in overview.tasks { is_true_view(shown, db, user, now) })
+    and every id: Text {
+      overview.tasks.any(shown => shown.id == id)
+        == (db.tasks.row(id) is some(stored)
+          and stored.owner == overview.engineer_id
+          and access.may_see(user, stored))
+    }
+}
+
+// Whether this is the same view, with at most some dates left out.
+pub spec fn is_part_of(part: Progress, whole: Progress) -> Bool {
+  (part.id, part.successor_id, part.outlook) == (whole.id, whole.successor_id, whole.outlook)
+    and every entry in part.entries { whole.entries.has(entry) }
+}
+
+pub proof fn parts_are_true(
+  parts: [Progress],
+  wholes: [Progress],
+  db: State,
+  user: User,
+  now: Moment,
+) {
+  require parts.size == wholes.size and every i in 0..parts.size { is_part_of(parts[i], wholes[i]) }
+  require every whole in wholes { is_true_view(whole, db, user, now) }
+  claim every part in parts { is_true_view(part, db, user, now) }
+
+  prove every i in 0..parts.size { is_true_view(parts[i], db, user, now) } by {
+    part_is_true(parts[i], wholes[i], db, user, now)
+  }
+}
+
+proof fn part_is_true(part: Progress, whole: Progress, db: State, user: User, now: Moment) {
+  require is_part_of(part, whole) and is_true_view(whole, db, user, now)
+  claim is_true_view(part, db, user, now)
 }
 
 // What's left out of a successor's copy makes no difference to the outlook.
