@@ -155,6 +155,7 @@ pub fn own_handover(db: State, user: User) -> Handover {
 
 // Returns a task that the user may change.
 pub fn own_task(db: State, user: User, id: Str) -> Task {
+  claim succeeds == (db.tasks.row(id)?.owner == user.id)
   claim if succeeds {
     task_rules.is_saved(db, id, user.id, result) and result.successor_id != user.id
   }

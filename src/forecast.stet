@@ -2,7 +2,7 @@
 import time { Date }
 import ../share/outlook { Outlook }
 import ../share/stages { stage_count }
-import ./forecast_rules { same_dates, usable_dates }
+import ./forecast_rules { follows_sign_offs, same_dates, sign_off_dates, usable_dates }
 import ./logbook { Logbook, is_rising }
 
 // The dates on which the learner can still pass a stage before the engineer leaves, from the first.
@@ -41,11 +41,37 @@ pub fn outlook_for(logbook: Logbook, learner_id: Str, today: Date, last_day: Dat
   claim if result is :on_track(on, _) { today <= on <= last_day and logbook.record_on(on) is none }
 
   sign_offs = logbook.sign_off_dates(learner_id)
-  proof same_dates(sign_offs, forecast_rules.sign_off_dates(logbook, learner_id))
+  proof same_dates(sign_offs, sign_off_dates(logbook, learner_id))
   if sign_offs.size >= stage_count { return :handed_over(sign_offs[stage_count - 1]) }
 
   stages_left = stage_count - sign_offs.size
   dates = chances(logbook, learner_id, today, last_day)
   if dates.size < stages_left { return :short(stages_left - dates.size) }
   :on_track(dates[stages_left - 1], dates.size - stages_left)
+}
+
+// The count is what she has to act on. Another occasion, on any free day that's left, makes up for
+// exactly one that's missing. So that many rehearsals are enough, and fewer aren't.
+pub proof fn an_occasion_makes_up_one(
+  before: Logbook,
+  after: Logbook,
+  date: Date,
+  learner_id: Text,
+  today: Date,
+  last_day: Date,
+) {
+  require not before.occasions.has(date) and after.is_unrecorded(date)
+  require every other: Date {
+    other == date or after.occasions.get(other) == before.occasions.get(other)
+  }
+
+  require today <= date <= last_day and follows_sign_offs(before, learner_id, date)
+  claim outlook_for(after, learner_id, today, last_day).missing()
+    == max(0, outlook_for(before, learner_id, today, last_day).missing() - 1)
+
+  had = usable_dates(before, learner_id, today, last_day)
+  has = usable_dates(after, learner_id, today, last_day)
+  same_dates(sign_off_dates(before, learner_id), sign_off_dates(after, learner_id))
+  at = has.find(date) else return
+  same_dates(had, has[..at] + has[at + 1..])
 }

@@ -171,6 +171,9 @@ pub spec fn Logbook.has_records_of(self, earlier: Logbook) -> Bool {
 // A day that already has an occasion keeps it.
 pub fn Logbook.add(edit self, date: Date, kind: Kind) {
   claim @occasions.has(date) and @has_records_of(old self)
+  claim every other: Date {
+    other == date or @occasions.get(other) == (old @occasions).get(other)
+  }
 
   if not @occasions.has(date) { @occasions[date] = Occasion { kind } }
 }
@@ -206,6 +209,10 @@ pub spec fn Logbook.differs_only_on(self, date: Date, earlier: Logbook) -> Bool 
 pub fn Logbook.record(edit self, learner_id: Str, date: Date, outcome: Outcome, remark: Remark) {
   claim succeeds == (old self).is_open(learner_id, date)
   claim if fails { identical(self, old self) } else { @record_on(date) is not none }
+  claim if succeeds and (old self).next_stage(learner_id) is some(stage) {
+    @record_on(date) == Record { learner_id, stage, outcome, remark }
+  }
+
   claim @differs_only_on(date, old self)
   claim every person: Text {
     advance = if succeeds and person == learner_id and outcome is :passed { 1 } else { 0 }

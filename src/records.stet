@@ -4,14 +4,34 @@ import time { Date }
 import server/backend { Tx, User }
 import ../share/stages { Outcome, Remark, Stage }
 import ./access
+import ./forecast_rules
+import ./logbook { Record }
 import ./progress { Result }
 import ./state { State }
+import ./task_rules
 
 // What the engineer believes that she's signing. If the task now has another successor, or they've
 // reached another stage, she's refused, and doesn't sign something that she hasn't read.
 pub data Attempt { task_id: Text, date: Date, learner_id: Text, stage: Stage }
 
 pub data ShownRecord { task_id: Text, date: Date, result: Result }
+
+// Whether this is the engineer's own task, and the attempt is its successor's next, on a date that
+// can be recorded.
+spec fn is_fair(db: State, user: User, attempt: Attempt, now: Moment) -> Bool {
+  stored = db.tasks.row(attempt.task_id) else return false
+  task = task_rules.task_in(stored) else return false
+  handover = db.handovers.row(user.id) else return false
+  stored.owner == user.id
+    and attempt.learner_id == task.successor_id
+    and Int(attempt.stage) == task.logbook.sign_off_count(task.successor_id)
+    and not forecast_rules.has_left(db, task, handover)
+    and forecast_rules.may_record(task, attempt.date, handover.today(now), handover.last_day)
+}
+
+spec fn saved_record(db: State, task_id: Str, date: Date) -> Record? {
+  task_rules.task_in(db.tasks.row(task_id))?.logbook.occasions.get(date)?.record
+}
 
 export mutation record(
   user: User,
@@ -21,6 +41,13 @@ export mutation record(
   outcome: Outcome,
   remark: Remark,
 ) {
+  claim if succeeds {
+    saved_record(db, seen.value.task_id, seen.value.date)
+      == Record { learner_id: seen.value.learner_id, stage: seen.value.stage, outcome, remark }
+  }
+
+  claim succeeds == is_fair(old db, user, seen.value, old tx.now)
+
   Attempt { task_id, date, .. } = seen.value
   var task = access.own_task(db, user, task_id)
   handover = access.own_handover(db, user)
