@@ -1,0 +1,329 @@
+// Draws long runs of calls through the server. Each call has to get the model's answer, and after
+// it everyone has to see what the model says.
+import calls { CallError, Edit, Seen }
+import random { Rng }
+import time { Date }
+import server/scenarios { TestClient, kill, start }
+import ../share/stages { Outcome, Stage }
+import ./account { signed_in }
+import ./agenda
+import ./dates
+import ./handovers
+import ./helpers { day }
+import ./main { play }
+import ./model { Change, Job, Mark, Model, Person, Refusal, TaskChange, engineers, plus }
+import ./people { invited }
+import ./progress { Progress }
+import ./records { Attempt, ShownRecord }
+import ./rehearsals
+import ./tasks { Details, Removal }
+
+with scenarios
+
+test "the server agrees with a plain model" (seed: u32) {
+  set_time_limit(5m)
+  play(() => { _ = live_through(seed, steps: 60) })
+}
+
+// A run that was always refused, or never got far, would agree too.
+test "a long run reaches each outlook, and has each call both accepted and refused" {
+  set_time_limit(5m)
+  play(() => {
+    reached = live_through(1, steps: 600)
+    for outlook in ["handed_over", "on_track", "short", "vacant"] { expect reached.has(outlook) }
+    for call in [
+      "set_left", "move_last_day", "add_task", "record", "undo", "add_date", "add_rehearsals",
+      "move_date", "remove_date", "reassign", "remove",
+    ] {
+      expect reached.has("{call} accepted") and reached.has("{call} refused")
+    }
+  })
+}
+
+data Run { model: Model, clients: Map<Person, TestClient>, reached: Set<Text> = Set() }
+
+// Returns the names of the outlooks and the answers that came up.
+fn live_through(seed: Int, steps: Int) -> Set<Text> {
+  var run = new_run(), rng = random.new(seed)
+  for step in 0..steps {
+    match rng.below(100) {
+      0..=11 => run.pass_days(rng.between(1, 3))
+      12 => {
+        kill()
+        start([])
+      }
+      else => {
+        (actor, change) = draw_change(edit rng, run.model, remark: "Step {step}")
+        run.make(actor, change)
+      }
+    }
+
+    for viewer in Person.all { run.compare_views(viewer) }
+  }
+
+  run.reached
+}
+
+fn new_run() -> Run {
+  last_days =
+    Map.of(engineers, it => (it, day(if it is :marta { "2027-03-25" } else { "2027-03-08" })))
+  var run = Run {
+    model: Model { utc_date: day("2027-03-01"), ids: Map(), last_days },
+    clients: Map(),
+  }
+
+  for person in Person.all {
+    client = match person {
+      :admin => signed_in("admin")
+      :marta | :olga => invited(person.label, :engineer).0
+      :sam | :bo => invited(person.label).0
+    }
+
+    run.model.ids[person] = client.send(Server.account.me()).id
+    run.clients[person] = client
+  }
+
+  run.clients[:marta].send(Server.handovers.start(last_days[:marta], "UTC"))
+  run.clients[:olga].send(Server.handovers.start(last_days[:olga], "Pacific/Pago_Pago"))
+  run
+}
+
+// Sessions don't last for months, so everyone signs in again.
+fn Run.pass_days(edit self, days: Int) {
+  scenarios.move_clock(24h * days)
+  @model.utc_date = plus(@model.utc_date, days)
+  for person in Person.all {
+    if not @model.left_on.has(person) { @clients[person] = signed_in(person.label) }
+  }
+}
+
+// ## Drawing a change
+// Most are ones that a person would make, since random ones would nearly all be refused.
+
+fn pick<T: Copy>(edit rng: Rng, choices: [T]) -> T { rng.choice(choices) else panic("no choices") }
+
+fn draw_change(edit rng: Rng, model: Model, remark: Str) -> (Person, Change) {
+  (engineer, anyone) = (pick(edit rng, engineers), pick(edit rng, Person.all))
+  near = plus(model.utc_date, rng.between(-4, 8))
+  (usual_actor, change): (Person, Change) = match rng.below(100) {
+    0..=3 => (pick(edit rng, [engineer, :admin]), :set_left(pick(edit rng, Person.all[..4]), true))
+    4..=11 if rng.choice(model.left_on.keys()) is some(leaver) => (:admin, :set_left(leaver, false))
+    12..=17 => (engineer, :move_last_day(plus(model.utc_date, rng.between(-3, 20))))
+    roll if model.jobs.size < 2 or (roll >= 92 and model.jobs.size < 4) =>
+      (engineer, :add_task(anyone, if rng.chance(0.8) { near } else { none }))
+    else => {
+      index = rng.below(model.jobs.size)
+      job = model.jobs[index]
+      (job.engineer, :edit_task(index, draw_task_change(edit rng, model, job, near, remark)))
+    }
+  }
+
+  (if rng.chance(0.2) { pick(edit rng, Person.all) } else { usual_actor }, change)
+}
+
+fn draw_task_change(edit rng: Rng, model: Model, job: Job, near: Date, remark: Str) -> TaskChange {
+  listed = rng.choice(job.dates.keys().filter(date => date <= near)) else near
+  due = model.progress(job.engineer, job).entries.filter(entry => entry.is_due).map(it => it.date)
+  usual_mark = Mark {
+    learner: job.successor,
+    stage: Stage.all.get(job.passes(job.successor).size) else :alone,
+    outcome: if rng.chance(0.7) { :passed } else { pick(edit rng, Outcome.all) },
+    remark,
+  }
+
+  match rng.below(100) {
+    0..=29 if not due.is_empty() => :record(pick(edit rng, due[..min(2, due.size)]), usual_mark)
+    30..=37 => :record(listed, usual_mark)
+    38..=40 => :record(listed, Mark { ..usual_mark, stage: pick(edit rng, Stage.all) })
+    41..=43 => :record(listed, Mark { ..usual_mark, learner: pick(edit rng, Person.all) })
+    44..=52 => :undo(rng.choice(job.marks.keys()) else listed)
+    53..=60 => :move_date(listed, near)
+    61..=66 => :remove_date(listed)
+    67..=75 => :reassign(pick(edit rng, Person.all))
+    76..=78 => :remove
+    79..=88 =>
+      :add_rehearsals(if rng.chance(0.7) { [near] } else { [near, plus(near, rng.below(3))] })
+    else => :add_date(near, rng.chance(0.15), rng.chance(0.2))
+  }
+}
+
+// ## Making it
+
+fn refusal_of(error: CallError) -> Refusal {
+  Refusal.from_name(error.kind.name) else panic("the server failed: {error.message}")
+}
+
+fn Run.make(edit self, actor: Person, change: Change) {
+  var refusal: Refusal? = none, expected: Refusal? = none
+  new_id = @send(@clients[actor], actor, change) catch error {
+    refusal = refusal_of(error)
+    ""
+  }
+
+  { @model = @model.after(actor, change, new_id) } catch why { expected = why }
+  expect refusal == expected
+  @reached.add("{name_of(change)} {if refusal is none { "accepted" } else { "refused" }}")
+  if change is :set_left(person, false) and refusal is none {
+    @clients[person] = signed_in(person.label)
+  }
+}
+
+table name_of(change: Change) -> Str {
+  :set_left(_, _)                   => "set_left"
+  :move_last_day(_)                 => "move_last_day"
+  :add_task(_, _)                   => "add_task"
+  :edit_task(_, :record(_, _))      => "record"
+  :edit_task(_, :undo(_))           => "undo"
+  :edit_task(_, :add_date(_, _, _)) => "add_date"
+  :edit_task(_, :add_rehearsals(_)) => "add_rehearsals"
+  :edit_task(_, :move_date(_, _))   => "move_date"
+  :edit_task(_, :remove_date(_))    => "remove_date"
+  :edit_task(_, :reassign(_))       => "reassign"
+  :edit_task(_, :remove)            => "remove"
+}
+
+fn Run.details(self, successor: Person) -> Details {
+  Details { title: "Boiler", successor_id: @model.ids[successor], know_how: "" }
+}
+
+// Returns the id of a task that's added, or else "".
+fn Run.send(self, client: TestClient, actor: Person, change: Change) -> Text {
+  match change {
+    :set_left(person, has_left) =>
+      client.send(Server.people.set_disabled(@model.ids[person], has_left))
+    :move_last_day(date) => {
+      _ = client.send(
+        Server.handovers.move_last_day(Edit.of(@model.last_days.get(actor) else date, date))
+      )
+    }
+    :add_task(successor, first) =>
+      return client.send(Server.tasks.add(@details(successor), first, :once))
+    :edit_task(index, task_change) => @send_for(client, @model.jobs[index], task_change)
+  }
+
+  ""
+}
+
+fn Run.send_for(self, client: TestClient, job: Job, change: TaskChange) {
+  task_id = job.id
+  match change {
+    :record(date, Mark { learner, stage, outcome, remark }) => {
+      attempt = Attempt { task_id, date, learner_id: @model.ids[learner], stage }
+      client.send(Server.records.record(Seen.of(attempt), outcome, remark))
+    }
+    :undo(date) => {
+      mark = job.marks.get(date)
+        else Mark { learner: job.successor, stage: :watch, outcome: :passed, remark: "" }
+      shown = ShownRecord { task_id, date, result: @model.result(job, mark) }
+      client.send(Server.records.undo(Seen.of(shown)))
+    }
+    :add_date(first, is_weekly, replaces) => client.send(
+      Server.dates.add(task_id, first, if is_weekly { :weekly } else { :once }, replaces)
+    )
+    :add_rehearsals(days) => client.send(Server.rehearsals.add(task_id, days.map(it => some(it))))
+    :move_date(from, to) => client.send(Server.dates.move(task_id, from, to))
+    :remove_date(date) => client.send(Server.dates.remove(task_id, date))
+    :reassign(person) => {
+      _ = client.send(
+        Server.tasks.change(task_id, Edit.of(@details(job.successor), @details(person)))
+      )
+    }
+    :remove => {
+      removal = Removal { id: task_id, title: "Boiler", record_count: job.marks.size }
+      client.send(Server.tasks.remove(Seen.of(removal)))
+    }
+  }
+}
+
+// ## Comparing what each person sees
+
+fn Run.compare_views(edit self, viewer: Person) {
+  client = @clients[viewer]
+  if @model.left_on.has(viewer) {
+    expect client.send(Server.agenda.mine()) fails e and e.kind is :signed_out
+    return
+  }
+
+  for job in @model.jobs {
+    reading = Server.tasks.one(job.id)
+    if @model.may_see(viewer, job) {
+      shown = client.send(reading).progress
+      expect shown == @model.progress(viewer, job)
+      @reached.add(match shown.outlook {
+        :handed_over(_) => "handed_over"
+        :on_track(_, _) => "on_track"
+        :short(_) => "short"
+        :vacant(_) => "vacant"
+      })
+    } else {
+      expect client.send(reading) fails e and e.kind is :not_found
+    }
+  }
+
+  for engineer in engineers { compare_timeline(@model, client, viewer, engineer) }
+  compare_agenda(@model, client, viewer)
+  if viewer is :admin { compare_totals(@model, client) }
+}
+
+fn by_id(listed: [Progress]) -> List<Progress> { listed.sorted_by(it => copy it.id) }
+
+fn timeline_of(model: Model, viewer: Person, jobs: [Job]) -> List<Progress> {
+  by_id(jobs.map(job => {
+    var shown = model.progress(viewer, job)
+    shown.entries.retain(entry => entry.date <= model.last_days[job.engineer])
+    shown
+  }))
+}
+
+fn compare_timeline(model: Model, client: TestClient, viewer: Person, engineer: Person) {
+  jobs = model.jobs.filter(job => job.engineer == engineer and model.may_see(viewer, job))
+  reading = Server.handovers.overview(model.ids[engineer])
+  if jobs.is_empty() and viewer != engineer and viewer is not :admin {
+    expect client.send(reading) fails e and e.kind is :not_found
+    return
+  }
+
+  overview = client.send(reading)
+  expect (overview.today, overview.last_day) == (model.today(engineer), model.last_days[engineer])
+  expect by_id(overview.tasks) == timeline_of(model, viewer, jobs)
+}
+
+fn compare_agenda(model: Model, client: TestClient, viewer: Person) {
+  jobs = model.jobs.filter(job => job.successor == viewer)
+  var expected = List<(Date, Text, Int)>()
+  for job in jobs {
+    today = model.today(job.engineer)
+    coming = model.progress(viewer, job).entries
+      .filter(it => it.date >= today and not job.marks.has(it.date))
+    lessons = coming.filter(entry => entry.standing is :planned(_))
+    for entry in if lessons.is_empty() { coming[..min(1, coming.size)] } else { lessons[..] } {
+      expected.push((entry.date, job.id, today.through(entry.date).size - 1))
+    }
+  }
+
+  mine = client.send(Server.agenda.mine())
+  expect mine.appointments.map(it => it.date) == expected.sorted().map(it => it.0)
+  expect mine.appointments.map(it => (it.date, copy it.task_id, it.days_away)).sorted()
+    == expected.sorted()
+  expect by_id(mine.handovers.flat_map(it => copy it.tasks)) == timeline_of(model, viewer, jobs)
+}
+
+fn compare_totals(model: Model, admin: TestClient) {
+  totals = admin.send(Server.handovers.all())
+  expect totals.size == engineers.size
+  for engineer in engineers {
+    var tasks = 0, handed_over = 0, short = 0, missing = 0
+    for job in model.jobs.filter(it => it.engineer == engineer) {
+      tasks += 1
+      match model.progress(:admin, job).outlook {
+        :handed_over(_) => handed_over += 1
+        :short(count) | :vacant(count) => (short, missing) = (short + 1, missing + count)
+        :on_track(_, _) => {}
+      }
+    }
+
+    hers = totals.first_where(it => it.engineer_id == model.ids[engineer])
+    expect hers.map(it => (it.tasks, it.handed_over, it.short, it.missing))
+      == (tasks, handed_over, short, missing)
+  }
+}

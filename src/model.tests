@@ -1,0 +1,230 @@
+// A slow, plain model of the plant, written from NOTES.md. It shares the types of the server's
+// replies, and none of its code. It stores each learner's progress, where the server counts it.
+import time { Date }
+import ../share/outlook { Outlook }
+import ../share/stages { Kind, Outcome, Stage }
+import ./progress { Entry, Progress, Result, Standing }
+
+// At 09:00 UTC, it's still yesterday in Olga's time zone.
+pub table Person | label: Str | rank: Int | days_behind: Int {
+  marta          | "Marta"    | 1         | 0
+  olga           | "Olga"     | 1         | 1
+  sam            | "Sam"      | 0         | 0
+  bo             | "Bo"       | 0         | 0
+  admin          | "Admin"    | 2         | 0
+}
+
+pub const engineers: List<Person> = [:marta, :olga]
+
+pub data Mark { learner: Person, stage: Stage, outcome: Outcome, remark: Text }
+
+pub data Job {
+  id: Text,
+  engineer: Person,
+  successor: Person,
+  dates: Map<Date, Kind> = Map(),
+  marks: Map<Date, Mark> = Map(),
+  sign_offs: Map<Person, List<Date>> = Map(),
+}
+
+// `utc_date` and `left_on` are dates in UTC.
+pub data Model {
+  utc_date: Date,
+  ids: Map<Person, Text>,
+  last_days: Map<Person, Date>,
+  left_on: Map<Person, Date> = Map(),
+  jobs: List<Job> = [],
+}
+
+pub type Change =
+  | set_left(Person, has_left: Bool)
+  | move_last_day(Date)
+  | add_task(successor: Person, first: Date?)
+  | edit_task(index: Int, TaskChange)
+
+pub type TaskChange =
+  | record(Date, Mark)
+  | undo(Date)
+  | add_date(Date, is_weekly: Bool, replaces: Bool)
+  | add_rehearsals(List<Date>)
+  | move_date(from: Date, to: Date)
+  | remove_date(Date)
+  | reassign(Person)
+  | remove
+
+pub type Refusal = signed_out | not_found | forbidden | invalid
+
+pub fn plus(date: Date, days: Int) -> Date { date.plus_days(days) else panic("too far off") }
+
+fn check(is_fine: Bool) {
+  if not is_fine { fail Refusal.invalid }
+}
+
+pub fn Model.today(self, engineer: Person) -> Date { plus(@utc_date, -engineer.days_behind) }
+
+pub fn Job.passes(self, learner: Person) -> List<Date> { @sign_offs.get(learner) else [] }
+
+fn Model.is_vacant(self, job: Job) -> Bool {
+  @left_on.get(job.successor) is some(date)
+    and plus(date, -job.engineer.days_behind) <= @last_days[job.engineer]
+}
+
+// ## Changes
+
+// Returns the plant after the change, or fails with the server's refusal.
+pub fn Model.after(self, actor: Person, change: Change, new_id: Str) -> Model {
+  if @left_on.has(actor) { fail Refusal.signed_out }
+  var next = copy self
+  match change {
+    :set_left(person, has_left) => {
+      if person.rank >= actor.rank { fail Refusal.forbidden }
+      if not has_left {
+        next.left_on.swap_remove(person)
+      } else if not @left_on.has(person) {
+        next.left_on[person] = @utc_date
+      }
+    }
+    :move_last_day(date) => {
+      last_day = @last_days.get(actor) else fail Refusal.forbidden
+      check(date >= @today(actor) or date == last_day)
+      next.last_days[actor] = date
+    }
+    :add_task(successor, first) => {
+      if not @last_days.has(actor) { fail Refusal.forbidden }
+      check(successor != actor and not @left_on.has(successor))
+      var job = Job { id: new_id, engineer: actor, successor }
+      if first is some(date) { job.dates[date] = :routine }
+      next.jobs.push(job)
+    }
+    :edit_task(index, task_change) => {
+      if not @may_see(actor, @jobs[index]) { fail Refusal.not_found }
+      if actor != @jobs[index].engineer { fail Refusal.forbidden }
+      @change_job(edit next.jobs[index], task_change)
+      if task_change is :remove { next.jobs.remove(index) }
+    }
+  }
+
+  next
+}
+
+fn Model.change_job(self, edit job: Job, change: TaskChange) {
+  (today, last_day) = (@today(job.engineer), @last_days[job.engineer])
+  match change {
+    :record(date, mark) => {
+      check(job.dates.has(date) and not job.marks.has(date))
+      check(date <= today and @could_count(job, date))
+      check(mark.learner == job.successor and Int(mark.stage) == job.passes(mark.learner).size)
+      job.marks[date] = mark
+      if mark.outcome is :passed { job.sign_offs.get_or_insert(mark.learner, []).push(date) }
+    }
+    :undo(date) => {
+      mark = job.marks.swap_remove(date) else fail Refusal.invalid
+      if mark.outcome is :passed { check(job.sign_offs[mark.learner].pop() == date) }
+    }
+    :add_date(first, is_weekly, replaces) => {
+      if replaces {
+        job.dates.retain((date, kind) => date < today or kind is :rehearsal or job.marks.has(date))
+      }
+
+      check(first >= today or not is_weekly)
+      end = if is_weekly { last_day.plus_months(12) else panic("too far off") } else { first }
+      added =
+        first.through(end).filter(it => it.weekday() == first.weekday() and not job.dates.has(it))
+      check(not added.is_empty())
+      for date in added { job.dates[date] = :routine }
+    }
+    :add_rehearsals(dates) => for date in dates {
+      check(not job.dates.has(date) and @could_count(job, date))
+      job.dates[date] = :rehearsal
+    }
+    :move_date(from, to) => {
+      kind = job.dates.swap_remove(from) else fail Refusal.invalid
+      check(not job.marks.has(from) and not job.dates.has(to))
+      job.dates[to] = kind
+    }
+    :remove_date(date) => {
+      check(not job.marks.has(date))
+      job.dates.swap_remove(date)
+    }
+    :reassign(person) => {
+      check(person == job.successor or (person != job.engineer and not @left_on.has(person)))
+      job.successor = person
+    }
+    :remove => {}
+  }
+}
+
+fn Model.could_count(self, job: Job, date: Date) -> Bool {
+  passes = job.passes(job.successor)
+  not @is_vacant(job)
+    and date <= @last_days[job.engineer]
+    and passes.size < 3
+    and passes.all(signed => signed < date)
+}
+
+// ## What each person sees
+
+pub fn Model.may_see(self, viewer: Person, job: Job) -> Bool {
+  viewer == job.engineer or viewer == job.successor or viewer is :admin
+}
+
+pub fn Model.result(self, job: Job, mark: Mark) -> Result {
+  Mark { learner, stage, outcome, remark } = mark
+  is_current = learner == job.successor and not @is_vacant(job)
+  Result { learner: learner.label, is_current, stage, outcome, remark }
+}
+
+// Lives through the days that are left, and passes a stage on each date until none is.
+pub fn Model.progress(self, viewer: Person, job: Job) -> Progress {
+  (today, last_day) = (@today(job.engineer), @last_days[job.engineer])
+  passes: List<Date> = if @is_vacant(job) { [] } else { job.passes(job.successor) }
+  var hoped = copy passes, spare = 0
+  for date in today.through(last_day) {
+    if not job.dates.has(date) or job.marks.has(date) { continue }
+    if hoped.size < 3 { hoped.push(date) } else { spare += 1 }
+  }
+
+  outlook: Outlook = if @is_vacant(job) {
+    :vacant(3 - hoped.size)
+  } else if passes.size == 3 {
+    :handed_over(passes[2])
+  } else if hoped.size == 3 {
+    :on_track(hoped[2], spare)
+  } else {
+    :short(3 - hoped.size)
+  }
+
+  var entries = List<Entry>()
+  for date in job.dates.keys().sorted() {
+    mark = job.marks.get(date)
+    is_hidden = viewer != job.engineer and viewer is not :admin and mark?.learner != viewer
+    if mark is not none and is_hidden { continue }
+    standing: Standing = match mark {
+      some(made) => :recorded(@result(job, made))
+      none if hoped.find(date) is some(place) => :planned(Stage.all[place])
+      none if passes.any(signed => signed > date) => :passed_over
+      none if passes.size == 3 => :successors_own
+      none if date > last_day => :too_late
+      none => if date < today { :overdue } else { :spare }
+    }
+
+    entries.push(Entry {
+      date,
+      kind: job.dates[date],
+      standing,
+      is_due: mark is none and date <= today and @could_count(job, date),
+      can_undo: mark is some(made)
+        and (made.outcome is not :passed or job.passes(made.learner).last() == date),
+    })
+  }
+
+  Progress {
+    id: job.id,
+    title: "Boiler",
+    successor_id: @ids[job.successor],
+    successor: job.successor.label,
+    stages_passed: passes.size,
+    outlook,
+    entries,
+  }
+}
