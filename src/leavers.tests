@@ -62,6 +62,19 @@ test "withdrawing an invitation leaves its tasks without a successor" {
   })
 }
 
+test "withdrawing a leaver's invitation doesn't change when they left" {
+  play(() => {
+    var plant = new_plant()
+    plant.marta.send(Server.people.invite("Bo", "bo@example.com", :successor))
+    bo = plant.marta.send(Server.tasks.candidates())[1]
+    boiler = plant.add_task("Boiler", "", :once, successor_id: bo.id)
+    plant.marta.send(Server.people.set_disabled(bo.id, true))
+    plant.skip_days(300)
+    plant.marta.send(Server.people.withdraw(bo.id))
+    expect plant.progress(boiler).outlook == :vacant(3)
+  })
+}
+
 test "a handover that's over isn't reopened when a successor leaves later" {
   play(() => {
     var plant = busy_plant()

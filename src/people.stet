@@ -75,7 +75,7 @@ Invitation is backend.Change {
 // stays, since a task may have been given to them.
 export mutation withdraw(staff: Staff, edit db: State, edit tx: Tx, id: Text) {
   members.withdraw_invitation(edit tx, id, members.as_staff(staff), database)
-  db.leavers.put(id, tx.now)
+  if not db.leavers.has(id) { db.leavers.insert(id, tx.now) }
 }
 
 export mutation set_role(staff: Staff, edit _db: State, edit tx: Tx, id: Text, role: Role) {

@@ -77,12 +77,23 @@ pub State is saved_state.Stored {
       only_own_name or tx.role >= Role.engineer.rank(),
     )
 
-    tx.guard_rule(
+    // The rest are also proved for every mutation, including any that's added later.
+    staff_mark_leavers = tx.keeps_rule(
       "only staff can say that someone has left",
       tx.role >= Role.engineer.rank() or leavers.all_changes(before.leavers, (_, _, _) => false),
     )
+    proved require staff_mark_leavers
 
-    // The rest are also proved for every mutation, including any that's added later.
+    // That moment decides whether their tasks need a new successor.
+    left_once = tx.keeps_rule(
+      "the moment that someone left isn't changed",
+      leavers.all_changes(
+        before.leavers,
+        (_, was, now) => was is none or now is none or was == now,
+      ),
+    )
+    proved require left_once
+
     own_handover = tx.keeps_rule(
       "only its engineer can change a handover",
       handovers.all_changes(before.handovers, (id, _, _) => id == tx.user_id),

@@ -38,6 +38,7 @@ fn Task.having(self, date: Str, occasion: Occasion?) -> Task {
 fn broken_rule(user_id: Str, role: Int = 0, make_edit: fn(edit State)) -> Text? {
   var before = State {}
   before.handovers.insert("ann", leaving_on("2027-10-29"))
+  before.leavers.insert("cy", now - 24h)
   before.tasks.insert("boiler", Private("ann", boiler()))
   var after = copy before, tx = saved_state.fake_tx(user_id, now, role)
   make_edit(edit after)
@@ -73,6 +74,12 @@ test "only staff can set someone else's name" {
 test "only staff can say that someone has left" {
   expect not is_allowed("bo", current => current.leavers.put("sam", now))
   expect is_allowed("ann", Role.engineer.rank(), current => current.leavers.put("sam", now))
+}
+
+test "someone who has left can come back, but can't be said to have left at another time" {
+  staff = Role.engineer.rank()
+  expect is_allowed("ann", staff, current => current.leavers.remove("cy"))
+  expect not is_allowed("ann", staff, current => current.leavers.put("cy", now))
 }
 
 test "only its engineer can change a handover" {
