@@ -1,4 +1,5 @@
-import calls { Seen }
+import calls { Edit, Seen }
+import json
 import server/access_test { Customer }
 import server/scenarios { TestClient, anonymous }
 import server/two_worlds
@@ -6,8 +7,10 @@ import ./account { joined, signed_in }
 import ./helpers { day, new_plant, retiring, undoing }
 import ./main { play }
 import ./people { invited }
-import ./records { Attempt }
+import ./progress { Result }
+import ./records { Attempt, ShownRecord }
 import ./tasks { Details }
+import ./handovers
 
 // This fails if a user can see or change what's another's, or use what's only for staff. It finds
 // each export by itself, so keep it when you replace the example. If the app is meant to share
@@ -55,6 +58,45 @@ test "a successor can't tell what's written about a colleague, even on a task th
       () => plant.marta.post_call(Server.records.record(seen, :needs_another_go, "Careless")),
     )
     plant.reassign(task_id, bo_id)
+  })
+}
+
+test "nobody who has no part in a handover can tell that it exists" with scenarios {
+  set_time_limit(5m)
+  two_worlds.run(play, worlds => {
+    (marta, _) = invited("Marta", :engineer)
+    outsiders = [invited("Bo").0, retiring("Olga").0, anonymous()]
+    _ = worlds.secretly(
+      owner: marta,
+      outsiders: outsiders,
+      () => marta.post_call(Server.handovers.start(day("2027-10-29"), "UTC")),
+    )
+
+    moving = Server.handovers.move_last_day(Edit.of(day("2027-10-29"), day("2027-09-30")))
+    for outsider in outsiders { _ = outsider.post_call(moving) }
+  })
+}
+
+test "a successor can't tell that a colleague has a task in the same handover" with scenarios {
+  set_time_limit(5m)
+  two_worlds.run(play, worlds => {
+    plant = new_plant()
+    details = Details { title: "Pumps", successor_id: invited("Bo").1, know_how: "Prime them" }
+    _ = plant.add_task("Boiler", "2027-03-01", :yearly)
+    (outsiders, date) = ([copy plant.sam, retiring("Olga").0, anonymous()], day("2027-03-01"))
+    added = worlds.secretly(
+      owner: plant.marta,
+      outsiders: outsiders,
+      () => plant.marta.post_call(Server.tasks.add(details, date, :yearly)),
+    )
+
+    task_id = json.decode<Text>(added.body)
+    attempt = Attempt { task_id, date, learner_id: details.successor_id, stage: :watch }
+    result = Result { learner: "Bo", is_current: true, stage: :watch, outcome: :passed, remark: "" }
+    for outsider in outsiders {
+      _ = outsider.post_call(Server.records.record(Seen.of(attempt), :passed, ""))
+      _ = outsider.post_call(Server.records.undo(Seen.of(ShownRecord { task_id, date, result })))
+    }
   })
 }
 

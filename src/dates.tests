@@ -5,6 +5,7 @@ import ./account { signed_in }
 import ./helpers { Plant, day, new_plant }
 import ./main { play }
 import ./handovers
+import ./rehearsals
 
 with scenarios
 
@@ -65,6 +66,23 @@ test "a task can't be given dates without end" {
 
     expect plant.marta.send(Server.dates.add(boiler, day("2027-03-07"), :weekly, false)) fails e
       and e.message == "A task can have up to 600 dates."
+  })
+}
+
+test "a task can have exactly 600 dates, whichever way the next would be added" {
+  play(() => {
+    plant = new_plant()
+    boiler = plant.add_task("Boiler", "", :once)
+    days = day("2026-03-01").through(day("2027-10-21"))
+    expect days.size == 600
+    plant.marta.send(Server.rehearsals.add(boiler, days.map(date => some(date))))
+    next = day("2027-10-22")
+    for call in [
+      Server.rehearsals.add(boiler, [some(next)]),
+      Server.dates.add(boiler, next, :once, false),
+    ] {
+      expect plant.marta.send(call) fails e and e.message == "A task can have up to 600 dates."
+    }
   })
 }
 

@@ -67,6 +67,24 @@ test "an occasion that's recorded and moved at once is one or the other, and not
   })
 }
 
+test "a sign-off that races the undoing of the stage before it never leaves a gap" {
+  play(() => {
+    var plant = new_plant()
+    boiler = plant.add_task("Boiler", "2027-03-01", :weekly)
+    plant.skip_days(7)
+    plant.sign_off(boiler, "2027-03-01", :watch)
+    racing = [
+      undoing(plant.marta, boiler, "2027-03-01"),
+      plant.recording(boiler, "2027-03-08", :supervised),
+    ]
+    simulate(only: [], () => {
+      replies = concurrent.map_index(racing.size, i => plant.marta.post_call(racing[i]))
+      expect replies.count(reply => reply.status() == 200) == 1
+      expect plant.progress(boiler).stages_passed == if replies[0].status() == 200 { 0 } else { 2 }
+    })
+  })
+}
+
 test "a record is saved once, even if the server crashes or its disk fails" {
   play(() => {
     plant = new_plant()
