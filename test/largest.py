@@ -78,6 +78,15 @@ def fill(client, first):
         raise AssertionError("one task too many was accepted")
 
 
+def bring_last_day_forward(client, was, now):
+    """This is the one change that reads every task, to look for a record after the new day."""
+    began = time.monotonic()
+    client.call("handovers/move_last_day", change={"was": was, "now": now})
+    print(f"Moving the last day took {time.monotonic() - began:.2f} s.")
+    [totals] = client.call("handovers/all")
+    assert (totals["short"], totals["missing"]) == (MOST_TASKS, 2 * MOST_TASKS), totals
+
+
 def main():
     first = datetime.date.today() + datetime.timedelta(days=3)
     with tempfile.TemporaryDirectory() as folder:
@@ -87,6 +96,7 @@ def main():
             began = time.monotonic()
             overview = client.call("handovers/overview", engineer_id=client.call("account/me")["id"])
             print(f"The overview took {time.monotonic() - began:.2f} s.")
+            bring_last_day_forward(client, overview["last_day"], str(first))
 
     expected = {"on_track": [str(first + datetime.timedelta(weeks=2)), 257]}
     outlooks = [task["outlook"] for task in overview["tasks"]]
