@@ -18,9 +18,11 @@ Who may see and do what:
 Progress:
 - A successor first watches a task, then does it under her eye, then does it alone, each on a later day than the one before.
 - One occasion advances a learner by at most one stage, even if it's recorded twice.
+- A record is about whoever is the task's successor when it's made, and no change advances them by more than one stage of it.
 - Nobody signs off their own progress, and nobody is their own successor.
-- Nothing is recorded before its day has come, or for a day after her last.
+- Nothing is recorded before its day has come, or for a day after her last. Her last day is never before a record.
 - A record is never overwritten, moved or dropped by a change to a task's dates. It only goes if she undoes it, or removes the whole task.
+- Every task is part of a handover.
 
 The forecast:
 - Every task that can't be handed over by her last day shows exactly how many occasions are missing. That's the stages still to pass, less the unrecorded dates from today through her last day.
@@ -28,11 +30,12 @@ The forecast:
 - Every other task shows the day that it was handed over, or will be.
 
 ## Other rules
-- Her last day counts as a working day. It can be moved to any day from today to five years ahead.
+- Her last day counts as a working day. It can be moved to any day from today to five years ahead, unless a later day has a record, as it may if the server's clock was put back.
 - "Today" is the date in the handover's time zone, which starts as that of the device that she set it up on.
 - An occasion is recorded as signed off, as needing another go, or as missed. Only the first advances the learner, but each uses the occasion up.
 - Once a stage is signed off, earlier dates that weren't recorded no longer can be. Sign-offs are undone from the latest back.
 - Progress belongs to a person. A new successor starts by watching, and an earlier one who gets the task back takes up where they left off.
+- Someone has left from when they're first marked so, or their invitation is withdrawn, until they're let back in. If that's by her last day, nothing more is recorded or rehearsed for them.
 - A repeating task starts today or later, and gets dates through a year after the last day, as that stands when they're added. They aren't moved off weekends.
 - A single date can be up to a year ago, so that what has already happened can be recorded, or up to ten years ahead.
 - A rehearsal is refused if it couldn't count when it's added. Suggested ones are spread over the weekdays that are left, and avoid the successor's other tasks in this handover where there's room.

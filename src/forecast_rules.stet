@@ -1,5 +1,5 @@
-// What the screens have to say about a task, in the words of NOTES.md. Only claims call these, and
-// they call none of the code that they judge.
+// What the screens have to say about a task, in the words of NOTES.md. Only claims call these. Of
+// the code that they judge they call just `Handover.today`, which is only tested.
 import time { Date }
 import ../share/outlook { Outlook }
 import ../share/stages { Stage }
@@ -141,6 +141,7 @@ pub spec fn follows_sign_offs(logbook: Logbook, learner_id: Str, date: Date) -> 
   }
 }
 
+// Lets a proof swap the code's list of dates for one of those above.
 pub proof fn same_dates(a: [Date], b: [Date]) {
   require is_rising(a) and is_rising(b)
   require every date: Date { a.has(date) == b.has(date) }

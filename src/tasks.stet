@@ -102,6 +102,8 @@ export mutation add(
   }
 
   id = tx.new_id()
+
+  // The rules' proofs need to know that a new task has no records.
   prove every _, occasion in task.logbook.occasions { occasion.record is none }
   db.tasks.insert(id, Private(user.id, task))
   id

@@ -46,6 +46,8 @@ pub spec fn is_true_overview(overview: Overview, db: State, user: User, now: Mom
     }
 }
 
+// ## Lemmas
+
 // Whether this is the same view, with at most some dates left out.
 pub spec fn is_part_of(part: Progress, whole: Progress) -> Bool {
   (part.id, part.successor_id, part.outlook) == (whole.id, whole.successor_id, whole.outlook)
@@ -109,6 +111,7 @@ pub proof fn views_agree(
   claim if ones.id == others.id { ones.outlook == others.outlook }
 }
 
+// Takes a query from what `progress.describe` claims of the user's copy, to the saved task.
 pub proof fn described_copy_is_true(
   shown: Progress,
   db: State,
