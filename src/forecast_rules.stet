@@ -54,22 +54,44 @@ pub spec fn is_plan_of(
   handover: Handover,
   today: Date,
 ) -> Bool {
-  (logbook, learner_id, is_vacant) = (task.logbook, task.successor_id, has_left(db, task, handover))
-  passed = if is_vacant { 0 } else { logbook.sign_off_count(learner_id) }
-  usable = if is_vacant {
-    unrecorded_dates(logbook, today, handover.last_day)
-  } else {
-    usable_dates(logbook, learner_id, today, handover.last_day)
-  }
+  shown.stages_passed == stages_kept(db, task, handover)
+    and shown.entries.map(entry => entry.date) == all_dates(task.logbook)
+    and every entry in shown.entries { is_entry_of(entry, db, task, handover, today) }
+}
 
-  shown.stages_passed == passed
-    and shown.entries.map(entry => entry.date) == all_dates(logbook)
-    and every entry in shown.entries {
-      shows_record(entry, logbook)
-        and plans_stage(entry, usable, passed)
-        and entry.is_due
-          == (not is_vacant and may_record(task, entry.date, today, handover.last_day))
-    }
+pub spec fn is_entry_of(
+  entry: Entry,
+  db: State,
+  task: Task,
+  handover: Handover,
+  today: Date,
+) -> Bool {
+  opaque
+
+  is_due =
+    not has_left(db, task, handover) and may_record(task, entry.date, today, handover.last_day)
+  shows_record(entry, task.logbook)
+    and plans_stage(
+      entry,
+      dates_to_plan(db, task, handover, today),
+      stages_kept(db, task, handover),
+    )
+    and entry.is_due == is_due
+}
+
+// What a successor has learned goes with them.
+pub spec fn stages_kept(db: State, task: Task, handover: Handover) -> Int {
+  if has_left(db, task, handover) { 0 } else { task.logbook.sign_off_count(task.successor_id) }
+}
+
+pub spec fn dates_to_plan(db: State, task: Task, handover: Handover, today: Date) -> [Date] {
+  if has_left(db, task, handover) {
+    unrecorded_dates(task.logbook, today, handover.last_day)
+  } else if task.logbook.sign_off_count(task.successor_id) < 3 {
+    usable_dates(task.logbook, task.successor_id, today, handover.last_day)
+  } else {
+    []
+  }
 }
 
 spec fn shows_record(entry: Entry, logbook: Logbook) -> Bool {

@@ -5,7 +5,10 @@ import ../share/outlook { Outlook }
 import ../share/stages { Kind, Outcome, Stage, stage_count }
 import ./account
 import ./forecast
-import ./forecast_rules { all_dates, is_outlook_of, is_plan_of, same_dates, unrecorded_dates }
+import ./forecast_rules {
+  all_dates, dates_to_plan, has_left, is_entry_of, is_outlook_of, is_plan_of, same_dates,
+  sign_off_dates, stages_kept, unrecorded_dates,
+}
 import ./logbook { Logbook, Record }
 import ./state { Handover, State, Task }
 
@@ -53,35 +56,10 @@ pub fn describe(db: State, id: Str, task: Task, handover: Handover, today: Date)
   claim is_outlook_of(result.outlook, db, task, handover, today)
   claim is_plan_of(result, db, task, handover, today)
 
-  (logbook, last_day, has_left) = (task.logbook, handover.last_day, is_vacant(db, task, handover))
-  calendar = if has_left {
-    calendar_for(logbook.unrecorded_part(), task.successor_id, today, last_day)
-  } else {
-    calendar_for(logbook, task.successor_id, today, last_day)
-  }
-
-  if has_left {
-    proof same_dates(calendar.chances, unrecorded_dates(logbook, today, last_day))
-  }
-
-  proof same_dates(logbook.dates(), all_dates(logbook))
-  prove if calendar.latest_sign_off is some(signed) {
-    logbook.is_signed_off(task.successor_id, signed)
-  }
-
-  // If today's occasion can be used, it's the first that can, so it's never a spare.
-  prove if calendar.chances.has(today) { calendar.chances.find(today) == 0 }
-
-  entries = logbook.dates().map(date => {
-    occasion = logbook.occasions[date]
-    standing: Standing = match occasion.record {
-      some(record) => :recorded(result_of(db, task, handover, record))
-      none => calendar.standing_of(date)
-    }
-
-    is_due = not has_left and date <= today and standing is :overdue | :planned(_)
-    Entry { date, kind: occasion.kind, standing, is_due, can_undo: logbook.may_undo(date) }
-  })
+  calendar = calendar_of(db, task, handover, today)
+  dates = task.logbook.dates()
+  proof same_dates(dates, all_dates(task.logbook))
+  entries = dates.map(date => calendar.entry(db, task, handover, today, date))
 
   Progress {
     id,
@@ -89,7 +67,7 @@ pub fn describe(db: State, id: Str, task: Task, handover: Handover, today: Date)
     successor_id: task.successor_id,
     successor: account.name_of(db, task.successor_id),
     stages_passed: calendar.stages_passed,
-    outlook: if has_left { :vacant(calendar.outlook.missing()) } else { calendar.outlook },
+    outlook: calendar.outlook,
     entries,
   }
 }
@@ -104,13 +82,35 @@ pub fn result_of(db: State, task: Task, handover: Handover, record: Record) -> R
   }
 }
 
-// What decides the standing of a task's unrecorded dates.
+// A task's outlook, and what decides the standing of its unrecorded dates.
 data Calendar {
   outlook: Outlook,
   stages_passed: Int,
   latest_sign_off: Date?,
   chances: List<Date>,
   last_day: Date,
+}
+
+spec fn Calendar.is_of(self, db: State, task: Task, handover: Handover, today: Date) -> Bool {
+  (logbook, learner_id) = (task.logbook, task.successor_id)
+  @stages_passed == stages_kept(db, task, handover)
+    and @chances == dates_to_plan(db, task, handover, today)
+    and @last_day == handover.last_day
+    and (@outlook is :vacant(_)) == has_left(db, task, handover)
+    and (@outlook is :vacant(_) or @latest_sign_off == sign_off_dates(logbook, learner_id).max())
+}
+
+fn calendar_of(db: State, task: Task, handover: Handover, today: Date) -> Calendar {
+  claim is_outlook_of(result.outlook, db, task, handover, today)
+  claim result.is_of(db, task, handover, today)
+
+  (logbook, learner_id, last_day) = (task.logbook, task.successor_id, handover.last_day)
+  proof same_dates(logbook.sign_off_dates(learner_id), sign_off_dates(logbook, learner_id))
+  if not is_vacant(db, task, handover) { return calendar_for(logbook, learner_id, today, last_day) }
+
+  afresh = calendar_for(logbook.unrecorded_part(), learner_id, today, last_day)
+  proof same_dates(afresh.chances, unrecorded_dates(logbook, today, last_day))
+  Calendar { ..afresh, outlook: :vacant(afresh.outlook.missing()) }
 }
 
 fn calendar_for(logbook: Logbook, learner_id: Str, today: Date, last_day: Date) -> Calendar {
@@ -121,6 +121,29 @@ fn calendar_for(logbook: Logbook, learner_id: Str, today: Date, last_day: Date) 
     chances: forecast.chances(logbook, learner_id, today, last_day),
     last_day,
   }
+}
+
+fn Calendar.entry(
+  self,
+  db: State,
+  task: Task,
+  handover: Handover,
+  today: Date,
+  date: Date,
+) -> Entry {
+  proved require @is_of(db, task, handover, today) and task.logbook.occasions.has(date)
+  claim result.date == date and is_entry_of(result, db, task, handover, today)
+
+  occasion = task.logbook.occasions[date]
+  standing: Standing = match occasion.record {
+    some(record) => :recorded(result_of(db, task, handover, record))
+    none => @standing_of(date)
+  }
+
+  // If today's occasion can be used, it's the first that can, so it's never a spare.
+  prove if @chances.has(today) { @chances.find(today) == 0 }
+  is_due = @outlook is not :vacant(_) and date <= today and standing is :overdue | :planned(_)
+  Entry { date, kind: occasion.kind, standing, is_due, can_undo: task.logbook.may_undo(date) }
 }
 
 fn Calendar.standing_of(self, date: Date) -> Standing {
