@@ -1,10 +1,13 @@
 import test_tabs { css }
 import server/scenarios { TestClient, anonymous, checkpoint }
 import ./account { address_of, mailed_code, signed_in }
+import ./handovers
+import ./helpers { new_plant }
 import ./main { play }
 import ./people
 import ./reset
 import ./roles { Role }
+import ./tasks
 
 // Returns someone whom the admin has invited, and their account's id.
 pub fn invited(name: Str, role: Role = :successor) -> (TestClient, Text) {
@@ -40,6 +43,25 @@ test "an admin invites someone as an engineer, demotes them, and disables them"
     office.click("Mark as left, and sign out")
     expect office.texts(css("td .status")) == ["Active", "Has left"]
     expect ann.send(Server.people.list()) fails e and e.kind is :signed_out
+  })
+}
+
+test "an engineer who is made a successor loses her handover, until she has the role again"
+    with scenarios, test_tabs {
+  play(() => {
+    (plant, admin) = (new_plant(), signed_in("admin"))
+    boiler = plant.add_task("Boiler", "2027-03-01", :monthly)
+    admin.send(Server.people.set_role(plant.marta_id, :successor))
+    expect plant.sign_off(boiler, "2027-03-01", :watch) fails e and e.kind is :not_found
+    expect plant.add_task("Pumps", "", :once) fails e and e.kind is :forbidden
+    expect plant.marta.send(Server.tasks.candidates()) fails e and e.kind is :forbidden
+    reading = Server.handovers.overview(plant.marta_id)
+    expect plant.marta.send(reading) fails e and e.kind is :not_found
+    expect plant.marta.open_tab("/").texts(css("nav a, h1")) == ["My dates", "My dates"]
+    expect admin.send(reading).tasks.size == 1 and plant.sam.send(reading).tasks.size == 1
+
+    admin.send(Server.people.set_role(plant.marta_id, :engineer))
+    plant.sign_off(boiler, "2027-03-01", :watch)
   })
 }
 
