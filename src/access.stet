@@ -56,8 +56,17 @@ pub fn teachers(db: State, user: User) -> Set<Text> {
   engineer_ids
 }
 
+// Whether it's the user's own handover, and they still have the role for one.
+pub spec fn is_engineer_of(user: User, engineer_id: Str) -> Bool {
+  user.id == engineer_id and user.role >= Role.engineer.rank()
+}
+
+pub spec fn may_see_all(user: User, engineer_id: Str) -> Bool {
+  is_engineer_of(user, engineer_id) or user.role >= Role.admin.rank()
+}
+
 pub spec fn has_part(db: State, user: User, engineer_id: Str) -> Bool {
-  user.id == engineer_id or user.role >= Role.admin.rank() or is_taught_by(db, user, engineer_id)
+  may_see_all(user, engineer_id) or is_taught_by(db, user, engineer_id)
 }
 
 spec fn is_taught_by(db: State, user: User, engineer_id: Str) -> Bool {
@@ -68,9 +77,7 @@ spec fn is_taught_by(db: State, user: User, engineer_id: Str) -> Bool {
 }
 
 pub spec fn may_see(user: User, stored: Private<Task>) -> Bool {
-  user.id == stored.owner
-    or user.role >= Role.admin.rank()
-    or task_rules.task_in(stored)?.successor_id == user.id
+  may_see_all(user, stored.owner) or task_rules.task_in(stored)?.successor_id == user.id
 }
 
 // Whether this is the saved task, less at most the occasions that were recorded about someone other
@@ -86,7 +93,7 @@ pub spec fn is_copy_of(task: Task, saved: Task) -> Bool {
 
 // Returns as much of a task as the user may see, or none if it's nothing to do with them.
 pub fn visible_task(user: User, stored: Private<Task>) -> Task? {
-  claim if user.id == stored.owner or user.role >= Role.admin.rank() {
+  claim if may_see_all(user, stored.owner) {
     identical(result, task_rules.task_in(stored))
   }
 
@@ -95,7 +102,7 @@ pub fn visible_task(user: User, stored: Private<Task>) -> Task? {
     is_copy_of(task, saved)
   }
 
-  claim if result is some(task) and user.id != stored.owner and user.role < Role.admin.rank() {
+  claim if result is some(task) and not may_see_all(user, stored.owner) {
     task.successor_id == user.id and every _, occasion in task.logbook.occasions {
       occasion.record is none or occasion.record?.learner_id == user.id
     }
@@ -155,7 +162,7 @@ pub fn own_handover(db: State, user: User) -> Handover {
 
 // Returns a task that the user may change.
 pub fn own_task(db: State, user: User, id: Str) -> Task {
-  claim succeeds == (db.tasks.row(id)?.owner == user.id)
+  claim succeeds == (db.tasks.row(id) is some(stored) and is_engineer_of(user, stored.owner))
   claim if succeeds {
     task_rules.is_saved(db, id, user.id, result) and result.successor_id != user.id
   }

@@ -32,8 +32,8 @@ test "a long run reaches each outlook, and has each call both accepted and refus
     reached = live_through(1, steps: 600)
     for outlook in ["handed_over", "on_track", "short", "vacant"] { expect reached.has(outlook) }
     for call in [
-      "set_left", "move_last_day", "add_task", "record", "undo", "add_date", "add_rehearsals",
-      "move_date", "remove_date", "reassign", "remove",
+      "set_left", "set_demoted", "move_last_day", "add_task", "record", "undo", "add_date",
+      "add_rehearsals", "move_date", "remove_date", "reassign", "remove",
     ] {
       expect reached.has("{call} accepted") and reached.has("{call} refused")
     }
@@ -109,6 +109,9 @@ fn draw_change(edit rng: Rng, model: Model, remark: Str) -> (Person, Change) {
     0..=3 => (pick(edit rng, [engineer, :admin]), :set_left(pick(edit rng, Person.all[..4]), true))
     4..=11 if rng.choice(model.left_on.keys()) is some(leaver) => (:admin, :set_left(leaver, false))
     12..=17 => (engineer, :move_last_day(plus(model.utc_date, rng.between(-3, 20))))
+    18..=19 => (:admin, :set_demoted(engineer, true))
+    20..=31 if rng.choice(engineers.filter(it => model.demoted.has(it))) is some(demoted) =>
+      (:admin, :set_demoted(demoted, false))
     roll if model.jobs.size < 2 or (roll >= 92 and model.jobs.size < 4) =>
       (engineer, :add_task(anyone, if rng.chance(0.8) { near } else { none }))
     else => {
@@ -123,7 +126,7 @@ fn draw_change(edit rng: Rng, model: Model, remark: Str) -> (Person, Change) {
 
 fn draw_task_change(edit rng: Rng, model: Model, job: Job, near: Date, remark: Str) -> TaskChange {
   listed = rng.choice(job.dates.keys().filter(date => date <= near)) else near
-  due = model.progress(job.engineer, job).entries.filter(entry => entry.is_due).map(it => it.date)
+  due = model.progress(:admin, job).entries.filter(entry => entry.is_due).map(it => it.date)
   usual_mark = Mark {
     learner: job.successor,
     stage: Stage.all.get(job.passes(job.successor).size) else :alone,
@@ -170,6 +173,7 @@ fn Run.make(edit self, actor: Person, change: Change) {
 
 table name_of(change: Change) -> Str {
   :set_left(_, _)                   => "set_left"
+  :set_demoted(_, _)                => "set_demoted"
   :move_last_day(_)                 => "move_last_day"
   :add_task(_, _)                   => "add_task"
   :edit_task(_, :record(_, _))      => "record"
@@ -191,6 +195,9 @@ fn Run.send(self, client: TestClient, actor: Person, change: Change) -> Text {
   match change {
     :set_left(person, has_left) =>
       client.send(Server.people.set_disabled(@model.ids[person], has_left))
+    :set_demoted(person, is_demoted) => client.send(
+      Server.people.set_role(@model.ids[person], if is_demoted { :successor } else { :engineer })
+    )
     :move_last_day(date) => {
       _ = client.send(
         Server.handovers.move_last_day(Edit.of(@model.last_days.get(actor) else date, date))
@@ -278,7 +285,7 @@ fn timeline_of(model: Model, viewer: Person, jobs: [Job]) -> List<Progress> {
 fn compare_timeline(model: Model, client: TestClient, viewer: Person, engineer: Person) {
   jobs = model.jobs.filter(job => job.engineer == engineer and model.may_see(viewer, job))
   reading = Server.handovers.overview(model.ids[engineer])
-  if jobs.is_empty() and viewer != engineer and viewer is not :admin {
+  if jobs.is_empty() and not model.oversees(viewer, engineer) {
     expect client.send(reading) fails e and e.kind is :not_found
     return
   }

@@ -6,7 +6,7 @@ import ../share/stages { Kind, Outcome, Stage }
 import ./progress { Entry, Progress, Result, Standing }
 
 // At 09:00 UTC, it's still yesterday in Olga's time zone.
-pub table Person | label: Str | rank: Int | days_behind: Int {
+pub table Person | label: Str | first_rank: Int | days_behind: Int {
   marta          | "Marta"    | 1         | 0
   olga           | "Olga"     | 1         | 1
   sam            | "Sam"      | 0         | 0
@@ -33,11 +33,13 @@ pub data Model {
   ids: Map<Person, Text>,
   last_days: Map<Person, Date>,
   left_on: Map<Person, Date> = Map(),
+  demoted: Set<Person> = Set(),
   jobs: List<Job> = [],
 }
 
 pub type Change =
   | set_left(Person, has_left: Bool)
+  | set_demoted(Person, is_demoted: Bool)
   | move_last_day(Date)
   | add_task(successor: Person, first: Date?)
   | edit_task(index: Int, TaskChange)
@@ -64,6 +66,10 @@ pub fn Model.today(self, engineer: Person) -> Date { plus(@utc_date, -engineer.d
 
 pub fn Job.passes(self, learner: Person) -> List<Date> { @sign_offs.get(learner) else [] }
 
+fn Model.rank(self, person: Person) -> Int { if @demoted.has(person) { 0 } else { person.first_rank } }
+
+fn Model.is_retiring(self, person: Person) -> Bool { @last_days.has(person) and @rank(person) > 0 }
+
 fn Model.is_vacant(self, job: Job) -> Bool {
   @left_on.get(job.successor) is some(date)
     and plus(date, -job.engineer.days_behind) <= @last_days[job.engineer]
@@ -77,20 +83,24 @@ pub fn Model.after(self, actor: Person, change: Change, new_id: Str) -> Model {
   var next = copy self
   match change {
     :set_left(person, has_left) => {
-      if person.rank >= actor.rank { fail Refusal.forbidden }
+      if @rank(person) >= @rank(actor) { fail Refusal.forbidden }
       if not has_left {
         next.left_on.swap_remove(person)
       } else if not @left_on.has(person) {
         next.left_on[person] = @utc_date
       }
     }
+    :set_demoted(person, is_demoted) => {
+      if actor is not :admin { fail Refusal.forbidden }
+      if is_demoted { next.demoted.add(person) } else { next.demoted.swap_remove(person) }
+    }
     :move_last_day(date) => {
-      last_day = @last_days.get(actor) else fail Refusal.forbidden
-      check(date >= @today(actor) or date == last_day)
+      if not @is_retiring(actor) { fail Refusal.forbidden }
+      check(date >= @today(actor) or date == @last_days[actor])
       next.last_days[actor] = date
     }
     :add_task(successor, first) => {
-      if not @last_days.has(actor) { fail Refusal.forbidden }
+      if not @is_retiring(actor) { fail Refusal.forbidden }
       check(successor != actor and not @left_on.has(successor))
       var job = Job { id: new_id, engineer: actor, successor }
       if first is some(date) { job.dates[date] = :routine }
@@ -164,8 +174,12 @@ fn Model.could_count(self, job: Job, date: Date) -> Bool {
 
 // ## What each person sees
 
+pub fn Model.oversees(self, viewer: Person, engineer: Person) -> Bool {
+  viewer is :admin or (viewer == engineer and @is_retiring(viewer))
+}
+
 pub fn Model.may_see(self, viewer: Person, job: Job) -> Bool {
-  viewer == job.engineer or viewer == job.successor or viewer is :admin
+  viewer == job.successor or @oversees(viewer, job.engineer)
 }
 
 pub fn Model.result(self, job: Job, mark: Mark) -> Result {
@@ -197,7 +211,7 @@ pub fn Model.progress(self, viewer: Person, job: Job) -> Progress {
   var entries = List<Entry>()
   for date in job.dates.keys().sorted() {
     mark = job.marks.get(date)
-    is_hidden = viewer != job.engineer and viewer is not :admin and mark?.learner != viewer
+    is_hidden = not @oversees(viewer, job.engineer) and mark?.learner != viewer
     if mark is not none and is_hidden { continue }
     standing: Standing = match mark {
       some(made) => :recorded(@result(job, made))

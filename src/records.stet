@@ -22,7 +22,7 @@ spec fn is_fair(db: State, user: User, attempt: Attempt, now: Moment) -> Bool {
   stored = db.tasks.row(attempt.task_id) else return false
   task = task_rules.task_in(stored) else return false
   handover = db.handovers.row(user.id) else return false
-  stored.owner == user.id
+  access.is_engineer_of(user, stored.owner)
     and attempt.learner_id == task.successor_id
     and Int(attempt.stage) == task.logbook.sign_off_count(task.successor_id)
     and not forecast_rules.has_left(db, task, handover)

@@ -107,6 +107,15 @@ pub State is saved_state.Stored {
     )
     proved require own_tasks
 
+    // Her handover stays if her role is taken away, so it isn't enough that it's hers.
+    staff_hand_over = tx.keeps_rule(
+      "a successor changes nothing in a handover",
+      tx.role >= Role.engineer.rank()
+        or (handovers.all_changes(before.handovers, (_, _, _) => false)
+          and tasks.all_changes(before.tasks, (_, _, _) => false)),
+    )
+    proved require staff_hand_over
+
     no_own_sign_off = tx.keeps_rule(
       "nobody is their own successor, or signs off their own progress",
       task_rules.teaches_others(before, after, tx.user_id),

@@ -5,6 +5,8 @@ import ./helpers { day }
 import ./logbook { Occasion, Record }
 
 const now = day("2027-03-10").start_of_day()
+const successor = Role.successor.rank()
+const staff = Role.engineer.rank()
 
 fn leaving_on(last_day: Str) -> Handover { Handover { last_day: day(last_day), zone: "UTC" } }
 
@@ -35,7 +37,7 @@ fn Task.having(self, date: Str, occasion: Occasion?) -> Task {
 }
 
 // Returns the rule that `user_id` would break by this edit, of a State in which Ann has one task.
-fn broken_rule(user_id: Str, role: Int = 0, make_edit: fn(edit State)) -> Text? {
+fn broken_rule(user_id: Str, role: Int = staff, make_edit: fn(edit State)) -> Text? {
   var before = State {}
   before.handovers.insert("ann", leaving_on("2027-10-29"))
   before.leavers.insert("cy", now - 24h)
@@ -46,7 +48,7 @@ fn broken_rule(user_id: Str, role: Int = 0, make_edit: fn(edit State)) -> Text? 
   tx.broken_rule.map(error => "{error.text()}")
 }
 
-fn is_allowed(user_id: Str, role: Int = 0, make_edit: fn(edit State)) -> Bool {
+fn is_allowed(user_id: Str, role: Int = staff, make_edit: fn(edit State)) -> Bool {
   broken_rule(user_id, role, make_edit) is none
 }
 
@@ -66,18 +68,17 @@ fn broken_by_task(task: Task, last_day: Str = "2027-10-29") -> Text {
 }
 
 test "only staff can set someone else's name" {
-  expect is_allowed("ann", current => current.names.put("ann", "Ann"))
-  expect not is_allowed("bo", current => current.names.put("ann", "Ann"))
-  expect is_allowed("bo", Role.engineer.rank(), current => current.names.put("ann", "Ann"))
+  expect is_allowed("ann", successor, current => current.names.put("ann", "Ann"))
+  expect not is_allowed("bo", successor, current => current.names.put("ann", "Ann"))
+  expect is_allowed("bo", staff, current => current.names.put("ann", "Ann"))
 }
 
 test "only staff can say that someone has left" {
-  expect not is_allowed("bo", current => current.leavers.put("sam", now))
-  expect is_allowed("ann", Role.engineer.rank(), current => current.leavers.put("sam", now))
+  expect not is_allowed("bo", successor, current => current.leavers.put("sam", now))
+  expect is_allowed("ann", staff, current => current.leavers.put("sam", now))
 }
 
 test "someone who has left can come back, but can't be said to have left at another time" {
-  staff = Role.engineer.rank()
   expect is_allowed("ann", staff, current => current.leavers.remove("cy"))
   expect not is_allowed("ann", staff, current => current.leavers.put("cy", now))
 }
@@ -95,6 +96,14 @@ test "only its engineer can change a task" {
   blank = Task { title: "Pumps", know_how: "", successor_id: "sam" }
   expect not is_allowed("bo", current => current.tasks.put("boiler", Private("bo", blank)))
   expect not is_allowed("bo", current => current.tasks.put("pumps", Private("ann", blank)))
+}
+
+test "a successor changes nothing in a handover, even one that was hers" {
+  (sooner, renamed) = (leaving_on("2027-06-30"), Private("ann", Task { ..boiler(), title: "Tea" }))
+  expect not is_allowed("ann", successor, current => current.handovers.put("ann", sooner))
+  expect not is_allowed("ann", successor, current => current.tasks.put("boiler", renamed))
+  expect not is_allowed("ann", successor, current => current.tasks.remove("boiler"))
+  expect is_allowed("ann", staff, current => current.tasks.put("boiler", renamed))
 }
 
 test "nobody is their own successor, or signs off their own progress" {

@@ -8,7 +8,6 @@ import ./forecast_rules {
 }
 import ./handovers { Overview }
 import ./progress { Progress }
-import ./roles { Role }
 import ./state { Handover, State, Task }
 import ./task_rules
 
@@ -19,7 +18,7 @@ pub spec fn is_true_view(shown: Progress, db: State, user: User, now: Moment) ->
   stored = db.tasks.row(shown.id) else return false
   task = task_rules.task_in(stored) else return false
   handover = db.handovers.row(stored.owner) else return false
-  sees_everything = user.id == stored.owner or user.role >= Role.admin.rank()
+  sees_everything = access.may_see_all(user, stored.owner)
 
   is_outlook_of(shown.outlook, db, task, handover, handover.today(now))
     and (sees_everything or (task.successor_id == user.id and has_only_own_records(shown, task)))
