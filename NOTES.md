@@ -12,7 +12,7 @@ The brief leaves these open. Each says what the app does today.
 Who may see and do what:
 - **An engineer** has one handover, with her last day and her tasks. Only she can change it, and only she records its occasions. She can invite successors, sees everyone's name and email address, and can mark any successor as having left, which shuts them out.
 - **A successor** sees the tasks that are theirs, with their dates, and what was recorded about them. They don't see anyone else's tasks, or what was recorded about an earlier successor. They can change nothing in a handover.
-- **An admin** gives out the roles and can read every handover, but can change only their own.
+- **An admin** gives out the roles and can read every handover, but can change only their own. An engineer whom they make a successor can no longer read or change hers. It's kept, and is hers again if she gets the role back.
 - **Anyone else** sees nothing of a handover, and can't tell whether it exists. Nobody joins without an invitation.
 
 Progress:

@@ -10,11 +10,17 @@ import ./task_rules
 
 const no_handover = "There's no such handover, or you have no part in it."
 const no_task = "That task has been removed, or you have no part in it."
+const not_hers = "Only the engineer who is handing this task over can do that."
 
 pub fn is_admin(user: User) -> Bool { user.role >= Role.admin.rank() }
 
+pub fn is_staff(user: User) -> Bool { user.role >= Role.engineer.rank() }
+
+// A handover stays if its engineer is made a successor, but it's closed to her.
+pub fn has_handover(db: State, user: User) -> Bool { is_staff(user) and db.handovers.has(user.id) }
+
 fn sees_everything(user: User, engineer_id: Str) -> Bool {
-  user.id == engineer_id or is_admin(user)
+  (user.id == engineer_id and is_staff(user)) or is_admin(user)
 }
 
 // ## Reading
@@ -93,9 +99,7 @@ pub spec fn is_copy_of(task: Task, saved: Task) -> Bool {
 
 // Returns as much of a task as the user may see, or none if it's nothing to do with them.
 pub fn visible_task(user: User, stored: Private<Task>) -> Task? {
-  claim if may_see_all(user, stored.owner) {
-    identical(result, task_rules.task_in(stored))
-  }
+  claim if may_see_all(user, stored.owner) { identical(result, task_rules.task_in(stored)) }
 
   claim (result is not none) == may_see(user, stored)
   claim if result is some(task) and task_rules.task_in(stored) is some(saved) {
@@ -157,6 +161,7 @@ pub fn task(db: State, user: User, id: Str) -> (Task, Text) {
 // ## Changing
 
 pub fn own_handover(db: State, user: User) -> Handover {
+  if not is_staff(user) { fail calls.forbidden("Only an engineer has a handover.") }
   db.handovers.get(user.id) else fail calls.forbidden("You haven't started a handover of your own.")
 }
 
@@ -169,8 +174,8 @@ pub fn own_task(db: State, user: User, id: Str) -> Task {
 
   stored = db.tasks.get(id) else fail calls.not_found(no_task)
   if visible_task(user, stored) is none { fail calls.not_found(no_task) }
-  own = stored.read(private_rows.read_as(user.id))
-    else fail calls.forbidden("Only the engineer who is handing this task over can do that.")
+  if not is_staff(user) { fail calls.forbidden(not_hers) }
+  own = stored.read(private_rows.read_as(user.id)) else fail calls.forbidden(not_hers)
   if own.successor_id == user.id { panic("nobody is saved as their own successor") }
   own
 }

@@ -4,7 +4,6 @@ import server/backend { Password, Session, User }
 import ../share/joining { anyone_may_join }
 import ./access
 import ./account_mail
-import ./roles { Role }
 import ./state { database, State }
 
 pub type UserName = state.UserName
@@ -29,9 +28,9 @@ export query me(user: User, db: State) -> Me {
   Me {
     id: user.id,
     name: own_name(db, user),
-    has_handover: db.handovers.has(user.id),
+    has_handover: access.has_handover(db, user),
     is_learner: not access.teachers(db, user).is_empty(),
-    is_staff: user.role >= Role.engineer.rank(),
+    is_staff: access.is_staff(user),
     is_admin: access.is_admin(user),
   }
 }

@@ -7,11 +7,11 @@ import ./progress { Entry, Progress, Result, Standing }
 
 // At 09:00 UTC, it's still yesterday in Olga's time zone.
 pub table Person | label: Str | first_rank: Int | days_behind: Int {
-  marta          | "Marta"    | 1         | 0
-  olga           | "Olga"     | 1         | 1
-  sam            | "Sam"      | 0         | 0
-  bo             | "Bo"       | 0         | 0
-  admin          | "Admin"    | 2         | 0
+  marta          | "Marta"    | 1               | 0
+  olga           | "Olga"     | 1               | 1
+  sam            | "Sam"      | 0               | 0
+  bo             | "Bo"       | 0               | 0
+  admin          | "Admin"    | 2               | 0
 }
 
 pub const engineers: List<Person> = [:marta, :olga]
@@ -66,7 +66,9 @@ pub fn Model.today(self, engineer: Person) -> Date { plus(@utc_date, -engineer.d
 
 pub fn Job.passes(self, learner: Person) -> List<Date> { @sign_offs.get(learner) else [] }
 
-fn Model.rank(self, person: Person) -> Int { if @demoted.has(person) { 0 } else { person.first_rank } }
+fn Model.rank(self, person: Person) -> Int {
+  if @demoted.has(person) { 0 } else { person.first_rank }
+}
 
 fn Model.is_retiring(self, person: Person) -> Bool { @last_days.has(person) and @rank(person) > 0 }
 
