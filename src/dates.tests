@@ -45,6 +45,18 @@ test "replacing the upcoming dates keeps those that are past or recorded" {
   })
 }
 
+test "a date that's listed on a rehearsal's day isn't lost" {
+  play(() => {
+    plant = new_plant()
+    (valves, autumn) = (plant.add_task("Valves", "2027-04-05", :once), day("2027-10-05"))
+    plant.marta.send(Server.rehearsals.add(valves, [some(autumn)]))
+    (first, repeat) = each((day("2027-04-05"), Repeat.half_yearly), (autumn, Repeat.once))
+    plant.marta.send(Server.dates.add(valves, first, repeat, false))
+    expect plant.progress(valves).entries[..2].map(entry => "{entry.date} {entry.kind.name}")
+      == ["2027-04-05 routine", "2027-10-05 routine"]
+  })
+}
+
 test "staying longer brings a task's later dates into reach" {
   play(() => {
     plant = new_plant()
