@@ -31,6 +31,12 @@ pub spec fn Logbook.is_unrecorded(self, date: Date) -> Bool {
   @occasions.has(date) and @occasions[date].record is none
 }
 
+// Whether the task is down to come around on this date, unless that day is already on record.
+pub spec fn Logbook.comes_around(self, date: Date) -> Bool {
+  @occasions.get(date) is some(occasion)
+    and (occasion.kind is :routine or occasion.record is not none)
+}
+
 pub spec fn Logbook.is_signed_off(self, learner_id: Str, date: Date) -> Bool {
   @occasions.get(date)?.record is some(Record { learner_id: id, outcome: :passed, .. })
     and id == learner_id

@@ -140,8 +140,8 @@ fn Model.change_job(self, edit job: Job, change: TaskChange) {
 
       check(first >= today or not is_weekly)
       end = if is_weekly { last_day.plus_months(12) else panic("too far off") } else { first }
-      added =
-        first.through(end).filter(it => it.weekday() == first.weekday() and not job.dates.has(it))
+      listed = first.through(end).filter(it => it.weekday() == first.weekday())
+      added = listed.filter(it => job.dates.get(it) != Kind.routine and not job.marks.has(it))
       check(not added.is_empty())
       for date in added { job.dates[date] = :routine }
     }

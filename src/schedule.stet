@@ -18,6 +18,9 @@ pub fn add_routine(
   last_day: Date,
 ) {
   claim logbook.has_records_of(old logbook)
+  claim if succeeds and last_day.plus_months(12) is some(end) {
+    every date in repeat.dates(first, end) { logbook.comes_around(date) }
+  }
 
   check_near(first, today)
   if first < today and repeat is not :once {
