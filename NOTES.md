@@ -37,6 +37,7 @@ The forecast:
 - Progress belongs to a person. A new successor starts by watching, and an earlier one who gets the task back takes up where they left off.
 - Someone has left from when they're first marked so, or their invitation is withdrawn, until they're let back in. If that's by her last day, nothing more is recorded or rehearsed for them.
 - A repeating task starts today or later, and gets dates through a year after the last day, as that stands when they're added. They aren't moved off weekends.
+- A date that's added on the day of an unrecorded rehearsal takes its place, and is no longer marked as a rehearsal.
 - A single date can be up to a year ago, so that what has already happened can be recorded, or up to ten years ahead.
 - A rehearsal is refused if it couldn't count when it's added. Suggested ones are spread over the weekdays that are left, and avoid the successor's other tasks in this handover where there's room.
 - A handover has up to 300 tasks, and a task up to 600 dates.

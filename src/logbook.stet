@@ -174,21 +174,33 @@ pub spec fn Logbook.has_records_of(self, earlier: Logbook) -> Bool {
     and (@is_in_order() or not earlier.is_in_order())
 }
 
-// A day that already has an occasion keeps it.
+// A day has one occasion, so a routine one takes the place of a rehearsal that isn't recorded.
+pub fn Logbook.has_room(self, date: Date, kind: Kind) -> Bool {
+  occasion = @occasions.get(date) else return true
+  kind is :routine and occasion == Occasion { kind: :rehearsal }
+}
+
 pub fn Logbook.add(edit self, date: Date, kind: Kind) {
   claim @occasions.has(date) and @has_records_of(old self)
+  claim if kind is :routine { @comes_around(date) }
   claim every other: Date {
     other == date or @occasions.get(other) == (old @occasions).get(other)
   }
 
-  if not @occasions.has(date) { @occasions[date] = Occasion { kind } }
+  if @has_room(date, kind) { @occasions[date] = Occasion { kind } }
 }
 
 pub fn Logbook.add_all(edit self, dates: [Date], kind: Kind) {
   claim @has_records_of(old self)
+  claim if kind is :routine {
+    every date in dates { @comes_around(date) }
+  }
 
-  for date in dates {
+  for at, date in dates {
     invariant @has_records_of(old self)
+    invariant if kind is :routine {
+      every added in dates[..at] { @comes_around(added) }
+    }
 
     @add(date, kind)
   }

@@ -28,7 +28,7 @@ pub fn add_routine(
   }
 
   dates = repeat.dates(first, last_day.plus_months(12) else last_day)
-  if dates.all(date => logbook.occasions.has(date)) {
+  if not dates.any(date => logbook.has_room(date, :routine)) {
     fail calls.invalid("That's already in the plan.", field: "first")
   }
 
