@@ -1,9 +1,13 @@
+import calls { Edit }
 import test_tabs { css }
 import server/scenarios { wait }
+import ../share/stages { Stage }
 import ./account { signed_in }
+import ./handovers
 import ./helpers { busy_plant, day, new_plant, retiring }
 import ./main { play }
 import ./people { invited }
+import ./rehearsals
 import ./tasks { Details }
 
 with scenarios, test_tabs
@@ -30,6 +34,27 @@ test "a successor is warned of a task that next comes around once the engineer h
     _ = plant.add_task("Emissions report", "2028-01-31", :quarterly)
     expect plant.sam.open_tab("/").texts(css(".stage, .when"))
       == ["After the last day", "In 336 days · from Marta"]
+  })
+}
+
+test "a rehearsal that's no longer of use doesn't hide a task's next real date" {
+  play(() => {
+    plant = new_plant()
+    report = plant.add_task("Emissions report", "2028-01-31", :yearly)
+    days = ["2027-02-25", "2027-02-26", "2027-03-01", "2027-10-05"]
+    plant.marta.send(Server.rehearsals.add(report, days.map(it => some(day(it)))))
+    for i in 0..2 { plant.sign_off(report, days[i], Stage.all[i]) }
+    if each(true, false) {
+      plant.sign_off(report, days[2], :alone)
+      expect plant.sam.open_tab("/").texts(css(".stage, .when"))
+        == ["It's yours now", "In 336 days"]
+    } else {
+      plant.marta.send(plant.recording(report, days[2], :alone, :missed))
+      sooner = Edit.of(day("2027-10-29"), day("2027-09-30"))
+      _ = plant.marta.send(Server.handovers.move_last_day(sooner))
+      expect plant.sam.open_tab("/").texts(css(".stage, .when"))
+        == ["After the last day", "In 336 days · from Marta"]
+    }
   })
 }
 
