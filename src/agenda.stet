@@ -25,14 +25,23 @@ export query mine(user: User, db: State, now: Now) -> Agenda {
     every overview in result.handovers { is_own_part(overview, db, user, now) }
   }
 
+  claim if succeeds {
+    every listed in result.appointments { is_worth_keeping(listed) }
+  }
+
   var agenda = Agenda {}
   for engineer_id in access.teachers(db, user) {
     invariant every listed in agenda.handovers { is_own_part(listed, db, user, now) }
+    invariant every listed in agenda.appointments { is_worth_keeping(listed) }
 
     var overview = handovers.describe(db, user, now, engineer_id)
     overview.tasks.retain(task => task.successor_id == user.id)
     for task in overview.tasks {
+      invariant every listed in agenda.appointments { is_worth_keeping(listed) }
+
       for entry in next_entries(task, overview.today) {
+        invariant every listed in agenda.appointments { is_worth_keeping(listed) }
+
         agenda.appointments.push(appointment(overview, task, entry))
       }
     }
@@ -50,6 +59,11 @@ spec fn is_own_part(overview: Overview, db: State, user: User, now: Moment) -> B
   access.has_part(db, user, overview.engineer_id) and every shown in overview.tasks {
     shown.successor_id == user.id and is_true_view(shown, db, user, now)
   }
+}
+
+// Nobody is called to a rehearsal at which they couldn't pass a stage.
+spec fn is_worth_keeping(listed: Appointment) -> Bool {
+  listed.kind is :routine or listed.standing is :planned(_)
 }
 
 // A date for each stage that's planned, or else the next on which the task will fall to them,

@@ -70,7 +70,8 @@ pub spec fn is_entry_of(
 
   is_due =
     not has_left(db, task, handover) and may_record(task, entry.date, today, handover.last_day)
-  shows_record(entry, task.logbook)
+  task.logbook.occasions.get(entry.date)?.kind == entry.kind
+    and shows_record(entry, task.logbook)
     and plans_stage(
       entry,
       dates_to_plan(db, task, handover, today),

@@ -303,7 +303,8 @@ fn compare_agenda(model: Model, client: TestClient, viewer: Person) {
     coming = model.progress(viewer, job).entries
       .filter(it => it.date >= today and not job.marks.has(it.date))
     lessons = coming.filter(entry => entry.standing is :planned(_))
-    for entry in if lessons.is_empty() { coming[..min(1, coming.size)] } else { lessons[..] } {
+    real = coming.filter(entry => entry.kind is :routine)
+    for entry in if lessons.is_empty() { real[..min(1, real.size)] } else { lessons[..] } {
       expected.push((entry.date, job.id, today.through(entry.date).size - 1))
     }
   }
