@@ -72,7 +72,7 @@ fn next_entries(task: Progress, today: Date) -> List<Entry> {
   planned = task.entries.filter(entry => entry.standing is :planned(_))
   if not planned.is_empty() { return planned }
   on_their_own = task.entries.first_where(entry => {
-    entry.date >= today and entry.standing is :successors_own | :too_late
+    entry.kind is :routine and entry.date >= today and entry.standing is :successors_own | :too_late
   })
 
   if on_their_own is some(entry) { [copy entry] } else { [] }
