@@ -162,6 +162,31 @@ test "an engineer gives a task to someone else, and then removes it" with test_t
   })
 }
 
+test "a click beside a form doesn't throw away what was typed, though Escape cancels it"
+    with test_tabs {
+  play(() => {
+    plant = new_plant()
+    task_screen = "/tasks/{plant.add_task("Boiler", "2027-03-01", :once)}"
+    tab = plant.marta.open_tab("/")
+    for (address, button) in [
+      ("/", "Add a task"),
+      (task_screen[..], "Edit"),
+      (task_screen[..], "Record Mar 1, 2027"),
+    ] {
+      tab.visit(address)
+      tab.click(button)
+      tab.type(css("textarea"), "The key is in the top drawer.")
+      tab.point_at(css("dialog"), -20.0, 20.0)
+      tab.pointer_down()
+      tab.pointer_up()
+      expect tab.count(css("dialog")) == 1
+      expect tab.value(css("textarea")) == "The key is in the top drawer."
+      tab.press("escape")
+      expect tab.count(css("dialog")) == 0
+    }
+  })
+}
+
 test "an edit doesn't overwrite one from another device unasked" with test_tabs {
   play(() => {
     plant = new_plant()
