@@ -41,4 +41,5 @@ The forecast:
 - A single date can be up to a year ago, so that what has already happened can be recorded, or up to ten years ahead.
 - A rehearsal is refused if it couldn't count when it's added. Suggested ones are spread over the weekdays that are left, and avoid the successor's other tasks in this handover where there's room.
 - A successor's next dates are one for each stage that's planned. If none is, they're given the day that the task itself next comes around, and never a leftover rehearsal.
+- A form stays open at a click beside it. Cancel and Escape close it, and discard what was typed.
 - A handover has up to 300 tasks, and a task up to 600 dates.

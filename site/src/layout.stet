@@ -89,12 +89,13 @@ view NavLink(to: Href, children: view()) {
 // the div.
 pub view Field(label: Str, ...input) {<div><label>{label} <input .../></label></div>}
 
-// A dialog with a heading, which holds a form.
+// A dialog with a heading, which holds a form. A plain Dialog would close at a click outside it,
+// and lose what was typed.
 pub view FormDialog(title: Str, on.close, children: view()) {
-  <dialog.Dialog class="form-dialog" aria-label={title} on.close={on.close()}>
+  <dialog.AlertDialog class="form-dialog" aria-label={title} on.close={on.close()}>
     <h2>{title}</h2>
     children()
-  </dialog.Dialog>
+  </dialog.AlertDialog>
 }
 
 // The buttons at the end of a dialog's form.
