@@ -9,6 +9,7 @@ import ./access
 import ./account
 import ./progress { Progress }
 import ./roles { Role }
+import ./schedule
 import ./state { Handover, State }
 import ./view_rules { is_part_of, is_true_overview, is_true_view }
 
@@ -139,7 +140,7 @@ fn check_covers_records(db: State, user: User, last_day: Date) {
 
 fn check_last_day(last_day: Date, today: Date) {
   if last_day < today { fail calls.invalid("That day has already passed.") }
-  if today.plus_months(60) is some(limit) and last_day > limit {
+  if last_day > schedule.months_after(today, 60) {
     fail calls.invalid("Choose a day within the next five years.")
   }
 }

@@ -27,7 +27,7 @@ pub fn add_routine(
     fail calls.invalid("Start the repeats from the next date that's still to come.", field: "first")
   }
 
-  dates = repeat.dates(first, last_day.plus_months(12) else last_day)
+  dates = repeat.dates(first, months_after(last_day, 12))
   if not dates.any(date => logbook.has_room(date, :routine)) {
     fail calls.invalid("That's already in the plan.", field: "first")
   }
@@ -92,13 +92,15 @@ fn check_free(logbook: Logbook, date: Date) {
   }
 }
 
+pub fn months_after(date: Date, count: Int) -> Date {
+  date.plus_months(count) else panic("today and a last day are far from the calendar's ends")
+}
+
 fn in_words(date: Date) -> Text { zone.format("%-d %B %Y", date.start_of_day()) }
 
 // A date may be in the past, so that an occasion which has already happened can be recorded.
 fn check_near(date: Date, today: Date) {
-  earliest = today.plus_months(-12) else today
-  latest = today.plus_months(120) else today
-  if date < earliest or date > latest {
+  if date < months_after(today, -12) or date > months_after(today, 120) {
     fail calls.invalid("Check the year. A date can be up to one year ago, or ten years ahead.")
   }
 }
