@@ -3,6 +3,11 @@
 ## Open questions
 The brief leaves these open. Each says what the app does today.
 
+- **What should the forecast say if the engineer goes early?** If an admin marks her as having left, or makes her a successor, nobody can sign off and nobody can move her last day. Her tasks still show as on track, and her successors keep their dates. The day that she went could count as her last instead.
+- **Should a repeat carry on if she stays much longer?** It doesn't, since only its dates are saved, and they end a year after the last day as it stood. If she stays two more years, a yearly task shows an occasion as missing until she adds more dates, which the form for her last day tells her to do. Saving the repeat would keep the count exact.
+- **Should an attempt that needs another go hold its place, as a sign-off does?** It doesn't. She can undo the sign-offs before it, which can leave "Did it alone, but needs another go" with nothing watched. She can also sign off earlier dates afterward, so a task can be handed over though its latest attempt went badly. Both could be refused until she has undone that attempt.
+- **May any engineer shut out, or let back in, any successor?** Yes, even one who has only another engineer's tasks, or whom an admin shut out. It could be left to admins.
+- **Should withdrawing an invitation cost someone their sign-offs?** It does, at one click. They can't be let back in, and a new invitation makes a new person, who starts by watching. It could be refused once they have a record.
 - **May a rehearsal count as doing the task alone?** It counts for any stage, so a task can be handed over on rehearsals only. Rehearsals are marked wherever they're shown.
 - **Does a date count once it has passed, if it hasn't been recorded?** No. The task may then show as short until she records it, which is safer than promising a handover on a date that may have been missed.
 - **Can a task have two occasions on one day?** No. An occasion is known by its task and its date, which is what stops one from being entered twice and counted twice.
@@ -31,11 +36,11 @@ The forecast:
 
 ## Other rules
 - Her last day counts as a working day. It can be moved to any day from today to five years ahead, unless a later day has a record, as it may if the server's clock was put back.
-- "Today" is the date in the handover's time zone, which starts as that of the device that she set it up on.
+- "Today" is the date in the handover's time zone, which is that of the device that she set it up on, or UTC if that isn't known. It can't be changed.
 - An occasion is recorded as signed off, as needing another go, or as missed. Only the first advances the learner, but each uses the occasion up.
 - Once a stage is signed off, earlier dates that weren't recorded no longer can be. Sign-offs are undone from the latest back.
 - Progress belongs to a person. A new successor starts by watching, and an earlier one who gets the task back takes up where they left off.
-- Someone has left from when they're first marked so, or their invitation is withdrawn, until they're let back in. If that's by her last day, nothing more is recorded or rehearsed for them.
+- Someone has left from when they're first marked so until they're let back in, or for good once their invitation is withdrawn. If that's by her last day, nothing more is recorded or rehearsed for them.
 - A repeating task starts today or later, and gets dates through a year after the last day, as that stands when they're added. They aren't moved off weekends.
 - A date that's added on the day of an unrecorded rehearsal takes its place, and is no longer marked as a rehearsal.
 - A single date can be up to a year ago, so that what has already happened can be recorded, or up to ten years ahead.
