@@ -3,6 +3,7 @@
 import calls
 import time { Date }
 import server/backend { User }
+import server/members { Members }
 import server/private_rows { Private }
 import ./roles { Role }
 import ./state { Handover, State, Task }
@@ -18,6 +19,13 @@ pub fn is_staff(user: User) -> Bool { user.role >= Role.engineer.rank() }
 
 // A handover stays if its engineer is made a successor, but it's closed to her.
 pub fn has_handover(db: State, user: User) -> Bool { is_staff(user) and db.handovers.has(user.id) }
+
+// She can't while she's marked as left, or is only a successor.
+pub fn can_sign_off(accounts: Members, engineer_id: Str) -> Bool {
+  accounts.get(engineer_id) is some(hers)
+    and not hers.disabled
+    and hers.role >= Role.engineer.rank()
+}
 
 fn sees_everything(user: User, engineer_id: Str) -> Bool {
   (user.id == engineer_id and is_staff(user)) or is_admin(user)

@@ -1,11 +1,13 @@
 // What a successor has coming, from every engineer that they're taking over from.
 import time { Date }
-import server/backend { Now, User }
+import server/backend { Now, Request, User }
+import server/members { Members }
 import ../share/stages { Kind }
 import ./access
+import ./forecast_rules { is_in_post }
 import ./handovers { Overview }
 import ./progress { Entry, Progress, Standing }
-import ./state { State }
+import ./state { State, read_with_accounts }
 import ./view_rules { is_true_view }
 
 pub data Appointment {
@@ -20,34 +22,38 @@ pub data Appointment {
 
 pub data Agenda { appointments: List<Appointment> = [], handovers: List<Overview> = [] }
 
-export query mine(user: User, db: State, now: Now) -> Agenda {
+export query mine(request: Request, user: User, now: Now) -> Agenda {
+  read_with_accounts(request, (db, accounts) => agenda_of(db, accounts, user, now))
+}
+
+fn agenda_of(db: State, accounts: Members, user: User, now: Moment) -> Agenda {
   claim if succeeds {
-    every overview in result.handovers { is_own_part(overview, db, user, now) }
+    every overview in result.handovers { is_own_part(overview, db, accounts, user, now) }
   }
 
   claim if succeeds {
-    every listed in result.appointments { is_worth_keeping(listed) }
+    every listed in result.appointments { is_worth_keeping(listed, db, accounts) }
   }
 
   var agenda = Agenda {}
   for engineer_id in access.teachers(db, user) {
-    invariant every listed in agenda.handovers { is_own_part(listed, db, user, now) }
-    invariant every listed in agenda.appointments { is_worth_keeping(listed) }
+    invariant every listed in agenda.handovers { is_own_part(listed, db, accounts, user, now) }
+    invariant every listed in agenda.appointments { is_worth_keeping(listed, db, accounts) }
 
-    var overview = handovers.describe(db, user, now, engineer_id)
+    var overview = handovers.describe(db, accounts, user, now, engineer_id)
     overview.tasks.retain(task => task.successor_id == user.id)
     for task in overview.tasks {
-      invariant every listed in agenda.appointments { is_worth_keeping(listed) }
+      invariant every listed in agenda.appointments { is_worth_keeping(listed, db, accounts) }
 
       for entry in next_entries(task, overview.today) {
-        invariant every listed in agenda.appointments { is_worth_keeping(listed) }
+        invariant every listed in agenda.appointments { is_worth_keeping(listed, db, accounts) }
 
         agenda.appointments.push(appointment(overview, task, entry))
       }
     }
 
     shorter = overview.up_to_last_day()
-    proof view_rules.parts_are_true(shorter.tasks, overview.tasks, db, user, now)
+    proof view_rules.parts_are_true(shorter.tasks, overview.tasks, db, accounts, user, now)
     agenda.handovers.push(shorter)
   }
 
@@ -55,15 +61,22 @@ export query mine(user: User, db: State, now: Now) -> Agenda {
   agenda
 }
 
-spec fn is_own_part(overview: Overview, db: State, user: User, now: Moment) -> Bool {
+spec fn is_own_part(
+  overview: Overview,
+  db: State,
+  accounts: Members,
+  user: User,
+  now: Moment,
+) -> Bool {
   access.has_part(db, user, overview.engineer_id) and every shown in overview.tasks {
-    shown.successor_id == user.id and is_true_view(shown, db, user, now)
+    shown.successor_id == user.id and is_true_view(shown, db, accounts, user, now)
   }
 }
 
-// Nobody is called to a rehearsal at which they couldn't pass a stage.
-spec fn is_worth_keeping(listed: Appointment) -> Bool {
-  listed.kind is :routine or listed.standing is :planned(_)
+// Nobody is called to a lesson that can't be signed off, or to a rehearsal that isn't a lesson.
+spec fn is_worth_keeping(listed: Appointment, db: State, accounts: Members) -> Bool {
+  if listed.standing is not :planned(_) { return listed.kind is :routine }
+  db.tasks.row(listed.task_id) is some(stored) and is_in_post(accounts, stored.owner)
 }
 
 // A date for each stage that's planned, or else the next on which the task will fall to them,

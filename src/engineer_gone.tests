@@ -5,7 +5,6 @@ import ../share/outlook { Outlook }
 import ../share/stages { Stage }
 import ./account { signed_in }
 import ./dates
-import ./handovers
 import ./helpers { Plant, day, new_plant }
 import ./main { play }
 import ./people

@@ -1,10 +1,12 @@
 // What the screens have to say about a task, in the words of NOTES.md. Only claims call these. Of
 // the code that they judge they call just `Handover.today`, which is only tested.
 import time { Date }
+import server/members { Members }
 import ../share/outlook { Outlook }
 import ../share/stages { Stage }
 import ./logbook { Logbook, is_rising }
 import ./progress { Entry, Progress }
+import ./roles { Role }
 import ./state { Handover, State, Task }
 
 pub spec fn is_outlook_of(
@@ -13,13 +15,24 @@ pub spec fn is_outlook_of(
   task: Task,
   handover: Handover,
   today: Date,
+  can_sign_off: Bool,
 ) -> Bool {
+  passed = sign_off_dates(task.logbook, task.successor_id).size
   if has_left(db, task, handover) {
     dates_left = unrecorded_dates(task.logbook, today, handover.last_day)
-    outlook is :vacant(missing) and missing == max(0, 3 - dates_left.size)
-  } else {
+    outlook is :vacant(missing)
+      and missing == if can_sign_off { max(0, 3 - dates_left.size) } else { 3 }
+  } else if can_sign_off or passed >= 3 {
     is_outlook_for(outlook, task.logbook, task.successor_id, today, handover.last_day)
+  } else {
+    outlook is :short(missing) and missing == 3 - passed
   }
+}
+
+// Whether the engineer is still there to sign off: she isn't shut out, and has the role.
+pub spec fn is_in_post(accounts: Members, engineer_id: Str) -> Bool {
+  accounts.get(engineer_id)?.disabled == false
+    and (accounts.get(engineer_id)?.role else 0) >= Role.engineer.rank()
 }
 
 pub spec fn has_left(db: State, task: Task, handover: Handover) -> Bool {
@@ -53,10 +66,11 @@ pub spec fn is_plan_of(
   task: Task,
   handover: Handover,
   today: Date,
+  can_sign_off: Bool,
 ) -> Bool {
   shown.stages_passed == stages_kept(db, task, handover)
     and shown.entries.map(entry => entry.date) == all_dates(task.logbook)
-    and every entry in shown.entries { is_entry_of(entry, db, task, handover, today) }
+    and every entry in shown.entries { is_entry_of(entry, db, task, handover, today, can_sign_off) }
 }
 
 pub spec fn is_entry_of(
@@ -65,16 +79,18 @@ pub spec fn is_entry_of(
   task: Task,
   handover: Handover,
   today: Date,
+  can_sign_off: Bool,
 ) -> Bool {
   opaque
 
-  is_due =
-    not has_left(db, task, handover) and may_record(task, entry.date, today, handover.last_day)
+  is_due = can_sign_off
+    and not has_left(db, task, handover)
+    and may_record(task, entry.date, today, handover.last_day)
   task.logbook.occasions.get(entry.date)?.kind == entry.kind
     and shows_record(entry, task.logbook)
     and plans_stage(
       entry,
-      dates_to_plan(db, task, handover, today),
+      dates_to_plan(db, task, handover, today, can_sign_off),
       stages_kept(db, task, handover),
     )
     and entry.is_due == is_due
@@ -85,8 +101,16 @@ pub spec fn stages_kept(db: State, task: Task, handover: Handover) -> Int {
   if has_left(db, task, handover) { 0 } else { task.logbook.sign_off_count(task.successor_id) }
 }
 
-pub spec fn dates_to_plan(db: State, task: Task, handover: Handover, today: Date) -> [Date] {
-  if has_left(db, task, handover) {
+pub spec fn dates_to_plan(
+  db: State,
+  task: Task,
+  handover: Handover,
+  today: Date,
+  can_sign_off: Bool,
+) -> [Date] {
+  if not can_sign_off {
+    []
+  } else if has_left(db, task, handover) {
     unrecorded_dates(task.logbook, today, handover.last_day)
   } else if task.logbook.sign_off_count(task.successor_id) < 3 {
     usable_dates(task.logbook, task.successor_id, today, handover.last_day)

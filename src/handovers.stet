@@ -3,14 +3,15 @@ import calls { Edit }
 import fields
 import time { Date }
 import tzdata
-import server/backend { Now, Staff, Tx, User }
+import server/backend { Now, Request, Staff, Tx, User }
+import server/members { Members }
 import ../share/outlook { Outlook }
 import ./access
 import ./account
 import ./progress { Progress }
 import ./roles { Role }
 import ./schedule
-import ./state { Handover, State }
+import ./state { Handover, State, read_with_accounts }
 import ./view_rules { is_part_of, is_true_overview, is_true_view }
 
 pub data Overview {
@@ -22,31 +23,42 @@ pub data Overview {
   tasks: List<Progress>,  // those that the user may see, with the most worrying first
 }
 
-export query overview(user: User, db: State, now: Now, engineer_id: Text) -> Overview {
-  claim if succeeds {
-    result.engineer_id == engineer_id and is_true_overview(result, db, user, now)
-  }
+export query overview(request: Request, user: User, now: Now, engineer_id: Text) -> Overview {
+  read_with_accounts(request, (db, accounts) => {
+    claim if succeeds {
+      result.engineer_id == engineer_id and is_true_overview(result, db, accounts, user, now)
+    }
 
-  whole = describe(db, user, now, engineer_id)
-  shorter = whole.up_to_last_day()
-  proof view_rules.parts_are_true(shorter.tasks, whole.tasks, db, user, now)
-  shorter
+    whole = describe(db, accounts, user, now, engineer_id)
+    shorter = whole.up_to_last_day()
+    proof view_rules.parts_are_true(shorter.tasks, whole.tasks, db, accounts, user, now)
+    shorter
+  })
 }
 
-pub fn describe(db: State, user: User, now: Moment, engineer_id: Str) -> Overview {
+pub fn describe(
+  db: State,
+  accounts: Members,
+  user: User,
+  now: Moment,
+  engineer_id: Str,
+) -> Overview {
   claim if succeeds {
-    result.engineer_id == engineer_id and is_true_overview(result, db, user, now)
+    result.engineer_id == engineer_id and is_true_overview(result, db, accounts, user, now)
   }
 
   handover = access.handover(db, user, engineer_id)
   (today, last_day) = (handover.today(now), handover.last_day)
+  can_sign_off = access.can_sign_off(accounts, engineer_id)
   var tasks = access.tasks(db, user, engineer_id).map((id, task) => {
-    shown = progress.describe(db, id, task, handover, today)
-    proof view_rules.described_copy_is_true(shown, db, user, now, engineer_id, task, handover)
+    shown = progress.describe(db, id, task, handover, today, can_sign_off)
+    proof view_rules.described_copy_is_true(
+      shown, db, accounts, user, now, engineer_id, task, handover, can_sign_off,
+    )
     shown
   })
 
-  prove every shown in tasks { is_true_view(shown, db, user, now) }
+  prove every shown in tasks { is_true_view(shown, db, accounts, user, now) }
   tasks.sort_by(task => urgency(task.outlook))
 
   Overview {
@@ -93,21 +105,25 @@ pub data Summary {
 
 pub Summary is fields.Fields
 
-export query all(user: User, db: State, now: Now) -> List<Summary> {
+export query all(request: Request, user: User, now: Now) -> List<Summary> {
   claim if succeeds { user.role >= Role.admin.rank() }
 
-  access.all_engineers(db, user).map(id => {
-    Overview { engineer_id, engineer, last_day, tasks, .. } = describe(db, user, now, id)
-    Summary {
-      engineer_id,
-      engineer,
-      last_day,
-      tasks: tasks.size,
-      handed_over: tasks.count(task => task.outlook is :handed_over(_)),
-      short: tasks.count(task => task.outlook.falls_short()),
-      missing: tasks.sum(task => task.outlook.missing()),
-    }
+  read_with_accounts(request, (db, accounts) => {
+    access.all_engineers(db, user).map(id => summary_of(describe(db, accounts, user, now, id)))
   })
+}
+
+fn summary_of(overview: Overview) -> Summary {
+  Overview { engineer_id, engineer, last_day, tasks, .. } = overview
+  Summary {
+    engineer_id,
+    engineer,
+    last_day,
+    tasks: tasks.size,
+    handed_over: tasks.count(task => task.outlook is :handed_over(_)),
+    short: tasks.count(task => task.outlook.falls_short()),
+    missing: tasks.sum(task => task.outlook.missing()),
+  }
 }
 
 // `zone` comes from the browser, and not from the engineer, so one that's unknown isn't refused.

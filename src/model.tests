@@ -72,6 +72,10 @@ fn Model.rank(self, person: Person) -> Int {
 
 fn Model.is_retiring(self, person: Person) -> Bool { @last_days.has(person) and @rank(person) > 0 }
 
+pub fn Model.has_gone(self, engineer: Person) -> Bool {
+  @left_on.has(engineer) or @demoted.has(engineer)
+}
+
 fn Model.is_vacant(self, job: Job) -> Bool {
   @left_on.get(job.successor) is some(date)
     and plus(date, -job.engineer.days_behind) <= @last_days[job.engineer]
@@ -169,6 +173,7 @@ fn Model.change_job(self, edit job: Job, change: TaskChange) {
 fn Model.could_count(self, job: Job, date: Date) -> Bool {
   passes = job.passes(job.successor)
   not @is_vacant(job)
+    and not @has_gone(job.engineer)
     and date <= @last_days[job.engineer]
     and passes.size < 3
     and passes.all(signed => signed < date)
@@ -196,7 +201,7 @@ pub fn Model.progress(self, viewer: Person, job: Job) -> Progress {
   passes: List<Date> = if @is_vacant(job) { [] } else { job.passes(job.successor) }
   var hoped = copy passes, spare = 0
   for date in today.through(last_day) {
-    if not job.dates.has(date) or job.marks.has(date) { continue }
+    if not job.dates.has(date) or job.marks.has(date) or @has_gone(job.engineer) { continue }
     if hoped.size < 3 { hoped.push(date) } else { spare += 1 }
   }
 
@@ -221,7 +226,8 @@ pub fn Model.progress(self, viewer: Person, job: Job) -> Progress {
       none if passes.any(signed => signed > date) => :passed_over
       none if passes.size == 3 => :successors_own
       none if date > last_day => :too_late
-      none => if date < today { :overdue } else { :spare }
+      none if date < today => :overdue
+      none => if @has_gone(job.engineer) { :unattended } else { :spare }
     }
 
     entries.push(Entry {

@@ -31,6 +31,7 @@ pub type Standing =
   | overdue  // It has gone by, and could still be recorded.
   | planned(Stage)
   | spare           // It's there in case an earlier one doesn't go well.
+  | unattended      // It's still to come, but the engineer can no longer sign off.
   | too_late        // It's after the last day.
   | successors_own  // The task has been handed over.
   | passed_over     // It wasn't recorded, and a later one has been signed off.
@@ -51,15 +52,22 @@ pub fn check_has_successor(db: State, task: Task, handover: Handover) {
   }
 }
 
-pub fn describe(db: State, id: Str, task: Task, handover: Handover, today: Date) -> Progress {
+pub fn describe(
+  db: State,
+  id: Str,
+  task: Task,
+  handover: Handover,
+  today: Date,
+  can_sign_off: Bool,
+) -> Progress {
   claim result.id == id and result.successor_id == task.successor_id
-  claim is_outlook_of(result.outlook, db, task, handover, today)
-  claim is_plan_of(result, db, task, handover, today)
+  claim is_outlook_of(result.outlook, db, task, handover, today, can_sign_off)
+  claim is_plan_of(result, db, task, handover, today, can_sign_off)
 
-  calendar = calendar_of(db, task, handover, today)
+  calendar = calendar_of(db, task, handover, today, can_sign_off)
   dates = task.logbook.dates()
   proof same_dates(dates, all_dates(task.logbook))
-  entries = dates.map(date => calendar.entry(db, task, handover, today, date))
+  entries = dates.map(date => calendar.entry(db, task, handover, today, can_sign_off, date))
 
   Progress {
     id,
@@ -91,18 +99,31 @@ data Calendar {
   last_day: Date,
 }
 
-spec fn Calendar.is_of(self, db: State, task: Task, handover: Handover, today: Date) -> Bool {
+spec fn Calendar.is_of(
+  self,
+  db: State,
+  task: Task,
+  handover: Handover,
+  today: Date,
+  can_sign_off: Bool,
+) -> Bool {
   (logbook, learner_id) = (task.logbook, task.successor_id)
   @stages_passed == stages_kept(db, task, handover)
-    and @chances == dates_to_plan(db, task, handover, today)
+    and @chances == dates_to_plan(db, task, handover, today, can_sign_off)
     and @last_day == handover.last_day
     and (@outlook is :vacant(_)) == has_left(db, task, handover)
     and (@outlook is :vacant(_) or @latest_sign_off == sign_off_dates(logbook, learner_id).max())
 }
 
-fn calendar_of(db: State, task: Task, handover: Handover, today: Date) -> Calendar {
-  claim is_outlook_of(result.outlook, db, task, handover, today)
-  claim result.is_of(db, task, handover, today)
+fn calendar_of(
+  db: State,
+  task: Task,
+  handover: Handover,
+  today: Date,
+  can_sign_off: Bool,
+) -> Calendar {
+  claim is_outlook_of(result.outlook, db, task, handover, today, can_sign_off)
+  claim result.is_of(db, task, handover, today, can_sign_off)
 
   (logbook, learner_id, last_day) = (task.logbook, task.successor_id, handover.last_day)
   proof same_dates(logbook.sign_off_dates(learner_id), sign_off_dates(logbook, learner_id))
@@ -129,10 +150,12 @@ fn Calendar.entry(
   task: Task,
   handover: Handover,
   today: Date,
+  can_sign_off: Bool,
   date: Date,
 ) -> Entry {
-  proved require @is_of(db, task, handover, today) and task.logbook.occasions.has(date)
-  claim result.date == date and is_entry_of(result, db, task, handover, today)
+  proved require @is_of(db, task, handover, today, can_sign_off)
+    and task.logbook.occasions.has(date)
+  claim result.date == date and is_entry_of(result, db, task, handover, today, can_sign_off)
 
   occasion = task.logbook.occasions[date]
   standing: Standing = match occasion.record {

@@ -1,8 +1,11 @@
 // What the server saves, and the rules that it follows. Rows are held in memory, and each change is
 // synced to a log on disk before the reply is sent.
+import error
 import time { Date }
 import tzdata
-import server/members
+import server/http
+import server/marks
+import server/members { Members }
 import server/private_rows { Private }
 import server/saved_state
 import server/store
@@ -50,6 +53,16 @@ pub type State {
 pub State is store.Tables
 
 pub const database = saved_state.Database<State>.new()
+
+// Roles are saved with the accounts, which a query that takes `db` can't see. So one that depends
+// on someone else's role runs in this.
+pub fn read_with_accounts<T: Copy + Owned, E: Copy>(
+  request: http.Request,
+  query: pure fn(State, Members) -> T fails E | error.Error allowing marks.Rows,
+) -> T {
+  accounts = database.members()
+  database.read(request, db => query(db, accounts))
+}
 
 // Users sign in with an email address that they've shown is theirs. Their session is in a cookie.
 pub const store_options: saved_state.Options = saved_state.Options {

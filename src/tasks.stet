@@ -2,14 +2,15 @@
 import calls { Edit, Seen }
 import time { Date }
 import unicode
-import server/backend { Now, Tx, User }
+import server/backend { Now, Request, Tx, User }
+import server/members { Members }
 import server/private_rows { Private }
 import ../share/repeats { Repeat }
 import ./access
 import ./account
 import ./progress { Progress }
 import ./schedule
-import ./state { KnowHow, State, Task, Title }
+import ./state { KnowHow, State, Task, Title, read_with_accounts }
 import ./view_rules { is_true_view }
 
 pub data Details { title: Title, successor_id: Text, know_how: KnowHow }
@@ -43,16 +44,23 @@ fn removal_of(id: Str, task: Task) -> Removal {
   Removal { id, title: task.title, record_count }
 }
 
-export query one(user: User, db: State, now: Now, id: Text) -> TaskPage {
+export query one(request: Request, user: User, now: Now, id: Text) -> TaskPage {
+  read_with_accounts(request, (db, accounts) => page_of(db, accounts, user, now, id))
+}
+
+pub fn page_of(db: State, accounts: Members, user: User, now: Moment, id: Str) -> TaskPage {
   claim if succeeds {
-    result.progress.id == id and is_true_view(result.progress, db, user, now)
+    result.progress.id == id and is_true_view(result.progress, db, accounts, user, now)
   }
 
   (task, engineer_id) = access.task(db, user, id)
   handover = access.handover(db, user, engineer_id)
   (today, last_day) = (handover.today(now), handover.last_day)
-  shown = progress.describe(db, id, task, handover, today)
-  proof view_rules.described_copy_is_true(shown, db, user, now, engineer_id, task, handover)
+  can_sign_off = access.can_sign_off(accounts, engineer_id)
+  shown = progress.describe(db, id, task, handover, today, can_sign_off)
+  proof view_rules.described_copy_is_true(
+    shown, db, accounts, user, now, engineer_id, task, handover, can_sign_off,
+  )
   TaskPage {
     progress: shown,
     details: details_of(task),

@@ -1,10 +1,11 @@
 // What a query may send about a task, judged by the saved rows and by who is asking.
 import time { Date }
 import server/backend { User }
+import server/members { Members }
 import ../share/outlook { Outlook }
 import ./access
 import ./forecast_rules {
-  is_outlook_of, same_dates, sign_off_dates, unrecorded_dates, usable_dates,
+  is_in_post, is_outlook_of, same_dates, sign_off_dates, unrecorded_dates, usable_dates,
 }
 import ./handovers { Overview }
 import ./progress { Progress }
@@ -12,16 +13,30 @@ import ./state { Handover, State, Task }
 import ./task_rules
 
 // The outlook is that of the whole task, even for a successor who is only given a part of it.
-pub spec fn is_true_view(shown: Progress, db: State, user: User, now: Moment) -> Bool {
+pub spec fn is_true_view(
+  shown: Progress,
+  db: State,
+  accounts: Members,
+  user: User,
+  now: Moment,
+) -> Bool {
   opaque
 
   stored = db.tasks.row(shown.id) else return false
   task = task_rules.task_in(stored) else return false
   handover = db.handovers.row(stored.owner) else return false
   sees_everything = access.may_see_all(user, stored.owner)
+  can_sign_off = is_in_post(accounts, stored.owner)
 
-  is_outlook_of(shown.outlook, db, task, handover, handover.today(now))
+  is_outlook_of(shown.outlook, db, task, handover, handover.today(now), can_sign_off)
+    and (can_sign_off or plans_nothing(shown))
     and (sees_everything or (task.successor_id == user.id and has_only_own_records(shown, task)))
+}
+
+// It promises no handover, and has no lesson to come to and nothing to record.
+spec fn plans_nothing(shown: Progress) -> Bool {
+  shown.outlook is not :on_track(_, _)
+    and every entry in shown.entries { entry.standing is not :planned(_) and not entry.is_due }
 }
 
 spec fn has_only_own_records(shown: Progress, task: Task) -> Bool {
@@ -34,9 +49,15 @@ spec fn has_only_own_records(shown: Progress, task: Task) -> Bool {
 
 // An overview is for someone who has a part in the handover. It has each task that they may see,
 // and no other.
-pub spec fn is_true_overview(overview: Overview, db: State, user: User, now: Moment) -> Bool {
+pub spec fn is_true_overview(
+  overview: Overview,
+  db: State,
+  accounts: Members,
+  user: User,
+  now: Moment,
+) -> Bool {
   access.has_part(db, user, overview.engineer_id)
-    and (every shown in overview.tasks { is_true_view(shown, db, user, now) })
+    and (every shown in overview.tasks { is_true_view(shown, db, accounts, user, now) })
     and every id: Text {
       overview.tasks.any(shown => shown.id == id)
         == (db.tasks.row(id) is some(stored)
@@ -57,21 +78,29 @@ pub proof fn parts_are_true(
   parts: [Progress],
   wholes: [Progress],
   db: State,
+  accounts: Members,
   user: User,
   now: Moment,
 ) {
   require parts.size == wholes.size and every i in 0..parts.size { is_part_of(parts[i], wholes[i]) }
-  require every whole in wholes { is_true_view(whole, db, user, now) }
-  claim every part in parts { is_true_view(part, db, user, now) }
+  require every whole in wholes { is_true_view(whole, db, accounts, user, now) }
+  claim every part in parts { is_true_view(part, db, accounts, user, now) }
 
-  prove every i in 0..parts.size { is_true_view(parts[i], db, user, now) } by {
-    part_is_true(parts[i], wholes[i], db, user, now)
+  prove every i in 0..parts.size { is_true_view(parts[i], db, accounts, user, now) } by {
+    part_is_true(parts[i], wholes[i], db, accounts, user, now)
   }
 }
 
-proof fn part_is_true(part: Progress, whole: Progress, db: State, user: User, now: Moment) {
-  require is_part_of(part, whole) and is_true_view(whole, db, user, now)
-  claim is_true_view(part, db, user, now)
+proof fn part_is_true(
+  part: Progress,
+  whole: Progress,
+  db: State,
+  accounts: Members,
+  user: User,
+  now: Moment,
+) {
+  require is_part_of(part, whole) and is_true_view(whole, db, accounts, user, now)
+  claim is_true_view(part, db, accounts, user, now)
 }
 
 // What's left out of a successor's copy makes no difference to the outlook.
@@ -82,10 +111,11 @@ pub proof fn copy_has_same_outlook(
   saved: Task,
   handover: Handover,
   today: Date,
+  can_sign_off: Bool,
 ) {
   require access.is_copy_of(task, saved)
-  claim is_outlook_of(outlook, db, task, handover, today)
-    == is_outlook_of(outlook, db, saved, handover, today)
+  claim is_outlook_of(outlook, db, task, handover, today, can_sign_off)
+    == is_outlook_of(outlook, db, saved, handover, today, can_sign_off)
 
   (part, whole, learner_id, last_day) =
     (task.logbook, saved.logbook, saved.successor_id, handover.last_day)
@@ -100,13 +130,15 @@ pub proof fn copy_has_same_outlook(
 // So two people who ask at the same moment are given the same outlook.
 pub proof fn views_agree(
   db: State,
+  accounts: Members,
   now: Moment,
   one: User,
   ones: Progress,
   other: User,
   others: Progress,
 ) {
-  require is_true_view(ones, db, one, now) and is_true_view(others, db, other, now)
+  require is_true_view(ones, db, accounts, one, now)
+    and is_true_view(others, db, accounts, other, now)
   claim if ones.id == others.id { ones.outlook == others.outlook }
 }
 
@@ -114,19 +146,30 @@ pub proof fn views_agree(
 pub proof fn described_copy_is_true(
   shown: Progress,
   db: State,
+  accounts: Members,
   user: User,
   now: Moment,
   engineer_id: Str,
   task: Task,
   handover: Handover,
+  can_sign_off: Bool,
 ) {
+  require can_sign_off == is_in_post(accounts, engineer_id)
   require identical(some(task), access.listed_as(db, user, engineer_id, shown.id))
   require db.handovers.row(engineer_id) == handover
-  require is_outlook_of(shown.outlook, db, task, handover, handover.today(now))
-  require forecast_rules.is_plan_of(shown, db, task, handover, handover.today(now))
-  claim is_true_view(shown, db, user, now)
+  require is_outlook_of(shown.outlook, db, task, handover, handover.today(now), can_sign_off)
+  require forecast_rules.is_plan_of(shown, db, task, handover, handover.today(now), can_sign_off)
+  claim is_true_view(shown, db, accounts, user, now)
 
   if task_rules.task_in(db.tasks.row(shown.id)) is some(saved) {
-    copy_has_same_outlook(shown.outlook, db, task, saved, handover, handover.today(now))
+    copy_has_same_outlook(
+      shown.outlook,
+      db,
+      task,
+      saved,
+      handover,
+      handover.today(now),
+      can_sign_off,
+    )
   }
 }

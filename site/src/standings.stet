@@ -18,6 +18,7 @@ pub fn words(standing: Standing) -> Text {
     :overdue => "Not recorded yet"
     :planned(stage) => "{stage.label}"
     :spare => "Spare"
+    :unattended => "Nobody to sign it off"
     :too_late => "After the last day"
     :successors_own => "After the handover"
     :passed_over => "Not used"
