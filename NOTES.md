@@ -3,7 +3,6 @@
 ## Open questions
 The brief leaves these open. Each says what the app does today.
 
-- **What should the forecast say if the engineer goes early?** If an admin marks her as having left, or makes her a successor, nobody can sign off and nobody can move her last day. Her tasks still show as on track, and her successors keep their dates. The day that she went could count as her last instead.
 - **Should a repeat carry on if she stays much longer?** It doesn't, since only its dates are saved, and they end a year after the last day as it stood. If she stays two more years, a yearly task shows an occasion as missing until she adds more dates, which the form for her last day tells her to do. Saving the repeat would keep the count exact.
 - **Should an attempt that needs another go hold its place, as a sign-off does?** It doesn't. She can undo the sign-offs before it, which can leave "Did it alone, but needs another go" with nothing watched. She can also sign off earlier dates afterward, so a task can be handed over though its latest attempt went badly. Both could be refused until she has undone that attempt.
 - **May any engineer shut out, or let back in, any successor?** Yes, even one who has only another engineer's tasks, or whom an admin shut out. It could be left to admins.
@@ -32,10 +31,12 @@ Progress:
 The forecast:
 - Every task that can't be handed over by her last day shows exactly how many occasions are missing. That's the stages still to pass, less the unrecorded dates from today through her last day.
 - A task whose successor has left by her last day needs a new one, and shows how many occasions someone new would lack.
+- No task is shown as on track while nobody can sign it off. While she's marked as left or is only a successor, no date counts: each unfinished task lacks all the stages that are left, and one that needs a new successor lacks three. Nobody is called to a lesson or a rehearsal.
 - Every other task shows the day that it was handed over, or will be.
 
 ## Other rules
 - Her last day counts as a working day. It can be moved to any day from today to five years ahead, unless a later day has a record, as it may if the server's clock was put back.
+- While she can't sign off, the timeline, each task's screen, her successors' pages and the admin's list say so. A task that's handed over stays so, unless its successor leaves too. Her last day and her dates are kept, and count again once she's back.
 - "Today" is the date in the handover's time zone, which is that of the device that she set it up on, or UTC if that isn't known. It can't be changed.
 - An occasion is recorded as signed off, as needing another go, or as missed. Only the first advances the learner, but each uses the occasion up.
 - Once a stage is signed off, earlier dates that weren't recorded no longer can be. Sign-offs are undone from the latest back.

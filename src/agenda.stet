@@ -68,9 +68,11 @@ spec fn is_own_part(
   user: User,
   now: Moment,
 ) -> Bool {
-  access.has_part(db, user, overview.engineer_id) and every shown in overview.tasks {
-    shown.successor_id == user.id and is_true_view(shown, db, accounts, user, now)
-  }
+  access.has_part(db, user, overview.engineer_id)
+    and overview.can_sign_off == is_in_post(accounts, overview.engineer_id)
+    and every shown in overview.tasks {
+      shown.successor_id == user.id and is_true_view(shown, db, accounts, user, now)
+    }
 }
 
 // Nobody is called to a lesson that can't be signed off, or to a rehearsal that isn't a lesson.
@@ -85,7 +87,9 @@ fn next_entries(task: Progress, today: Date) -> List<Entry> {
   planned = task.entries.filter(entry => entry.standing is :planned(_))
   if not planned.is_empty() { return planned }
   on_their_own = task.entries.first_where(entry => {
-    entry.kind is :routine and entry.date >= today and entry.standing is :successors_own | :too_late
+    entry.kind is :routine
+      and entry.date >= today
+      and entry.standing is :successors_own | :too_late | :unattended
   })
 
   if on_their_own is some(entry) { [copy entry] } else { [] }

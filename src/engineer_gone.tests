@@ -1,6 +1,6 @@
 // What happens to a handover while its engineer is marked as left, or is only a successor.
 import test_tabs { css }
-import server/scenarios { kill, start }
+import server/scenarios { becomes_true, kill, start }
 import ../share/outlook { Outlook }
 import ../share/stages { Stage }
 import ./account { signed_in }
@@ -9,6 +9,8 @@ import ./helpers { Plant, day, new_plant }
 import ./main { play }
 import ./people
 import ./tasks
+import ./rehearsals
+import ./agenda
 
 with scenarios
 
@@ -101,5 +103,29 @@ test "a task that needs a new successor lacks three occasions while she's gone" 
     expect listed.outlooks() == [:vacant(3), :vacant(3), :vacant(3)]
     admin.send(Server.people.set_disabled(plant.marta_id, false))
     expect listed.outlooks() == [:vacant(0), :vacant(0), :vacant(3)]
+  })
+}
+
+test "a screen that's open follows her going, and says what each date is now for" with test_tabs {
+  play(() => {
+    var (plant, listed) = third_of_march()
+    plant.skip_days(14)
+    tab = plant.sam.open_tab("/tasks/{listed.water}")
+    signed_in("admin").send(Server.people.set_role(plant.marta_id, :successor))
+    expect becomes_true(15s, () => tab.count(css(".gone")) == 1)
+    expect tab.texts(css(".verdict strong, .verdict small"))
+      == ["2 occasions missing", "Sam has 2 stages to pass, and nobody to sign off."]
+    expect tab.texts(css("td .status"))[..3]
+      == ["Watched", "Not recorded yet", "Nobody to sign it off"]
+  })
+}
+
+test "nobody is called to a rehearsal while she's gone" {
+  play(() => {
+    (plant, listed) = third_of_march()
+    plant.marta.send(Server.rehearsals.add(listed.valves, [some(day("2027-03-04"))]))
+    signed_in("admin").send(Server.people.set_disabled(plant.marta_id, true))
+    expect plant.sam.send(Server.agenda.mine()).appointments.map(it => "{it.title} {it.date}")
+      == ["Water 2027-03-10", "Valves 2027-03-16"]
   })
 }

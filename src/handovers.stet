@@ -18,6 +18,7 @@ pub data Overview {
   key engineer_id: Text,
   engineer: Text,
   is_mine: Bool,
+  can_sign_off: Bool,
   today: Date,
   last_day: Date,
   tasks: List<Progress>,  // those that the user may see, with the most worrying first
@@ -65,6 +66,7 @@ pub fn describe(
     engineer_id,
     engineer: account.name_of(db, engineer_id),
     is_mine: engineer_id == user.id,
+    can_sign_off,
     today,
     last_day,
     tasks,
@@ -74,6 +76,7 @@ pub fn describe(
 // Leaves out the dates that a timeline has no place for.
 pub fn Overview.up_to_last_day(self) -> Overview {
   claim result.engineer_id == @engineer_id and result.tasks.size == @tasks.size
+  claim result.can_sign_off == @can_sign_off
   claim every i in 0..@tasks.size { is_part_of(result.tasks[i], @tasks[i]) }
 
   var shorter = copy self
@@ -96,6 +99,7 @@ fn urgency(outlook: Outlook) -> (Int, Int) {
 pub data Summary {
   engineer_id: Text,
   engineer: Text,
+  can_sign_off: Bool,
   last_day: Date,
   tasks: Int,
   handed_over: Int,
@@ -114,10 +118,11 @@ export query all(request: Request, user: User, now: Now) -> List<Summary> {
 }
 
 fn summary_of(overview: Overview) -> Summary {
-  Overview { engineer_id, engineer, last_day, tasks, .. } = overview
+  Overview { engineer_id, engineer, can_sign_off, last_day, tasks, .. } = overview
   Summary {
     engineer_id,
     engineer,
+    can_sign_off,
     last_day,
     tasks: tasks.size,
     handed_over: tasks.count(task => task.outlook is :handed_over(_)),

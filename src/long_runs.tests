@@ -254,9 +254,10 @@ fn Run.compare_views(edit self, viewer: Person) {
   for job in @model.jobs {
     reading = Server.tasks.one(job.id)
     if @model.may_see(viewer, job) {
-      shown = client.send(reading).progress
-      expect shown == @model.progress(viewer, job)
-      @reached.add(match shown.outlook {
+      page = client.send(reading)
+      expect page.progress == @model.progress(viewer, job)
+      expect page.can_sign_off != @model.has_gone(job.engineer)
+      @reached.add(match page.progress.outlook {
         :handed_over(_) => "handed_over"
         :on_track(_, _) => "on_track"
         :short(_) => "short"
@@ -292,6 +293,7 @@ fn compare_timeline(model: Model, client: TestClient, viewer: Person, engineer: 
 
   overview = client.send(reading)
   expect (overview.today, overview.last_day) == (model.today(engineer), model.last_days[engineer])
+  expect overview.can_sign_off != model.has_gone(engineer)
   expect by_id(overview.tasks) == timeline_of(model, viewer, jobs)
 }
 
@@ -331,6 +333,7 @@ fn compare_totals(model: Model, admin: TestClient) {
     }
 
     hers = totals.first_where(it => it.engineer_id == model.ids[engineer])
+    expect hers?.can_sign_off == not model.has_gone(engineer)
     expect hers.map(it => (it.tasks, it.handed_over, it.short, it.missing))
       == (tasks, handed_over, short, missing)
   }

@@ -96,6 +96,7 @@ data Calendar {
   stages_passed: Int,
   latest_sign_off: Date?,
   chances: List<Date>,
+  today: Date,
   last_day: Date,
 }
 
@@ -110,7 +111,7 @@ spec fn Calendar.is_of(
   (logbook, learner_id) = (task.logbook, task.successor_id)
   @stages_passed == stages_kept(db, task, handover)
     and @chances == dates_to_plan(db, task, handover, today, can_sign_off)
-    and @last_day == handover.last_day
+    and (@today, @last_day) == (today, handover.last_day)
     and (@outlook is :vacant(_)) == has_left(db, task, handover)
     and (@outlook is :vacant(_) or @latest_sign_off == sign_off_dates(logbook, learner_id).max())
 }
@@ -127,19 +128,37 @@ fn calendar_of(
 
   (logbook, learner_id, last_day) = (task.logbook, task.successor_id, handover.last_day)
   proof same_dates(logbook.sign_off_dates(learner_id), sign_off_dates(logbook, learner_id))
-  if not is_vacant(db, task, handover) { return calendar_for(logbook, learner_id, today, last_day) }
+  if not is_vacant(db, task, handover) {
+    return calendar_for(logbook, learner_id, today, last_day, can_sign_off)
+  }
 
-  afresh = calendar_for(logbook.unrecorded_part(), learner_id, today, last_day)
-  proof same_dates(afresh.chances, unrecorded_dates(logbook, today, last_day))
+  afresh = calendar_for(logbook.unrecorded_part(), learner_id, today, last_day, can_sign_off)
+  if can_sign_off {
+    proof same_dates(afresh.chances, unrecorded_dates(logbook, today, last_day))
+  }
+
   Calendar { ..afresh, outlook: :vacant(afresh.outlook.missing()) }
 }
 
-fn calendar_for(logbook: Logbook, learner_id: Str, today: Date, last_day: Date) -> Calendar {
+fn calendar_for(
+  logbook: Logbook,
+  learner_id: Str,
+  today: Date,
+  last_day: Date,
+  can_sign_off: Bool,
+) -> Calendar {
+  stages_passed = logbook.stages_passed(learner_id)
+  is_stalled = not can_sign_off and stages_passed < stage_count
   Calendar {
-    outlook: forecast.outlook_for(logbook, learner_id, today, last_day),
-    stages_passed: logbook.stages_passed(learner_id),
+    outlook: if is_stalled {
+      :short(stage_count - stages_passed)
+    } else {
+      forecast.outlook_for(logbook, learner_id, today, last_day)
+    },
+    stages_passed,
     latest_sign_off: logbook.sign_off_dates(learner_id).max(),
-    chances: forecast.chances(logbook, learner_id, today, last_day),
+    chances: if is_stalled { [] } else { forecast.chances(logbook, learner_id, today, last_day) },
+    today,
     last_day,
   }
 }
@@ -165,7 +184,10 @@ fn Calendar.entry(
 
   // If today's occasion can be used, it's the first that can, so it's never a spare.
   prove if @chances.has(today) { @chances.find(today) == 0 }
-  is_due = @outlook is not :vacant(_) and date <= today and standing is :overdue | :planned(_)
+  is_due = can_sign_off
+    and @outlook is not :vacant(_)
+    and date <= today
+    and standing is :overdue | :planned(_)
   Entry { date, kind: occasion.kind, standing, is_due, can_undo: task.logbook.may_undo(date) }
 }
 
@@ -177,5 +199,6 @@ fn Calendar.standing_of(self, date: Date) -> Standing {
 
   if @latest_sign_off is some(signed) and date < signed { return :passed_over }
   if @stages_passed >= stage_count { return :successors_own }
-  if date > @last_day { :too_late } else { :overdue }
+  if date > @last_day { return :too_late }
+  if date < @today { :overdue } else { :unattended }
 }

@@ -8,6 +8,7 @@ import server/private_rows { Private }
 import ../share/repeats { Repeat }
 import ./access
 import ./account
+import ./forecast_rules { is_in_post }
 import ./progress { Progress }
 import ./schedule
 import ./state { KnowHow, State, Task, Title, read_with_accounts }
@@ -26,6 +27,7 @@ pub data TaskPage {
   engineer_id: Text,
   engineer: Text,
   is_mine: Bool,
+  can_sign_off: Bool,
   today: Date,
   last_day: Date,
 }
@@ -53,6 +55,10 @@ pub fn page_of(db: State, accounts: Members, user: User, now: Moment, id: Str) -
     result.progress.id == id and is_true_view(result.progress, db, accounts, user, now)
   }
 
+  claim if succeeds {
+    result.can_sign_off == is_in_post(accounts, result.engineer_id)
+  }
+
   (task, engineer_id) = access.task(db, user, id)
   handover = access.handover(db, user, engineer_id)
   (today, last_day) = (handover.today(now), handover.last_day)
@@ -68,6 +74,7 @@ pub fn page_of(db: State, accounts: Members, user: User, now: Moment, id: Str) -
     engineer_id,
     engineer: account.name_of(db, engineer_id),
     is_mine: engineer_id == user.id,
+    can_sign_off,
     today,
     last_day,
   }

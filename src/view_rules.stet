@@ -8,7 +8,7 @@ import ./forecast_rules {
   is_in_post, is_outlook_of, same_dates, sign_off_dates, unrecorded_dates, usable_dates,
 }
 import ./handovers { Overview }
-import ./progress { Progress }
+import ./progress { Entry, Progress }
 import ./state { Handover, State, Task }
 import ./task_rules
 
@@ -57,6 +57,7 @@ pub spec fn is_true_overview(
   now: Moment,
 ) -> Bool {
   access.has_part(db, user, overview.engineer_id)
+    and overview.can_sign_off == is_in_post(accounts, overview.engineer_id)
     and (every shown in overview.tasks { is_true_view(shown, db, accounts, user, now) })
     and every id: Text {
       overview.tasks.any(shown => shown.id == id)
@@ -142,6 +143,13 @@ pub proof fn views_agree(
   claim if ones.id == others.id { ones.outlook == others.outlook }
 }
 
+proof fn nothing_is_planned(entry: Entry, db: State, task: Task, handover: Handover, today: Date) {
+  require forecast_rules.is_entry_of(entry, db, task, handover, today, false)
+  claim entry.standing is not :planned(_) and not entry.is_due
+
+  if entry.standing is :planned(stage) { prove entry.standing == :planned(stage) }
+}
+
 // Takes a query from what `progress.describe` claims of the user's copy, to the saved task.
 pub proof fn described_copy_is_true(
   shown: Progress,
@@ -160,6 +168,12 @@ pub proof fn described_copy_is_true(
   require is_outlook_of(shown.outlook, db, task, handover, handover.today(now), can_sign_off)
   require forecast_rules.is_plan_of(shown, db, task, handover, handover.today(now), can_sign_off)
   claim is_true_view(shown, db, accounts, user, now)
+
+  if not can_sign_off {
+    prove every entry in shown.entries { entry.standing is not :planned(_) } by {
+      nothing_is_planned(entry, db, task, handover, handover.today(now))
+    }
+  }
 
   if task_rules.task_in(db.tasks.row(shown.id)) is some(saved) {
     copy_has_same_outlook(

@@ -2,7 +2,7 @@
 import icons { Icon }
 import locale
 import ../../src/agenda { Appointment }
-import ./layout { Shell }
+import ./layout { EngineerGone, Shell }
 import ./standings { StageIcon }
 import ./timeline { Timeline }
 
@@ -14,6 +14,9 @@ view AgendaScreen() at "/dates" in Shell {
     <h1>"My dates"</h1>
     <p>"You watch each task, then do it supervised, and then do it alone."</p>
   </hgroup>
+  for handover in @agenda.handovers if not handover.can_sign_off {
+    <EngineerGone name={handover.engineer}/>
+  }
   if @agenda.handovers.is_empty() {
     <p class="empty">"No task has been passed to you yet. When one is, its dates will be here."</p>
   } else if @agenda.appointments.is_empty() {
@@ -45,8 +48,8 @@ view AppointmentCard(appointment: Appointment) {
       <a class="title" href="/tasks/{appointment.task_id}">{appointment.title}</a>
       match appointment.standing {
         :planned(stage) => <p class="stage"><StageIcon stage={stage}/>{stage.label}</p>
-        :too_late => <p class="stage unready">
-          <Icon name={icons.triangle_alert}/>"After the last day"
+        :too_late | :unattended => <p class="stage unready">
+          <Icon name={icons.triangle_alert}/>{standings.words(appointment.standing)}
         </p>
         else => <p class="stage"><Icon name={icons.circle_check}/>"It's yours now"</p>
       }

@@ -6,7 +6,7 @@ import time { Date }
 import ../../src/handovers { Overview }
 import ../../src/progress { Progress }
 import ./date_forms { RehearsalsDialog }
-import ./layout { Field, FormButtons, FormDialog, Shell }
+import ./layout { EngineerGone, Field, FormButtons, FormDialog, Shell }
 import ./task_forms { NewTaskDialog }
 import ./timeline { Timeline }
 import ./to_do { ToDo }
@@ -33,6 +33,7 @@ view HandoverScreen(
       </button>
     }
   </header>
+  if not @overview.can_sign_off { <EngineerGone name={@overview.engineer}/> }
   if @overview.tasks.is_empty() {
     <NoTasks is_mine={@overview.is_mine}/>
   } else {

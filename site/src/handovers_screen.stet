@@ -32,7 +32,10 @@ view HandoversScreen() at "/handovers" in Shell {
     <data_table.Table table={@table} label="Handovers">
       view cell(row, field) {
         match field {
-          "engineer" => <a class="row-link" href="/handovers/{row.engineer_id}">{row.engineer}</a>
+          "engineer" => {
+            <a class="row-link" href="/handovers/{row.engineer_id}">{row.engineer}</a>
+            if not row.can_sign_off { <div class="danger gone">"Can no longer sign off"</div> }
+          }
           "last_day" => "{locale.date(row.last_day)}"
           "missing" if row.missing > 0 => <strong class="danger">"{row.missing}"</strong>
           else => "{@table.cell_text(row, field)}"

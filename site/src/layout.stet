@@ -85,6 +85,11 @@ view NavLink(to: Href, children: view()) {
   </a>
 }
 
+// Says why a handover's tasks all fall short.
+pub view EngineerGone(name: Str) {
+  <p class="alert danger gone">"{name} can no longer sign off, so no date can be counted on."</p>
+}
+
 // An input and its label. If what's typed is refused, Stet puts the reason after the label, inside
 // the div.
 pub view Field(label: Str, ...input) {<div><label>{label} <input .../></label></div>}

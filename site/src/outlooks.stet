@@ -36,7 +36,7 @@ pub fn margin(outlook: Outlook) -> Text? {
 }
 
 // Gives the sum behind the headline.
-pub fn explanation(task: Progress, last_day: Date) -> Text {
+pub fn explanation(task: Progress, last_day: Date, can_sign_off: Bool) -> Text {
   stages_left = stage_count - task.stages_passed
   match task.outlook {
     :handed_over(_) => "{task.successor} has done it alone."
@@ -46,6 +46,7 @@ pub fn explanation(task: Progress, last_day: Date) -> Text {
       "{task.successor} has left. Someone new would have {occasions_missing(count)}."
     :short(count) => {
       needs = "{task.successor} has {stages_left.with_noun("stage", "stages")} to pass"
+      if not can_sign_off { return "{needs}, and nobody to sign off." }
       dates = (stages_left - count).with_noun("date", "dates")
       "{needs}, with {dates} left up to {locale.date(last_day)}.{unrecorded_hint(task)}"
     }

@@ -10,7 +10,7 @@ import ../../src/progress { Progress }
 import ../../src/tasks { TaskPage }
 import ./date_forms { AddDatesDialog, RehearsalsDialog }
 import ./dates_table { DatesTable }
-import ./layout { Shell }
+import ./layout { EngineerGone, Shell }
 import ./outlooks
 import ./record_dialog { RecordDialog, Recording }
 import ./standings { StageIcon }
@@ -35,10 +35,11 @@ view TaskScreen(id: Text) at "/tasks/{id}" in Shell {
     </hgroup>
     if @page.is_mine { <TaskButtons page={@page}/> }
   </header>
+  if not @page.can_sign_off { <EngineerGone name={@page.engineer}/> }
   <div class="alert verdict {outlooks.tone(@task.outlook)}">
     <p>
       <strong>{outlooks.headline(@task.outlook)}</strong>
-      <small>{outlooks.explanation(@task, @page.last_day)}</small>
+      <small>{outlooks.explanation(@task, @page.last_day, @page.can_sign_off)}</small>
     </p>
     if @page.is_mine and @task.outlook is :short(_) | :on_track(_, _) {
       <button class.primary={@task.outlook is :short(_)} on.click={@is_rehearsing = true}>
