@@ -2,7 +2,7 @@
 import time { Date }
 import ../share/outlook { Outlook }
 import ../share/stages { stage_count }
-import ./forecast_rules { follows_sign_offs, same_dates, sign_off_dates, usable_dates }
+import ./forecast_rules { follows_attempts, same_dates, sign_off_dates, usable_dates }
 import ./logbook { Logbook, is_rising }
 
 // The dates on which the learner can still pass a stage before the engineer leaves, from the first.
@@ -65,7 +65,7 @@ pub proof fn an_occasion_makes_up_one(
     other == date or after.occasions.get(other) == before.occasions.get(other)
   }
 
-  require today <= date <= last_day and follows_sign_offs(before, learner_id, date)
+  require today <= date <= last_day and follows_attempts(before, learner_id, date)
   claim outlook_for(after, learner_id, today, last_day).missing()
     == max(0, outlook_for(before, learner_id, today, last_day).missing() - 1)
 

@@ -142,7 +142,7 @@ pub spec fn may_record(task: Task, date: Date, today: Date, last_day: Date) -> B
     and date <= last_day
     and task.logbook.is_unrecorded(date)
     and task.logbook.sign_off_count(task.successor_id) < 3
-    and follows_sign_offs(task.logbook, task.successor_id, date)
+    and follows_attempts(task.logbook, task.successor_id, date)
 }
 
 pub spec fn all_dates(logbook: Logbook) -> [Date] {
@@ -168,23 +168,23 @@ pub spec fn unrecorded_dates(logbook: Logbook, today: Date, last_day: Date) -> [
   all_dates(logbook).filter(date => today <= date <= last_day and logbook.is_unrecorded(date))
 }
 
-// These are all the unrecorded dates, unless the clock has been put back to before a sign-off.
+// These are all the unrecorded dates, unless the clock has been put back to before an attempt.
 pub spec fn usable_dates(logbook: Logbook, learner_id: Str, today: Date, last_day: Date) -> [Date] {
   claim is_rising(result)
   claim every date: Date {
     result.has(date)
       == (today <= date <= last_day
         and logbook.is_unrecorded(date)
-        and follows_sign_offs(logbook, learner_id, date))
+        and follows_attempts(logbook, learner_id, date))
   }
 
   unrecorded_dates(logbook, today, last_day)
-    .filter(date => follows_sign_offs(logbook, learner_id, date))
+    .filter(date => follows_attempts(logbook, learner_id, date))
 }
 
-pub spec fn follows_sign_offs(logbook: Logbook, learner_id: Str, date: Date) -> Bool {
-  every signed: Date {
-    if logbook.is_signed_off(learner_id, signed) { signed < date }
+pub spec fn follows_attempts(logbook: Logbook, learner_id: Str, date: Date) -> Bool {
+  every day: Date {
+    if logbook.is_attempted(learner_id, day) { day < date }
   }
 }
 

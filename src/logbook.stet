@@ -42,6 +42,12 @@ pub spec fn Logbook.is_signed_off(self, learner_id: Str, date: Date) -> Bool {
     and id == learner_id
 }
 
+// Whether the learner had a go on this date, signed off or not. A missed occasion wasn't one.
+pub spec fn Logbook.is_attempted(self, learner_id: Str, date: Date) -> Bool {
+  @occasions.get(date)?.record is some(Record { learner_id: id, outcome: :passed | :needs_another_go, .. })
+    and id == learner_id
+}
+
 pub spec fn Logbook.sign_off_count(self, learner_id: Str) -> Int {
   @occasions.count((_, occasion) => {
     occasion.record?.learner_id == learner_id and occasion.record?.outcome == Outcome.passed
@@ -89,11 +95,11 @@ pub fn Logbook.has_passed_since(self, learner_id: Str, date: Date) -> Bool {
 
 // Whether the learner's next stage could be recorded for this date, once it has come.
 pub fn Logbook.is_open(self, learner_id: Str, date: Date) -> Bool {
-  spec follows_sign_offs = every day: Date {
-    if @is_signed_off(learner_id, day) { day < date }
+  spec follows_attempts = every day: Date {
+    if @is_attempted(learner_id, day) { day < date }
   }
 
-  claim result == (@is_unrecorded(date) and @sign_off_count(learner_id) < 3 and follows_sign_offs)
+  claim result == (@is_unrecorded(date) and @sign_off_count(learner_id) < 3 and follows_attempts)
 
   @occasions.get(date) is some(occasion)
     and occasion.record is none
@@ -258,10 +264,10 @@ pub fn Logbook.stage_to_record(self, learner_id: Str, date: Date) -> Stage {
   stage
 }
 
-// A sign-off can't be undone while a later one rests on it.
+// A sign-off can't be undone while a later attempt rests on it.
 pub fn Logbook.may_undo(self, date: Date) -> Bool {
   spec is_rested_on = any learner_id: Text {
-    @is_signed_off(learner_id, date) and @has_passed_since(learner_id, date)
+    @is_signed_off(learner_id, date) and any later: Date { date < later and @is_attempted(learner_id, later) }
   }
 
   claim result == (@occasions.has(date) and not @is_unrecorded(date) and not is_rested_on)

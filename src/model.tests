@@ -66,6 +66,10 @@ pub fn Model.today(self, engineer: Person) -> Date { plus(@utc_date, -engineer.d
 
 pub fn Job.passes(self, learner: Person) -> List<Date> { @sign_offs.get(learner) else [] }
 
+fn Job.fails_after(self, learner: Person, date: Date) -> Bool {
+  @marks.any((later, mark) => later > date and mark.learner == learner and mark.outcome is :needs_another_go)
+}
+
 fn Model.rank(self, person: Person) -> Int {
   if @demoted.has(person) { 0 } else { person.first_rank }
 }
@@ -135,7 +139,7 @@ fn Model.change_job(self, edit job: Job, change: TaskChange) {
     }
     :undo(date) => {
       mark = job.marks.swap_remove(date) else fail Refusal.invalid
-      if mark.outcome is :passed { check(job.sign_offs[mark.learner].pop() == date) }
+      if mark.outcome is :passed { check(job.sign_offs[mark.learner].pop() == date and not job.fails_after(mark.learner, date)) }
     }
     :add_date(first, is_weekly, replaces) => {
       if replaces {
@@ -177,6 +181,7 @@ fn Model.could_count(self, job: Job, date: Date) -> Bool {
     and date <= @last_days[job.engineer]
     and passes.size < 3
     and passes.all(signed => signed < date)
+    and not job.fails_after(job.successor, date)
 }
 
 // ## What each person sees
@@ -224,6 +229,7 @@ pub fn Model.progress(self, viewer: Person, job: Job) -> Progress {
       some(made) => :recorded(@result(job, made))
       none if hoped.find(date) is some(place) => :planned(Stage.all[place])
       none if passes.any(signed => signed > date) => :passed_over
+      none if not @is_vacant(job) and job.fails_after(job.successor, date) => :passed_over
       none if passes.size == 3 => :successors_own
       none if date > last_day => :too_late
       none if date < today => :overdue
@@ -236,7 +242,7 @@ pub fn Model.progress(self, viewer: Person, job: Job) -> Progress {
       standing,
       is_due: mark is none and date <= today and @could_count(job, date),
       can_undo: mark is some(made)
-        and (made.outcome is not :passed or job.passes(made.learner).last() == date),
+        and (made.outcome is not :passed or (job.passes(made.learner).last() == date and not job.fails_after(made.learner, date))),
     })
   }
 

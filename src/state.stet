@@ -159,6 +159,12 @@ pub State is saved_state.Stored {
     )
     proved require in_order
 
+    places_held = tx.keeps_rule(
+      "nothing is recorded, and no sign-off undone, behind an attempt that needs another go",
+      task_rules.keeps_places(before, after),
+    )
+    proved require places_held
+
     in_time = tx.keeps_rule(
       "nothing is recorded before its day, or after the last day",
       task_rules.records_in_time(before, after, handovers.get(tx.user_id), tx.now),

@@ -1,6 +1,6 @@
 // These tests break each rule in `State.rules` on purpose. The mutations never do, so nothing else
 // would notice if a rule were weakened or removed.
-import ../share/stages { Stage }
+import ../share/stages { Outcome, Stage }
 import ./helpers { day }
 import ./logbook { Occasion, Record }
 
@@ -37,11 +37,16 @@ fn Task.having(self, date: Str, occasion: Occasion?) -> Task {
 }
 
 // Returns the rule that `user_id` would break by this edit, of a State in which Ann has one task.
-fn broken_rule(user_id: Str, role: Int = staff, make_edit: fn(edit State)) -> Text? {
+fn broken_rule(
+  user_id: Str,
+  role: Int = staff,
+  saved: Task? = none,
+  make_edit: fn(edit State),
+) -> Text? {
   var before = State {}
   before.handovers.insert("ann", leaving_on("2027-10-29"))
   before.leavers.insert("cy", now - 24h)
-  before.tasks.insert("boiler", Private("ann", boiler()))
+  before.tasks.insert("boiler", Private("ann", saved else boiler()))
   var after = copy before, tx = saved_state.fake_tx(user_id, now, role)
   make_edit(edit after)
   saved_state.run_rules(before, after, edit tx)
@@ -49,7 +54,7 @@ fn broken_rule(user_id: Str, role: Int = staff, make_edit: fn(edit State)) -> Te
 }
 
 fn is_allowed(user_id: Str, role: Int = staff, make_edit: fn(edit State)) -> Bool {
-  broken_rule(user_id, role, make_edit) is none
+  broken_rule(user_id, role: role, make_edit) is none
 }
 
 // Returns the rule that Ann would break by giving her task this occasion, or "".
@@ -155,6 +160,36 @@ test "stages are passed in order" {
   expect broken_by_occasion("2027-03-05", passed("sam", each(:watch, :alone))).contains("in order")
   expect broken_by_occasion("2027-02-05", passed("sam", each(:watch, :supervised)))
     .contains("in order")
+}
+
+fn attempted(learner_id: Str, outcome: Outcome) -> Occasion {
+  Occasion {
+    kind: :routine,
+    record: Record { learner_id, stage: :supervised, outcome, remark: "" },
+  }
+}
+
+// Returns the rule that Ann would break by this edit, or "", if the 8th of March had gone as given.
+fn broken_behind(eighth: Occasion, date: Str, occasion: Occasion) -> Text {
+  saved = boiler().having("2027-03-08", eighth)
+  edited = Private("ann", saved.having(date, occasion))
+  broken_rule("ann", saved: saved, current => current.tasks.put("boiler", edited)) else ""
+}
+
+test "an attempt that needs another go holds its place, for its own learner" {
+  failed = attempted("sam", :needs_another_go)
+  for (date, occasion) in [
+    ("2027-03-05", passed("sam", :supervised)),
+    ("2027-03-05", missed),
+    ("2027-03-01", unrecorded),
+  ] {
+    expect broken_behind(failed, date, occasion).contains("another go")
+    expect broken_behind(attempted("sam", :missed), date, occasion) == ""
+    expect broken_behind(attempted("bo", :needs_another_go), date, occasion) == ""
+  }
+
+  expect broken_behind(failed, "2027-03-09", passed("sam", :supervised)) == ""
+  expect broken_behind(failed, each("2027-02-01", "2027-03-08"), unrecorded) == ""
 }
 
 test "nothing is recorded before its day, or after the last day" {

@@ -1,7 +1,7 @@
 // What `State.rules` asks of each change to a task, or to the last day that its records depend on.
 import time { Date }
 import server/private_rows { Private }
-import ./logbook { Logbook }
+import ./logbook { Logbook, Record }
 import ./state { Handover, State, Task }
 
 pub fn teaches_others(before: State, after: State, user_id: Str) -> Bool {
@@ -50,6 +50,25 @@ pub fn keeps_order(before: State, after: State) -> Bool {
     after,
     (was, task) => task.logbook.is_in_order() or not was.logbook.is_in_order(),
   )
+}
+
+// An attempt that needs another go holds its place. For an earlier day, its learner gets no new
+// record and loses no sign-off.
+pub fn keeps_places(before: State, after: State) -> Bool {
+  all_edits(before, after, (was, task) => task.logbook.occasions.all((date, occasion) => {
+    match (was.logbook.record_on(date), occasion.record) {
+      (none, some(added)) => not is_behind_failure(was.logbook, date, added)
+      (some(undone), none) => undone.outcome is not :passed or not is_behind_failure(was.logbook, date, undone)
+      else => true
+    }
+  }))
+}
+
+fn is_behind_failure(logbook: Logbook, date: Date, record: Record) -> Bool {
+  logbook.occasions.any((later, occasion) => {
+    later > date and occasion.record is some(attempt)
+      and attempt.learner_id == record.learner_id and attempt.outcome is :needs_another_go
+  })
 }
 
 pub fn records_in_time(before: State, after: State, handover: Handover?, now: Moment) -> Bool {
