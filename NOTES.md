@@ -4,7 +4,6 @@
 The brief leaves these open. Each says what the app does today.
 
 - **Should a repeat carry on if she stays much longer?** It doesn't, since only its dates are saved, and they end a year after the last day as it stood. If she stays two more years, a yearly task shows an occasion as missing until she adds more dates, which the form for her last day tells her to do. Saving the repeat would keep the count exact.
-- **Should an attempt that needs another go hold its place, as a sign-off does?** It doesn't. She can undo the sign-offs before it, which can leave "Did it alone, but needs another go" with nothing watched. She can also sign off earlier dates afterward, so a task can be handed over though its latest attempt went badly. Both could be refused until she has undone that attempt.
 - **May any engineer shut out, or let back in, any successor?** Yes, even one who has only another engineer's tasks, or whom an admin shut out. It could be left to admins.
 - **Should withdrawing an invitation cost someone their sign-offs?** It does, at one click. They can't be let back in, and a new invitation makes a new person, who starts by watching. It could be refused once they have a record.
 - **May a rehearsal count as doing the task alone?** It counts for any stage, so a task can be handed over on rehearsals only. Rehearsals are marked wherever they're shown.
@@ -23,6 +22,7 @@ Progress:
 - A successor first watches a task, then does it under her eye, then does it alone, each on a later day than the one before.
 - One occasion advances a learner by at most one stage, even if it's recorded twice.
 - A record is about whoever is the task's successor when it's made, and no change advances them by more than one stage of it.
+- An attempt that needs another go holds its place, as a sign-off does. Until it's undone, nothing is recorded for that learner on an earlier day, and none of their earlier sign-offs is undone.
 - Nobody signs off their own progress, and nobody is their own successor.
 - Nothing is recorded before its day has come, or for a day after her last. Her last day is never before a record.
 - A record is never overwritten, moved or dropped by a change to a task's dates. It only goes if she undoes it, or removes the whole task.
@@ -39,7 +39,8 @@ The forecast:
 - While she can't sign off, the timeline, each task's screen, her successors' pages and the admin's list say so. A task that's handed over stays so, unless its successor leaves too. Her last day and her dates are kept, and count again once she's back.
 - "Today" is the date in the handover's time zone, which is that of the device that she set it up on, or UTC if that isn't known. It can't be changed.
 - An occasion is recorded as signed off, as needing another go, or as missed. Only the first advances the learner, but each uses the occasion up.
-- Once a stage is signed off, earlier dates that weren't recorded no longer can be. Sign-offs are undone from the latest back.
+- Once a stage is signed off or needs another go, earlier dates that weren't recorded show as "Not used", and can't be recorded or given a new rehearsal. A date can still be moved there, and isn't used either. A missed occasion holds no place, and nor does another learner's attempt.
+- Sign-offs are undone from the latest attempt back. Records that an earlier release saved out of order stay as they are until she does that.
 - Progress belongs to a person. A new successor starts by watching, and an earlier one who gets the task back takes up where they left off.
 - Someone has left from when they're first marked so until they're let back in, or for good once their invitation is withdrawn. If that's by her last day, nothing more is recorded or rehearsed for them.
 - A repeating task starts today or later, and gets dates through a year after the last day, as that stands when they're added. They aren't moved off weekends.

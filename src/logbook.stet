@@ -44,7 +44,8 @@ pub spec fn Logbook.is_signed_off(self, learner_id: Str, date: Date) -> Bool {
 
 // Whether the learner had a go on this date, signed off or not. A missed occasion wasn't one.
 pub spec fn Logbook.is_attempted(self, learner_id: Str, date: Date) -> Bool {
-  @occasions.get(date)?.record is some(Record { learner_id: id, outcome: :passed | :needs_another_go, .. })
+  @occasions.get(date)?.record
+      is some(Record { learner_id: id, outcome: :passed | :needs_another_go, .. })
     and id == learner_id
 }
 
@@ -87,10 +88,35 @@ pub fn Logbook.next_stage(self, learner_id: Str) -> Stage? {
   Stage.all.get(@stages_passed(learner_id))
 }
 
-pub fn Logbook.has_passed_since(self, learner_id: Str, date: Date) -> Bool {
-  claim result == any later: Date { date < later and @is_signed_off(learner_id, later) }
+// An attempt holds its place whether or not it was signed off, so earlier days are closed.
+pub fn Logbook.latest_attempt(self, learner_id: Str) -> Date? {
+  claim if result is some(latest) { @is_attempted(learner_id, latest) }
+  claim every day: Date {
+    if @is_attempted(learner_id, day) { result is some(latest) and day <= latest }
+  }
 
-  @occasions.any((other, occasion) => other > date and occasion.advances(learner_id))
+  @occasions
+    .filter((_, occasion) => {
+      occasion.record is some(record)
+        and record.learner_id == learner_id
+        and record.outcome is not :missed
+    })
+    .keys()
+    .max()
+}
+
+fn Logbook.has_attempted_since(self, learner_id: Str, date: Date) -> Bool {
+  claim result == any later: Date { date < later and @is_attempted(learner_id, later) }
+
+  @latest_attempt(learner_id) is some(latest) and latest > date
+}
+
+fn Logbook.needs_another_go_since(self, learner_id: Str, date: Date) -> Bool {
+  @occasions.any((later, occasion) => {
+    later > date
+      and occasion.record?.learner_id == learner_id
+      and occasion.record?.outcome == Outcome.needs_another_go
+  })
 }
 
 // Whether the learner's next stage could be recorded for this date, once it has come.
@@ -104,7 +130,7 @@ pub fn Logbook.is_open(self, learner_id: Str, date: Date) -> Bool {
   @occasions.get(date) is some(occasion)
     and occasion.record is none
     and @stages_passed(learner_id) < stage_count
-    and not @has_passed_since(learner_id, date)
+    and not @has_attempted_since(learner_id, date)
 }
 
 // The days on which the learner passed a stage, from the first.
@@ -124,13 +150,10 @@ pub fn Logbook.open_dates(self, learner_id: Str) -> List<Date> {
   claim every date: Date { result.has(date) == @is_open(learner_id, date) }
   claim is_rising(result)
 
-  sign_offs = @sign_off_dates(learner_id)
-  if sign_offs.size >= stage_count { return [] }
-  prove every date: Date {
-    sign_offs.any(signed => signed > date) == @has_passed_since(learner_id, date)
-  }
-
-  @dates().filter(date => @record_on(date) is none and not sign_offs.any(signed => signed > date))
+  if @stages_passed(learner_id) >= stage_count { return [] }
+  unrecorded = @dates().filter(date => @record_on(date) is none)
+  latest = @latest_attempt(learner_id) else return unrecorded
+  unrecorded.filter(date => date > latest)
 }
 
 // The occasions that someone who starts afresh could still use.
@@ -229,6 +252,8 @@ pub spec fn Logbook.differs_only_on(self, date: Date, earlier: Logbook) -> Bool 
   }
 }
 
+const undo_attempt_first = "A later attempt needs another go. Undo that attempt first."
+
 // Records the learner's attempt at their next stage.
 pub fn Logbook.record(edit self, learner_id: Str, date: Date, outcome: Outcome, remark: Remark) {
   claim succeeds == (old self).is_open(learner_id, date)
@@ -257,7 +282,8 @@ pub fn Logbook.stage_to_record(self, learner_id: Str, date: Date) -> Stage {
   }
 
   stage = @next_stage(learner_id) else fail calls.invalid("This task is already handed over.")
-  if @has_passed_since(learner_id, date) {
+  if @needs_another_go_since(learner_id, date) { fail calls.invalid(undo_attempt_first) }
+  if @has_attempted_since(learner_id, date) {
     fail calls.invalid("A later occasion has been signed off. Undo that one first.")
   }
 
@@ -267,24 +293,34 @@ pub fn Logbook.stage_to_record(self, learner_id: Str, date: Date) -> Stage {
 // A sign-off can't be undone while a later attempt rests on it.
 pub fn Logbook.may_undo(self, date: Date) -> Bool {
   spec is_rested_on = any learner_id: Text {
-    @is_signed_off(learner_id, date) and any later: Date { date < later and @is_attempted(learner_id, later) }
+    @is_signed_off(learner_id, date)
+      and any later: Date { date < later and @is_attempted(learner_id, later) }
   }
 
   claim result == (@occasions.has(date) and not @is_unrecorded(date) and not is_rested_on)
 
   @record_on(date) is some(record)
-    and (record.outcome is not :passed or not @has_passed_since(record.learner_id, date))
+    and (record.outcome is not :passed or not @has_attempted_since(record.learner_id, date))
 }
 
 pub fn Logbook.undo(edit self, date: Date) {
   claim succeeds == (old self).may_undo(date)
   claim if succeeds { @record_on(date) is none }
+  claim if succeeds and (old self).record_on(date) is some(undone) and undone.outcome is :passed {
+    every later, occasion in old @occasions {
+      later <= date
+        or occasion.record?.learner_id != undone.learner_id
+        or occasion.record?.outcome == Outcome.missed
+    }
+  }
+
   claim @differs_only_on(date, old self)
   claim every person: Text { @stages_passed(person) <= (old self).stages_passed(person) }
   claim if (old self).is_in_order() { @is_in_order() }
 
-  if @record_on(date) is none { fail calls.invalid("That record has already been undone.") }
+  record = @record_on(date) else fail calls.invalid("That record has already been undone.")
   if not @may_undo(date) {
+    if @needs_another_go_since(record.learner_id, date) { fail calls.invalid(undo_attempt_first) }
     fail calls.invalid("A later sign-off rests on this one. Undo that one first.")
   }
 

@@ -50,6 +50,22 @@ test "sign-offs are undone from the last, and a recorded date isn't removed" {
   expect logbook.stages_passed("sam") == 0 and logbook.occasions.size == 4
 }
 
+test "records that were saved out of order stay, and are undone from the latest back" {
+  var logbook = first_of_march()
+  for number in 1..=3 { logbook.record("sam", march(number), :passed, "") }
+  logbook.occasions[march(4)].record = Record {
+    learner_id: "sam",
+    stage: :alone,
+    outcome: :needs_another_go,
+    remark: "",
+  }
+
+  expect logbook.next_stage("sam") is none
+  expect logbook.undo(march(each(1, 2, 3))) fails e and e.message.contains("Undo that attempt")
+  for number in reverse 1..=4 { logbook.undo(march(number)) }
+  expect logbook == first_of_march()
+}
+
 type DayOfMarch = Int where 1 <= it <= 6
 
 type Step =

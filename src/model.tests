@@ -67,7 +67,9 @@ pub fn Model.today(self, engineer: Person) -> Date { plus(@utc_date, -engineer.d
 pub fn Job.passes(self, learner: Person) -> List<Date> { @sign_offs.get(learner) else [] }
 
 fn Job.fails_after(self, learner: Person, date: Date) -> Bool {
-  @marks.any((later, mark) => later > date and mark.learner == learner and mark.outcome is :needs_another_go)
+  @marks.any(
+    (later, mark) => later > date and mark.learner == learner and mark.outcome is :needs_another_go
+  )
 }
 
 fn Model.rank(self, person: Person) -> Int {
@@ -139,7 +141,9 @@ fn Model.change_job(self, edit job: Job, change: TaskChange) {
     }
     :undo(date) => {
       mark = job.marks.swap_remove(date) else fail Refusal.invalid
-      if mark.outcome is :passed { check(job.sign_offs[mark.learner].pop() == date and not job.fails_after(mark.learner, date)) }
+      if mark.outcome is :passed {
+        check(job.sign_offs[mark.learner].pop() == date and not job.fails_after(mark.learner, date))
+      }
     }
     :add_date(first, is_weekly, replaces) => {
       if replaces {
@@ -242,7 +246,8 @@ pub fn Model.progress(self, viewer: Person, job: Job) -> Progress {
       standing,
       is_due: mark is none and date <= today and @could_count(job, date),
       can_undo: mark is some(made)
-        and (made.outcome is not :passed or (job.passes(made.learner).last() == date and not job.fails_after(made.learner, date))),
+        and (made.outcome is not :passed
+          or (job.passes(made.learner).last() == date and not job.fails_after(made.learner, date))),
     })
   }
 

@@ -34,7 +34,7 @@ pub type Standing =
   | unattended      // It's still to come, but the engineer can no longer sign off.
   | too_late        // It's after the last day.
   | successors_own  // The task has been handed over.
-  | passed_over     // It wasn't recorded, and a later one has been signed off.
+  | passed_over     // It wasn't recorded, and the learner has had a go since.
 
 // `is_current` is false if it's about someone who is no longer the task's successor.
 pub data Result { learner: Text, is_current: Bool, stage: Stage, outcome: Outcome, remark: Text }
@@ -94,7 +94,7 @@ pub fn result_of(db: State, task: Task, handover: Handover, record: Record) -> R
 data Calendar {
   outlook: Outlook,
   stages_passed: Int,
-  latest_sign_off: Date?,
+  latest_attempt: Date?,
   chances: List<Date>,
   today: Date,
   last_day: Date,
@@ -113,7 +113,7 @@ spec fn Calendar.is_of(
     and @chances == dates_to_plan(db, task, handover, today, can_sign_off)
     and (@today, @last_day) == (today, handover.last_day)
     and (@outlook is :vacant(_)) == has_left(db, task, handover)
-    and (@outlook is :vacant(_) or @latest_sign_off == sign_off_dates(logbook, learner_id).max())
+    and (@outlook is :vacant(_) or @latest_attempt == logbook.latest_attempt(learner_id))
 }
 
 fn calendar_of(
@@ -156,7 +156,7 @@ fn calendar_for(
       forecast.outlook_for(logbook, learner_id, today, last_day)
     },
     stages_passed,
-    latest_sign_off: logbook.sign_off_dates(learner_id).max(),
+    latest_attempt: logbook.latest_attempt(learner_id),
     chances: if is_stalled { [] } else { forecast.chances(logbook, learner_id, today, last_day) },
     today,
     last_day,
@@ -197,7 +197,7 @@ fn Calendar.standing_of(self, date: Date) -> Standing {
     return :planned(stage)
   }
 
-  if @latest_sign_off is some(signed) and date < signed { return :passed_over }
+  if @latest_attempt is some(latest) and date < latest { return :passed_over }
   if @stages_passed >= stage_count { return :successors_own }
   if date > @last_day { return :too_late }
   if date < @today { :overdue } else { :unattended }

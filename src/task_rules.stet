@@ -58,7 +58,8 @@ pub fn keeps_places(before: State, after: State) -> Bool {
   all_edits(before, after, (was, task) => task.logbook.occasions.all((date, occasion) => {
     match (was.logbook.record_on(date), occasion.record) {
       (none, some(added)) => not is_behind_failure(was.logbook, date, added)
-      (some(undone), none) => undone.outcome is not :passed or not is_behind_failure(was.logbook, date, undone)
+      (some(undone), none) =>
+        undone.outcome is not :passed or not is_behind_failure(was.logbook, date, undone)
       else => true
     }
   }))
@@ -66,8 +67,10 @@ pub fn keeps_places(before: State, after: State) -> Bool {
 
 fn is_behind_failure(logbook: Logbook, date: Date, record: Record) -> Bool {
   logbook.occasions.any((later, occasion) => {
-    later > date and occasion.record is some(attempt)
-      and attempt.learner_id == record.learner_id and attempt.outcome is :needs_another_go
+    later > date
+      and occasion.record is some(attempt)
+      and attempt.learner_id == record.learner_id
+      and attempt.outcome is :needs_another_go
   })
 }
 
