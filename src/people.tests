@@ -84,3 +84,22 @@ test "an admin can disable another, even the first, but not themselves" with sce
     expect ann.send(Server.people.set_disabled(ann_id, true)) fails e and e.kind is :forbidden
   })
 }
+
+test "only an admin marks a successor as left, or lets them back in" with scenarios, test_tabs {
+  play(() => {
+    (plant, (olga, _), admin) = (new_plant(), invited("Olga", :engineer), signed_in("admin"))
+    for is_disabled in [true, false] {
+      changing = Server.people.set_disabled(plant.sam_id, is_disabled)
+      for engineer in [copy plant.marta, copy olga] {
+        expect engineer.send(changing) fails e and e.kind is :forbidden
+        expect not engineer.open_tab("/people").is_visible("Change sam@example.com")
+      }
+
+      office = admin.open_tab("/people")
+      office.click("Change sam@example.com")
+      office.click(if is_disabled { "Mark as left, and sign out" } else { "Let back in" })
+      expect office.texts(css("td .status")).last()
+        == if is_disabled { "Has left" } else { "Active" }
+    }
+  })
+}
