@@ -10,6 +10,7 @@ import server/compression
 import server/config
 import server/earlier_pages
 import server/http
+import server/members
 import server/private_rows
 import server/saved_state
 import ./access
@@ -24,6 +25,12 @@ claim never uses private_rows.read_as except [
   access.own_task,
   state.State.rules,
 ]
+
+// Only an admin shuts out someone who has joined, or lets anyone back in. An invitation can be
+// withdrawn only until it's accepted.
+claim never uses members.disable except [people.set_disabled]
+claim never uses members.enable except [people.set_disabled]
+claim never uses members.remove_account except [members.withdraw_invitation]
 
 fn main() {
   system.private_file_modes()  // so that this machine's other users can't read what it saves

@@ -95,7 +95,7 @@ pub fn Model.after(self, actor: Person, change: Change, new_id: Str) -> Model {
   var next = copy self
   match change {
     :set_left(person, has_left) => {
-      if @rank(person) >= @rank(actor) { fail Refusal.forbidden }
+      if actor is not :admin { fail Refusal.forbidden }
       if not has_left {
         next.left_on.swap_remove(person)
       } else if not @left_on.has(person) {

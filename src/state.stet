@@ -90,12 +90,26 @@ pub State is saved_state.Stored {
       only_own_name or tx.role >= Role.engineer.rank(),
     )
 
+    // Someone whose invitation is withdrawn has no account.
+    only_invitees_go = leavers.all_changes(before.leavers, (id, _, _) => tx.members.get(id) is none)
+    tx.guard_rule(
+      "only an admin marks someone who has an account as left",
+      only_invitees_go or tx.role >= Role.admin.rank(),
+    )
+
     // The rest are also proved for every mutation, including any that's added later.
     staff_mark_leavers = tx.keeps_rule(
       "only staff can say that someone has left",
       tx.role >= Role.engineer.rank() or leavers.all_changes(before.leavers, (_, _, _) => false),
     )
     proved require staff_mark_leavers
+
+    admins_let_in = tx.keeps_rule(
+      "only an admin lets someone back in",
+      tx.role >= Role.admin.rank()
+        or leavers.all_changes(before.leavers, (_, _, now) => now is not none),
+    )
+    proved require admins_let_in
 
     // That moment decides whether their tasks need a new successor.
     left_once = tx.keeps_rule(

@@ -7,6 +7,7 @@ import ./logbook { Occasion, Record }
 const now = day("2027-03-10").start_of_day()
 const successor = Role.successor.rank()
 const staff = Role.engineer.rank()
+const admin = Role.admin.rank()
 
 fn leaving_on(last_day: Str) -> Handover { Handover { last_day: day(last_day), zone: "UTC" } }
 
@@ -83,21 +84,32 @@ test "only staff can say that someone has left" {
   expect is_allowed("ann", staff, current => current.leavers.put("sam", now))
 }
 
-test "someone who has left can come back, but can't be said to have left at another time" {
-  expect is_allowed("ann", staff, current => current.leavers.remove("cy"))
-  expect not is_allowed("ann", staff, current => current.leavers.put("cy", now))
+test "only an admin marks someone who has an account as left" {
+  for role in [staff, admin] {
+    var after = State {}, tx = saved_state.fake_tx("ann", now, role)
+    sam = members.add_account(edit tx, "sam@example.com", members.no_password(), database)
+    after.leavers.insert(sam.id, now)
+    saved_state.run_rules(State {}, after, edit tx)
+    expect (tx.broken_rule is none) == (role == admin)
+  }
+}
+
+test "only an admin lets someone back in, and nobody says that they left at another time" {
+  expect is_allowed("ann", admin, current => current.leavers.remove("cy"))
+  expect not is_allowed("ann", staff, current => current.leavers.remove("cy"))
+  expect not is_allowed("ann", each(staff, admin), current => current.leavers.put("cy", now))
 }
 
 test "only its engineer can change a handover" {
   sooner = leaving_on("2027-06-30")
   expect is_allowed("ann", current => current.handovers.put("ann", sooner))
-  expect not is_allowed("bo", Role.admin.rank(), current => current.handovers.put("ann", sooner))
+  expect not is_allowed("bo", admin, current => current.handovers.put("ann", sooner))
   expect not is_allowed("bo", current => current.handovers.remove("ann"))
 }
 
 test "only its engineer can change a task" {
   expect is_allowed("ann", current => current.tasks.remove("boiler"))
-  expect not is_allowed("sam", Role.admin.rank(), current => current.tasks.remove("boiler"))
+  expect not is_allowed("sam", admin, current => current.tasks.remove("boiler"))
   blank = Task { title: "Pumps", know_how: "", successor_id: "sam" }
   expect not is_allowed("bo", current => current.tasks.put("boiler", Private("bo", blank)))
   expect not is_allowed("bo", current => current.tasks.put("pumps", Private("ann", blank)))
