@@ -4,7 +4,6 @@
 The brief leaves these open. Each says what the app does today.
 
 - **Should a repeat carry on if she stays much longer?** It doesn't, since only its dates are saved, and they end a year after the last day as it stood. If she stays two more years, a yearly task shows an occasion as missing until she adds more dates, which the form for her last day tells her to do. Saving the repeat would keep the count exact.
-- **May any engineer shut out, or let back in, any successor?** Yes, even one who has only another engineer's tasks, or whom an admin shut out. It could be left to admins.
 - **Should withdrawing an invitation cost someone their sign-offs?** It does, at one click. They can't be let back in, and a new invitation makes a new person, who starts by watching. It could be refused once they have a record.
 - **May a rehearsal count as doing the task alone?** It counts for any stage, so a task can be handed over on rehearsals only. Rehearsals are marked wherever they're shown.
 - **Does a date count once it has passed, if it hasn't been recorded?** No. The task may then show as short until she records it, which is safer than promising a handover on a date that may have been missed.
@@ -13,9 +12,9 @@ The brief leaves these open. Each says what the app does today.
 
 ## Rules that must always hold
 Who may see and do what:
-- **An engineer** has one handover, with her last day and her tasks. Only she can change it, and only she records its occasions. She can invite successors, sees everyone's name and email address, and can mark any successor as having left, which shuts them out.
+- **An engineer** has one handover, with her last day and her tasks. Only she can change it, and only she records its occasions. She can invite successors, and sees everyone's name and email address.
 - **A successor** sees the tasks that are theirs, with their dates, and what was recorded about them. They don't see anyone else's tasks, or what was recorded about an earlier successor. They can change nothing in a handover.
-- **An admin** gives out the roles and can read every handover, but can change only their own. An engineer whom they make a successor can no longer read or change hers. It's kept, and is hers again if she gets the role back.
+- **An admin** gives out the roles and can read every handover, but can change only their own. Only an admin shuts out someone who has joined, by marking them as left, or lets anyone back in. An engineer whom they make a successor can no longer read or change hers. It's kept, and is hers again if she gets the role back.
 - **Anyone else** sees nothing of a handover, and can't tell whether it exists. Nobody joins without an invitation.
 
 Progress:

@@ -14,7 +14,7 @@ with scenarios
 test "a successor who leaves takes their progress with them, until they come back" with test_tabs {
   play(() => {
     plant = busy_plant()
-    plant.marta.send(Server.people.set_disabled(plant.sam_id, true))
+    signed_in("admin").send(Server.people.set_disabled(plant.sam_id, true))
     tab = plant.marta.open_tab("/")
     expect tab.texts(css(".timeline .name a, .verdict strong, .verdict small"))[..8] == [
       "Relief valve pop tests", "Needs a new successor", "2 occasions missing",
@@ -24,7 +24,7 @@ test "a successor who leaves takes their progress with them, until they come bac
     expect tab.texts(css(".stats dd")) == ["4", "6", "3", "0 of 7"]
     expect not tab.is_visible("Record Boiler water chemistry")
 
-    plant.marta.send(Server.people.set_disabled(plant.sam_id, false))
+    signed_in("admin").send(Server.people.set_disabled(plant.sam_id, false))
     tab.reload()
     expect tab.texts(css(".stats dd")) == ["3", "5", "3", "1 of 7"]
   })
@@ -34,7 +34,7 @@ test "nothing more is planned or recorded for someone who has left" with test_ta
   play(() => {
     plant = new_plant()
     boiler = plant.add_task("Boiler", "2027-03-01", :monthly)
-    plant.marta.send(Server.people.set_disabled(plant.sam_id, true))
+    signed_in("admin").send(Server.people.set_disabled(plant.sam_id, true))
     expect plant.sign_off(boiler, "2027-03-01", :watch) fails e and e.message.contains("has left")
     rehearsing = Server.rehearsals.add(boiler, [some(day("2027-05-05"))])
     expect plant.marta.send(rehearsing) fails e and e.message.contains("has left")
@@ -68,7 +68,7 @@ test "withdrawing a leaver's invitation doesn't change when they left" {
     plant.marta.send(Server.people.invite("Bo", "bo@example.com", :successor))
     bo = plant.marta.send(Server.tasks.candidates())[1]
     boiler = plant.add_task("Boiler", "", :once, successor_id: bo.id)
-    plant.marta.send(Server.people.set_disabled(bo.id, true))
+    signed_in("admin").send(Server.people.set_disabled(bo.id, true))
     plant.skip_days(300)
     plant.marta.send(Server.people.withdraw(bo.id))
     expect plant.progress(boiler).outlook == :vacant(3)

@@ -106,7 +106,8 @@ fn draw_change(edit rng: Rng, model: Model, remark: Str) -> (Person, Change) {
   (engineer, anyone) = (pick(edit rng, engineers), pick(edit rng, Person.all))
   near = plus(model.utc_date, rng.between(-4, 8))
   (usual_actor, change): (Person, Change) = match rng.below(100) {
-    0..=3 => (pick(edit rng, [engineer, :admin]), :set_left(pick(edit rng, Person.all[..4]), true))
+    0..=3 =>
+      (pick(edit rng, [engineer, :admin, :admin]), :set_left(pick(edit rng, Person.all[..4]), true))
     4..=11 if rng.choice(model.left_on.keys()) is some(leaver) => (:admin, :set_left(leaver, false))
     12..=17 => (engineer, :move_last_day(plus(model.utc_date, rng.between(-3, 20))))
     18..=19 => (:admin, :set_demoted(engineer, true))

@@ -1,6 +1,6 @@
-// What staff and admins do to other people's accounts. Each can change those of a lower rank, and
-// admins can also demote or disable each other. Nobody can change their own, so an admin is always
-// left.
+// What staff and admins do to other people's accounts. Engineers invite successors. Only admins
+// give roles and shut people out, including each other. Nobody can change their own, so an admin is
+// always left.
 //
 // Nothing here sets a password or an address, since whoever can do that can sign in as anyone, and
 // read what's private to them. People choose their own passwords, by a link that's mailed to them.
@@ -34,12 +34,14 @@ pub data Person {
   role: Role,
   is_invited: Bool,
   is_disabled: Bool,
-  may_change: Bool,
+  may_change: Bool,  // their role, or whether they have left
+  may_withdraw: Bool,
 }
 
 pub Person is fields.Fields
 
 export query list(staff: Staff) -> List<Person> {
+  is_admin = staff.role >= Role.admin.rank()
   database.members().list().items.map(member => Person {
     id: member.id,
     name: account.name_of(database.state(), member.id),
@@ -47,8 +49,8 @@ export query list(staff: Staff) -> List<Person> {
     role: roles.with_rank(member.role),
     is_invited: member.invited,
     is_disabled: member.disabled,
-    may_change: member.role < staff.role
-      or (member.role == staff.role and staff.role >= Role.admin.rank() and member.id != staff.id),
+    may_change: is_admin and member.id != staff.id,
+    may_withdraw: member.invited and (is_admin or member.role < staff.role),
   })
 }
 
@@ -93,6 +95,7 @@ export mutation set_disabled(
 ) {
   claim if succeeds { staff.role >= Role.admin.rank() }
 
+  roles.check_at_least(staff.role, :admin)
   if is_disabled {
     members.disable(edit tx, id, members.as_staff(staff), database)
     if not db.leavers.has(id) { db.leavers.insert(id, tx.now) }

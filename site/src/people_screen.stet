@@ -39,7 +39,7 @@ view PeopleScreen() at "/people" in Shell {
         "email" => "{person.email}"
         "role" => "{role_label(person.role)}"
         "status" => <Status person={person}/>
-        else => if person.may_change { <PersonMenu person={person} is_admin={@me.is_admin}/> }
+        else => if person.may_change or person.may_withdraw { <PersonMenu person={person}/> }
       }
     }
   </data_table.Table>
@@ -65,18 +65,22 @@ view Status(person: Person) {
   }
 }
 
-view PersonMenu(person: Person, is_admin: Bool) {
+view PersonMenu(person: Person) {
   <menus.Menu class="ghost icon" aria-label="Change {person.email}">
     view label() { <Icon name={icons.ellipsis}/> }
-    for role in Role.all.filter(it => is_admin and it != person.role) key role {
-      <menus.MenuItem on.click={await Server.people.set_role(person.id, role)}>
-        "Make {role_label(role).lower_ascii()}"
+    if person.may_change {
+      for role in Role.all.filter(it => it != person.role) key role {
+        <menus.MenuItem on.click={await Server.people.set_role(person.id, role)}>
+          "Make {role_label(role).lower_ascii()}"
+        </menus.MenuItem>
+      }
+      <menus.MenuItem
+        on.click={await Server.people.set_disabled(person.id, not person.is_disabled)}
+      >
+        if person.is_disabled { "Let back in" } else { "Mark as left, and sign out" }
       </menus.MenuItem>
     }
-    <menus.MenuItem on.click={await Server.people.set_disabled(person.id, not person.is_disabled)}>
-      if person.is_disabled { "Let back in" } else { "Mark as left, and sign out" }
-    </menus.MenuItem>
-    if person.is_invited {
+    if person.may_withdraw {
       <menus.MenuItem on.click={await Server.people.withdraw(person.id)}>
         "Withdraw invitation"
       </menus.MenuItem>
