@@ -1,0 +1,63 @@
+// Who may withdraw an invitation, and what they're asked first.
+import test_tabs { css }
+import server/scenarios
+import ./account { signed_in }
+import ./helpers { Plant, day, new_plant }
+import ./main { play }
+import ./people { invited }
+import ./tasks
+
+with scenarios, test_tabs
+
+const priyas_menu = "Change priya@example.com"
+
+// Marta has invited Priya, who hasn't accepted, and has signed off two stages of a task for her.
+// Returns Priya's id and the task's too.
+fn priya_invited() -> (Plant, Text, Text) {
+  var plant = new_plant()
+  plant.marta.send(Server.people.invite("Priya", "priya@example.com", :successor))
+  priya_id = copy plant.marta.send(Server.tasks.candidates())[1].id
+  boiler = plant.add_task("Boiler", "2027-03-01", :weekly, successor_id: priya_id)
+  plant.skip_days(7)
+  teaching = Plant { ..plant, sam_id: priya_id }
+  teaching.sign_off(boiler, "2027-03-01", :watch)
+  teaching.sign_off(boiler, "2027-03-08", :supervised)
+  (plant, priya_id, boiler)
+}
+
+test "another engineer can't withdraw an invitation, even one that she has sent again" {
+  play(() => {
+    ((plant, priya_id, boiler), (olga, _)) = (priya_invited(), invited("Olga", :engineer))
+    if each(false, true) {
+      olga.send(Server.people.invite("Priya", "Priya@example.com", :successor))
+    }
+
+    expect olga.send(Server.people.withdraw(priya_id)) fails e and e.kind is :forbidden
+    expect not olga.open_tab("/people").is_visible(priyas_menu)
+    expect plant.progress(boiler).stages_passed == 2
+
+    signed_in(each("Marta", "admin")).send(Server.people.withdraw(priya_id))
+    expect plant.progress(boiler).outlook == :vacant(0)
+  })
+}
+
+test "the page asks before it withdraws an invitation, and says what that costs" {
+  play(() => {
+    (plant, _, boiler) = priya_invited()
+    tab = plant.marta.open_tab("/people")
+    tab.click(priyas_menu)
+    expect tab.texts(css("[role=menuitem]")) == ["Withdraw invitation"]
+    tab.click("Withdraw invitation")
+    expect tab.is_visible("Withdraw Priya's invitation?")
+    expect tab.is_visible(
+      "This can't be undone. Someone who's invited again starts with no sign-offs."
+    )
+    tab.click("Cancel")
+    expect plant.progress(boiler).outlook == :on_track(day("2027-03-15"), 32)
+
+    tab.click(priyas_menu)
+    tab.click("Withdraw invitation")
+    tab.click("Withdraw")
+    expect plant.progress(boiler).outlook == :vacant(0) and not tab.is_visible(priyas_menu)
+  })
+}
