@@ -31,6 +31,7 @@ claim never uses private_rows.read_as except [
 claim never uses members.disable except [people.set_disabled]
 claim never uses members.enable except [people.set_disabled]
 claim never uses members.remove_account except [members.withdraw_invitation]
+claim never uses members.withdraw_invitation except [people.withdraw]
 
 fn main() {
   system.private_file_modes()  // so that this machine's other users can't read what it saves

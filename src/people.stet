@@ -69,6 +69,8 @@ Invitation is backend.Change {
     if @role is not :successor { roles.check_at_least(staff.role, :admin) }
     member = password_reset.invite(edit tx, @email, members.as_staff(staff), database)
     members.set_role(edit tx, member.id, @role.rank(), members.as_staff(staff), database)
+    is_first = not db.names.has(member.id) and not db.inviters.has(member.id)
+    if is_first { db.inviters.insert(member.id, tx.user_id) }
     db.names.put(member.id, @name)
   }
 }
@@ -76,6 +78,8 @@ Invitation is backend.Change {
 // Removes someone who hasn't accepted, which ends their link and frees their address. Their name
 // stays, since a task may have been given to them.
 export mutation withdraw(staff: Staff, edit db: State, edit tx: Tx, id: Text) {
+  claim if succeeds { tx.role >= Role.admin.rank() or (old db).inviters.row(id) == tx.user_id }
+
   members.withdraw_invitation(edit tx, id, members.as_staff(staff), database)
   if not db.leavers.has(id) { db.leavers.insert(id, tx.now) }
 }

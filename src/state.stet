@@ -46,6 +46,9 @@ pub type State {
   pub leavers: store.Table<Text, Moment> = store.Table(),      // when each left, by user id
   pub handovers: store.Table<Text, Handover> = store.Table(),  // by the engineer's id
 
+  // Who first invited each person, by user id. An earlier release didn't save this.
+  pub inviters: store.Table<Text, Text> = store.Table(),
+
   // By id. A task says how someone is getting on at work, so it's private. Its engineer owns it.
   pub tasks: store.Table<Text, Private<Task>, store.InMemory, TaskIndexes> = store.Table(),
 }
@@ -82,7 +85,7 @@ pub State is saved_state.Stored {
   // This runs after every change, whichever mutation, job or sign-up made it. If a rule is broken,
   // nothing is saved.
   fn rules(before: State, after: State, edit tx: saved_state.Tx) {
-    State { names, leavers, handovers, tasks } = after
+    State { names, leavers, handovers, inviters, tasks } = after
 
     only_own_name = names.all_changes(before.names, (member_id, _, _) => member_id == tx.user_id)
     tx.guard_rule(
@@ -103,6 +106,23 @@ pub State is saved_state.Stored {
       tx.role >= Role.engineer.rank() or leavers.all_changes(before.leavers, (_, _, _) => false),
     )
     proved require staff_mark_leavers
+
+    inviters_withdraw = tx.keeps_rule(
+      "only an admin, or whoever first invited them, says that someone has left",
+      tx.role >= Role.admin.rank()
+        or leavers.all_changes(before.leavers, (id, _, _) => before.inviters.get(id) == tx.user_id),
+    )
+    proved require inviters_withdraw
+
+    // Everyone who has ever been invited has a name.
+    invited_once = tx.keeps_rule(
+      "whoever first invites someone stays their inviter",
+      inviters.all_changes(
+        before.inviters,
+        (id, was, now) => was is none and now == tx.user_id and not before.names.has(id),
+      ),
+    )
+    proved require invited_once
 
     admins_let_in = tx.keeps_rule(
       "only an admin lets someone back in",

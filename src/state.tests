@@ -46,6 +46,9 @@ fn broken_rule(
 ) -> Text? {
   var before = State {}
   before.handovers.insert("ann", leaving_on("2027-10-29"))
+  before.names.insert("sam", "Sam")
+  before.names.insert("di", "Di")  // Nobody saved who invited her.
+  before.inviters.insert("sam", "ann")
   before.leavers.insert("cy", now - 24h)
   before.tasks.insert("boiler", Private("ann", saved else boiler()))
   var after = copy before, tx = saved_state.fake_tx(user_id, now, role)
@@ -79,17 +82,31 @@ test "only staff can set someone else's name" {
   expect is_allowed("bo", staff, current => current.names.put("ann", "Ann"))
 }
 
-test "only staff can say that someone has left" {
-  expect not is_allowed("bo", successor, current => current.leavers.put("sam", now))
+test "only an admin, or the engineer who invited them, can say that someone has left" {
+  expect not is_allowed(each("ann", "bo"), successor, current => current.leavers.put("sam", now))
   expect is_allowed("ann", staff, current => current.leavers.put("sam", now))
+  expect not is_allowed("bo", staff, current => current.leavers.put("sam", now))
+  expect not is_allowed("ann", staff, current => current.leavers.put("di", now))
+  for id in ["sam", "di"] {
+    expect is_allowed("bo", admin, current => current.leavers.put(id, now))
+  }
+}
+
+test "an inviter is only saved for someone new, and never changes" {
+  expect is_allowed("bo", current => current.inviters.put("eve", "bo"))
+  expect not is_allowed("bo", current => current.inviters.put("eve", "ann"))
+  expect not is_allowed("bo", current => current.inviters.put(each("sam", "di"), "bo"))
+  expect not is_allowed("ann", current => current.inviters.remove("sam"))
 }
 
 test "only an admin marks someone who has an account as left" {
   for role in [staff, admin] {
-    var after = State {}, tx = saved_state.fake_tx("ann", now, role)
+    var before = State {}, tx = saved_state.fake_tx("ann", now, role)
     sam = members.add_account(edit tx, "sam@example.com", members.no_password(), database)
+    before.inviters.insert(sam.id, "ann")
+    var after = copy before
     after.leavers.insert(sam.id, now)
-    saved_state.run_rules(State {}, after, edit tx)
+    saved_state.run_rules(before, after, edit tx)
     expect (tx.broken_rule is none) == (role == admin)
   }
 }
