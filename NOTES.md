@@ -4,7 +4,6 @@
 The brief leaves these open. Each says what the app does today.
 
 - **Should a repeat carry on if she stays much longer?** It doesn't, since only its dates are saved, and they end a year after the last day as it stood. If she stays two more years, a yearly task shows an occasion as missing until she adds more dates, which the form for her last day tells her to do. Saving the repeat would keep the count exact.
-- **Should withdrawing an invitation cost someone their sign-offs?** It does, at one click. They can't be let back in, and a new invitation makes a new person, who starts by watching. It could be refused once they have a record.
 - **May a rehearsal count as doing the task alone?** It counts for any stage, so a task can be handed over on rehearsals only. Rehearsals are marked wherever they're shown.
 - **Does a date count once it has passed, if it hasn't been recorded?** No. The task may then show as short until she records it, which is safer than promising a handover on a date that may have been missed.
 - **Can a task have two occasions on one day?** No. An occasion is known by its task and its date, which is what stops one from being entered twice and counted twice.
@@ -15,6 +14,7 @@ Who may see and do what:
 - **An engineer** has one handover, with her last day and her tasks. Only she can change it, and only she records its occasions. She can invite successors, and sees everyone's name and email address.
 - **A successor** sees the tasks that are theirs, with their dates, and what was recorded about them. They don't see anyone else's tasks, or what was recorded about an earlier successor. They can change nothing in a handover.
 - **An admin** gives out the roles and can read every handover, but can change only their own. Only an admin shuts out someone who has joined, by marking them as left, or lets anyone back in. An engineer whom they make a successor can no longer read or change hers. It's kept, and is hers again if she gets the role back.
+- **An invitation** is withdrawn only by an admin, or by the engineer who first sent it. Sending it again doesn't make someone its sender. Where the sender isn't known, only an admin may.
 - **Anyone else** sees nothing of a handover, and can't tell whether it exists. Nobody joins without an invitation.
 
 Progress:
@@ -42,6 +42,7 @@ The forecast:
 - Sign-offs are undone from the latest attempt back. Records that an earlier release saved out of order stay as they are until she does that.
 - Progress belongs to a person. A new successor starts by watching, and an earlier one who gets the task back takes up where they left off.
 - Someone has left from when they're first marked so until they're let back in, or for good once their invitation is withdrawn. If that's by her last day, nothing more is recorded or rehearsed for them.
+- Before an invitation is withdrawn, the page names the person and asks. It can't be undone, and someone who's invited again is a new person, with no sign-offs. An engineer can't withdraw hers once an admin has given the invitee a higher role.
 - A repeating task starts today or later, and gets dates through a year after the last day, as that stands when they're added. They aren't moved off weekends.
 - A date that's added on the day of an unrecorded rehearsal takes its place, and is no longer marked as a rehearsal.
 - A single date can be up to a year ago, so that what has already happened can be recorded, or up to ten years ahead.

@@ -194,6 +194,11 @@ pub fn save_own_task(edit db: State, user: User, id: Str, take task: Task) {
   db.tasks.put(id, Private(user.id, task))
 }
 
+// If nobody saved who first sent someone's invitation, only an admin may withdraw it.
+pub fn may_withdraw(db: State, user_id: Str, rank: Int, invitee_id: Str) -> Bool {
+  rank >= Role.admin.rank() or db.inviters.get(invitee_id) == user_id
+}
+
 pub fn check_successor(db: State, user: User, successor_id: Str) {
   if successor_id == user.id {
     fail calls.invalid("You can't be your own successor.", field: "successor_id")

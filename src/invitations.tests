@@ -1,10 +1,14 @@
 // Who may withdraw an invitation, and what they're asked first.
+import tasks as concurrent
 import test_tabs { css }
 import server/scenarios
+import ./access
 import ./account { signed_in }
 import ./helpers { Plant, day, new_plant }
 import ./main { play }
 import ./people { invited }
+import ./roles { Role }
+import ./state { State }
 import ./tasks
 
 with scenarios, test_tabs
@@ -60,4 +64,23 @@ test "the page asks before it withdraws an invitation, and says what that costs"
     tab.click("Withdraw")
     expect plant.progress(boiler).outlook == :vacant(0) and not tab.is_visible(priyas_menu)
   })
+}
+
+test "of two engineers who invite someone at once, just one may withdraw it" {
+  play(() => {
+    (engineers, admin) =
+      (["Marta", "Olga"].map(name => invited(name, :engineer).0), signed_in("admin"))
+    simulate(only: [], () => {
+      inviting = Server.people.invite("Priya", "priya@example.com", :successor)
+      _ = concurrent.map_index(2, i => engineers[i].post_call(inviting))
+      offers = engineers.map(her => her.send(Server.people.list()).count(it => it.may_withdraw))
+      expect offers.sorted() == [0, 1]
+      expect admin.send(Server.people.list()).count(it => it.may_withdraw) == 1
+    })
+  })
+}
+
+test "only an admin may withdraw an invitation whose sender isn't known" {
+  expect Role.all.filter(role => access.may_withdraw(State {}, "marta", role.rank(), "priya"))
+    == [Role.admin]
 }

@@ -4,10 +4,12 @@
 //
 // Nothing here sets a password or an address, since whoever can do that can sign in as anyone, and
 // read what's private to them. People choose their own passwords, by a link that's mailed to them.
+import calls
 import fields
 import server/backend { After, Staff, Tx }
 import server/members
 import server/password_reset
+import ./access
 import ./account
 import ./account { UserName }
 import ./account_mail
@@ -41,16 +43,18 @@ pub data Person {
 pub Person is fields.Fields
 
 export query list(staff: Staff) -> List<Person> {
-  is_admin = staff.role >= Role.admin.rank()
+  (db, is_admin) = (database.state(), staff.role >= Role.admin.rank())
   database.members().list().items.map(member => Person {
     id: member.id,
-    name: account.name_of(database.state(), member.id),
+    name: account.name_of(db, member.id),
     email: member.name,
     role: roles.with_rank(member.role),
     is_invited: member.invited,
     is_disabled: member.disabled,
     may_change: is_admin and member.id != staff.id,
-    may_withdraw: member.invited and (is_admin or member.role < staff.role),
+    may_withdraw: member.invited
+      and (is_admin or member.role < staff.role)
+      and access.may_withdraw(db, staff.id, staff.role, member.id),
   })
 }
 
@@ -78,7 +82,13 @@ Invitation is backend.Change {
 // Removes someone who hasn't accepted, which ends their link and frees their address. Their name
 // stays, since a task may have been given to them.
 export mutation withdraw(staff: Staff, edit db: State, edit tx: Tx, id: Text) {
-  claim if succeeds { tx.role >= Role.admin.rank() or (old db).inviters.row(id) == tx.user_id }
+  claim if succeeds {
+    tx.role >= Role.admin.rank() or (old db).inviters.row(id) == tx.user_id
+  }
+
+  if not access.may_withdraw(db, tx.user_id, tx.role, id) {
+    fail calls.forbidden("Only an admin, or whoever first sent an invitation, can withdraw it.")
+  }
 
   members.withdraw_invitation(edit tx, id, members.as_staff(staff), database)
   if not db.leavers.has(id) { db.leavers.insert(id, tx.now) }

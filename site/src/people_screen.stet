@@ -2,6 +2,7 @@
 import avatar { Avatar }
 import icons { Icon }
 import extra/data_table
+import widgets/dialog
 import widgets/menus
 import widgets/toasts
 import ../../src/account
@@ -66,6 +67,14 @@ view Status(person: Person) {
 }
 
 view PersonMenu(person: Person) {
+  fn withdraw() {
+    question = "Withdraw {person.name}'s invitation?"
+    detail = "This can't be undone. Someone who's invited again starts with no sign-offs."
+    if await dialog.confirm(question, detail: detail, accept: "Withdraw", is_destructive: true) {
+      await Server.people.withdraw(person.id)
+    }
+  }
+
   <menus.Menu class="ghost icon" aria-label="Change {person.email}">
     view label() { <Icon name={icons.ellipsis}/> }
     if person.may_change {
@@ -81,9 +90,7 @@ view PersonMenu(person: Person) {
       </menus.MenuItem>
     }
     if person.may_withdraw {
-      <menus.MenuItem on.click={await Server.people.withdraw(person.id)}>
-        "Withdraw invitation"
-      </menus.MenuItem>
+      <menus.MenuItem on.click={await withdraw()}>"Withdraw invitation"</menus.MenuItem>
     }
   </menus.Menu>
 }
