@@ -25,6 +25,7 @@ Progress:
 - Nobody signs off their own progress, and nobody is their own successor.
 - Nothing is recorded before its day has come, or for a day after her last. Her last day is never before a record.
 - A record is never overwritten, moved or dropped by a change to a task's dates. It only goes if she undoes it, or removes the whole task.
+- A recorded rehearsal stays marked as a rehearsal, since that's how the plant knows that a stage was only practised. A recorded real occasion stays real.
 - Every task is part of a handover.
 
 The forecast:

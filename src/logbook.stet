@@ -31,6 +31,8 @@ pub spec fn Logbook.is_unrecorded(self, date: Date) -> Bool {
   @occasions.has(date) and @occasions[date].record is none
 }
 
+spec fn Logbook.kind_on(self, date: Date) -> Kind? { @occasions.get(date)?.kind }
+
 // Whether the task is down to come around on this date, unless that day is already on record.
 pub spec fn Logbook.comes_around(self, date: Date) -> Bool {
   @occasions.get(date) is some(occasion)
@@ -199,6 +201,7 @@ spec fn Logbook.stage_on(self, date: Date) -> Int {
 // What a change to the dates has to leave as it was.
 pub spec fn Logbook.has_records_of(self, earlier: Logbook) -> Bool {
   every date: Date { @record_on(date) == earlier.record_on(date) }
+    and every date: Date { @record_on(date) is none or @kind_on(date) == earlier.kind_on(date) }
     and every person: Text { @stages_passed(person) == earlier.stages_passed(person) }
     and (@is_in_order() or not earlier.is_in_order())
 }
@@ -246,8 +249,9 @@ pub fn Logbook.remove(edit self, date: Date) {
   @occasions.swap_remove(date)
 }
 
+// Whether nothing has changed but this date's record.
 pub spec fn Logbook.differs_only_on(self, date: Date, earlier: Logbook) -> Bool {
-  @occasions.has(date) == earlier.occasions.has(date) and every other: Date {
+  @kind_on(date) == earlier.kind_on(date) and every other: Date {
     other == date or @occasions.get(other) == earlier.occasions.get(other)
   }
 }

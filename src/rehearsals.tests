@@ -115,3 +115,18 @@ test "a rehearsal stays one when it's moved, and when the routine dates are repl
       == ["2027-05-06 rehearsal", "2027-06-01 routine"]
   })
 }
+
+test "a recorded rehearsal stays one when real dates are added over it" with test_tabs {
+  play(() => {
+    plant = new_plant()
+    drill = plant.add_task("Drill", "", :once)
+    plant.marta.send(Server.rehearsals.add(drill, [some(monday)]))
+    plant.sign_off(drill, "2027-03-01", :watch)
+    plant.marta.send(Server.dates.add(drill, monday, :weekly, each(false, true)))
+    tab = plant.marta.open_tab("/tasks/{drill}")
+    expect tab.texts(css(".stages small"))
+      == ["Mar 1, 2027 · rehearsal", "Mar 8, 2027", "Mar 15, 2027"]
+    expect tab.texts(css("td .badge")) == ["Today", "Rehearsal"]
+    expect tab.texts(css(".verdict strong")) == ["Hands over Mar 15, 2027"]
+  })
+}

@@ -175,6 +175,12 @@ pub State is saved_state.Stored {
     )
     proved require records_stay
 
+    kinds_stay = tx.keeps_rule(
+      "a recorded occasion is never relabeled as a rehearsal or as a real one",
+      task_rules.keeps_kinds(before, after),
+    )
+    proved require kinds_stay
+
     about_successor = tx.keeps_rule(
       "a new record is about the task's successor",
       task_rules.records_successor(before, after),

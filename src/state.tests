@@ -1,6 +1,6 @@
 // These tests break each rule in `State.rules` on purpose. The mutations never do, so nothing else
 // would notice if a rule were weakened or removed.
-import ../share/stages { Outcome, Stage }
+import ../share/stages { Kind, Outcome, Stage }
 import ./helpers { day }
 import ./logbook { Occasion, Record }
 
@@ -74,6 +74,13 @@ fn broken_by_task(task: Task, last_day: Str = "2027-10-29") -> Text {
   })
 
   broken else ""
+}
+
+// Returns the rule that Ann would break by this edit, or "", if the 8th of March had gone as given.
+fn broken_after(eighth: Occasion, date: Str, occasion: Occasion) -> Text {
+  saved = boiler().having("2027-03-08", eighth)
+  edited = Private("ann", saved.having(date, occasion))
+  broken_rule("ann", saved: saved, current => current.tasks.put("boiler", edited)) else ""
 }
 
 test "only staff can set someone else's name" {
@@ -168,6 +175,15 @@ test "a record that's cleared along with anything else has been dropped, and not
   expect broken_by_task(boiler().having("2027-04-01", none).having("2027-05-01", unrecorded)) == ""
 }
 
+test "an occasion isn't relabeled while it has a record, or as it gets one" {
+  (was, kind): (Kind, Kind) = each((:rehearsal, :routine), (:routine, :rehearsal))
+  record = passed("sam", :supervised).record
+  expect broken_after(Occasion { kind: was }, "2027-03-08", Occasion { kind }) == ""
+  for earlier in [Occasion { kind: was }, Occasion { kind: was, record }] {
+    expect broken_after(earlier, "2027-03-08", Occasion { kind, record }).contains("relabeled")
+  }
+}
+
 test "a new record is about the task's successor" {
   expect broken_by_occasion("2027-03-05", passed("bo", :watch)).contains("the task's successor")
   bos = Task { ..boiler(), successor_id: "bo" }
@@ -198,13 +214,6 @@ fn attempted(learner_id: Str, outcome: Outcome) -> Occasion {
   }
 }
 
-// Returns the rule that Ann would break by this edit, or "", if the 8th of March had gone as given.
-fn broken_behind(eighth: Occasion, date: Str, occasion: Occasion) -> Text {
-  saved = boiler().having("2027-03-08", eighth)
-  edited = Private("ann", saved.having(date, occasion))
-  broken_rule("ann", saved: saved, current => current.tasks.put("boiler", edited)) else ""
-}
-
 test "an attempt that needs another go holds its place, for its own learner" {
   failed = attempted("sam", :needs_another_go)
   for (date, occasion) in [
@@ -212,13 +221,13 @@ test "an attempt that needs another go holds its place, for its own learner" {
     ("2027-03-05", missed),
     ("2027-03-01", unrecorded),
   ] {
-    expect broken_behind(failed, date, occasion).contains("another go")
-    expect broken_behind(attempted("sam", :missed), date, occasion) == ""
-    expect broken_behind(attempted("bo", :needs_another_go), date, occasion) == ""
+    expect broken_after(failed, date, occasion).contains("another go")
+    expect broken_after(attempted("sam", :missed), date, occasion) == ""
+    expect broken_after(attempted("bo", :needs_another_go), date, occasion) == ""
   }
 
-  expect broken_behind(failed, "2027-03-09", passed("sam", :supervised)) == ""
-  expect broken_behind(failed, each("2027-02-01", "2027-03-08"), unrecorded) == ""
+  expect broken_after(failed, "2027-03-09", passed("sam", :supervised)) == ""
+  expect broken_after(failed, each("2027-02-01", "2027-03-08"), unrecorded) == ""
 }
 
 test "nothing is recorded before its day, or after the last day" {

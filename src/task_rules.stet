@@ -28,6 +28,14 @@ fn is_undo(was: Task, task: Task, date: Date) -> Bool {
   task == undone
 }
 
+// A rehearsal stays one while it has a record, and as it gets or loses one. So does a real date.
+pub fn keeps_kinds(before: State, after: State) -> Bool {
+  all_edits(before, after, (was, task) => task.logbook.occasions.all((date, occasion) => {
+    earlier = was.logbook.occasions.get(date) else return true
+    occasion.kind == earlier.kind or (earlier.record is none and occasion.record is none)
+  }))
+}
+
 // A task's new records are all about its successor.
 pub fn records_successor(before: State, after: State) -> Bool {
   all_edits(before, after, (was, task) => task.logbook.occasions.all((date, occasion) => {
