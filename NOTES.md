@@ -1,17 +1,14 @@
 # Notes
 
 ## Open questions
-The brief leaves these open. Each says what the app does today.
+Each says what the app does today.
 
-- **Should a repeat carry on if she stays much longer?** It doesn't, since only its dates are saved, and they end a year after the last day as it stood. If she stays two more years, a yearly task shows an occasion as missing until she adds more dates, which the form for her last day tells her to do. Saving the repeat would keep the count exact.
-- **May a rehearsal count as doing the task alone?** It counts for any stage, so a task can be handed over on rehearsals only. Rehearsals are marked wherever they're shown.
-- **Does a date count once it has passed, if it hasn't been recorded?** No. The task may then show as short until she records it, which is safer than promising a handover on a date that may have been missed.
-- **Can a task have two occasions on one day?** No. An occasion is known by its task and its date, which is what stops one from being entered twice and counted twice.
-- **Can anyone else sign off, as when she's ill?** No, not even an admin.
+- **May an engineer withdraw an invitation after an admin has marked its invitee as left?** Yes, if she first sent it. That frees the address, so she can invite it again, as a new person with no sign-offs. It could be left to admins, since it comes close to letting someone back in. Nobody who has joined can come back that way.
+- **Should a handed-over task reopen if its successor leaves after the engineer has gone?** It does, if that's by her last day. It then needs a new successor and lacks three occasions, with nobody to teach them.
 
 ## Rules that must always hold
 Who may see and do what:
-- **An engineer** has one handover, with her last day and her tasks. Only she can change it, and only she records its occasions. She can invite successors, and sees everyone's name and email address.
+- **An engineer** has one handover, with her last day and her tasks. Only she can change it, and only she records its occasions. Nobody signs off in her place, not even an admin. She can invite successors, and sees everyone's name and email address.
 - **A successor** sees the tasks that are theirs, with their dates, and what was recorded about them. They don't see anyone else's tasks, or what was recorded about an earlier successor. They can change nothing in a handover.
 - **An admin** gives out the roles and can read every handover, but can change only their own. Only an admin shuts out someone who has joined, by marking them as left, or lets anyone back in. An engineer whom they make a successor can no longer read or change hers. It's kept, and is hers again if she gets the role back.
 - **An invitation** is withdrawn only by an admin, or by the engineer who first sent it. Sending it again doesn't make someone its sender. Where the sender isn't known, only an admin may.
@@ -19,6 +16,7 @@ Who may see and do what:
 
 Progress:
 - A successor first watches a task, then does it under her eye, then does it alone, each on a later day than the one before.
+- A task has one occasion a day, which is what stops one from being entered twice and counted twice.
 - One occasion advances a learner by at most one stage, even if it's recorded twice.
 - A record is about whoever is the task's successor when it's made, and no change advances them by more than one stage of it.
 - An attempt that needs another go holds its place, as a sign-off does. Until it's undone, nothing is recorded for that learner on an earlier day, and none of their earlier sign-offs is undone.
@@ -29,14 +27,14 @@ Progress:
 - Every task is part of a handover.
 
 The forecast:
-- Every task that can't be handed over by her last day shows exactly how many occasions are missing. That's the stages still to pass, less the unrecorded dates from today through her last day.
+- Every task that can't be handed over by her last day shows exactly how many occasions are missing. That's the stages still to pass, less the unrecorded dates from today through her last day. A past date counts only once it's recorded.
 - A task whose successor has left by her last day needs a new one, and shows how many occasions someone new would lack.
 - No task is shown as on track while nobody can sign it off. While she's marked as left or is only a successor, no date counts: each unfinished task lacks all the stages that are left, and one that needs a new successor lacks three. Nobody is called to a lesson or a rehearsal.
 - Every other task shows the day that it was handed over, or will be.
 
 ## Other rules
 - Her last day counts as a working day. It can be moved to any day from today to five years ahead, unless a later day has a record, as it may if the server's clock was put back.
-- While she can't sign off, the timeline, each task's screen, her successors' pages and the admin's list say so. A task that's handed over stays so, unless its successor leaves too. Her last day and her dates are kept, and count again once she's back.
+- While she can't sign off, the timeline, each task's screen, her successors' pages and the admin's list say so. A task that's handed over stays so, unless its successor leaves by her last day. Her last day and her dates are kept, and count again once she's back.
 - "Today" is the date in the handover's time zone, which is that of the device that she set it up on, or UTC if that isn't known. It can't be changed.
 - An occasion is recorded as signed off, as needing another go, or as missed. Only the first advances the learner, but each uses the occasion up.
 - Once a stage is signed off or needs another go, earlier dates that weren't recorded show as "Not used", and can't be recorded or given a new rehearsal. A date can still be moved there, and isn't used either. A missed occasion holds no place, and nor does another learner's attempt.
@@ -44,9 +42,10 @@ The forecast:
 - Progress belongs to a person. A new successor starts by watching, and an earlier one who gets the task back takes up where they left off.
 - Someone has left from when they're first marked so until they're let back in, or for good once their invitation is withdrawn. If that's by her last day, nothing more is recorded or rehearsed for them.
 - Before an invitation is withdrawn, the page names the person and asks. It can't be undone, and someone who's invited again is a new person, with no sign-offs. An engineer can't withdraw hers once an admin has given the invitee a higher role.
-- A repeating task starts today or later, and gets dates through a year after the last day, as that stands when they're added. They aren't moved off weekends.
+- A repeating task starts today or later, and gets dates through a year after the last day, as that stands when they're added. It ends there even if she stays longer. Its dates aren't moved off weekends.
 - A date that's added on the day of an unrecorded rehearsal takes its place, and is no longer marked as a rehearsal.
 - A single date can be up to a year ago, so that what has already happened can be recorded, or up to ten years ahead.
+- A rehearsal counts for any stage, so a task can be handed over on rehearsals only. They're marked wherever they're shown.
 - A rehearsal is refused if it couldn't count when it's added. Suggested ones are spread over the weekdays that are left, and avoid the successor's other tasks in this handover where there's room.
 - A successor's next dates are one for each stage that's planned. If none is, they're given the day that the task itself next comes around, and never a leftover rehearsal.
 - A form stays open at a click beside it. Cancel and Escape close it, and discard what was typed.
