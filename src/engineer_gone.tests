@@ -114,7 +114,7 @@ test "a screen that's open follows her going, and says what each date is now for
     signed_in("admin").send(Server.people.set_role(plant.marta_id, :successor))
     expect becomes_true(15s, () => tab.count(css(".gone")) == 1)
     expect tab.texts(css(".verdict strong, .verdict small"))
-      == ["2 occasions missing", "Sam has 2 stages to pass, and nobody to sign off."]
+      == ["2 occasions missing", "Sam has 2 stages to pass, with nobody to supervise."]
     expect tab.texts(css("td .status"))[..3]
       == ["Watched", "Not recorded yet", "Nobody to sign it off"]
   })

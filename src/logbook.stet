@@ -201,7 +201,9 @@ spec fn Logbook.stage_on(self, date: Date) -> Int {
 // What a change to the dates has to leave as it was.
 pub spec fn Logbook.has_records_of(self, earlier: Logbook) -> Bool {
   every date: Date { @record_on(date) == earlier.record_on(date) }
-    and every date: Date { @record_on(date) is none or @kind_on(date) == earlier.kind_on(date) }
+    and every date: Date {
+      @record_on(date) is none or @kind_on(date) == earlier.kind_on(date)
+    }
     and every person: Text { @stages_passed(person) == earlier.stages_passed(person) }
     and (@is_in_order() or not earlier.is_in_order())
 }

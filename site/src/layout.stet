@@ -87,7 +87,9 @@ view NavLink(to: Href, children: view()) {
 
 // Says why a handover's tasks all fall short.
 pub view EngineerGone(name: Str) {
-  <p class="alert danger gone">"{name} can no longer sign off, so no date can be counted on."</p>
+  <div class="alert danger gone">
+    "{name} can no longer sign off, so no date can be counted on."
+  </div>
 }
 
 // An input and its label. If what's typed is refused, Stet puts the reason after the label, inside

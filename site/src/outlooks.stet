@@ -46,7 +46,7 @@ pub fn explanation(task: Progress, last_day: Date, can_sign_off: Bool) -> Text {
       "{task.successor} has left. Someone new would have {occasions_missing(count)}."
     :short(count) => {
       needs = "{task.successor} has {stages_left.with_noun("stage", "stages")} to pass"
-      if not can_sign_off { return "{needs}, and nobody to sign off." }
+      if not can_sign_off { return "{needs}, with nobody to supervise." }
       dates = (stages_left - count).with_noun("date", "dates")
       "{needs}, with {dates} left up to {locale.date(last_day)}.{unrecorded_hint(task)}"
     }
