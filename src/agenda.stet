@@ -23,42 +23,40 @@ pub data Appointment {
 pub data Agenda { appointments: List<Appointment> = [], handovers: List<Overview> = [] }
 
 export query mine(request: Request, user: User, now: Now) -> Agenda {
-  read_with_accounts(request, (db, accounts) => agenda_of(db, accounts, user, now))
-}
-
-fn agenda_of(db: State, accounts: Members, user: User, now: Moment) -> Agenda {
-  claim if succeeds {
-    every overview in result.handovers { is_own_part(overview, db, accounts, user, now) }
-  }
-
-  claim if succeeds {
-    every listed in result.appointments { is_worth_keeping(listed, db, accounts) }
-  }
-
-  var agenda = Agenda {}
-  for engineer_id in access.teachers(db, user) {
-    invariant every listed in agenda.handovers { is_own_part(listed, db, accounts, user, now) }
-    invariant every listed in agenda.appointments { is_worth_keeping(listed, db, accounts) }
-
-    var overview = handovers.describe(db, accounts, user, now, engineer_id)
-    overview.tasks.retain(task => task.successor_id == user.id)
-    for task in overview.tasks {
-      invariant every listed in agenda.appointments { is_worth_keeping(listed, db, accounts) }
-
-      for entry in next_entries(task, overview.today) {
-        invariant every listed in agenda.appointments { is_worth_keeping(listed, db, accounts) }
-
-        agenda.appointments.push(appointment(overview, task, entry))
-      }
+  read_with_accounts(request, (db, accounts) => {
+    claim if succeeds {
+      every overview in result.handovers { is_own_part(overview, db, accounts, user, now) }
     }
 
-    shorter = overview.up_to_last_day()
-    proof view_rules.parts_are_true(shorter.tasks, overview.tasks, db, accounts, user, now)
-    agenda.handovers.push(shorter)
-  }
+    claim if succeeds {
+      every listed in result.appointments { is_worth_keeping(listed, db, accounts) }
+    }
 
-  agenda.appointments.sort_by(appointment => appointment.date)
-  agenda
+    var agenda = Agenda {}
+    for engineer_id in access.teachers(db, user) {
+      invariant every listed in agenda.handovers { is_own_part(listed, db, accounts, user, now) }
+      invariant every listed in agenda.appointments { is_worth_keeping(listed, db, accounts) }
+
+      var overview = handovers.describe(db, accounts, user, now, engineer_id)
+      overview.tasks.retain(task => task.successor_id == user.id)
+      for task in overview.tasks {
+        invariant every listed in agenda.appointments { is_worth_keeping(listed, db, accounts) }
+
+        for entry in next_entries(task, overview.today) {
+          invariant every listed in agenda.appointments { is_worth_keeping(listed, db, accounts) }
+
+          agenda.appointments.push(appointment(overview, task, entry))
+        }
+      }
+
+      shorter = overview.up_to_last_day()
+      proof view_rules.parts_are_true(shorter.tasks, overview.tasks, db, accounts, user, now)
+      agenda.handovers.push(shorter)
+    }
+
+    agenda.appointments.sort_by(appointment => appointment.date)
+    agenda
+  })
 }
 
 spec fn is_own_part(

@@ -47,18 +47,20 @@ fn removal_of(id: Str, task: Task) -> Removal {
 }
 
 export query one(request: Request, user: User, now: Now, id: Text) -> TaskPage {
-  read_with_accounts(request, (db, accounts) => page_of(db, accounts, user, now, id))
+  read_with_accounts(request, (db, accounts) => {
+    claim if succeeds {
+      result.progress.id == id and is_true_view(result.progress, db, accounts, user, now)
+    }
+
+    claim if succeeds {
+      result.can_sign_off == is_in_post(accounts, result.engineer_id)
+    }
+
+    page_of(db, accounts, user, now, id)
+  })
 }
 
 pub fn page_of(db: State, accounts: Members, user: User, now: Moment, id: Str) -> TaskPage {
-  claim if succeeds {
-    result.progress.id == id and is_true_view(result.progress, db, accounts, user, now)
-  }
-
-  claim if succeeds {
-    result.can_sign_off == is_in_post(accounts, result.engineer_id)
-  }
-
   (task, engineer_id) = access.task(db, user, id)
   handover = access.handover(db, user, engineer_id)
   (today, last_day) = (handover.today(now), handover.last_day)
