@@ -3,15 +3,16 @@
 ## Open questions
 Each says what the app does today.
 
-- **May an engineer withdraw an invitation after an admin has marked its invitee as left?** Yes, if she first sent it. That frees the address, so she can invite it again, as a new person with no sign-offs. It could be left to admins, since it comes close to letting someone back in. Nobody who has joined can come back that way.
-- **Should a handed-over task reopen if its successor leaves after the engineer has gone?** It does, if that's by her last day. It then needs a new successor and lacks three occasions, with nobody to teach them.
+- **Does an engineer still see the days away of a successor who has left?** Not if they left by her last day. Their tasks then need a new successor, so they aren't taken for a present one.
+- **Should stretches that are over count toward a person's 100?** They do, until they're removed. Removing one puts its unrecorded dates back under "To record".
 
 ## Rules that must always hold
 Who may see and do what:
 - **An engineer** has one handover, with her last day and her tasks. Only she can change it, and only she records its occasions. Nobody signs off in her place, not even an admin. She can invite successors, and sees everyone's name and email address.
 - **A successor** sees the tasks that are theirs, with their dates, and what was recorded about them. They don't see anyone else's tasks, or what was recorded about an earlier successor. They can change nothing in a handover.
 - **An admin** gives out the roles and can read every handover, but can change only their own. Only an admin shuts out someone who has joined, by marking them as left, or lets anyone back in. An engineer whom they make a successor can no longer read or change hers. It's kept, and is hers again if she gets the role back.
-- **An invitation** is withdrawn only by an admin, or by the engineer who first sent it. Sending it again doesn't make someone its sender. Where the sender isn't known, only an admin may.
+- **An invitation** is withdrawn only by an admin, or by the engineer who first sent it. Sending it again doesn't make someone its sender. Where the sender isn't known, or an admin has marked the invitee as left, only an admin may.
+- **Days away** are changed only by their person or an admin. People see their own, and an admin sees everyone's. An engineer sees those of her tasks' present successors, unless she has been made a successor. A successor sees those of the engineers whose tasks they have. Nobody else learns them.
 - **Anyone else** sees nothing of a handover, and can't tell whether it exists. Nobody joins without an invitation.
 
 Progress:
@@ -22,20 +23,22 @@ Progress:
 - An attempt that needs another go holds its place, as a sign-off does. Until it's undone, nothing is recorded for that learner on an earlier day, and none of their earlier sign-offs is undone.
 - Nobody signs off their own progress, and nobody is their own successor.
 - Nothing is recorded before its day has come, or for a day after her last. Her last day is never before a record.
-- A record is never overwritten, moved or dropped by a change to a task's dates. It only goes if she undoes it, or removes the whole task.
+- A record is never overwritten, moved or dropped by a change to a task's dates, or to anyone's days away. It only goes if she undoes it, or removes the whole task.
 - A recorded rehearsal stays marked as a rehearsal, since that's how the plant knows that a stage was only practised. A recorded real occasion stays real.
 - Every task is part of a handover.
 
 The forecast:
-- Every task that can't be handed over by her last day shows exactly how many occasions are missing. That's the stages still to pass, less the unrecorded dates from today through her last day. A past date counts only once it's recorded.
-- A task whose successor has left by her last day needs a new one, and shows how many occasions someone new would lack.
+- Every task that can't be handed over by her last day shows exactly how many occasions are missing. That's the stages still to pass, less the unrecorded dates from today through her last day on which neither she nor its successor is away. A past date counts only once it's recorded.
+- No stage is ever planned for a day on which the engineer or that task's successor is away.
+- A task whose successor has left by her last day needs a new one, even if it was handed over and she has gone. It shows how many occasions someone new would lack, going by her days away alone.
 - No task is shown as on track while nobody can sign it off. While she's marked as left or is only a successor, no date counts: each unfinished task lacks all the stages that are left, and one that needs a new successor lacks three. Nobody is called to a lesson or a rehearsal.
 - Every other task shows the day that it was handed over, or will be.
+- Accepting the suggestions of "Rehearse all that fall short" unchanged makes up every missing occasion for which there's a day, and adds no rehearsal beyond those.
 
 ## Other rules
 - Her last day counts as a working day. It can be moved to any day from today to five years ahead, unless a later day has a record, as it may if the server's clock was put back.
 - While she can't sign off, the timeline, each task's screen, her successors' pages and the admin's list say so. A task that's handed over stays so, unless its successor leaves by her last day. Her last day and her dates are kept, and count again once she's back.
-- "Today" is the date in the handover's time zone, which is that of the device that she set it up on, or UTC if that isn't known. It can't be changed.
+- "Today" is the date in the handover's time zone, which is that of the device that she set it up on, or UTC if that isn't known. It can't be changed. It's shown beside her last day, at the top of the handover.
 - An occasion is recorded as signed off, as needing another go, or as missed. Only the first advances the learner, but each uses the occasion up.
 - Once a stage is signed off or needs another go, earlier dates that weren't recorded show as "Not used", and can't be recorded or given a new rehearsal. A date can still be moved there, and isn't used either. A missed occasion holds no place, and nor does another learner's attempt.
 - Sign-offs are undone from the latest attempt back. Records that an earlier release saved out of order stay as they are until she does that.
@@ -46,7 +49,15 @@ The forecast:
 - A date that's added on the day of an unrecorded rehearsal takes its place, and is no longer marked as a rehearsal.
 - A single date can be up to a year ago, so that what has already happened can be recorded, or up to ten years ahead.
 - A rehearsal counts for any stage, so a task can be handed over on rehearsals only. They're marked wherever they're shown.
-- A rehearsal is refused if it couldn't count when it's added. Suggested ones are spread over the weekdays that are left, and avoid the successor's other tasks in this handover where there's room.
-- A successor's next dates are one for each stage that's planned. If none is, they're given the day that the task itself next comes around, and never a leftover rehearsal.
+- A rehearsal is refused if it couldn't count when it's added. That includes a day away from today on, and the refusal names who's away. A real date can be added on a day away, and any date moved there.
+- A suggested rehearsal is never on a day away. Each takes a weekday after today on which this handover has no other rehearsal, listed or suggested, if its task has such a day left. Failing that it takes any weekday, and then any day, with the fewest rehearsals. Only after that does it avoid the successor's other tasks in this handover. Among equally good days they're spread out.
+- "Rehearse all that fall short" covers each short task that has a successor, even while the timeline is narrowed to one person's. It suggests as many rehearsals as each lacks, or those that fit and how many would still be missing. She can change or blank any date. All are added or none is, and a refusal names the task.
+- That dialog's suggestions stay as they were when it opened. It's refused if it would give a task more rehearsals than that now lacks.
+- Once her last day has passed, the timeline offers no rehearsals.
+- A stretch of days away includes its first and its last day, and applies in every handover. Stretches may overlap, and one that's entered twice is kept once. It can't end before it starts, and has a single date's limits, going by today in UTC.
+- A date on a day away that would otherwise be planned, spare or not recorded yet reads "Marta is away", naming the engineer if both are. Any other keeps its label, such as "After the last day".
+- She can still record such a date from the task's screen once it has come. It isn't listed under "To record", or flagged as unrecorded.
+- The timeline shades her days away on every row, and a present successor's on their rows.
+- A successor's next dates are one for each stage that's planned. If none is, they're given the day that the task itself next comes around, even if that says who's away, and never a leftover rehearsal.
 - A form stays open at a click beside it. Cancel and Escape close it, and discard what was typed.
-- A handover has up to 300 tasks, and a task up to 600 dates.
+- A handover has up to 300 tasks, a task up to 600 dates, and a person up to 100 stretches of days away.
