@@ -194,9 +194,10 @@ pub fn save_own_task(edit db: State, user: User, id: Str, take task: Task) {
   db.tasks.put(id, Private(user.id, task))
 }
 
-// If nobody saved who first sent someone's invitation, only an admin may withdraw it.
+// If nobody saved who first sent someone's invitation, or they've been marked as left, only an admin
+// may withdraw it.
 pub fn may_withdraw(db: State, user_id: Str, rank: Int, invitee_id: Str) -> Bool {
-  rank >= Role.admin.rank() or db.inviters.get(invitee_id) == user_id
+  rank >= Role.admin.rank() or (db.inviters.get(invitee_id) == user_id and not db.leavers.has(invitee_id))
 }
 
 pub fn check_successor(db: State, user: User, successor_id: Str) {

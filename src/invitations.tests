@@ -45,6 +45,21 @@ test "another engineer can't withdraw an invitation, even one that she has sent 
   })
 }
 
+test "once an invitee is marked as left, only an admin withdraws the invitation" {
+  play(() => {
+    ((plant, priya_id, _), admin) = (priya_invited(), signed_in("admin"))
+    admin.send(Server.people.set_disabled(priya_id, true))
+    expect not plant.marta.open_tab("/people").is_visible(priyas_menu)
+    expect plant.marta.send(Server.people.withdraw(priya_id)) fails e and e.kind is :forbidden
+
+    tab = admin.open_tab("/people")
+    tab.click(priyas_menu)
+    tab.click("Withdraw invitation")
+    tab.click("Withdraw")
+    expect not admin.send(Server.people.list()).any(person => person.id == priya_id)
+  })
+}
+
 test "the page asks before it withdraws an invitation, and says what that costs" {
   play(() => {
     (plant, _, boiler) = priya_invited()

@@ -70,7 +70,7 @@ test "withdrawing a leaver's invitation doesn't change when they left" {
     boiler = plant.add_task("Boiler", "", :once, successor_id: bo.id)
     signed_in("admin").send(Server.people.set_disabled(bo.id, true))
     plant.skip_days(300)
-    plant.marta.send(Server.people.withdraw(bo.id))
+    signed_in("admin").send(Server.people.withdraw(bo.id))
     expect plant.progress(boiler).outlook == :vacant(3)
   })
 }
