@@ -21,6 +21,7 @@ pub data Overview {
   can_sign_off: Bool,
   today: Date,
   last_day: Date,
+  zone: Text,
   tasks: List<Progress>,  // those that the user may see, with the most worrying first
 }
 
@@ -69,6 +70,7 @@ pub fn describe(
     can_sign_off,
     today,
     last_day,
+    zone: handover.zone,
     tasks,
   }
 }

@@ -15,12 +15,22 @@ test "an engineer starts her handover, and later moves her last day" with test_t
     expect tab.is_visible("That day has already passed.")
     tab.type("Your last day", "2027-10-29")
     tab.click("Start my handover")
-    expect tab.texts(css("hgroup p")) == ["Last day Friday, October 29, 2027 · 242 days to go"]
+    expect tab.texts(css("hgroup p"))
+      == ["Last day Friday, October 29, 2027 (UTC) · 242 days to go"]
 
     tab.click("Change last day")
     tab.type("Your last day", "2027-03-02")
     tab.click("Save")
-    expect tab.texts(css("hgroup p")) == ["Last day Tuesday, March 2, 2027 · 1 day to go"]
+    expect tab.texts(css("hgroup p")) == ["Last day Tuesday, March 2, 2027 (UTC) · 1 day to go"]
+  })
+}
+
+test "the handover's time zone is beside her last day, wherever it's read" with test_tabs {
+  play(() => {
+    (marta, id) = invited("Marta", :engineer)
+    marta.send(Server.handovers.start(day("2027-10-29"), "Europe/Berlin"))
+    expect signed_in("admin").open_tab("/handovers/{id}").texts(css("hgroup p"))
+      == ["Last day Friday, October 29, 2027 (Europe/Berlin) · 242 days to go"]
   })
 }
 

@@ -118,7 +118,8 @@ test "an engineer adds a task, and is told at once that it won't come around eno
     tab.type("Successor", "Sam (0 tasks)")
     tab.type("Next date", "2027-04-29")
     tab.type("Repeats", "Twice a year")
-    expect tab.texts(css("output")) == ["That's 2 occasions by your last day. A handover takes 3."]
+    expect tab.texts(css("output"))
+      == ["That's 2 occasions by your last day. A handover takes 3 occasions."]
     tab.click("Add task")
     expect tab.texts(css(".verdict strong")) == ["1 occasion missing"]
     tab.click("Add a task")

@@ -71,6 +71,17 @@ test "after the last day, a task that wasn't finished still shows what it lacked
   })
 }
 
+test "the timeline offers rehearsals through her last day, and none after it" {
+  play(() => {
+    var plant = new_plant()
+    _ = plant.add_task("Drill", "", :once)
+    (days, is_offered) = each((242, true), (243, false))
+    plant.skip_days(days)
+    tab = plant.marta.open_tab("/")
+    expect tab.is_visible("Add rehearsals for Drill") == is_offered
+  })
+}
+
 test "the timeline can be narrowed to one successor, and a gap closed from it" {
   play(() => {
     tab = busy_plant().marta.open_tab("/")

@@ -56,6 +56,7 @@ view TimelineSection(overview: Overview, edit successor_id: Text) {
     .into_list()
     .sorted_by(((_, name)) => copy name)
   live theirs = overview.tasks.filter(task => task.successor_id == @successor_id)
+  live may_rehearse = overview.is_mine and overview.today <= overview.last_day
   var rehearsing: Text? = none
 
   <section>
@@ -78,7 +79,7 @@ view TimelineSection(overview: Overview, edit successor_id: Text) {
       tasks={if @theirs.is_empty() { overview.tasks } else { @theirs }}
       today={overview.today}
       last_day={overview.last_day}
-      may_rehearse={overview.is_mine}
+      may_rehearse={@may_rehearse}
       on.rehearse={@rehearsing = value}
     />
   </section>
@@ -127,7 +128,7 @@ fn countdown(overview: Overview) -> Text {
     else => "{days.with_noun("day", "days")} to go"
   }
 
-  "Last day {locale.date(overview.last_day, :full)} · {remaining}"
+  "Last day {locale.date(overview.last_day, :full)} ({overview.zone}) · {remaining}"
 }
 
 view LastDayDialog(last_day: Date, on.close) {

@@ -100,6 +100,6 @@ pub view RepeatFields(today: Date, last_day: Date) {
       count = @repeat.dates(date, last_day).count(each_date => each_date <= last_day)
       "That's {count.with_noun("occasion", "occasions")} by your last day. "
     }
-    "A handover takes {stage_count}."
+    "A handover takes {stage_count} occasions."
   </output>
 }
