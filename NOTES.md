@@ -3,6 +3,7 @@
 ## Open questions
 Each says what the app does today.
 
+- **Should an engineer be able to see anyone's days away by giving them a task?** She can. She may name anyone as a successor, even another engineer or an admin, and they aren't asked. She then sees all their stretches, and can remove the task again.
 - **Does an engineer still see the days away of a successor who has left?** Not if they left by her last day. Their tasks then need a new successor, so they aren't taken for a present one.
 - **Should stretches that are over count toward a person's 100?** They do, until they're removed. Removing one puts its unrecorded dates back under "To record".
 

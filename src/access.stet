@@ -5,6 +5,10 @@ import time { Date }
 import server/backend { User }
 import server/members { Members }
 import server/private_rows { Private }
+import ../share/away { DaysAway, Stretch }
+import ./account
+import ./forecast_rules { has_left }
+import ./progress
 import ./roles { Role }
 import ./state { Handover, State, Task }
 import ./task_rules
@@ -194,10 +198,11 @@ pub fn save_own_task(edit db: State, user: User, id: Str, take task: Task) {
   db.tasks.put(id, Private(user.id, task))
 }
 
-// If nobody saved who first sent someone's invitation, or they've been marked as left, only an admin
-// may withdraw it.
+// If nobody saved who first sent someone's invitation, or they've been marked as left, only an
+// admin may withdraw it.
 pub fn may_withdraw(db: State, user_id: Str, rank: Int, invitee_id: Str) -> Bool {
-  rank >= Role.admin.rank() or (db.inviters.get(invitee_id) == user_id and not db.leavers.has(invitee_id))
+  rank >= Role.admin.rank()
+    or (db.inviters.get(invitee_id) == user_id and not db.leavers.has(invitee_id))
 }
 
 pub fn check_successor(db: State, user: User, successor_id: Str) {
@@ -208,4 +213,70 @@ pub fn check_successor(db: State, user: User, successor_id: Str) {
   if not db.names.has(successor_id) or db.leavers.has(successor_id) {
     fail calls.invalid("Choose a successor from the list.", field: "successor_id")
   }
+}
+
+// ## Days away
+
+pub spec fn may_see_days(db: State, user: User, person_id: Str) -> Bool {
+  user.id == person_id
+    or user.role >= Role.admin.rank()
+    or is_taught_by(db, user, person_id)
+    or (user.role >= Role.engineer.rank()
+      and any id: Text { is_handing_to(db, user, id, person_id) })
+}
+
+// Whether this is one of the user's tasks, and that person is its present successor.
+spec fn is_handing_to(db: State, user: User, task_id: Str, person_id: Str) -> Bool {
+  db.tasks.row(task_id)?.owner == user.id
+    and task_rules.task_in(db.tasks.row(task_id)) is some(saved)
+    and saved.successor_id == person_id
+    and db.handovers.row(user.id) is some(hers)
+    and not has_left(db, saved, hers)
+}
+
+pub spec fn saved_days(db: State, person_id: Str) -> [Stretch] {
+  stored = db.days_away.row(person_id) else return []
+  stored.read(private_rows.read_as(stored.owner)) else []
+}
+
+// This is the only way to read someone's days away, and a caller has to prove that its user may.
+pub fn days_away(db: State, user: User, person_id: Str) -> DaysAway {
+  proved require may_see_days(db, user, person_id)
+  claim result.person_id == person_id and result.stretches == saved_days(db, person_id)
+
+  var stretches = List<Stretch>()
+  if db.days_away.get(person_id) is some(stored) {
+    stretches = stored.read(private_rows.read_as(stored.owner)) else panic("it's read as its owner")
+  }
+
+  DaysAway { person_id, name: account.name_of(db, person_id), stretches }
+}
+
+// The ids of everyone whose days away the user may see.
+pub fn people_in_sight(db: State, user: User) -> Set<Text> {
+  claim every person_id in result { may_see_days(db, user, person_id) }
+
+  if is_admin(user) { return Set.of(db.names.all().keys()) }
+  var ids = teachers(db, user)
+  ids.add(user.id)
+  if is_staff(user) and db.handovers.get(user.id) is some(hers) {
+    for _, task in tasks(db, user, user.id) {
+      if not progress.is_vacant(db, task, hers) { ids.add(task.successor_id) }
+    }
+  }
+
+  ids
+}
+
+// Returns stretches that the user may change.
+pub fn days_to_change(db: State, user: User, person_id: Str) -> List<Stretch> {
+  if person_id != user.id and not is_admin(user) {
+    fail calls.forbidden("Only the person who is away, or an admin, can change that.")
+  }
+
+  if not db.names.has(person_id) {
+    fail calls.invalid("Choose someone from the list.", field: "person_id")
+  }
+
+  days_away(db, user, person_id).stretches
 }

@@ -4,7 +4,7 @@ import server/access_test { Customer }
 import server/scenarios { TestClient, anonymous }
 import server/two_worlds
 import ./account { joined, signed_in }
-import ./helpers { day, new_plant, retiring, undoing }
+import ./helpers { day, going_away, new_plant, retiring, undoing }
 import ./main { play }
 import ./people { invited }
 import ./progress { Result }
@@ -91,13 +91,57 @@ test "a successor can't tell that a colleague has a task in the same handover" w
     )
 
     task_id = json.decode<Text>(added.body)
-    attempt = Attempt { task_id, date, learner_id: details.successor_id, stage: :watch }
-    result = Result { learner: "Bo", is_current: true, stage: :watch, outcome: :passed, remark: "" }
-    for outsider in outsiders {
-      _ = outsider.post_call(Server.records.record(Seen.of(attempt), :passed, ""))
-      _ = outsider.post_call(Server.records.undo(Seen.of(ShownRecord { task_id, date, result })))
-    }
+    try_recording(outsiders, Attempt {
+      task_id,
+      date,
+      learner_id: details.successor_id,
+      stage: :watch,
+    })
   })
+}
+
+// two_worlds can't find arguments for these calls by itself.
+fn try_recording(outsiders: [TestClient], attempt: Attempt) {
+  Attempt { task_id, date, .. } = attempt
+  result = Result { learner: "Bo", is_current: true, stage: :watch, outcome: :passed, remark: "" }
+  for outsider in outsiders {
+    _ = outsider.post_call(Server.records.record(Seen.of(attempt), :passed, ""))
+    _ = outsider.post_call(Server.records.undo(Seen.of(ShownRecord { task_id, date, result })))
+  }
+}
+
+// Jonas has a task of Marta's too, so he may know of her days away. Olga has none for Sam.
+fn hides_days_away(are_martas: Bool) {
+  // By naming someone as her successor, Olga would stop being an outsider (NOTES.md asks about it).
+  naming: [Str] = ["POST /_calls/tasks/add", "POST /_calls/tasks/change"]
+  two_worlds.run(play, except: naming, worlds => {
+    (plant, (jonas, jonas_id), (olga, _)) = (new_plant(), invited("Jonas"), retiring("Olga"))
+    task_id = plant.add_task("Water", "2027-03-03", :monthly)
+    _ = plant.add_task("Pumps", "2027-04-06", :once, successor_id: jonas_id)
+    details = Details { title: "Chiller", successor_id: jonas_id, know_how: "" }
+    _ = olga.send(Server.tasks.add(details, day("2027-04-06"), :once))
+
+    (owner, id) = if are_martas { (plant.marta, plant.marta_id) } else { (plant.sam, plant.sam_id) }
+    outsiders = [olga, if are_martas { anonymous() } else { jonas }]
+    _ = worlds.secretly(
+      owner: owner,
+      outsiders: outsiders,
+      () => owner.post_call(going_away(id, "2027-03-01", "2027-08-31")),
+    )
+
+    date = day("2027-03-03")
+    try_recording(outsiders, Attempt { task_id, date, learner_id: plant.sam_id, stage: :watch })
+  })
+}
+
+test "neither a colleague nor another engineer can tell that a successor is away" with scenarios {
+  set_time_limit(5m)
+  hides_days_away(are_martas: false)
+}
+
+test "another engineer can't tell that she's away, even if they share a successor" with scenarios {
+  set_time_limit(5m)
+  hides_days_away(are_martas: true)
 }
 
 // List what a lower role may use after `except`, so that a route that's added later is refused too.

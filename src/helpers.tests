@@ -2,9 +2,11 @@
 import calls { Edit, ExportCall, Seen }
 import time { Date }
 import server/scenarios { TestClient }
+import ../share/away { Stretch }
 import ../share/repeats { Repeat }
 import ../share/stages { Outcome, Stage }
 import ./account { signed_in }
+import ./days_away
 import ./handovers
 import ./people { invited }
 import ./progress { Progress }
@@ -14,6 +16,13 @@ import ./tasks { Details }
 import ./state { Title }
 
 pub fn day(text: Str) -> Date { Date.parse(text) else panic("that isn't a date") }
+
+pub fn stretch(first: Str, last: Str) -> Stretch { Stretch { first: day(first), last: day(last) } }
+
+// The call that adds a stretch to someone's days away.
+pub fn going_away(person_id: Str, first: Str, last: Str) -> ExportCall<()> {
+  Server.days_away.add(person_id, stretch(first, last))
+}
 
 // Returns an engineer who has started her handover, and her id.
 pub fn retiring(name: Str, last_day: Str = "2027-10-29") -> (TestClient, Text) {

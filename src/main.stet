@@ -19,10 +19,12 @@ import ./privacy  // so that it's proved
 import ./routes
 import ./state { database }
 
-// Only the rules and these two can look inside a saved task, and each says whom it lets in.
+// Only the rules and these three can look inside a saved task or someone's days away, and each says
+// whom it lets in.
 claim never uses private_rows.read_as except [
   access.visible_task,
   access.own_task,
+  access.days_away,
   state.State.rules,
 ]
 

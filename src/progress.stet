@@ -41,7 +41,7 @@ pub data Result { learner: Text, is_current: Bool, stage: Stage, outcome: Outcom
 
 // Whether a task's successor has gone while the engineer was still here. What they had learned has
 // gone with them.
-fn is_vacant(db: State, task: Task, handover: Handover) -> Bool {
+pub fn is_vacant(db: State, task: Task, handover: Handover) -> Bool {
   db.leavers.get(task.successor_id) is some(left_at)
     and handover.today(left_at) <= handover.last_day
 }

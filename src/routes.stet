@@ -5,6 +5,7 @@ import ./account
 import ./account_mail
 import ./agenda
 import ./dates
+import ./days_away
 import ./handovers
 import ./people
 import ./records
@@ -25,6 +26,7 @@ pub fn add(edit router: backend.Router) {
   account.add_routes(edit router)
   agenda.add_routes(edit router)
   dates.add_routes(edit router)
+  days_away.add_routes(edit router)
   handovers.add_routes(edit router)
   people.add_routes(edit router)
   records.add_routes(edit router)

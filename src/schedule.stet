@@ -99,7 +99,7 @@ pub fn months_after(date: Date, count: Int) -> Date {
 fn in_words(date: Date) -> Text { zone.format("%-d %B %Y", date.start_of_day()) }
 
 // A date may be in the past, so that an occasion which has already happened can be recorded.
-fn check_near(date: Date, today: Date) {
+pub fn check_near(date: Date, today: Date) {
   if date < months_after(today, -12) or date > months_after(today, 120) {
     fail calls.invalid("Check the year. A date can be up to one year ago, or ten years ahead.")
   }

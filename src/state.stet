@@ -9,6 +9,7 @@ import server/members { Members }
 import server/private_rows { Private }
 import server/saved_state
 import server/store
+import ../share/away { Stretch }
 import ./logbook { Logbook }
 import ./roles { Role }
 import ./task_rules
@@ -51,6 +52,9 @@ pub type State {
 
   // By id. A task says how someone is getting on at work, so it's private. Its engineer owns it.
   pub tasks: store.Table<Text, Private<Task>, store.InMemory, TaskIndexes> = store.Table(),
+
+  // By user id. Each is owned by the person who is away.
+  pub days_away: store.Table<Text, Private<List<Stretch>>> = store.Table(),
 }
 
 pub State is store.Tables
@@ -85,7 +89,7 @@ pub State is saved_state.Stored {
   // This runs after every change, whichever mutation, job or sign-up made it. If a rule is broken,
   // nothing is saved.
   fn rules(before: State, after: State, edit tx: saved_state.Tx) {
-    State { names, leavers, handovers, inviters, tasks } = after
+    State { names, leavers, handovers, inviters, tasks, days_away } = after
 
     only_own_name = names.all_changes(before.names, (member_id, _, _) => member_id == tx.user_id)
     tx.guard_rule(
@@ -140,6 +144,20 @@ pub State is saved_state.Stored {
       ),
     )
     proved require left_once
+
+    own_days = tx.keeps_rule(
+      "only the person or an admin changes someone's days away",
+      tx.role >= Role.admin.rank()
+        or days_away.all_changes(before.days_away, (id, _, _) => id == tx.user_id),
+    )
+    proved require own_days
+
+    tasks_untouched = tx.keeps_rule(
+      "a change to days away changes no task, and so no record",
+      days_away.all_changes(before.days_away, (_, _, _) => false)
+        or tasks.all_changes(before.tasks, (_, _, _) => false),
+    )
+    proved require tasks_untouched
 
     own_handover = tx.keeps_rule(
       "only its engineer can change a handover",

@@ -1,7 +1,7 @@
 // These tests break each rule in `State.rules` on purpose. The mutations never do, so nothing else
 // would notice if a rule were weakened or removed.
 import ../share/stages { Kind, Outcome, Stage }
-import ./helpers { day }
+import ./helpers { day, stretch }
 import ./logbook { Occasion, Record }
 
 const now = day("2027-03-10").start_of_day()
@@ -122,6 +122,24 @@ test "only an admin lets someone back in, and nobody says that they left at anot
   expect is_allowed("ann", admin, current => current.leavers.remove("cy"))
   expect not is_allowed("ann", staff, current => current.leavers.remove("cy"))
   expect not is_allowed("ann", each(staff, admin), current => current.leavers.put("cy", now))
+}
+
+fn send_sam_away(edit current: State) {
+  current.days_away.put("sam", Private("sam", [stretch("2027-03-01", "2027-03-05")]))
+}
+
+test "only the person or an admin changes someone's days away" {
+  expect is_allowed("sam", successor, send_sam_away) and is_allowed("bo", admin, send_sam_away)
+  expect not is_allowed("ann", each(successor, staff), send_sam_away)
+}
+
+test "a change to days away changes no record" {
+  broken = broken_rule("ann", role: admin, current => {
+    send_sam_away(edit current)
+    current.tasks.put("boiler", Private("ann", boiler().having("2027-03-01", unrecorded)))
+  })
+
+  expect broken?.contains("changes no task") == true
 }
 
 test "only its engineer can change a handover" {
