@@ -1,4 +1,5 @@
 import tasks as concurrent
+import test_tabs { BrowserTab, css }
 import server/scenarios { TestClient }
 import ./account { signed_in }
 import ./helpers { day, going_away, new_plant, retiring, stretch }
@@ -106,5 +107,46 @@ test "whose days away someone sees follows the tasks and the roles" {
     admin.send(Server.people.set_disabled(jonas_id, true))
     expect names_seen_by("Marta") == ["Marta"]
     expect names_seen_by("admin") == ["Admin", "Jonas", "Marta", "Sam"]
+  })
+}
+
+fn enter(tab: BrowserTab, first: Str, last: Str) {
+  tab.type("First day", first)
+  tab.type("Last day", last)
+  tab.click("Add days away")
+}
+
+test "a successor adds and removes his days away, and his engineer only reads them" with test_tabs {
+  play(() => {
+    plant = new_plant()
+    _ = plant.add_task("Water", "", :once)
+    tab = plant.sam.open_tab("/")
+    tab.click("Days away")
+    enter(tab, "2027-03-10", "2027-03-09")
+    expect tab.is_visible("The last day can't be before the first.")
+    for _ in 0..2 { enter(tab, "2027-04-05", "2027-04-09") }
+    expect tab.texts(css(".own tbody td"))
+      == ["Sam", "Mon, Apr 5, 2027", "Fri, Apr 9, 2027", "Remove"]
+
+    hers = plant.marta.open_tab("/away")
+    expect hers.texts(css(".others tbody td"))
+      == ["Sam", "Mon, Apr 5, 2027", "Fri, Apr 9, 2027", ""]
+
+    tab.click("Remove Apr 5, 2027 to Apr 9, 2027 for Sam")
+    expect tab.has_text(css(".own"), "No days away.")
+  })
+}
+
+test "an admin adds and removes anyone's days away" with test_tabs {
+  play(() => {
+    (sam, _) = invited("Sam")
+    tab = signed_in("admin").open_tab("/away")
+    tab.type("Who", "Sam")
+    enter(tab, "2027-04-05", "2027-04-09")
+    enter(tab, "2027-05-03", "2027-05-03")
+    expect seen_by(signed_in("admin"))
+      == ["Admin 2027-05-03 2027-05-03", "Sam 2027-04-05 2027-04-09"]
+    tab.click("Remove Apr 5, 2027 to Apr 9, 2027 for Sam")
+    expect seen_by(sam).is_empty()
   })
 }

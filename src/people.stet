@@ -83,11 +83,14 @@ Invitation is backend.Change {
 // stays, since a task may have been given to them.
 export mutation withdraw(staff: Staff, edit db: State, edit tx: Tx, id: Text) {
   claim if succeeds {
-    tx.role >= Role.admin.rank() or ((old db).inviters.row(id) == tx.user_id and (old db).leavers.row(id) is none)
+    tx.role >= Role.admin.rank()
+      or ((old db).inviters.row(id) == tx.user_id and (old db).leavers.row(id) is none)
   }
 
   if not access.may_withdraw(db, tx.user_id, tx.role, id) {
-    fail calls.forbidden("Only an admin, or whoever first sent an invitation, can withdraw it. Once the invitee is marked as left, only an admin can.")
+    fail calls.forbidden(
+      "Only an admin, or whoever first sent an invitation, can withdraw it. Once the invitee is marked as left, only an admin can."
+    )
   }
 
   members.withdraw_invitation(edit tx, id, members.as_staff(staff), database)

@@ -57,7 +57,8 @@ test "an engineer who is made a successor loses her handover, until she has the 
     expect plant.marta.send(Server.tasks.candidates()) fails e and e.kind is :forbidden
     reading = Server.handovers.overview(plant.marta_id)
     expect plant.marta.send(reading) fails e and e.kind is :not_found
-    expect plant.marta.open_tab("/").texts(css("nav a, h1")) == ["My dates", "My dates"]
+    expect plant.marta.open_tab("/").texts(css("nav a, h1"))
+      == ["My dates", "Days away", "My dates"]
     expect admin.send(reading).tasks.size == 1 and plant.sam.send(reading).tasks.size == 1
 
     admin.send(Server.people.set_role(plant.marta_id, :engineer))

@@ -6,6 +6,7 @@ import ../../src/account { Me }
 import ./layout { Doorway, Layout, Shell }
 import ./account_screen
 import ./agenda_screen
+import ./days_away_screen
 import ./handover_screen
 import ./handovers_screen
 import ./people_screen

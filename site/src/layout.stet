@@ -60,6 +60,7 @@ pub view Shell(children: view()) in Layout {
         if @me.is_admin {
           <NavLink to="/handovers"><Icon name={icons.factory}/>"All handovers"</NavLink>
         }
+        <NavLink to="/away"><Icon name={icons.calendar_off}/>"Days away"</NavLink>
         if @me.is_staff {
           <NavLink to="/people"><Icon name={icons.contact}/>"People"</NavLink>
         }
