@@ -5,9 +5,9 @@ import time { Date }
 import server/backend { User }
 import server/members { Members }
 import server/private_rows { Private }
-import ../share/away { DaysAway, Stretch }
+import ../share/away { Away, DaysAway, Stretch }
 import ./account
-import ./forecast_rules { has_left }
+import ./forecast_rules { away_of, has_left }
 import ./progress
 import ./roles { Role }
 import ./state { Handover, State, Task }
@@ -243,6 +243,7 @@ pub spec fn saved_days(db: State, person_id: Str) -> [Stretch] {
 pub fn days_away(db: State, user: User, person_id: Str) -> DaysAway {
   proved require may_see_days(db, user, person_id)
   claim result.person_id == person_id and result.stretches == saved_days(db, person_id)
+  claim result.name == (db.names.row(person_id) else "")
 
   var stretches = List<Stretch>()
   if db.days_away.get(person_id) is some(stored) {
@@ -250,6 +251,17 @@ pub fn days_away(db: State, user: User, person_id: Str) -> DaysAway {
   }
 
   DaysAway { person_id, name: account.name_of(db, person_id), stretches }
+}
+
+// Whoever may see a task may see the days away that its forecast depends on.
+pub fn away_for(db: State, user: User, engineer_id: Str, task: Task, handover: Handover) -> Away {
+  proved require db.handovers.row(engineer_id) == handover
+    and any id: Text { identical(some(task), listed_as(db, user, engineer_id, id)) }
+  claim result == away_of(db, engineer_id, task, handover)
+
+  engineer = days_away(db, user, engineer_id)
+  if progress.is_vacant(db, task, handover) { return Away { engineer, successor: none } }
+  Away { engineer, successor: days_away(db, user, task.successor_id) }
 }
 
 // The ids of everyone whose days away the user may see.

@@ -87,7 +87,7 @@ fn next_entries(task: Progress, today: Date) -> List<Entry> {
   on_their_own = task.entries.first_where(entry => {
     entry.kind is :routine
       and entry.date >= today
-      and entry.standing is :successors_own | :too_late | :unattended
+      and entry.standing is :successors_own | :too_late | :unattended | :away(_)
   })
 
   if on_their_own is some(entry) { [copy entry] } else { [] }

@@ -1,5 +1,6 @@
 // When a task will be handed over, or how far it falls short.
 import time { Date }
+import ../share/away { Away }
 import ../share/outlook { Outlook }
 import ../share/stages { stage_count }
 import ./forecast_rules { follows_attempts, same_dates, sign_off_dates, usable_dates }
@@ -7,16 +8,26 @@ import ./logbook { Logbook, is_rising }
 
 // The dates on which the learner can still pass a stage before the engineer leaves, from the first.
 // One that has gone by isn't counted on, since it may have been missed.
-pub fn chances(logbook: Logbook, learner_id: Str, today: Date, last_day: Date) -> List<Date> {
+pub fn chances(
+  logbook: Logbook,
+  learner_id: Str,
+  today: Date,
+  last_day: Date,
+  away: Away,
+) -> List<Date> {
   claim every date: Date {
-    result.has(date) == (today <= date <= last_day and logbook.is_open(learner_id, date))
+    result.has(date)
+      == (today <= date <= last_day
+        and logbook.is_open(learner_id, date)
+        and not away.rules_out(date))
   }
 
   claim is_rising(result)
-  spec usable = usable_dates(logbook, learner_id, today, last_day)
+  spec usable = usable_dates(logbook, learner_id, today, last_day, away)
   claim if logbook.sign_off_count(learner_id) < 3 { result == usable }
 
-  dates = logbook.open_dates(learner_id).filter(date => today <= date <= last_day)
+  dates = logbook.open_dates(learner_id)
+    .filter(date => today <= date <= last_day and away.who(date) is none)
   prove if logbook.sign_off_count(learner_id) < 3 { dates == usable } by {
     same_dates(dates, usable)
   }
@@ -24,9 +35,15 @@ pub fn chances(logbook: Logbook, learner_id: Str, today: Date, last_day: Date) -
   dates
 }
 
-pub fn outlook_for(logbook: Logbook, learner_id: Str, today: Date, last_day: Date) -> Outlook {
+pub fn outlook_for(
+  logbook: Logbook,
+  learner_id: Str,
+  today: Date,
+  last_day: Date,
+  away: Away,
+) -> Outlook {
   spec needed = stage_count - logbook.stages_passed(learner_id)
-  spec available = chances(logbook, learner_id, today, last_day)
+  spec available = chances(logbook, learner_id, today, last_day, away)
   claim match result {
     :handed_over(on) => needed <= 0 and on == logbook.sign_off_dates(learner_id)[stage_count - 1]
     :on_track(on, spare) =>
@@ -35,23 +52,25 @@ pub fn outlook_for(logbook: Logbook, learner_id: Str, today: Date, last_day: Dat
     :vacant(_) => false
   }
 
-  claim forecast_rules.is_outlook_for(result, logbook, learner_id, today, last_day)
+  claim forecast_rules.is_outlook_for(result, logbook, learner_id, today, last_day, away)
 
   // She's never told to count on a day that has gone, or on which she'll have left.
   claim if result is :on_track(on, _) { today <= on <= last_day and logbook.record_on(on) is none }
+  claim if result is :on_track(on, _) { not away.rules_out(on) }
 
   sign_offs = logbook.sign_off_dates(learner_id)
   proof same_dates(sign_offs, sign_off_dates(logbook, learner_id))
   if sign_offs.size >= stage_count { return :handed_over(sign_offs[stage_count - 1]) }
 
   stages_left = stage_count - sign_offs.size
-  dates = chances(logbook, learner_id, today, last_day)
+  dates = chances(logbook, learner_id, today, last_day, away)
   if dates.size < stages_left { return :short(stages_left - dates.size) }
   :on_track(dates[stages_left - 1], dates.size - stages_left)
 }
 
-// The count is what she has to act on. Another occasion, on any free day that's left, makes up for
-// exactly one that's missing. So that many rehearsals are enough, and fewer aren't.
+// The count is what she has to act on. Another occasion, on any free day that's left when nobody
+// is away, makes up for exactly one that's missing. So that many rehearsals are enough, and fewer
+// aren't.
 pub proof fn an_occasion_makes_up_one(
   before: Logbook,
   after: Logbook,
@@ -59,6 +78,7 @@ pub proof fn an_occasion_makes_up_one(
   learner_id: Text,
   today: Date,
   last_day: Date,
+  away: Away,
 ) {
   require not before.occasions.has(date) and after.is_unrecorded(date)
   require every other: Date {
@@ -66,11 +86,12 @@ pub proof fn an_occasion_makes_up_one(
   }
 
   require today <= date <= last_day and follows_attempts(before, learner_id, date)
-  claim outlook_for(after, learner_id, today, last_day).missing()
-    == max(0, outlook_for(before, learner_id, today, last_day).missing() - 1)
+  require not away.rules_out(date)
+  claim outlook_for(after, learner_id, today, last_day, away).missing()
+    == max(0, outlook_for(before, learner_id, today, last_day, away).missing() - 1)
 
-  had = usable_dates(before, learner_id, today, last_day)
-  has = usable_dates(after, learner_id, today, last_day)
+  had = usable_dates(before, learner_id, today, last_day, away)
+  has = usable_dates(after, learner_id, today, last_day, away)
   same_dates(sign_off_dates(before, learner_id), sign_off_dates(after, learner_id))
   at = has.find(date) else return
   same_dates(had, has[..at] + has[at + 1..])

@@ -1,8 +1,14 @@
 import ./helpers { day }
+import ../share/away { DaysAway }
 import ../share/stages { Outcome }
 
 const today = day("2027-03-01")
 const last_day = day("2027-10-29")
+
+const nobody_away = Away {
+  engineer: DaysAway { person_id: "marta", name: "Marta", stretches: [] },
+  successor: none,
+}
 
 fn logbook_with(dates: [Str]) -> Logbook {
   var logbook = Logbook {}
@@ -11,7 +17,7 @@ fn logbook_with(dates: [Str]) -> Logbook {
 }
 
 fn outlook_with(dates: [Str]) -> Outlook {
-  outlook_for(logbook_with(dates), "sam", today, last_day)
+  outlook_for(logbook_with(dates), "sam", today, last_day, nobody_away)
 }
 
 test "a task is short by the occasions that it lacks" {
@@ -33,14 +39,15 @@ test "a task is handed over on the third of its dates, in whatever order they we
 test "a stage that's passed needs no date, but only for whoever passed it" {
   var logbook = logbook_with(["2027-03-01", "2027-04-01", "2027-05-01"])
   logbook.record("sam", today, :passed, "")
-  expect outlook_for(logbook, "sam", today, last_day) == :on_track(day("2027-05-01"), 0)
-  expect outlook_for(logbook, "bo", today, last_day) == :short(1)
+  expect outlook_for(logbook, "sam", today, last_day, nobody_away)
+    == :on_track(day("2027-05-01"), 0)
+  expect outlook_for(logbook, "bo", today, last_day, nobody_away) == :short(1)
 }
 
 test "once the last day has gone, every stage that's left is missing" {
   var logbook = logbook_with(["2027-03-01", "2027-04-01", "2027-11-01"])
   logbook.record("sam", today, :passed, "")
-  expect outlook_for(logbook, "sam", day("2027-10-30"), last_day) == :short(2)
+  expect outlook_for(logbook, "sam", day("2027-10-30"), last_day, nobody_away) == :short(2)
 }
 
 type Offset = Int where -6 <= it <= 6
@@ -72,7 +79,7 @@ test "the outlook is what happens if every occasion goes well" (
   }
 
   (passed, latest) = live_through(logbook, from_today(leaves_in))
-  match outlook_for(logbook, "sam", today, from_today(leaves_in)) {
+  match outlook_for(logbook, "sam", today, from_today(leaves_in), nobody_away) {
     :short(missing) => expect passed + missing == 3 and missing > 0
     :on_track(on, _) | :handed_over(on) => expect passed == 3 and latest == on
     :vacant(_) => panic("Sam hasn't left")

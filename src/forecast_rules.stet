@@ -2,8 +2,10 @@
 // the code that they judge they call just `Handover.today`, which is only tested.
 import time { Date }
 import server/members { Members }
+import ../share/away { Away, DaysAway }
 import ../share/outlook { Outlook }
 import ../share/stages { Stage }
+import ./access { saved_days }
 import ./logbook { Logbook, is_rising }
 import ./progress { Entry, Progress }
 import ./roles { Role }
@@ -16,14 +18,15 @@ pub spec fn is_outlook_of(
   handover: Handover,
   today: Date,
   can_sign_off: Bool,
+  away: Away,
 ) -> Bool {
   passed = sign_off_dates(task.logbook, task.successor_id).size
   if has_left(db, task, handover) {
-    dates_left = unrecorded_dates(task.logbook, today, handover.last_day)
+    dates_left = unrecorded_dates(task.logbook, today, handover.last_day, away)
     outlook is :vacant(missing)
       and missing == if can_sign_off { max(0, 3 - dates_left.size) } else { 3 }
   } else if can_sign_off or passed >= 3 {
-    is_outlook_for(outlook, task.logbook, task.successor_id, today, handover.last_day)
+    is_outlook_for(outlook, task.logbook, task.successor_id, today, handover.last_day, away)
   } else {
     outlook is :short(missing) and missing == 3 - passed
   }
@@ -40,15 +43,32 @@ pub spec fn has_left(db: State, task: Task, handover: Handover) -> Bool {
     and handover.today(left_at) <= handover.last_day
 }
 
+// For a task that needs a new successor, only her days away matter.
+pub spec fn away_of(db: State, engineer_id: Str, task: Task, handover: Handover) -> Away {
+  Away {
+    engineer: days_of(db, engineer_id),
+    successor: if has_left(db, task, handover) { none } else { days_of(db, task.successor_id) },
+  }
+}
+
+pub spec fn days_of(db: State, person_id: Str) -> DaysAway {
+  DaysAway {
+    person_id,
+    name: db.names.row(person_id) else "",
+    stretches: saved_days(db, person_id),
+  }
+}
+
 pub spec fn is_outlook_for(
   outlook: Outlook,
   logbook: Logbook,
   learner_id: Str,
   today: Date,
   last_day: Date,
+  away: Away,
 ) -> Bool {
   sign_offs = sign_off_dates(logbook, learner_id)
-  usable = usable_dates(logbook, learner_id, today, last_day)
+  usable = usable_dates(logbook, learner_id, today, last_day, away)
   needed = 3 - sign_offs.size
   match outlook {
     :handed_over(on) => needed <= 0 and on == sign_offs[2]
@@ -67,10 +87,13 @@ pub spec fn is_plan_of(
   handover: Handover,
   today: Date,
   can_sign_off: Bool,
+  away: Away,
 ) -> Bool {
   shown.stages_passed == stages_kept(db, task, handover)
     and shown.entries.map(entry => entry.date) == all_dates(task.logbook)
-    and every entry in shown.entries { is_entry_of(entry, db, task, handover, today, can_sign_off) }
+    and every entry in shown.entries {
+      is_entry_of(entry, db, task, handover, today, can_sign_off, away)
+    }
 }
 
 pub spec fn is_entry_of(
@@ -80,6 +103,7 @@ pub spec fn is_entry_of(
   handover: Handover,
   today: Date,
   can_sign_off: Bool,
+  away: Away,
 ) -> Bool {
   opaque
 
@@ -90,7 +114,7 @@ pub spec fn is_entry_of(
     and shows_record(entry, task.logbook)
     and plans_stage(
       entry,
-      dates_to_plan(db, task, handover, today, can_sign_off),
+      dates_to_plan(db, task, handover, today, can_sign_off, away),
       stages_kept(db, task, handover),
     )
     and entry.is_due == is_due
@@ -107,13 +131,14 @@ pub spec fn dates_to_plan(
   handover: Handover,
   today: Date,
   can_sign_off: Bool,
+  away: Away,
 ) -> [Date] {
   if not can_sign_off {
     []
   } else if has_left(db, task, handover) {
-    unrecorded_dates(task.logbook, today, handover.last_day)
+    unrecorded_dates(task.logbook, today, handover.last_day, away)
   } else if task.logbook.sign_off_count(task.successor_id) < 3 {
-    usable_dates(task.logbook, task.successor_id, today, handover.last_day)
+    usable_dates(task.logbook, task.successor_id, today, handover.last_day, away)
   } else {
     []
   }
@@ -159,26 +184,37 @@ pub spec fn sign_off_dates(logbook: Logbook, learner_id: Str) -> [Date] {
   all_dates(logbook).filter(date => logbook.is_signed_off(learner_id, date))
 }
 
-pub spec fn unrecorded_dates(logbook: Logbook, today: Date, last_day: Date) -> [Date] {
+// These leave out the days on which someone is away.
+pub spec fn unrecorded_dates(logbook: Logbook, today: Date, last_day: Date, away: Away) -> [Date] {
   claim is_rising(result)
   claim every date: Date {
-    result.has(date) == (today <= date <= last_day and logbook.is_unrecorded(date))
+    result.has(date)
+      == (today <= date <= last_day and logbook.is_unrecorded(date) and not away.rules_out(date))
   }
 
-  all_dates(logbook).filter(date => today <= date <= last_day and logbook.is_unrecorded(date))
+  all_dates(logbook).filter(
+    date => today <= date <= last_day and logbook.is_unrecorded(date) and not away.rules_out(date)
+  )
 }
 
 // These are all the unrecorded dates, unless the clock has been put back to before an attempt.
-pub spec fn usable_dates(logbook: Logbook, learner_id: Str, today: Date, last_day: Date) -> [Date] {
+pub spec fn usable_dates(
+  logbook: Logbook,
+  learner_id: Str,
+  today: Date,
+  last_day: Date,
+  away: Away,
+) -> [Date] {
   claim is_rising(result)
   claim every date: Date {
     result.has(date)
       == (today <= date <= last_day
         and logbook.is_unrecorded(date)
+        and not away.rules_out(date)
         and follows_attempts(logbook, learner_id, date))
   }
 
-  unrecorded_dates(logbook, today, last_day)
+  unrecorded_dates(logbook, today, last_day, away)
     .filter(date => follows_attempts(logbook, learner_id, date))
 }
 

@@ -53,9 +53,10 @@ pub fn describe(
   (today, last_day) = (handover.today(now), handover.last_day)
   can_sign_off = access.can_sign_off(accounts, engineer_id)
   var tasks = access.tasks(db, user, engineer_id).map((id, task) => {
-    shown = progress.describe(db, id, task, handover, today, can_sign_off)
+    away = access.away_for(db, user, engineer_id, task, handover)
+    shown = progress.describe(db, id, task, handover, today, can_sign_off, away)
     proof view_rules.described_copy_is_true(
-      shown, db, accounts, user, now, engineer_id, task, handover, can_sign_off,
+      shown, db, accounts, user, now, engineer_id, task, handover, can_sign_off, away,
     )
     shown
   })

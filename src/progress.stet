@@ -1,6 +1,7 @@
 // A task as the screens show it: how far its successor has come, and what each date is for.
 import calls
 import time { Date }
+import ../share/away { Away }
 import ../share/outlook { Outlook }
 import ../share/stages { Kind, Outcome, Stage, stage_count }
 import ./account
@@ -30,11 +31,12 @@ pub type Standing =
   | recorded(Result)
   | overdue  // It has gone by, and could still be recorded.
   | planned(Stage)
-  | spare           // It's there in case an earlier one doesn't go well.
-  | unattended      // It's still to come, but the engineer can no longer sign off.
-  | too_late        // It's after the last day.
-  | successors_own  // The task has been handed over.
-  | passed_over     // It wasn't recorded, and the learner has had a go since.
+  | spare             // It's there in case an earlier one doesn't go well.
+  | away(name: Text)  // It isn't counted on, but can be recorded if they came in after all.
+  | unattended        // It's still to come, but the engineer can no longer sign off.
+  | too_late          // It's after the last day.
+  | successors_own    // The task has been handed over.
+  | passed_over       // It wasn't recorded, and the learner has had a go since.
 
 // `is_current` is false if it's about someone who is no longer the task's successor.
 pub data Result { learner: Text, is_current: Bool, stage: Stage, outcome: Outcome, remark: Text }
@@ -59,15 +61,16 @@ pub fn describe(
   handover: Handover,
   today: Date,
   can_sign_off: Bool,
+  away: Away,
 ) -> Progress {
   claim result.id == id and result.successor_id == task.successor_id
-  claim is_outlook_of(result.outlook, db, task, handover, today, can_sign_off)
-  claim is_plan_of(result, db, task, handover, today, can_sign_off)
+  claim is_outlook_of(result.outlook, db, task, handover, today, can_sign_off, away)
+  claim is_plan_of(result, db, task, handover, today, can_sign_off, away)
 
-  calendar = calendar_of(db, task, handover, today, can_sign_off)
+  calendar = calendar_of(db, task, handover, today, can_sign_off, away)
   dates = task.logbook.dates()
   proof same_dates(dates, all_dates(task.logbook))
-  entries = dates.map(date => calendar.entry(db, task, handover, today, can_sign_off, date))
+  entries = dates.map(date => calendar.entry(db, task, handover, today, can_sign_off, away, date))
 
   Progress {
     id,
@@ -107,10 +110,11 @@ spec fn Calendar.is_of(
   handover: Handover,
   today: Date,
   can_sign_off: Bool,
+  away: Away,
 ) -> Bool {
   (logbook, learner_id) = (task.logbook, task.successor_id)
   @stages_passed == stages_kept(db, task, handover)
-    and @chances == dates_to_plan(db, task, handover, today, can_sign_off)
+    and @chances == dates_to_plan(db, task, handover, today, can_sign_off, away)
     and (@today, @last_day) == (today, handover.last_day)
     and (@outlook is :vacant(_)) == has_left(db, task, handover)
     and (@outlook is :vacant(_) or @latest_attempt == logbook.latest_attempt(learner_id))
@@ -122,19 +126,20 @@ fn calendar_of(
   handover: Handover,
   today: Date,
   can_sign_off: Bool,
+  away: Away,
 ) -> Calendar {
-  claim is_outlook_of(result.outlook, db, task, handover, today, can_sign_off)
-  claim result.is_of(db, task, handover, today, can_sign_off)
+  claim is_outlook_of(result.outlook, db, task, handover, today, can_sign_off, away)
+  claim result.is_of(db, task, handover, today, can_sign_off, away)
 
   (logbook, learner_id, last_day) = (task.logbook, task.successor_id, handover.last_day)
   proof same_dates(logbook.sign_off_dates(learner_id), sign_off_dates(logbook, learner_id))
   if not is_vacant(db, task, handover) {
-    return calendar_for(logbook, learner_id, today, last_day, can_sign_off)
+    return calendar_for(logbook, learner_id, today, last_day, can_sign_off, away)
   }
 
-  afresh = calendar_for(logbook.unrecorded_part(), learner_id, today, last_day, can_sign_off)
+  afresh = calendar_for(logbook.unrecorded_part(), learner_id, today, last_day, can_sign_off, away)
   if can_sign_off {
-    proof same_dates(afresh.chances, unrecorded_dates(logbook, today, last_day))
+    proof same_dates(afresh.chances, unrecorded_dates(logbook, today, last_day, away))
   }
 
   Calendar { ..afresh, outlook: :vacant(afresh.outlook.missing()) }
@@ -146,6 +151,7 @@ fn calendar_for(
   today: Date,
   last_day: Date,
   can_sign_off: Bool,
+  away: Away,
 ) -> Calendar {
   stages_passed = logbook.stages_passed(learner_id)
   is_stalled = not can_sign_off and stages_passed < stage_count
@@ -153,11 +159,15 @@ fn calendar_for(
     outlook: if is_stalled {
       :short(stage_count - stages_passed)
     } else {
-      forecast.outlook_for(logbook, learner_id, today, last_day)
+      forecast.outlook_for(logbook, learner_id, today, last_day, away)
     },
     stages_passed,
     latest_attempt: logbook.latest_attempt(learner_id),
-    chances: if is_stalled { [] } else { forecast.chances(logbook, learner_id, today, last_day) },
+    chances: if is_stalled {
+      []
+    } else {
+      forecast.chances(logbook, learner_id, today, last_day, away)
+    },
     today,
     last_day,
   }
@@ -170,16 +180,17 @@ fn Calendar.entry(
   handover: Handover,
   today: Date,
   can_sign_off: Bool,
+  away: Away,
   date: Date,
 ) -> Entry {
-  proved require @is_of(db, task, handover, today, can_sign_off)
+  proved require @is_of(db, task, handover, today, can_sign_off, away)
     and task.logbook.occasions.has(date)
-  claim result.date == date and is_entry_of(result, db, task, handover, today, can_sign_off)
+  claim result.date == date and is_entry_of(result, db, task, handover, today, can_sign_off, away)
 
   occasion = task.logbook.occasions[date]
   standing: Standing = match occasion.record {
     some(record) => :recorded(result_of(db, task, handover, record))
-    none => @standing_of(date)
+    none => @standing_of(date, can_sign_off, away)
   }
 
   // If today's occasion can be used, it's the first that can, so it's never a spare.
@@ -187,11 +198,11 @@ fn Calendar.entry(
   is_due = can_sign_off
     and @outlook is not :vacant(_)
     and date <= today
-    and standing is :overdue | :planned(_)
+    and standing is :overdue | :planned(_) | :away(_)
   Entry { date, kind: occasion.kind, standing, is_due, can_undo: task.logbook.may_undo(date) }
 }
 
-fn Calendar.standing_of(self, date: Date) -> Standing {
+fn Calendar.standing_of(self, date: Date, can_sign_off: Bool, away: Away) -> Standing {
   if @chances.find(date) is some(position) {
     stage = Stage.all.get(@stages_passed + position) else return :spare
     return :planned(stage)
@@ -200,5 +211,6 @@ fn Calendar.standing_of(self, date: Date) -> Standing {
   if @latest_attempt is some(latest) and date < latest { return :passed_over }
   if @stages_passed >= stage_count { return :successors_own }
   if date > @last_day { return :too_late }
-  if date < @today { :overdue } else { :unattended }
+  if date >= @today and not can_sign_off { return :unattended }
+  if away.who(date) is some(name) { :away(name) } else { :overdue }
 }

@@ -14,7 +14,9 @@ export query suggest(user: User, db: State, now: Now, task_id: Text) -> List<Dat
   task = access.own_task(db, user, task_id)
   handover = access.own_handover(db, user)
   (today, last_day) = (handover.today(now), handover.last_day)
-  wanted = max(1, forecast.outlook_for(task.logbook, task.successor_id, today, last_day).missing())
+  away = access.away_for(db, user, user.id, task, handover)
+  outlook = forecast.outlook_for(task.logbook, task.successor_id, today, last_day, away)
+  wanted = max(1, outlook.missing())
 
   var busy = Set<Date>()
   for _, other in access.tasks(db, user, user.id) {

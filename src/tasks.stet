@@ -65,9 +65,10 @@ pub fn page_of(db: State, accounts: Members, user: User, now: Moment, id: Str) -
   handover = access.handover(db, user, engineer_id)
   (today, last_day) = (handover.today(now), handover.last_day)
   can_sign_off = access.can_sign_off(accounts, engineer_id)
-  shown = progress.describe(db, id, task, handover, today, can_sign_off)
+  away = access.away_for(db, user, engineer_id, task, handover)
+  shown = progress.describe(db, id, task, handover, today, can_sign_off, away)
   proof view_rules.described_copy_is_true(
-    shown, db, accounts, user, now, engineer_id, task, handover, can_sign_off,
+    shown, db, accounts, user, now, engineer_id, task, handover, can_sign_off, away,
   )
   TaskPage {
     progress: shown,

@@ -2,10 +2,12 @@
 import time { Date }
 import server/backend { User }
 import server/members { Members }
+import ../share/away { Away, falls_in }
 import ../share/outlook { Outlook }
 import ./access
 import ./forecast_rules {
-  is_in_post, is_outlook_of, same_dates, sign_off_dates, unrecorded_dates, usable_dates,
+  away_of, has_left, is_in_post, is_outlook_of, same_dates, sign_off_dates, unrecorded_dates,
+  usable_dates,
 }
 import ./handovers { Overview }
 import ./progress { Entry, Progress }
@@ -27,9 +29,12 @@ pub spec fn is_true_view(
   handover = db.handovers.row(stored.owner) else return false
   sees_everything = access.may_see_all(user, stored.owner)
   can_sign_off = is_in_post(accounts, stored.owner)
+  away = away_of(db, stored.owner, task, handover)
 
-  is_outlook_of(shown.outlook, db, task, handover, handover.today(now), can_sign_off)
+  is_outlook_of(shown.outlook, db, task, handover, handover.today(now), can_sign_off, away)
     and (can_sign_off or plans_nothing(shown))
+    and spares_days_away(shown, db, stored.owner)
+    and (has_left(db, task, handover) or spares_days_away(shown, db, task.successor_id))
     and (sees_everything or (task.successor_id == user.id and has_only_own_records(shown, task)))
 }
 
@@ -37,6 +42,13 @@ pub spec fn is_true_view(
 spec fn plans_nothing(shown: Progress) -> Bool {
   shown.outlook is not :on_track(_, _)
     and every entry in shown.entries { entry.standing is not :planned(_) and not entry.is_due }
+}
+
+// No stage is planned for a day on which this person is away.
+spec fn spares_days_away(shown: Progress, db: State, person_id: Str) -> Bool {
+  every entry in shown.entries {
+    entry.standing is not :planned(_) or not falls_in(entry.date, access.saved_days(db, person_id))
+  }
 }
 
 spec fn has_only_own_records(shown: Progress, task: Task) -> Bool {
@@ -113,18 +125,22 @@ pub proof fn copy_has_same_outlook(
   handover: Handover,
   today: Date,
   can_sign_off: Bool,
+  away: Away,
 ) {
   require access.is_copy_of(task, saved)
-  claim is_outlook_of(outlook, db, task, handover, today, can_sign_off)
-    == is_outlook_of(outlook, db, saved, handover, today, can_sign_off)
+  claim is_outlook_of(outlook, db, task, handover, today, can_sign_off, away)
+    == is_outlook_of(outlook, db, saved, handover, today, can_sign_off, away)
 
   (part, whole, learner_id, last_day) =
     (task.logbook, saved.logbook, saved.successor_id, handover.last_day)
   same_dates(sign_off_dates(part, learner_id), sign_off_dates(whole, learner_id))
-  same_dates(unrecorded_dates(part, today, last_day), unrecorded_dates(whole, today, last_day))
   same_dates(
-    usable_dates(part, learner_id, today, last_day),
-    usable_dates(whole, learner_id, today, last_day),
+    unrecorded_dates(part, today, last_day, away),
+    unrecorded_dates(whole, today, last_day, away),
+  )
+  same_dates(
+    usable_dates(part, learner_id, today, last_day, away),
+    usable_dates(whole, learner_id, today, last_day, away),
   )
 }
 
@@ -143,8 +159,15 @@ pub proof fn views_agree(
   claim if ones.id == others.id { ones.outlook == others.outlook }
 }
 
-proof fn nothing_is_planned(entry: Entry, db: State, task: Task, handover: Handover, today: Date) {
-  require forecast_rules.is_entry_of(entry, db, task, handover, today, false)
+proof fn nothing_is_planned(
+  entry: Entry,
+  db: State,
+  task: Task,
+  handover: Handover,
+  today: Date,
+  away: Away,
+) {
+  require forecast_rules.is_entry_of(entry, db, task, handover, today, false, away)
   claim entry.standing is not :planned(_) and not entry.is_due
 
   if entry.standing is :planned(stage) { prove entry.standing == :planned(stage) }
@@ -161,17 +184,27 @@ pub proof fn described_copy_is_true(
   task: Task,
   handover: Handover,
   can_sign_off: Bool,
+  away: Away,
 ) {
   require can_sign_off == is_in_post(accounts, engineer_id)
   require identical(some(task), access.listed_as(db, user, engineer_id, shown.id))
   require db.handovers.row(engineer_id) == handover
-  require is_outlook_of(shown.outlook, db, task, handover, handover.today(now), can_sign_off)
-  require forecast_rules.is_plan_of(shown, db, task, handover, handover.today(now), can_sign_off)
+  require away == away_of(db, engineer_id, task, handover)
+  require is_outlook_of(shown.outlook, db, task, handover, handover.today(now), can_sign_off, away)
+  require forecast_rules.is_plan_of(
+    shown,
+    db,
+    task,
+    handover,
+    handover.today(now),
+    can_sign_off,
+    away,
+  )
   claim is_true_view(shown, db, accounts, user, now)
 
   if not can_sign_off {
     prove every entry in shown.entries { entry.standing is not :planned(_) } by {
-      nothing_is_planned(entry, db, task, handover, handover.today(now))
+      nothing_is_planned(entry, db, task, handover, handover.today(now), away)
     }
   }
 
@@ -184,6 +217,7 @@ pub proof fn described_copy_is_true(
       handover,
       handover.today(now),
       can_sign_off,
+      away,
     )
   }
 }

@@ -48,7 +48,7 @@ view AppointmentCard(appointment: Appointment) {
       <a class="title" href="/tasks/{appointment.task_id}">{appointment.title}</a>
       match appointment.standing {
         :planned(stage) => <p class="stage"><StageIcon stage={stage}/>{stage.label}</p>
-        :too_late | :unattended => <p class="stage unready">
+        :too_late | :unattended | :away(_) => <p class="stage unready">
           <Icon name={icons.triangle_alert}/>{standings.words(appointment.standing)}
         </p>
         else => <p class="stage"><Icon name={icons.circle_check}/>"It's yours now"</p>

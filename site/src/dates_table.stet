@@ -80,7 +80,12 @@ view Actions(page: TaskPage, entry: Entry, on.record: Recording, on.move) {
   }
 
   if entry.is_due and recording_of(page.progress, entry.date) is some(recording) {
-    <button class="small primary" aria-label="Record {@day}" on.click={on.record(recording)}>
+    <button
+      class="small"
+      class.primary={standings.awaits_record(entry)}
+      aria-label="Record {@day}"
+      on.click={on.record(recording)}
+    >
       "Record"
     </button>
   }

@@ -39,6 +39,7 @@ view StretchForm(me: Me) {
   <form
     class="card"
     on.submit={
+      // allow(unchecked-edit): This adds a stretch, so it replaces nothing.
       await Server.days_away.add(form)
       form.reset()
     }

@@ -7,6 +7,7 @@ import ../../share/stages { Outcome, Remark, Stage }
 import ../../src/progress { Progress }
 import ../../src/records { Attempt }
 import ./layout { FormButtons, FormDialog }
+import ./standings { awaits_record }
 
 // This is fixed when the dialog opens, so the stage can't change while she's deciding. `earlier` is
 // a date before this one that's still unrecorded.
@@ -19,7 +20,7 @@ pub fn recording_of(task: Progress, date: Date) -> Recording? {
     attempt: Attempt { task_id: task.id, date, learner_id: task.successor_id, stage },
     title: task.title,
     learner: task.successor,
-    earlier: task.entries.first_where(entry => entry.is_due and entry.date < date)?.date,
+    earlier: task.entries.first_where(entry => awaits_record(entry) and entry.date < date)?.date,
   }
 }
 

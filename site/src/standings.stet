@@ -18,6 +18,7 @@ pub fn words(standing: Standing) -> Text {
     :overdue => "Not recorded yet"
     :planned(stage) => "{stage.label}"
     :spare => "Spare"
+    :away(name) => "{name} is away"
     :unattended => "Nobody to sign it off"
     :too_late => "After the last day"
     :successors_own => "After the handover"
@@ -43,3 +44,6 @@ pub fn signed_off(entry: Entry) -> Stage? {
 pub fn entry_for(task: Progress, stage: Stage) -> Entry? {
   task.entries.first_where(entry => signed_off(entry) == stage or entry.standing == :planned(stage))
 }
+
+// A date on a day away can be recorded, but she isn't asked to.
+pub fn awaits_record(entry: Entry) -> Bool { entry.is_due and entry.standing is not :away(_) }

@@ -3,7 +3,7 @@ import locale
 import time { Date }
 import ../../src/progress { Entry, Progress }
 import ./record_dialog { RecordDialog, Recording, recording_of }
-import ./standings
+import ./standings { awaits_record }
 
 const most_upcoming = 3
 
@@ -12,7 +12,7 @@ pub view ToDo(tasks: [Progress], today: Date) {
 
   // A task's occasions have to be recorded in order, so only its first is listed.
   live due = tasks
-    .filter_map(task => some((copy task, try task.entries.first_where(entry => entry.is_due))))
+    .filter_map(task => some((copy task, try task.entries.first_where(awaits_record))))
     .sorted_by(((_, entry)) => entry.date)
   live upcoming = tasks
     .filter(task => task.outlook is not :vacant(_))
@@ -59,7 +59,7 @@ pub view ToDo(tasks: [Progress], today: Date) {
 fn is_lesson(entry: Entry) -> Bool { entry.standing is :planned(_) and not entry.is_due }
 
 view Occasion(task: Progress, entry: Entry, today: Date) {
-  live more_due = task.entries.count(other => other.is_due) - 1
+  live more_due = task.entries.count(awaits_record) - 1
 
   <div>
     <a class="title" href="/tasks/{task.id}">{task.title}</a>
