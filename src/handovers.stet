@@ -5,13 +5,14 @@ import time { Date }
 import tzdata
 import server/backend { Now, Request, Staff, Tx, User }
 import server/members { Members }
+import ../share/away { Stretch }
 import ../share/outlook { Outlook }
 import ./access
 import ./account
 import ./progress { Progress }
 import ./roles { Role }
 import ./schedule
-import ./state { Handover, State, read_with_accounts }
+import ./state { Handover, State, Task, read_with_accounts }
 import ./view_rules { is_part_of, is_true_overview, is_true_view }
 
 pub data Overview {
@@ -23,6 +24,9 @@ pub data Overview {
   last_day: Date,
   zone: Text,
   tasks: List<Progress>,  // those that the user may see, with the most worrying first
+
+  // Hers, and those of these tasks' present successors, by user id.
+  days_away: Map<Text, List<Stretch>>,
 }
 
 export query overview(request: Request, user: User, now: Now, engineer_id: Text) -> Overview {
@@ -52,7 +56,8 @@ pub fn describe(
   handover = access.handover(db, user, engineer_id)
   (today, last_day) = (handover.today(now), handover.last_day)
   can_sign_off = access.can_sign_off(accounts, engineer_id)
-  var tasks = access.tasks(db, user, engineer_id).map((id, task) => {
+  visible = access.tasks(db, user, engineer_id)
+  var tasks = visible.map((id, task) => {
     away = access.away_for(db, user, engineer_id, task, handover)
     shown = progress.describe(db, id, task, handover, today, can_sign_off, away)
     proof view_rules.described_copy_is_true(
@@ -73,7 +78,29 @@ pub fn describe(
     last_day,
     zone: handover.zone,
     tasks,
+    days_away: days_to_shade(db, user, engineer_id, visible, handover),
   }
+}
+
+fn days_to_shade(
+  db: State,
+  user: User,
+  engineer_id: Str,
+  visible: Map<Text, Task>,
+  handover: Handover,
+) -> Map<Text, List<Stretch>> {
+  proved require db.handovers.row(engineer_id) == handover and every id, task in visible {
+    identical(some(task), access.listed_as(db, user, engineer_id, id))
+  }
+
+  var by_person = Map<Text, List<Stretch>>()
+  for _, task in visible {
+    away = access.away_for(db, user, engineer_id, task, handover)
+    by_person[engineer_id] = away.engineer.stretches
+    if away.successor is some(theirs) { by_person[theirs.person_id] = theirs.stretches }
+  }
+
+  by_person
 }
 
 // Leaves out the dates that a timeline has no place for.

@@ -2,9 +2,10 @@
 import calls { Edit }
 import test_tabs { BrowserTab, css }
 import server/scenarios
-import ./helpers { busy_plant, day, new_plant }
+import ./helpers { busy_plant, day, going_away, new_plant }
 import ./main { play }
 import ./handovers
+import ./people { invited }
 import ./rehearsals
 
 with scenarios, test_tabs
@@ -56,6 +57,36 @@ test "a mark is drawn at its date, and a bar runs from the first stage to the ha
 
     expect style_of(tab, css(".bar")) == "left: 1%; width: 62%;"
     expect style_of(tab, css(".today")) == "left: 1%;"
+  })
+}
+
+test "her days away are shaded on every row, and a successor's on their own" {
+  play(() => {
+    (plant, (jonas, jonas_id)) = (new_plant(), invited("Jonas"))
+    _ = plant.marta.send(
+      Server.handovers.move_last_day(Edit.of(day("2027-10-29"), day("2027-04-19")))
+    )
+    _ = plant.add_task("Boiler", "", :once)
+    _ = plant.add_task("Pumps", "2027-03-03", :once, successor_id: jonas_id)
+    plant.marta.send(going_away(plant.marta_id, "2027-03-11", "2027-03-15"))
+    for (first, last) in [
+      ("2027-02-20", "2027-03-01"), ("2027-04-18", "2027-05-01"), ("2027-04-20", "2027-04-21"),
+    ] {
+      plant.sam.send(going_away(plant.sam_id, first, last))
+    }
+
+    tab = plant.marta.open_tab("/")
+    expect tab.count(css("li .away")) == 4
+    for (row, label, style) in [
+      (1, "Marta is away, Mar 11, 2027 to Mar 15, 2027", "left: 20%; width: 10%;"),
+      (2, "Marta is away, Mar 11, 2027 to Mar 15, 2027", "left: 20%; width: 10%;"),
+      (1, "Sam is away, Feb 20, 2027 to Mar 1, 2027", "left: 0%; width: 2%;"),
+      (1, "Sam is away, Apr 18, 2027 to May 1, 2027", "left: 96%; width: 4%;"),
+    ] {
+      expect style_of(tab, css("li:nth-child({row}) .away[aria-label='{label}']")) == style
+    }
+
+    expect [plant.sam, jonas].map(it => it.open_tab("/").count(css("li .away"))) == [3, 1]
   })
 }
 

@@ -30,7 +30,7 @@ view AgendaScreen() at "/dates" in Shell {
   for handover in @agenda.handovers {
     <section>
       <h2>"Taking over from {handover.engineer}"</h2>
-      <Timeline tasks={handover.tasks} today={handover.today} last_day={handover.last_day}/>
+      <Timeline overview={handover} tasks={handover.tasks}/>
     </section>
   }
 }

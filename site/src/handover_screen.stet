@@ -76,9 +76,8 @@ view TimelineSection(overview: Overview, edit successor_id: Text) {
       }
     </header>
     <Timeline
+      overview={overview}
       tasks={if @theirs.is_empty() { overview.tasks } else { @theirs }}
-      today={overview.today}
-      last_day={overview.last_day}
       may_rehearse={@may_rehearse}
       on.rehearse={@rehearsing = value}
     />

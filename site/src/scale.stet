@@ -1,5 +1,6 @@
 // Places dates along the timeline, which runs from the first of a month to the last day.
 import time { Date }
+import ../../share/away { Stretch }
 
 pub data Scale { start: Date, last_day: Date }
 
@@ -15,6 +16,12 @@ pub fn Scale.new(dates: [Date], last_day: Date) -> Scale {
 pub fn Scale.start_of(self, date: Date) -> F64 { @percent(date, 0.0) }
 
 pub fn Scale.middle_of(self, date: Date) -> F64 { @percent(date, 0.5) }
+
+// Where a stretch begins and ends, or none if no part of it is on the scale.
+pub fn Scale.span_of(self, stretch: Stretch) -> (F64, F64)? {
+  if stretch.last < @start or stretch.first > @last_day { return none }
+  (max(0.0, @start_of(stretch.first)), min(100.0, @percent(stretch.last, 1.0)))
+}
 
 fn Scale.percent(self, date: Date, part_of_day: F64) -> F64 {
   first = @start.day_number()

@@ -34,6 +34,9 @@ li .beyond {
 .today-flag { top: 0; translate: -50%; padding: 0 .45rem; border-radius: 1rem; background: var(--primary); color: var(--primary-foreground); font-weight: 600 }
 .gridline, .today { inset-block: 0 -1px; border-left: 1px solid var(--border) }
 .today { border-left: 2px solid var(--ring); translate: -1px; opacity: .55 }
+.away { min-width: 2px; background: color-mix(in srgb, var(--warning-mark) 20%, var(--background)) }
+.track .away { inset-block: 0 }
+.legend .away { width: var(--disc); height: var(--disc) }
 
 .bar { top: 50%; translate: 0 -50%; border-top: 4px solid; opacity: .55 }
 .bar.primary { color: var(--primary-text) }

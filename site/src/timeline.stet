@@ -2,27 +2,28 @@
 // date up to the last day, and beyond that an empty ring for each occasion that's missing.
 import locale
 import time { Date }
+import ../../share/away { Stretch }
 import ../../share/stages { Stage, stage_count }
+import ../../src/handovers { Overview }
 import ../../src/progress { Entry, Progress }
 import ./outlooks
 import ./scale { Scale }
 import ./standings { StageIcon }
 
 pub view Timeline(
+  overview: Overview,
   tasks: [Progress],
-  today: Date,
-  last_day: Date,
   may_rehearse: Bool = false,
   on.rehearse: Text,
 ) {
   live first_dates = tasks.filter_map(task => task.entries.first()?.date)
-  live scale = Scale(@first_dates + [today], last_day)
+  live scale = Scale(@first_dates + [overview.today], overview.last_day)
 
   <div class="timeline">
-    <Axis scale={@scale} today={today}/>
+    <Axis scale={@scale} today={overview.today}/>
     <ul>
       for task in tasks {
-        <TaskRow task={task} scale={@scale} today={today}>
+        <TaskRow overview={overview} task={task} scale={@scale}>
           if may_rehearse and task.outlook is :short(_) {
             <button
               class="link"
@@ -58,7 +59,7 @@ view Axis(scale: Scale, today: Date) {
   </div>
 }
 
-view TaskRow(task: Progress, scale: Scale, today: Date, children: view()) {
+view TaskRow(overview: Overview, task: Progress, scale: Scale, children: view()) {
   live missing = task.outlook.missing()
   live tone = outlooks.tone(task.outlook)
 
@@ -68,11 +69,18 @@ view TaskRow(task: Progress, scale: Scale, today: Date, children: view()) {
       <small>{task.successor}</small>
     </div>
     <div class="track">
+      if overview.days_away.get(task.successor_id) is some(theirs) {
+        <Shading name={task.successor} stretches={theirs} scale={scale}/>
+      }
+      // Hers are on top, so that she's named if both are away.
+      if overview.days_away.get(overview.engineer_id) is some(hers) {
+        <Shading name={overview.engineer} stretches={hers} scale={scale}/>
+      }
       for month in scale.months() key month {
         <span class="gridline" style.left="{scale.start_of(month)}%"></span>
       }
-      if today <= scale.last_day {
-        <span class="today" style.left="{scale.middle_of(today)}%"></span>
+      if overview.today <= scale.last_day {
+        <span class="today" style.left="{scale.middle_of(overview.today)}%"></span>
       }
       if bar_of(task, scale) is some((from, to)) {
         <span class="bar {@tone}" style.left="{from}%" style.width="{to - from}%"></span>
@@ -95,6 +103,21 @@ view TaskRow(task: Progress, scale: Scale, today: Date, children: view()) {
       children()
     </div>
   </li>
+}
+
+view Shading(name: Str, stretches: [Stretch], scale: Scale) {
+  for stretch in stretches key (stretch.first, stretch.last) {
+    (from, to) = scale.span_of(stretch) else continue
+    label = "{name} is away, {locale.date(stretch.first)} to {locale.date(stretch.last)}"
+    <span
+      class="away"
+      style.left="{from}%"
+      style.width="{to - from}%"
+      role="img"
+      aria-label={label}
+      data-tip={label}
+    ></span>
+  }
 }
 
 // A bar runs from the first stage to the handover, or off the end if there won't be one.
@@ -138,5 +161,6 @@ view Legend() {
     <span><span class="disc missing"></span>"Missing"</span>
     <span><span class="tick overdue"></span>"Not recorded"</span>
     <span><span class="tick"></span>"Other date"</span>
+    <span><span class="away"></span>"Away"</span>
   </div>
 }
