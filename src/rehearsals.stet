@@ -56,6 +56,14 @@ export mutation add(user: User, edit db: State, edit tx: Tx, task_id: Text, date
   chosen = dates.filter_map(date => date)
   if chosen.is_empty() { fail calls.invalid("Choose a date.") }
   today = handover.today(tx.now)
-  schedule.add_rehearsals(edit task.logbook, task.successor_id, chosen, today, handover.last_day)
+  away = access.away_for(db, user, user.id, task, handover)
+  schedule.add_rehearsals(
+    edit task.logbook,
+    task.successor_id,
+    chosen,
+    today,
+    handover.last_day,
+    away,
+  )
   access.save_own_task(edit db, user, task_id, task)
 }

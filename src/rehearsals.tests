@@ -1,7 +1,8 @@
 import test_tabs { css }
 import server/scenarios
 import ./account { signed_in }
-import ./helpers { day, new_plant }
+import ./agenda
+import ./helpers { day, going_away, new_plant }
 import ./main { play }
 import ./dates
 
@@ -72,6 +73,38 @@ test "rehearsals are all refused if one of them couldn't count" {
 
     expect plant.marta.send(Server.rehearsals.add(drill, [none])) fails e and e.kind is :invalid
     expect plant.progress(drill).entries.size == 1
+  })
+}
+
+test "a new rehearsal is refused on a day away, but any date can be moved there" {
+  play(() => {
+    plant = new_plant()
+    shutdown = plant.add_task("Shutdown", "2027-07-19", :yearly)
+    expect plant.progress(shutdown).outlook == :short(2)
+    plant.marta.send(going_away(plant.marta_id, "2027-07-12", "2027-07-23"))
+    expect plant.progress(shutdown).outlook == :short(3)
+    expect plant.marta.send(Server.rehearsals.add(shutdown, [some(day("2027-07-23"))])) fails e
+      and e.message == "Marta is away on 23 July 2027."
+
+    plant.marta.send(Server.rehearsals.add(shutdown, [some(day("2027-07-26"))]))
+    expect plant.progress(shutdown).outlook == :short(2)
+    plant.marta.send(Server.dates.move(shutdown, day("2027-07-26"), day("2027-07-20")))
+    plant.marta.send(Server.dates.add(shutdown, day("2027-07-21"), :once, false))
+    expect plant.progress(shutdown).outlook == :short(3)
+    expect plant.sam.send(Server.agenda.mine()).appointments.map(it => it.date)
+      == [day("2027-07-19")]
+  })
+}
+
+test "a rehearsal that has already happened can be entered on a day away" {
+  play(() => {
+    plant = new_plant()
+    drill = plant.add_task("Drill", "", :once)
+    plant.sam.send(going_away(plant.sam_id, "2027-02-28", "2027-03-01"))
+    expect plant.marta.send(Server.rehearsals.add(drill, [some(monday)])) fails e
+      and e.message == "Sam is away on 1 March 2027."
+    plant.marta.send(Server.rehearsals.add(drill, [some(day("2027-02-28"))]))
+    plant.sign_off(drill, "2027-02-28", :watch)
   })
 }
 

@@ -2,6 +2,7 @@
 import calls
 import time { Date }
 import zone
+import ../share/away { Away }
 import ../share/repeats { Repeat }
 import ./logbook { Logbook, Occasion }
 
@@ -36,20 +37,29 @@ pub fn add_routine(
   check_size(logbook)
 }
 
-// A rehearsal is only worth arranging if it could count, so any other is refused.
+// A rehearsal is only worth arranging if it could count, so any other is refused. A past one may be
+// on a day away, since people sometimes come in after all.
 pub fn add_rehearsals(
   edit logbook: Logbook,
   learner_id: Str,
   dates: [Date],
   today: Date,
   last_day: Date,
+  away: Away,
 ) {
   claim logbook.has_records_of(old logbook)
+  claim if succeeds {
+    every date in dates { date < today or not away.rules_out(date) }
+  }
 
   for date in dates {
     invariant logbook.has_records_of(old logbook)
 
     check_near(date, today)
+    if date >= today and away.who(date) is some(name) {
+      fail calls.invalid("{name} is away on {in_words(date)}.")
+    }
+
     check_free(logbook, date)
     if date > last_day {
       fail calls.invalid("{in_words(date)} is after your last day.")
