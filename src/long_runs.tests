@@ -4,14 +4,16 @@ import calls { CallError, Edit, Seen }
 import random { Rng }
 import time { Date }
 import server/scenarios { TestClient, kill, start }
+import ../share/away { Stretch }
 import ../share/stages { Outcome, Stage }
 import ./account { signed_in }
 import ./agenda
 import ./dates
+import ./days_away
 import ./handovers
 import ./helpers { day }
 import ./main { play }
-import ./model { Change, Job, Mark, Model, Person, Refusal, TaskChange, engineers, plus }
+import ./model { Absence, Change, Job, Mark, Model, Person, Refusal, TaskChange, engineers, plus }
 import ./people { invited }
 import ./progress { Progress }
 import ./records { Attempt, ShownRecord }
@@ -31,9 +33,11 @@ test "a long run reaches each outlook, and has each call both accepted and refus
   play(() => {
     reached = live_through(1, steps: 600)
     for outlook in ["handed_over", "on_track", "short", "vacant"] { expect reached.has(outlook) }
+    expect reached.has("away")
     for call in [
       "set_left", "set_demoted", "move_last_day", "add_task", "record", "undo", "add_date",
-      "add_rehearsals", "move_date", "remove_date", "reassign", "remove",
+      "add_rehearsals", "move_date", "remove_date", "reassign", "remove", "add_absence",
+      "remove_absence",
     ] {
       expect reached.has("{call} accepted") and reached.has("{call} refused")
     }
@@ -51,6 +55,10 @@ fn live_through(seed: Int, steps: Int) -> Set<Text> {
       12 => {
         kill()
         start([])
+      }
+      13..=22 => {
+        (actor, change) = draw_absence(edit rng, run.model)
+        run.make(actor, change)
       }
       else => {
         (actor, change) = draw_change(edit rng, run.model, remark: "Step {step}")
@@ -125,6 +133,21 @@ fn draw_change(edit rng: Rng, model: Model, remark: Str) -> (Person, Change) {
   (if rng.chance(0.2) { pick(edit rng, Person.all) } else { usual_actor }, change)
 }
 
+fn draw_absence(edit rng: Rng, model: Model) -> (Person, Change) {
+  first = plus(model.utc_date, rng.between(-4, 8))
+  fresh = Absence {
+    person: pick(edit rng, Person.all),
+    first,
+    last: plus(first, rng.between(-1, 5)),
+  }
+
+  recent = model.absences.keys().filter(it => it.last >= plus(model.utc_date, -4))
+  absence = if rng.chance(0.35) { rng.choice(recent) else fresh } else { fresh }
+  actor = if rng.chance(0.4) { pick(edit rng, Person.all) } else { absence.person }
+  removes = rng.chance(if absence == fresh { 0.1 } else { 0.8 })
+  (actor, if removes { :remove_absence(absence) } else { :add_absence(absence) })
+}
+
 fn draw_task_change(edit rng: Rng, model: Model, job: Job, near: Date, remark: Str) -> TaskChange {
   listed = rng.choice(job.dates.keys().filter(date => date <= near)) else near
   due = model.progress(:admin, job).entries.filter(entry => entry.is_due).map(it => it.date)
@@ -175,6 +198,8 @@ fn Run.make(edit self, actor: Person, change: Change) {
 table name_of(change: Change) -> Str {
   :set_left(_, _)                   => "set_left"
   :set_demoted(_, _)                => "set_demoted"
+  :add_absence(_)                   => "add_absence"
+  :remove_absence(_)                => "remove_absence"
   :move_last_day(_)                 => "move_last_day"
   :add_task(_, _)                   => "add_task"
   :edit_task(_, :record(_, _))      => "record"
@@ -199,6 +224,10 @@ fn Run.send(self, client: TestClient, actor: Person, change: Change) -> Text {
     :set_demoted(person, is_demoted) => client.send(
       Server.people.set_role(@model.ids[person], if is_demoted { :successor } else { :engineer })
     )
+    :add_absence(Absence { person, first, last }) =>
+      client.send(Server.days_away.add(@model.ids[person], Stretch { first, last }))
+    :remove_absence(Absence { person, first, last }) =>
+      client.send(Server.days_away.remove(@model.ids[person], Stretch { first, last }))
     :move_last_day(date) => {
       _ = client.send(
         Server.handovers.move_last_day(Edit.of(@model.last_days.get(actor) else date, date))
@@ -258,6 +287,7 @@ fn Run.compare_views(edit self, viewer: Person) {
       page = client.send(reading)
       expect page.progress == @model.progress(viewer, job)
       expect page.can_sign_off != @model.has_gone(job.engineer)
+      if page.progress.entries.any(it => it.standing is :away(_)) { @reached.add("away") }
       @reached.add(match page.progress.outlook {
         :handed_over(_) => "handed_over"
         :on_track(_, _) => "on_track"
@@ -271,6 +301,7 @@ fn Run.compare_views(edit self, viewer: Person) {
 
   for engineer in engineers { compare_timeline(@model, client, viewer, engineer) }
   compare_agenda(@model, client, viewer)
+  compare_days_away(@model, client, viewer)
   if viewer is :admin { compare_totals(@model, client) }
 }
 
@@ -296,6 +327,26 @@ fn compare_timeline(model: Model, client: TestClient, viewer: Person, engineer: 
   expect (overview.today, overview.last_day) == (model.today(engineer), model.last_days[engineer])
   expect overview.can_sign_off != model.has_gone(engineer)
   expect by_id(overview.tasks) == timeline_of(model, viewer, jobs)
+  for person in Person.all {
+    is_shaded = overview.tasks.any(task => {
+      person == engineer or (task.successor == person.label and task.outlook is not :vacant(_))
+    })
+
+    sent = overview.days_away.get(model.ids[person])
+    expect if is_shaded { sent == stretches_of(model, person) } else { sent is none }
+  }
+}
+
+fn stretches_of(model: Model, person: Person) -> List<Stretch> {
+  pairs = model.absences.keys().filter(it => it.person == person).map(it => (it.first, it.last))
+  pairs.sorted().map(((first, last)) => Stretch { first, last })
+}
+
+fn compare_days_away(model: Model, client: TestClient, viewer: Person) {
+  in_sight = Person.all.filter(it => model.sees_days_of(viewer, it)).sorted_by(it => it.label)
+  listed = client.send(Server.days_away.list())
+  expect listed.map(it => copy it.person_id) == in_sight.map(it => copy model.ids[it])
+  expect listed.map(it => copy it.stretches) == in_sight.map(it => stretches_of(model, it))
 }
 
 fn compare_agenda(model: Model, client: TestClient, viewer: Person) {

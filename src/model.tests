@@ -27,6 +27,8 @@ pub data Job {
   sign_offs: Map<Person, List<Date>> = Map(),
 }
 
+pub data Absence { person: Person, first: Date, last: Date }
+
 // `utc_date` and `left_on` are dates in UTC.
 pub data Model {
   utc_date: Date,
@@ -35,11 +37,14 @@ pub data Model {
   left_on: Map<Person, Date> = Map(),
   demoted: Set<Person> = Set(),
   jobs: List<Job> = [],
+  absences: Set<Absence> = Set(),
 }
 
 pub type Change =
   | set_left(Person, has_left: Bool)
   | set_demoted(Person, is_demoted: Bool)
+  | add_absence(Absence)
+  | remove_absence(Absence)
   | move_last_day(Date)
   | add_task(successor: Person, first: Date?)
   | edit_task(index: Int, TaskChange)
@@ -87,6 +92,15 @@ fn Model.is_vacant(self, job: Job) -> Bool {
     and plus(date, -job.engineer.days_behind) <= @last_days[job.engineer]
 }
 
+fn Model.is_away(self, person: Person, date: Date) -> Bool {
+  @absences.any(it => it.person == person and it.first.through(it.last).has(date))
+}
+
+fn Model.absentee(self, job: Job, date: Date) -> Person? {
+  if @is_away(job.engineer, date) { return job.engineer }
+  if @is_away(job.successor, date) and not @is_vacant(job) { job.successor } else { none }
+}
+
 // ## Changes
 
 // Returns the plant after the change, or fails with the server's refusal.
@@ -105,6 +119,15 @@ pub fn Model.after(self, actor: Person, change: Change, new_id: Str) -> Model {
     :set_demoted(person, is_demoted) => {
       if actor is not :admin { fail Refusal.forbidden }
       if is_demoted { next.demoted.add(person) } else { next.demoted.swap_remove(person) }
+    }
+    :add_absence(absence) => {
+      if actor != absence.person and actor is not :admin { fail Refusal.forbidden }
+      check(absence.first <= absence.last)
+      next.absences.add(absence)
+    }
+    :remove_absence(absence) => {
+      if actor != absence.person and actor is not :admin { fail Refusal.forbidden }
+      next.absences.swap_remove(absence)
     }
     :move_last_day(date) => {
       if not @is_retiring(actor) { fail Refusal.forbidden }
@@ -159,6 +182,7 @@ fn Model.change_job(self, edit job: Job, change: TaskChange) {
     }
     :add_rehearsals(dates) => for date in dates {
       check(not job.dates.has(date) and @could_count(job, date))
+      check(date < today or @absentee(job, date) is none)
       job.dates[date] = :rehearsal
     }
     :move_date(from, to) => {
@@ -198,6 +222,16 @@ pub fn Model.may_see(self, viewer: Person, job: Job) -> Bool {
   viewer == job.successor or @oversees(viewer, job.engineer)
 }
 
+pub fn Model.sees_days_of(self, viewer: Person, person: Person) -> Bool {
+  viewer == person
+    or viewer is :admin
+    or @jobs.any(job => job.successor == viewer and job.engineer == person)
+    or (@is_retiring(viewer)
+      and @jobs.any(
+        job => job.engineer == viewer and job.successor == person and not @is_vacant(job)
+      ))
+}
+
 pub fn Model.result(self, job: Job, mark: Mark) -> Result {
   Mark { learner, stage, outcome, remark } = mark
   is_current = learner == job.successor and not @is_vacant(job)
@@ -211,6 +245,7 @@ pub fn Model.progress(self, viewer: Person, job: Job) -> Progress {
   var hoped = copy passes, spare = 0
   for date in today.through(last_day) {
     if not job.dates.has(date) or job.marks.has(date) or @has_gone(job.engineer) { continue }
+    if @absentee(job, date) is not none { continue }
     if hoped.size < 3 { hoped.push(date) } else { spare += 1 }
   }
 
@@ -236,8 +271,9 @@ pub fn Model.progress(self, viewer: Person, job: Job) -> Progress {
       none if not @is_vacant(job) and job.fails_after(job.successor, date) => :passed_over
       none if passes.size == 3 => :successors_own
       none if date > last_day => :too_late
-      none if date < today => :overdue
-      none => if @has_gone(job.engineer) { :unattended } else { :spare }
+      none if date >= today and @has_gone(job.engineer) => :unattended
+      none if @absentee(job, date) is some(person) => :away(person.label)
+      none => if date < today { :overdue } else { :spare }
     }
 
     entries.push(Entry {
