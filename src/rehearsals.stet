@@ -4,10 +4,10 @@ import time { Date }
 import server/backend { Now, Tx, User }
 import ./access
 import ./forecast
-import ./logbook { Logbook }
 import ./progress
 import ./schedule
 import ./state { State }
+import ./suggestions { Diary, Need }
 
 // Suggests as many dates as the task lacks, or one for a task that lacks none.
 export query suggest(user: User, db: State, now: Now, task_id: Text) -> List<Date> {
@@ -17,35 +17,7 @@ export query suggest(user: User, db: State, now: Now, task_id: Text) -> List<Dat
   away = access.away_for(db, user, user.id, task, handover)
   outlook = forecast.outlook_for(task.logbook, task.successor_id, today, last_day, away)
   wanted = max(1, outlook.missing())
-
-  var busy = Set<Date>()
-  for _, other in access.tasks(db, user, user.id) {
-    if other.successor_id != task.successor_id { continue }
-    for date in other.logbook.dates() { busy.add(date) }
-  }
-
-  spread(best_days(task.logbook, busy, today, last_day, wanted), wanted)
-}
-
-// A weekday after today on which the successor has nothing else is best. If there aren't enough of
-// those, any weekday will do, and then any day.
-fn best_days(
-  logbook: Logbook,
-  busy: Set<Date>,
-  today: Date,
-  last_day: Date,
-  wanted: Int,
-) -> List<Date> {
-  free = today.through(last_day).filter(date => not logbook.occasions.has(date))
-  weekdays = free.filter(date => date.weekday() <= 5)
-  quiet = weekdays.filter(date => date > today and not busy.has(date))
-  if quiet.size >= wanted { quiet } else if weekdays.size >= wanted { weekdays } else { free }
-}
-
-// Picks days evenly, which leaves room after the last in case one slips.
-fn spread(days: List<Date>, count: Int) -> List<Date> {
-  if days.size <= count { return days }
-  List.filled_by(count, i => days[(i + 1) * days.size / (count + 1)])
+  Diary(access.tasks(db, user, user.id), today).best_days(Need(task, wanted, today, last_day, away))
 }
 
 // A form's blank fields arrive as none.

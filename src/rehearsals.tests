@@ -10,27 +10,6 @@ with scenarios
 
 const monday = day("2027-03-01")
 
-fn suggestions(taken: [Str], busy: [Str], last_day: Str, wanted: Int) -> List<Text> {
-  var logbook = Logbook {}
-  logbook.add_all(taken.map(day), :routine)
-  days = best_days(logbook, Set.of(busy.map(day)), monday, day(last_day), wanted)
-  spread(days, wanted).map(date => "{date}")
-}
-
-test "suggestions are spread over the weekdays that are free" {
-  expect suggestions([], [], "2027-03-12", 2) == ["2027-03-05", "2027-03-10"]
-  expect suggestions(["2027-03-03"], ["2027-03-04"], "2027-03-07", 2)
-    == ["2027-03-02", "2027-03-05"]
-}
-
-test "when time is short, busy days and weekends are suggested too" {
-  taken: [Str] = ["2027-03-01", "2027-03-02", "2027-03-03"]
-  expect suggestions(taken, ["2027-03-04"], "2027-03-06", 2) == ["2027-03-04", "2027-03-05"]
-  expect suggestions(taken, [], "2027-03-06", 3) == ["2027-03-04", "2027-03-05", "2027-03-06"]
-  expect suggestions(taken, [], "2027-03-04", 3) == ["2027-03-04"]
-  expect suggestions([], [], "2027-02-28", 3).is_empty()
-}
-
 test "each rehearsal makes up for exactly one missing occasion" {
   play(() => {
     plant = new_plant()

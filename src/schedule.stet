@@ -115,6 +115,8 @@ pub fn check_near(date: Date, today: Date) {
   }
 }
 
+pub fn room_left(logbook: Logbook) -> Int { most_occasions - logbook.occasions.size }
+
 fn check_size(logbook: Logbook) {
   if logbook.occasions.size > most_occasions {
     fail calls.invalid("A task can have up to {most_occasions} dates.")
