@@ -9,6 +9,7 @@ import ./main { play }
 import ./people { invited }
 import ./progress { Result }
 import ./records { Attempt, ShownRecord }
+import ./rehearsals { Choice }
 import ./tasks { Details }
 import ./handovers
 
@@ -159,6 +160,7 @@ fn set_up_users(name: Str) -> Customer {
   teach(user, successor_id, name)
   teach(user, leaver_id, name)
   teach(clerk, user_id, name)
+  rehearse_two(user, successor_id, name)
   Customer {
     people: [user, successor],
     staff: [copy admin, copy clerk],  // They may see every user's data.
@@ -176,4 +178,15 @@ fn teach(engineer: TestClient, learner_id: Str, name: Str) {
   engineer.send(Server.records.record(seen, :passed, "Seen by {name}"))
   engineer.send(undoing(engineer, task_id, "2027-03-01"))
   engineer.send(Server.records.record(seen, :passed, "Seen by {name}"))
+}
+
+fn rehearse_two(engineer: TestClient, learner_id: Str, name: Str) {
+  details = Details { title: "Drill of {name}", successor_id: learner_id, know_how: "" }
+  choices = ["2027-04-06", "2027-04-07"].map(date => Choice {
+    task_id: engineer.send(Server.tasks.add(details, none, :once)),
+    title: details.title,
+    dates: [some(day(date))],
+  })
+
+  engineer.send(Server.rehearsals.add_all(choices))
 }

@@ -1,12 +1,13 @@
 // Extra occasions, arranged so that a task can be handed over in time.
-import calls
+import calls { CallError }
 import time { Date }
 import server/backend { Now, Tx, User }
 import ./access
+import ./account
 import ./forecast
 import ./progress
 import ./schedule
-import ./state { State }
+import ./state { State, Task, Title }
 import ./suggestions { Diary, Need }
 
 // Suggests as many dates as the task lacks, or one for a task that lacks none.
@@ -20,22 +21,86 @@ export query suggest(user: User, db: State, now: Now, task_id: Text) -> List<Dat
   Diary(access.tasks(db, user, user.id), today).best_days(Need(task, wanted, today, last_day, away))
 }
 
+// A short task, and the rehearsals that are suggested for it. Fewer than `missing` may fit.
+pub data Shortfall {
+  key task_id: Text,
+  title: Text,
+  successor: Text,
+  missing: Int,
+  dates: List<Date>,
+}
+
+export query suggest_all(user: User, db: State, now: Now) -> List<Shortfall> {
+  handover = access.own_handover(db, user)
+  (today, last_day) = (handover.today(now), handover.last_day)
+  tasks = access.tasks(db, user, user.id)
+  var shortfalls = List<Shortfall>(), needs = Map<Text, Need>()
+  for task_id, task in tasks {
+    if progress.is_vacant(db, task, handover) { continue }
+    away = access.away_for(db, user, user.id, task, handover)
+    outlook = forecast.outlook_for(task.logbook, task.successor_id, today, last_day, away)
+    :short(missing) = outlook else continue
+    needs[task_id] = Need(task, missing, today, last_day, away)
+    successor = account.name_of(db, task.successor_id)
+    shortfalls.push(Shortfall { task_id, title: task.title, successor, missing, dates: [] })
+  }
+
+  shares = Diary(tasks, today).share_out(needs)
+  shortfalls.map(shortfall => Shortfall { ..shortfall, dates: shares[shortfall.task_id] })
+}
+
 // A form's blank fields arrive as none.
 export mutation add(user: User, edit db: State, edit tx: Tx, task_id: Text, dates: List<Date?>) {
+  task =
+    with_rehearsals(db, user, tx.now, task_id, dates.filter_map(date => date), may_be_spare: true)
+  access.save_own_task(edit db, user, task_id, task)
+}
+
+// A refusal calls the task by the title that she was shown, since it may have been removed.
+pub data Choice { task_id: Text, title: Title, dates: List<Date?> }
+
+// A refusal saves nothing, so all are added or none is.
+export mutation add_all(user: User, edit db: State, edit tx: Tx, choices: List<Choice>) {
+  _ = access.own_handover(db, user)
+  filled_in = choices.filter(choice => choice.dates.any(date => date is not none))
+  if filled_in.is_empty() { fail calls.invalid("Choose a date.") }
+  for choice in filled_in {
+    dates = choice.dates.filter_map(date => date)
+    task = with_rehearsals(
+      db,
+      user,
+      tx.now,
+      choice.task_id,
+      dates,
+      may_be_spare: false,
+    ) catch refusal {
+      fail CallError { ..refusal, message: "{choice.title}: {refusal.message}" }
+    }
+
+    access.save_own_task(edit db, user, choice.task_id, task)
+  }
+}
+
+// Returns one of the user's tasks, with rehearsals on these dates.
+fn with_rehearsals(
+  db: State,
+  user: User,
+  now: Moment,
+  task_id: Str,
+  dates: [Date],
+  may_be_spare: Bool,
+) -> Task {
   var task = access.own_task(db, user, task_id)
   handover = access.own_handover(db, user)
   progress.check_has_successor(db, task, handover)
-  chosen = dates.filter_map(date => date)
-  if chosen.is_empty() { fail calls.invalid("Choose a date.") }
-  today = handover.today(tx.now)
+  if dates.is_empty() { fail calls.invalid("Choose a date.") }
+  (today, last_day) = (handover.today(now), handover.last_day)
   away = access.away_for(db, user, user.id, task, handover)
-  schedule.add_rehearsals(
-    edit task.logbook,
-    task.successor_id,
-    chosen,
-    today,
-    handover.last_day,
-    away,
-  )
-  access.save_own_task(edit db, user, task_id, task)
+  missing = forecast.outlook_for(task.logbook, task.successor_id, today, last_day, away).missing()
+  if not may_be_spare and dates.size > missing {
+    fail calls.invalid("It no longer lacks that many occasions. Close this, and open it again.")
+  }
+
+  schedule.add_rehearsals(edit task.logbook, task.successor_id, dates, today, last_day, away)
+  task
 }

@@ -69,6 +69,40 @@ pub fn Diary.best_days(self, need: Need) -> List<Date> {
   chosen.sorted()
 }
 
+// Returns the days for several tasks at once, by the same ids.
+pub fn Diary.share_out(take self, needs: Map<Text, Need>) -> Map<Text, List<Date>> {
+  // A task that has few clear days to choose from goes first.
+  turns = needs.map((id, need) => (need.days.count(date => @is_clear(date)), copy id)).sorted()
+  var shares = Map<Text, List<Date>>()
+  for (_, id) in turns {
+    dates = @best_days(needs[id])
+    for date in dates { @book(needs[id].successor_id, date) }
+    shares[id] = dates
+  }
+
+  for id, need in needs { @make_way(need, edit shares[id]) }
+  shares
+}
+
+// A later task may have had to double up on a day that this one can do without.
+fn Diary.make_way(edit self, need: Need, edit dates: List<Date>) {
+  for i in 0..dates.size {
+    if @rehearsals_on(dates[i]) > 1
+        and need.days.first_where(date => @is_clear(date)) is some(clear) {
+      @rehearsals[dates[i]] -= 1
+      @book(need.successor_id, clear)
+      dates[i] = clear
+    }
+  }
+
+  dates.sort()
+}
+
+fn Diary.book(edit self, successor_id: Str, date: Date) {
+  @rehearsals.get_or_insert(date, 0) += 1
+  @busy.get_or_insert(successor_id, Set()).add(date)
+}
+
 // Picks days evenly, which leaves room after the last in case one slips.
 fn spread(days: List<Date>, count: Int) -> List<Date> {
   if days.size <= count { return days }

@@ -71,3 +71,54 @@ test "nothing is suggested before an attempt, even if the clock has been put bac
   need = Need(task, 3, monday, day("2027-03-05"), away_during([]))
   expect Diary(Map(), monday).best_days(need) == [day("2027-03-05")]
 }
+
+type Offset = Int where 0 <= it <= 11
+
+// Each task has a successor of its own, with days away of their own.
+data Drawn { routine: List<Offset>, rehearsed: Offset?, away: List<(Offset, Offset)> }
+
+fn in_days(offset: Offset) -> Date { monday.plus_days(offset) else panic("that's near enough") }
+
+test "each task gets all the days that fit, and shares none while it has a clear one left" (
+  drawn: List<Drawn>,
+  leaves_in: Offset,
+) {
+  last_day = in_days(leaves_in)
+  var tasks = Map<Text, Task>(), needs = Map<Text, Need>()
+  for i, one in drawn {
+    var task = task_with(one.routine.map(in_days), successor_id: "{i}")
+    if one.rehearsed is some(offset) { task.logbook.add(in_days(offset), :rehearsal) }
+    away = away_during(one.away.map(((a, b)) => Stretch { first: in_days(a), last: in_days(b) }))
+    needs["{i}"] = Need(task, 1 + i % 3, monday, last_day, away)
+    tasks["{i}"] = task
+  }
+
+  shares = Diary(tasks, monday).share_out(needs)
+  rehearsals = shares.values().flat_map(dates => copy dates) + tasks.values().flat_map(task => {
+    task.logbook.occasions.filter((_, occasion) => occasion.kind is :rehearsal).keys()
+  })
+
+  for i, one in drawn {
+    free = List
+      .filled_by(leaves_in + 1, it => it)
+      .filter(it => not one.routine.any(listed => listed == it) and one.rehearsed != it)
+      .filter(it => not one.away.any(((a, b)) => a <= it <= b))
+      .map(it => in_days(it))
+    dates = shares["{i}"]
+    expect dates.size == min(1 + i % 3, free.size) and dates == free.filter(it => dates.has(it))
+
+    weekdays = free.filter(it => it > monday and it.weekday() <= 5)
+    if weekdays.any(it => not rehearsals.has(it)) {
+      expect dates.all(date => weekdays.has(date) and rehearsals.count(it => it == date) == 1)
+    }
+  }
+}
+
+test "a task gives up a day that a later one can't do without" {
+  var needs = Map<Text, Need>()
+  days = day("2027-03-02").through(day("2027-03-05"))
+  needs["a"] = Need { successor_id: "sam", wanted: 1, days: days[..3] }
+  needs["b"] = Need { successor_id: "jonas", wanted: 3, days: days[1..] }
+  shares = Diary(Map(), monday).share_out(needs)
+  expect shares["a"] == days[..1] and shares["b"] == days[1..]
+}
