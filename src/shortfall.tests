@@ -1,7 +1,8 @@
 // "Rehearse all that fall short".
 import calls { Seen }
 import tasks as concurrent
-import server/scenarios
+import test_tabs { BrowserTab, css }
+import server/scenarios { becomes_true }
 import ../share/outlook { Outlook }
 import ./account { signed_in }
 import ./dates
@@ -36,6 +37,75 @@ fn Tasks.outlooks(self, plant: Plant) -> List<Outlook> {
 fn suggested(plant: Plant) -> List<Choice> {
   plant.marta.send(Server.rehearsals.suggest_all()).map(it => {
     Choice { task_id: it.task_id, title: it.title, dates: it.dates.map(date => some(date)) }
+  })
+}
+
+const rehearse_all = "Rehearse all that fall short"
+
+fn dates_for(tab: BrowserTab, title: Str) -> List<Text> {
+  [1, 2, 3]
+    .map(i => "Rehearsal {i} for {title}")
+    .filter(it => tab.is_visible(it))
+    .map(it => tab.value(it))
+}
+
+test "two tasks share out the six weekdays that are left" with test_tabs {
+  play(() => {
+    tab = late_october().0.marta.open_tab("/")
+    tab.click(rehearse_all)
+    expect tab.texts(css("dialog legend, dialog .alert")) == ["Pumps · Jonas", "Valves · Sam"]
+    expect (dates_for(tab, "Valves") + dates_for(tab, "Pumps")).sorted()
+      == [19, 20, 21, 22, 28, 29].map(it => "2027-10-{it}")
+
+    tab.click("Add to the plan")
+    expect tab.texts(css(".verdict small"))
+      == ["3 occasions missing", "No date to spare", "No date to spare"]
+    expect not tab.is_visible(rehearse_all)
+  })
+}
+
+test "days away that are added while the dialog is open refuse it, and then fewer fit"
+    with test_tabs {
+  play(() => {
+    (plant, listed) = late_october()
+    tab = plant.marta.open_tab("/")
+    tab.click(rehearse_all)
+    plant.sam.send(going_away(plant.sam_id, "2027-10-19", "2027-10-29"))
+    expect becomes_true(15s, () => tab.count(css("li .away")) == 4)
+    tab.click("Add to the plan")
+    expect tab.is_visible("Valves: Sam is away on 19 October 2027.")
+    expect listed.outlooks(plant) == [:short(3), :short(3), :vacant(3)]
+
+    tab.click("Cancel")
+    tab.click(rehearse_all)
+    expect dates_for(tab, "Valves") == ["2027-10-18"]
+    expect dates_for(tab, "Pumps") == ["2027-10-20", "2027-10-22", "2027-10-28"]
+    expect tab.texts(css("dialog .alert"))
+      == ["2 occasions would still be missing, since no more will fit."]
+    tab.click("Add to the plan")
+    expect listed.outlooks(plant) == [:on_track(day("2027-10-28"), 0), :short(2), :vacant(3)]
+
+    // A task for which nothing fits doesn't hold up the others.
+    plant.marta.send(Server.dates.remove(listed.pumps, day("2027-10-28")))
+    tab.click(rehearse_all)
+    expect dates_for(tab, "Valves").is_empty()
+    tab.click("Add to the plan")
+    expect listed.outlooks(plant).map(it => it.missing()) == [0, 2, 3]
+  })
+}
+
+test "she can change or blank any date" with test_tabs {
+  play(() => {
+    (plant, listed) = late_october()
+    tab = plant.marta.open_tab("/")
+    tab.click(rehearse_all)
+    for i in 1..=3 { tab.type("Rehearsal {i} for Pumps", "") }
+    tab.type("Rehearsal 1 for Valves", "")
+    tab.type("Rehearsal 2 for Valves", "2027-10-23")
+    tab.click("Add to the plan")
+    expect plant.progress(listed.valves).entries.map(it => "{it.date}")
+      == ["2027-10-23", "2027-10-29"]
+    expect plant.progress(listed.pumps).entries.is_empty()
   })
 }
 

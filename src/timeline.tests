@@ -110,6 +110,7 @@ test "the timeline offers rehearsals through her last day, and none after it" {
     plant.skip_days(days)
     tab = plant.marta.open_tab("/")
     expect tab.is_visible("Add rehearsals for Drill") == is_offered
+    expect tab.is_visible("Rehearse all that fall short") == is_offered
   })
 }
 

@@ -5,8 +5,10 @@ import locale
 import time { Date }
 import ../../src/handovers { Overview }
 import ../../src/progress { Progress }
+import ../../src/rehearsals { Shortfall }
 import ./date_forms { RehearsalsDialog }
 import ./layout { EngineerGone, Field, FormButtons, FormDialog, Shell }
+import ./shortfall_dialog { ShortfallDialog }
 import ./task_forms { NewTaskDialog }
 import ./timeline { Timeline }
 import ./to_do { ToDo }
@@ -59,6 +61,9 @@ view TimelineSection(overview: Overview, edit successor_id: Text) {
   live may_rehearse = overview.is_mine and overview.today <= overview.last_day
   var rehearsing: Text? = none
 
+  // These are fixed when the dialog opens, so no date changes while she's reading them.
+  var shortfalls: List<Shortfall>? = none
+
   <section>
     <header>
       <h2>"Timeline"</h2>
@@ -74,6 +79,11 @@ view TimelineSection(overview: Overview, edit successor_id: Text) {
           }
         </div>
       }
+      if @may_rehearse and overview.tasks.any(task => task.outlook is :short(_)) {
+        <button on.click={@shortfalls = await Server.rehearsals.suggest_all()}>
+          "Rehearse all that fall short"
+        </button>
+      }
     </header>
     <Timeline
       overview={overview}
@@ -84,6 +94,9 @@ view TimelineSection(overview: Overview, edit successor_id: Text) {
   </section>
   if overview.tasks.first_where(task => task.id == @rehearsing) is some(task) {
     <RehearsalsDialog task={task} on.close={@rehearsing = none}/>
+  }
+  if @shortfalls is some(shortfalls) {
+    <ShortfallDialog shortfalls={shortfalls} on.close={@shortfalls = none}/>
   }
 }
 
