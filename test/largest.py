@@ -12,6 +12,7 @@ import uuid
 from contextlib import contextmanager
 
 MOST_TASKS = 300
+MOST_STRETCHES = 100
 ADMIN = {"email": "admin@example.com", "password": "a-long-password"}
 
 
@@ -65,7 +66,7 @@ def signed_in(data):
 def fill(client, first):
     client.call("handovers/start", last_day=str(first + datetime.timedelta(weeks=259)), zone="UTC")
     client.call("people/invite", name="Sam", email="sam@example.com", role="successor")
-    details = {"title": "Round", "know_how": "x" * 10_000,
+    details = {"title": "R" * 100, "know_how": "x" * 10_000,
                "successor_id": client.call("tasks/candidates")[0]["id"]}
     weekly = {"details": details, "first": str(first), "repeat": "weekly"}
     for _ in range(MOST_TASKS):
@@ -87,6 +88,38 @@ def bring_last_day_forward(client, was, now):
     assert (totals["short"], totals["missing"]) == (MOST_TASKS, 2 * MOST_TASKS), totals
 
 
+def timed(client, name, /, **arguments):
+    began = time.monotonic()
+    reply = client.call(name, **arguments)
+    print(f"{name} took {time.monotonic() - began:.2f} s.")
+    return reply
+
+
+def go_away(client, overview, first):
+    """Between them, she and Sam miss all 260 weekly dates, and every day of the last 60 weeks."""
+    people = [overview["engineer_id"], overview["tasks"][0]["successor_id"]]
+    for week in range(2 * MOST_STRETCHES):
+        last_week = 259 if week == 2 * MOST_STRETCHES - 1 else week
+        client.call("days_away/add", person_id=people[week % 2], stretch={
+            "first": str(first + datetime.timedelta(weeks=week)),
+            "last": str(first + datetime.timedelta(weeks=last_week))})
+    tasks = timed(client, "handovers/overview", engineer_id=people[0])["tasks"]
+    assert [task["outlook"] for task in tasks] == [{"short": 3}] * MOST_TASKS, tasks[0]["outlook"]
+
+
+def rehearse_all(client, first):
+    shortfalls = timed(client, "rehearsals/suggest_all")
+    suggested = [date for task in shortfalls for date in task["dates"]]
+    free_weekdays = (2 * MOST_STRETCHES - 1) * (4 if first.weekday() < 5 else 5)
+    assert len(suggested) == 3 * MOST_TASKS
+    assert len(set(suggested)) >= min(len(suggested), free_weekdays)
+    assert len(timed(client, "rehearsals/suggest", task_id=shortfalls[0]["task_id"])) == 3
+    timed(client, "rehearsals/add_all", choices=[
+        {field: task[field] for field in ["task_id", "title", "dates"]} for task in shortfalls])
+    [totals] = timed(client, "handovers/all")
+    assert totals["missing"] == 0, totals
+
+
 def main():
     first = datetime.date.today() + datetime.timedelta(days=3)
     with tempfile.TemporaryDirectory() as folder:
@@ -97,6 +130,12 @@ def main():
             overview = client.call("handovers/overview", engineer_id=client.call("account/me")["id"])
             print(f"The overview took {time.monotonic() - began:.2f} s.")
             bring_last_day_forward(client, overview["last_day"], str(first))
+            client.call("handovers/move_last_day",
+                        change={"was": str(first), "now": overview["last_day"]})
+            go_away(client, overview, first)
+            listed = timed(client, "days_away/list")
+            assert [len(person["stretches"]) for person in listed] == [MOST_STRETCHES] * 2
+            rehearse_all(client, first)
 
     expected = {"on_track": [str(first + datetime.timedelta(weeks=2)), 257]}
     outlooks = [task["outlook"] for task in overview["tasks"]]
