@@ -143,6 +143,7 @@ test "an admin adds and removes anyone's days away" with test_tabs {
     tab = signed_in("admin").open_tab("/away")
     tab.type("Who", "Sam")
     enter(tab, "2027-04-05", "2027-04-09")
+    tab.type("Who", "Admin")
     enter(tab, "2027-05-03", "2027-05-03")
     expect seen_by(signed_in("admin"))
       == ["Admin 2027-05-03 2027-05-03", "Sam 2027-04-05 2027-04-09"]

@@ -44,28 +44,27 @@ view StretchForm(me: Me) {
       form.reset()
     }
   >
+    if me.is_admin {
+      <PersonField/>
+    } else {
+      <input type="hidden" name="person_id" value={me.id}/>
+    }
     <div class="pair">
-      if me.is_admin {
-        <PersonField own_id={me.id}/>
-      } else {
-        <input type="hidden" name="person_id" value={me.id}/>
-      }
       <Field label="First day" name="first" type="date" required/>
       <Field label="Last day" name="last" type="date" required/>
     </div>
-    <footer><button class="primary">"Add days away"</button></footer>
+    <button class="primary">"Add days away"</button>
   </form>
 }
 
-view PersonField(own_id: Text) {
+view PersonField() {
   live everyone = Server.people.list()
-  live others = (@everyone else []).filter(person => person.id != own_id)
 
   <label>
     "Who"
-    <select name="person_id">
-      <option value={own_id}>"You"</option>
-      for person in @others.sorted_by(it => it.name.lower_ascii()) {
+    <select name="person_id" required>
+      <option value="">"Choose someone"</option>
+      for person in (@everyone else []).sorted_by(it => it.name.lower_ascii()) {
         <option value={person.id}>{person.name}</option>
       }
     </select>
@@ -94,7 +93,11 @@ view StretchTable(label: Str, listed: [DaysAway], may_remove: Bool) {
     default_sort: "first",
   )
 
-  <data_table.Table table={@table} label={label} empty="No days away.">
+  if @rows.is_empty() {
+    <p class="muted">"No days away."</p>
+    return
+  }
+  <data_table.Table table={@table} label={label}>
     view cell(row, field) {
       match field {
         "name" => "{row.name}"
