@@ -194,6 +194,7 @@ pub fn own_task(db: State, user: User, id: Str) -> Task {
 
 pub fn save_own_task(edit db: State, user: User, id: Str, take task: Task) {
   claim task_rules.is_saved(db, id, user.id, old task)
+  claim db.tasks.differs_only_at(old db.tasks, id)
 
   db.tasks.put(id, Private(user.id, task))
 }

@@ -138,6 +138,8 @@ fn calendar_of(
   }
 
   afresh = calendar_for(logbook.unrecorded_part(), learner_id, today, last_day, can_sign_off, away)
+  prove afresh.stages_passed == 0
+  prove afresh.outlook.missing() == max(0, stage_count - afresh.chances.size)
   if can_sign_off {
     proof same_dates(afresh.chances, unrecorded_dates(logbook, today, last_day, away))
   }

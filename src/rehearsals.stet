@@ -9,6 +9,7 @@ import ./progress
 import ./schedule
 import ./state { State, Task, Title }
 import ./suggestions { Diary, Need }
+import ./task_rules
 
 // Suggests as many dates as the task lacks, or one for a task that lacks none.
 export query suggest(user: User, db: State, now: Now, task_id: Text) -> List<Date> {
@@ -65,6 +66,13 @@ export mutation add_all(user: User, edit db: State, edit tx: Tx, choices: List<C
   filled_in = choices.filter(choice => choice.dates.any(date => date is not none))
   if filled_in.is_empty() { fail calls.invalid("Choose a date.") }
   for choice in filled_in {
+    invariant every id: Text {
+      identical(db.tasks.row(id), (old db).tasks.row(id))
+        or (db.tasks.row(id)?.owner == user.id
+          and task_rules.task_in(db.tasks.row(id)) is some(saved)
+          and is_rescheduled(saved, old db, user, id))
+    }
+
     dates = choice.dates.filter_map(date => date)
     task = with_rehearsals(
       db,
@@ -77,8 +85,18 @@ export mutation add_all(user: User, edit db: State, edit tx: Tx, choices: List<C
       fail CallError { ..refusal, message: "{choice.title}: {refusal.message}" }
     }
 
+    prove is_rescheduled(task, old db, user, choice.task_id)
     access.save_own_task(edit db, user, choice.task_id, task)
   }
+}
+
+// Whether this is one of the user's saved tasks, with the same successor and the same records.
+spec fn is_rescheduled(task: Task, db: State, user: User, id: Str) -> Bool {
+  db.tasks.row(id)?.owner == user.id
+    and task_rules.task_in(db.tasks.row(id)) is some(saved)
+    and task.successor_id == saved.successor_id
+    and task.successor_id != user.id
+    and task.logbook.has_records_of(saved.logbook)
 }
 
 // Returns one of the user's tasks, with rehearsals on these dates.
@@ -90,6 +108,8 @@ fn with_rehearsals(
   dates: [Date],
   may_be_spare: Bool,
 ) -> Task {
+  claim if succeeds { is_rescheduled(result, db, user, task_id) }
+
   var task = access.own_task(db, user, task_id)
   handover = access.own_handover(db, user)
   progress.check_has_successor(db, task, handover)

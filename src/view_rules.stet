@@ -173,6 +173,21 @@ proof fn nothing_is_planned(
   if entry.standing is :planned(stage) { prove entry.standing == :planned(stage) }
 }
 
+proof fn planned_day_is_free(
+  entry: Entry,
+  db: State,
+  task: Task,
+  handover: Handover,
+  today: Date,
+  can_sign_off: Bool,
+  away: Away,
+) {
+  require forecast_rules.is_entry_of(entry, db, task, handover, today, can_sign_off, away)
+  claim entry.standing is not :planned(_) or not away.rules_out(entry.date)
+
+  if entry.standing is :planned(stage) { prove entry.standing == :planned(stage) }
+}
+
 // Takes a query from what `progress.describe` claims of the user's copy, to the saved task.
 pub proof fn described_copy_is_true(
   shown: Progress,
@@ -208,7 +223,17 @@ pub proof fn described_copy_is_true(
     }
   }
 
+  prove every entry in shown.entries {
+    entry.standing is not :planned(_) or not away.rules_out(entry.date)
+  } by {
+    planned_day_is_free(entry, db, task, handover, handover.today(now), can_sign_off, away)
+  }
+
+  prove spares_days_away(shown, db, engineer_id)
+  prove has_left(db, task, handover) or spares_days_away(shown, db, task.successor_id)
+  prove every entry in shown.entries { task.logbook.occasions.has(entry.date) }
   if task_rules.task_in(db.tasks.row(shown.id)) is some(saved) {
+    prove access.may_see_all(user, engineer_id) or has_only_own_records(shown, saved)
     copy_has_same_outlook(
       shown.outlook,
       db,
