@@ -4,6 +4,7 @@ import time { Date }
 import zone
 import ../share/away { Away }
 import ../share/repeats { Repeat }
+import ./forecast { outlook_for }
 import ./logbook { Logbook, Occasion }
 
 // A weekly task needs about half of this, even if the last day is five years off.
@@ -52,9 +53,18 @@ pub fn add_rehearsals(
     every date in dates { date < today or not away.rules_out(date) }
   }
 
-  for date in dates {
-    invariant logbook.has_records_of(old logbook)
+  spec lacked = outlook_for(old logbook, learner_id, today, last_day, away).missing()
+  claim if succeeds and dates.all(date => date >= today) {
+    outlook_for(logbook, learner_id, today, last_day, away).missing() == max(0, lacked - dates.size)
+  }
 
+  for added, date in dates {
+    invariant logbook.has_records_of(old logbook)
+    invariant if dates.all(it => it >= today) {
+      outlook_for(logbook, learner_id, today, last_day, away).missing() == max(0, lacked - added)
+    }
+
+    spec before = logbook
     check_near(date, today)
     if date >= today and away.who(date) is some(name) {
       fail calls.invalid("{name} is away on {in_words(date)}.")
@@ -68,6 +78,11 @@ pub fn add_rehearsals(
     logbook.add(date, :rehearsal)
     check_size(logbook)
     _ = logbook.stage_to_record(learner_id, date)
+    if date >= today {
+      proof forecast.an_occasion_makes_up_one(
+        before, logbook, date, learner_id, today, last_day, away,
+      )
+    }
   }
 }
 
