@@ -53,7 +53,7 @@ The forecast:
 - A rehearsal is refused if it couldn't count when it's added. That includes a day away from today on, and the refusal names who's away. A real date can be added on a day away, and any date moved there.
 - A suggested rehearsal is never on a day away. Each takes a weekday after today on which this handover has no other rehearsal, listed or suggested, if its task has such a day left. Failing that it takes any weekday, and then any day, with the fewest rehearsals. Only after that does it avoid the successor's other tasks in this handover. Among equally good days they're spread out.
 - "Rehearse all that fall short" covers each short task that has a successor, even while the timeline is narrowed to one person's. It suggests as many rehearsals as each lacks, or those that fit and how many would still be missing. She can change or blank any date. All are added or none is, and a refusal names the task.
-- That dialog's suggestions stay as they were when it opened. It's refused if it would give a task more rehearsals than that now lacks.
+- That dialog's suggestions stay as they were when it opened. It's refused if it would give a task more rehearsals than that now lacks. If a task has come to lack more, they're added, and the timeline shows the rest.
 - Once her last day has passed, the timeline offers no rehearsals.
 - A stretch of days away includes its first and its last day, and applies in every handover. Stretches may overlap, and one that's entered twice is kept once. It can't end before it starts, and has a single date's limits, going by today in UTC.
 - A date on a day away that would otherwise be planned, spare or not recorded yet reads "Marta is away", naming the engineer if both are. Any other keeps its label, such as "After the last day".
