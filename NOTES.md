@@ -3,9 +3,9 @@
 ## Open questions
 Each says what the app does today.
 
-- **Should an engineer be able to see anyone's days away by giving them a task?** She can. She may name anyone as a successor, even another engineer or an admin, and they aren't asked. She then sees all their stretches, and can remove the task again.
-- **Does an engineer still see the days away of a successor who has left?** Not if they left by her last day. Their tasks then need a new successor, so they aren't taken for a present one.
-- **Should stretches that are over count toward a person's 100?** They do, until they're removed. Removing one puts its unrecorded dates back under "To record".
+- **What if "Done on" is a day on which the task already has another date?** It's refused, as a move there is, even if that date is unrecorded or only a rehearsal. A task has one occasion a day, and its other dates have to stay. She can record that other date, or move or remove it first.
+- **Can a date that's listed over a year ago still be recorded where it is?** Yes, since recording works as before if "Done on" is left alone. The limit of a year only applies to a day that she changes it to.
+- **Should a date after her last day be recordable once it has come, as done by her last day?** It isn't, since it's then neither due nor early. She has to move it first.
 
 ## Rules that must always hold
 Who may see and do what:
@@ -13,7 +13,7 @@ Who may see and do what:
 - **A successor** sees the tasks that are theirs, with their dates, and what was recorded about them. They don't see anyone else's tasks, or what was recorded about an earlier successor. They can change nothing in a handover.
 - **An admin** gives out the roles and can read every handover, but can change only their own. Only an admin shuts out someone who has joined, by marking them as left, or lets anyone back in. An engineer whom they make a successor can no longer read or change hers. It's kept, and is hers again if she gets the role back.
 - **An invitation** is withdrawn only by an admin, or by the engineer who first sent it. Sending it again doesn't make someone its sender. Where the sender isn't known, or an admin has marked the invitee as left, only an admin may.
-- **Days away** are changed only by their person or an admin. People see their own, and an admin sees everyone's. An engineer sees those of her tasks' present successors, unless she has been made a successor. A successor sees those of the engineers whose tasks they have. Nobody else learns them.
+- **Days away** are changed only by their person or an admin. People see their own, and an admin sees everyone's. An engineer sees those of anyone to whom she gives a task, while they're its successor and haven't left by her last day, unless she has been made a successor. A successor sees those of the engineers whose tasks they have. Nobody else learns them.
 - **Anyone else** sees nothing of a handover, and can't tell whether it exists. Nobody joins without an invitation.
 
 Progress:
@@ -23,7 +23,9 @@ Progress:
 - A record is about whoever is the task's successor when it's made, and no change advances them by more than one stage of it.
 - An attempt that needs another go holds its place, as a sign-off does. Until it's undone, nothing is recorded for that learner on an earlier day, and none of their earlier sign-offs is undone.
 - Nobody signs off their own progress, and nobody is their own successor.
-- Nothing is recorded before its day has come, or for a day after her last. Her last day is never before a record.
+- Nothing is recorded for a day that's still to come, or for a day after her last. Her last day is never before a record.
+- An occasion that was done is recorded on the day that she gave, and the task's other dates stay where they are.
+- A refused record leaves the task exactly as it was.
 - A record is never overwritten, moved or dropped by a change to a task's dates, or to anyone's days away. It only goes if she undoes it, or removes the whole task.
 - A recorded rehearsal stays marked as a rehearsal, since that's how the plant knows that a stage was only practised. A recorded real occasion stays real.
 - Every task is part of a handover.
@@ -41,6 +43,10 @@ The forecast:
 - While she can't sign off, the timeline, each task's screen, her successors' pages and the admin's list say so. A task that's handed over stays so, unless its successor leaves by her last day. Her last day and her dates are kept, and count again once she's back.
 - "Today" is the date in the handover's time zone, which is that of the device that she set it up on, or UTC if that isn't known. It can't be changed. It's shown beside her last day, at the top of the handover.
 - An occasion is recorded as signed off, as needing another go, or as missed. Only the first advances the learner, but each uses the occasion up.
+- "Done on" starts at the listed date. If she changes it, a sign-off or another go is recorded on that day, and the listed date goes. An undo leaves it on the new day. A missed occasion stays on its listed date, whatever the field says, even if it's blank.
+- "Done on" is refused if it's blank, still to come, after her last day, or changed to over a year ago, and if it doesn't follow the learner's attempts. A day away is accepted. The dialog gives the reason, and keeps what she entered.
+- The dialog warns her if another date that she has yet to record is before the day in "Done on".
+- On a task's screen, its first unrecorded date after today has "Record early", even if it's a day away or after her last day. No later date can be recorded. "Done on" then starts at today, and it can't be recorded as missed. It isn't offered once the task is handed over, or while it needs a new successor.
 - Once a stage is signed off or needs another go, earlier dates that weren't recorded show as "Not used", and can't be recorded or given a new rehearsal. A date can still be moved there, and isn't used either. A missed occasion holds no place, and nor does another learner's attempt.
 - Sign-offs are undone from the latest attempt back. Records that an earlier release saved out of order stay as they are until she does that.
 - Progress belongs to a person. A new successor starts by watching, and an earlier one who gets the task back takes up where they left off.
@@ -58,7 +64,9 @@ The forecast:
 - A stretch of days away includes its first and its last day, and applies in every handover. Stretches may overlap, and one that's entered twice is kept once. It can't end before it starts, and has a single date's limits, going by today in UTC.
 - A date on a day away that would otherwise be planned, spare or not recorded yet reads "Marta is away", naming the engineer if both are. Any other keeps its label, such as "After the last day".
 - She can still record such a date from the task's screen once it has come. It isn't listed under "To record", or flagged as unrecorded.
+- A short task's screen calls the dates that its forecast counts on "usable dates".
+- The "Days away" screen says that an engineer sees the days of anyone to whom she gives a task. She may name anyone, and they aren't asked.
 - The timeline shades her days away on every row, and a present successor's on their rows.
 - A successor's next dates are one for each stage that's planned. If none is, they're given the day that the task itself next comes around, even if that says who's away, and never a leftover rehearsal.
 - A form stays open at a click beside it. Cancel and Escape close it, and discard what was typed.
-- A handover has up to 300 tasks, a task up to 600 dates, and a person up to 100 stretches of days away.
+- A handover has up to 300 tasks, a task up to 600 dates, and a person up to 100 stretches of days away. Stretches that are over count until they're removed.
