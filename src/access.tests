@@ -113,7 +113,7 @@ fn try_recording(outsiders: [TestClient], attempt: Attempt) {
 
 // Jonas has a task of Marta's too, so he may know of her days away. Olga has none for Sam.
 fn hides_days_away(are_martas: Bool) {
-  // By naming someone as her successor, Olga would stop being an outsider (NOTES.md asks about it).
+  // By naming someone as her successor, Olga would stop being an outsider (see NOTES.md).
   naming: [Str] = ["POST /_calls/tasks/add", "POST /_calls/tasks/change"]
   two_worlds.run(play, except: naming, worlds => {
     (plant, (jonas, jonas_id), (olga, _)) = (new_plant(), invited("Jonas"), retiring("Olga"))

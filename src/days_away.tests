@@ -122,6 +122,8 @@ test "a successor adds and removes his days away, and his engineer only reads th
     _ = plant.add_task("Water", "", :once)
     tab = plant.sam.open_tab("/")
     tab.click("Days away")
+    notice = "An engineer sees the days away of anyone to whom she gives a task."
+    expect tab.has_text(css("hgroup"), notice)
     enter(tab, "2027-03-10", "2027-03-09")
     expect tab.is_visible("The last day can't be before the first.")
     for _ in 0..2 { enter(tab, "2027-04-05", "2027-04-09") }

@@ -173,8 +173,10 @@ test "an engineer signs off an occasion with a remark, which the successor reads
     for tab in [hers, his] {
       expect tab.texts(css(".stages strong")) == ["Watched", "Do it supervised", "Do it alone"]
       expect tab.texts(css(".stages small")) == ["Mar 1, 2027", "Sep 1, 2027", "No date for this"]
-      expect tab.texts(css(".verdict strong, .verdict small"))
-        == ["1 occasion missing", "Sam has 2 stages to pass, with 1 date left up to Oct 29, 2027."]
+      expect tab.texts(css(".verdict strong, .verdict small")) == [
+        "1 occasion missing",
+        "Sam has 2 stages to pass, with 1 usable date left up to Oct 29, 2027.",
+      ]
       expect tab.texts(css("td .status"))
         == ["Watched", "Do it supervised", "After the last day", "After the last day"]
     }
@@ -235,7 +237,7 @@ test "the screen says why past dates don't count, and offers to undo only the la
     plant.skip_days(242)
     tab = plant.marta.open_tab("/tasks/{boiler}")
     expect tab.texts(css(".verdict small")) == [
-      "Sam has 3 stages to pass, with 1 date left up to Oct 29, 2027. A past date doesn't count until it's recorded, and 2 aren't yet.",
+      "Sam has 3 stages to pass, with 1 usable date left up to Oct 29, 2027. A past date doesn't count until it's recorded, and 2 aren't yet.",
     ]
 
     plant.sign_off(boiler, "2027-10-15", :watch)

@@ -19,7 +19,7 @@ view DaysAwayScreen() at "/away" in Shell {
   <hgroup>
     <h1>"Days away"</h1>
     <p>
-      "No stage is planned for a day that you're away. Those you hand over to or take over from can see these days, and so can an admin."
+      "No stage is planned for a day that you're away. An engineer sees the days away of anyone to whom she gives a task. Her successors see hers, and an admin sees everyone's."
     </p>
   </hgroup>
   <StretchForm me={@me}/>

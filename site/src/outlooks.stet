@@ -47,7 +47,7 @@ pub fn explanation(task: Progress, last_day: Date, can_sign_off: Bool) -> Text {
     :short(count) => {
       needs = "{task.successor} has {stages_left.with_noun("stage", "stages")} to pass"
       if not can_sign_off { return "{needs}, with nobody to supervise." }
-      dates = (stages_left - count).with_noun("date", "dates")
+      dates = (stages_left - count).with_noun("usable date", "usable dates")
       "{needs}, with {dates} left up to {locale.date(last_day)}.{unrecorded_hint(task)}"
     }
   }
