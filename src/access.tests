@@ -50,13 +50,13 @@ test "a successor can't tell what's written about a colleague, even on a task th
     plant = new_plant()
     (bo, bo_id) = invited("Bo")
     task_id = plant.add_task("Boiler", "2027-03-01", :yearly)
-    seen =
-      Seen.of(Attempt { task_id, date: day("2027-03-01"), learner_id: plant.sam_id, stage: :watch })
+    date = day("2027-03-01")
+    seen = Seen.of(Attempt { task_id, date, learner_id: plant.sam_id, stage: :watch })
     _ = worlds.secretly_either(
       owner: plant.marta,
       outsiders: [bo, retiring("Olga").0, anonymous()],
-      () => plant.marta.post_call(Server.records.record(seen, :passed, "Careful")),
-      () => plant.marta.post_call(Server.records.record(seen, :needs_another_go, "Careless")),
+      () => plant.marta.post_call(Server.records.record(seen, :passed, "Careful", date)),
+      () => plant.marta.post_call(Server.records.record(seen, :needs_another_go, "Careless", date)),
     )
     plant.reassign(task_id, bo_id)
   })
@@ -106,7 +106,7 @@ fn try_recording(outsiders: [TestClient], attempt: Attempt) {
   Attempt { task_id, date, .. } = attempt
   result = Result { learner: "Bo", is_current: true, stage: :watch, outcome: :passed, remark: "" }
   for outsider in outsiders {
-    _ = outsider.post_call(Server.records.record(Seen.of(attempt), :passed, ""))
+    _ = outsider.post_call(Server.records.record(Seen.of(attempt), :passed, "", date))
     _ = outsider.post_call(Server.records.undo(Seen.of(ShownRecord { task_id, date, result })))
   }
 }
@@ -175,9 +175,9 @@ fn teach(engineer: TestClient, learner_id: Str, name: Str) {
   details = Details { title: "Boiler of {name}", successor_id: learner_id, know_how: "Ask {name}" }
   task_id = engineer.send(Server.tasks.add(details, day("2027-03-01"), :monthly))
   seen = Seen.of(Attempt { task_id, date: day("2027-03-01"), learner_id, stage: :watch })
-  engineer.send(Server.records.record(seen, :passed, "Seen by {name}"))
+  engineer.send(Server.records.record(seen, :passed, "Seen by {name}", day("2027-03-01")))
   engineer.send(undoing(engineer, task_id, "2027-03-01"))
-  engineer.send(Server.records.record(seen, :passed, "Seen by {name}"))
+  engineer.send(Server.records.record(seen, :passed, "Seen by {name}", day("2027-03-01")))
 }
 
 fn rehearse_two(engineer: TestClient, learner_id: Str, name: Str) {

@@ -63,16 +63,17 @@ pub fn undoing(engineer: TestClient, task_id: Str, date: Str) -> ExportCall<()> 
   Server.records.undo(Seen.of(ShownRecord { task_id, date: day(date), result }))
 }
 
-// The call that the page makes to record how Sam did at a stage.
+// The call that the page makes to record how Sam did at a stage, by default on the listed date.
 pub fn Plant.recording(
   self,
   task_id: Str,
   date: Str,
   stage: Stage,
   outcome: Outcome = :passed,
+  done_on: Str? = none,
 ) -> ExportCall<()> {
   attempt = Attempt { task_id, date: day(date), learner_id: @sam_id, stage }
-  Server.records.record(Seen.of(attempt), outcome, "")
+  Server.records.record(Seen.of(attempt), outcome, "", day(done_on else date))
 }
 
 pub fn Plant.sign_off(self, task_id: Str, date: Str, stage: Stage) {

@@ -246,7 +246,7 @@ fn Run.send_for(self, client: TestClient, job: Job, change: TaskChange) {
   match change {
     :record(date, Mark { learner, stage, outcome, remark }) => {
       attempt = Attempt { task_id, date, learner_id: @model.ids[learner], stage }
-      client.send(Server.records.record(Seen.of(attempt), outcome, remark))
+      client.send(Server.records.record(Seen.of(attempt), outcome, remark, date))
     }
     :undo(date) => {
       mark = job.marks.get(date)

@@ -5,34 +5,47 @@ import server/backend { Tx, User }
 import ../share/stages { Outcome, Remark, Stage }
 import ./access
 import ./forecast_rules
-import ./logbook { Record }
+import ./logbook { Occasion, Record }
 import ./progress { Result }
-import ./state { State }
+import ./schedule
+import ./state { State, Task }
 import ./task_rules
 
 // What the engineer believes that she's signing. If the task now has another successor, or they've
-// reached another stage, she's refused, and doesn't sign something that she hasn't read.
+// reached another stage, she's refused, and doesn't sign something that she hasn't read. `date` is
+// the one that's listed.
 pub data Attempt { task_id: Text, date: Date, learner_id: Text, stage: Stage }
 
 pub data ShownRecord { task_id: Text, date: Date, result: Result }
 
-// Whether this is the engineer's own task, and the attempt is its successor's next, on a date that
-// can be recorded.
-spec fn is_fair(db: State, user: User, attempt: Attempt, now: Moment) -> Bool {
+// Whether this is the engineer's own task, and the attempt is its successor's next, at an occasion
+// that can be recorded on that day.
+spec fn is_fair(db: State, user: User, attempt: Attempt, day: Date, now: Moment) -> Bool {
   stored = db.tasks.row(attempt.task_id) else return false
   task = task_rules.task_in(stored) else return false
   handover = db.handovers.row(user.id) else return false
+  (today, last_day) = (handover.today(now), handover.last_day)
   access.is_engineer_of(user, stored.owner)
     and attempt.learner_id == task.successor_id
     and Int(attempt.stage) == task.logbook.sign_off_count(task.successor_id)
     and not forecast_rules.has_left(db, task, handover)
-    and forecast_rules.may_record(task, attempt.date, handover.today(now), handover.last_day)
+    and forecast_rules.may_record(task, attempt.date, today, last_day)
+    and (day == attempt.date or may_move_to(task, day, today, last_day))
 }
 
-spec fn saved_record(db: State, task_id: Str, date: Date) -> Record? {
-  task_rules.task_in(db.tasks.row(task_id))?.logbook.occasions.get(date)?.record
+spec fn may_move_to(task: Task, day: Date, today: Date, last_day: Date) -> Bool {
+  today.plus_months(-12) is some(year_ago)
+    and year_ago <= day <= today
+    and day <= last_day
+    and not task.logbook.occasions.has(day)
+    and forecast_rules.follows_attempts(task.logbook, task.successor_id, day)
 }
 
+spec fn saved_occasion(db: State, task_id: Str, date: Date) -> Occasion? {
+  task_rules.task_in(db.tasks.row(task_id))?.logbook.occasions.get(date)
+}
+
+// A missed occasion wasn't done on any day, so it stays where it's listed and needs no `done_on`.
 export mutation record(
   user: User,
   edit db: State,
@@ -40,29 +53,65 @@ export mutation record(
   seen: Seen<Attempt>,
   outcome: Outcome,
   remark: Remark,
+  done_on: Date?,
 ) {
-  claim if succeeds {
-    saved_record(db, seen.value.task_id, seen.value.date)
-      == Record { learner_id: seen.value.learner_id, stage: seen.value.stage, outcome, remark }
+  spec signed = seen.value
+  spec given = if outcome is :missed { some(signed.date) } else { done_on }
+  claim succeeds == (given is some(day) and is_fair(old db, user, signed, day, old tx.now))
+
+  // The record is on the day that she gave, and a rehearsal is still one.
+  claim if succeeds and given is some(day) {
+    saved = saved_occasion(db, signed.task_id, day)
+    saved?.record == Record { learner_id: signed.learner_id, stage: signed.stage, outcome, remark }
+      and saved?.kind == saved_occasion(old db, signed.task_id, signed.date)?.kind
   }
 
-  claim succeeds == is_fair(old db, user, seen.value, old tx.now)
+  // The listed date goes, so it can't be recorded again.
+  claim if succeeds and given != signed.date {
+    saved_occasion(db, signed.task_id, signed.date) is none
+  }
+
+  // No other date is lost or changed, not even by being the day that she gave, and none is added.
+  claim every other: Date {
+    was = saved_occasion(old db, signed.task_id, other)
+    other == signed.date
+      or saved_occasion(db, signed.task_id, other) == was
+      or (was is none and given == other)
+  }
+
+  claim if fails { identical(db, old db) }
 
   Attempt { task_id, date, .. } = seen.value
   var task = access.own_task(db, user, task_id)
   handover = access.own_handover(db, user)
   progress.check_has_successor(db, task, handover)
-  learner_id = copy task.successor_id
+  (learner_id, today) = (copy task.successor_id, handover.today(tx.now))
   stage = task.logbook.stage_to_record(learner_id, date)
-  if date > handover.today(tx.now) { fail calls.invalid("That day hasn't come yet.") }
-  if date > handover.last_day { fail calls.invalid("That's after your last day.") }
+  check_in_time(date, today, handover.last_day)
   seen.check_unchanged(
     Attempt { task_id, date, learner_id, stage },
     message: "This task's stage or successor has changed. Close this, and look at it again.",
   )
 
-  task.logbook.record(learner_id, date, outcome, remark)
+  day = if outcome is :missed {
+    date
+  } else {
+    done_on else fail calls.invalid("Enter the day that it was done.")
+  }
+
+  if day != date {
+    check_in_time(day, today, handover.last_day)
+    if day < schedule.months_after(today, -12) { fail calls.invalid("That's over a year ago.") }
+    schedule.move(edit task.logbook, date, day, today)
+  }
+
+  task.logbook.record(learner_id, day, outcome, remark)
   access.save_own_task(edit db, user, task_id, task)
+}
+
+fn check_in_time(day: Date, today: Date, last_day: Date) {
+  if day > today { fail calls.invalid("That day hasn't come yet.") }
+  if day > last_day { fail calls.invalid("That's after your last day.") }
 }
 
 export mutation undo(user: User, edit db: State, seen: Seen<ShownRecord>) {

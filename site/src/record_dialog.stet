@@ -6,12 +6,12 @@ import widgets/toasts
 import ../../share/stages { Outcome, Remark, Stage }
 import ../../src/progress { Progress }
 import ../../src/records { Attempt }
-import ./layout { FormButtons, FormDialog }
+import ./layout { Field, FormButtons, FormDialog }
 import ./standings { awaits_record }
 
-// This is fixed when the dialog opens, so the stage can't change while she's deciding. `earlier` is
-// a date before this one that's still unrecorded.
-pub data Recording { attempt: Attempt, title: Text, learner: Text, earlier: Date? }
+// This is fixed when the dialog opens, so the stage can't change while she's deciding. `waiting` is
+// the first of the task's other dates that she has yet to record.
+pub data Recording { attempt: Attempt, title: Text, learner: Text, waiting: Date? }
 
 // Returns none if the task is already handed over.
 pub fn recording_of(task: Progress, date: Date) -> Recording? {
@@ -20,16 +20,18 @@ pub fn recording_of(task: Progress, date: Date) -> Recording? {
     attempt: Attempt { task_id: task.id, date, learner_id: task.successor_id, stage },
     title: task.title,
     learner: task.successor,
-    earlier: task.entries.first_where(entry => awaits_record(entry) and entry.date < date)?.date,
+    waiting: task.entries.first_where(entry => awaits_record(entry) and entry.date != date)?.date,
   }
 }
 
 pub view RecordDialog(recording: Recording, on.close) {
   live attempt = recording.attempt
+  var typed_day: Date? = none
 
-  fn save(outcome: Outcome, remark: Remark) {
+  // The day comes as text, so that nothing in its field can stop a missed occasion's record.
+  fn save(outcome: Outcome, remark: Remark, done_on: Text) {
     // allow(unchecked-edit): No refresh changes a Recording.
-    await Server.records.record(Seen.of(@attempt), outcome, remark)
+    await Server.records.record(Seen.of(@attempt), outcome, remark, Date.parse(done_on))
     toasts.show("The occasion was recorded.", kind: :success)
   }
 
@@ -43,7 +45,7 @@ pub view RecordDialog(recording: Recording, on.close) {
         on.close()
       }
     >
-      if recording.earlier is some(date) {
+      if recording.waiting is some(date) and date < (@typed_day else @attempt.date) {
         <p class="alert warning">
           "{locale.date(date)} isn't recorded yet. If it should count, record it before this one."
         </p>
@@ -57,6 +59,13 @@ pub view RecordDialog(recording: Recording, on.close) {
           </label>
         }
       </fieldset>
+      <Field
+        label="Done on"
+        name="done_on"
+        type="date"
+        value="{@attempt.date}"
+        on.input={@typed_day = Date.parse(value)}
+      />
       <label>
         "Remark"
         <textarea name="remark" rows="2"></textarea>
