@@ -31,6 +31,13 @@ pub spec fn Logbook.is_unrecorded(self, date: Date) -> Bool {
   @occasions.has(date) and @occasions[date].record is none
 }
 
+// Whether this is the first unrecorded date after that day.
+pub spec fn Logbook.is_next_after(self, day: Date, date: Date) -> Bool {
+  day < date and @is_unrecorded(date) and every other: Date {
+    if day < other < date { not @is_unrecorded(other) }
+  }
+}
+
 spec fn Logbook.kind_on(self, date: Date) -> Kind? { @occasions.get(date)?.kind }
 
 // Whether the task is down to come around on this date, unless that day is already on record.
@@ -156,6 +163,12 @@ pub fn Logbook.open_dates(self, learner_id: Str) -> List<Date> {
   unrecorded = @dates().filter(date => @record_on(date) is none)
   latest = @latest_attempt(learner_id) else return unrecorded
   unrecorded.filter(date => date > latest)
+}
+
+pub fn Logbook.first_unrecorded_after(self, day: Date) -> Date? {
+  claim every date: Date { (result == date) == @is_next_after(day, date) }
+
+  @occasions.filter((date, occasion) => date > day and occasion.record is none).keys().min()
 }
 
 // The occasions that someone who starts afresh could still use.

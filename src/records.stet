@@ -29,8 +29,17 @@ spec fn is_fair(db: State, user: User, attempt: Attempt, day: Date, now: Moment)
     and attempt.learner_id == task.successor_id
     and Int(attempt.stage) == task.logbook.sign_off_count(task.successor_id)
     and not forecast_rules.has_left(db, task, handover)
-    and forecast_rules.may_record(task, attempt.date, today, last_day)
-    and (day == attempt.date or may_move_to(task, day, today, last_day))
+    and if day == attempt.date {
+      forecast_rules.may_record(task, day, today, last_day)
+    } else {
+      may_move_from(task, attempt.date, today, last_day) and may_move_to(task, day, today, last_day)
+    }
+}
+
+spec fn may_move_from(task: Task, date: Date, today: Date, last_day: Date) -> Bool {
+  forecast_rules.may_record(task, date, today, last_day)
+    or (task.logbook.is_next_after(today, date)
+      and task.logbook.sign_off_count(task.successor_id) < 3)
 }
 
 spec fn may_move_to(task: Task, day: Date, today: Date, last_day: Date) -> Bool {
@@ -87,7 +96,8 @@ export mutation record(
   progress.check_has_successor(db, task, handover)
   (learner_id, today) = (copy task.successor_id, handover.today(tx.now))
   stage = task.logbook.stage_to_record(learner_id, date)
-  check_in_time(date, today, handover.last_day)
+  is_early = task.logbook.first_unrecorded_after(today) == date
+  if not is_early { check_in_time(date, today, handover.last_day) }
   seen.check_unchanged(
     Attempt { task_id, date, learner_id, stage },
     message: "This task's stage or successor has changed. Close this, and look at it again.",
@@ -99,8 +109,8 @@ export mutation record(
     done_on else fail calls.invalid("Enter the day that it was done.")
   }
 
+  check_in_time(day, today, handover.last_day)
   if day != date {
-    check_in_time(day, today, handover.last_day)
     if day < schedule.months_after(today, -12) { fail calls.invalid("That's over a year ago.") }
     schedule.move(edit task.logbook, date, day, today)
   }

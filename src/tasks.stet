@@ -20,6 +20,7 @@ pub data Details { title: Title, successor_id: Text, know_how: KnowHow }
 pub data Candidate { key id: Text, name: Text, task_count: Int }
 
 // One task, with what its screen needs to know about the handover that it's in.
+// `early_date` is the one that this user could record before it has come.
 pub data TaskPage {
   progress: Progress,
   details: Details,
@@ -30,6 +31,7 @@ pub data TaskPage {
   can_sign_off: Bool,
   today: Date,
   last_day: Date,
+  early_date: Date?,
 }
 
 // What the engineer knows that she's about to lose.
@@ -70,16 +72,19 @@ pub fn page_of(db: State, accounts: Members, user: User, now: Moment, id: Str) -
   proof view_rules.described_copy_is_true(
     shown, db, accounts, user, now, engineer_id, task, handover, can_sign_off, away,
   )
+  is_mine = engineer_id == user.id
+  is_teaching = is_mine and shown.outlook is :short(_) | :on_track(_, _)
   TaskPage {
     progress: shown,
     details: details_of(task),
     removal: removal_of(id, task),
     engineer_id,
     engineer: account.name_of(db, engineer_id),
-    is_mine: engineer_id == user.id,
+    is_mine,
     can_sign_off,
     today,
     last_day,
+    early_date: if is_teaching { task.logbook.first_unrecorded_after(today) } else { none },
   }
 }
 

@@ -22,7 +22,7 @@ pub view DatesTable(page: TaskPage, on.record: Recording) {
   live columns = [
     data_table.column("date", "Date", width: 260),
     data_table.column("standing", "What it's for", cell_class: "wrap", has_data: false),
-    data_table.actions_column("Actions", width: 260),
+    data_table.actions_column("Actions", width: 300),
   ]
   live rows = page.progress.entries.map(entry => DateRow { date: entry.date })
   live table = data_table.table(@rows, row => "{row.date}", @columns, default_sort: "date")
@@ -79,7 +79,7 @@ view Actions(page: TaskPage, entry: Entry, on.record: Recording, on.move) {
     }
   }
 
-  if entry.is_due and recording_of(page.progress, entry.date) is some(recording) {
+  if entry.is_due and recording_of(page.progress, entry.date, page.today) is some(recording) {
     <button
       class="small"
       class.primary={standings.awaits_record(entry)}
@@ -88,6 +88,10 @@ view Actions(page: TaskPage, entry: Entry, on.record: Recording, on.move) {
     >
       "Record"
     </button>
+  }
+  if page.early_date == entry.date
+      and recording_of(page.progress, entry.date, page.today) is some(recording) {
+    <button class="small" on.click={on.record(recording)}>"Record early"</button>
   }
   if entry.can_undo and entry.standing is :recorded(result) {
     <UndoButton shown={ShownRecord { task_id: page.progress.id, date: entry.date, result }}/>

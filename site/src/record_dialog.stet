@@ -11,21 +11,24 @@ import ./standings { awaits_record }
 
 // This is fixed when the dialog opens, so the stage can't change while she's deciding. `waiting` is
 // the first of the task's other dates that she has yet to record.
-pub data Recording { attempt: Attempt, title: Text, learner: Text, waiting: Date? }
+pub data Recording { attempt: Attempt, title: Text, learner: Text, waiting: Date?, today: Date }
 
 // Returns none if the task is already handed over.
-pub fn recording_of(task: Progress, date: Date) -> Recording? {
+pub fn recording_of(task: Progress, date: Date, today: Date) -> Recording? {
   stage = try Stage.all.get(task.stages_passed)
   Recording {
     attempt: Attempt { task_id: task.id, date, learner_id: task.successor_id, stage },
     title: task.title,
     learner: task.successor,
     waiting: task.entries.first_where(entry => awaits_record(entry) and entry.date != date)?.date,
+    today,
   }
 }
 
 pub view RecordDialog(recording: Recording, on.close) {
   live attempt = recording.attempt
+  live is_early = @attempt.date > recording.today
+  live default_day = if @is_early { recording.today } else { @attempt.date }
   var typed_day: Date? = none
 
   // The day comes as text, so that nothing in its field can stop a missed occasion's record.
@@ -45,7 +48,7 @@ pub view RecordDialog(recording: Recording, on.close) {
         on.close()
       }
     >
-      if recording.waiting is some(date) and date < (@typed_day else @attempt.date) {
+      if recording.waiting is some(date) and date < (@typed_day else @default_day) {
         <p class="alert warning">
           "{locale.date(date)} isn't recorded yet. If it should count, record it before this one."
         </p>
@@ -53,6 +56,7 @@ pub view RecordDialog(recording: Recording, on.close) {
       <fieldset name="outcome">
         <legend>"How did {recording.learner} get on?"</legend>
         for outcome in Outcome.all key outcome {
+          if @is_early and outcome is :missed { continue }
           <label>
             <input type="radio" name="outcome" value={outcome.name} checked={outcome is :passed}/>
             {choice(outcome, @attempt.stage)}
@@ -63,7 +67,7 @@ pub view RecordDialog(recording: Recording, on.close) {
         label="Done on"
         name="done_on"
         type="date"
-        value="{@attempt.date}"
+        value="{@default_day}"
         on.input={@typed_day = Date.parse(value)}
       />
       <label>
