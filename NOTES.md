@@ -43,7 +43,7 @@ The forecast:
 - While she can't sign off, the timeline, each task's screen, her successors' pages and the admin's list say so. A task that's handed over stays so, unless its successor leaves by her last day. Her last day and her dates are kept, and count again once she's back.
 - "Today" is the date in the handover's time zone, which is that of the device that she set it up on, or UTC if that isn't known. It can't be changed. It's shown beside her last day, at the top of the handover.
 - An occasion is recorded as signed off, as needing another go, or as missed. Only the first advances the learner, but each uses the occasion up.
-- "Done on" starts at the listed date. If she changes it, a sign-off or another go is recorded on that day, and the listed date goes. An undo leaves it on the new day. A missed occasion stays on its listed date, whatever the field says, even if it's blank.
+- "Done on" starts at the listed date. If she changes it, a sign-off or another go is recorded on that day, and the listed date goes. An undo leaves it on the new day. A missed occasion stays on its listed date, whatever the field says, and the field is grayed out while that's chosen.
 - "Done on" is refused if it's blank, still to come, after her last day, or changed to over a year ago, and if it doesn't follow the learner's attempts. A day away is accepted. The dialog gives the reason, and keeps what she entered.
 - The dialog warns her if another date that she has yet to record is before the day in "Done on".
 - On a task's screen, its first unrecorded date after today has "Record early", even if it's a day away or after her last day. No later date can be recorded. "Done on" then starts at today, and it can't be recorded as missed. It isn't offered once the task is handed over, or while it needs a new successor.

@@ -111,11 +111,41 @@ test "a refusal says why and keeps her remark, and a missed occasion stays where
       expect tab.texts(css(".due small")) == ["Mar 3 · Sam"]
     }
 
+    tab.type("Done on", each("2027-03-04", "2027-03-06", "2020-01-01", ""))
     tab.click("It didn't happen, or they weren't there")
-    save_as_done_on(tab, each("2027-03-04", "2027-03-06", "2020-01-01", ""))
+    tab.click("Save record")
     tab.visit("/tasks/{water}")
     expect first_rows(tab, 2) == ["Wed, Mar 3, 2027", "Missed", "Wed, Mar 10, 2027", "Watch"]
     expect tab.texts(css(".verdict strong")) == ["Hands over Mar 24, 2027"]
+  })
+}
+
+test "a day that's half typed stops a sign-off, but not a missed occasion" with test_tabs {
+  play(() => {
+    (plant, water) = water_on(5)
+    tab = plant.marta.open_tab("/tasks/{water}")
+    tab.click("Record Mar 3, 2027")
+    tab.screenshot("half_typed")  // This needs Chromium, whose date field has parts to clear.
+    tab.press_in("Done on", "backspace")
+    tab.click("Save record")
+    expect tab.count(css("dialog .field-error")) == 1 and plant.progress(water).stages_passed == 0
+    tab.click("It didn't happen, or they weren't there")
+    tab.click("Save record")
+    expect first_rows(tab, 1) == ["Wed, Mar 3, 2027", "Missed"]
+  })
+}
+
+test "the day still counts if she chooses missed and then changes her mind" with test_tabs {
+  play(() => {
+    (plant, water) = water_on(5)
+    tab = plant.marta.open_tab("/tasks/{water}")
+    tab.click("Record Mar 3, 2027")
+    tab.type("Done on", "2027-03-04")
+    tab.click("It didn't happen, or they weren't there")
+    expect tab.is_disabled("Done on")
+    tab.click("Watched, and I sign that off")
+    tab.click("Save record")
+    expect first_rows(tab, 1) == ["Thu, Mar 4, 2027", "Watched"]
   })
 }
 

@@ -6,7 +6,7 @@ import widgets/toasts
 import ../../share/stages { Outcome, Remark, Stage }
 import ../../src/progress { Progress }
 import ../../src/records { Attempt }
-import ./layout { Field, FormButtons, FormDialog }
+import ./layout { FormButtons, FormDialog }
 import ./standings { awaits_record }
 
 // This is fixed when the dialog opens, so the stage can't change while she's deciding. `waiting` is
@@ -28,13 +28,12 @@ pub fn recording_of(task: Progress, date: Date, today: Date) -> Recording? {
 pub view RecordDialog(recording: Recording, on.close) {
   live attempt = recording.attempt
   live is_early = @attempt.date > recording.today
-  live default_day = if @is_early { recording.today } else { @attempt.date }
-  var typed_day: Date? = none
+  var done_on: Date? = min(recording.attempt.date, recording.today)
+  var is_missed = false
 
-  // The day comes as text, so that nothing in its field can stop a missed occasion's record.
-  fn save(outcome: Outcome, remark: Remark, done_on: Text) {
+  fn save(outcome: Outcome, remark: Remark) {
     // allow(unchecked-edit): No refresh changes a Recording.
-    await Server.records.record(Seen.of(@attempt), outcome, remark, Date.parse(done_on))
+    await Server.records.record(Seen.of(@attempt), outcome, remark, @done_on)
     toasts.show("The occasion was recorded.", kind: :success)
   }
 
@@ -48,7 +47,7 @@ pub view RecordDialog(recording: Recording, on.close) {
         on.close()
       }
     >
-      if recording.waiting is some(date) and date < (@typed_day else @default_day) {
+      if recording.waiting is some(date) and @done_on is some(day) and date < day {
         <p class="alert warning">
           "{locale.date(date)} isn't recorded yet. If it should count, record it before this one."
         </p>
@@ -58,18 +57,21 @@ pub view RecordDialog(recording: Recording, on.close) {
         for outcome in Outcome.all key outcome {
           if @is_early and outcome is :missed { continue }
           <label>
-            <input type="radio" name="outcome" value={outcome.name} checked={outcome is :passed}/>
+            <input
+              type="radio"
+              name="outcome"
+              value={outcome.name}
+              checked={outcome is :passed}
+              on.change={@is_missed = outcome is :missed}
+            />
             {choice(outcome, @attempt.stage)}
           </label>
         }
       </fieldset>
-      <Field
-        label="Done on"
-        name="done_on"
-        type="date"
-        value="{@default_day}"
-        on.input={@typed_day = Date.parse(value)}
-      />
+      // A disabled field isn't checked, so not even a half-typed day stops a missed occasion.
+      <div>
+        <label>"Done on" <input type="date" value={edit @done_on} disabled={@is_missed}/></label>
+      </div>
       <label>
         "Remark"
         <textarea name="remark" rows="2"></textarea>
