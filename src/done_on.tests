@@ -164,6 +164,16 @@ test "it can be done on her last day, and no later" with test_tabs {
   })
 }
 
+test "a date after her last day isn't recorded once it has come, whenever it was done" {
+  play(() => {
+    var plant = new_plant()
+    pumps = plant.add_task("Pumps", "2027-10-30", :once)
+    plant.skip_days(245)
+    recording = plant.recording(pumps, "2027-10-30", :watch, done_on: "2027-10-29")
+    expect plant.marta.send(recording) fails e and e.message == "That's after your last day."
+  })
+}
+
 test "the day can be a year ago, and an older date is still recorded where it's listed" {
   play(() => {
     var plant = new_plant()

@@ -34,6 +34,7 @@ test "a long run reaches each outlook, and has each call both accepted and refus
     reached = live_through(1, steps: 600)
     for outlook in ["handed_over", "on_track", "short", "vacant"] { expect reached.has(outlook) }
     expect reached.has("away")
+    expect reached.has("recorded on another day") and reached.has("recorded early")
     for call in [
       "set_left", "set_demoted", "move_last_day", "add_task", "record", "undo", "add_date",
       "add_rehearsals", "move_date", "remove_date", "reassign", "remove", "add_absence",
@@ -158,11 +159,19 @@ fn draw_task_change(edit rng: Rng, model: Model, job: Job, near: Date, remark: S
     remark,
   }
 
+  days_ago = if rng.chance(0.1) { rng.between(363, 368) } else { rng.between(-1, 3) }
+  other_day = plus(model.today(job.engineer), -days_ago)
+  done_on = if rng.chance(0.5) { listed } else { other_day }
+
   match rng.below(100) {
-    0..=29 if not due.is_empty() => :record(pick(edit rng, due[..min(2, due.size)]), usual_mark)
-    30..=37 => :record(listed, usual_mark)
-    38..=40 => :record(listed, Mark { ..usual_mark, stage: pick(edit rng, Stage.all) })
-    41..=43 => :record(listed, Mark { ..usual_mark, learner: pick(edit rng, Person.all) })
+    0..=23 if not due.is_empty() => {
+      date = pick(edit rng, due[..min(2, due.size)])
+      :record(date, if rng.chance(0.6) { date } else { other_day }, usual_mark)
+    }
+    24..=29 if model.early_date(job) is some(date) => :record(date, other_day, usual_mark)
+    30..=37 => :record(listed, done_on, usual_mark)
+    38..=40 => :record(listed, done_on, Mark { ..usual_mark, stage: pick(edit rng, Stage.all) })
+    41..=43 => :record(listed, done_on, Mark { ..usual_mark, learner: pick(edit rng, Person.all) })
     44..=52 => :undo(rng.choice(job.marks.keys()) else listed)
     53..=60 => :move_date(listed, near)
     61..=66 => :remove_date(listed)
@@ -190,6 +199,14 @@ fn Run.make(edit self, actor: Person, change: Change) {
   { @model = @model.after(actor, change, new_id) } catch why { expected = why }
   expect refusal == expected
   @reached.add("{name_of(change)} {if refusal is none { "accepted" } else { "refused" }}")
+  if refusal is none and change is :edit_task(index, :record(listed, _, _)) {
+    job = @model.jobs[index]
+    is_early = listed > @model.today(job.engineer)
+    if not job.dates.has(listed) {
+      @reached.add(if is_early { "recorded early" } else { "recorded on another day" })
+    }
+  }
+
   if change is :set_left(person, false) and refusal is none {
     @clients[person] = signed_in(person.label)
   }
@@ -202,7 +219,7 @@ table name_of(change: Change) -> Str {
   :remove_absence(_)                => "remove_absence"
   :move_last_day(_)                 => "move_last_day"
   :add_task(_, _)                   => "add_task"
-  :edit_task(_, :record(_, _))      => "record"
+  :edit_task(_, :record(_, _, _))   => "record"
   :edit_task(_, :undo(_))           => "undo"
   :edit_task(_, :add_date(_, _, _)) => "add_date"
   :edit_task(_, :add_rehearsals(_)) => "add_rehearsals"
@@ -244,9 +261,9 @@ fn Run.send(self, client: TestClient, actor: Person, change: Change) -> Text {
 fn Run.send_for(self, client: TestClient, job: Job, change: TaskChange) {
   task_id = job.id
   match change {
-    :record(date, Mark { learner, stage, outcome, remark }) => {
+    :record(date, done_on, Mark { learner, stage, outcome, remark }) => {
       attempt = Attempt { task_id, date, learner_id: @model.ids[learner], stage }
-      client.send(Server.records.record(Seen.of(attempt), outcome, remark, date))
+      client.send(Server.records.record(Seen.of(attempt), outcome, remark, done_on))
     }
     :undo(date) => {
       mark = job.marks.get(date)
@@ -287,6 +304,7 @@ fn Run.compare_views(edit self, viewer: Person) {
       page = client.send(reading)
       expect page.progress == @model.progress(viewer, job)
       expect page.can_sign_off != @model.has_gone(job.engineer)
+      expect page.early_date == if viewer == job.engineer { @model.early_date(job) } else { none }
       if page.progress.entries.any(it => it.standing is :away(_)) { @reached.add("away") }
       @reached.add(match page.progress.outlook {
         :handed_over(_) => "handed_over"

@@ -50,7 +50,7 @@ pub type Change =
   | edit_task(index: Int, TaskChange)
 
 pub type TaskChange =
-  | record(Date, Mark)
+  | record(listed: Date, done_on: Date, Mark)
   | undo(Date)
   | add_date(Date, is_weekly: Bool, replaces: Bool)
   | add_rehearsals(List<Date>)
@@ -155,9 +155,16 @@ pub fn Model.after(self, actor: Person, change: Change, new_id: Str) -> Model {
 fn Model.change_job(self, edit job: Job, change: TaskChange) {
   (today, last_day) = (@today(job.engineer), @last_days[job.engineer])
   match change {
-    :record(date, mark) => {
-      check(job.dates.has(date) and not job.marks.has(date))
+    :record(listed, done_on, mark) => {
+      check(job.dates.has(listed) and not job.marks.has(listed))
+      check((listed <= today and @could_count(job, listed)) or @early_date(job) == listed)
+      date = if mark.outcome is :missed { listed } else { done_on }
       check(date <= today and @could_count(job, date))
+      if date != listed {
+        check(not job.dates.has(date) and date.plus_months(12) is some(limit) and today <= limit)
+        job.dates[date] = job.dates.swap_remove(listed) else panic("it's listed")
+      }
+
       check(mark.learner == job.successor and Int(mark.stage) == job.passes(mark.learner).size)
       job.marks[date] = mark
       if mark.outcome is :passed { job.sign_offs.get_or_insert(mark.learner, []).push(date) }
@@ -210,6 +217,11 @@ fn Model.could_count(self, job: Job, date: Date) -> Bool {
     and passes.size < 3
     and passes.all(signed => signed < date)
     and not job.fails_after(job.successor, date)
+}
+
+pub fn Model.early_date(self, job: Job) -> Date? {
+  if @is_vacant(job) or job.passes(job.successor).size == 3 { return none }
+  job.dates.keys().sorted().first_where(date => date > @today(job.engineer) and not job.marks.has(date))
 }
 
 // ## What each person sees
