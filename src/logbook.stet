@@ -166,7 +166,10 @@ pub fn Logbook.open_dates(self, learner_id: Str) -> List<Date> {
 }
 
 pub fn Logbook.first_unrecorded_after(self, day: Date) -> Date? {
-  claim every date: Date { (result == date) == @is_next_after(day, date) }
+  claim if result is some(first) { day < first and @is_unrecorded(first) }
+  claim every date: Date {
+    if day < date and @is_unrecorded(date) { result is some(first) and first <= date }
+  }
 
   @occasions.filter((date, occasion) => date > day and occasion.record is none).keys().min()
 }

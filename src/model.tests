@@ -221,7 +221,9 @@ fn Model.could_count(self, job: Job, date: Date) -> Bool {
 
 pub fn Model.early_date(self, job: Job) -> Date? {
   if @is_vacant(job) or job.passes(job.successor).size == 3 { return none }
-  job.dates.keys().sorted().first_where(date => date > @today(job.engineer) and not job.marks.has(date))
+  job.dates.keys()
+    .sorted()
+    .first_where(date => date > @today(job.engineer) and not job.marks.has(date))
 }
 
 // ## What each person sees

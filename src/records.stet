@@ -5,10 +5,10 @@ import server/backend { Tx, User }
 import ../share/stages { Outcome, Remark, Stage }
 import ./access
 import ./forecast_rules
-import ./logbook { Occasion, Record }
+import ./logbook { Logbook, Occasion, Record }
 import ./progress { Result }
 import ./schedule
-import ./state { State, Task }
+import ./state { State }
 import ./task_rules
 
 // What the engineer believes that she's signing. If the task now has another successor, or they've
@@ -29,25 +29,18 @@ spec fn is_fair(db: State, user: User, attempt: Attempt, day: Date, now: Moment)
     and attempt.learner_id == task.successor_id
     and Int(attempt.stage) == task.logbook.sign_off_count(task.successor_id)
     and not forecast_rules.has_left(db, task, handover)
-    and if day == attempt.date {
-      forecast_rules.may_record(task, day, today, last_day)
-    } else {
-      may_move_from(task, attempt.date, today, last_day) and may_move_to(task, day, today, last_day)
-    }
+    and task.logbook.is_unrecorded(attempt.date)
+    and forecast_rules.follows_attempts(task.logbook, task.successor_id, attempt.date)
+    and (attempt.date <= min(today, last_day) or task.logbook.is_next_after(today, attempt.date))
+    and day <= min(today, last_day)
+    and (day == attempt.date or may_move_to(task.logbook, task.successor_id, day, today))
 }
 
-spec fn may_move_from(task: Task, date: Date, today: Date, last_day: Date) -> Bool {
-  forecast_rules.may_record(task, date, today, last_day)
-    or (task.logbook.is_next_after(today, date)
-      and task.logbook.sign_off_count(task.successor_id) < 3)
-}
-
-spec fn may_move_to(task: Task, day: Date, today: Date, last_day: Date) -> Bool {
+spec fn may_move_to(logbook: Logbook, learner_id: Str, day: Date, today: Date) -> Bool {
   today.plus_months(-12) is some(year_ago)
-    and year_ago <= day <= today
-    and day <= last_day
-    and not task.logbook.occasions.has(day)
-    and forecast_rules.follows_attempts(task.logbook, task.successor_id, day)
+    and year_ago <= day
+    and not logbook.occasions.has(day)
+    and forecast_rules.follows_attempts(logbook, learner_id, day)
 }
 
 spec fn saved_occasion(db: State, task_id: Str, date: Date) -> Occasion? {
@@ -110,13 +103,62 @@ export mutation record(
   }
 
   check_in_time(day, today, handover.last_day)
-  if day != date {
-    if day < schedule.months_after(today, -12) { fail calls.invalid("That's over a year ago.") }
-    schedule.move(edit task.logbook, date, day, today)
+  record_on_day(edit task.logbook, learner_id, date, day, outcome, remark, today)
+  access.save_own_task(edit db, user, task_id, task)
+}
+
+// Records the occasion that's listed for `date`, and first moves it to `day` if that's another.
+fn record_on_day(
+  edit logbook: Logbook,
+  learner_id: Str,
+  date: Date,
+  day: Date,
+  outcome: Outcome,
+  remark: Remark,
+  today: Date,
+) {
+  proved require logbook.is_open(learner_id, date) and day <= today
+  spec was = old logbook
+  claim succeeds == (day == date or may_move_to(was, learner_id, day, today))
+  claim if succeeds and was.next_stage(learner_id) is some(stage) {
+    logbook.occasions.get(day)
+      == Occasion { ..was.occasions[date], record: Record { learner_id, stage, outcome, remark } }
   }
 
-  task.logbook.record(learner_id, day, outcome, remark)
-  access.save_own_task(edit db, user, task_id, task)
+  claim if succeeds {
+    every other: Date {
+      other == day
+        or logbook.occasions.get(other)
+          == if other == date { none } else { was.occasions.get(other) }
+    }
+  }
+
+  claim if succeeds {
+    every later, occasion in was.occasions {
+      later < day
+        or occasion.record?.learner_id != learner_id
+        or occasion.record?.outcome == Outcome.missed
+    }
+  }
+
+  claim every person: Text {
+    advance = if succeeds and person == learner_id and outcome is :passed { 1 } else { 0 }
+    logbook.stages_passed(person) == was.stages_passed(person) + advance
+  }
+
+  claim if was.is_in_order() { logbook.is_in_order() }
+
+  if day != date {
+    if day < schedule.months_after(today, -12) { fail calls.invalid("That's over a year ago.") }
+    schedule.move(edit logbook, date, day, today)
+  }
+
+  // A move changes no record, so the day is judged by the attempts that were there before.
+  prove every other: Date {
+    logbook.is_attempted(learner_id, other) == was.is_attempted(learner_id, other)
+  }
+
+  logbook.record(learner_id, day, outcome, remark)
 }
 
 fn check_in_time(day: Date, today: Date, last_day: Date) {

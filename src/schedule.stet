@@ -100,6 +100,21 @@ pub fn clear_routine(edit logbook: Logbook, today: Date) {
 
 pub fn move(edit logbook: Logbook, from: Date, to: Date, today: Date) {
   claim logbook.has_records_of(old logbook)
+  spec is_free = to == from or not (old logbook).occasions.has(to)
+  spec is_near = months_after(today, -12) <= to <= months_after(today, 120)
+  claim succeeds == ((old logbook).is_unrecorded(from) and is_free and is_near)
+  claim if succeeds {
+    every date: Date {
+      logbook.occasions.get(date)
+        == if date == to {
+          (old logbook).occasions.get(from)
+        } else if date == from {
+          none
+        } else {
+          (old logbook).occasions.get(date)
+        }
+    }
+  }
 
   kind = logbook.occasions.get(from)?.kind
     else fail calls.invalid("That date has already been moved or removed.")
@@ -118,6 +133,9 @@ fn check_free(logbook: Logbook, date: Date) {
 }
 
 pub fn months_after(date: Date, count: Int) -> Date {
+  claim date.plus_months(count) == result
+  claim if count > 0 { date < result }
+
   date.plus_months(count) else panic("today and a last day are far from the calendar's ends")
 }
 
