@@ -12,6 +12,7 @@ import uuid
 from contextlib import contextmanager
 
 MOST_TASKS = 300
+MOST_DATES = 600
 MOST_STRETCHES = 100
 ADMIN = {"email": "admin@example.com", "password": "a-long-password"}
 
@@ -120,6 +121,26 @@ def rehearse_all(client, first):
     assert totals["missing"] == 0, totals
 
 
+def record_on_other_days(client, task_id):
+    """Fills a task with past dates, and then records one of those late and its next date early."""
+    page = client.call("tasks/one", id=task_id)
+    today = datetime.date.fromisoformat(page["today"])
+    past = [str(today - datetime.timedelta(days=count)) for count in range(360, 0, -1)]
+    for date in past[:MOST_DATES - len(page["progress"]["entries"])]:
+        client.call("dates/add", task_id=task_id, first=date, repeat="once", replaces=False)
+    expected = {entry["date"] for entry in client.call("tasks/one", id=task_id)["progress"]["entries"]}
+    for stage, listed, done_on in [("watch", past[0], past[-2]),
+                                   ("supervised", page["early_date"], past[-1])]:
+        attempt = {"task_id": task_id, "date": listed, "stage": stage,
+                   "learner_id": page["progress"]["successor_id"]}
+        timed(client, "records/record", seen=attempt, outcome="passed", remark="x" * 1_000,
+              done_on=done_on)
+        expected = expected - {listed} | {done_on}
+    after = timed(client, "tasks/one", id=task_id)["progress"]
+    assert after["stages_passed"] == 2 and len(expected) == MOST_DATES
+    assert [entry["date"] for entry in after["entries"]] == sorted(expected)
+
+
 def main():
     first = datetime.date.today() + datetime.timedelta(days=3)
     with tempfile.TemporaryDirectory() as folder:
@@ -136,6 +157,7 @@ def main():
             listed = timed(client, "days_away/list")
             assert [len(person["stretches"]) for person in listed] == [MOST_STRETCHES] * 2
             rehearse_all(client, first)
+            record_on_other_days(client, overview["tasks"][0]["id"])
 
     expected = {"on_track": [str(first + datetime.timedelta(weeks=2)), 257]}
     outlooks = [task["outlook"] for task in overview["tasks"]]
