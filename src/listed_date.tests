@@ -1,0 +1,94 @@
+// The date that an occasion was listed for, once it's recorded on another day.
+import test_tabs { css }
+import server/scenarios { kill, start }
+import ../share/stages { Outcome }
+import ./dates
+import ./helpers { Plant, day, new_plant }
+import ./main { play }
+import ./rehearsals
+
+with scenarios
+
+// Tower is quarterly from the 22nd of July, which is recorded as done today, the 1st of March.
+fn tower_done_early(outcome: Outcome = :passed) -> (Plant, Text) {
+  plant = new_plant()
+  tower = plant.add_task("Tower", "2027-07-22", :quarterly)
+  plant.marta.send(plant.recording(tower, "2027-07-22", :watch, outcome, done_on: "2027-03-01"))
+  (plant, tower)
+}
+
+fn first_dates(plant: Plant, task_id: Str, count: Int) -> List<Text> {
+  plant.progress(task_id).entries[..count].map(entry => "{entry.date} {entry.kind.name}")
+}
+
+test "entering a schedule again doesn't bring back a date that was done early" with test_tabs {
+  play(() => {
+    (plant, tower) = tower_done_early()
+    kill()
+    start([])
+    tab = plant.marta.open_tab("/tasks/{tower}")
+    tab.click("Add dates")
+    tab.type("Next date", "2027-07-22")
+    tab.type("Repeats", "Every quarter")
+    for replaces in [false, true] {
+      if replaces {
+        tab.click("Replace the upcoming dates, apart from rehearsals")
+      }
+
+      tab.click("Save dates")
+      expect tab.texts(css("td .day"))[..2] == ["Mon, Mar 1, 2027", "Fri, Oct 22, 2027"]
+      expect tab.texts(css(".verdict strong")) == ["1 occasion missing"]
+      expect tab.is_visible("That's already in the plan.") != replaces
+    }
+
+    tab.click("Add dates")
+    tab.type("Next date", "2027-07-22")
+    tab.click("Save dates")
+    expect tab.has_text(css("dialog"), "was done on 1 March 2027")
+
+    plant.marta.send(Server.rehearsals.add(tower, [some(day("2027-07-22"))]))
+    expect plant.progress(tower).outlook == :on_track(day("2027-10-22"), 0)
+  })
+}
+
+test "a record shows the date that it was listed for, if that was another" with test_tabs {
+  play(() => {
+    var (plant, tower) = tower_done_early()
+    plant.skip_days(235)
+    plant.sign_off(tower, "2027-10-22", :supervised)
+    for reader in [plant.marta, plant.sam] {
+      expect reader.open_tab("/tasks/{tower}").texts(css("td small")) == ["Listed for Jul 22, 2027"]
+    }
+  })
+}
+
+test "a repeat skips the date even after another go, and leaves a rehearsal that's on it" {
+  play(() => {
+    (plant, tower) = tower_done_early(each(:passed, :needs_another_go))
+    plant.marta.send(Server.rehearsals.add(tower, [some(day("2027-07-22"))]))
+    plant.marta.send(Server.dates.add(tower, day("2027-06-22"), :monthly, each(false, true)))
+    expect first_dates(plant, tower, 4)
+      == ["2027-03-01 routine", "2027-06-22 routine", "2027-07-22 rehearsal", "2027-08-22 routine"]
+  })
+}
+
+test "a past date that was done on another day isn't added again, but a move or another record may use it" {
+  play(() => {
+    var plant = new_plant()
+    water = plant.add_task("Water", "2027-03-03", :weekly)
+    plant.skip_days(4)
+    plant.marta.send(plant.recording(water, "2027-03-03", :watch, done_on: "2027-03-02"))
+    expect plant.marta.send(
+      Server.dates.add(water, day("2027-03-03"), :once, each(false, true))
+    ) fails e and e.message.contains("was done on 2 March 2027")
+
+    plant.marta.send(
+      each(
+        Server.dates.move(water, day("2027-03-10"), day("2027-03-03")),
+        plant.recording(water, "2027-03-10", :supervised, done_on: "2027-03-03"),
+      )
+    )
+    expect first_dates(plant, water, 3)
+      == ["2027-03-02 routine", "2027-03-03 routine", "2027-03-17 routine"]
+  })
+}
