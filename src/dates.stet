@@ -5,6 +5,7 @@ import ../share/repeats { Repeat }
 import ./access
 import ./schedule
 import ./state { State }
+import ./task_rules { saved_occasion }
 
 // `replaces` first clears the routine dates that are still to come, as when a monthly task becomes
 // a quarterly one.
@@ -17,6 +18,14 @@ export mutation add(
   repeat: Repeat,
   replaces: Bool,
 ) {
+  // An occasion that was done on another day doesn't come back to be counted again.
+  claim every date: Date {
+    if task_rules.task_in((old db).tasks.row(task_id))?.logbook.is_used_up(date) == true {
+      saved = saved_occasion(db, task_id, date)
+      saved is none or saved == saved_occasion(old db, task_id, date)
+    }
+  }
+
   var task = access.own_task(db, user, task_id)
   handover = access.own_handover(db, user)
   today = handover.today(tx.now)

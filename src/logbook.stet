@@ -7,7 +7,17 @@ import time { Date }
 import ../share/stages { Kind, Outcome, Remark, Stage, stage_count }
 
 // A record names its learner, since a task's successor can change.
-pub data Record { learner_id: Text, stage: Stage, outcome: Outcome, remark: Remark }
+pub data Record {
+  learner_id: Text,
+  stage: Stage,
+  outcome: Outcome,
+  remark: Remark,
+
+  // The occasion's date until it was recorded, if it was done on another day. An earlier release
+  // didn't save this.
+  listed_for: Date? = none,
+}
+
 pub data Occasion { kind: Kind, record: Record? = none }
 pub data Logbook { occasions: Map<Date, Occasion> = Map() }
 
@@ -44,6 +54,13 @@ spec fn Logbook.kind_on(self, date: Date) -> Kind? { @occasions.get(date)?.kind 
 pub spec fn Logbook.comes_around(self, date: Date) -> Bool {
   @occasions.get(date) is some(occasion)
     and (occasion.kind is :routine or occasion.record is not none)
+}
+
+// Whether a real occasion that was listed for this date stands recorded on another day.
+pub spec fn Logbook.is_used_up(self, date: Date) -> Bool {
+  any day: Date {
+    @kind_on(day) == Kind.routine and @occasions.get(day)?.record?.listed_for == date
+  }
 }
 
 pub spec fn Logbook.is_signed_off(self, learner_id: Str, date: Date) -> Bool {

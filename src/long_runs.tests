@@ -35,6 +35,7 @@ test "a long run reaches each outlook, and has each call both accepted and refus
     for outlook in ["handed_over", "on_track", "short", "vacant"] { expect reached.has(outlook) }
     expect reached.has("away")
     expect reached.has("recorded on another day") and reached.has("recorded early")
+    expect reached.has("entered a date that's used up")
     for call in [
       "set_left", "set_demoted", "move_last_day", "add_task", "record", "undo", "add_date",
       "add_rehearsals", "move_date", "remove_date", "reassign", "remove", "add_absence",
@@ -127,7 +128,11 @@ fn draw_change(edit rng: Rng, model: Model, remark: Str) -> (Person, Change) {
     else => {
       index = rng.below(model.jobs.size)
       job = model.jobs[index]
-      (job.engineer, :edit_task(index, draw_task_change(edit rng, model, job, near, remark)))
+
+      // A date that a record has left is the likeliest to be mishandled.
+      left = rng.choice(job.marks.values().filter_map(mark => mark.listed_for))
+      date = if rng.chance(0.5) { left else near } else { near }
+      (job.engineer, :edit_task(index, draw_task_change(edit rng, model, job, date, remark)))
     }
   }
 
@@ -207,6 +212,12 @@ fn Run.make(edit self, actor: Person, change: Change) {
     }
   }
 
+  if change is :edit_task(index, :add_date(first, _, _))
+      and refusal is none | some(:invalid)
+      and @model.jobs[index].used_up().has(first) {
+    @reached.add("entered a date that's used up")
+  }
+
   if change is :set_left(person, false) and refusal is none {
     @clients[person] = signed_in(person.label)
   }
@@ -261,7 +272,7 @@ fn Run.send(self, client: TestClient, actor: Person, change: Change) -> Text {
 fn Run.send_for(self, client: TestClient, job: Job, change: TaskChange) {
   task_id = job.id
   match change {
-    :record(date, done_on, Mark { learner, stage, outcome, remark }) => {
+    :record(date, done_on, Mark { learner, stage, outcome, remark, .. }) => {
       attempt = Attempt { task_id, date, learner_id: @model.ids[learner], stage }
       client.send(Server.records.record(Seen.of(attempt), outcome, remark, done_on))
     }

@@ -16,7 +16,13 @@ pub table Person | label: Str | first_rank: Int | days_behind: Int {
 
 pub const engineers: List<Person> = [:marta, :olga]
 
-pub data Mark { learner: Person, stage: Stage, outcome: Outcome, remark: Text }
+pub data Mark {
+  learner: Person,
+  stage: Stage,
+  outcome: Outcome,
+  remark: Text,
+  listed_for: Date? = none,
+}
 
 pub data Job {
   id: Text,
@@ -63,6 +69,10 @@ pub type Refusal = signed_out | not_found | forbidden | invalid
 
 pub fn plus(date: Date, days: Int) -> Date { date.plus_days(days) else panic("too far off") }
 
+fn is_within_a_year(date: Date, today: Date) -> Bool {
+  date.plus_months(12) is some(limit) and today <= limit
+}
+
 fn check(is_fine: Bool) {
   if not is_fine { fail Refusal.invalid }
 }
@@ -75,6 +85,11 @@ fn Job.fails_after(self, learner: Person, date: Date) -> Bool {
   @marks.any(
     (later, mark) => later > date and mark.learner == learner and mark.outcome is :needs_another_go
   )
+}
+
+// The dates that its real occasions were listed for, before they were recorded on other days.
+pub fn Job.used_up(self) -> List<Date> {
+  @marks.keys().filter(day => @dates[day] is :routine).filter_map(day => @marks[day].listed_for)
 }
 
 fn Model.rank(self, person: Person) -> Int {
@@ -161,12 +176,12 @@ fn Model.change_job(self, edit job: Job, change: TaskChange) {
       date = if mark.outcome is :missed { listed } else { done_on }
       check(date <= today and @could_count(job, date))
       if date != listed {
-        check(not job.dates.has(date) and date.plus_months(12) is some(limit) and today <= limit)
+        check(not job.dates.has(date) and is_within_a_year(date, today))
         job.dates[date] = job.dates.swap_remove(listed) else panic("it's listed")
       }
 
       check(mark.learner == job.successor and Int(mark.stage) == job.passes(mark.learner).size)
-      job.marks[date] = mark
+      job.marks[date] = Mark { ..mark, listed_for: if date == listed { none } else { listed } }
       if mark.outcome is :passed { job.sign_offs.get_or_insert(mark.learner, []).push(date) }
     }
     :undo(date) => {
@@ -180,21 +195,23 @@ fn Model.change_job(self, edit job: Job, change: TaskChange) {
         job.dates.retain((date, kind) => date < today or kind is :rehearsal or job.marks.has(date))
       }
 
-      check(first >= today or not is_weekly)
+      check(is_within_a_year(first, today) and (first >= today or not is_weekly))
       end = if is_weekly { last_day.plus_months(12) else panic("too far off") } else { first }
       listed = first.through(end).filter(it => it.weekday() == first.weekday())
-      added = listed.filter(it => job.dates.get(it) != Kind.routine and not job.marks.has(it))
+      added = listed
+        .filter(it => job.dates.get(it) != Kind.routine and not job.marks.has(it))
+        .filter(it => not job.used_up().has(it))
       check(not added.is_empty())
       for date in added { job.dates[date] = :routine }
     }
     :add_rehearsals(dates) => for date in dates {
-      check(not job.dates.has(date) and @could_count(job, date))
+      check(not job.dates.has(date) and @could_count(job, date) and is_within_a_year(date, today))
       check(date < today or @absentee(job, date) is none)
       job.dates[date] = :rehearsal
     }
     :move_date(from, to) => {
       kind = job.dates.swap_remove(from) else fail Refusal.invalid
-      check(not job.marks.has(from) and not job.dates.has(to))
+      check(not job.marks.has(from) and not job.dates.has(to) and is_within_a_year(to, today))
       job.dates[to] = kind
     }
     :remove_date(date) => {
@@ -247,7 +264,7 @@ pub fn Model.sees_days_of(self, viewer: Person, person: Person) -> Bool {
 }
 
 pub fn Model.result(self, job: Job, mark: Mark) -> Result {
-  Mark { learner, stage, outcome, remark } = mark
+  Mark { learner, stage, outcome, remark, .. } = mark
   is_current = learner == job.successor and not @is_vacant(job)
   Result { learner: learner.label, is_current, stage, outcome, remark }
 }

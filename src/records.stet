@@ -9,7 +9,7 @@ import ./logbook { Logbook, Occasion, Record }
 import ./progress { Result }
 import ./schedule
 import ./state { State }
-import ./task_rules
+import ./task_rules { saved_occasion }
 
 // What the engineer believes that she's signing. If the task now has another successor, or they've
 // reached another stage, she's refused, and doesn't sign something that she hasn't read. `date` is
@@ -43,10 +43,6 @@ spec fn may_move_to(logbook: Logbook, learner_id: Str, day: Date, today: Date) -
     and forecast_rules.follows_attempts(logbook, learner_id, day)
 }
 
-spec fn saved_occasion(db: State, task_id: Str, date: Date) -> Occasion? {
-  task_rules.task_in(db.tasks.row(task_id))?.logbook.occasions.get(date)
-}
-
 // A missed occasion wasn't done on any day, so it stays where it's listed and needs no `done_on`.
 export mutation record(
   user: User,
@@ -61,10 +57,12 @@ export mutation record(
   spec given = if outcome is :missed { some(signed.date) } else { done_on }
   claim succeeds == (given is some(day) and is_fair(old db, user, signed, day, old tx.now))
 
-  // The record is on the day that she gave, and a rehearsal is still one.
+  // The record is on the day that she gave and knows its listed date, and a rehearsal is still one.
   claim if succeeds and given is some(day) {
     saved = saved_occasion(db, signed.task_id, day)
-    saved?.record == Record { learner_id: signed.learner_id, stage: signed.stage, outcome, remark }
+    (learner_id, stage) = (signed.learner_id, signed.stage)
+    listed_for = if day == signed.date { none } else { some(signed.date) }
+    saved?.record == Record { learner_id, stage, outcome, remark, listed_for }
       and saved?.kind == saved_occasion(old db, signed.task_id, signed.date)?.kind
   }
 

@@ -1,7 +1,7 @@
 // What `State.rules` asks of each change to a task, or to the last day that its records depend on.
 import time { Date }
 import server/private_rows { Private }
-import ./logbook { Logbook, Record }
+import ./logbook { Logbook, Occasion, Record }
 import ./state { Handover, State, Task }
 
 pub fn teaches_others(before: State, after: State, user_id: Str) -> Bool {
@@ -119,6 +119,10 @@ pub spec fn is_saved(db: State, id: Str, owner: Str, task: Task) -> Bool {
 }
 
 pub spec fn task_in(row: Private<Task>?) -> Task? { opened(row) }
+
+pub spec fn saved_occasion(db: State, task_id: Str, date: Date) -> Occasion? {
+  task_in(db.tasks.row(task_id))?.logbook.occasions.get(date)
+}
 
 fn opened(row: Private<Task>?) -> Task? {
   stored = try row
