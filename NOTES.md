@@ -20,6 +20,7 @@ Progress:
 - A successor first watches a task, then does it under her eye, then does it alone, each on a later day than the one before.
 - A task has one occasion a day, which is what stops one from being entered twice and counted twice.
 - One occasion advances a learner by at most one stage, even if it's recorded twice.
+- While a real occasion's record stands, adding dates never brings back the date that it was listed for.
 - A record is about whoever is the task's successor when it's made, and no change advances them by more than one stage of it.
 - An attempt that needs another go holds its place, as a sign-off does. Until it's undone, nothing is recorded for that learner on an earlier day, and none of their earlier sign-offs is undone.
 - Nobody signs off their own progress, and nobody is their own successor.
@@ -43,7 +44,7 @@ The forecast:
 - While she can't sign off, the timeline, each task's screen, her successors' pages and the admin's list say so. A task that's handed over stays so, unless its successor leaves by her last day. Her last day and her dates are kept, and count again once she's back.
 - "Today" is the date in the handover's time zone, which is that of the device that she set it up on, or UTC if that isn't known. It can't be changed. It's shown beside her last day, at the top of the handover.
 - An occasion is recorded as signed off, as needing another go, or as missed. Only the first advances the learner, but each uses the occasion up.
-- "Done on" starts at the listed date. If she changes it, a sign-off or another go is recorded on that day, and the listed date goes. An undo leaves it on the new day. A missed occasion stays on its listed date, whatever the field says, and the field is grayed out while that's chosen.
+- "Done on" starts at the listed date. If she changes it, a sign-off or another go is recorded on that day, and the listed date goes. The record then shows the date that it was listed for. An undo leaves it on the new day. A missed occasion stays on its listed date, whatever the field says, and the field is grayed out while that's chosen.
 - "Done on" is refused if it's blank, still to come, after her last day, or changed to over a year ago, and if it doesn't follow the learner's attempts. A day away is accepted. The dialog gives the reason, and keeps what she entered.
 - The dialog warns her if another date that she has yet to record is before the day in "Done on".
 - On a task's screen, its first unrecorded date after today has "Record early", even if it's a day away or after her last day. No later date can be recorded. "Done on" then starts at today, and it can't be recorded as missed. It isn't offered once the task is handed over, or while it needs a new successor.
@@ -54,6 +55,7 @@ The forecast:
 - Before an invitation is withdrawn, the page names the person and asks. It can't be undone, and someone who's invited again is a new person, with no sign-offs. An engineer can't withdraw hers once an admin has given the invitee a higher role.
 - A repeating task starts today or later, and gets dates through a year after the last day, as that stands when they're added. It ends there even if she stays longer. Its dates aren't moved off weekends.
 - A date that's added on the day of an unrecorded rehearsal takes its place, and is no longer marked as a rehearsal.
+- While a real occasion stands recorded on another day, "Add dates" skips its listed date in a repeat, and leaves any rehearsal that's there. It refuses that date alone, or a repeat that has no other, and names the day that it was done. Any other repeat that would add nothing is "already in the plan". Moves, rehearsals and "Done on" may still use the date.
 - A single date can be up to a year ago, so that what has already happened can be recorded, or up to ten years ahead.
 - A rehearsal counts for any stage, so a task can be handed over on rehearsals only. They're marked wherever they're shown.
 - A rehearsal is refused if it couldn't count when it's added. That includes a day away from today on, and the refusal names who's away. A real date can be added on a day away, and any date moved there.

@@ -104,7 +104,15 @@ test "a successor can't tell that a colleague has a task in the same handover" w
 // two_worlds can't find arguments for these calls by itself.
 fn try_recording(outsiders: [TestClient], attempt: Attempt) {
   Attempt { task_id, date, .. } = attempt
-  result = Result { learner: "Bo", is_current: true, stage: :watch, outcome: :passed, remark: "" }
+  result = Result {
+    learner: "Bo",
+    is_current: true,
+    stage: :watch,
+    outcome: :passed,
+    remark: "",
+    listed_for: none,
+  }
+
   for outsider in outsiders {
     _ = outsider.post_call(Server.records.record(Seen.of(attempt), :passed, "", date))
     _ = outsider.post_call(Server.records.undo(Seen.of(ShownRecord { task_id, date, result })))

@@ -146,8 +146,10 @@ pub spec fn dates_to_plan(
 
 spec fn shows_record(entry: Entry, logbook: Logbook) -> Bool {
   match (entry.standing, logbook.occasions.get(entry.date)?.record) {
-    (:recorded(shown), some(saved)) =>
-      shown.stage == saved.stage and shown.outcome == saved.outcome and shown.remark == saved.remark
+    (:recorded(shown), some(saved)) => shown.stage == saved.stage
+      and shown.outcome == saved.outcome
+      and shown.remark == saved.remark
+      and shown.listed_for == saved.listed_for
     (:recorded(_), none) | (_, some(_)) => false
     else => true
   }

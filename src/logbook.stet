@@ -191,6 +191,17 @@ pub fn Logbook.first_unrecorded_after(self, day: Date) -> Date? {
   @occasions.filter((date, occasion) => date > day and occasion.record is none).keys().min()
 }
 
+// The day on which a real occasion that was listed for this date was done instead.
+pub fn Logbook.done_instead_on(self, listed: Date) -> Date? {
+  claim (result is not none) == @is_used_up(listed)
+  claim if result is some(day) { @record_on(day)?.listed_for == listed }
+
+  @occasions
+    .filter((_, occasion) => occasion.kind is :routine and occasion.record?.listed_for == listed)
+    .keys()
+    .min()
+}
+
 // The occasions that someone who starts afresh could still use.
 pub fn Logbook.unrecorded_part(self) -> Logbook {
   claim every date: Date {
@@ -263,8 +274,16 @@ pub fn Logbook.add_all(edit self, dates: [Date], kind: Kind) {
     every date in dates { @comes_around(date) }
   }
 
+  claim every other: Date {
+    dates.has(other) or @occasions.get(other) == (old @occasions).get(other)
+  }
+
   for at, date in dates {
     invariant @has_records_of(old self)
+    invariant every other: Date {
+      dates.has(other) or @occasions.get(other) == (old @occasions).get(other)
+    }
+
     invariant if kind is :routine {
       every added in dates[..at] { @comes_around(added) }
     }
@@ -294,11 +313,18 @@ pub spec fn Logbook.differs_only_on(self, date: Date, earlier: Logbook) -> Bool 
 const undo_attempt_first = "A later attempt needs another go. Undo that attempt first."
 
 // Records the learner's attempt at their next stage.
-pub fn Logbook.record(edit self, learner_id: Str, date: Date, outcome: Outcome, remark: Remark) {
+pub fn Logbook.record(
+  edit self,
+  learner_id: Str,
+  date: Date,
+  outcome: Outcome,
+  remark: Remark,
+  listed_for: Date? = none,
+) {
   claim succeeds == (old self).is_open(learner_id, date)
   claim if fails { identical(self, old self) } else { @record_on(date) is not none }
   claim if succeeds and (old self).next_stage(learner_id) is some(stage) {
-    @record_on(date) == Record { learner_id, stage, outcome, remark }
+    @record_on(date) == Record { learner_id, stage, outcome, remark, listed_for }
   }
 
   claim @differs_only_on(date, old self)
@@ -310,7 +336,7 @@ pub fn Logbook.record(edit self, learner_id: Str, date: Date, outcome: Outcome, 
   claim if (old self).is_in_order() { @is_in_order() }
 
   stage = @stage_to_record(learner_id, date)
-  @occasions[date].record = Record { learner_id, stage, outcome, remark }
+  @occasions[date].record = Record { learner_id, stage, outcome, remark, listed_for }
 }
 
 // Returns the stage that a record for this date would be about, or says why there can't be one.
@@ -380,6 +406,7 @@ pub proof fn recording_twice_advances_once(
 
 spec fn recorded(before: Logbook, date: Date, attempt: Record) -> Logbook {
   var after = copy before
-  after.record(attempt.learner_id, date, attempt.outcome, attempt.remark) catch _ {}
+  Record { learner_id, outcome, remark, listed_for, .. } = attempt
+  after.record(learner_id, date, outcome, remark, listed_for: listed_for) catch _ {}
   after
 }

@@ -264,9 +264,9 @@ pub fn Model.sees_days_of(self, viewer: Person, person: Person) -> Bool {
 }
 
 pub fn Model.result(self, job: Job, mark: Mark) -> Result {
-  Mark { learner, stage, outcome, remark, .. } = mark
+  Mark { learner, stage, outcome, remark, listed_for } = mark
   is_current = learner == job.successor and not @is_vacant(job)
-  Result { learner: learner.label, is_current, stage, outcome, remark }
+  Result { learner: learner.label, is_current, stage, outcome, remark, listed_for }
 }
 
 // Lives through the days that are left, and passes a stage on each date until none is.

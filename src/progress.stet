@@ -39,7 +39,14 @@ pub type Standing =
   | passed_over       // It wasn't recorded, and the learner has had a go since.
 
 // `is_current` is false if it's about someone who is no longer the task's successor.
-pub data Result { learner: Text, is_current: Bool, stage: Stage, outcome: Outcome, remark: Text }
+pub data Result {
+  learner: Text,
+  is_current: Bool,
+  stage: Stage,
+  outcome: Outcome,
+  remark: Text,
+  listed_for: Date?,
+}
 
 // Whether a task's successor has gone while the engineer was still here. What they had learned has
 // gone with them.
@@ -90,6 +97,7 @@ pub fn result_of(db: State, task: Task, handover: Handover, record: Record) -> R
     stage: record.stage,
     outcome: record.outcome,
     remark: record.remark,
+    listed_for: record.listed_for,
   }
 }
 

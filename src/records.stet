@@ -119,8 +119,11 @@ fn record_on_day(
   spec was = old logbook
   claim succeeds == (day == date or may_move_to(was, learner_id, day, today))
   claim if succeeds and was.next_stage(learner_id) is some(stage) {
-    logbook.occasions.get(day)
-      == Occasion { ..was.occasions[date], record: Record { learner_id, stage, outcome, remark } }
+    listed_for = if day == date { none } else { some(date) }
+    logbook.occasions.get(day) == Occasion {
+      ..was.occasions[date],
+      record: Record { learner_id, stage, outcome, remark, listed_for },
+    }
   }
 
   claim if succeeds {
@@ -156,7 +159,13 @@ fn record_on_day(
     logbook.is_attempted(learner_id, other) == was.is_attempted(learner_id, other)
   }
 
-  logbook.record(learner_id, day, outcome, remark)
+  logbook.record(
+    learner_id,
+    day,
+    outcome,
+    remark,
+    listed_for: if day == date { none } else { date },
+  )
 }
 
 fn check_in_time(day: Date, today: Date, last_day: Date) {

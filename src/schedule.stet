@@ -21,7 +21,15 @@ pub fn add_routine(
 ) {
   claim logbook.has_records_of(old logbook)
   claim if succeeds and last_day.plus_months(12) is some(end) {
-    every date in repeat.dates(first, end) { logbook.comes_around(date) }
+    every date in repeat.dates(first, end) {
+      logbook.comes_around(date) or (old logbook).is_used_up(date)
+    }
+  }
+
+  claim every date: Date {
+    if (old logbook).is_used_up(date) {
+      logbook.occasions.get(date) == (old logbook).occasions.get(date)
+    }
   }
 
   check_near(first, today)
@@ -29,7 +37,15 @@ pub fn add_routine(
     fail calls.invalid("Start the repeats from the next date that's still to come.", field: "first")
   }
 
-  dates = repeat.dates(first, months_after(last_day, 12))
+  asked_for = repeat.dates(first, months_after(last_day, 12))
+  if asked_for.size == 1 and logbook.done_instead_on(first) is some(day) {
+    fail calls.invalid(
+      "The occasion that was listed for {in_words(first)} was done on {in_words(day)}.",
+      field: "first",
+    )
+  }
+
+  dates = asked_for.filter(date => logbook.done_instead_on(date) is none)
   if not dates.any(date => logbook.has_room(date, :routine)) {
     fail calls.invalid("That's already in the plan.", field: "first")
   }
@@ -89,10 +105,14 @@ pub fn add_rehearsals(
 // Removes the unrecorded routine dates from today on.
 pub fn clear_routine(edit logbook: Logbook, today: Date) {
   claim logbook.has_records_of(old logbook)
+  claim every kept, occasion in logbook.occasions { (old logbook).occasions.get(kept) == occasion }
 
   unrecorded = Occasion { kind: :routine }
   for date in logbook.dates() {
     invariant logbook.has_records_of(old logbook)
+    invariant every kept, occasion in logbook.occasions {
+      (old logbook).occasions.get(kept) == occasion
+    }
 
     if date >= today and logbook.occasions.get(date) == unrecorded { logbook.remove(date) }
   }

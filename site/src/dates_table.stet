@@ -54,6 +54,9 @@ view DateCell(entry: Entry, today: Date) {
   <span class="day">"{locale.date(entry.date, :short_weekday)}, {locale.date(entry.date)}"</span>
   if entry.date == today { " " <span class="badge primary">"Today"</span> }
   if entry.kind is :rehearsal { " " <span class="badge">"Rehearsal"</span> }
+  if entry.standing is :recorded(result) and result.listed_for is some(listed) {
+    <small class="muted">"Listed for {locale.date(listed)}"</small>
+  }
 }
 
 view StandingCell(entry: Entry) {
