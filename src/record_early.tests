@@ -2,9 +2,11 @@
 import test_tabs { BrowserTab, css }
 import server/scenarios
 import ./account { signed_in }
-import ./helpers { going_away, new_plant }
+import ./dates
+import ./helpers { Plant, day, going_away, new_plant }
 import ./main { play }
 import ./people
+import ./rehearsals
 
 with scenarios, test_tabs
 
@@ -141,5 +143,70 @@ test "once her last day has passed, the next date can still be recorded as done 
     tab.type("Done on", "2027-10-29")
     tab.click("Save record")
     expect tab.texts(css("td .day, td .status")) == ["Fri, Oct 29, 2027", "Watched"]
+  })
+}
+
+// It's the 3rd of May. Shutdown is yearly from the 19th of July, with a rehearsal on each side.
+fn shutdown_in_may() -> (Plant, Text) {
+  var plant = new_plant()
+  shutdown = plant.add_task("Shutdown", "2027-07-19", :yearly)
+  days = [some(day("2027-05-20")), some(day("2027-08-11"))]
+  plant.marta.send(Server.rehearsals.add(shutdown, days))
+  plant.skip_days(63)
+  (plant, shutdown)
+}
+
+test "the real job is recorded early though a rehearsal comes first, and both stay what they are" {
+  play(() => {
+    (plant, shutdown) = shutdown_in_may()
+    tab = plant.marta.open_tab("/tasks/{shutdown}")
+    expect offered(tab) == ["Thu, May 20, 2027", "Mon, Jul 19, 2027"]
+    expect plant.marta.send(
+      plant.recording(shutdown, "2027-08-11", :watch, done_on: "2027-05-03")
+    ) fails e and e.message == "That day hasn't come yet."
+    expect plant.marta.send(
+      plant.recording(shutdown, "2028-07-19", :watch, done_on: "2027-05-03")
+    ) fails e and e.message == "That day hasn't come yet."
+
+    tab.click(css("tbody tr:nth-child(2) button", text: "Record early"))
+    expect tab.has_text(css("dialog h2"), "Jul 19, 2027")
+    expect not tab.has_text(css("dialog"), "ehearsal")
+    tab.click("Save record")
+    expect plant.progress(shutdown).entries.map(it => "{it.date} {it.kind.name}") == [
+      "2027-05-03 routine",
+      "2027-05-20 rehearsal",
+      "2027-08-11 rehearsal",
+      "2028-07-19 routine",
+    ]
+    expect tab.texts(css(".verdict strong")) == ["Hands over Aug 11, 2027"]
+  })
+}
+
+test "a rehearsal's dialog says that it's one, wherever it's opened" {
+  play(() => {
+    var (plant, shutdown) = shutdown_in_may()
+    (days_later, path, button) = each(
+      (0, "/tasks/{shutdown}", css("tbody tr:nth-child(1) button", text: "Record early")),
+      (17, "/tasks/{shutdown}", css("tbody tr:nth-child(1) button", text: "Record")),
+      (17, "/", css(".due button")),
+    )
+    plant.skip_days(days_later)
+    tab = plant.marta.open_tab(path)
+    tab.click(button)
+    expect tab.has_text(css("dialog"), "This is a rehearsal")
+  })
+}
+
+test "a dialog that's behind doesn't record the real job as a rehearsal" {
+  play(() => {
+    plant = new_plant()
+    (drill, date) = (plant.add_task("Drill", "2027-03-01", :once), day("2027-03-01"))
+    tab = plant.marta.open_tab("/tasks/{drill}")
+    tab.click("Record Mar 1, 2027")
+    plant.marta.send(Server.dates.remove(drill, date))
+    plant.marta.send(Server.rehearsals.add(drill, [some(date)]))
+    tab.click("Save record")
+    expect plant.progress(drill).stages_passed == 0
+    expect tab.has_text(css("dialog"), "Close this, and look at it again.")
   })
 }
