@@ -51,7 +51,8 @@ test "a successor can't tell what's written about a colleague, even on a task th
     (bo, bo_id) = invited("Bo")
     task_id = plant.add_task("Boiler", "2027-03-01", :yearly)
     date = day("2027-03-01")
-    seen = Seen.of(Attempt { task_id, date, learner_id: plant.sam_id, stage: :watch })
+    seen =
+      Seen.of(Attempt { task_id, date, kind: :routine, learner_id: plant.sam_id, stage: :watch })
     _ = worlds.secretly_either(
       owner: plant.marta,
       outsiders: [bo, retiring("Olga").0, anonymous()],
@@ -95,6 +96,7 @@ test "a successor can't tell that a colleague has a task in the same handover" w
     try_recording(outsiders, Attempt {
       task_id,
       date,
+      kind: :routine,
       learner_id: details.successor_id,
       stage: :watch,
     })
@@ -139,7 +141,13 @@ fn hides_days_away(are_martas: Bool) {
     )
 
     date = day("2027-03-03")
-    try_recording(outsiders, Attempt { task_id, date, learner_id: plant.sam_id, stage: :watch })
+    try_recording(outsiders, Attempt {
+      task_id,
+      date,
+      kind: :routine,
+      learner_id: plant.sam_id,
+      stage: :watch,
+    })
   })
 }
 
@@ -182,7 +190,8 @@ fn set_up_users(name: Str) -> Customer {
 fn teach(engineer: TestClient, learner_id: Str, name: Str) {
   details = Details { title: "Boiler of {name}", successor_id: learner_id, know_how: "Ask {name}" }
   task_id = engineer.send(Server.tasks.add(details, day("2027-03-01"), :monthly))
-  seen = Seen.of(Attempt { task_id, date: day("2027-03-01"), learner_id, stage: :watch })
+  seen =
+    Seen.of(Attempt { task_id, date: day("2027-03-01"), kind: :routine, learner_id, stage: :watch })
   engineer.send(Server.records.record(seen, :passed, "Seen by {name}", day("2027-03-01")))
   engineer.send(undoing(engineer, task_id, "2027-03-01"))
   engineer.send(Server.records.record(seen, :passed, "Seen by {name}", day("2027-03-01")))

@@ -4,7 +4,7 @@ import time { Date }
 import server/scenarios { TestClient }
 import ../share/away { Stretch }
 import ../share/repeats { Repeat }
-import ../share/stages { Outcome, Stage }
+import ../share/stages { Kind, Outcome, Stage }
 import ./account { signed_in }
 import ./days_away
 import ./handovers
@@ -71,8 +71,9 @@ pub fn Plant.recording(
   stage: Stage,
   outcome: Outcome = :passed,
   done_on: Str? = none,
+  kind: Kind = :routine,
 ) -> ExportCall<()> {
-  attempt = Attempt { task_id, date: day(date), learner_id: @sam_id, stage }
+  attempt = Attempt { task_id, date: day(date), kind, learner_id: @sam_id, stage }
   Server.records.record(Seen.of(attempt), outcome, "", day(done_on else date))
 }
 

@@ -41,14 +41,14 @@ pub spec fn Logbook.is_unrecorded(self, date: Date) -> Bool {
   @occasions.has(date) and @occasions[date].record is none
 }
 
-// Whether this is the first unrecorded date after that day.
+// Whether this is the first unrecorded date of its kind after that day.
 pub spec fn Logbook.is_next_after(self, day: Date, date: Date) -> Bool {
   day < date and @is_unrecorded(date) and every other: Date {
-    if day < other < date { not @is_unrecorded(other) }
+    if day < other < date and @is_unrecorded(other) { @kind_on(other) != @kind_on(date) }
   }
 }
 
-spec fn Logbook.kind_on(self, date: Date) -> Kind? { @occasions.get(date)?.kind }
+pub spec fn Logbook.kind_on(self, date: Date) -> Kind? { @occasions.get(date)?.kind }
 
 // Whether the task is down to come around on this date, unless that day is already on record.
 pub spec fn Logbook.comes_around(self, date: Date) -> Bool {

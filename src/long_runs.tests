@@ -35,7 +35,7 @@ test "a long run reaches each outlook, and has each call both accepted and refus
     for outlook in ["handed_over", "on_track", "short", "vacant"] { expect reached.has(outlook) }
     expect reached.has("away")
     expect reached.has("recorded on another day") and reached.has("recorded early")
-    expect reached.has("entered a date that's used up")
+    expect reached.has("entered a date that's used up") and reached.has("two early dates")
     for call in [
       "set_left", "set_demoted", "move_last_day", "add_task", "record", "undo", "add_date",
       "add_rehearsals", "move_date", "remove_date", "reassign", "remove", "add_absence",
@@ -173,7 +173,8 @@ fn draw_task_change(edit rng: Rng, model: Model, job: Job, near: Date, remark: S
       date = pick(edit rng, due[..min(2, due.size)])
       :record(date, if rng.chance(0.6) { date } else { other_day }, usual_mark)
     }
-    24..=29 if model.early_date(job) is some(date) => :record(date, other_day, usual_mark)
+    24..=29 if rng.choice(model.early_dates(job)) is some(date) =>
+      :record(date, other_day, usual_mark)
     30..=37 => :record(listed, done_on, usual_mark)
     38..=40 => :record(listed, done_on, Mark { ..usual_mark, stage: pick(edit rng, Stage.all) })
     41..=43 => :record(listed, done_on, Mark { ..usual_mark, learner: pick(edit rng, Person.all) })
@@ -273,7 +274,8 @@ fn Run.send_for(self, client: TestClient, job: Job, change: TaskChange) {
   task_id = job.id
   match change {
     :record(date, done_on, Mark { learner, stage, outcome, remark, .. }) => {
-      attempt = Attempt { task_id, date, learner_id: @model.ids[learner], stage }
+      kind = job.dates.get(date) else :routine
+      attempt = Attempt { task_id, date, kind, learner_id: @model.ids[learner], stage }
       client.send(Server.records.record(Seen.of(attempt), outcome, remark, done_on))
     }
     :undo(date) => {
@@ -315,7 +317,8 @@ fn Run.compare_views(edit self, viewer: Person) {
       page = client.send(reading)
       expect page.progress == @model.progress(viewer, job)
       expect page.can_sign_off != @model.has_gone(job.engineer)
-      expect page.early_date == if viewer == job.engineer { @model.early_date(job) } else { none }
+      expect page.early_dates == if viewer == job.engineer { @model.early_dates(job) } else { [] }
+      if page.early_dates.size == 2 { @reached.add("two early dates") }
       if page.progress.entries.any(it => it.standing is :away(_)) { @reached.add("away") }
       @reached.add(match page.progress.outlook {
         :handed_over(_) => "handed_over"

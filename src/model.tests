@@ -172,7 +172,7 @@ fn Model.change_job(self, edit job: Job, change: TaskChange) {
   match change {
     :record(listed, done_on, mark) => {
       check(job.dates.has(listed) and not job.marks.has(listed))
-      check((listed <= today and @could_count(job, listed)) or @early_date(job) == listed)
+      check((listed <= today and @could_count(job, listed)) or @early_dates(job).has(listed))
       date = if mark.outcome is :missed { listed } else { done_on }
       check(date <= today and @could_count(job, date))
       if date != listed {
@@ -236,11 +236,11 @@ fn Model.could_count(self, job: Job, date: Date) -> Bool {
     and not job.fails_after(job.successor, date)
 }
 
-pub fn Model.early_date(self, job: Job) -> Date? {
-  if @is_vacant(job) or job.passes(job.successor).size == 3 { return none }
-  job.dates.keys()
-    .sorted()
-    .first_where(date => date > @today(job.engineer) and not job.marks.has(date))
+// The next real date, and then the next rehearsal.
+pub fn Model.early_dates(self, job: Job) -> List<Date> {
+  if @is_vacant(job) or job.passes(job.successor).size == 3 { return [] }
+  coming = job.dates.keys().filter(date => date > @today(job.engineer) and not job.marks.has(date))
+  Kind.all.filter_map(kind => coming.sorted().first_where(date => job.dates[date] == kind))
 }
 
 // ## What each person sees

@@ -162,7 +162,7 @@ test "the real job is recorded early though a rehearsal comes first, and both st
     tab = plant.marta.open_tab("/tasks/{shutdown}")
     expect offered(tab) == ["Thu, May 20, 2027", "Mon, Jul 19, 2027"]
     expect plant.marta.send(
-      plant.recording(shutdown, "2027-08-11", :watch, done_on: "2027-05-03")
+      plant.recording(shutdown, "2027-08-11", :watch, done_on: "2027-05-03", kind: :rehearsal)
     ) fails e and e.message == "That day hasn't come yet."
     expect plant.marta.send(
       plant.recording(shutdown, "2028-07-19", :watch, done_on: "2027-05-03")

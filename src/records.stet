@@ -2,7 +2,7 @@
 import calls { Seen }
 import time { Date }
 import server/backend { Tx, User }
-import ../share/stages { Outcome, Remark, Stage }
+import ../share/stages { Kind, Outcome, Remark, Stage }
 import ./access
 import ./forecast_rules
 import ./logbook { Logbook, Occasion, Record }
@@ -11,10 +11,10 @@ import ./schedule
 import ./state { State }
 import ./task_rules { saved_occasion }
 
-// What the engineer believes that she's signing. If the task now has another successor, or they've
-// reached another stage, she's refused, and doesn't sign something that she hasn't read. `date` is
-// the one that's listed.
-pub data Attempt { task_id: Text, date: Date, learner_id: Text, stage: Stage }
+// What the engineer believes that she's signing. If the task now has another successor, they've
+// reached another stage, or the date is of another kind, she's refused, and doesn't sign something
+// that she hasn't read. `date` is the one that's listed.
+pub data Attempt { task_id: Text, date: Date, kind: Kind, learner_id: Text, stage: Stage }
 
 pub data ShownRecord { task_id: Text, date: Date, result: Result }
 
@@ -30,6 +30,7 @@ spec fn is_fair(db: State, user: User, attempt: Attempt, day: Date, now: Moment)
     and Int(attempt.stage) == task.logbook.sign_off_count(task.successor_id)
     and not forecast_rules.has_left(db, task, handover)
     and task.logbook.is_unrecorded(attempt.date)
+    and task.logbook.kind_on(attempt.date) == attempt.kind
     and forecast_rules.follows_attempts(task.logbook, task.successor_id, attempt.date)
     and (attempt.date <= min(today, last_day) or task.logbook.is_next_after(today, attempt.date))
     and day <= min(today, last_day)
@@ -57,12 +58,13 @@ export mutation record(
   spec given = if outcome is :missed { some(signed.date) } else { done_on }
   claim succeeds == (given is some(day) and is_fair(old db, user, signed, day, old tx.now))
 
-  // The record is on the day that she gave and knows its listed date, and a rehearsal is still one.
+  // The record is on the day that she gave and knows its listed date, and is of the kind she saw.
   claim if succeeds and given is some(day) {
     saved = saved_occasion(db, signed.task_id, day)
     (learner_id, stage) = (signed.learner_id, signed.stage)
     listed_for = if day == signed.date { none } else { some(signed.date) }
     saved?.record == Record { learner_id, stage, outcome, remark, listed_for }
+      and saved?.kind == signed.kind
       and saved?.kind == saved_occasion(old db, signed.task_id, signed.date)?.kind
   }
 
@@ -81,7 +83,7 @@ export mutation record(
 
   claim if fails { identical(db, old db) }
 
-  Attempt { task_id, date, .. } = seen.value
+  Attempt { task_id, date, kind, .. } = seen.value
   var task = access.own_task(db, user, task_id)
   handover = access.own_handover(db, user)
   progress.check_has_successor(db, task, handover)
@@ -90,7 +92,7 @@ export mutation record(
   is_early = task.logbook.first_unrecorded_after(today) == date
   if not is_early { check_in_time(date, today, handover.last_day) }
   seen.check_unchanged(
-    Attempt { task_id, date, learner_id, stage },
+    Attempt { task_id, date, kind, learner_id, stage },
     message: "This task's stage or successor has changed. Close this, and look at it again.",
   )
 

@@ -20,7 +20,7 @@ pub data Details { title: Title, successor_id: Text, know_how: KnowHow }
 pub data Candidate { key id: Text, name: Text, task_count: Int }
 
 // One task, with what its screen needs to know about the handover that it's in.
-// `early_date` is the one that this user could record before it has come.
+// `early_dates` are those that this user could record before they've come.
 pub data TaskPage {
   progress: Progress,
   details: Details,
@@ -31,7 +31,7 @@ pub data TaskPage {
   can_sign_off: Bool,
   today: Date,
   last_day: Date,
-  early_date: Date?,
+  early_dates: List<Date>,
 }
 
 // What the engineer knows that she's about to lose.
@@ -84,7 +84,11 @@ pub fn page_of(db: State, accounts: Members, user: User, now: Moment, id: Str) -
     can_sign_off,
     today,
     last_day,
-    early_date: if is_teaching { task.logbook.first_unrecorded_after(today) } else { none },
+    early_dates: if is_teaching and task.logbook.first_unrecorded_after(today) is some(date) {
+      [date]
+    } else {
+      []
+    },
   }
 }
 

@@ -130,8 +130,8 @@ def record_on_other_days(client, task_id):
         client.call("dates/add", task_id=task_id, first=date, repeat="once", replaces=False)
     expected = {entry["date"] for entry in client.call("tasks/one", id=task_id)["progress"]["entries"]}
     for stage, listed, done_on in [("watch", past[0], past[-2]),
-                                   ("supervised", page["early_date"], past[-1])]:
-        attempt = {"task_id": task_id, "date": listed, "stage": stage,
+                                   ("supervised", page["early_dates"][0], past[-1])]:
+        attempt = {"task_id": task_id, "date": listed, "kind": "routine", "stage": stage,
                    "learner_id": page["progress"]["successor_id"]}
         timed(client, "records/record", seen=attempt, outcome="passed", remark="x" * 1_000,
               done_on=done_on)

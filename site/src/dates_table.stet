@@ -82,7 +82,7 @@ view Actions(page: TaskPage, entry: Entry, on.record: Recording, on.move) {
     }
   }
 
-  if entry.is_due and recording_of(page.progress, entry.date, page.today) is some(recording) {
+  if entry.is_due and recording_of(page.progress, entry, page.today) is some(recording) {
     <button
       class="small"
       class.primary={standings.awaits_record(entry)}
@@ -92,8 +92,8 @@ view Actions(page: TaskPage, entry: Entry, on.record: Recording, on.move) {
       "Record"
     </button>
   }
-  if page.early_date == entry.date
-      and recording_of(page.progress, entry.date, page.today) is some(recording) {
+  if page.early_dates.has(entry.date)
+      and recording_of(page.progress, entry, page.today) is some(recording) {
     <button class="small" on.click={on.record(recording)}>"Record early"</button>
   }
   if entry.can_undo and entry.standing is :recorded(result) {

@@ -4,7 +4,7 @@ import locale
 import time { Date }
 import widgets/toasts
 import ../../share/stages { Outcome, Remark, Stage }
-import ../../src/progress { Progress }
+import ../../src/progress { Entry, Progress }
 import ../../src/records { Attempt }
 import ./layout { FormButtons, FormDialog }
 import ./standings { awaits_record }
@@ -14,13 +14,14 @@ import ./standings { awaits_record }
 pub data Recording { attempt: Attempt, title: Text, learner: Text, waiting: Date?, today: Date }
 
 // Returns none if the task is already handed over.
-pub fn recording_of(task: Progress, date: Date, today: Date) -> Recording? {
+pub fn recording_of(task: Progress, entry: Entry, today: Date) -> Recording? {
+  Entry { date, kind, .. } = entry
   stage = try Stage.all.get(task.stages_passed)
   Recording {
-    attempt: Attempt { task_id: task.id, date, learner_id: task.successor_id, stage },
+    attempt: Attempt { task_id: task.id, date, kind, learner_id: task.successor_id, stage },
     title: task.title,
     learner: task.successor,
-    waiting: task.entries.first_where(entry => awaits_record(entry) and entry.date != date)?.date,
+    waiting: task.entries.first_where(other => awaits_record(other) and other.date != date)?.date,
     today,
   }
 }

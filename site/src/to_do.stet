@@ -29,7 +29,7 @@ pub view ToDo(tasks: [Progress], today: Date) {
             <Occasion task={task} entry={entry} today={today}/>
             <button
               aria-label="Record {task.title}"
-              on.click={@recording = recording_of(task, entry.date, today)}
+              on.click={@recording = recording_of(task, entry, today)}
             >
               "Record"
             </button>
