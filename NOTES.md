@@ -47,7 +47,8 @@ The forecast:
 - "Done on" starts at the listed date. If she changes it, a sign-off or another go is recorded on that day, and the listed date goes. The record then shows the date that it was listed for. An undo leaves it on the new day. A missed occasion stays on its listed date, whatever the field says, and the field is grayed out while that's chosen.
 - "Done on" is refused if it's blank, still to come, after her last day, or changed to over a year ago, and if it doesn't follow the learner's attempts. A day away is accepted. The dialog gives the reason, and keeps what she entered.
 - The dialog warns her if another date that she has yet to record is before the day in "Done on".
-- On a task's screen, its first unrecorded date after today has "Record early", even if it's a day away or after her last day. No later date can be recorded. "Done on" then starts at today, and it can't be recorded as missed. It isn't offered once the task is handed over, or while it needs a new successor.
+- On a task's screen, its first unrecorded real date after today has "Record early", and so has the first such rehearsal, even if it's a day away or after her last day. No other date that's to come can be recorded. "Done on" then starts at today, and it can't be recorded as missed. It isn't offered once the task is handed over, or while it needs a new successor.
+- Wherever she records a rehearsal, the dialog says that it's one. A record is refused if its date has changed from real to a rehearsal, or back, since the dialog opened.
 - Once a stage is signed off or needs another go, earlier dates that weren't recorded show as "Not used", and can't be recorded or given a new rehearsal. A date can still be moved there, and isn't used either. A missed occasion holds no place, and nor does another learner's attempt.
 - Sign-offs are undone from the latest attempt back. Records that an earlier release saved out of order stay as they are until she does that.
 - Progress belongs to a person. A new successor starts by watching, and an earlier one who gets the task back takes up where they left off.

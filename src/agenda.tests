@@ -43,13 +43,16 @@ test "a rehearsal that's no longer of use doesn't hide a task's next real date" 
     report = plant.add_task("Emissions report", "2028-01-31", :yearly)
     days = ["2027-02-25", "2027-02-26", "2027-03-01", "2027-10-05"]
     plant.marta.send(Server.rehearsals.add(report, days.map(it => some(day(it)))))
-    for i in 0..2 { plant.sign_off(report, days[i], Stage.all[i]) }
+    for i in 0..2 {
+      plant.sign_off(report, days[i], Stage.all[i], kind: :rehearsal)
+    }
+
     if each(true, false) {
-      plant.sign_off(report, days[2], :alone)
+      plant.sign_off(report, days[2], :alone, kind: :rehearsal)
       expect plant.sam.open_tab("/").texts(css(".stage, .when"))
         == ["It's yours now", "In 336 days"]
     } else {
-      plant.marta.send(plant.recording(report, days[2], :alone, :missed))
+      plant.marta.send(plant.recording(report, days[2], :alone, :missed, kind: :rehearsal))
       sooner = Edit.of(day("2027-10-29"), day("2027-09-30"))
       _ = plant.marta.send(Server.handovers.move_last_day(sooner))
       expect plant.sam.open_tab("/").texts(css(".stage, .when"))

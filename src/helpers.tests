@@ -77,8 +77,8 @@ pub fn Plant.recording(
   Server.records.record(Seen.of(attempt), outcome, "", day(done_on else date))
 }
 
-pub fn Plant.sign_off(self, task_id: Str, date: Str, stage: Stage) {
-  @marta.send(@recording(task_id, date, stage))
+pub fn Plant.sign_off(self, task_id: Str, date: Str, stage: Stage, kind: Kind = :routine) {
+  @marta.send(@recording(task_id, date, stage, kind: kind))
 }
 
 // Sessions don't last for months, so this signs both of them in again.

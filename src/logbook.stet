@@ -182,13 +182,25 @@ pub fn Logbook.open_dates(self, learner_id: Str) -> List<Date> {
   unrecorded.filter(date => date > latest)
 }
 
-pub fn Logbook.first_unrecorded_after(self, day: Date) -> Date? {
-  claim if result is some(first) { day < first and @is_unrecorded(first) }
-  claim every date: Date {
-    if day < date and @is_unrecorded(date) { result is some(first) and first <= date }
+// The dates that can be recorded before they've come: the next real one, and the next rehearsal.
+pub fn Logbook.early_dates(self, today: Date) -> List<Date> {
+  claim every date: Date { result.has(date) == @is_next_after(today, date) }
+
+  Kind.all.filter_map(kind => @first_unrecorded_after(today, kind))
+}
+
+fn Logbook.first_unrecorded_after(self, day: Date, kind: Kind) -> Date? {
+  claim if result is some(first) {
+    day < first and @is_unrecorded(first) and @kind_on(first) == kind
   }
 
-  @occasions.filter((date, occasion) => date > day and occasion.record is none).keys().min()
+  claim every date: Date {
+    if day < date and @is_unrecorded(date) and @kind_on(date) == kind {
+      result is some(first) and first <= date
+    }
+  }
+
+  @occasions.filter((date, occasion) => date > day and occasion == Occasion { kind }).keys().min()
 }
 
 // The day on which a real occasion that was listed for this date was done instead.

@@ -83,17 +83,17 @@ export mutation record(
 
   claim if fails { identical(db, old db) }
 
-  Attempt { task_id, date, kind, .. } = seen.value
+  Attempt { task_id, date, .. } = seen.value
   var task = access.own_task(db, user, task_id)
   handover = access.own_handover(db, user)
   progress.check_has_successor(db, task, handover)
   (learner_id, today) = (copy task.successor_id, handover.today(tx.now))
   stage = task.logbook.stage_to_record(learner_id, date)
-  is_early = task.logbook.first_unrecorded_after(today) == date
+  is_early = task.logbook.early_dates(today).has(date)
   if not is_early { check_in_time(date, today, handover.last_day) }
   seen.check_unchanged(
-    Attempt { task_id, date, kind, learner_id, stage },
-    message: "This task's stage or successor has changed. Close this, and look at it again.",
+    Attempt { task_id, date, kind: task.logbook.occasions[date].kind, learner_id, stage },
+    message: "This task's dates, stage or successor have changed. Close this, and look at it again.",
   )
 
   day = if outcome is :missed {

@@ -19,7 +19,7 @@ test "each rehearsal makes up for exactly one missing occasion" {
       expect plant.progress(drill).outlook.missing() == missing
     }
 
-    plant.sign_off(drill, "2027-03-01", :watch)
+    plant.sign_off(drill, "2027-03-01", :watch, kind: :rehearsal)
     expect plant.progress(drill).outlook == :on_track(day("2027-10-29"), 0)
   })
 }
@@ -83,7 +83,7 @@ test "a rehearsal that has already happened can be entered on a day away" {
     expect plant.marta.send(Server.rehearsals.add(drill, [some(monday)])) fails e
       and e.message == "Sam is away on 1 March 2027."
     plant.marta.send(Server.rehearsals.add(drill, [some(day("2027-02-28"))]))
-    plant.sign_off(drill, "2027-02-28", :watch)
+    plant.sign_off(drill, "2027-02-28", :watch, kind: :rehearsal)
   })
 }
 
@@ -133,7 +133,7 @@ test "a recorded rehearsal stays one when real dates are added over it" with tes
     plant = new_plant()
     drill = plant.add_task("Drill", "", :once)
     plant.marta.send(Server.rehearsals.add(drill, [some(monday)]))
-    plant.sign_off(drill, "2027-03-01", :watch)
+    plant.sign_off(drill, "2027-03-01", :watch, kind: :rehearsal)
     plant.marta.send(Server.dates.add(drill, monday, :weekly, each(false, true)))
     tab = plant.marta.open_tab("/tasks/{drill}")
     expect tab.texts(css(".stages small"))

@@ -84,11 +84,7 @@ pub fn page_of(db: State, accounts: Members, user: User, now: Moment, id: Str) -
     can_sign_off,
     today,
     last_day,
-    early_dates: if is_teaching and task.logbook.first_unrecorded_after(today) is some(date) {
-      [date]
-    } else {
-      []
-    },
+    early_dates: if is_teaching { task.logbook.early_dates(today) } else { [] },
   }
 }
 

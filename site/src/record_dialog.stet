@@ -48,6 +48,9 @@ pub view RecordDialog(recording: Recording, on.close) {
         on.close()
       }
     >
+      if @attempt.kind is :rehearsal {
+        <p class="alert">"This is a rehearsal, and not the real job."</p>
+      }
       if recording.waiting is some(date) and @done_on is some(day) and date < day {
         <p class="alert warning">
           "{locale.date(date)} isn't recorded yet. If it should count, record it before this one."
