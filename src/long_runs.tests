@@ -33,7 +33,7 @@ test "a long run reaches each outlook, and has each call both accepted and refus
   play(() => {
     reached = live_through(1, steps: 600)
     for outlook in ["handed_over", "on_track", "short", "vacant"] { expect reached.has(outlook) }
-    expect reached.has("away")
+    expect reached.has("away") and reached.has("put back")
     expect reached.has("recorded on another day") and reached.has("recorded early")
     expect reached.has("entered a date that's used up") and reached.has("two early dates")
     for call in [
@@ -211,6 +211,12 @@ fn Run.make(edit self, actor: Person, change: Change) {
     if not job.dates.has(listed) {
       @reached.add(if is_early { "recorded early" } else { "recorded on another day" })
     }
+  }
+
+  if refusal is none
+      and change is :edit_task(index, :undo(date))
+      and not @model.jobs[index].dates.has(date) {
+    @reached.add("put back")
   }
 
   if change is :edit_task(index, :add_date(first, _, _))

@@ -189,6 +189,10 @@ fn Model.change_job(self, edit job: Job, change: TaskChange) {
       if mark.outcome is :passed {
         check(job.sign_offs[mark.learner].pop() == date and not job.fails_after(mark.learner, date))
       }
+
+      if mark.listed_for is some(listed) and listed >= today and not job.dates.has(listed) {
+        job.dates[listed] = job.dates.swap_remove(date) else panic("it was recorded")
+      }
     }
     :add_date(first, is_weekly, replaces) => {
       if replaces {

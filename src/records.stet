@@ -175,7 +175,31 @@ fn check_in_time(day: Date, today: Date, last_day: Date) {
   if day > last_day { fail calls.invalid("That's after your last day.") }
 }
 
-export mutation undo(user: User, edit db: State, seen: Seen<ShownRecord>) {
+// Where an undo has to leave the occasion that's recorded on this date.
+spec fn home_of(db: State, user: User, task_id: Str, date: Date, now: Moment) -> Date {
+  listed = saved_occasion(db, task_id, date)?.record?.listed_for else return date
+  handover = db.handovers.row(user.id) else return date
+  if listed >= handover.today(now) and saved_occasion(db, task_id, listed) is none { listed } else { date }
+}
+
+export mutation undo(user: User, edit db: State, edit tx: Tx, seen: Seen<ShownRecord>) {
+  spec shown = seen.value
+  spec home = home_of(old db, user, shown.task_id, shown.date, old tx.now)
+
+  // The occasion isn't lost or relabeled, and no other changes.
+  claim if succeeds {
+    saved_occasion(old db, shown.task_id, shown.date) is some(was)
+      and saved_occasion(db, shown.task_id, home) == Occasion { kind: was.kind }
+  }
+
+  claim if succeeds {
+    every other: Date {
+      other == home
+        or saved_occasion(db, shown.task_id, other)
+          == if other == shown.date { none } else { saved_occasion(old db, shown.task_id, other) }
+    }
+  }
+
   ShownRecord { task_id, date, .. } = seen.value
   var task = access.own_task(db, user, task_id)
   if task.logbook.record_on(date) is some(saved) {
