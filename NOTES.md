@@ -28,6 +28,7 @@ Progress:
 - An occasion that was done is recorded on the day that she gave, and the task's other dates stay where they are.
 - A refused record leaves the task exactly as it was.
 - A record is never overwritten, moved or dropped by a change to a task's dates, or to anyone's days away. It only goes if she undoes it, or removes the whole task.
+- An undo clears one record, and changes no other occasion. A rehearsal stays a rehearsal.
 - A recorded rehearsal stays marked as a rehearsal, since that's how the plant knows that a stage was only practised. A recorded real occasion stays real.
 - Every task is part of a handover.
 
@@ -44,13 +45,14 @@ The forecast:
 - While she can't sign off, the timeline, each task's screen, her successors' pages and the admin's list say so. A task that's handed over stays so, unless its successor leaves by her last day. Her last day and her dates are kept, and count again once she's back.
 - "Today" is the date in the handover's time zone, which is that of the device that she set it up on, or UTC if that isn't known. It can't be changed. It's shown beside her last day, at the top of the handover.
 - An occasion is recorded as signed off, as needing another go, or as missed. Only the first advances the learner, but each uses the occasion up.
-- "Done on" starts at the listed date. If she changes it, a sign-off or another go is recorded on that day, and the listed date goes. The record then shows the date that it was listed for. An undo leaves it on the new day. A missed occasion stays on its listed date, whatever the field says, and the field is grayed out while that's chosen.
+- "Done on" starts at the listed date. If she changes it, a sign-off or another go is recorded on that day, and the listed date goes. The record then shows the date that it was listed for. A missed occasion stays on its listed date, whatever the field says, and the field is grayed out while that's chosen.
 - "Done on" is refused if it's blank, still to come, after her last day, or changed to over a year ago, and if it doesn't follow the learner's attempts. A day away is accepted. The dialog gives the reason, and keeps what she entered.
 - The dialog warns her if another date that she has yet to record is before the day in "Done on".
 - On a task's screen, its first unrecorded real date after today has "Record early", and so has the first such rehearsal, even if it's a day away or after her last day. No other date that's to come can be recorded. "Done on" then starts at today, and it can't be recorded as missed. It isn't offered once the task is handed over, or while it needs a new successor.
 - Wherever she records a rehearsal, the dialog says that it's one. A record is refused if its date has changed from real to a rehearsal, or back, since the dialog opened.
 - Once a stage is signed off or needs another go, earlier dates that weren't recorded show as "Not used", and can't be recorded or given a new rehearsal. A date can still be moved there, and isn't used either. A missed occasion holds no place, and nor does another learner's attempt.
 - Sign-offs are undone from the latest attempt back. Records that an earlier release saved out of order stay as they are until she does that.
+- An undo puts the occasion back on its listed date, if that's today or later and the task has no other date on it. Otherwise it stays on the day that it was done. The dialog says which, and if that's no longer so when she agrees, nothing is undone and she has to press Undo again.
 - Progress belongs to a person. A new successor starts by watching, and an earlier one who gets the task back takes up where they left off.
 - Someone has left from when they're first marked so until they're let back in, or for good once their invitation is withdrawn. If that's by her last day, nothing more is recorded or rehearsed for them.
 - Before an invitation is withdrawn, the page names the person and asks. It can't be undone, and someone who's invited again is a new person, with no sign-offs. An engineer can't withdraw hers once an admin has given the invitee a higher role.

@@ -8,7 +8,7 @@ import ./helpers { day, going_away, new_plant, retiring, undoing }
 import ./main { play }
 import ./people { invited }
 import ./progress { Result }
-import ./records { Attempt, ShownRecord }
+import ./records { AfterUndo, Attempt, ShownRecord }
 import ./rehearsals { Choice }
 import ./tasks { Details }
 import ./handovers
@@ -115,9 +115,11 @@ fn try_recording(outsiders: [TestClient], attempt: Attempt) {
     listed_for: none,
   }
 
+  shown = ShownRecord { task_id, date, result }
   for outsider in outsiders {
     _ = outsider.post_call(Server.records.record(Seen.of(attempt), :passed, "", date))
-    _ = outsider.post_call(Server.records.undo(Seen.of(ShownRecord { task_id, date, result })))
+    _ = outsider.post_call(Server.records.preview_undo(task_id, date))
+    _ = outsider.post_call(Server.records.undo(Seen.of(shown), Seen.of(AfterUndo { date })))
   }
 }
 

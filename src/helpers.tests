@@ -10,7 +10,7 @@ import ./days_away
 import ./handovers
 import ./people { invited }
 import ./progress { Progress }
-import ./records { Attempt, ShownRecord }
+import ./records { AfterUndo, Attempt, ShownRecord }
 import ./rehearsals
 import ./tasks { Details }
 import ./state { Title }
@@ -55,12 +55,19 @@ pub fn Plant.progress(self, task_id: Str) -> Progress {
   @marta.send(Server.tasks.one(task_id)).progress
 }
 
-// The call that would undo a task's record for one date, as the page now shows it.
+// The call that would undo a task's record for one date, as the page now shows it. If that can't
+// be undone yet, the call is the one for when it can.
 pub fn undoing(engineer: TestClient, task_id: Str, date: Str) -> ExportCall<()> {
   entries = engineer.send(Server.tasks.one(task_id)).progress.entries
-  some(:recorded(result)) = entries.first_where(entry => entry.date == day(date))?.standing
-    else panic("that isn't recorded")
-  Server.records.undo(Seen.of(ShownRecord { task_id, date: day(date), result }))
+  entry = entries.first_where(it => it.date == day(date)) else panic("that isn't listed")
+  :recorded(result) = entry.standing else panic("that isn't recorded")
+  told = if entry.can_undo {
+    engineer.send(Server.records.preview_undo(task_id, entry.date))
+  } else {
+    AfterUndo { date: entry.date }
+  }
+
+  Server.records.undo(Seen.of(ShownRecord { task_id, date: entry.date, result }), Seen.of(told))
 }
 
 // The call that the page makes to record how Sam did at a stage, by default on the listed date.

@@ -16,7 +16,7 @@ import ./main { play }
 import ./model { Absence, Change, Job, Mark, Model, Person, Refusal, TaskChange, engineers, plus }
 import ./people { invited }
 import ./progress { Progress }
-import ./records { Attempt, ShownRecord }
+import ./records { AfterUndo, Attempt, ShownRecord }
 import ./rehearsals
 import ./tasks { Details, Removal }
 
@@ -288,7 +288,8 @@ fn Run.send_for(self, client: TestClient, job: Job, change: TaskChange) {
       mark = job.marks.get(date)
         else Mark { learner: job.successor, stage: :watch, outcome: :passed, remark: "" }
       shown = ShownRecord { task_id, date, result: @model.result(job, mark) }
-      client.send(Server.records.undo(Seen.of(shown)))
+      told = @model.after_undo(job, date) catch _ { AfterUndo { date } }
+      client.send(Server.records.undo(Seen.of(shown), Seen.of(told)))
     }
     :add_date(first, is_weekly, replaces) => client.send(
       Server.dates.add(task_id, first, if is_weekly { :weekly } else { :once }, replaces)
@@ -324,6 +325,7 @@ fn Run.compare_views(edit self, viewer: Person) {
       expect page.progress == @model.progress(viewer, job)
       expect page.can_sign_off != @model.has_gone(job.engineer)
       expect page.early_dates == if viewer == job.engineer { @model.early_dates(job) } else { [] }
+      if viewer == job.engineer { compare_undoing(@model, client, job) }
       if page.early_dates.size == 2 { @reached.add("two early dates") }
       if page.progress.entries.any(it => it.standing is :away(_)) { @reached.add("away") }
       @reached.add(match page.progress.outlook {
@@ -341,6 +343,18 @@ fn Run.compare_views(edit self, viewer: Person) {
   compare_agenda(@model, client, viewer)
   compare_days_away(@model, client, viewer)
   if viewer is :admin { compare_totals(@model, client) }
+}
+
+fn compare_undoing(model: Model, engineer: TestClient, job: Job) {
+  for date in job.marks.keys() {
+    previewing = Server.records.preview_undo(job.id, date)
+    expected = model.after_undo(job, date) catch _ {
+      expect engineer.send(previewing) fails e and e.kind is :invalid
+      continue
+    }
+
+    expect engineer.send(previewing) == expected
+  }
 }
 
 fn by_id(listed: [Progress]) -> List<Progress> { listed.sorted_by(it => copy it.id) }

@@ -4,6 +4,7 @@ import time { Date }
 import ../share/outlook { Outlook }
 import ../share/stages { Kind, Outcome, Stage }
 import ./progress { Entry, Progress, Result, Standing }
+import ./records { AfterUndo }
 
 // At 09:00 UTC, it's still yesterday in Olga's time zone.
 pub table Person | label: Str | first_rank: Int | days_behind: Int {
@@ -245,6 +246,13 @@ pub fn Model.early_dates(self, job: Job) -> List<Date> {
   if @is_vacant(job) or job.passes(job.successor).size == 3 { return [] }
   coming = job.dates.keys().filter(date => date > @today(job.engineer) and not job.marks.has(date))
   Kind.all.filter_map(kind => coming.sorted().first_where(date => job.dates[date] == kind))
+}
+
+// Undoes a record in a copy of the task, and looks at what has become of its occasion.
+pub fn Model.after_undo(self, job: Job, date: Date) -> AfterUndo {
+  var undone = copy job
+  @change_job(edit undone, :undo(date))
+  AfterUndo { date: undone.dates.keys().first_where(it => not job.dates.has(it)) else date }
 }
 
 // ## What each person sees

@@ -1,14 +1,14 @@
 // Recording how an occasion went, and undoing a record that was a mistake.
 import calls { Seen }
 import time { Date }
-import server/backend { Tx, User }
+import server/backend { Now, Tx, User }
 import ../share/stages { Kind, Outcome, Remark, Stage }
 import ./access
 import ./forecast_rules
 import ./logbook { Logbook, Occasion, Record }
 import ./progress { Result }
 import ./schedule
-import ./state { State }
+import ./state { State, Task }
 import ./task_rules { saved_occasion }
 
 // What the engineer believes that she's signing. If the task now has another successor, they've
@@ -17,6 +17,9 @@ import ./task_rules { saved_occasion }
 pub data Attempt { task_id: Text, date: Date, kind: Kind, learner_id: Text, stage: Stage }
 
 pub data ShownRecord { task_id: Text, date: Date, result: Result }
+
+// What she's told before she undoes a record. `date` is where its occasion will be.
+pub data AfterUndo { date: Date }
 
 // Whether this is the engineer's own task, and the attempt is its successor's next, at an occasion
 // that can be recorded on that day.
@@ -175,16 +178,33 @@ fn check_in_time(day: Date, today: Date, last_day: Date) {
   if day > last_day { fail calls.invalid("That's after your last day.") }
 }
 
+export query preview_undo(user: User, db: State, now: Now, task_id: Text, date: Date) -> AfterUndo {
+  var task = access.own_task(db, user, task_id)
+  undo_in(edit task, date, access.own_handover(db, user).today(now))
+}
+
 // Where an undo has to leave the occasion that's recorded on this date.
 spec fn home_of(db: State, user: User, task_id: Str, date: Date, now: Moment) -> Date {
   listed = saved_occasion(db, task_id, date)?.record?.listed_for else return date
   handover = db.handovers.row(user.id) else return date
-  if listed >= handover.today(now) and saved_occasion(db, task_id, listed) is none { listed } else { date }
+  if listed >= handover.today(now) and saved_occasion(db, task_id, listed) is none {
+    listed
+  } else {
+    date
+  }
 }
 
-export mutation undo(user: User, edit db: State, edit tx: Tx, seen: Seen<ShownRecord>) {
+export mutation undo(
+  user: User,
+  edit db: State,
+  edit tx: Tx,
+  seen: Seen<ShownRecord>,
+  told: Seen<AfterUndo>,
+) {
   spec shown = seen.value
   spec home = home_of(old db, user, shown.task_id, shown.date, old tx.now)
+
+  claim if succeeds { told.value.date == home }
 
   // The occasion isn't lost or relabeled, and no other changes.
   claim if succeeds {
@@ -202,11 +222,29 @@ export mutation undo(user: User, edit db: State, edit tx: Tx, seen: Seen<ShownRe
 
   ShownRecord { task_id, date, .. } = seen.value
   var task = access.own_task(db, user, task_id)
+  handover = access.own_handover(db, user)
   if task.logbook.record_on(date) is some(saved) {
-    result = progress.result_of(db, task, access.own_handover(db, user), saved)
+    result = progress.result_of(db, task, handover, saved)
     seen.check_unchanged(ShownRecord { task_id, date, result })
   }
 
-  task.logbook.undo(date)
+  told.check_unchanged(
+    undo_in(edit task, date, handover.today(tx.now)),
+    message: "This task has changed since you were asked. Press Undo to see what it would do now.",
+  )
   access.save_own_task(edit db, user, task_id, task)
+}
+
+// Clears a record, and puts its occasion back on the listed date if that's free and hasn't passed.
+fn undo_in(edit task: Task, date: Date, today: Date) -> AfterUndo {
+  listed_for = task.logbook.record_on(date)?.listed_for
+  task.logbook.undo(date)
+  if listed_for is some(listed) and listed >= today and not task.logbook.occasions.has(listed) {
+    kind = task.logbook.occasions[date].kind
+    task.logbook.remove(date)
+    task.logbook.add(listed, kind)
+    return AfterUndo { date: listed }
+  }
+
+  AfterUndo { date }
 }

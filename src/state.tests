@@ -193,6 +193,28 @@ test "a record that's cleared along with anything else has been dropped, and not
   expect broken_by_task(boiler().having("2027-04-01", none).having("2027-05-01", unrecorded)) == ""
 }
 
+test "an undo may put an occasion back on its listed date, if that's free, and nowhere else" {
+  for (listed, date, kind, is_undo) in [
+    ("2027-05-01", "2027-05-01", Kind.rehearsal, true),
+    ("2027-05-01", "2027-05-01", Kind.routine, false),
+    ("2027-05-01", "2027-05-02", Kind.rehearsal, false),
+    ("2027-04-01", "2027-04-01", Kind.rehearsal, false),
+  ] {
+    record = Record {
+      learner_id: "sam",
+      stage: :supervised,
+      outcome: :passed,
+      remark: "",
+      listed_for: day(listed),
+    }
+
+    saved = boiler().having("2027-03-08", Occasion { kind: :rehearsal, record })
+    edited = Private("ann", boiler().having(date, Occasion { kind }))
+    broken = broken_rule("ann", saved: saved, current => current.tasks.put("boiler", edited))
+    expect if is_undo { broken is none } else { broken?.contains("dropped") == true }
+  }
+}
+
 test "an occasion isn't relabeled while it has a record, or as it gets one" {
   (was, kind): (Kind, Kind) = each((:rehearsal, :routine), (:routine, :rehearsal))
   record = passed("sam", :supervised).record

@@ -20,11 +20,20 @@ pub fn keeps_records(before: State, after: State) -> Bool {
   }))
 }
 
-// An undo clears one record and leaves the rest of the task alone. So a record can't go as a side
-// effect of a change to the dates, to the successor or to another record.
+// An undo clears one record, may put its occasion back on a listed date that's free, and leaves the
+// rest of the task alone. So a record can't go as a side effect of a change to the dates, to the
+// successor or to another record.
 fn is_undo(was: Task, task: Task, date: Date) -> Bool {
   var undone = copy was
-  if edit undone.logbook.occasions.get(date) is some(occasion) { occasion.record = none }
+  occasion = undone.logbook.occasions.swap_remove(date) else return false
+  home = if task.logbook.occasions.has(date) {
+    date
+  } else {
+    occasion.record?.listed_for else return false
+  }
+
+  if undone.logbook.occasions.has(home) { return false }
+  undone.logbook.occasions[home] = Occasion { kind: occasion.kind }
   task == undone
 }
 

@@ -1,5 +1,5 @@
 // A task's dates, with the engineer's buttons for each.
-import calls
+import calls { Seen }
 import fields
 import locale
 import time { Date }
@@ -111,10 +111,13 @@ view UndoButton(shown: ShownRecord) {
   live decision = calls.deciding_on(shown)
 
   fn undo() {
+    after = await Server.records.preview_undo(shown.task_id, shown.date)
     question = "Undo the record for {locale.date(shown.date)}?"
-    detail = "Its remark goes too. You can then record the occasion again."
+    place = if after.date == shown.date { "stays on" } else { "goes back to" }
+    detail = "Its remark goes too. The occasion {place} {locale.date(after.date)}. You can then record the occasion again."
     if await dialog.confirm(question, detail: detail, accept: "Undo record", is_destructive: true) {
-      await Server.records.undo(@decision.seen)
+      // allow(unchecked-edit): `after` is what the question said, and no refresh changes it.
+      await Server.records.undo(@decision.seen, Seen.of(after))
     }
   }
 
