@@ -1,9 +1,12 @@
 // Where an undo leaves an occasion, and what she's told before she agrees to it.
 import test_tabs { BrowserTab, css }
 import server/scenarios
+import ../share/stages { Outcome }
+import ./account { signed_in }
 import ./dates
 import ./helpers { Plant, day, new_plant, undoing }
 import ./main { play }
+import ./people { invited }
 import ./rehearsals
 
 with scenarios, test_tabs
@@ -111,5 +114,156 @@ test "a dialog that's behind doesn't leave the occasion somewhere that it didn't
     expect says(tab, "The occasion stays on Mar 1, 2027.")
     tab.click("Undo record")
     expect plant.progress(tower).stages_passed == 0
+  })
+}
+
+// ## Whether she can record it again
+
+const promise = "You can then record the occasion again."
+
+fn refuses(tab: BrowserTab, words: Str) -> Bool {
+  says(tab, "You can't record it for Sam again{words}.") and not says(tab, "You can then")
+}
+
+// Water is weekly from the 3rd of March, when Sam watched it.
+fn water_on(day_of_march: Int) -> (Plant, Text) {
+  var plant = new_plant()
+  water = plant.add_task("Water", "2027-03-03", :weekly)
+  plant.skip_days(day_of_march - 1)
+  plant.sign_off(water, "2027-03-03", :watch)
+  (plant, water)
+}
+
+test "she isn't promised a new record behind a later attempt, but is for that attempt" {
+  play(() => {
+    (plant, water) = water_on(18)
+    tab = plant.marta.open_tab("/tasks/{water}")
+    tab.click("Record Mar 10, 2027")
+    tab.click(
+      each("Did it supervised, but needs another go", "It didn't happen, or they weren't there")
+    )
+    tab.type(css("textarea"), "Teh pump was down.")
+    tab.click("Save record")
+    (outcome, reason) = each(
+      (Outcome.passed, "a later occasion has been signed off"),
+      (Outcome.needs_another_go, "a later attempt needs another go"),
+    )
+    plant.marta.send(plant.recording(water, "2027-03-17", :supervised, outcome))
+    tab.reload()
+    tab.click("Undo Mar 10, 2027")
+    expect refuses(tab, ", because {reason}")
+    tab.click("Cancel")
+    tab.reload()
+    expect tab.is_visible("Teh pump was down.")
+
+    for date in ["Mar 17, 2027", "Mar 10, 2027"] {
+      tab.click("Undo {date}")
+      expect says(tab, promise)
+      tab.click("Undo record")
+    }
+
+    for date in ["Mar 10, 2027", "Mar 17, 2027"] {
+      tab.click("Record {date}")
+      tab.click("Save record")
+    }
+
+    expect tab.texts(css(".verdict strong")) == ["Handed over Mar 17, 2027"]
+  })
+}
+
+test "nor for an earlier successor or one who has left, whose record she can still undo" {
+  play(() => {
+    (plant, water) = water_on(5)
+    reason = if each(true, false) {
+      plant.reassign(water, invited("Priya").1)
+      "the task has gone to someone else"
+    } else {
+      signed_in("admin").send(Server.people.set_disabled(plant.sam_id, true))
+      "Sam has left"
+    }
+
+    tab = asking_to_undo(plant, water, "Mar 3, 2027")
+    expect refuses(tab, ", because {reason}")
+    tab.click("Undo record")
+    expect plant.progress(water).entries[0].standing is not :recorded(_)
+  })
+}
+
+test "nor for an occasion that was missed after the day that the task was handed over" {
+  play(() => {
+    (plant, water) = water_on(25)
+    plant.marta.send(plant.recording(water, "2027-03-24", :supervised, :missed))
+    plant.sign_off(water, "2027-03-10", :supervised)
+    plant.sign_off(water, "2027-03-17", :alone)
+    expect refuses(
+      asking_to_undo(plant, water, "Mar 24, 2027"),
+      ", because the task is handed over",
+    )
+  })
+}
+
+test "an occasion that goes back can be recorded early again, if it's the next of its kind" {
+  play(() => {
+    (plant, tower) = tower_done_early()
+    plant.marta.send(Server.rehearsals.add(tower, [some(day("2027-04-01"))]))
+    tab = asking_to_undo(plant, tower, "Mar 1, 2027")
+    expect says(tab, promise)
+    tab.click("Undo record")
+    plant.marta.send(plant.recording(tower, "2027-04-22", :watch, done_on: "2027-03-01"))
+
+    plant.marta.send(Server.dates.add(tower, day("2027-04-02"), :once, false))
+    expect refuses(
+      asking_to_undo(plant, tower, "Mar 1, 2027"),
+      " for now, because another date comes before it",
+    )
+  })
+}
+
+test "one that goes back past a later attempt needs a free day after that" {
+  play(() => {
+    var plant = new_plant()
+    tower = plant.add_task("Tower", "2027-04-22", :quarterly)
+    plant.marta.send(
+      plant.recording(tower, "2027-04-22", :watch, :needs_another_go, done_on: "2027-02-26")
+    )
+    plant.marta.send(plant.recording(tower, "2027-07-22", :watch, done_on: "2027-03-01"))
+    expect refuses(
+      asking_to_undo(plant, tower, "Feb 26, 2027"),
+      " for now, because there's no free day on which it could count",
+    )
+
+    plant.skip_days(1)
+    tab = asking_to_undo(plant, tower, "Feb 26, 2027")
+    expect says(tab, "You can then record the occasion again, but not as done on Feb 26, 2027.")
+    tab.click("Undo record")
+    tab.click("Record early")
+    tab.click("Save record")
+    expect plant.progress(tower).stages_passed == 2
+  })
+}
+
+test "one that goes back to today can't be recorded once her last day has passed" {
+  play(() => {
+    var plant = new_plant()
+    pumps = plant.add_task("Pumps", "2027-11-01", :once)
+    plant.marta.send(plant.recording(pumps, "2027-11-01", :watch, done_on: "2027-03-01"))
+    plant.skip_days(245)
+    expect refuses(
+      asking_to_undo(plant, pumps, "Mar 1, 2027"),
+      ", because that's after your last day",
+    )
+  })
+}
+
+test "a promise that's broken while the dialog is open stops the undo" {
+  play(() => {
+    (plant, water) = water_on(18)
+    plant.marta.send(plant.recording(water, "2027-03-10", :supervised, :needs_another_go))
+    tab = asking_to_undo(plant, water, "Mar 10, 2027")
+    expect says(tab, promise)
+    plant.sign_off(water, "2027-03-17", :supervised)
+    tab.click("Undo record")
+    expect plant.progress(water).entries[1].standing is :recorded(_)
+    expect tab.screen().contains("This task has changed since you were asked.")
   })
 }
