@@ -119,7 +119,9 @@ fn try_recording(outsiders: [TestClient], attempt: Attempt) {
   for outsider in outsiders {
     _ = outsider.post_call(Server.records.record(Seen.of(attempt), :passed, "", date))
     _ = outsider.post_call(Server.records.preview_undo(task_id, date))
-    _ = outsider.post_call(Server.records.undo(Seen.of(shown), Seen.of(AfterUndo { date })))
+    _ = outsider.post_call(
+      Server.records.undo(Seen.of(shown), Seen.of(AfterUndo { date, again: :possible }))
+    )
   }
 }
 

@@ -64,7 +64,7 @@ pub fn undoing(engineer: TestClient, task_id: Str, date: Str) -> ExportCall<()> 
   told = if entry.can_undo {
     engineer.send(Server.records.preview_undo(task_id, entry.date))
   } else {
-    AfterUndo { date: entry.date }
+    AfterUndo { date: entry.date, again: :possible }
   }
 
   Server.records.undo(Seen.of(ShownRecord { task_id, date: entry.date, result }), Seen.of(told))

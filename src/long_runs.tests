@@ -16,7 +16,7 @@ import ./main { play }
 import ./model { Absence, Change, Job, Mark, Model, Person, Refusal, TaskChange, engineers, plus }
 import ./people { invited }
 import ./progress { Progress }
-import ./records { AfterUndo, Attempt, ShownRecord }
+import ./records { AfterUndo, Again, Attempt, ShownRecord }
 import ./rehearsals
 import ./tasks { Details, Removal }
 
@@ -36,6 +36,12 @@ test "a long run reaches each outlook, and has each call both accepted and refus
     expect reached.has("away") and reached.has("put back")
     expect reached.has("recorded on another day") and reached.has("recorded early")
     expect reached.has("entered a date that's used up") and reached.has("two early dates")
+    for told in [
+      "may record again", "other_successor", "successor_left", "later_sign_off", "not_next",
+    ] {
+      expect reached.has(told)
+    }
+
     for call in [
       "set_left", "set_demoted", "move_last_day", "add_task", "record", "undo", "add_date",
       "add_rehearsals", "move_date", "remove_date", "reassign", "remove", "add_absence",
@@ -288,7 +294,7 @@ fn Run.send_for(self, client: TestClient, job: Job, change: TaskChange) {
       mark = job.marks.get(date)
         else Mark { learner: job.successor, stage: :watch, outcome: :passed, remark: "" }
       shown = ShownRecord { task_id, date, result: @model.result(job, mark) }
-      told = @model.after_undo(job, date) catch _ { AfterUndo { date } }
+      told = @model.after_undo(job, date) catch _ { AfterUndo { date, again: :possible } }
       client.send(Server.records.undo(Seen.of(shown), Seen.of(told)))
     }
     :add_date(first, is_weekly, replaces) => client.send(
@@ -325,7 +331,12 @@ fn Run.compare_views(edit self, viewer: Person) {
       expect page.progress == @model.progress(viewer, job)
       expect page.can_sign_off != @model.has_gone(job.engineer)
       expect page.early_dates == if viewer == job.engineer { @model.early_dates(job) } else { [] }
-      if viewer == job.engineer { compare_undoing(@model, client, job) }
+      if viewer == job.engineer {
+        for again in compare_undoing(@model, client, job) {
+          @reached.add(if again is :refused(why) { why.name } else { "may record again" })
+        }
+      }
+
       if page.early_dates.size == 2 { @reached.add("two early dates") }
       if page.progress.entries.any(it => it.standing is :away(_)) { @reached.add("away") }
       @reached.add(match page.progress.outlook {
@@ -345,16 +356,18 @@ fn Run.compare_views(edit self, viewer: Person) {
   if viewer is :admin { compare_totals(@model, client) }
 }
 
-fn compare_undoing(model: Model, engineer: TestClient, job: Job) {
-  for date in job.marks.keys() {
+// Returns what she'd be told of each record that she can undo.
+fn compare_undoing(model: Model, engineer: TestClient, job: Job) -> List<Again> {
+  job.marks.keys().filter_map(date => {
     previewing = Server.records.preview_undo(job.id, date)
     expected = model.after_undo(job, date) catch _ {
       expect engineer.send(previewing) fails e and e.kind is :invalid
-      continue
+      return none
     }
 
     expect engineer.send(previewing) == expected
-  }
+    some(expected.again)
+  })
 }
 
 fn by_id(listed: [Progress]) -> List<Progress> { listed.sorted_by(it => copy it.id) }

@@ -4,7 +4,7 @@ import time { Date }
 import ../share/outlook { Outlook }
 import ../share/stages { Kind, Outcome, Stage }
 import ./progress { Entry, Progress, Result, Standing }
-import ./records { AfterUndo }
+import ./records { AfterUndo, Again, Obstacle }
 
 // At 09:00 UTC, it's still yesterday in Olga's time zone.
 pub table Person | label: Str | first_rank: Int | days_behind: Int {
@@ -248,11 +248,40 @@ pub fn Model.early_dates(self, job: Job) -> List<Date> {
   Kind.all.filter_map(kind => coming.sorted().first_where(date => job.dates[date] == kind))
 }
 
-// Undoes a record in a copy of the task, and looks at what has become of its occasion.
+// Undoes a record in a copy of the task, looks for its occasion, and tries to record that again.
 pub fn Model.after_undo(self, job: Job, date: Date) -> AfterUndo {
   var undone = copy job
   @change_job(edit undone, :undo(date))
-  AfterUndo { date: undone.dates.keys().first_where(it => not job.dates.has(it)) else date }
+  (learner, today) = (job.marks[date].learner, @today(job.engineer))
+  listed = undone.dates.keys().first_where(it => not job.dates.has(it)) else date
+  again: Again = if @accepts(undone, listed, date, learner) {
+    :possible
+  } else if plus(today, -370).through(today).any(day => @accepts(undone, listed, day, learner)) {
+    :on_another_day
+  } else {
+    :refused(@obstacle(undone, listed, learner))
+  }
+
+  AfterUndo { date: listed, again }
+}
+
+fn Model.accepts(self, job: Job, listed: Date, done_on: Date, learner: Person) -> Bool {
+  stage = Stage.all.get(job.passes(learner).size) else return false
+  var tried = copy job
+  mark = Mark { learner, stage, outcome: :passed, remark: "" }
+  @change_job(edit tried, :record(listed, done_on, mark)) catch _ { return false }
+  true
+}
+
+fn Model.obstacle(self, job: Job, listed: Date, learner: Person) -> Obstacle {
+  if learner != job.successor { return :other_successor }
+  if @is_vacant(job) { return :successor_left }
+  signed = max(listed, job.passes(learner).last() else listed)
+  if job.fails_after(learner, signed) { return :later_attempt }
+  if signed > listed { return :later_sign_off }
+  if job.passes(learner).size == 3 { return :handed_over }
+  if listed <= @today(job.engineer) { return :too_late }
+  if @early_dates(job).has(listed) { :no_free_day } else { :not_next }
 }
 
 // ## What each person sees

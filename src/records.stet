@@ -19,7 +19,23 @@ pub data Attempt { task_id: Text, date: Date, kind: Kind, learner_id: Text, stag
 pub data ShownRecord { task_id: Text, date: Date, result: Result }
 
 // What she's told before she undoes a record. `date` is where its occasion will be.
-pub data AfterUndo { date: Date }
+pub data AfterUndo { date: Date, again: Again }
+
+// Whether she could then record that occasion for the same person.
+pub type Again =
+  | possible
+  | on_another_day  // but not as done on the day that its record is for
+  | refused(Obstacle)
+
+pub type Obstacle =
+  | other_successor
+  | successor_left
+  | later_sign_off
+  | later_attempt  // It needs another go.
+  | handed_over
+  | too_late     // Its date has come, and is after her last day.
+  | not_next     // Its date is to come, and isn't the first of its kind.
+  | no_free_day  // It could be recorded early, but not as done on any day.
 
 // Whether this is the engineer's own task, and the attempt is its successor's next, at an occasion
 // that can be recorded on that day.
@@ -194,6 +210,22 @@ spec fn home_of(db: State, user: User, task_id: Str, date: Date, now: Moment) ->
   }
 }
 
+// Whether `record` would accept the occasion on this date, for this learner, as done on that day.
+spec fn may_record(
+  db: State,
+  user: User,
+  task_id: Text,
+  date: Date,
+  learner_id: Text,
+  day: Date,
+  now: Moment,
+) -> Bool {
+  kind = saved_occasion(db, task_id, date)?.kind else return false
+  any stage: Stage {
+    is_fair(db, user, Attempt { task_id, date, kind, learner_id, stage }, day, now)
+  }
+}
+
 export mutation undo(
   user: User,
   edit db: State,
@@ -205,6 +237,16 @@ export mutation undo(
   spec home = home_of(old db, user, shown.task_id, shown.date, old tx.now)
 
   claim if succeeds { told.value.date == home }
+
+  // If she's told that she can record it again, she can. If she's told that she can't, she can't.
+  claim if succeeds and saved_occasion(old db, shown.task_id, shown.date)?.record is some(undone) {
+    (id, again) = (shown.task_id, told.value.again)
+    (again is :possible)
+        == may_record(db, user, id, home, undone.learner_id, shown.date, old tx.now)
+      and (again is not :refused(_)) == any day: Date {
+        may_record(db, user, id, home, undone.learner_id, day, old tx.now)
+      }
+  }
 
   // The occasion isn't lost or relabeled, and no other changes.
   claim if succeeds {
@@ -243,8 +285,8 @@ fn undo_in(edit task: Task, date: Date, today: Date) -> AfterUndo {
     kind = task.logbook.occasions[date].kind
     task.logbook.remove(date)
     task.logbook.add(listed, kind)
-    return AfterUndo { date: listed }
+    return AfterUndo { date: listed, again: :possible }
   }
 
-  AfterUndo { date }
+  AfterUndo { date, again: :possible }
 }
