@@ -29,6 +29,7 @@ Progress:
 - A refused record leaves the task exactly as it was.
 - A record is never overwritten, moved or dropped by a change to a task's dates, or to anyone's days away. It only goes if she undoes it, or removes the whole task.
 - An undo clears one record, and changes no other occasion. A rehearsal stays a rehearsal.
+- If Undo says that she can record the occasion again, she can.
 - A recorded rehearsal stays marked as a rehearsal, since that's how the plant knows that a stage was only practised. A recorded real occasion stays real.
 - Every task is part of a handover.
 
@@ -52,7 +53,9 @@ The forecast:
 - Wherever she records a rehearsal, the dialog says that it's one. A record is refused if its date has changed from real to a rehearsal, or back, since the dialog opened.
 - Once a stage is signed off or needs another go, earlier dates that weren't recorded show as "Not used", and can't be recorded or given a new rehearsal. A date can still be moved there, and isn't used either. A missed occasion holds no place, and nor does another learner's attempt.
 - Sign-offs are undone from the latest attempt back. Records that an earlier release saved out of order stay as they are until she does that.
-- An undo puts the occasion back on its listed date, if that's today or later and the task has no other date on it. Otherwise it stays on the day that it was done. The dialog says which, and if that's no longer so when she agrees, nothing is undone and she has to press Undo again.
+- An undo puts the occasion back on its listed date, if that's today or later and the task has no other date on it. Otherwise it stays on the day that it was done. The dialog says which.
+- Undo's dialog says that she can record the occasion again exactly when she could do so at once, for the same person, and says so if it couldn't be as done on the same day. Otherwise it says that she can't, and why, and she may still undo it. It says "for now" of an occasion that goes back to a date that she can't record early yet.
+- If what Undo's dialog said is no longer so when she agrees, nothing is undone, and she has to press Undo again.
 - Progress belongs to a person. A new successor starts by watching, and an earlier one who gets the task back takes up where they left off.
 - Someone has left from when they're first marked so until they're let back in, or for good once their invitation is withdrawn. If that's by her last day, nothing more is recorded or rehearsed for them.
 - Before an invitation is withdrawn, the page names the person and asks. It can't be undone, and someone who's invited again is a new person, with no sign-offs. An engineer can't withdraw hers once an admin has given the invitee a higher role.

@@ -380,9 +380,13 @@ pub fn Logbook.may_undo(self, date: Date) -> Bool {
     and (record.outcome is not :passed or not @has_attempted_since(record.learner_id, date))
 }
 
-pub fn Logbook.undo(edit self, date: Date) {
+// Returns the record that it cleared.
+pub fn Logbook.undo(edit self, date: Date) -> Record {
   claim succeeds == (old self).may_undo(date)
-  claim if succeeds { @record_on(date) is none }
+  claim if succeeds {
+    @record_on(date) is none and (old self).record_on(date) == result
+  }
+
   claim if succeeds and (old self).record_on(date) is some(undone) and undone.outcome is :passed {
     every later, occasion in old @occasions {
       later <= date
@@ -402,6 +406,7 @@ pub fn Logbook.undo(edit self, date: Date) {
   }
 
   @occasions[date].record = none
+  record
 }
 
 // However an occasion is recorded twice, and for whomever, nobody gains more than one stage.

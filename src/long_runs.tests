@@ -33,15 +33,9 @@ test "a long run reaches each outlook, and has each call both accepted and refus
   play(() => {
     reached = live_through(1, steps: 600)
     for outlook in ["handed_over", "on_track", "short", "vacant"] { expect reached.has(outlook) }
-    expect reached.has("away") and reached.has("put back")
+    expect reached.has("away") and reached.has("put back") and reached.has("successor_left")
     expect reached.has("recorded on another day") and reached.has("recorded early")
     expect reached.has("entered a date that's used up") and reached.has("two early dates")
-    for told in [
-      "may record again", "other_successor", "successor_left", "later_sign_off", "not_next",
-    ] {
-      expect reached.has(told)
-    }
-
     for call in [
       "set_left", "set_demoted", "move_last_day", "add_task", "record", "undo", "add_date",
       "add_rehearsals", "move_date", "remove_date", "reassign", "remove", "add_absence",
@@ -50,6 +44,30 @@ test "a long run reaches each outlook, and has each call both accepted and refus
       expect reached.has("{call} accepted") and reached.has("{call} refused")
     }
   })
+}
+
+// The runs above spread their calls too thinly for one task to build up many records. Here it also
+// gets early attempts that need another go, since those can be undone from behind a later one.
+test "the server agrees with the model about one busy task" (seed: u32) {
+  set_time_limit(5m)
+  play(() => { _ = work_on_one_task(seed, steps: 60) })
+}
+
+test "busy tasks reach the rarer things that Undo can say" {
+  set_time_limit(5m)
+  var reached = Set<Text>()
+  for seed in 0..6 {
+    play(() => {
+      for name in work_on_one_task(seed, steps: 100) { reached.add(name) }
+    })
+  }
+
+  for told in [
+    "possible", "on_another_day", "other_successor", "later_sign_off", "later_attempt", "not_next",
+    "no_free_day",
+  ] {
+    expect reached.has(told)
+  }
 }
 
 data Run { model: Model, clients: Map<Person, TestClient>, reached: Set<Text> = Set() }
@@ -75,6 +93,31 @@ fn live_through(seed: Int, steps: Int) -> Set<Text> {
     }
 
     for viewer in Person.all { run.compare_views(viewer) }
+  }
+
+  run.reached
+}
+
+fn work_on_one_task(seed: Int, steps: Int) -> Set<Text> {
+  var run = new_run(), rng = random.new(seed)
+  run.make(:marta, :add_task(:sam, none))
+  run.make(:marta, :edit_task(0, :add_date(day("2027-03-03"), true, false)))
+  for step in 0..steps {
+    if rng.chance(0.15) { run.pass_days(rng.between(1, 3)) }
+    near = plus(run.model.utc_date, rng.between(-4, 8))
+    job = copy run.model.jobs[0]
+    change: TaskChange = if rng.chance(0.25)
+        and rng.choice(run.model.early_dates(job)) is some(date) {
+      stage = Stage.all[job.passes(job.successor).size]
+      mark = Mark { learner: job.successor, stage, outcome: :needs_another_go, remark: "" }
+      :record(date, plus(run.model.utc_date, -rng.below(3)), mark)
+    } else {
+      draw_task_change(edit rng, run.model, job, near, "Step {step}")
+    }
+
+    if change is :remove { continue }
+    run.make(:marta, :edit_task(0, change))
+    run.compare_views(:marta)
   }
 
   run.reached
@@ -134,11 +177,7 @@ fn draw_change(edit rng: Rng, model: Model, remark: Str) -> (Person, Change) {
     else => {
       index = rng.below(model.jobs.size)
       job = model.jobs[index]
-
-      // A date that a record has left is the likeliest to be mishandled.
-      left = rng.choice(job.marks.values().filter_map(mark => mark.listed_for))
-      date = if rng.chance(0.5) { left else near } else { near }
-      (job.engineer, :edit_task(index, draw_task_change(edit rng, model, job, date, remark)))
+      (job.engineer, :edit_task(index, draw_task_change(edit rng, model, job, near, remark)))
     }
   }
 
@@ -160,7 +199,10 @@ fn draw_absence(edit rng: Rng, model: Model) -> (Person, Change) {
   (actor, if removes { :remove_absence(absence) } else { :add_absence(absence) })
 }
 
-fn draw_task_change(edit rng: Rng, model: Model, job: Job, near: Date, remark: Str) -> TaskChange {
+fn draw_task_change(edit rng: Rng, model: Model, job: Job, soon: Date, remark: Str) -> TaskChange {
+  // A date that a record has left is the likeliest to be mishandled.
+  left = rng.choice(job.marks.values().filter_map(mark => mark.listed_for))
+  near = if rng.chance(0.5) { left else soon } else { soon }
   listed = rng.choice(job.dates.keys().filter(date => date <= near)) else near
   due = model.progress(:admin, job).entries.filter(entry => entry.is_due).map(it => it.date)
   usual_mark = Mark {
@@ -333,7 +375,11 @@ fn Run.compare_views(edit self, viewer: Person) {
       expect page.early_dates == if viewer == job.engineer { @model.early_dates(job) } else { [] }
       if viewer == job.engineer {
         for again in compare_undoing(@model, client, job) {
-          @reached.add(if again is :refused(why) { why.name } else { "may record again" })
+          @reached.add(match again {
+            :possible => "possible"
+            :on_another_day => "on_another_day"
+            :refused(why) => why.name
+          })
         }
       }
 

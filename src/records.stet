@@ -8,7 +8,7 @@ import ./forecast_rules
 import ./logbook { Logbook, Occasion, Record }
 import ./progress { Result }
 import ./schedule
-import ./state { State, Task }
+import ./state { Handover, State, Task }
 import ./task_rules { saved_occasion }
 
 // What the engineer believes that she's signing. If the task now has another successor, they've
@@ -196,7 +196,8 @@ fn check_in_time(day: Date, today: Date, last_day: Date) {
 
 export query preview_undo(user: User, db: State, now: Now, task_id: Text, date: Date) -> AfterUndo {
   var task = access.own_task(db, user, task_id)
-  undo_in(edit task, date, access.own_handover(db, user).today(now))
+  handover = access.own_handover(db, user)
+  undo_in(edit task, db, handover, date, handover.today(now))
 }
 
 // Where an undo has to leave the occasion that's recorded on this date.
@@ -271,22 +272,60 @@ export mutation undo(
   }
 
   told.check_unchanged(
-    undo_in(edit task, date, handover.today(tx.now)),
+    undo_in(edit task, db, handover, date, handover.today(tx.now)),
     message: "This task has changed since you were asked. Press Undo to see what it would do now.",
   )
   access.save_own_task(edit db, user, task_id, task)
 }
 
 // Clears a record, and puts its occasion back on the listed date if that's free and hasn't passed.
-fn undo_in(edit task: Task, date: Date, today: Date) -> AfterUndo {
-  listed_for = task.logbook.record_on(date)?.listed_for
-  task.logbook.undo(date)
-  if listed_for is some(listed) and listed >= today and not task.logbook.occasions.has(listed) {
+fn undo_in(edit task: Task, db: State, handover: Handover, date: Date, today: Date) -> AfterUndo {
+  undone = task.logbook.undo(date)
+  var home = date
+  if undone.listed_for is some(listed)
+      and listed >= today
+      and not task.logbook.occasions.has(listed) {
     kind = task.logbook.occasions[date].kind
     task.logbook.remove(date)
     task.logbook.add(listed, kind)
-    return AfterUndo { date: listed, again: :possible }
+    home = listed
   }
 
-  AfterUndo { date, again: :possible }
+  again: Again = if undone.learner_id != task.successor_id {
+    :refused(:other_successor)
+  } else if progress.is_vacant(db, task, handover) {
+    :refused(:successor_left)
+  } else {
+    again_for(task.logbook, task.successor_id, home, date, today, handover.last_day)
+  }
+
+  AfterUndo { date: home, again }
+}
+
+// Whether the unrecorded occasion on `date` could be recorded, as done on `done_on` or another day.
+fn again_for(
+  logbook: Logbook,
+  learner_id: Str,
+  date: Date,
+  done_on: Date,
+  today: Date,
+  last_day: Date,
+) -> Again {
+  latest = logbook.latest_attempt(learner_id)
+  if latest is some(later) and later > date {
+    is_signed_off = logbook.occasions[later].advances(learner_id)
+    return :refused(if is_signed_off { :later_sign_off } else { :later_attempt })
+  }
+
+  if logbook.next_stage(learner_id) is none { return :refused(:handed_over) }
+  if last_day < date <= today { return :refused(:too_late) }
+  if date > today and not logbook.early_dates(today).has(date) { return :refused(:not_next) }
+
+  recent = schedule.months_after(today, -12).through(min(today, last_day))
+  var days = recent.filter(
+    day => not logbook.occasions.has(day) and (latest is not some(later) or later < day)
+  )
+  if date <= today { days.push(date) }
+  if days.has(done_on) { return :possible }
+  if days.is_empty() { :refused(:no_free_day) } else { :on_another_day }
 }

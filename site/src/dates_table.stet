@@ -6,7 +6,7 @@ import time { Date }
 import extra/data_table
 import widgets/dialog
 import ../../src/progress { Entry }
-import ../../src/records { ShownRecord }
+import ../../src/records { AfterUndo, ShownRecord }
 import ../../src/tasks { TaskPage }
 import ./date_forms { MoveDateDialog }
 import ./record_dialog { Recording, recording_of }
@@ -113,10 +113,8 @@ view UndoButton(shown: ShownRecord) {
   fn undo() {
     after = await Server.records.preview_undo(shown.task_id, shown.date)
     question = "Undo the record for {locale.date(shown.date)}?"
-    place = if after.date == shown.date { "stays on" } else { "goes back to" }
-    detail = "Its remark goes too. The occasion {place} {locale.date(after.date)}. You can then record the occasion again."
+    detail = "Its remark goes too. {where_it_goes(shown, after)} {what_follows(shown, after)}"
     if await dialog.confirm(question, detail: detail, accept: "Undo record", is_destructive: true) {
-      // allow(unchecked-edit): `after` is what the question said, and no refresh changes it.
       await Server.records.undo(@decision.seen, Seen.of(after))
     }
   }
@@ -124,4 +122,27 @@ view UndoButton(shown: ShownRecord) {
   <button class="small ghost" aria-label="Undo {locale.date(shown.date)}" on.click={await undo()}>
     "Undo"
   </button>
+}
+
+fn where_it_goes(shown: ShownRecord, after: AfterUndo) -> Text {
+  verb = if after.date == shown.date { "stays on" } else { "goes back to" }
+  "The occasion {verb} {locale.date(after.date)}."
+}
+
+fn what_follows(shown: ShownRecord, after: AfterUndo) -> Text {
+  can = "You can then record the occasion again"
+  cannot = "You can't record it for {shown.result.learner} again"
+  match after.again {
+    :possible => "{can}."
+    :on_another_day => "{can}, but not as done on {locale.date(shown.date)}."
+    :refused(:other_successor) => "{cannot}, because the task has gone to someone else."
+    :refused(:successor_left) => "{cannot}, because {shown.result.learner} has left."
+    :refused(:later_sign_off) => "{cannot}, because a later occasion has been signed off."
+    :refused(:later_attempt) => "{cannot}, because a later attempt needs another go."
+    :refused(:handed_over) => "{cannot}, because the task is handed over."
+    :refused(:too_late) => "{cannot}, because that's after your last day."
+    :refused(:not_next) => "{cannot} for now, because another date comes before it."
+    :refused(:no_free_day) =>
+      "{cannot} for now, because there's no free day on which it could count."
+  }
 }
