@@ -118,6 +118,13 @@ pub spec fn is_entry_of(
       stages_kept(db, task, handover),
     )
     and entry.is_due == is_due
+    and heeds_takeover(entry, task)
+}
+
+// No date from before its successor took over is called overdue, and no other is let off.
+spec fn heeds_takeover(entry: Entry, task: Task) -> Bool {
+  is_before = task.taken_over_on is some(day) and entry.date < day
+  if is_before { entry.standing is not :overdue } else { entry.standing is not :before_takeover(_) }
 }
 
 // What a successor has learned goes with them.

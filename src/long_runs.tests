@@ -34,6 +34,7 @@ test "a long run reaches each outlook, and has each call both accepted and refus
     reached = live_through(1, steps: 600)
     for outlook in ["handed_over", "on_track", "short", "vacant"] { expect reached.has(outlook) }
     expect reached.has("away") and reached.has("put back") and reached.has("successor_left")
+    expect reached.has("before_takeover")
     expect reached.has("recorded on another day") and reached.has("recorded early")
     expect reached.has("entered a date that's used up") and reached.has("two early dates")
     for call in [
@@ -385,6 +386,10 @@ fn Run.compare_views(edit self, viewer: Person) {
 
       if page.early_dates.size == 2 { @reached.add("two early dates") }
       if page.progress.entries.any(it => it.standing is :away(_)) { @reached.add("away") }
+      if page.progress.entries.any(it => it.standing is :before_takeover(_)) {
+        @reached.add("before_takeover")
+      }
+
       @reached.add(match page.progress.outlook {
         :handed_over(_) => "handed_over"
         :on_track(_, _) => "on_track"

@@ -29,6 +29,7 @@ pub data Job {
   id: Text,
   engineer: Person,
   successor: Person,
+  changed_hands: List<Date> = [],
   dates: Map<Date, Kind> = Map(),
   marks: Map<Date, Mark> = Map(),
   sign_offs: Map<Person, List<Date>> = Map(),
@@ -225,6 +226,7 @@ fn Model.change_job(self, edit job: Job, change: TaskChange) {
     }
     :reassign(person) => {
       check(person == job.successor or (person != job.engineer and not @left_on.has(person)))
+      if person != job.successor { job.changed_hands.push(today) }
       job.successor = person
     }
     :remove => {}
@@ -345,6 +347,7 @@ pub fn Model.progress(self, viewer: Person, job: Job) -> Progress {
       none if date > last_day => :too_late
       none if date >= today and @has_gone(job.engineer) => :unattended
       none if @absentee(job, date) is some(person) => :away(person.label)
+      none if job.changed_hands.any(day => date < day) => :before_takeover(job.successor.label)
       none => if date < today { :overdue } else { :spare }
     }
 

@@ -29,7 +29,8 @@ pub data Entry { key date: Date, kind: Kind, standing: Standing, is_due: Bool, c
 
 pub type Standing =
   | recorded(Result)
-  | overdue  // It has gone by, and could still be recorded.
+  | overdue                           // It has gone by, and could still be recorded.
+  | before_takeover(successor: Text)  // So could this, but the task wasn't theirs then.
   | planned(Stage)
   | spare             // It's there in case an earlier one doesn't go well.
   | away(name: Text)  // It isn't counted on, but can be recorded if they came in after all.

@@ -95,6 +95,7 @@ spec fn is_rescheduled(task: Task, db: State, user: User, id: Str) -> Bool {
   db.tasks.row(id)?.owner == user.id
     and task_rules.task_in(db.tasks.row(id)) is some(saved)
     and task.successor_id == saved.successor_id
+    and task.taken_over_on == saved.taken_over_on
     and task.successor_id != user.id
     and task.logbook.has_records_of(saved.logbook)
 }

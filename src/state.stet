@@ -30,7 +30,15 @@ pub type Title = Text
 
 pub type KnowHow = Text where it.char_count() <= 10_000, "Keep this to 10,000 characters."
 
-pub data Task { title: Title, know_how: KnowHow, successor_id: Text, logbook: Logbook = Logbook {} }
+pub data Task {
+  title: Title,
+  know_how: KnowHow,
+  successor_id: Text,
+  logbook: Logbook = Logbook {},
+
+  // The day that its successor was last changed. An earlier release didn't save this.
+  taken_over_on: Date? = none,
+}
 
 pub data TaskIndexes { engineer: store.Index<Text>, successor: store.Index<Text> }
 
@@ -234,6 +242,12 @@ pub State is saved_state.Stored {
       task_rules.last_day_follows_records(before, after),
     )
     proved require after_records
+
+    takeovers_dated = tx.keeps_rule(
+      "a task keeps the day that its successor was last changed",
+      task_rules.dates_takeovers(before, after, handovers.get(tx.user_id), tx.now),
+    )
+    proved require takeovers_dated
   }
 
   // This runs after every change too, and on all the rows when a new build starts.

@@ -226,11 +226,21 @@ test "an occasion isn't relabeled while it has a record, or as it gets one" {
 
 test "a new record is about the task's successor" {
   expect broken_by_occasion("2027-03-05", passed("bo", :watch)).contains("the task's successor")
-  bos = Task { ..boiler(), successor_id: "bo" }
+  bos = Task { ..boiler(), successor_id: "bo", taken_over_on: day("2027-03-10") }
   expect broken_by_task(bos) == ""
   expect broken_by_task(bos.having("2027-03-05", passed("bo", :watch))) == ""
   expect broken_by_task(bos.having("2027-03-05", each(missed, passed("sam", :supervised))))
     .contains("the task's successor")
+}
+
+test "a task keeps the day that its successor was last changed, and no other" {
+  for task in [
+    Task { ..boiler(), successor_id: "bo" },
+    Task { ..boiler(), successor_id: "bo", taken_over_on: day("2027-03-09") },
+    Task { ..boiler(), title: "Tea", taken_over_on: day("2027-03-10") },
+  ] {
+    expect broken_by_task(task).contains("last changed")
+  }
 }
 
 test "a change advances a learner by at most one stage, even in a new task" {

@@ -98,6 +98,13 @@ pub fn records_in_time(before: State, after: State, handover: Handover?, now: Mo
   }))
 }
 
+pub fn dates_takeovers(before: State, after: State, handover: Handover?, now: Moment) -> Bool {
+  all_edits(before, after, (was, task) => {
+    if task.successor_id == was.successor_id { return task.taken_over_on == was.taken_over_on }
+    handover is some(hers) and task.taken_over_on == hers.today(now)
+  })
+}
+
 // Only a last day that's brought forward can leave a record behind, so no other reads the tasks.
 pub fn last_day_follows_records(before: State, after: State) -> Bool {
   after.handovers.all_changes(before.handovers, (engineer_id, was, handover) => {

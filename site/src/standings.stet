@@ -16,6 +16,7 @@ pub fn words(standing: Standing) -> Text {
     :recorded(result) if result.is_current => result_words(result)
     :recorded(result) => "{result_words(result)} ({result.learner}, an earlier successor)"
     :overdue => "Not recorded yet"
+    :before_takeover(successor) => "Before {successor} took over"
     :planned(stage) => "{stage.label}"
     :spare => "Spare"
     :away(name) => "{name} is away"
