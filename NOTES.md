@@ -57,6 +57,7 @@ The forecast:
 - Undo's dialog says that she can record the occasion again exactly when she could do so at once, for the same person, and says so if it couldn't be as done on the same day. Otherwise it says that she can't, and why, and she may still undo it. It says "for now" of an occasion that goes back to a date that she can't record early yet.
 - If what Undo's dialog said is no longer so when she agrees, nothing is undone, and she has to press Undo again.
 - Progress belongs to a person. A new successor starts by watching, and an earlier one who gets the task back takes up where they left off.
+- Once a task's successor is changed, dates before the day of the latest change that would read "Not recorded yet" read "Before Priya took over", even if they're added later. Nothing asks her to record them, or warns of them, but she can record one from the task's screen. A change of successor that an earlier release saved has no such day.
 - Someone has left from when they're first marked so until they're let back in, or for good once their invitation is withdrawn. If that's by her last day, nothing more is recorded or rehearsed for them.
 - Before an invitation is withdrawn, the page names the person and asks. It can't be undone, and someone who's invited again is a new person, with no sign-offs. An engineer can't withdraw hers once an admin has given the invitee a higher role.
 - A repeating task starts today or later, and gets dates through a year after the last day, as that stands when they're added. It ends there even if she stays longer. Its dates aren't moved off weekends.

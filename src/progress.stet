@@ -201,7 +201,11 @@ fn Calendar.entry(
   occasion = task.logbook.occasions[date]
   standing: Standing = match occasion.record {
     some(record) => :recorded(result_of(db, task, handover, record))
-    none => @standing_of(date, can_sign_off, away)
+    none => match @standing_of(date, can_sign_off, away) {
+      :overdue if task.taken_over_on is some(day) and date < day =>
+        :before_takeover(account.name_of(db, task.successor_id))
+      other => other
+    }
   }
 
   // If today's occasion can be used, it's the first that can, so it's never a spare.
@@ -209,7 +213,7 @@ fn Calendar.entry(
   is_due = can_sign_off
     and @outlook is not :vacant(_)
     and date <= today
-    and standing is :overdue | :planned(_) | :away(_)
+    and standing is :overdue | :before_takeover(_) | :planned(_) | :away(_)
   Entry { date, kind: occasion.kind, standing, is_due, can_undo: task.logbook.may_undo(date) }
 }
 

@@ -134,11 +134,21 @@ export mutation add(
 
 // A new successor starts from watching. The last one's records stay, and count again if they
 // return.
-export mutation change(user: User, edit db: State, id: Text, change: Edit<Details>) -> Details {
-  task = access.own_task(db, user, id)
+export mutation change(
+  user: User,
+  edit db: State,
+  edit tx: Tx,
+  id: Text,
+  change: Edit<Details>,
+) -> Details {
+  var task = access.own_task(db, user, id)
   details = change.over(details_of(task))
   Details { title, successor_id, know_how } = details
-  if successor_id != task.successor_id { access.check_successor(db, user, successor_id) }
+  if successor_id != task.successor_id {
+    access.check_successor(db, user, successor_id)
+    task.taken_over_on = access.own_handover(db, user).today(tx.now)
+  }
+
   access.save_own_task(edit db, user, id, Task { ..task, title, successor_id, know_how })
   details
 }

@@ -46,5 +46,8 @@ pub fn entry_for(task: Progress, stage: Stage) -> Entry? {
   task.entries.first_where(entry => signed_off(entry) == stage or entry.standing == :planned(stage))
 }
 
-// A date on a day away can be recorded, but she isn't asked to.
-pub fn awaits_record(entry: Entry) -> Bool { entry.is_due and entry.standing is not :away(_) }
+// A date on a day away, or from before the successor took over, can be recorded, but she isn't
+// asked to.
+pub fn awaits_record(entry: Entry) -> Bool {
+  entry.is_due and entry.standing is not :away(_) | :before_takeover(_)
+}
