@@ -48,12 +48,23 @@ spec fn is_fair(db: State, user: User, attempt: Attempt, day: Date, now: Moment)
     and attempt.learner_id == task.successor_id
     and Int(attempt.stage) == task.logbook.sign_off_count(task.successor_id)
     and not forecast_rules.has_left(db, task, handover)
-    and task.logbook.is_unrecorded(attempt.date)
     and task.logbook.kind_on(attempt.date) == attempt.kind
-    and forecast_rules.follows_attempts(task.logbook, task.successor_id, attempt.date)
-    and (attempt.date <= min(today, last_day) or task.logbook.is_next_after(today, attempt.date))
+    and may_be_done_on(task.logbook, task.successor_id, attempt.date, day, today, last_day)
+}
+
+spec fn may_be_done_on(
+  logbook: Logbook,
+  learner_id: Str,
+  date: Date,
+  day: Date,
+  today: Date,
+  last_day: Date,
+) -> Bool {
+  logbook.is_unrecorded(date)
+    and forecast_rules.follows_attempts(logbook, learner_id, date)
+    and (date <= min(today, last_day) or logbook.is_next_after(today, date))
     and day <= min(today, last_day)
-    and (day == attempt.date or may_move_to(task.logbook, task.successor_id, day, today))
+    and (day == date or may_move_to(logbook, learner_id, day, today))
 }
 
 spec fn may_move_to(logbook: Logbook, learner_id: Str, day: Date, today: Date) -> Bool {
@@ -278,19 +289,11 @@ export mutation undo(
   access.save_own_task(edit db, user, task_id, task)
 }
 
-// Clears a record, and puts its occasion back on the listed date if that's free and hasn't passed.
+// Undoes a record, and returns what she has to be told of that.
 fn undo_in(edit task: Task, db: State, handover: Handover, date: Date, today: Date) -> AfterUndo {
-  undone = task.logbook.undo(date)
-  var home = date
-  if undone.listed_for is some(listed)
-      and listed >= today
-      and not task.logbook.occasions.has(listed) {
-    kind = task.logbook.occasions[date].kind
-    task.logbook.remove(date)
-    task.logbook.add(listed, kind)
-    home = listed
-  }
+  claim if succeeds { task_rules.is_undo(old task, task, date) }
 
+  (undone, home) = take_back(edit task.logbook, date, today)
   again: Again = if undone.learner_id != task.successor_id {
     :refused(:other_successor)
   } else if progress.is_vacant(db, task, handover) {
@@ -302,6 +305,55 @@ fn undo_in(edit task: Task, db: State, handover: Handover, date: Date, today: Da
   AfterUndo { date: home, again }
 }
 
+// Clears a record, and puts its occasion back on the listed date if that's free and hasn't passed.
+// Returns the record, and the date that its occasion is left on.
+fn take_back(edit logbook: Logbook, date: Date, today: Date) -> (Record, Date) {
+  spec was = old logbook
+  claim succeeds == was.may_undo(date)
+  claim if succeeds {
+    (undone, home) = result
+    was.record_on(date) == undone
+      and home
+        == if undone.listed_for is some(listed)
+            and listed >= today
+            and not was.occasions.has(listed) {
+              listed
+            } else {
+              date
+            }
+  }
+
+  claim if succeeds {
+    logbook.occasions.get(result.1) == Occasion { kind: was.occasions[date].kind }
+  }
+
+  claim if succeeds {
+    every other: Date {
+      other == result.1
+        or logbook.occasions.get(other)
+          == if other == date { none } else { was.occasions.get(other) }
+    }
+  }
+
+  claim if succeeds {
+    every other: Date {
+      logbook.record_on(other) == if other == date { none } else { was.record_on(other) }
+    }
+  }
+
+  claim if succeeds { task_rules.keeps_sign_offs(was, logbook) }
+  claim every person: Text { logbook.stages_passed(person) <= was.stages_passed(person) }
+  claim if was.is_in_order() { logbook.is_in_order() }
+
+  undone = logbook.undo(date)
+  listed = undone.listed_for else return (undone, date)
+  if listed < today or logbook.occasions.has(listed) { return (undone, date) }
+  kind = logbook.occasions[date].kind
+  logbook.remove(date)
+  logbook.add(listed, kind)
+  (undone, listed)
+}
+
 // Whether the unrecorded occasion on `date` could be recorded, as done on `done_on` or another day.
 fn again_for(
   logbook: Logbook,
@@ -311,6 +363,15 @@ fn again_for(
   today: Date,
   last_day: Date,
 ) -> Again {
+  proved require logbook.is_unrecorded(date)
+  spec is_learning = logbook.sign_off_count(learner_id) < 3
+  claim (result is :possible)
+    == (is_learning and may_be_done_on(logbook, learner_id, date, done_on, today, last_day))
+  claim (result is not :refused(_))
+    == (is_learning and any day: Date {
+      may_be_done_on(logbook, learner_id, date, day, today, last_day)
+    })
+
   latest = logbook.latest_attempt(learner_id)
   if latest is some(later) and later > date {
     is_signed_off = logbook.occasions[later].advances(learner_id)
@@ -327,5 +388,7 @@ fn again_for(
   )
   if date <= today { days.push(date) }
   if days.has(done_on) { return :possible }
-  if days.is_empty() { :refused(:no_free_day) } else { :on_another_day }
+  if days.is_empty() { return :refused(:no_free_day) }
+  prove may_be_done_on(logbook, learner_id, date, days[0], today, last_day)
+  :on_another_day
 }

@@ -280,6 +280,23 @@ test "an attempt that needs another go holds its place, for its own learner" {
   expect broken_after(failed, each("2027-02-01", "2027-03-08"), unrecorded) == ""
 }
 
+test "a sign-off behind such an attempt isn't undone by going back to its listed date" {
+  record = Record {
+    learner_id: "sam",
+    stage: :watch,
+    outcome: :passed,
+    remark: "",
+    listed_for: day("2027-05-01"),
+  }
+
+  saved = boiler()
+    .having("2027-03-01", Occasion { kind: :routine, record })
+    .having("2027-03-08", attempted("sam", :needs_another_go))
+  edited = Private("ann", saved.having("2027-03-01", none).having("2027-05-01", unrecorded))
+  broken = broken_rule("ann", saved: saved, current => current.tasks.put("boiler", edited))
+  expect broken?.contains("another go") == true
+}
+
 test "nothing is recorded before its day, or after the last day" {
   next = passed("sam", :supervised)
   expect broken_by_occasion("2027-03-10", next, last_day: "2027-03-10") == ""

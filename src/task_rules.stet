@@ -23,18 +23,15 @@ pub fn keeps_records(before: State, after: State) -> Bool {
 // An undo clears one record, may put its occasion back on a listed date that's free, and leaves the
 // rest of the task alone. So a record can't go as a side effect of a change to the dates, to the
 // successor or to another record.
-fn is_undo(was: Task, task: Task, date: Date) -> Bool {
-  var undone = copy was
-  occasion = undone.logbook.occasions.swap_remove(date) else return false
-  home = if task.logbook.occasions.has(date) {
-    date
-  } else {
-    occasion.record?.listed_for else return false
-  }
-
-  if undone.logbook.occasions.has(home) { return false }
-  undone.logbook.occasions[home] = Occasion { kind: occasion.kind }
-  task == undone
+pub fn is_undo(was: Task, task: Task, date: Date) -> Bool {
+  (earlier, later) = (was.logbook.occasions, task.logbook.occasions)
+  undone = earlier.get(date) else return false
+  home = if later.has(date) { date } else { undone.record?.listed_for else return false }
+  Task { ..task, logbook: Logbook {} } == Task { ..was, logbook: Logbook {} }
+    and (home == date or not earlier.has(home))
+    and later.get(home) == Occasion { kind: undone.kind }
+    and earlier.all((other, occasion) => other == date or later.get(other) == occasion)
+    and later.all((other, _) => other == home or earlier.has(other))
 }
 
 // A rehearsal stays one while it has a record, and as it gets or loses one. So does a real date.
@@ -72,14 +69,24 @@ pub fn keeps_order(before: State, after: State) -> Bool {
 // An attempt that needs another go holds its place. For an earlier day, its learner gets no new
 // record and loses no sign-off.
 pub fn keeps_places(before: State, after: State) -> Bool {
-  all_edits(before, after, (was, task) => task.logbook.occasions.all((date, occasion) => {
-    match (was.logbook.record_on(date), occasion.record) {
-      (none, some(added)) => not is_behind_failure(was.logbook, date, added)
-      (some(undone), none) =>
-        undone.outcome is not :passed or not is_behind_failure(was.logbook, date, undone)
-      else => true
-    }
-  }))
+  all_edits(before, after, (was, task) => {
+    adds_none = task.logbook.occasions.all((date, occasion) => {
+      added = occasion.record else return true
+      was.logbook.record_on(date) is not none or not is_behind_failure(was.logbook, date, added)
+    })
+
+    adds_none and keeps_sign_offs(was.logbook, task.logbook)
+  })
+}
+
+// Each sign-off is looked for where it was, since an undo may move its occasion.
+pub fn keeps_sign_offs(was: Logbook, logbook: Logbook) -> Bool {
+  was.occasions.all((date, occasion) => {
+    record = occasion.record else return true
+    record.outcome is not :passed
+      or logbook.record_on(date) is not none
+      or not is_behind_failure(was, date, record)
+  })
 }
 
 fn is_behind_failure(logbook: Logbook, date: Date, record: Record) -> Bool {

@@ -115,6 +115,7 @@ view UndoButton(shown: ShownRecord) {
     question = "Undo the record for {locale.date(shown.date)}?"
     detail = "Its remark goes too. {where_it_goes(shown, after)} {what_follows(shown, after)}"
     if await dialog.confirm(question, detail: detail, accept: "Undo record", is_destructive: true) {
+      // allow(unchecked-edit): `after` is what the question said, and no refresh changes it.
       await Server.records.undo(@decision.seen, Seen.of(after))
     }
   }
