@@ -205,6 +205,9 @@ fn check_in_time(day: Date, today: Date, last_day: Date) {
   if day > last_day { fail calls.invalid("That's after your last day.") }
 }
 
+// ## Undoing
+
+// Says what `undo` would do, and saves nothing.
 export query preview_undo(user: User, db: State, now: Now, task_id: Text, date: Date) -> AfterUndo {
   var task = access.own_task(db, user, task_id)
   handover = access.own_handover(db, user)
@@ -310,17 +313,10 @@ fn undo_in(edit task: Task, db: State, handover: Handover, date: Date, today: Da
 fn take_back(edit logbook: Logbook, date: Date, today: Date) -> (Record, Date) {
   spec was = old logbook
   claim succeeds == was.may_undo(date)
+  claim if succeeds { was.record_on(date) == result.0 }
   claim if succeeds {
-    (undone, home) = result
-    was.record_on(date) == undone
-      and home
-        == if undone.listed_for is some(listed)
-            and listed >= today
-            and not was.occasions.has(listed) {
-              listed
-            } else {
-              date
-            }
+    first = result.0.listed_for else date
+    result.1 == if first >= today and not was.occasions.has(first) { first } else { date }
   }
 
   claim if succeeds {
@@ -382,6 +378,7 @@ fn again_for(
   if last_day < date <= today { return :refused(:too_late) }
   if date > today and not logbook.early_dates(today).has(date) { return :refused(:not_next) }
 
+  // It can be done on its own date once that has come, or on a free day since the latest attempt.
   recent = schedule.months_after(today, -12).through(min(today, last_day))
   var days = recent.filter(
     day => not logbook.occasions.has(day) and (latest is not some(later) or later < day)

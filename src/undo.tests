@@ -1,4 +1,5 @@
 // Where an undo leaves an occasion, and what she's told before she agrees to it.
+import tasks as concurrent
 import test_tabs { BrowserTab, css }
 import server/scenarios
 import ../share/stages { Outcome }
@@ -114,6 +115,24 @@ test "a dialog that's behind doesn't leave the occasion somewhere that it didn't
     expect says(tab, "The occasion stays on Mar 1, 2027.")
     tab.click("Undo record")
     expect plant.progress(tower).stages_passed == 0
+  })
+}
+
+test "an undo that races a rehearsal for its listed date loses neither occasion" {
+  play(() => {
+    (plant, tower) = tower_done_early()
+    date_count = plant.progress(tower).entries.size
+    racing = [
+      undoing(plant.marta, tower, "2027-03-01"),
+      Server.rehearsals.add(tower, [some(day("2027-04-22"))]),
+    ]
+    simulate(only: [], () => {
+      replies = concurrent.map_index(racing.size, i => plant.marta.post_call(racing[i]))
+      expect replies.count(reply => reply.status() == 200) == 1
+      after = plant.progress(tower)
+      expect (after.stages_passed, after.entries.size)
+        == if replies[0].status() == 200 { (0, date_count) } else { (1, date_count + 1) }
+    })
   })
 }
 

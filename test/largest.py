@@ -139,6 +139,31 @@ def record_on_other_days(client, task_id):
     after = timed(client, "tasks/one", id=task_id)["progress"]
     assert after["stages_passed"] == 2 and len(expected) == MOST_DATES
     assert [entry["date"] for entry in after["entries"]] == sorted(expected)
+    return after, page["early_dates"][0]
+
+
+def undo_early_record(client, task, listed):
+    """In that full task, enters its schedule again, gives it to Priya, and undoes the early record."""
+    timed(client, "dates/add", task_id=task["id"], first=listed, repeat="weekly", replaces=True)
+    client.call("people/invite", name="Priya", email="priya@example.com", role="successor")
+    priya = client.call("tasks/candidates")[0]["id"]
+    details = client.call("tasks/one", id=task["id"])["details"]
+    timed(client, "tasks/change", id=task["id"],
+          change={"was": details, "now": details | {"successor_id": priya}})
+    entries = client.call("tasks/one", id=task["id"])["progress"]["entries"]
+    assert listed not in [entry["date"] for entry in entries]
+    assert entries[0]["standing"] == {"before_takeover": "Priya"}, entries[0]
+    client.call("tasks/change", id=task["id"],
+                change={"was": details | {"successor_id": priya}, "now": details})
+
+    early = [entry for entry in task["entries"] if entry["can_undo"]][-1]
+    shown = {"task_id": task["id"], "date": early["date"]}
+    told = timed(client, "records/preview_undo", **shown)
+    assert told == {"date": listed, "again": "possible"}, told
+    timed(client, "records/undo", seen=shown | {"result": early["standing"]["recorded"]}, told=told)
+    after = client.call("tasks/one", id=task["id"])["progress"]
+    assert [entry["date"] for entry in after["entries"]] == sorted(
+        {entry["date"] for entry in entries} - {early["date"]} | {listed})
 
 
 def main():
@@ -157,7 +182,7 @@ def main():
             listed = timed(client, "days_away/list")
             assert [len(person["stretches"]) for person in listed] == [MOST_STRETCHES] * 2
             rehearse_all(client, first)
-            record_on_other_days(client, overview["tasks"][0]["id"])
+            undo_early_record(client, *record_on_other_days(client, overview["tasks"][0]["id"]))
 
     expected = {"on_track": [str(first + datetime.timedelta(weeks=2)), 257]}
     outlooks = [task["outlook"] for task in overview["tasks"]]
