@@ -3,9 +3,8 @@
 ## Open questions
 Each says what the app does today.
 
-- **What if "Done on" is a day on which the task already has another date?** It's refused, as a move there is, even if that date is unrecorded or only a rehearsal. A task has one occasion a day, and its other dates have to stay. She can record that other date, or move or remove it first.
-- **Can a date that's listed over a year ago still be recorded where it is?** Yes, since recording works as before if "Done on" is left alone. The limit of a year only applies to a day that she changes it to.
-- **Should a date after her last day be recordable once it has come, as done by her last day?** It isn't, since it's then neither due nor early. She has to move it first.
+- **Should giving a task back to its earlier successor count as a takeover?** It does, since it's the latest change. So if she gives Sam's task to Priya by mistake and straight back, his unrecorded past dates read "Before Sam took over" and leave "To record". She can still record them from the task's screen.
+- **Should a repeat that adds nothing be accepted, if that's because a date was skipped?** It's refused as "already in the plan", like any other that adds nothing. If the skipped date is its only one, the refusal names the day that it was done.
 
 ## Rules that must always hold
 Who may see and do what:
@@ -48,7 +47,9 @@ The forecast:
 - An occasion is recorded as signed off, as needing another go, or as missed. Only the first advances the learner, but each uses the occasion up.
 - "Done on" starts at the listed date. If she changes it, a sign-off or another go is recorded on that day, and the listed date goes. The record then shows the date that it was listed for. A missed occasion stays on its listed date, whatever the field says, and the field is grayed out while that's chosen.
 - "Done on" is refused if it's blank, still to come, after her last day, or changed to over a year ago, and if it doesn't follow the learner's attempts. A day away is accepted. The dialog gives the reason, and keeps what she entered.
-- The dialog warns her if another date that she has yet to record is before the day in "Done on".
+- "Done on" is also refused on another of the task's dates, even one that's unrecorded or only a rehearsal. She can record that date, or move or remove it first.
+- A date that's listed over a year ago can still be recorded where it is. One after her last day can't be recorded once it has come, until she moves it.
+- The dialog warns her if another date that she's asked to record is before the day in "Done on".
 - On a task's screen, its first unrecorded real date after today has "Record early", and so has the first such rehearsal, even if it's a day away or after her last day. No other date that's to come can be recorded. "Done on" then starts at today, and it can't be recorded as missed. It isn't offered once the task is handed over, or while it needs a new successor.
 - Wherever she records a rehearsal, the dialog says that it's one. A record is refused if its date has changed from real to a rehearsal, or back, since the dialog opened.
 - Once a stage is signed off or needs another go, earlier dates that weren't recorded show as "Not used", and can't be recorded or given a new rehearsal. A date can still be moved there, and isn't used either. A missed occasion holds no place, and nor does another learner's attempt.
@@ -62,7 +63,7 @@ The forecast:
 - Before an invitation is withdrawn, the page names the person and asks. It can't be undone, and someone who's invited again is a new person, with no sign-offs. An engineer can't withdraw hers once an admin has given the invitee a higher role.
 - A repeating task starts today or later, and gets dates through a year after the last day, as that stands when they're added. It ends there even if she stays longer. Its dates aren't moved off weekends.
 - A date that's added on the day of an unrecorded rehearsal takes its place, and is no longer marked as a rehearsal.
-- While a real occasion stands recorded on another day, "Add dates" skips its listed date in a repeat, and leaves any rehearsal that's there. It refuses that date alone, or a repeat that has no other, and names the day that it was done. Any other repeat that would add nothing is "already in the plan". Moves, rehearsals and "Done on" may still use the date.
+- While a real occasion stands recorded on another day, "Add dates" skips its listed date in a repeat, and leaves any rehearsal that's there. It refuses that date alone, and names the day that it was done. Moves, rehearsals and "Done on" may still use the date.
 - A single date can be up to a year ago, so that what has already happened can be recorded, or up to ten years ahead.
 - A rehearsal counts for any stage, so a task can be handed over on rehearsals only. They're marked wherever they're shown.
 - A rehearsal is refused if it couldn't count when it's added. That includes a day away from today on, and the refusal names who's away. A real date can be added on a day away, and any date moved there.
