@@ -295,6 +295,7 @@ export mutation undo(
 // Undoes a record, and returns what she has to be told of that.
 fn undo_in(edit task: Task, db: State, handover: Handover, date: Date, today: Date) -> AfterUndo {
   claim if succeeds { task_rules.is_undo(old task, task, date) }
+  claim if succeeds { task_rules.holds_places((old task).logbook, task.logbook) }
 
   (undone, home) = take_back(edit task.logbook, date, today)
   again: Again = if undone.learner_id != task.successor_id {
@@ -337,7 +338,7 @@ fn take_back(edit logbook: Logbook, date: Date, today: Date) -> (Record, Date) {
     }
   }
 
-  claim if succeeds { task_rules.keeps_sign_offs(was, logbook) }
+  claim if succeeds { task_rules.holds_places(was, logbook) }
   claim every person: Text { logbook.stages_passed(person) <= was.stages_passed(person) }
   claim if was.is_in_order() { logbook.is_in_order() }
 

@@ -69,19 +69,17 @@ pub fn keeps_order(before: State, after: State) -> Bool {
 // An attempt that needs another go holds its place. For an earlier day, its learner gets no new
 // record and loses no sign-off.
 pub fn keeps_places(before: State, after: State) -> Bool {
-  all_edits(before, after, (was, task) => {
-    adds_none = task.logbook.occasions.all((date, occasion) => {
-      added = occasion.record else return true
-      was.logbook.record_on(date) is not none or not is_behind_failure(was.logbook, date, added)
-    })
-
-    adds_none and keeps_sign_offs(was.logbook, task.logbook)
-  })
+  all_edits(before, after, (was, task) => holds_places(was.logbook, task.logbook))
 }
 
-// Each sign-off is looked for where it was, since an undo may move its occasion.
-pub fn keeps_sign_offs(was: Logbook, logbook: Logbook) -> Bool {
-  was.occasions.all((date, occasion) => {
+pub fn holds_places(was: Logbook, logbook: Logbook) -> Bool {
+  adds_none = logbook.occasions.all((date, occasion) => {
+    added = occasion.record else return true
+    was.record_on(date) is not none or not is_behind_failure(was, date, added)
+  })
+
+  // Each sign-off is looked for where it was, since an undo may move its occasion.
+  adds_none and was.occasions.all((date, occasion) => {
     record = occasion.record else return true
     record.outcome is not :passed
       or logbook.record_on(date) is not none
