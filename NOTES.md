@@ -1,11 +1,5 @@
 # Notes
 
-## Open questions
-Each says what the app does today.
-
-- **Should giving a task back to its earlier successor count as a takeover?** It does, since it's the latest change. So if she gives Sam's task to Priya by mistake and straight back, his unrecorded past dates read "Before Sam took over" and leave "To record". She can still record them from the task's screen.
-- **Should a repeat that adds nothing be accepted, if that's because a date was skipped?** It's refused as "already in the plan", like any other that adds nothing. If the skipped date is its only one, the refusal names the day that it was done.
-
 ## Rules that must always hold
 Who may see and do what:
 - **An engineer** has one handover, with her last day and her tasks. Only she can change it, and only she records its occasions. Nobody signs off in her place, not even an admin. She can invite successors, and sees everyone's name and email address.
@@ -17,19 +11,16 @@ Who may see and do what:
 
 Progress:
 - A successor first watches a task, then does it under her eye, then does it alone, each on a later day than the one before.
-- A task has one occasion a day, which is what stops one from being entered twice and counted twice.
-- One occasion advances a learner by at most one stage, even if it's recorded twice.
-- While a real occasion's record stands, adding dates never brings back the date that it was listed for.
+- A task has one occasion a day, and one occasion advances a learner by at most one stage, even if it's recorded twice.
 - A record is about whoever is the task's successor when it's made, and no change advances them by more than one stage of it.
-- An attempt that needs another go holds its place, as a sign-off does. Until it's undone, nothing is recorded for that learner on an earlier day, and none of their earlier sign-offs is undone.
 - Nobody signs off their own progress, and nobody is their own successor.
+- An attempt holds its place, whether it's signed off or needs another go. Until it's undone, nothing is recorded for that learner on an earlier day, and none of their earlier sign-offs is undone. A missed occasion holds no place.
 - Nothing is recorded for a day that's still to come, or for a day after her last. Her last day is never before a record.
-- An occasion that was done is recorded on the day that she gave, and the task's other dates stay where they are.
-- A refused record leaves the task exactly as it was.
+- An occasion that was done is recorded on the day that she gave, and the task's other dates stay where they are. A refused record leaves the task exactly as it was.
+- While a real occasion's record stands, adding dates never brings back the date that it was listed for.
 - A record is never overwritten, moved or dropped by a change to a task's dates, or to anyone's days away. It only goes if she undoes it, or removes the whole task.
-- An undo clears one record, and changes no other occasion. A rehearsal stays a rehearsal.
-- If Undo says that she can record the occasion again, she can.
-- A recorded rehearsal stays marked as a rehearsal, since that's how the plant knows that a stage was only practised. A recorded real occasion stays real.
+- An undo clears one record, and changes no other occasion. If Undo says that she can record the occasion again, she can.
+- Once it's recorded, and when that's undone, a rehearsal stays a rehearsal and a real occasion stays real. That's how the plant knows that a stage was only practised.
 - Every task is part of a handover.
 
 The forecast:
@@ -41,42 +32,42 @@ The forecast:
 - Accepting the suggestions of "Rehearse all that fall short" unchanged makes up every missing occasion for which there's a day, and adds no rehearsal beyond those.
 
 ## Other rules
-- Her last day counts as a working day. It can be moved to any day from today to five years ahead, unless a later day has a record, as it may if the server's clock was put back.
-- While she can't sign off, the timeline, each task's screen, her successors' pages and the admin's list say so. A task that's handed over stays so, unless its successor leaves by her last day. Her last day and her dates are kept, and count again once she's back.
-- "Today" is the date in the handover's time zone, which is that of the device that she set it up on, or UTC if that isn't known. It can't be changed. It's shown beside her last day, at the top of the handover.
-- An occasion is recorded as signed off, as needing another go, or as missed. Only the first advances the learner, but each uses the occasion up.
-- "Done on" starts at the listed date. If she changes it, a sign-off or another go is recorded on that day, and the listed date goes. The record then shows the date that it was listed for. A missed occasion stays on its listed date, whatever the field says, and the field is grayed out while that's chosen.
-- "Done on" is refused if it's blank, still to come, after her last day, or changed to over a year ago, and if it doesn't follow the learner's attempts. A day away is accepted. The dialog gives the reason, and keeps what she entered.
-- "Done on" is also refused on another of the task's dates, even one that's unrecorded or only a rehearsal. She can record that date, or move or remove it first.
-- A date that's listed over a year ago can still be recorded where it is. One after her last day can't be recorded once it has come, until she moves it.
-- The dialog warns her if another date that she's asked to record is before the day in "Done on".
-- On a task's screen, its first unrecorded real date after today has "Record early", and so has the first such rehearsal, even if it's a day away or after her last day. No other date that's to come can be recorded. "Done on" then starts at today, and it can't be recorded as missed. It isn't offered once the task is handed over, or while it needs a new successor.
-- Wherever she records a rehearsal, the dialog says that it's one. A record is refused if its date has changed from real to a rehearsal, or back, since the dialog opened.
-- Once a stage is signed off or needs another go, earlier dates that weren't recorded show as "Not used", and can't be recorded or given a new rehearsal. A date can still be moved there, and isn't used either. A missed occasion holds no place, and nor does another learner's attempt.
-- Sign-offs are undone from the latest attempt back. Records that an earlier release saved out of order stay as they are until she does that.
-- An undo puts the occasion back on its listed date, if that's today or later and the task has no other date on it. Otherwise it stays on the day that it was done. The dialog says which.
-- Undo's dialog says that she can record the occasion again exactly when she could do so at once, for the same person, and says so if it couldn't be as done on the same day. Otherwise it says that she can't, and why, and she may still undo it. It says "for now" of an occasion that goes back to a date that she can't record early yet.
-- If what Undo's dialog said is no longer so when she agrees, nothing is undone, and she has to press Undo again.
-- Progress belongs to a person. A new successor starts by watching, and an earlier one who gets the task back takes up where they left off.
-- Once a task's successor is changed, dates before the day of the latest change that would read "Not recorded yet" read "Before Priya took over", even if they're added later. Nothing asks her to record them, or warns of them, but she can record one from the task's screen. A change of successor that an earlier release saved has no such day.
+People:
 - Someone has left from when they're first marked so until they're let back in, or for good once their invitation is withdrawn. If that's by her last day, nothing more is recorded or rehearsed for them.
 - Before an invitation is withdrawn, the page names the person and asks. It can't be undone, and someone who's invited again is a new person, with no sign-offs. An engineer can't withdraw hers once an admin has given the invitee a higher role.
-- A repeating task starts today or later, and gets dates through a year after the last day, as that stands when they're added. It ends there even if she stays longer. Its dates aren't moved off weekends.
-- A date that's added on the day of an unrecorded rehearsal takes its place, and is no longer marked as a rehearsal.
-- While a real occasion stands recorded on another day, "Add dates" skips its listed date in a repeat, and leaves any rehearsal that's there. It refuses that date alone, and names the day that it was done. Moves, rehearsals and "Done on" may still use the date.
-- A single date can be up to a year ago, so that what has already happened can be recorded, or up to ten years ahead.
-- A rehearsal counts for any stage, so a task can be handed over on rehearsals only. They're marked wherever they're shown.
-- A rehearsal is refused if it couldn't count when it's added. That includes a day away from today on, and the refusal names who's away. A real date can be added on a day away, and any date moved there.
-- A suggested rehearsal is never on a day away. Each takes a weekday after today on which this handover has no other rehearsal, listed or suggested, if its task has such a day left. Failing that it takes any weekday, and then any day, with the fewest rehearsals. Only after that does it avoid the successor's other tasks in this handover. Among equally good days they're spread out.
-- "Rehearse all that fall short" covers each short task that has a successor, even while the timeline is narrowed to one person's. It suggests as many rehearsals as each lacks, or those that fit and how many would still be missing. She can change or blank any date. All are added or none is, and a refusal names the task.
-- That dialog's suggestions stay as they were when it opened. It's refused if it would give a task more rehearsals than that now lacks. If a task has come to lack more, they're added, and the timeline shows the rest.
-- Once her last day has passed, the timeline offers no rehearsals.
-- A stretch of days away includes its first and its last day, and applies in every handover. Stretches may overlap, and one that's entered twice is kept once. It can't end before it starts, and has a single date's limits, going by today in UTC.
-- A date on a day away that would otherwise be planned, spare or not recorded yet reads "Marta is away", naming the engineer if both are. Any other keeps its label, such as "After the last day".
-- She can still record such a date from the task's screen once it has come. It isn't listed under "To record", or flagged as unrecorded.
-- A short task's screen calls the dates that its forecast counts on "usable dates".
-- The "Days away" screen says that an engineer sees the days of anyone to whom she gives a task. She may name anyone, and they aren't asked.
-- The timeline shades her days away on every row, and a present successor's on their rows.
+- While she can't sign off, the timeline, each task's screen, her successors' pages and the admin's list say so. Her last day and her dates count again once she's back.
+- Progress belongs to a person. A new successor starts by watching, and an earlier one who gets the task back takes up where they left off.
+- Every change of successor is a takeover, even one that gives the task straight back. Dates before the day of the latest read "Before Priya took over" in place of "Not recorded yet", even if they're added later. Nothing asks her to record them, or warns of them, but she can record one from the task's screen. A takeover that an earlier release saved has no such day.
+
+Dates:
+- "Today" is the date in the handover's time zone, which is that of the device that she set it up on, or UTC if that isn't known. It can't be changed, and is shown beside her last day.
+- Her last day counts as a working day. It can be moved to any day from today to five years ahead.
+- A single date can be up to a year ago, or up to ten years ahead. A repeat starts today or later, and its dates aren't moved off weekends.
+- A date that's added on the day of an unrecorded rehearsal takes its place, as a real one.
+- A real occasion that stands recorded on another day has used up its listed date, for "Add dates" alone. A repeat skips that date, and leaves any rehearsal that's there. If it's the only date that she gives, it's refused, with the day that it was done. Any other addition that adds nothing is refused as "already in the plan", even if that's because a date was skipped.
 - A successor's next dates are one for each stage that's planned. If none is, they're given the day that the task itself next comes around, even if that says who's away, and never a leftover rehearsal.
+- A short task's screen calls the dates that its forecast counts on "usable dates".
+
+Recording:
+- An occasion is recorded as signed off, as needing another go, or as missed. Only the first advances the learner, but each uses the occasion up.
+- A date that has come can be recorded however old it is, but one after her last day has to be moved first. Of the dates after today, just the first unrecorded real one and the first such rehearsal can be, by "Record early" on the task's screen, even on a day away or after her last day. Those can't be recorded as missed, and aren't offered once the task is handed over, or while it needs a new successor.
+- "Done on" starts at the listed date, or at today for an early record. If it's another day, the occasion moves there, and its record shows the date that it was listed for. That day may be a day away, but not over a year ago or another of the task's dates, even an unrecorded one or a rehearsal. A blank is refused too, and a refusal gives its reason and keeps what she entered. A missed occasion stays on its listed date, and the field is grayed out while that's chosen.
+- The dialog warns her if another date that she's asked to record is before the day in "Done on", and says if the occasion is a rehearsal. The record is refused if the date has changed from real to a rehearsal, or back, since the dialog opened.
+- An unrecorded date before the successor's latest attempt reads "Not used", even if it was moved there, and no rehearsal can be added before that attempt.
+- Undo puts the occasion back on its listed date if that's today or later and is free, and otherwise leaves it on the day that it was done. Its dialog says which. It also says whether she could at once record it again for the same person, as done on the same day or only on another. If she couldn't, it says why, with "for now" if that's only because it can't be recorded early yet, and she may still undo it. If any of that is no longer so when she agrees, nothing is undone.
+
+Rehearsals:
+- A rehearsal counts for any stage, so a task can be handed over on rehearsals only. They're marked wherever they're shown.
+- A rehearsal is refused if it couldn't count when it's added. That includes a day away from today on, and the refusal names who's away. Once her last day has passed, the timeline offers none.
+- A suggested rehearsal is never on a day away. Each takes a weekday after today on which this handover has no other rehearsal, listed or suggested, if its task has such a day left. Failing that it takes any weekday, and then any day, with the fewest rehearsals. Only after that does it avoid the successor's other tasks in this handover. Among equally good days they're spread out.
+- "Rehearse all that fall short" covers each short task that has a successor, even while the timeline is narrowed to one person's. It suggests as many rehearsals as each lacks, or those that fit and how many would still be missing. Those stay as they were when it opened, and she can change or blank any. All are added or none is, and a refusal names the task. It's refused if it would give a task more than that now lacks, but not if a task has come to lack more.
+
+Days away:
+- A stretch includes its first and its last day, and applies in every handover. Stretches may overlap, and one that's entered twice is kept once. It can't end before it starts, and has a single date's limits, going by today in UTC.
+- A real date can be added on a day away, and any date moved there. It reads "Marta is away" if it would otherwise be planned, spare or not recorded yet, naming the engineer if both are. She can record it from the task's screen once it has come, but it isn't listed under "To record", or flagged as unrecorded.
+- The timeline shades her days away on every row, and a present successor's on their rows.
+- The "Days away" screen says that an engineer sees the days of anyone to whom she gives a task. She may name anyone, and they aren't asked.
+
+Forms and limits:
 - A form stays open at a click beside it. Cancel and Escape close it, and discard what was typed.
 - A handover has up to 300 tasks, a task up to 600 dates, and a person up to 100 stretches of days away. Stretches that are over count until they're removed.
