@@ -51,6 +51,25 @@ test "nothing more is planned or recorded for someone who has left" with test_ta
   })
 }
 
+test "a task's screen says that its successor has left, and what someone new would lack"
+    with test_tabs {
+  play(() => {
+    plant = new_plant()
+    water = plant.add_task("Water", "2027-03-03", :weekly)
+    shutdown = plant.add_task("Shutdown", "2027-07-19", :yearly)
+    signed_in("admin").send(Server.people.set_disabled(plant.sam_id, true))
+    tab = plant.marta.open_tab("/")
+    expect tab.has_text(css(".upcoming"), "Nothing else is planned.")
+    for (task_id, words) in [
+      (water, "Sam has left. Edit the task to give it to someone else."),
+      (shutdown, "Sam has left. Someone new would have 2 occasions missing."),
+    ] {
+      tab.visit("/tasks/{task_id}")
+      expect tab.texts(css(".verdict small")) == [words] and not tab.is_visible("Add rehearsals")
+    }
+  })
+}
+
 test "withdrawing an invitation leaves its tasks without a successor" {
   play(() => {
     plant = new_plant()

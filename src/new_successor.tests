@@ -3,7 +3,8 @@ import test_tabs { BrowserTab, css }
 import server/scenarios { becomes_true, kill, start }
 import ../share/stages { Stage }
 import ./account { signed_in }
-import ./helpers { Plant, going_away, new_plant }
+import ./dates
+import ./helpers { Plant, day, going_away, new_plant }
 import ./main { play }
 import ./people { invited }
 
@@ -75,5 +76,25 @@ test "it goes by the latest change, and a day away keeps its label" {
       expect standings(tab, 3) == ["Marta is away", "Before Sam took over", "Not recorded yet"]
       expect tab.has_text(css(".verdict small"), "until it's recorded, and one isn't yet.")
     }
+  })
+}
+
+test "it covers a date that's added later, and not the day that they took over" {
+  play(() => {
+    var plant = new_plant()
+    valves = plant.add_task("Valves", "", :once)
+    plant.skip_days(9)
+    plant.reassign(valves, invited("Priya").1)
+    plant.skip_days(2)
+    for date in ["2027-03-09", "2027-03-10"] {
+      plant.marta.send(Server.dates.add(valves, day(date), :once, false))
+    }
+
+    tab = plant.marta.open_tab("/tasks/{valves}")
+    expect standings(tab, 2) == ["Before Priya took over", "Not recorded yet"]
+    tab.visit("/")
+    expect tab.texts(css(".due small")) == ["Mar 10 · Priya"]
+    expect tab.texts(css(".verdict strong")) == ["3 occasions missing"]
+    expect signed_in("Priya").open_tab("/").is_visible("Your tasks have no dates coming up.")
   })
 }

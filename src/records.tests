@@ -248,3 +248,49 @@ test "the screen says why past dates don't count, and offers to undo only the la
     expect later.is_visible("Record Oct 29, 2027")
   })
 }
+
+test "she works through what's waiting to be recorded, until the task is handed over"
+    with test_tabs {
+  play(() => {
+    var plant = new_plant()
+    water = plant.add_task("Water", "2027-03-03", :weekly)
+    plant.skip_days(24)
+    tab = plant.marta.open_tab("/")
+    for waiting in [
+      "Mar 3 · Sam · 3 more after this",
+      "Mar 10 · Sam · 2 more after this",
+      "Mar 17 · Sam · 1 more after this",
+    ] {
+      expect tab.texts(css(".due small")) == [waiting]
+      tab.click("Record Water")
+      tab.click("Save record")
+    }
+
+    expect tab.has_text(css(".due"), "You're up to date.")
+    tab.visit("/tasks/{water}")
+    expect tab.texts(css(".verdict strong, .verdict small"))
+      == ["Handed over Mar 17, 2027", "Sam has done it alone."]
+    expect tab.texts(css("td .day, td .status"))[6..8]
+      == ["Wed, Mar 24, 2027", "After the handover"]
+    expect not tab.is_visible("Record Mar 24, 2027")
+  })
+}
+
+test "a remark can have 1,000 characters, and a longer one is kept for her to cut" with test_tabs {
+  play(() => {
+    plant = new_plant()
+    water = plant.add_task("Water", "2027-03-01", :weekly)
+    (longest, too_long) = ("é".repeat(1_000), "é".repeat(1_001))
+    tab = plant.marta.open_tab("/tasks/{water}")
+    tab.click("Record Mar 1, 2027")
+    tab.type(css("textarea"), too_long)
+    tab.click("Save record")
+    expect tab.is_visible("Keep the remark to 1,000 characters.")
+    expect tab.value(css("textarea")) == too_long and plant.progress(water).stages_passed == 0
+
+    tab.type(css("textarea"), longest)
+    tab.click("Save record")
+    expect plant.progress(water).stages_passed == 1
+    expect plant.sam.open_tab("/tasks/{water}").texts(css("td .know-how")) == [longest]
+  })
+}

@@ -142,3 +142,27 @@ test "a recorded rehearsal stays one when real dates are added over it" with tes
     expect tab.texts(css(".verdict strong")) == ["Hands over Mar 15, 2027"]
   })
 }
+
+test "with too few days left, she's offered those that there are, and has to keep one"
+    with test_tabs {
+  play(() => {
+    var plant = new_plant()
+    drill = plant.add_task("Drill", "", :once)
+    plant.skip_days(241)
+    tab = plant.marta.open_tab("/tasks/{drill}")
+    tab.click("Add rehearsals")
+    expect tab.count(css("dialog input")) == 2
+    expect (tab.value("Rehearsal 1"), tab.value("Rehearsal 2")) == ("2027-10-28", "2027-10-29")
+    expect tab.is_visible("There aren't enough days left before your last day.")
+
+    tab.type("Rehearsal 1", "")
+    tab.type("Rehearsal 2", "")
+    tab.click("Add to the plan")
+    expect tab.is_visible("Choose a date.")
+
+    tab.type("Rehearsal 1", "2027-10-28")
+    tab.type("Rehearsal 2", "2027-10-29")
+    tab.click("Add to the plan")
+    expect tab.texts(css(".verdict strong")) == ["1 occasion missing"]
+  })
+}

@@ -4,6 +4,7 @@ import test_tabs { BrowserTab, css }
 import server/scenarios
 import ../share/stages { Outcome }
 import ./account { signed_in }
+import ./agenda
 import ./dates
 import ./helpers { Plant, day, new_plant, undoing }
 import ./main { play }
@@ -100,6 +101,25 @@ test "a late record stays on its day, and its listed date can then be added" {
     tab.visit("/")
     expect tab.texts(css(".due a, .due small")) == ["Boiler water", "Mar 4 · Sam"]
     plant.marta.send(adding)
+  })
+}
+
+test "an earlier successor's occasion goes back too, and the new successor can use it" {
+  play(() => {
+    var (plant, tower) = tower_done_early()
+    plant.skip_days(1)
+    (priya, priya_id) = invited("Priya")
+    plant.reassign(tower, priya_id)
+    expect plant.progress(tower).outlook == :short(1)
+    expect priya.open_tab("/tasks/{tower}").texts(css("td .day"))[0] == "Thu, Jul 22, 2027"
+
+    tab = asking_to_undo(plant, tower, "Mar 1, 2027")
+    expect says(tab, "The occasion goes back to Apr 22, 2027.")
+    expect refuses(tab, ", because the task has gone to someone else")
+    tab.click("Undo record")
+    expect tab.texts(css(".verdict strong")) == ["Hands over Oct 22, 2027"]
+    expect priya.send(Server.agenda.mine()).appointments.map(it => "{it.date}")
+      == ["2027-04-22", "2027-07-22", "2027-10-22"]
   })
 }
 
