@@ -4,11 +4,12 @@ import server/access_test { Customer }
 import server/scenarios { TestClient, anonymous }
 import server/two_worlds
 import ./account { joined, signed_in }
-import ./helpers { day, going_away, new_plant, retiring, undoing }
+import ./helpers { day, going_away, new_plant, retiring, undo_call }
 import ./main { play }
 import ./people { invited }
 import ./progress { Result }
-import ./records { AfterUndo, Attempt, ShownRecord }
+import ./records { Attempt }
+import ./undoing { AfterUndo, ShownRecord }
 import ./rehearsals { Choice }
 import ./tasks { Details }
 import ./handovers
@@ -197,7 +198,7 @@ fn teach(engineer: TestClient, learner_id: Str, name: Str) {
   seen =
     Seen.of(Attempt { task_id, date: day("2027-03-01"), kind: :routine, learner_id, stage: :watch })
   engineer.send(Server.records.record(seen, :passed, "Seen by {name}", day("2027-03-01")))
-  engineer.send(undoing(engineer, task_id, "2027-03-01"))
+  engineer.send(undo_call(engineer, task_id, "2027-03-01"))
   engineer.send(Server.records.record(seen, :passed, "Seen by {name}", day("2027-03-01")))
 }
 

@@ -3,7 +3,7 @@ import test_tabs { css }
 import server/scenarios
 import ../share/stages { Outcome }
 import ./dates
-import ./helpers { Plant, day, new_plant, undoing }
+import ./helpers { Plant, day, new_plant, undo_call }
 import ./main { play }
 import ./people { invited }
 import ./rehearsals
@@ -33,14 +33,14 @@ test "nothing is recorded, rehearsed or undone behind it, until it's undone itse
       plant.recording(boiler, "2027-03-17", :alone, :passed),
       plant.recording(boiler, "2027-03-17", :alone, :needs_another_go),
       plant.recording(boiler, "2027-03-17", :alone, :missed),
-      undoing(plant.marta, boiler, "2027-03-10"),
+      undo_call(plant.marta, boiler, "2027-03-10"),
       Server.rehearsals.add(boiler, [some(day("2027-03-19"))]),
     )
     expect plant.marta.send(behind) fails e
       and e.message == "A later attempt needs another go. Undo that attempt first."
     expect plant.progress(boiler).outlook == :on_track(day("2027-04-07"), 0)
 
-    plant.marta.send(undoing(plant.marta, boiler, "2027-03-24"))
+    plant.marta.send(undo_call(plant.marta, boiler, "2027-03-24"))
     plant.marta.send(behind)
   })
 }

@@ -10,7 +10,8 @@ import ./days_away
 import ./handovers
 import ./people { invited }
 import ./progress { Progress }
-import ./records { AfterUndo, Attempt, ShownRecord }
+import ./records { Attempt }
+import ./undoing { AfterUndo, ShownRecord }
 import ./rehearsals
 import ./tasks { Details }
 import ./state { Title }
@@ -57,7 +58,7 @@ pub fn Plant.progress(self, task_id: Str) -> Progress {
 
 // The call that would undo a task's record for one date, as the page now shows it. If that can't
 // be undone yet, the call is the one for when it can.
-pub fn undoing(engineer: TestClient, task_id: Str, date: Str) -> ExportCall<()> {
+pub fn undo_call(engineer: TestClient, task_id: Str, date: Str) -> ExportCall<()> {
   entries = engineer.send(Server.tasks.one(task_id)).progress.entries
   entry = entries.first_where(it => it.date == day(date)) else panic("that isn't listed")
   :recorded(result) = entry.standing else panic("that isn't recorded")

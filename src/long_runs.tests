@@ -16,7 +16,8 @@ import ./main { play }
 import ./model { Absence, Change, Job, Mark, Model, Person, Refusal, TaskChange, engineers, plus }
 import ./people { invited }
 import ./progress { Progress }
-import ./records { AfterUndo, Again, Attempt, ShownRecord }
+import ./records { Attempt }
+import ./undoing { AfterUndo, Again, ShownRecord }
 import ./rehearsals
 import ./tasks { Details, Removal }
 

@@ -4,7 +4,7 @@ import time { Date }
 import ../share/outlook { Outlook }
 import ../share/stages { Kind, Outcome, Stage }
 import ./progress { Entry, Progress, Result, Standing }
-import ./records { AfterUndo, Again, Obstacle }
+import ./undoing { AfterUndo, Again, Obstacle }
 
 // At 09:00 UTC, it's still yesterday in Olga's time zone.
 pub table Person | label: Str | first_rank: Int | days_behind: Int {

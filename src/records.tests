@@ -2,7 +2,7 @@ import tasks as concurrent
 import test_tabs { css }
 import server/scenarios { anonymous, becomes_true, kill, start, wait }
 import ./account { signed_in }
-import ./helpers { day, new_plant, retiring, undoing }
+import ./helpers { day, new_plant, retiring, undo_call }
 import ./main { play }
 import ./people { invited }
 import ./dates
@@ -74,7 +74,7 @@ test "a sign-off that races the undoing of the stage before it never leaves a ga
     plant.skip_days(7)
     plant.sign_off(boiler, "2027-03-01", :watch)
     racing = [
-      undoing(plant.marta, boiler, "2027-03-01"),
+      undo_call(plant.marta, boiler, "2027-03-01"),
       plant.recording(boiler, "2027-03-08", :supervised),
     ]
     simulate(only: [], () => {
@@ -110,7 +110,7 @@ test "only the engineer signs off or undoes, and not the learner, even if they'r
     expect anonymous().send(recording) fails e and e.kind is :signed_out
 
     plant.marta.send(recording)
-    expect sam.send(undoing(plant.marta, boiler, "2027-03-01")) fails e and e.kind is :forbidden
+    expect sam.send(undo_call(plant.marta, boiler, "2027-03-01")) fails e and e.kind is :forbidden
     expect plant.progress(boiler).stages_passed == 1
   })
 }
@@ -147,7 +147,7 @@ test "a screen that's behind can't sign off a stage, or undo a record, that it d
     boiler = plant.add_task("Boiler", "2027-03-01", :weekly)
     plant.skip_days(7)
     plant.marta.send(plant.recording(boiler, "2027-03-01", :watch, :missed))
-    late_undo = undoing(plant.marta, boiler, "2027-03-01")
+    late_undo = undo_call(plant.marta, boiler, "2027-03-01")
     plant.marta.send(late_undo)
     expect plant.marta.send(late_undo) fails e and e.message.contains("already been undone")
 

@@ -6,7 +6,8 @@ import time { Date }
 import extra/data_table
 import widgets/dialog
 import ../../src/progress { Entry }
-import ../../src/records { AfterUndo, ShownRecord }
+import ../../src/records
+import ../../src/undoing { AfterUndo, ShownRecord }
 import ../../src/tasks { TaskPage }
 import ./date_forms { MoveDateDialog }
 import ./record_dialog { Recording, recording_of }

@@ -6,7 +6,7 @@ import ../share/stages { Outcome }
 import ./account { signed_in }
 import ./agenda
 import ./dates
-import ./helpers { Plant, day, new_plant, undoing }
+import ./helpers { Plant, day, new_plant, undo_call }
 import ./main { play }
 import ./people { invited }
 import ./rehearsals
@@ -66,7 +66,7 @@ test "a rehearsal goes back as one, unless another date has taken its place" {
       plant.recording(valves, "2027-05-20", :watch, done_on: "2027-03-05", kind: :rehearsal)
     )
     if each(false, true) {
-      plant.marta.send(undoing(plant.marta, valves, "2027-03-05"))
+      plant.marta.send(undo_call(plant.marta, valves, "2027-03-05"))
       expect plant.progress(valves).entries.map(it => "{it.date} {it.kind.name}")
         == ["2027-05-20 rehearsal"]
       return
@@ -143,7 +143,7 @@ test "an undo that races a rehearsal for its listed date loses neither occasion"
     (plant, tower) = tower_done_early()
     date_count = plant.progress(tower).entries.size
     racing = [
-      undoing(plant.marta, tower, "2027-03-01"),
+      undo_call(plant.marta, tower, "2027-03-01"),
       Server.rehearsals.add(tower, [some(day("2027-04-22"))]),
     ]
     simulate(only: [], () => {
