@@ -109,7 +109,7 @@ pub spec fn is_entry_of(
 
   is_due = can_sign_off
     and not has_left(db, task, handover)
-    and may_record(task, entry.date, today, handover.last_day)
+    and may_record_as_listed(task, entry.date, today, handover.last_day)
   task.logbook.occasions.get(entry.date)?.kind == entry.kind
     and shows_record(entry, task.logbook)
     and plans_stage(
@@ -171,7 +171,8 @@ spec fn plans_stage(entry: Entry, usable: [Date], passed: Int) -> Bool {
   }
 }
 
-pub spec fn may_record(task: Task, date: Date, today: Date, last_day: Date) -> Bool {
+// Whether this date could be recorded as done on that same day.
+spec fn may_record_as_listed(task: Task, date: Date, today: Date, last_day: Date) -> Bool {
   date <= today
     and date <= last_day
     and task.logbook.is_unrecorded(date)

@@ -380,18 +380,16 @@ pub fn Logbook.may_undo(self, date: Date) -> Bool {
     and (record.outcome is not :passed or not @has_attempted_since(record.learner_id, date))
 }
 
-// Returns the record that it cleared.
-pub fn Logbook.undo(edit self, date: Date) -> Record {
+// Leaves the occasion unrecorded where it is, and returns the record that it had.
+pub fn Logbook.clear_record(edit self, date: Date) -> Record {
   claim succeeds == (old self).may_undo(date)
   claim if succeeds {
     @record_on(date) is none and (old self).record_on(date) == result
   }
 
   claim if succeeds and (old self).record_on(date) is some(undone) and undone.outcome is :passed {
-    every later, occasion in old @occasions {
-      later <= date
-        or occasion.record?.learner_id != undone.learner_id
-        or occasion.record?.outcome == Outcome.missed
+    every later: Date {
+      later <= date or not (old self).is_attempted(undone.learner_id, later)
     }
   }
 

@@ -42,11 +42,11 @@ test "a stage can't be signed off for a day before the last one" {
 test "sign-offs are undone from the last, and a recorded date isn't removed" {
   var logbook = first_of_march()
   for number in 1..=2 { logbook.record("sam", march(number), :passed, "") }
-  expect logbook.undo(march(1)) fails e and e.message.contains("rests on this one")
+  expect logbook.clear_record(march(1)) fails e and e.message.contains("rests on this one")
   expect logbook.remove(march(2)) fails e and e.message.contains("has been recorded")
-  _ = logbook.undo(march(2))
+  _ = logbook.clear_record(march(2))
   logbook.remove(march(2))
-  _ = logbook.undo(march(1))
+  _ = logbook.clear_record(march(1))
   expect logbook.stages_passed("sam") == 0 and logbook.occasions.size == 4
 }
 
@@ -61,8 +61,9 @@ test "records that were saved out of order stay, and are undone from the latest 
   }
 
   expect logbook.next_stage("sam") is none
-  expect logbook.undo(march(each(1, 2, 3))) fails e and e.message.contains("Undo that attempt")
-  for number in reverse 1..=4 { _ = logbook.undo(march(number)) }
+  expect logbook.clear_record(march(each(1, 2, 3))) fails e
+    and e.message.contains("Undo that attempt")
+  for number in reverse 1..=4 { _ = logbook.clear_record(march(number)) }
   expect logbook == first_of_march()
 }
 
@@ -81,7 +82,7 @@ test "whatever is done, a learner's sign-offs are the first stages, by date" (st
       match step {
         :add(number) => logbook.add(march(number), :rehearsal)
         :remove(number) => logbook.remove(march(number))
-        :undo(number) => { _ = logbook.undo(march(number)) }
+        :undo(number) => { _ = logbook.clear_record(march(number)) }
         :record(number, is_sam, outcome) =>
           logbook.record(if is_sam { "sam" } else { "bo" }, march(number), outcome, "")
       }

@@ -5,6 +5,7 @@ import ../share/stages { Outcome, Remark }
 import ./logbook { Logbook, Occasion, Record }
 import ./record_rules { may_move_to }
 import ./schedule
+import ./task_rules
 
 // Records the occasion that's listed for `date`, and first moves it to `day` if that's another.
 pub fn record_on_day(
@@ -36,13 +37,10 @@ pub fn record_on_day(
   }
 
   claim if succeeds {
-    every later, occasion in was.occasions {
-      later < day
-        or occasion.record?.learner_id != learner_id
-        or occasion.record?.outcome == Outcome.missed
-    }
+    every later: Date { later < day or not was.is_attempted(learner_id, later) }
   }
 
+  claim if succeeds { task_rules.holds_places(was, logbook) }
   claim every person: Text {
     advance = if succeeds and person == learner_id and outcome is :passed { 1 } else { 0 }
     logbook.stages_passed(person) == was.stages_passed(person) + advance

@@ -85,7 +85,7 @@ export mutation record(
 export query preview_undo(user: User, db: State, now: Now, task_id: Text, date: Date) -> AfterUndo {
   var task = access.own_task(db, user, task_id)
   handover = access.own_handover(db, user)
-  undoing.undo_in(edit task, db, handover, date, handover.today(now))
+  undoing.undo_and_explain(edit task, db, handover, date, handover.today(now))
 }
 
 export mutation undo(
@@ -133,7 +133,7 @@ export mutation undo(
   }
 
   told.check_unchanged(
-    undoing.undo_in(edit task, db, handover, date, handover.today(tx.now)),
+    undoing.undo_and_explain(edit task, db, handover, date, handover.today(tx.now)),
     message: "This task has changed since you were asked. Press Undo to see what it would do now.",
   )
   access.save_own_task(edit db, user, task_id, task)

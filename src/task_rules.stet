@@ -96,6 +96,14 @@ fn is_behind_failure(logbook: Logbook, date: Date, record: Record) -> Bool {
   })
 }
 
+// Takes a proof from `is_attempted`, which claims use, to the words of the rule above.
+pub proof fn last_attempt_is_behind_none(logbook: Logbook, learner_id: Str, date: Date) {
+  require every later: Date { later <= date or not logbook.is_attempted(learner_id, later) }
+  claim every record: Record {
+    record.learner_id != learner_id or not is_behind_failure(logbook, date, record)
+  }
+}
+
 pub fn records_in_time(before: State, after: State, handover: Handover?, now: Moment) -> Bool {
   all_edits(before, after, (was, task) => task.logbook.occasions.all((date, occasion) => {
     if occasion.record is none or was.logbook.record_on(date) is not none { return true }

@@ -29,7 +29,7 @@ pub type Obstacle =
   | no_free_day  // It could be recorded early, but not as done on any day.
 
 // Undoes a record, and returns what she has to be told of that.
-pub fn undo_in(
+pub fn undo_and_explain(
   edit task: Task,
   db: State,
   handover: Handover,
@@ -39,7 +39,7 @@ pub fn undo_in(
   claim if succeeds { task_rules.is_undo(old task, task, date) }
   claim if succeeds { task_rules.holds_places((old task).logbook, task.logbook) }
 
-  (undone, home) = take_back(edit task.logbook, date, today)
+  (undone, home) = clear_and_put_back(edit task.logbook, date, today)
   again: Again = if undone.learner_id != task.successor_id {
     :refused(:other_successor)
   } else if progress.is_vacant(db, task, handover) {
@@ -53,7 +53,7 @@ pub fn undo_in(
 
 // Clears a record, and puts its occasion back on the listed date if that's free and hasn't passed.
 // Returns the record, and the date that its occasion is left on.
-fn take_back(edit logbook: Logbook, date: Date, today: Date) -> (Record, Date) {
+fn clear_and_put_back(edit logbook: Logbook, date: Date, today: Date) -> (Record, Date) {
   spec was = old logbook
   claim succeeds == was.may_undo(date)
   claim if succeeds { was.record_on(date) == result.0 }
@@ -74,22 +74,27 @@ fn take_back(edit logbook: Logbook, date: Date, today: Date) -> (Record, Date) {
     }
   }
 
-  claim if succeeds {
-    every other: Date {
-      logbook.record_on(other) == if other == date { none } else { was.record_on(other) }
-    }
-  }
-
   claim if succeeds { task_rules.holds_places(was, logbook) }
   claim every person: Text { logbook.stages_passed(person) <= was.stages_passed(person) }
   claim if was.is_in_order() { logbook.is_in_order() }
 
-  undone = logbook.undo(date)
+  undone = logbook.clear_record(date)
+  if undone.outcome is :passed {
+    proof task_rules.last_attempt_is_behind_none(was, undone.learner_id, date)
+  }
+
   listed = undone.listed_for else return (undone, date)
   if listed < today or logbook.occasions.has(listed) { return (undone, date) }
+
+  // `schedule.move` refuses a date that's over ten years ahead, as this one may be if the clock has
+  // been put back. That mustn't stop an undo.
   kind = logbook.occasions[date].kind
   logbook.remove(date)
   logbook.add(listed, kind)
+  prove every other: Date {
+    other == date or logbook.record_on(other) == was.record_on(other)
+  }
+
   (undone, listed)
 }
 

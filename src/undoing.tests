@@ -123,6 +123,15 @@ test "an earlier successor's occasion goes back too, and the new successor can u
   })
 }
 
+test "it goes back even if the clock has since been put back, and that date couldn't be entered" {
+  var logbook = Logbook {}
+  (done_on, listed) = (day("2027-03-01"), day("2037-03-01"))
+  logbook.add(done_on, :routine)
+  logbook.record("sam", done_on, :passed, "", listed_for: listed)
+  _ = clear_and_put_back(edit logbook, done_on, day("2027-02-28"))
+  expect logbook.dates() == [listed]
+}
+
 test "a dialog that's behind doesn't leave the occasion somewhere that it didn't say" {
   play(() => {
     (plant, tower) = tower_done_early()
