@@ -10,15 +10,15 @@ const nobody_away = Away {
   successor: none,
 }
 
+const time_left = TimeLeft { today, last_day, away: nobody_away }
+
 fn logbook_with(dates: [Str]) -> Logbook {
   var logbook = Logbook {}
   for date in dates { logbook.add(day(date), :routine) }
   logbook
 }
 
-fn outlook_with(dates: [Str]) -> Outlook {
-  outlook_for(logbook_with(dates), "sam", today, last_day, nobody_away)
-}
+fn outlook_with(dates: [Str]) -> Outlook { outlook_for(logbook_with(dates), "sam", time_left) }
 
 test "a task is short by the occasions that it lacks" {
   expect outlook_with([]) == :short(3)
@@ -39,15 +39,15 @@ test "a task is handed over on the third of its dates, in whatever order they we
 test "a stage that's passed needs no date, but only for whoever passed it" {
   var logbook = logbook_with(["2027-03-01", "2027-04-01", "2027-05-01"])
   logbook.record("sam", today, :passed, "")
-  expect outlook_for(logbook, "sam", today, last_day, nobody_away)
-    == :on_track(day("2027-05-01"), 0)
-  expect outlook_for(logbook, "bo", today, last_day, nobody_away) == :short(1)
+  expect outlook_for(logbook, "sam", time_left) == :on_track(day("2027-05-01"), 0)
+  expect outlook_for(logbook, "bo", time_left) == :short(1)
 }
 
 test "once the last day has gone, every stage that's left is missing" {
   var logbook = logbook_with(["2027-03-01", "2027-04-01", "2027-11-01"])
   logbook.record("sam", today, :passed, "")
-  expect outlook_for(logbook, "sam", day("2027-10-30"), last_day, nobody_away) == :short(2)
+  expect outlook_for(logbook, "sam", TimeLeft { ..time_left, today: day("2027-10-30") })
+    == :short(2)
 }
 
 type Offset = Int where -6 <= it <= 6
@@ -79,7 +79,7 @@ test "the outlook is what happens if every occasion goes well" (
   }
 
   (passed, latest) = live_through(logbook, from_today(leaves_in))
-  match outlook_for(logbook, "sam", today, from_today(leaves_in), nobody_away) {
+  match outlook_for(logbook, "sam", TimeLeft { ..time_left, last_day: from_today(leaves_in) }) {
     :short(missing) => expect passed + missing == 3 and missing > 0
     :on_track(on, _) | :handed_over(on) => expect passed == 3 and latest == on
     :vacant(_) => panic("Sam hasn't left")

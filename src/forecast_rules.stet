@@ -6,6 +6,7 @@ import ../share/away { Away, DaysAway }
 import ../share/outlook { Outlook }
 import ../share/stages { Stage }
 import ./access { saved_days }
+import ./forecast { TimeLeft }
 import ./logbook { Logbook, is_rising }
 import ./progress { Entry, Progress }
 import ./roles { Role }
@@ -22,11 +23,16 @@ pub spec fn is_outlook_of(
 ) -> Bool {
   passed = sign_off_dates(task.logbook, task.successor_id).size
   if has_left(db, task, handover) {
-    dates_left = unrecorded_dates(task.logbook, today, handover.last_day, away)
+    dates_left =
+      unrecorded_dates(task.logbook, TimeLeft { today, last_day: handover.last_day, away })
     outlook is :vacant(missing)
       and missing == if can_sign_off { max(0, 3 - dates_left.size) } else { 3 }
   } else if can_sign_off or passed >= 3 {
-    is_outlook_for(outlook, task.logbook, task.successor_id, today, handover.last_day, away)
+    is_outlook_for(outlook, task.logbook, task.successor_id, TimeLeft {
+      today,
+      last_day: handover.last_day,
+      away,
+    })
   } else {
     outlook is :short(missing) and missing == 3 - passed
   }
@@ -63,12 +69,10 @@ pub spec fn is_outlook_for(
   outlook: Outlook,
   logbook: Logbook,
   learner_id: Str,
-  today: Date,
-  last_day: Date,
-  away: Away,
+  time_left: TimeLeft,
 ) -> Bool {
   sign_offs = sign_off_dates(logbook, learner_id)
-  usable = usable_dates(logbook, learner_id, today, last_day, away)
+  usable = usable_dates(logbook, learner_id, time_left)
   needed = 3 - sign_offs.size
   match outlook {
     :handed_over(on) => needed <= 0 and on == sign_offs[2]
@@ -143,9 +147,13 @@ pub spec fn dates_to_plan(
   if not can_sign_off {
     []
   } else if has_left(db, task, handover) {
-    unrecorded_dates(task.logbook, today, handover.last_day, away)
+    unrecorded_dates(task.logbook, TimeLeft { today, last_day: handover.last_day, away })
   } else if task.logbook.sign_off_count(task.successor_id) < 3 {
-    usable_dates(task.logbook, task.successor_id, today, handover.last_day, away)
+    usable_dates(task.logbook, task.successor_id, TimeLeft {
+      today,
+      last_day: handover.last_day,
+      away,
+    })
   } else {
     []
   }
@@ -194,38 +202,31 @@ pub spec fn sign_off_dates(logbook: Logbook, learner_id: Str) -> [Date] {
   all_dates(logbook).filter(date => logbook.is_signed_off(learner_id, date))
 }
 
-// These leave out the days on which someone is away.
-pub spec fn unrecorded_dates(logbook: Logbook, today: Date, last_day: Date, away: Away) -> [Date] {
+// Whether this is a day from today through her last, on which nobody is away.
+pub spec fn is_within(date: Date, time_left: TimeLeft) -> Bool {
+  time_left.today <= date <= time_left.last_day and not time_left.away.rules_out(date)
+}
+
+pub spec fn unrecorded_dates(logbook: Logbook, time_left: TimeLeft) -> [Date] {
   claim is_rising(result)
   claim every date: Date {
-    result.has(date)
-      == (today <= date <= last_day and logbook.is_unrecorded(date) and not away.rules_out(date))
+    result.has(date) == (is_within(date, time_left) and logbook.is_unrecorded(date))
   }
 
-  all_dates(logbook).filter(
-    date => today <= date <= last_day and logbook.is_unrecorded(date) and not away.rules_out(date)
-  )
+  all_dates(logbook).filter(date => is_within(date, time_left) and logbook.is_unrecorded(date))
 }
 
 // These are all the unrecorded dates, unless the clock has been put back to before an attempt.
-pub spec fn usable_dates(
-  logbook: Logbook,
-  learner_id: Str,
-  today: Date,
-  last_day: Date,
-  away: Away,
-) -> [Date] {
+pub spec fn usable_dates(logbook: Logbook, learner_id: Str, time_left: TimeLeft) -> [Date] {
   claim is_rising(result)
   claim every date: Date {
     result.has(date)
-      == (today <= date <= last_day
+      == (is_within(date, time_left)
         and logbook.is_unrecorded(date)
-        and not away.rules_out(date)
         and follows_attempts(logbook, learner_id, date))
   }
 
-  unrecorded_dates(logbook, today, last_day, away)
-    .filter(date => follows_attempts(logbook, learner_id, date))
+  unrecorded_dates(logbook, time_left).filter(date => follows_attempts(logbook, learner_id, date))
 }
 
 pub spec fn follows_attempts(logbook: Logbook, learner_id: Str, date: Date) -> Bool {

@@ -5,7 +5,7 @@ import ../share/away { Away }
 import ../share/outlook { Outlook }
 import ../share/stages { Kind, Outcome, Stage, stage_count }
 import ./account
-import ./forecast
+import ./forecast { TimeLeft }
 import ./forecast_rules {
   all_dates, dates_to_plan, has_left, is_entry_of, is_outlook_of, is_plan_of, same_dates,
   sign_off_dates, stages_kept, unrecorded_dates,
@@ -150,7 +150,7 @@ fn calendar_of(
   prove afresh.stages_passed == 0
   prove afresh.outlook.missing() == max(0, stage_count - afresh.chances.size)
   if can_sign_off {
-    proof same_dates(afresh.chances, unrecorded_dates(logbook, today, last_day, away))
+    proof same_dates(afresh.chances, unrecorded_dates(logbook, TimeLeft { today, last_day, away }))
   }
 
   Calendar { ..afresh, outlook: :vacant(afresh.outlook.missing()) }
@@ -170,14 +170,14 @@ fn calendar_for(
     outlook: if is_stalled {
       :short(stage_count - stages_passed)
     } else {
-      forecast.outlook_for(logbook, learner_id, today, last_day, away)
+      forecast.outlook_for(logbook, learner_id, TimeLeft { today, last_day, away })
     },
     stages_passed,
     latest_attempt: logbook.latest_attempt(learner_id),
     chances: if is_stalled {
       []
     } else {
-      forecast.chances(logbook, learner_id, today, last_day, away)
+      forecast.chances(logbook, learner_id, TimeLeft { today, last_day, away })
     },
     today,
     last_day,

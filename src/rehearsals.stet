@@ -4,22 +4,37 @@ import time { Date }
 import server/backend { Now, Tx, User }
 import ./access
 import ./account
-import ./forecast
+import ./forecast { TimeLeft }
 import ./progress
 import ./schedule
-import ./state { State, Task, Title }
+import ./state { Handover, State, Task, Title }
 import ./suggestions { Diary, Need }
 import ./task_rules
+
+// Returns how many occasions one of the user's tasks lacks, and the time that's left to add them.
+fn shortfall_of(
+  db: State,
+  user: User,
+  task: Task,
+  handover: Handover,
+  today: Date,
+) -> (Int, TimeLeft) {
+  proved require db.handovers.row(user.id) == handover and any id: Text {
+    identical(some(task), access.listed_as(db, user, user.id, id))
+  }
+
+  away = access.away_for(db, user, user.id, task, handover)
+  time_left = TimeLeft { today, last_day: handover.last_day, away }
+  (forecast.outlook_for(task.logbook, task.successor_id, time_left).missing(), time_left)
+}
 
 // Suggests as many dates as the task lacks, or one for a task that lacks none.
 export query suggest(user: User, db: State, now: Now, task_id: Text) -> List<Date> {
   task = access.own_task(db, user, task_id)
   handover = access.own_handover(db, user)
-  (today, last_day) = (handover.today(now), handover.last_day)
-  away = access.away_for(db, user, user.id, task, handover)
-  outlook = forecast.outlook_for(task.logbook, task.successor_id, today, last_day, away)
-  wanted = max(1, outlook.missing())
-  Diary(access.tasks(db, user, user.id), today).best_days(Need(task, wanted, today, last_day, away))
+  today = handover.today(now)
+  (missing, time_left) = shortfall_of(db, user, task, handover, today)
+  Diary(access.tasks(db, user, user.id), today).best_days(Need(task, max(1, missing), time_left))
 }
 
 // A short task, and the rehearsals that are suggested for it. Fewer than `missing` may fit.
@@ -33,15 +48,14 @@ pub data Shortfall {
 
 export query suggest_all(user: User, db: State, now: Now) -> List<Shortfall> {
   handover = access.own_handover(db, user)
-  (today, last_day) = (handover.today(now), handover.last_day)
+  today = handover.today(now)
   tasks = access.tasks(db, user, user.id)
   var shortfalls = List<Shortfall>(), needs = Map<Text, Need>()
   for task_id, task in tasks {
     if progress.is_vacant(db, task, handover) { continue }
-    away = access.away_for(db, user, user.id, task, handover)
-    outlook = forecast.outlook_for(task.logbook, task.successor_id, today, last_day, away)
-    :short(missing) = outlook else continue
-    needs[task_id] = Need(task, missing, today, last_day, away)
+    (missing, time_left) = shortfall_of(db, user, task, handover, today)
+    if missing == 0 { continue }
+    needs[task_id] = Need(task, missing, time_left)
     successor = account.name_of(db, task.successor_id)
     shortfalls.push(Shortfall { task_id, title: task.title, successor, missing, dates: [] })
   }
@@ -115,13 +129,11 @@ fn with_rehearsals(
   handover = access.own_handover(db, user)
   progress.check_has_successor(db, task, handover)
   if dates.is_empty() { fail calls.invalid("Choose a date.") }
-  (today, last_day) = (handover.today(now), handover.last_day)
-  away = access.away_for(db, user, user.id, task, handover)
-  missing = forecast.outlook_for(task.logbook, task.successor_id, today, last_day, away).missing()
+  (missing, time_left) = shortfall_of(db, user, task, handover, handover.today(now))
   if not may_be_spare and dates.size > missing {
     fail calls.invalid("It no longer lacks that many occasions. Close this, and open it again.")
   }
 
-  schedule.add_rehearsals(edit task.logbook, task.successor_id, dates, today, last_day, away)
+  schedule.add_rehearsals(edit task.logbook, task.successor_id, dates, time_left)
   task
 }

@@ -2,9 +2,8 @@
 import calls
 import time { Date }
 import zone
-import ../share/away { Away }
 import ../share/repeats { Repeat }
-import ./forecast { outlook_for }
+import ./forecast { TimeLeft, outlook_for }
 import ./logbook { Logbook, Occasion }
 
 // A weekly task needs about half of this, even if the last day is five years off.
@@ -56,28 +55,22 @@ pub fn add_routine(
 
 // A rehearsal is only worth arranging if it could count, so any other is refused. A past one may be
 // on a day away, since people sometimes come in after all.
-pub fn add_rehearsals(
-  edit logbook: Logbook,
-  learner_id: Str,
-  dates: [Date],
-  today: Date,
-  last_day: Date,
-  away: Away,
-) {
+pub fn add_rehearsals(edit logbook: Logbook, learner_id: Str, dates: [Date], time_left: TimeLeft) {
   claim logbook.has_records_of(old logbook)
   claim if succeeds {
-    every date in dates { date < today or not away.rules_out(date) }
+    every date in dates { date < time_left.today or not time_left.away.rules_out(date) }
   }
 
-  spec lacked = outlook_for(old logbook, learner_id, today, last_day, away).missing()
-  claim if succeeds and dates.all(date => date >= today) {
-    outlook_for(logbook, learner_id, today, last_day, away).missing() == max(0, lacked - dates.size)
+  spec lacked = outlook_for(old logbook, learner_id, time_left).missing()
+  claim if succeeds and dates.all(date => date >= time_left.today) {
+    outlook_for(logbook, learner_id, time_left).missing() == max(0, lacked - dates.size)
   }
 
+  TimeLeft { today, last_day, away } = time_left
   for added, date in dates {
     invariant logbook.has_records_of(old logbook)
     invariant if dates.all(it => it >= today) {
-      outlook_for(logbook, learner_id, today, last_day, away).missing() == max(0, lacked - added)
+      outlook_for(logbook, learner_id, time_left).missing() == max(0, lacked - added)
     }
 
     spec before = logbook
@@ -95,9 +88,7 @@ pub fn add_rehearsals(
     check_size(logbook)
     _ = logbook.stage_to_record(learner_id, date)
     if date >= today {
-      proof forecast.an_occasion_makes_up_one(
-        before, logbook, date, learner_id, today, last_day, away,
-      )
+      proof forecast.an_occasion_makes_up_one(before, logbook, date, learner_id, time_left)
     }
   }
 }

@@ -1,7 +1,7 @@
 // Choosing the days to suggest for rehearsals.
 import time { Date }
-import ../share/away { Away }
-import ./forecast_rules { follows_attempts }
+import ./forecast { TimeLeft }
+import ./forecast_rules { follows_attempts, is_within }
 import ./logbook { is_rising }
 import ./schedule
 import ./state { Task }
@@ -17,15 +17,15 @@ spec fn Need.is_met_by(self, dates: [Date]) -> Bool {
     and every date in dates { @days.has(date) }
 }
 
-pub fn Need.new(task: Task, wanted: Int, today: Date, last_day: Date, away: Away) -> Need {
+pub fn Need.new(task: Task, wanted: Int, time_left: TimeLeft) -> Need {
   claim every date: Date {
     result.days.has(date)
-      == (today <= date <= last_day
+      == (is_within(date, time_left)
         and not task.logbook.occasions.has(date)
-        and not away.rules_out(date)
         and follows_attempts(task.logbook, task.successor_id, date))
   }
 
+  TimeLeft { today, last_day, away } = time_left
   latest = task.logbook.latest_attempt(task.successor_id)
   days = today.through(last_day).filter(date => {
     not task.logbook.occasions.has(date)

@@ -1,4 +1,4 @@
-import ../share/away { DaysAway, Stretch }
+import ../share/away { Away, DaysAway, Stretch }
 import ../share/stages { Kind }
 import ./helpers { day, stretch }
 
@@ -10,8 +10,9 @@ fn task_with(dates: [Date], kind: Kind = :routine, successor_id: Str = "sam") ->
   task
 }
 
-fn away_during(stretches: [Stretch]) -> Away {
-  Away { engineer: DaysAway { person_id: "marta", name: "Marta", stretches }, successor: none }
+fn time_until(last_day: Date, away: [Stretch] = []) -> TimeLeft {
+  engineer = DaysAway { person_id: "marta", name: "Marta", stretches: away }
+  TimeLeft { today: monday, last_day, away: Away { engineer, successor: none } }
 }
 
 // Sam has another task on the `busy` days, and she rehearses with Jonas on the `rehearsed` ones.
@@ -27,7 +28,7 @@ fn suggestions(
   tasks["drill"] = task_with(taken.map(day))
   tasks["boiler"] = task_with(busy.map(day))
   tasks["pumps"] = task_with(rehearsed.map(day), kind: :rehearsal, successor_id: "jonas")
-  need = Need(tasks["drill"], wanted, monday, day(last_day), away_during(away))
+  need = Need(tasks["drill"], wanted, time_until(day(last_day), away))
   Diary(tasks, monday).best_days(need).map(date => "{date}")
 }
 
@@ -61,14 +62,14 @@ test "a weekday with no other rehearsal comes before one that the successor has 
 
 test "no more is suggested than a task has room for" {
   nearly_full = task_with(day("2028-01-01").through(day("2029-12-31"))[..599])
-  need = Need(nearly_full, 3, monday, day("2027-10-29"), away_during([]))
+  need = Need(nearly_full, 3, time_until(day("2027-10-29")))
   expect Diary(Map(), monday).best_days(need).size == 1
 }
 
 test "nothing is suggested before an attempt, even if the clock has been put back" {
   var task = task_with([day("2027-03-04")])
   task.logbook.record("sam", day("2027-03-04"), :needs_another_go, "")
-  need = Need(task, 3, monday, day("2027-03-05"), away_during([]))
+  need = Need(task, 3, time_until(day("2027-03-05")))
   expect Diary(Map(), monday).best_days(need) == [day("2027-03-05")]
 }
 
@@ -88,8 +89,8 @@ test "each task gets all the days that fit, and shares none while it has a clear
   for i, one in drawn {
     var task = task_with(one.routine.map(in_days), successor_id: "{i}")
     if one.rehearsed is some(offset) { task.logbook.add(in_days(offset), :rehearsal) }
-    away = away_during(one.away.map(((a, b)) => Stretch { first: in_days(a), last: in_days(b) }))
-    needs["{i}"] = Need(task, 1 + i % 3, monday, last_day, away)
+    away = one.away.map(((a, b)) => Stretch { first: in_days(a), last: in_days(b) })
+    needs["{i}"] = Need(task, 1 + i % 3, time_until(last_day, away))
     tasks["{i}"] = task
   }
 

@@ -5,6 +5,7 @@ import server/members { Members }
 import ../share/away { Away, falls_in }
 import ../share/outlook { Outlook }
 import ./access
+import ./forecast { TimeLeft }
 import ./forecast_rules {
   away_of, has_left, is_in_post, is_outlook_of, same_dates, sign_off_dates, unrecorded_dates,
   usable_dates,
@@ -131,17 +132,11 @@ pub proof fn copy_has_same_outlook(
   claim is_outlook_of(outlook, db, task, handover, today, can_sign_off, away)
     == is_outlook_of(outlook, db, saved, handover, today, can_sign_off, away)
 
-  (part, whole, learner_id, last_day) =
-    (task.logbook, saved.logbook, saved.successor_id, handover.last_day)
+  (part, whole, learner_id) = (task.logbook, saved.logbook, saved.successor_id)
+  time_left = TimeLeft { today, last_day: handover.last_day, away }
   same_dates(sign_off_dates(part, learner_id), sign_off_dates(whole, learner_id))
-  same_dates(
-    unrecorded_dates(part, today, last_day, away),
-    unrecorded_dates(whole, today, last_day, away),
-  )
-  same_dates(
-    usable_dates(part, learner_id, today, last_day, away),
-    usable_dates(whole, learner_id, today, last_day, away),
-  )
+  same_dates(unrecorded_dates(part, time_left), unrecorded_dates(whole, time_left))
+  same_dates(usable_dates(part, learner_id, time_left), usable_dates(whole, learner_id, time_left))
 }
 
 // So two people who ask at the same moment are given the same outlook.
