@@ -8,33 +8,25 @@ import ../share/stages { Stage }
 import ./access { saved_days }
 import ./forecast { TimeLeft }
 import ./logbook { Logbook, is_rising }
-import ./progress { Entry, Progress }
+import ./progress { Entry, Progress, Situation }
 import ./roles { Role }
 import ./state { Handover, State, Task }
 
-pub spec fn is_outlook_of(
-  outlook: Outlook,
+// ## A task's situation, from the saved rows
+
+pub spec fn situation_of(
   db: State,
+  accounts: Members,
+  now: Moment,
+  engineer_id: Str,
   task: Task,
   handover: Handover,
-  today: Date,
-  can_sign_off: Bool,
-  away: Away,
-) -> Bool {
-  passed = sign_off_dates(task.logbook, task.successor_id).size
-  if has_left(db, task, handover) {
-    dates_left =
-      unrecorded_dates(task.logbook, TimeLeft { today, last_day: handover.last_day, away })
-    outlook is :vacant(missing)
-      and missing == if can_sign_off { max(0, 3 - dates_left.size) } else { 3 }
-  } else if can_sign_off or passed >= 3 {
-    is_outlook_for(outlook, task.logbook, task.successor_id, TimeLeft {
-      today,
-      last_day: handover.last_day,
-      away,
-    })
-  } else {
-    outlook is :short(missing) and missing == 3 - passed
+) -> Situation {
+  away = away_of(db, engineer_id, task, handover)
+  Situation {
+    time_left: TimeLeft { today: handover.today(now), last_day: handover.last_day, away },
+    can_sign_off: is_in_post(accounts, engineer_id),
+    is_vacant: has_left(db, task, handover),
   }
 }
 
@@ -65,6 +57,22 @@ pub spec fn days_of(db: State, person_id: Str) -> DaysAway {
   }
 }
 
+// ## Its outlook
+
+pub spec fn is_outlook_of(outlook: Outlook, task: Task, situation: Situation) -> Bool {
+  Situation { time_left, can_sign_off, is_vacant } = situation
+  passed = sign_off_dates(task.logbook, task.successor_id).size
+  if is_vacant {
+    dates_left = unrecorded_dates(task.logbook, time_left)
+    outlook is :vacant(missing)
+      and missing == if can_sign_off { max(0, 3 - dates_left.size) } else { 3 }
+  } else if can_sign_off or passed >= 3 {
+    is_outlook_for(outlook, task.logbook, task.successor_id, time_left)
+  } else {
+    outlook is :short(missing) and missing == 3 - passed
+  }
+}
+
 pub spec fn is_outlook_for(
   outlook: Outlook,
   logbook: Logbook,
@@ -83,44 +91,24 @@ pub spec fn is_outlook_for(
   }
 }
 
+// ## What each of its dates is for
+
 // A task's stage and its dates, beside the outlook that they have to agree with.
-pub spec fn is_plan_of(
-  shown: Progress,
-  db: State,
-  task: Task,
-  handover: Handover,
-  today: Date,
-  can_sign_off: Bool,
-  away: Away,
-) -> Bool {
-  shown.stages_passed == stages_kept(db, task, handover)
+pub spec fn is_plan_of(shown: Progress, task: Task, situation: Situation) -> Bool {
+  shown.stages_passed == stages_kept(task, situation)
     and shown.entries.map(entry => entry.date) == all_dates(task.logbook)
-    and every entry in shown.entries {
-      is_entry_of(entry, db, task, handover, today, can_sign_off, away)
-    }
+    and every entry in shown.entries { is_entry_of(entry, task, situation) }
 }
 
-pub spec fn is_entry_of(
-  entry: Entry,
-  db: State,
-  task: Task,
-  handover: Handover,
-  today: Date,
-  can_sign_off: Bool,
-  away: Away,
-) -> Bool {
+pub spec fn is_entry_of(entry: Entry, task: Task, situation: Situation) -> Bool {
   opaque
 
-  is_due = can_sign_off
-    and not has_left(db, task, handover)
-    and may_record_as_listed(task, entry.date, today, handover.last_day)
+  is_due = situation.can_sign_off
+    and not situation.is_vacant
+    and may_record_as_listed(task, entry.date, situation.time_left)
   task.logbook.occasions.get(entry.date)?.kind == entry.kind
     and shows_record(entry, task.logbook)
-    and plans_stage(
-      entry,
-      dates_to_plan(db, task, handover, today, can_sign_off, away),
-      stages_kept(db, task, handover),
-    )
+    and plans_stage(entry, dates_to_plan(task, situation), stages_kept(task, situation))
     and entry.is_due == is_due
     and heeds_takeover(entry, task)
 }
@@ -132,28 +120,17 @@ spec fn heeds_takeover(entry: Entry, task: Task) -> Bool {
 }
 
 // What a successor has learned goes with them.
-pub spec fn stages_kept(db: State, task: Task, handover: Handover) -> Int {
-  if has_left(db, task, handover) { 0 } else { task.logbook.sign_off_count(task.successor_id) }
+pub spec fn stages_kept(task: Task, situation: Situation) -> Int {
+  if situation.is_vacant { 0 } else { task.logbook.sign_off_count(task.successor_id) }
 }
 
-pub spec fn dates_to_plan(
-  db: State,
-  task: Task,
-  handover: Handover,
-  today: Date,
-  can_sign_off: Bool,
-  away: Away,
-) -> [Date] {
-  if not can_sign_off {
+pub spec fn dates_to_plan(task: Task, situation: Situation) -> [Date] {
+  if not situation.can_sign_off {
     []
-  } else if has_left(db, task, handover) {
-    unrecorded_dates(task.logbook, TimeLeft { today, last_day: handover.last_day, away })
+  } else if situation.is_vacant {
+    unrecorded_dates(task.logbook, situation.time_left)
   } else if task.logbook.sign_off_count(task.successor_id) < 3 {
-    usable_dates(task.logbook, task.successor_id, TimeLeft {
-      today,
-      last_day: handover.last_day,
-      away,
-    })
+    usable_dates(task.logbook, task.successor_id, situation.time_left)
   } else {
     []
   }
@@ -179,14 +156,16 @@ spec fn plans_stage(entry: Entry, usable: [Date], passed: Int) -> Bool {
   }
 }
 
-// Whether this date could be recorded as done on that same day.
-spec fn may_record_as_listed(task: Task, date: Date, today: Date, last_day: Date) -> Bool {
-  date <= today
-    and date <= last_day
+// Whether this date could be recorded as done on that same day, which may be a day away.
+spec fn may_record_as_listed(task: Task, date: Date, time_left: TimeLeft) -> Bool {
+  date <= time_left.today
+    and date <= time_left.last_day
     and task.logbook.is_unrecorded(date)
     and task.logbook.sign_off_count(task.successor_id) < 3
     and follows_attempts(task.logbook, task.successor_id, date)
 }
+
+// ## Lists of dates
 
 pub spec fn all_dates(logbook: Logbook) -> [Date] {
   claim is_rising(result)

@@ -14,6 +14,7 @@ import ./roles { Role }
 import ./schedule
 import ./state { Handover, State, Task, read_with_accounts }
 import ./view_rules { is_part_of, is_true_overview, is_true_view }
+import ./viewing { Viewing }
 
 pub data Overview {
   key engineer_id: Text,
@@ -53,19 +54,9 @@ pub fn describe(
     result.engineer_id == engineer_id and is_true_overview(result, db, accounts, user, now)
   }
 
-  handover = access.handover(db, user, engineer_id)
-  (today, last_day) = (handover.today(now), handover.last_day)
-  can_sign_off = access.can_sign_off(accounts, engineer_id)
+  viewing = Viewing(db, accounts, user, now, engineer_id)
   visible = access.tasks(db, user, engineer_id)
-  var tasks = visible.map((id, task) => {
-    away = access.away_for(db, user, engineer_id, task, handover)
-    shown = progress.describe(db, id, task, handover, today, can_sign_off, away)
-    proof view_rules.described_copy_is_true(
-      shown, db, accounts, user, now, engineer_id, task, handover, can_sign_off, away,
-    )
-    shown
-  })
-
+  var tasks = visible.map((id, task) => viewing.describe(id, task))
   prove every shown in tasks { is_true_view(shown, db, accounts, user, now) }
   tasks.sort_by(task => urgency(task.outlook))
 
@@ -73,12 +64,12 @@ pub fn describe(
     engineer_id,
     engineer: account.name_of(db, engineer_id),
     is_mine: engineer_id == user.id,
-    can_sign_off,
-    today,
-    last_day,
-    zone: handover.zone,
+    can_sign_off: viewing.can_sign_off,
+    today: viewing.today,
+    last_day: viewing.handover.last_day,
+    zone: viewing.handover.zone,
     tasks,
-    days_away: days_to_shade(db, user, engineer_id, visible, handover),
+    days_away: days_to_shade(db, user, engineer_id, visible, viewing.handover),
   }
 }
 

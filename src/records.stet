@@ -128,7 +128,7 @@ export mutation undo(
   var task = access.own_task(db, user, task_id)
   handover = access.own_handover(db, user)
   if task.logbook.record_on(date) is some(saved) {
-    result = progress.result_of(db, task, handover, saved)
+    result = progress.result_of(db, task, progress.is_vacant(db, task, handover), saved)
     seen.check_unchanged(ShownRecord { task_id, date, result })
   }
 

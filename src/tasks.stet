@@ -13,6 +13,7 @@ import ./progress { Progress }
 import ./schedule
 import ./state { KnowHow, State, Task, Title, read_with_accounts }
 import ./view_rules { is_true_view }
+import ./viewing { Viewing }
 
 pub data Details { title: Title, successor_id: Text, know_how: KnowHow }
 
@@ -64,14 +65,8 @@ export query one(request: Request, user: User, now: Now, id: Text) -> TaskPage {
 
 pub fn page_of(db: State, accounts: Members, user: User, now: Moment, id: Str) -> TaskPage {
   (task, engineer_id) = access.task(db, user, id)
-  handover = access.handover(db, user, engineer_id)
-  (today, last_day) = (handover.today(now), handover.last_day)
-  can_sign_off = access.can_sign_off(accounts, engineer_id)
-  away = access.away_for(db, user, engineer_id, task, handover)
-  shown = progress.describe(db, id, task, handover, today, can_sign_off, away)
-  proof view_rules.described_copy_is_true(
-    shown, db, accounts, user, now, engineer_id, task, handover, can_sign_off, away,
-  )
+  viewing = Viewing(db, accounts, user, now, engineer_id)
+  shown = viewing.describe(id, task)
   is_mine = engineer_id == user.id
   is_teaching = is_mine and shown.outlook is :short(_) | :on_track(_, _)
   TaskPage {
@@ -81,10 +76,10 @@ pub fn page_of(db: State, accounts: Members, user: User, now: Moment, id: Str) -
     engineer_id,
     engineer: account.name_of(db, engineer_id),
     is_mine,
-    can_sign_off,
-    today,
-    last_day,
-    early_dates: if is_teaching { task.logbook.early_dates(today) } else { [] },
+    can_sign_off: viewing.can_sign_off,
+    today: viewing.today,
+    last_day: viewing.handover.last_day,
+    early_dates: if is_teaching { task.logbook.early_dates(viewing.today) } else { [] },
   }
 }
 

@@ -1,19 +1,18 @@
 // What a query may send about a task, judged by the saved rows and by who is asking.
-import time { Date }
 import server/backend { User }
 import server/members { Members }
-import ../share/away { Away, falls_in }
+import ../share/away { falls_in }
 import ../share/outlook { Outlook }
 import ./access
-import ./forecast { TimeLeft }
 import ./forecast_rules {
-  away_of, has_left, is_in_post, is_outlook_of, same_dates, sign_off_dates, unrecorded_dates,
-  usable_dates,
+  is_entry_of, is_in_post, is_outlook_of, is_plan_of, same_dates, sign_off_dates, situation_of,
+  unrecorded_dates, usable_dates,
 }
 import ./handovers { Overview }
-import ./progress { Entry, Progress }
-import ./state { Handover, State, Task }
+import ./progress { Entry, Progress, Situation }
+import ./state { State, Task }
 import ./task_rules
+import ./viewing { Viewing }
 
 // The outlook is that of the whole task, even for a successor who is only given a part of it.
 pub spec fn is_true_view(
@@ -29,13 +28,12 @@ pub spec fn is_true_view(
   task = task_rules.task_in(stored) else return false
   handover = db.handovers.row(stored.owner) else return false
   sees_everything = access.may_see_all(user, stored.owner)
-  can_sign_off = is_in_post(accounts, stored.owner)
-  away = away_of(db, stored.owner, task, handover)
+  situation = situation_of(db, accounts, now, stored.owner, task, handover)
 
-  is_outlook_of(shown.outlook, db, task, handover, handover.today(now), can_sign_off, away)
-    and (can_sign_off or plans_nothing(shown))
+  is_outlook_of(shown.outlook, task, situation)
+    and (situation.can_sign_off or plans_nothing(shown))
     and spares_days_away(shown, db, stored.owner)
-    and (has_left(db, task, handover) or spares_days_away(shown, db, task.successor_id))
+    and (situation.is_vacant or spares_days_away(shown, db, task.successor_id))
     and (sees_everything or (task.successor_id == user.id and has_only_own_records(shown, task)))
 }
 
@@ -118,22 +116,12 @@ proof fn part_is_true(
 }
 
 // What's left out of a successor's copy makes no difference to the outlook.
-pub proof fn copy_has_same_outlook(
-  outlook: Outlook,
-  db: State,
-  task: Task,
-  saved: Task,
-  handover: Handover,
-  today: Date,
-  can_sign_off: Bool,
-  away: Away,
-) {
+proof fn copy_has_same_outlook(outlook: Outlook, task: Task, saved: Task, situation: Situation) {
   require access.is_copy_of(task, saved)
-  claim is_outlook_of(outlook, db, task, handover, today, can_sign_off, away)
-    == is_outlook_of(outlook, db, saved, handover, today, can_sign_off, away)
+  claim is_outlook_of(outlook, task, situation) == is_outlook_of(outlook, saved, situation)
 
   (part, whole, learner_id) = (task.logbook, saved.logbook, saved.successor_id)
-  time_left = TimeLeft { today, last_day: handover.last_day, away }
+  time_left = situation.time_left
   same_dates(sign_off_dates(part, learner_id), sign_off_dates(whole, learner_id))
   same_dates(unrecorded_dates(part, time_left), unrecorded_dates(whole, time_left))
   same_dates(usable_dates(part, learner_id, time_left), usable_dates(whole, learner_id, time_left))
@@ -154,31 +142,16 @@ pub proof fn views_agree(
   claim if ones.id == others.id { ones.outlook == others.outlook }
 }
 
-proof fn nothing_is_planned(
-  entry: Entry,
-  db: State,
-  task: Task,
-  handover: Handover,
-  today: Date,
-  away: Away,
-) {
-  require forecast_rules.is_entry_of(entry, db, task, handover, today, false, away)
+proof fn nothing_is_planned(entry: Entry, task: Task, situation: Situation) {
+  require is_entry_of(entry, task, situation) and not situation.can_sign_off
   claim entry.standing is not :planned(_) and not entry.is_due
 
   if entry.standing is :planned(stage) { prove entry.standing == :planned(stage) }
 }
 
-proof fn planned_day_is_free(
-  entry: Entry,
-  db: State,
-  task: Task,
-  handover: Handover,
-  today: Date,
-  can_sign_off: Bool,
-  away: Away,
-) {
-  require forecast_rules.is_entry_of(entry, db, task, handover, today, can_sign_off, away)
-  claim entry.standing is not :planned(_) or not away.rules_out(entry.date)
+proof fn planned_day_is_free(entry: Entry, task: Task, situation: Situation) {
+  require is_entry_of(entry, task, situation)
+  claim entry.standing is not :planned(_) or not situation.time_left.away.rules_out(entry.date)
 
   if entry.standing is :planned(stage) { prove entry.standing == :planned(stage) }
 }
@@ -186,58 +159,37 @@ proof fn planned_day_is_free(
 // Takes a query from what `progress.describe` claims of the user's copy, to the saved task.
 pub proof fn described_copy_is_true(
   shown: Progress,
-  db: State,
-  accounts: Members,
-  user: User,
-  now: Moment,
-  engineer_id: Str,
+  viewing: Viewing,
   task: Task,
-  handover: Handover,
-  can_sign_off: Bool,
-  away: Away,
+  situation: Situation,
 ) {
-  require can_sign_off == is_in_post(accounts, engineer_id)
+  spec (db, accounts, user, now) = (viewing.db, viewing.accounts, viewing.user, viewing.now)
+  spec engineer_id = viewing.engineer_id
+
   require identical(some(task), access.listed_as(db, user, engineer_id, shown.id))
-  require db.handovers.row(engineer_id) == handover
-  require away == away_of(db, engineer_id, task, handover)
-  require is_outlook_of(shown.outlook, db, task, handover, handover.today(now), can_sign_off, away)
-  require forecast_rules.is_plan_of(
-    shown,
-    db,
-    task,
-    handover,
-    handover.today(now),
-    can_sign_off,
-    away,
-  )
+  require db.handovers.row(engineer_id) == viewing.handover
+  require situation == situation_of(db, accounts, now, engineer_id, task, viewing.handover)
+  require is_outlook_of(shown.outlook, task, situation) and is_plan_of(shown, task, situation)
+
   claim is_true_view(shown, db, accounts, user, now)
 
-  if not can_sign_off {
+  if not situation.can_sign_off {
     prove every entry in shown.entries { entry.standing is not :planned(_) } by {
-      nothing_is_planned(entry, db, task, handover, handover.today(now), away)
+      nothing_is_planned(entry, task, situation)
     }
   }
 
   prove every entry in shown.entries {
-    entry.standing is not :planned(_) or not away.rules_out(entry.date)
+    entry.standing is not :planned(_) or not situation.time_left.away.rules_out(entry.date)
   } by {
-    planned_day_is_free(entry, db, task, handover, handover.today(now), can_sign_off, away)
+    planned_day_is_free(entry, task, situation)
   }
 
   prove spares_days_away(shown, db, engineer_id)
-  prove has_left(db, task, handover) or spares_days_away(shown, db, task.successor_id)
+  prove situation.is_vacant or spares_days_away(shown, db, task.successor_id)
   prove every entry in shown.entries { task.logbook.occasions.has(entry.date) }
   if task_rules.task_in(db.tasks.row(shown.id)) is some(saved) {
     prove access.may_see_all(user, engineer_id) or has_only_own_records(shown, saved)
-    copy_has_same_outlook(
-      shown.outlook,
-      db,
-      task,
-      saved,
-      handover,
-      handover.today(now),
-      can_sign_off,
-      away,
-    )
+    copy_has_same_outlook(shown.outlook, task, saved, situation)
   }
 }
