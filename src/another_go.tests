@@ -78,7 +78,7 @@ test "another learner's attempt holds no place" {
   play(() => {
     ((plant, boiler), (_, jonas_id)) = (first_of_april(:needs_another_go), invited("Jonas"))
     plant.reassign(boiler, jonas_id)
-    Plant { ..plant, sam_id: jonas_id }.sign_off(boiler, "2027-03-17", :watch)
+    plant.sign_off(boiler, "2027-03-17", :watch, learner_id: jonas_id)
     expect plant.progress(boiler).stages_passed == 1
   })
 }

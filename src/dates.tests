@@ -52,8 +52,7 @@ test "a date that's listed on a rehearsal's day isn't lost" {
     plant.marta.send(Server.rehearsals.add(valves, [some(autumn)]))
     (first, repeat) = each((day("2027-04-05"), Repeat.half_yearly), (autumn, Repeat.once))
     plant.marta.send(Server.dates.add(valves, first, repeat, false))
-    expect plant.progress(valves).entries[..2].map(entry => "{entry.date} {entry.kind.name}")
-      == ["2027-04-05 routine", "2027-10-05 routine"]
+    expect plant.dates_and_kinds(valves)[..2] == ["2027-04-05 routine", "2027-10-05 routine"]
   })
 }
 
@@ -71,7 +70,7 @@ test "staying longer brings a task's later dates into reach" {
 test "a task can't be given dates without end" {
   play(() => {
     plant = new_plant()
-    boiler = plant.add_task("Boiler", "", :once)
+    boiler = plant.add_task("Boiler")
     for number in 1..=6 {
       plant.marta.send(Server.dates.add(boiler, day("2027-03-0{number}"), :weekly, false))
     }
@@ -84,7 +83,7 @@ test "a task can't be given dates without end" {
 test "a task can have exactly 600 dates, whichever way the next would be added" {
   play(() => {
     plant = new_plant()
-    boiler = plant.add_task("Boiler", "", :once)
+    boiler = plant.add_task("Boiler")
     days = day("2026-03-01").through(day("2027-10-21"))
     expect days.size == 600
     plant.marta.send(Server.rehearsals.add(boiler, days.map(date => some(date))))
@@ -117,7 +116,7 @@ test "a successor or an admin can't change a task's dates" {
 test "the outlook follows as dates are added, moved and removed" with test_tabs {
   play(() => {
     plant = new_plant()
-    tab = plant.marta.open_tab("/tasks/{plant.add_task("Boiler", "", :once)}")
+    tab = plant.marta.open_tab("/tasks/{plant.add_task("Boiler")}")
     expect tab.is_visible("This task has no dates yet.")
     tab.click("Add dates")
     tab.type("Next date", "2027-05-03")

@@ -74,7 +74,7 @@ test "a person's 101st stretch is refused" {
 test "an engineer sees her successor's days away, but only he or an admin changes them" {
   play(() => {
     (plant, admin) = (new_plant(), signed_in("admin"))
-    _ = plant.add_task("Water", "", :once)
+    _ = plant.add_task("Water")
     plant.sam.send(going_away(plant.sam_id, "2027-04-05", "2027-04-09"))
     removing = Server.days_away.remove(plant.sam_id, stretch("2027-04-05", "2027-04-09"))
     adding = going_away(plant.sam_id, "2027-05-03", "2027-05-04")
@@ -93,7 +93,7 @@ test "an engineer sees her successor's days away, but only he or an admin change
 test "whose days away someone sees follows the tasks and the roles" {
   play(() => {
     (plant, (_, jonas_id), admin) = (new_plant(), invited("Jonas"), signed_in("admin"))
-    water = plant.add_task("Water", "", :once)
+    water = plant.add_task("Water")
     expect names_seen_by("Marta") == ["Marta", "Sam"] and names_seen_by("Sam") == ["Marta", "Sam"]
     expect names_seen_by("Jonas") == ["Jonas"]
 
@@ -119,7 +119,7 @@ fn enter(tab: BrowserTab, first: Str, last: Str) {
 test "a successor adds and removes his days away, and his engineer only reads them" with test_tabs {
   play(() => {
     plant = new_plant()
-    _ = plant.add_task("Water", "", :once)
+    _ = plant.add_task("Water")
     tab = plant.sam.open_tab("/")
     tab.click("Days away")
     notice = "An engineer sees the days away of anyone to whom she gives a task."

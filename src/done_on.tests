@@ -3,19 +3,11 @@ import tasks as concurrent
 import test_tabs { BrowserTab, css }
 import server/scenarios { kill, start, wait }
 import ./agenda
-import ./helpers { Plant, day, going_away, new_plant }
+import ./helpers { day, going_away, new_plant, water_on }
 import ./main { play }
 import ./rehearsals
 
 with scenarios
-
-// Water is weekly from the 3rd of March. Returns its id too.
-fn water_on(day_of_march: Int) -> (Plant, Text) {
-  var plant = new_plant()
-  water = plant.add_task("Water", "2027-03-03", :weekly)
-  plant.skip_days(day_of_march - 1)
-  (plant, water)
-}
 
 fn save_as_done_on(tab: BrowserTab, date: Str) {
   tab.type("Done on", date)
@@ -27,7 +19,7 @@ fn first_rows(tab: BrowserTab, count: Int) -> List<Text> {
   tab.texts(css("td .day, td .status"))[..2 * count]
 }
 
-test "a late sign-off takes the listed date's place, and an undo leaves it there" with test_tabs {
+test "a late sign-off takes the listed date's place" with test_tabs {
   play(() => {
     (plant, water) = water_on(5)
     later_dates = plant.progress(water).entries[1..].map(it => it.date)
@@ -47,10 +39,6 @@ test "a late sign-off takes the listed date's place, and an undo leaves it there
 
     tab.visit("/tasks/{water}")
     expect first_rows(tab, 1) == ["Thu, Mar 4, 2027", "Watched"]
-    tab.click("Undo Mar 4, 2027")
-    tab.click("Undo record")
-    tab.visit("/")
-    expect tab.texts(css(".due a, .due small")) == ["Water", "Mar 4 · Sam"]
   })
 }
 
@@ -78,7 +66,7 @@ test "a rehearsal is still one on the day that it was done, which may be a day a
     with test_tabs {
   play(() => {
     var plant = new_plant()
-    valves = plant.add_task("Valves", "", :once)
+    valves = plant.add_task("Valves")
     plant.marta.send(Server.rehearsals.add(valves, [some(day("2027-03-09"))]))
     plant.sam.send(going_away(plant.sam_id, "2027-03-11", "2027-03-11"))
     plant.skip_days(11)

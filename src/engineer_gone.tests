@@ -22,7 +22,7 @@ fn third_of_march() -> (Plant, Tasks) {
   plant.skip_days(2)
   water = plant.add_task("Water", "2027-03-03", :weekly)
   valves = plant.add_task("Valves", "2027-03-16", :monthly)
-  pumps = plant.add_task("Pumps", "", :once)
+  pumps = plant.add_task("Pumps")
   plant.sign_off(water, "2027-03-03", :watch)
   for i, date in ["2027-02-28", "2027-03-01", "2027-03-02"] {
     plant.marta.send(Server.dates.add(pumps, day(date), :once, false))

@@ -40,20 +40,25 @@ pub fn new_plant() -> Plant {
   Plant { marta, marta_id, sam, sam_id }
 }
 
-// Adds a task, which is for Sam unless it says otherwise, and returns its id.
+// Adds a task, and returns its id. Unless it says otherwise, it's for Sam and has no dates.
 pub fn Plant.add_task(
   self,
   title: Title,
-  first: Str,
-  repeat: Repeat,
+  first: Str? = none,
+  repeat: Repeat = :once,
   successor_id: Str? = none,
 ) -> Text {
   details = Details { title, successor_id: successor_id else @sam_id, know_how: "" }
-  @marta.send(Server.tasks.add(details, Date.parse(first), repeat))
+  @marta.send(Server.tasks.add(details, first.map(day), repeat))
 }
 
 pub fn Plant.progress(self, task_id: Str) -> Progress {
   @marta.send(Server.tasks.one(task_id)).progress
+}
+
+// Each of a task's dates, as in "2027-05-20 rehearsal".
+pub fn Plant.dates_and_kinds(self, task_id: Str) -> List<Text> {
+  @progress(task_id).entries.map(entry => "{entry.date} {entry.kind.name}")
 }
 
 // The call that would undo a task's record for one date, as the page now shows it. If that can't
@@ -71,7 +76,7 @@ pub fn undo_call(engineer: TestClient, task_id: Str, date: Str) -> ExportCall<()
   Server.records.undo(Seen.of(ShownRecord { task_id, date: entry.date, result }), Seen.of(told))
 }
 
-// The call that the page makes to record how Sam did at a stage, by default on the listed date.
+// The call that the page makes to record a stage, by default for Sam and on the listed date.
 pub fn Plant.recording(
   self,
   task_id: Str,
@@ -80,13 +85,21 @@ pub fn Plant.recording(
   outcome: Outcome = :passed,
   done_on: Str? = none,
   kind: Kind = :routine,
+  learner_id: Str? = none,
 ) -> ExportCall<()> {
-  attempt = Attempt { task_id, date: day(date), kind, learner_id: @sam_id, stage }
+  attempt = Attempt { task_id, date: day(date), kind, learner_id: learner_id else @sam_id, stage }
   Server.records.record(Seen.of(attempt), outcome, "", day(done_on else date))
 }
 
-pub fn Plant.sign_off(self, task_id: Str, date: Str, stage: Stage, kind: Kind = :routine) {
-  @marta.send(@recording(task_id, date, stage, kind: kind))
+pub fn Plant.sign_off(
+  self,
+  task_id: Str,
+  date: Str,
+  stage: Stage,
+  kind: Kind = :routine,
+  learner_id: Str? = none,
+) {
+  @marta.send(@recording(task_id, date, stage, kind: kind, learner_id: learner_id))
 }
 
 // Sessions don't last for months, so this signs both of them in again.
@@ -98,6 +111,24 @@ pub fn Plant.skip_days(edit self, days: Int) {
 pub fn Plant.reassign(self, task_id: Str, successor_id: Str) {
   was = @marta.send(Server.tasks.one(task_id)).details
   _ = @marta.send(Server.tasks.change(task_id, Edit.of(was, Details { ..was, successor_id })))
+}
+
+// ## Plants that several files start from
+
+// It's that day of March. Water is weekly from the 3rd, and has no records. Returns its id too.
+pub fn water_on(day_of_march: Int) -> (Plant, Text) {
+  var plant = new_plant()
+  water = plant.add_task("Water", "2027-03-03", :weekly)
+  plant.skip_days(day_of_march - 1)
+  (plant, water)
+}
+
+// Tower is quarterly from `first`, which is recorded as done today, the 1st of March.
+pub fn tower_done_early(first: Str, outcome: Outcome = :passed) -> (Plant, Text) {
+  plant = new_plant()
+  tower = plant.add_task("Tower", first, :quarterly)
+  plant.marta.send(plant.recording(tower, first, :watch, outcome, done_on: "2027-03-01"))
+  (plant, tower)
 }
 
 // A handover as it might stand in the middle of April, with a task in each kind of state.

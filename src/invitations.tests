@@ -23,9 +23,8 @@ fn priya_invited() -> (Plant, Text, Text) {
   priya_id = copy plant.marta.send(Server.tasks.candidates())[1].id
   boiler = plant.add_task("Boiler", "2027-03-01", :weekly, successor_id: priya_id)
   plant.skip_days(7)
-  teaching = Plant { ..plant, sam_id: priya_id }
-  teaching.sign_off(boiler, "2027-03-01", :watch)
-  teaching.sign_off(boiler, "2027-03-08", :supervised)
+  plant.sign_off(boiler, "2027-03-01", :watch, learner_id: priya_id)
+  plant.sign_off(boiler, "2027-03-08", :supervised, learner_id: priya_id)
   (plant, priya_id, boiler)
 }
 

@@ -38,7 +38,7 @@ test "nothing more is planned or recorded for someone who has left" with test_ta
     expect plant.sign_off(boiler, "2027-03-01", :watch) fails e and e.message.contains("has left")
     rehearsing = Server.rehearsals.add(boiler, [some(day("2027-05-05"))])
     expect plant.marta.send(rehearsing) fails e and e.message.contains("has left")
-    expect plant.add_task("Pumps", "", :once) fails e and e.message.contains("from the list")
+    expect plant.add_task("Pumps") fails e and e.message.contains("from the list")
 
     _ = invited("Bo")
     tab = plant.marta.open_tab("/tasks/{boiler}")
@@ -86,7 +86,7 @@ test "withdrawing a leaver's invitation doesn't change when they left" {
     var plant = new_plant()
     plant.marta.send(Server.people.invite("Bo", "bo@example.com", :successor))
     bo = plant.marta.send(Server.tasks.candidates())[1]
-    boiler = plant.add_task("Boiler", "", :once, successor_id: bo.id)
+    boiler = plant.add_task("Boiler", successor_id: bo.id)
     signed_in("admin").send(Server.people.set_disabled(bo.id, true))
     plant.skip_days(300)
     signed_in("admin").send(Server.people.withdraw(bo.id))

@@ -1,29 +1,16 @@
 // The date that an occasion was listed for, once it's recorded on another day.
 import test_tabs { css }
 import server/scenarios { kill, start }
-import ../share/stages { Outcome }
 import ./dates
-import ./helpers { Plant, day, new_plant }
+import ./helpers { day, tower_done_early, water_on }
 import ./main { play }
 import ./rehearsals
 
 with scenarios
 
-// Tower is quarterly from the 22nd of July, which is recorded as done today, the 1st of March.
-fn tower_done_early(outcome: Outcome = :passed) -> (Plant, Text) {
-  plant = new_plant()
-  tower = plant.add_task("Tower", "2027-07-22", :quarterly)
-  plant.marta.send(plant.recording(tower, "2027-07-22", :watch, outcome, done_on: "2027-03-01"))
-  (plant, tower)
-}
-
-fn first_dates(plant: Plant, task_id: Str, count: Int) -> List<Text> {
-  plant.progress(task_id).entries[..count].map(entry => "{entry.date} {entry.kind.name}")
-}
-
 test "entering a schedule again doesn't bring back a date that was done early" with test_tabs {
   play(() => {
-    (plant, tower) = tower_done_early()
+    (plant, tower) = tower_done_early("2027-07-22")
     kill()
     start([])
     tab = plant.marta.open_tab("/tasks/{tower}")
@@ -53,7 +40,7 @@ test "entering a schedule again doesn't bring back a date that was done early" w
 
 test "a record shows the date that it was listed for, if that was another" with test_tabs {
   play(() => {
-    var (plant, tower) = tower_done_early()
+    var (plant, tower) = tower_done_early("2027-07-22")
     plant.skip_days(235)
     plant.sign_off(tower, "2027-10-22", :supervised)
     for reader in [plant.marta, plant.sam] {
@@ -64,19 +51,17 @@ test "a record shows the date that it was listed for, if that was another" with 
 
 test "a repeat skips the date even after another go, and leaves a rehearsal that's on it" {
   play(() => {
-    (plant, tower) = tower_done_early(each(:passed, :needs_another_go))
+    (plant, tower) = tower_done_early("2027-07-22", each(:passed, :needs_another_go))
     plant.marta.send(Server.rehearsals.add(tower, [some(day("2027-07-22"))]))
     plant.marta.send(Server.dates.add(tower, day("2027-06-22"), :monthly, each(false, true)))
-    expect first_dates(plant, tower, 4)
+    expect plant.dates_and_kinds(tower)[..4]
       == ["2027-03-01 routine", "2027-06-22 routine", "2027-07-22 rehearsal", "2027-08-22 routine"]
   })
 }
 
 test "a past date that was done on another day isn't added again, but a move or another record may use it" {
   play(() => {
-    var plant = new_plant()
-    water = plant.add_task("Water", "2027-03-03", :weekly)
-    plant.skip_days(4)
+    (plant, water) = water_on(5)
     plant.marta.send(plant.recording(water, "2027-03-03", :watch, done_on: "2027-03-02"))
     expect plant.marta.send(
       Server.dates.add(water, day("2027-03-03"), :once, each(false, true))
@@ -88,7 +73,7 @@ test "a past date that was done on another day isn't added again, but a move or 
         plant.recording(water, "2027-03-10", :supervised, done_on: "2027-03-03"),
       )
     )
-    expect first_dates(plant, water, 3)
+    expect plant.dates_and_kinds(water)[..3]
       == ["2027-03-02 routine", "2027-03-03 routine", "2027-03-17 routine"]
   })
 }

@@ -82,7 +82,7 @@ test "it goes by the latest change, and a day away keeps its label" {
 test "it covers a date that's added later, and not the day that they took over" {
   play(() => {
     var plant = new_plant()
-    valves = plant.add_task("Valves", "", :once)
+    valves = plant.add_task("Valves")
     plant.skip_days(9)
     plant.reassign(valves, invited("Priya").1)
     plant.skip_days(2)

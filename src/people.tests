@@ -53,7 +53,7 @@ test "an engineer who is made a successor loses her handover, until she has the 
     boiler = plant.add_task("Boiler", "2027-03-01", :monthly)
     admin.send(Server.people.set_role(plant.marta_id, :successor))
     expect plant.sign_off(boiler, "2027-03-01", :watch) fails e and e.kind is :not_found
-    expect plant.add_task("Pumps", "", :once) fails e and e.kind is :forbidden
+    expect plant.add_task("Pumps") fails e and e.kind is :forbidden
     expect plant.marta.send(Server.tasks.candidates()) fails e and e.kind is :forbidden
     reading = Server.handovers.overview(plant.marta_id)
     expect plant.marta.send(reading) fails e and e.kind is :not_found

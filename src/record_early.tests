@@ -3,7 +3,7 @@ import test_tabs { BrowserTab, css }
 import server/scenarios
 import ./account { signed_in }
 import ./dates
-import ./helpers { Plant, day, going_away, new_plant }
+import ./helpers { Plant, day, going_away, new_plant, water_on }
 import ./main { play }
 import ./people
 import ./rehearsals
@@ -97,9 +97,7 @@ test "an early record isn't missed, for a day that's still to come, or of a late
 
 test "it's for the next stage, warns of a date that's waiting, and ends with the handover" {
   play(() => {
-    var plant = new_plant()
-    water = plant.add_task("Water", "2027-03-03", :weekly)
-    plant.skip_days(16)
+    var (plant, water) = water_on(17)
     plant.sign_off(water, "2027-03-03", :watch)
     plant.sign_off(water, "2027-03-10", :supervised)
     tab = plant.marta.open_tab("/tasks/{water}")
@@ -172,7 +170,7 @@ test "the real job is recorded early though a rehearsal comes first, and both st
     expect tab.has_text(css("dialog h2"), "Jul 19, 2027")
     expect not tab.has_text(css("dialog"), "ehearsal")
     tab.click("Save record")
-    expect plant.progress(shutdown).entries.map(it => "{it.date} {it.kind.name}") == [
+    expect plant.dates_and_kinds(shutdown) == [
       "2027-05-03 routine",
       "2027-05-20 rehearsal",
       "2027-08-11 rehearsal",

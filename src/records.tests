@@ -2,7 +2,7 @@ import tasks as concurrent
 import test_tabs { css }
 import server/scenarios { anonymous, becomes_true, kill, start, wait }
 import ./account { signed_in }
-import ./helpers { day, new_plant, retiring, undo_call }
+import ./helpers { day, new_plant, retiring, undo_call, water_on }
 import ./main { play }
 import ./people { invited }
 import ./dates
@@ -252,9 +252,7 @@ test "the screen says why past dates don't count, and offers to undo only the la
 test "she works through what's waiting to be recorded, until the task is handed over"
     with test_tabs {
   play(() => {
-    var plant = new_plant()
-    water = plant.add_task("Water", "2027-03-03", :weekly)
-    plant.skip_days(24)
+    (plant, water) = water_on(25)
     tab = plant.marta.open_tab("/")
     for waiting in [
       "Mar 3 · Sam · 3 more after this",

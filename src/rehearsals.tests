@@ -13,7 +13,7 @@ const monday = day("2027-03-01")
 test "each rehearsal makes up for exactly one missing occasion" {
   play(() => {
     plant = new_plant()
-    drill = plant.add_task("Drill", "", :once)
+    drill = plant.add_task("Drill")
     for (date, missing) in [("2027-10-29", 2), ("2027-03-01", 1), ("2027-06-01", 0)] {
       plant.marta.send(Server.rehearsals.add(drill, [some(day(date))]))
       expect plant.progress(drill).outlook.missing() == missing
@@ -78,7 +78,7 @@ test "a new rehearsal is refused on a day away, but any date can be moved there"
 test "a rehearsal that has already happened can be entered on a day away" {
   play(() => {
     plant = new_plant()
-    drill = plant.add_task("Drill", "", :once)
+    drill = plant.add_task("Drill")
     plant.sam.send(going_away(plant.sam_id, "2027-02-28", "2027-03-01"))
     expect plant.marta.send(Server.rehearsals.add(drill, [some(monday)])) fails e
       and e.message == "Sam is away on 1 March 2027."
@@ -90,7 +90,7 @@ test "a rehearsal that has already happened can be entered on a day away" {
 test "a successor or an admin can't add a rehearsal" {
   play(() => {
     plant = new_plant()
-    adding = Server.rehearsals.add(plant.add_task("Drill", "", :once), [some(monday)])
+    adding = Server.rehearsals.add(plant.add_task("Drill"), [some(monday)])
     for reader in [copy plant.sam, signed_in("admin")] {
       expect reader.send(adding) fails e and e.kind is :forbidden
     }
@@ -123,15 +123,14 @@ test "a rehearsal stays one when it's moved, and when the routine dates are repl
     plant.marta.send(Server.rehearsals.add(drill, [some(day("2027-05-05"))]))
     plant.marta.send(Server.dates.move(drill, day("2027-05-05"), day("2027-05-06")))
     plant.marta.send(Server.dates.add(drill, day("2027-06-01"), :once, true))
-    expect plant.progress(drill).entries.map(entry => "{entry.date} {entry.kind.name}")
-      == ["2027-05-06 rehearsal", "2027-06-01 routine"]
+    expect plant.dates_and_kinds(drill) == ["2027-05-06 rehearsal", "2027-06-01 routine"]
   })
 }
 
 test "a recorded rehearsal stays one when real dates are added over it" with test_tabs {
   play(() => {
     plant = new_plant()
-    drill = plant.add_task("Drill", "", :once)
+    drill = plant.add_task("Drill")
     plant.marta.send(Server.rehearsals.add(drill, [some(monday)]))
     plant.sign_off(drill, "2027-03-01", :watch, kind: :rehearsal)
     plant.marta.send(Server.dates.add(drill, monday, :weekly, each(false, true)))
@@ -147,7 +146,7 @@ test "with too few days left, she's offered those that there are, and has to kee
     with test_tabs {
   play(() => {
     var plant = new_plant()
-    drill = plant.add_task("Drill", "", :once)
+    drill = plant.add_task("Drill")
     plant.skip_days(241)
     tab = plant.marta.open_tab("/tasks/{drill}")
     tab.click("Add rehearsals")

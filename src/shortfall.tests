@@ -21,9 +21,9 @@ data Tasks { valves: Text, pumps: Text, traps: Text }
 fn late_october() -> (Plant, Tasks) {
   var plant = new_plant()
   (jonas_id, bo_id) = (invited("Jonas").1, invited("Bo").1)
-  pumps = plant.add_task("Pumps", "", :once, successor_id: jonas_id)
-  valves = plant.add_task("Valves", "", :once)
-  traps = plant.add_task("Traps", "", :once, successor_id: bo_id)
+  pumps = plant.add_task("Pumps", successor_id: jonas_id)
+  valves = plant.add_task("Valves")
+  traps = plant.add_task("Traps", successor_id: bo_id)
   signed_in("admin").send(Server.people.set_disabled(bo_id, true))
   plant.skip_days(231)
   plant.marta.send(going_away(plant.marta_id, "2027-10-25", "2027-10-27"))

@@ -14,7 +14,7 @@ test "tasks are listed with the most worrying first" {
     _ = plant.add_task("Weekly", "2027-03-03", :weekly)
     _ = plant.add_task("Yearly", "2027-06-14", :yearly)
     _ = plant.add_task("Quarterly", "2027-04-01", :quarterly)
-    _ = plant.add_task("Never", "", :once)
+    _ = plant.add_task("Never")
     _ = plant.add_task("Twice", "2027-04-29", :half_yearly)
     listed = plant.marta.send(Server.handovers.overview(plant.marta_id)).tasks
     expect listed.map(task => "{task.title}") == ["Never", "Yearly", "Twice", "Quarterly", "Weekly"]
@@ -31,11 +31,11 @@ test "tasks are listed with the most worrying first" {
 test "a task is refused if its successor or its first date makes no sense" {
   play(() => {
     plant = new_plant()
-    expect plant.add_task("Boiler", "", :once, successor_id: plant.marta_id) fails e
+    expect plant.add_task("Boiler", successor_id: plant.marta_id) fails e
       and e.message == "You can't be your own successor."
-    expect plant.add_task("Boiler", "", :once, successor_id: "nobody") fails e
+    expect plant.add_task("Boiler", successor_id: "nobody") fails e
       and e.message == "Choose a successor from the list."
-    expect plant.add_task("Boiler", "", :weekly) fails e and e.message.starts_with("Say when")
+    expect plant.add_task("Boiler", repeat: :weekly) fails e and e.message.starts_with("Say when")
     expect plant.add_task("Boiler", "2027-02-28", :weekly) fails e
       and e.message.contains("still to come")
     for far_off in ["2026-02-28", "2037-03-02", "0027-03-02"] {
@@ -132,7 +132,7 @@ test "the totals count tasks and missing occasions separately" with test_tabs {
   play(() => {
     plant = new_plant()
     _ = plant.add_task("Yearly", "2027-06-14", :yearly)
-    _ = plant.add_task("Never", "", :once)
+    _ = plant.add_task("Never")
     _ = plant.add_task("Quarterly", "2027-04-01", :quarterly)
     tab = plant.marta.open_tab("/")
     expect tab.texts(css(".stats dd")) == ["2", "5", "1", "0 of 3"]
@@ -191,7 +191,7 @@ test "a click beside a form doesn't throw away what was typed, though Escape can
 test "an edit doesn't overwrite one from another device unasked" with test_tabs {
   play(() => {
     plant = new_plant()
-    address = "/tasks/{plant.add_task("Boiler", "", :once)}"
+    address = "/tasks/{plant.add_task("Boiler")}"
     (laptop, phone) =
       (plant.marta.open_tab(address), plant.marta.open_tab(address, browser: "phone"))
     for (tab, title) in [(laptop, "Boiler one"), (phone, "Boiler two")] {

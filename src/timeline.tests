@@ -66,7 +66,7 @@ test "her days away are shaded on every row, and a successor's on their own" {
     _ = plant.marta.send(
       Server.handovers.move_last_day(Edit.of(day("2027-10-29"), day("2027-04-19")))
     )
-    _ = plant.add_task("Boiler", "", :once)
+    _ = plant.add_task("Boiler")
     _ = plant.add_task("Pumps", "2027-03-03", :once, successor_id: jonas_id)
     plant.marta.send(going_away(plant.marta_id, "2027-03-11", "2027-03-15"))
     for (first, last) in [
@@ -105,7 +105,7 @@ test "after the last day, a task that wasn't finished still shows what it lacked
 test "the timeline offers rehearsals through her last day, and none after it" {
   play(() => {
     var plant = new_plant()
-    _ = plant.add_task("Drill", "", :once)
+    _ = plant.add_task("Drill")
     (days, is_offered) = each((242, true), (243, false))
     plant.skip_days(days)
     tab = plant.marta.open_tab("/")

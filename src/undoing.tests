@@ -1,12 +1,12 @@
 // Where an undo leaves an occasion, and what she's told before she agrees to it.
 import tasks as concurrent
 import test_tabs { BrowserTab, css }
-import server/scenarios
+import server/scenarios { kill, start }
 import ../share/stages { Outcome }
 import ./account { signed_in }
 import ./agenda
 import ./dates
-import ./helpers { Plant, day, new_plant, undo_call }
+import ./helpers { Plant, day, new_plant, tower_done_early, undo_call, water_on }
 import ./main { play }
 import ./people { invited }
 import ./rehearsals
@@ -22,19 +22,11 @@ fn asking_to_undo(plant: Plant, task_id: Str, date: Str) -> BrowserTab {
 
 fn says(tab: BrowserTab, words: Str) -> Bool { tab.has_text(css("dialog"), words) }
 
-// Tower is quarterly from the 22nd of April, which is recorded as done today, the 1st of March.
-fn tower_done_early() -> (Plant, Text) {
-  plant = new_plant()
-  tower = plant.add_task("Tower", "2027-04-22", :quarterly)
-  plant.marta.send(plant.recording(tower, "2027-04-22", :watch, done_on: "2027-03-01"))
-  (plant, tower)
-}
-
 // ## Where the occasion ends up
 
 test "undoing an early record puts the occasion back, up to the day that it was listed for" {
   play(() => {
-    var (plant, tower) = tower_done_early()
+    var (plant, tower) = tower_done_early("2027-04-22")
     plant.skip_days(each(1, 52))
     tab = asking_to_undo(plant, tower, "Mar 1, 2027")
     is_told = says(tab, "The occasion goes back to Apr 22, 2027.")
@@ -46,7 +38,7 @@ test "undoing an early record puts the occasion back, up to the day that it was 
 
 test "once its listed date has passed, it stays on the day that it was done" {
   play(() => {
-    var (plant, tower) = tower_done_early()
+    var (plant, tower) = tower_done_early("2027-04-22")
     plant.skip_days(53)
     tab = asking_to_undo(plant, tower, "Mar 1, 2027")
     expect says(tab, "The occasion stays on Mar 1, 2027.")
@@ -59,7 +51,7 @@ test "once its listed date has passed, it stays on the day that it was done" {
 test "a rehearsal goes back as one, unless another date has taken its place" {
   play(() => {
     var plant = new_plant()
-    valves = plant.add_task("Valves", "", :once)
+    valves = plant.add_task("Valves")
     plant.marta.send(Server.rehearsals.add(valves, [some(day("2027-05-20"))]))
     plant.skip_days(4)
     plant.marta.send(
@@ -67,8 +59,7 @@ test "a rehearsal goes back as one, unless another date has taken its place" {
     )
     if each(false, true) {
       plant.marta.send(undo_call(plant.marta, valves, "2027-03-05"))
-      expect plant.progress(valves).entries.map(it => "{it.date} {it.kind.name}")
-        == ["2027-05-20 rehearsal"]
+      expect plant.dates_and_kinds(valves) == ["2027-05-20 rehearsal"]
       return
     }
 
@@ -77,24 +68,29 @@ test "a rehearsal goes back as one, unless another date has taken its place" {
     tab = asking_to_undo(plant, valves, "Mar 5, 2027")
     expect says(tab, "The occasion stays on Mar 5, 2027.")
     tab.click("Undo record")
-    expect plant.progress(valves).entries.map(it => "{it.date} {it.kind.name}")
-      == ["2027-03-05 rehearsal", "2027-05-20 routine"]
+    expect plant.dates_and_kinds(valves) == ["2027-03-05 rehearsal", "2027-05-20 routine"]
     expect tab.is_visible("Record Mar 5, 2027") and plant.progress(valves).outlook == :short(1)
   })
 }
 
 test "a late record stays on its day, and its listed date can then be added" {
   play(() => {
-    var plant = new_plant()
-    water = plant.add_task("Water", "2027-03-03", :weekly)
-    plant.skip_days(4)
+    (plant, water) = water_on(5)
     plant.marta.send(plant.recording(water, "2027-03-03", :watch, done_on: "2027-03-04"))
+    if each(false, true) {
+      kill()
+      start([])
+    }
+
     adding = Server.dates.add(water, day("2027-03-03"), :once, false)
     expect plant.marta.send(adding) fails e and e.message.contains("was done on 4 March 2027")
     tab = asking_to_undo(plant, water, "Mar 4, 2027")
     tab.click("Undo record")
     expect tab.texts(css("td .day"))[..2] == ["Thu, Mar 4, 2027", "Wed, Mar 10, 2027"]
+    tab.visit("/")
+    expect tab.texts(css(".due a, .due small")) == ["Water", "Mar 4 · Sam"]
 
+    tab.visit("/tasks/{water}")
     tab.click("Edit")
     tab.type("Task", "Boiler water")
     tab.click("Save")
@@ -106,7 +102,7 @@ test "a late record stays on its day, and its listed date can then be added" {
 
 test "an earlier successor's occasion goes back too, and the new successor can use it" {
   play(() => {
-    var (plant, tower) = tower_done_early()
+    var (plant, tower) = tower_done_early("2027-04-22")
     plant.skip_days(1)
     (priya, priya_id) = invited("Priya")
     plant.reassign(tower, priya_id)
@@ -134,7 +130,7 @@ test "it goes back even if the clock has since been put back, and that date coul
 
 test "a dialog that's behind doesn't leave the occasion somewhere that it didn't say" {
   play(() => {
-    (plant, tower) = tower_done_early()
+    (plant, tower) = tower_done_early("2027-04-22")
     tab = asking_to_undo(plant, tower, "Mar 1, 2027")
     plant.marta.send(Server.rehearsals.add(tower, [some(day("2027-04-22"))]))
     tab.click("Undo record")
@@ -149,7 +145,7 @@ test "a dialog that's behind doesn't leave the occasion somewhere that it didn't
 
 test "an undo that races a rehearsal for its listed date loses neither occasion" {
   play(() => {
-    (plant, tower) = tower_done_early()
+    (plant, tower) = tower_done_early("2027-04-22")
     date_count = plant.progress(tower).entries.size
     racing = [
       undo_call(plant.marta, tower, "2027-03-01"),
@@ -173,18 +169,10 @@ fn refuses(tab: BrowserTab, words: Str) -> Bool {
   says(tab, "You can't record it for Sam again{words}.") and not says(tab, "You can then")
 }
 
-// Water is weekly from the 3rd of March, when Sam watched it.
-fn water_on(day_of_march: Int) -> (Plant, Text) {
-  var plant = new_plant()
-  water = plant.add_task("Water", "2027-03-03", :weekly)
-  plant.skip_days(day_of_march - 1)
-  plant.sign_off(water, "2027-03-03", :watch)
-  (plant, water)
-}
-
 test "she isn't promised a new record behind a later attempt, but is for that attempt" {
   play(() => {
     (plant, water) = water_on(18)
+    plant.sign_off(water, "2027-03-03", :watch)
     tab = plant.marta.open_tab("/tasks/{water}")
     tab.click("Record Mar 10, 2027")
     tab.click(
@@ -222,6 +210,7 @@ test "she isn't promised a new record behind a later attempt, but is for that at
 test "nor for an earlier successor or one who has left, whose record she can still undo" {
   play(() => {
     (plant, water) = water_on(5)
+    plant.sign_off(water, "2027-03-03", :watch)
     reason = if each(true, false) {
       plant.reassign(water, invited("Priya").1)
       "the task has gone to someone else"
@@ -240,6 +229,7 @@ test "nor for an earlier successor or one who has left, whose record she can sti
 test "nor for an occasion that was missed after the day that the task was handed over" {
   play(() => {
     (plant, water) = water_on(25)
+    plant.sign_off(water, "2027-03-03", :watch)
     plant.marta.send(plant.recording(water, "2027-03-24", :supervised, :missed))
     plant.sign_off(water, "2027-03-10", :supervised)
     plant.sign_off(water, "2027-03-17", :alone)
@@ -252,7 +242,7 @@ test "nor for an occasion that was missed after the day that the task was handed
 
 test "an occasion that goes back can be recorded early again, if it's the next of its kind" {
   play(() => {
-    (plant, tower) = tower_done_early()
+    (plant, tower) = tower_done_early("2027-04-22")
     plant.marta.send(Server.rehearsals.add(tower, [some(day("2027-04-01"))]))
     tab = asking_to_undo(plant, tower, "Mar 1, 2027")
     expect says(tab, promise)
@@ -306,6 +296,7 @@ test "one that goes back to today can't be recorded once her last day has passed
 test "a promise that's broken while the dialog is open stops the undo" {
   play(() => {
     (plant, water) = water_on(18)
+    plant.sign_off(water, "2027-03-03", :watch)
     plant.marta.send(plant.recording(water, "2027-03-10", :supervised, :needs_another_go))
     tab = asking_to_undo(plant, water, "Mar 10, 2027")
     expect says(tab, promise)
