@@ -16,7 +16,6 @@
 .sign-in-again[open] { display: grid; gap: 1rem }
 .sign-in-again > .row { order: -1 }
 .sign-in-again::backdrop { background: var(--background) }
-fieldset[name=code] { display: contents }
 .pair { display: grid; grid-template-columns: repeat(auto-fit, minmax(11rem, 1fr)); gap: 1rem; align-items: start }
 .know-how { white-space: pre-wrap; overflow-wrap: anywhere; max-width: 70ch }
 a.title { color: inherit; font-weight: 600; text-decoration: none }

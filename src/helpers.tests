@@ -1,4 +1,7 @@
 // What the tests share. A scene starts on Monday 2027-03-01.
+//
+// `Server.FILE.NAME(…)` makes the call that the page would. A client's `send` sends it and returns
+// the result, or fails as it would on the page. `post_call` returns the whole reply.
 import calls { Edit, ExportCall, Seen }
 import time { Date }
 import server/scenarios { TestClient }
