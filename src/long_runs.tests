@@ -16,10 +16,11 @@ import ./main { play }
 import ./model { Absence, Change, Job, Mark, Model, Person, Refusal, TaskChange, engineers, plus }
 import ./people { invited }
 import ./progress { Progress }
+import ./reached { Call, Event, Reached }
 import ./records { Attempt }
-import ./undoing { AfterUndo, Again, ShownRecord }
+import ./undoing { AfterUndo, Again, Obstacle, ShownRecord }
 import ./rehearsals
-import ./tasks { Details, Removal }
+import ./tasks { Details, Removal, TaskPage }
 
 with scenarios
 
@@ -33,18 +34,12 @@ test "a long run reaches each outlook, and has each call both accepted and refus
   set_time_limit(5m)
   play(() => {
     reached = live_through(1, steps: 600)
-    for outlook in ["handed_over", "on_track", "short", "vacant"] { expect reached.has(outlook) }
-    expect reached.has("away") and reached.has("put back") and reached.has("successor_left")
-    expect reached.has("before_takeover")
-    expect reached.has("recorded on another day") and reached.has("recorded early")
-    expect reached.has("entered a date that's used up") and reached.has("two early dates")
-    for call in [
-      "set_left", "set_demoted", "move_last_day", "add_task", "record", "undo", "add_date",
-      "add_rehearsals", "move_date", "remove_date", "reassign", "remove", "add_absence",
-      "remove_absence",
-    ] {
-      expect reached.has("{call} accepted") and reached.has("{call} refused")
+    for event in Event.all { expect reached.events.has(event) }
+    for call in Call.all {
+      expect reached.accepted.has(call) and reached.refused.has(call)
     }
+
+    expect reached.told_by_undo.has(:refused(:successor_left))
   })
 }
 
@@ -57,25 +52,23 @@ test "the server agrees with the model about one busy task" (seed: u32) {
 
 test "busy tasks reach the rarer things that Undo can say" {
   set_time_limit(5m)
-  var reached = Set<Text>()
+  var told = List<Again>()
   for seed in 0..6 {
     play(() => {
-      for name in work_on_one_task(seed, steps: 100) { reached.add(name) }
+      told += work_on_one_task(seed, steps: 100).told_by_undo.keys()
     })
   }
 
-  for told in [
-    "possible", "on_another_day", "other_successor", "later_sign_off", "later_attempt", "not_next",
-    "no_free_day",
-  ] {
-    expect reached.has(told)
-  }
+  expect told.has(:possible) and told.has(:on_another_day)
+  obstacles: [Obstacle] = [
+    :other_successor, :later_sign_off, :later_attempt, :not_next, :no_free_day,
+  ]
+  for obstacle in obstacles { expect told.has(:refused(obstacle)) }
 }
 
-data Run { model: Model, clients: Map<Person, TestClient>, reached: Set<Text> = Set() }
+data Run { model: Model, clients: Map<Person, TestClient>, reached: Reached = Reached {} }
 
-// Returns the names of the outlooks and the answers that came up.
-fn live_through(seed: Int, steps: Int) -> Set<Text> {
+fn live_through(seed: Int, steps: Int) -> Reached {
   var run = new_run(), rng = random.new(seed)
   for step in 0..steps {
     match rng.below(100) {
@@ -100,7 +93,7 @@ fn live_through(seed: Int, steps: Int) -> Set<Text> {
   run.reached
 }
 
-fn work_on_one_task(seed: Int, steps: Int) -> Set<Text> {
+fn work_on_one_task(seed: Int, steps: Int) -> Reached {
   var run = new_run(), rng = random.new(seed)
   run.make(:marta, :add_task(:sam, none))
   run.make(:marta, :edit_task(0, :add_date(day("2027-03-03"), true, false)))
@@ -254,47 +247,10 @@ fn Run.make(edit self, actor: Person, change: Change) {
 
   { @model = @model.after(actor, change, new_id) } catch why { expected = why }
   expect refusal == expected
-  @reached.add("{name_of(change)} {if refusal is none { "accepted" } else { "refused" }}")
-  if refusal is none and change is :edit_task(index, :record(listed, _, _)) {
-    job = @model.jobs[index]
-    is_early = listed > @model.today(job.engineer)
-    if not job.dates.has(listed) {
-      @reached.add(if is_early { "recorded early" } else { "recorded on another day" })
-    }
-  }
-
-  if refusal is none
-      and change is :edit_task(index, :undo(date))
-      and not @model.jobs[index].dates.has(date) {
-    @reached.add("put back")
-  }
-
-  if change is :edit_task(index, :add_date(first, _, _))
-      and refusal is none | some(:invalid)
-      and @model.jobs[index].used_up().has(first) {
-    @reached.add("entered a date that's used up")
-  }
-
+  @reached.note_call(change, refusal, @model)
   if change is :set_left(person, false) and refusal is none {
     @clients[person] = signed_in(person.label)
   }
-}
-
-table name_of(change: Change) -> Str {
-  :set_left(_, _)                   => "set_left"
-  :set_demoted(_, _)                => "set_demoted"
-  :add_absence(_)                   => "add_absence"
-  :remove_absence(_)                => "remove_absence"
-  :move_last_day(_)                 => "move_last_day"
-  :add_task(_, _)                   => "add_task"
-  :edit_task(_, :record(_, _, _))   => "record"
-  :edit_task(_, :undo(_))           => "undo"
-  :edit_task(_, :add_date(_, _, _)) => "add_date"
-  :edit_task(_, :add_rehearsals(_)) => "add_rehearsals"
-  :edit_task(_, :move_date(_, _))   => "move_date"
-  :edit_task(_, :remove_date(_))    => "remove_date"
-  :edit_task(_, :reassign(_))       => "reassign"
-  :edit_task(_, :remove)            => "remove"
 }
 
 fn Run.details(self, successor: Person) -> Details {
@@ -369,43 +325,31 @@ fn Run.compare_views(edit self, viewer: Person) {
   }
 
   for job in @model.jobs {
-    reading = Server.tasks.one(job.id)
-    if @model.may_see(viewer, job) {
-      page = client.send(reading)
-      expect page.progress == @model.progress(viewer, job)
-      expect page.can_sign_off != @model.has_gone(job.engineer)
-      expect page.early_dates == if viewer == job.engineer { @model.early_dates(job) } else { [] }
-      if viewer == job.engineer {
-        for again in compare_undoing(@model, client, job) {
-          @reached.add(match again {
-            :possible => "possible"
-            :on_another_day => "on_another_day"
-            :refused(why) => why.name
-          })
-        }
-      }
-
-      if page.early_dates.size == 2 { @reached.add("two early dates") }
-      if page.progress.entries.any(it => it.standing is :away(_)) { @reached.add("away") }
-      if page.progress.entries.any(it => it.standing is :before_takeover(_)) {
-        @reached.add("before_takeover")
-      }
-
-      @reached.add(match page.progress.outlook {
-        :handed_over(_) => "handed_over"
-        :on_track(_, _) => "on_track"
-        :short(_) => "short"
-        :vacant(_) => "vacant"
-      })
-    } else {
-      expect client.send(reading) fails e and e.kind is :not_found
-    }
+    page = compare_task(@model, client, viewer, job) else continue
+    told = if viewer == job.engineer { compare_undoing(@model, client, job) } else { [] }
+    @reached.note_page(page)
+    @reached.note_undos(told)
   }
 
   for engineer in engineers { compare_timeline(@model, client, viewer, engineer) }
   compare_agenda(@model, client, viewer)
   compare_days_away(@model, client, viewer)
   if viewer is :admin { compare_totals(@model, client) }
+}
+
+// Returns the task's screen, or none if it's hidden from this viewer.
+fn compare_task(model: Model, client: TestClient, viewer: Person, job: Job) -> TaskPage? {
+  reading = Server.tasks.one(job.id)
+  if not model.may_see(viewer, job) {
+    expect client.send(reading) fails e and e.kind is :not_found
+    return none
+  }
+
+  page = client.send(reading)
+  expect page.progress == model.progress(viewer, job)
+  expect page.can_sign_off != model.has_gone(job.engineer)
+  expect page.early_dates == if viewer == job.engineer { model.early_dates(job) } else { [] }
+  page
 }
 
 // Returns what she'd be told of each record that she can undo.
