@@ -1,4 +1,6 @@
 // The stages that a successor goes through, and what can be recorded about an attempt at one.
+import bytes { Bytes }
+import json { Json }
 
 pub table Stage | label: Str         | past: Str {
   watch         | "Watch"            | "Watched"
@@ -12,7 +14,11 @@ claim Stage.all.size == stage_count
 
 pub type Outcome = passed | needs_another_go | missed
 
-// A routine occasion is the task coming around. A rehearsal is arranged just for the handover.
-pub type Kind = routine | rehearsal
+// A real occasion is the task coming around. A rehearsal is arranged just for the handover.
+pub type Kind = real | rehearsal
+
+// Saved rows and open tabs still use the name that a real occasion had before.
+pub Kind is Bytes { real as "routine" }
+pub Kind is Json { real as "routine" }
 
 pub type Remark = Text where it.char_count() <= 1_000, "Keep the remark to 1,000 characters."

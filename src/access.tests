@@ -15,8 +15,7 @@ import ./tasks { Details }
 import ./handovers
 
 // This fails if a user can see or change what's another's, or use what's only for staff. It finds
-// each export by itself, so keep it when you replace the example. If the app is meant to share
-// something, list that here.
+// each export by itself. What the app is meant to share is listed here.
 test "each route keeps users apart" with scenarios {
   set_time_limit(5m)
   access_test.run(play, set_up_users, [
@@ -29,9 +28,9 @@ test "each route keeps users apart" with scenarios {
 }
 
 // The test above lets a `:shared` route send anything. This one plays a scene twice, changing only
-// a secret, and fails if any route then sends an outsider something different. Copy it for each
-// thing that your app hides, such as a private title or a bid.
-test "only staff can tell what a member's email address is" with scenarios {
+// a secret, and fails if any route then sends an outsider something different. Each thing that
+// the app hides has a test like it.
+test "only staff can tell what someone's email address is" with scenarios {
   set_time_limit(5m)
   two_worlds.run(play, worlds => {
     (admin, (bo, _)) = (signed_in("admin"), invited("bo"))
@@ -52,8 +51,7 @@ test "a successor can't tell what's written about a colleague, even on a task th
     (bo, bo_id) = invited("Bo")
     task_id = plant.add_task("Boiler", "2027-03-01", :yearly)
     date = day("2027-03-01")
-    seen =
-      Seen.of(Attempt { task_id, date, kind: :routine, learner_id: plant.sam_id, stage: :watch })
+    seen = Seen.of(Attempt { task_id, date, kind: :real, learner_id: plant.sam_id, stage: :watch })
     _ = worlds.secretly_either(
       owner: plant.marta,
       outsiders: [bo, retiring("Olga").0, anonymous()],
@@ -97,7 +95,7 @@ test "a successor can't tell that a colleague has a task in the same handover" w
     try_recording(outsiders, Attempt {
       task_id,
       date,
-      kind: :routine,
+      kind: :real,
       learner_id: details.successor_id,
       stage: :watch,
     })
@@ -149,7 +147,7 @@ fn hides_days_away(are_martas: Bool) {
     try_recording(outsiders, Attempt {
       task_id,
       date,
-      kind: :routine,
+      kind: :real,
       learner_id: plant.sam_id,
       stage: :watch,
     })
@@ -197,7 +195,7 @@ fn teach(engineer: TestClient, learner_id: Str, name: Str) {
   details = Details { title: "Boiler of {name}", successor_id: learner_id, know_how: "Ask {name}" }
   task_id = engineer.send(Server.tasks.add(details, day("2027-03-01"), :monthly))
   seen =
-    Seen.of(Attempt { task_id, date: day("2027-03-01"), kind: :routine, learner_id, stage: :watch })
+    Seen.of(Attempt { task_id, date: day("2027-03-01"), kind: :real, learner_id, stage: :watch })
   engineer.send(Server.records.record(seen, :passed, "Seen by {name}", day("2027-03-01")))
   engineer.send(undo_call(engineer, task_id, "2027-03-01"))
   engineer.send(Server.records.record(seen, :passed, "Seen by {name}", day("2027-03-01")))

@@ -1,4 +1,5 @@
 // What a successor has coming, from every engineer that they're taking over from.
+import json { Json }
 import time { Date }
 import server/backend { Now, Request, User }
 import server/members { Members }
@@ -15,10 +16,13 @@ pub data Appointment {
   title: Text,
   engineer: Text,
   date: Date,
-  days_away: Int,
+  days_until: Int,
   kind: Kind,
   standing: Standing,
 }
+
+// Open tabs still use the name that this field had before.
+pub Appointment is Json { days_until as "days_away" }
 
 pub data Agenda { appointments: List<Appointment> = [], handovers: List<Overview> = [] }
 
@@ -75,7 +79,7 @@ spec fn is_own_part(
 
 // Nobody is called to a lesson that can't be signed off, or to a rehearsal that isn't a lesson.
 spec fn is_worth_keeping(listed: Appointment, db: State, accounts: Members) -> Bool {
-  if listed.standing is not :planned(_) { return listed.kind is :routine }
+  if listed.standing is not :planned(_) { return listed.kind is :real }
   db.tasks.row(listed.task_id) is some(stored) and is_in_post(accounts, stored.owner)
 }
 
@@ -85,7 +89,7 @@ fn next_entries(task: Progress, today: Date) -> List<Entry> {
   planned = task.entries.filter(entry => entry.standing is :planned(_))
   if not planned.is_empty() { return planned }
   on_their_own = task.entries.first_where(entry => {
-    entry.kind is :routine
+    entry.kind is :real
       and entry.date >= today
       and entry.standing is :successors_own | :too_late | :unattended | :away(_)
   })
@@ -99,7 +103,7 @@ fn appointment(overview: Overview, task: Progress, entry: Entry) -> Appointment 
     title: task.title,
     engineer: overview.engineer,
     date: entry.date,
-    days_away: entry.date.day_number() - overview.today.day_number(),
+    days_until: entry.date.day_number() - overview.today.day_number(),
     kind: entry.kind,
     standing: entry.standing,
   }

@@ -7,7 +7,7 @@ import ./schedule
 import ./state { State }
 import ./task_rules { saved_occasion }
 
-// `replaces` first clears the routine dates that are still to come, as when a monthly task becomes
+// `replaces` first clears the real dates that are still to come, as when a monthly task becomes
 // a quarterly one.
 export mutation add(
   user: User,
@@ -29,8 +29,8 @@ export mutation add(
   var task = access.own_task(db, user, task_id)
   handover = access.own_handover(db, user)
   today = handover.today(tx.now)
-  if replaces { schedule.clear_routine(edit task.logbook, today) }
-  schedule.add_routine(edit task.logbook, first, repeat, today, handover.last_day)
+  if replaces { schedule.clear_real_dates(edit task.logbook, today) }
+  schedule.add_real_dates(edit task.logbook, first, repeat, today, handover.last_day)
   access.save_own_task(edit db, user, task_id, task)
 }
 

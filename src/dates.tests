@@ -52,7 +52,7 @@ test "a date that's listed on a rehearsal's day isn't lost" {
     plant.marta.send(Server.rehearsals.add(valves, [some(autumn)]))
     (first, repeat) = each((day("2027-04-05"), Repeat.half_yearly), (autumn, Repeat.once))
     plant.marta.send(Server.dates.add(valves, first, repeat, false))
-    expect plant.dates_and_kinds(valves)[..2] == ["2027-04-05 routine", "2027-10-05 routine"]
+    expect plant.dates_and_kinds(valves)[..2] == ["2027-04-05 real", "2027-10-05 real"]
   })
 }
 

@@ -14,7 +14,7 @@ const time_left = TimeLeft { today, last_day, away: nobody_away }
 
 fn logbook_with(dates: [Str]) -> Logbook {
   var logbook = Logbook {}
-  for date in dates { logbook.add(day(date), :routine) }
+  for date in dates { logbook.add(day(date), :real) }
   logbook
 }
 
@@ -72,7 +72,7 @@ test "the outlook is what happens if every occasion goes well" (
 ) {
   var logbook = Logbook {}
   for (offset, outcome) in dates {
-    logbook.add(from_today(offset), :routine)
+    logbook.add(from_today(offset), :real)
     if offset <= 0 and outcome is some(recorded) {
       logbook.record("sam", from_today(offset), recorded, "") catch _ {}
     }

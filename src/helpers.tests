@@ -87,7 +87,7 @@ pub fn Plant.recording(
   stage: Stage,
   outcome: Outcome = :passed,
   done_on: Str? = none,
-  kind: Kind = :routine,
+  kind: Kind = :real,
   learner_id: Str? = none,
 ) -> ExportCall<()> {
   attempt = Attempt { task_id, date: day(date), kind, learner_id: learner_id else @sam_id, stage }
@@ -99,7 +99,7 @@ pub fn Plant.sign_off(
   task_id: Str,
   date: Str,
   stage: Stage,
-  kind: Kind = :routine,
+  kind: Kind = :real,
   learner_id: Str? = none,
 ) {
   @marta.send(@recording(task_id, date, stage, kind: kind, learner_id: learner_id))

@@ -55,7 +55,7 @@ test "a repeat skips the date even after another go, and leaves a rehearsal that
     plant.marta.send(Server.rehearsals.add(tower, [some(day("2027-07-22"))]))
     plant.marta.send(Server.dates.add(tower, day("2027-06-22"), :monthly, each(false, true)))
     expect plant.dates_and_kinds(tower)[..4]
-      == ["2027-03-01 routine", "2027-06-22 routine", "2027-07-22 rehearsal", "2027-08-22 routine"]
+      == ["2027-03-01 real", "2027-06-22 real", "2027-07-22 rehearsal", "2027-08-22 real"]
   })
 }
 
@@ -74,6 +74,6 @@ test "a past date that was done on another day isn't added again, but a move or 
       )
     )
     expect plant.dates_and_kinds(water)[..3]
-      == ["2027-03-02 routine", "2027-03-03 routine", "2027-03-17 routine"]
+      == ["2027-03-02 real", "2027-03-03 real", "2027-03-17 real"]
   })
 }

@@ -52,14 +52,13 @@ pub spec fn Logbook.kind_on(self, date: Date) -> Kind? { @occasions.get(date)?.k
 
 // Whether the task is down to come around on this date, unless that day is already on record.
 pub spec fn Logbook.comes_around(self, date: Date) -> Bool {
-  @occasions.get(date) is some(occasion)
-    and (occasion.kind is :routine or occasion.record is not none)
+  @occasions.get(date) is some(occasion) and (occasion.kind is :real or occasion.record is not none)
 }
 
 // Whether a real occasion that was listed for this date stands recorded on another day.
 pub spec fn Logbook.is_used_up(self, date: Date) -> Bool {
   any day: Date {
-    @kind_on(day) == Kind.routine and @occasions.get(day)?.record?.listed_for == date
+    @kind_on(day) == Kind.real and @occasions.get(day)?.record?.listed_for == date
   }
 }
 
@@ -209,7 +208,7 @@ pub fn Logbook.done_instead_on(self, listed: Date) -> Date? {
   claim if result is some(day) { @record_on(day)?.listed_for == listed }
 
   @occasions
-    .filter((_, occasion) => occasion.kind is :routine and occasion.record?.listed_for == listed)
+    .filter((_, occasion) => occasion.kind is :real and occasion.record?.listed_for == listed)
     .keys()
     .min()
 }
@@ -264,15 +263,15 @@ pub spec fn Logbook.has_records_of(self, earlier: Logbook) -> Bool {
     and (@is_in_order() or not earlier.is_in_order())
 }
 
-// A day has one occasion, so a routine one takes the place of a rehearsal that isn't recorded.
+// A day has one occasion, so a real one takes the place of a rehearsal that isn't recorded.
 pub fn Logbook.has_room(self, date: Date, kind: Kind) -> Bool {
   occasion = @occasions.get(date) else return true
-  kind is :routine and occasion == Occasion { kind: :rehearsal }
+  kind is :real and occasion == Occasion { kind: :rehearsal }
 }
 
 pub fn Logbook.add(edit self, date: Date, kind: Kind) {
   claim @occasions.has(date) and @has_records_of(old self)
-  claim if kind is :routine { @comes_around(date) }
+  claim if kind is :real { @comes_around(date) }
   claim every other: Date {
     other == date or @occasions.get(other) == (old @occasions).get(other)
   }
@@ -282,7 +281,7 @@ pub fn Logbook.add(edit self, date: Date, kind: Kind) {
 
 pub fn Logbook.add_all(edit self, dates: [Date], kind: Kind) {
   claim @has_records_of(old self)
-  claim if kind is :routine {
+  claim if kind is :real {
     every date in dates { @comes_around(date) }
   }
 
@@ -296,7 +295,7 @@ pub fn Logbook.add_all(edit self, dates: [Date], kind: Kind) {
       dates.has(other) or @occasions.get(other) == (old @occasions).get(other)
     }
 
-    invariant if kind is :routine {
+    invariant if kind is :real {
       every added in dates[..at] { @comes_around(added) }
     }
 

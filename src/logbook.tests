@@ -3,7 +3,7 @@ import ./helpers { day }
 // Returns a logbook with an occasion on each of the first five days of March.
 fn first_of_march() -> Logbook {
   var logbook = Logbook {}
-  for number in [3, 1, 5, 2, 4] { logbook.add(march(number), :routine) }
+  for number in [3, 1, 5, 2, 4] { logbook.add(march(number), :real) }
   logbook
 }
 

@@ -286,7 +286,7 @@ fn Run.send_for(self, client: TestClient, job: Job, change: TaskChange) {
   task_id = job.id
   match change {
     :record(date, done_on, Mark { learner, stage, outcome, remark, .. }) => {
-      kind = job.dates.get(date) else :routine
+      kind = job.dates.get(date) else :real
       attempt = Attempt { task_id, date, kind, learner_id: @model.ids[learner], stage }
       client.send(Server.records.record(Seen.of(attempt), outcome, remark, done_on))
     }
@@ -418,7 +418,7 @@ fn compare_agenda(model: Model, client: TestClient, viewer: Person) {
     coming = model.progress(viewer, job).entries
       .filter(it => it.date >= today and not job.marks.has(it.date))
     lessons = coming.filter(entry => entry.standing is :planned(_))
-    real = coming.filter(entry => entry.kind is :routine)
+    real = coming.filter(entry => entry.kind is :real)
     for entry in if lessons.is_empty() { real[..min(1, real.size)] } else { lessons[..] } {
       expected.push((entry.date, job.id, today.through(entry.date).size - 1))
     }
@@ -426,7 +426,7 @@ fn compare_agenda(model: Model, client: TestClient, viewer: Person) {
 
   mine = client.send(Server.agenda.mine())
   expect mine.appointments.map(it => it.date) == expected.sorted().map(it => it.0)
-  expect mine.appointments.map(it => (it.date, copy it.task_id, it.days_away)).sorted()
+  expect mine.appointments.map(it => (it.date, copy it.task_id, it.days_until)).sorted()
     == expected.sorted()
   expect by_id(mine.handovers.flat_map(it => copy it.tasks)) == timeline_of(model, viewer, jobs)
 }

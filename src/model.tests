@@ -91,7 +91,7 @@ fn Job.fails_after(self, learner: Person, date: Date) -> Bool {
 
 // The dates that its real occasions were listed for, before they were recorded on other days.
 pub fn Job.used_up(self) -> List<Date> {
-  @marks.keys().filter(day => @dates[day] is :routine).filter_map(day => @marks[day].listed_for)
+  @marks.keys().filter(day => @dates[day] is :real).filter_map(day => @marks[day].listed_for)
 }
 
 fn Model.rank(self, person: Person) -> Int {
@@ -155,7 +155,7 @@ pub fn Model.after(self, actor: Person, change: Change, new_id: Str) -> Model {
       if not @is_retiring(actor) { fail Refusal.forbidden }
       check(successor != actor and not @left_on.has(successor))
       var job = Job { id: new_id, engineer: actor, successor }
-      if first is some(date) { job.dates[date] = :routine }
+      if first is some(date) { job.dates[date] = :real }
       next.jobs.push(job)
     }
     :edit_task(index, task_change) => {
@@ -205,10 +205,10 @@ fn Model.change_job(self, edit job: Job, change: TaskChange) {
       end = if is_weekly { last_day.plus_months(12) else panic("too far off") } else { first }
       listed = first.through(end).filter(it => it.weekday() == first.weekday())
       added = listed
-        .filter(it => job.dates.get(it) != Kind.routine and not job.marks.has(it))
+        .filter(it => job.dates.get(it) != Kind.real and not job.marks.has(it))
         .filter(it => not job.used_up().has(it))
       check(not added.is_empty())
-      for date in added { job.dates[date] = :routine }
+      for date in added { job.dates[date] = :real }
     }
     :add_rehearsals(dates) => for date in dates {
       check(not job.dates.has(date) and @could_count(job, date) and is_within_a_year(date, today))

@@ -170,12 +170,8 @@ test "the real job is recorded early though a rehearsal comes first, and both st
     expect tab.has_text(css("dialog h2"), "Jul 19, 2027")
     expect not tab.has_text(css("dialog"), "ehearsal")
     tab.click("Save record")
-    expect plant.dates_and_kinds(shutdown) == [
-      "2027-05-03 routine",
-      "2027-05-20 rehearsal",
-      "2027-08-11 rehearsal",
-      "2028-07-19 routine",
-    ]
+    expect plant.dates_and_kinds(shutdown)
+      == ["2027-05-03 real", "2027-05-20 rehearsal", "2027-08-11 rehearsal", "2028-07-19 real"]
     expect tab.texts(css(".verdict strong")) == ["Hands over Aug 11, 2027"]
   })
 }

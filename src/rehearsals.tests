@@ -116,14 +116,14 @@ test "an engineer closes a yearly task's gap with the suggested rehearsals" with
   })
 }
 
-test "a rehearsal stays one when it's moved, and when the routine dates are replaced" {
+test "a rehearsal stays one when it's moved, and when the real dates are replaced" {
   play(() => {
     plant = new_plant()
     drill = plant.add_task("Drill", "2027-04-01", :once)
     plant.marta.send(Server.rehearsals.add(drill, [some(day("2027-05-05"))]))
     plant.marta.send(Server.dates.move(drill, day("2027-05-05"), day("2027-05-06")))
     plant.marta.send(Server.dates.add(drill, day("2027-06-01"), :once, true))
-    expect plant.dates_and_kinds(drill) == ["2027-05-06 rehearsal", "2027-06-01 routine"]
+    expect plant.dates_and_kinds(drill) == ["2027-05-06 rehearsal", "2027-06-01 real"]
   })
 }
 

@@ -11,7 +11,7 @@ const most_occasions = 600
 
 // Repeats go on for a year after the last day. The successor then knows what's coming, and the
 // forecast stays right if the engineer stays a little longer.
-pub fn add_routine(
+pub fn add_real_dates(
   edit logbook: Logbook,
   first: Date,
   repeat: Repeat,
@@ -45,11 +45,11 @@ pub fn add_routine(
   }
 
   dates = asked_for.filter(date => logbook.done_instead_on(date) is none)
-  if not dates.any(date => logbook.has_room(date, :routine)) {
+  if not dates.any(date => logbook.has_room(date, :real)) {
     fail calls.invalid("That's already in the plan.", field: "first")
   }
 
-  logbook.add_all(dates, :routine)
+  logbook.add_all(dates, :real)
   check_size(logbook)
 }
 
@@ -93,12 +93,12 @@ pub fn add_rehearsals(edit logbook: Logbook, learner_id: Str, dates: [Date], tim
   }
 }
 
-// Removes the unrecorded routine dates from today on.
-pub fn clear_routine(edit logbook: Logbook, today: Date) {
+// Removes the unrecorded real dates from today on.
+pub fn clear_real_dates(edit logbook: Logbook, today: Date) {
   claim logbook.has_records_of(old logbook)
   claim every kept, occasion in logbook.occasions { (old logbook).occasions.get(kept) == occasion }
 
-  unrecorded = Occasion { kind: :routine }
+  unrecorded = Occasion { kind: :real }
   for date in logbook.dates() {
     invariant logbook.has_records_of(old logbook)
     invariant every kept, occasion in logbook.occasions {

@@ -94,10 +94,14 @@ pub State is saved_state.Stored {
   keeps_jobs = true
   staff_role = Role.engineer.rank()  // The lowest rank for an export that takes `Staff`.
 
-  // This runs after every change, whichever mutation, job or sign-up made it. If a rule is broken,
+  // This runs after every change, whichever mutation or job made it. If a rule is broken,
   // nothing is saved.
   fn rules(before: State, after: State, edit tx: saved_state.Tx) {
     State { names, leavers, handovers, inviters, tasks, days_away } = after
+
+    // ## People
+    // The two that use `guard_rule` are only checked here. Each that uses `keeps_rule`, in this
+    // section and the rest, is also proved for every mutation, including any that's added later.
 
     only_own_name = names.all_changes(before.names, (member_id, _, _) => member_id == tx.user_id)
     tx.guard_rule(
@@ -112,7 +116,6 @@ pub State is saved_state.Stored {
       only_invitees_go or tx.role >= Role.admin.rank(),
     )
 
-    // The rest are also proved for every mutation, including any that's added later.
     staff_mark_leavers = tx.keeps_rule(
       "only staff can say that someone has left",
       tx.role >= Role.engineer.rank() or leavers.all_changes(before.leavers, (_, _, _) => false),
@@ -153,6 +156,8 @@ pub State is saved_state.Stored {
     )
     proved require left_once
 
+    // ## Days away
+
     own_days = tx.keeps_rule(
       "only the person or an admin changes someone's days away",
       tx.role >= Role.admin.rank()
@@ -166,6 +171,8 @@ pub State is saved_state.Stored {
         or tasks.all_changes(before.tasks, (_, _, _) => false),
     )
     proved require tasks_untouched
+
+    // ## Who changes a handover
 
     own_handover = tx.keeps_rule(
       "only its engineer can change a handover",
@@ -195,6 +202,8 @@ pub State is saved_state.Stored {
     )
     proved require no_own_sign_off
 
+    // ## What stays on record
+
     records_stay = tx.keeps_rule(
       "a record is never overwritten, moved or dropped",
       task_rules.keeps_records(before, after),
@@ -206,6 +215,8 @@ pub State is saved_state.Stored {
       task_rules.keeps_kinds(before, after),
     )
     proved require kinds_stay
+
+    // ## How a learner advances
 
     about_successor = tx.keeps_rule(
       "a new record is about the task's successor",
@@ -230,6 +241,8 @@ pub State is saved_state.Stored {
       task_rules.keeps_places(before, after),
     )
     proved require places_held
+
+    // ## The days of records and takeovers
 
     in_time = tx.keeps_rule(
       "nothing is recorded before its day, or after the last day",

@@ -12,13 +12,13 @@ const admin = Role.admin.rank()
 fn leaving_on(last_day: Str) -> Handover { Handover { last_day: day(last_day), zone: "UTC" } }
 
 fn passed(learner_id: Str, stage: Stage) -> Occasion {
-  Occasion { kind: :routine, record: Record { learner_id, stage, outcome: :passed, remark: "" } }
+  Occasion { kind: :real, record: Record { learner_id, stage, outcome: :passed, remark: "" } }
 }
 
-const unrecorded = Occasion { kind: :routine }
+const unrecorded = Occasion { kind: :real }
 
 const missed = Occasion {
-  kind: :routine,
+  kind: :real,
   record: Record { learner_id: "sam", stage: :watch, outcome: :missed, remark: "" },
 }
 
@@ -172,7 +172,7 @@ test "nobody is their own successor, or signs off their own progress" {
 }
 
 test "a record can be undone, but never overwritten or dropped" {
-  expect broken_by_occasion("2027-03-01", Occasion { kind: :routine }) == ""
+  expect broken_by_occasion("2027-03-01", Occasion { kind: :real }) == ""
   expect broken_by_occasion("2027-03-01", passed("bo", :watch)).contains("overwritten")
   expect broken_by_occasion("2027-03-01", none).contains("dropped")
 }
@@ -196,7 +196,7 @@ test "a record that's cleared along with anything else has been dropped, and not
 test "an undo may put an occasion back on its listed date, if that's free, and nowhere else" {
   for (listed, date, kind, is_undo) in [
     ("2027-05-01", "2027-05-01", Kind.rehearsal, true),
-    ("2027-05-01", "2027-05-01", Kind.routine, false),
+    ("2027-05-01", "2027-05-01", Kind.real, false),
     ("2027-05-01", "2027-05-02", Kind.rehearsal, false),
     ("2027-04-01", "2027-04-01", Kind.rehearsal, false),
   ] {
@@ -216,7 +216,7 @@ test "an undo may put an occasion back on its listed date, if that's free, and n
 }
 
 test "an occasion isn't relabeled while it has a record, or as it gets one" {
-  (was, kind): (Kind, Kind) = each((:rehearsal, :routine), (:routine, :rehearsal))
+  (was, kind): (Kind, Kind) = each((:rehearsal, :real), (:real, :rehearsal))
   record = passed("sam", :supervised).record
   expect broken_after(Occasion { kind: was }, "2027-03-08", Occasion { kind }) == ""
   for earlier in [Occasion { kind: was }, Occasion { kind: was, record }] {
@@ -258,10 +258,7 @@ test "stages are passed in order" {
 }
 
 fn attempted(learner_id: Str, outcome: Outcome) -> Occasion {
-  Occasion {
-    kind: :routine,
-    record: Record { learner_id, stage: :supervised, outcome, remark: "" },
-  }
+  Occasion { kind: :real, record: Record { learner_id, stage: :supervised, outcome, remark: "" } }
 }
 
 test "an attempt that needs another go holds its place, for its own learner" {
@@ -290,7 +287,7 @@ test "a sign-off behind such an attempt isn't undone by going back to its listed
   }
 
   saved = boiler()
-    .having("2027-03-01", Occasion { kind: :routine, record })
+    .having("2027-03-01", Occasion { kind: :real, record })
     .having("2027-03-08", attempted("sam", :needs_another_go))
   edited = Private("ann", saved.having("2027-03-01", none).having("2027-05-01", unrecorded))
   broken = broken_rule("ann", saved: saved, current => current.tasks.put("boiler", edited))

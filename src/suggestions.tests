@@ -4,7 +4,7 @@ import ./helpers { day, stretch }
 
 const monday = day("2027-03-01")
 
-fn task_with(dates: [Date], kind: Kind = :routine, successor_id: Str = "sam") -> Task {
+fn task_with(dates: [Date], kind: Kind = :real, successor_id: Str = "sam") -> Task {
   var task = Task { title: "Drill", know_how: "", successor_id }
   task.logbook.add_all(dates, kind)
   task
@@ -76,7 +76,7 @@ test "nothing is suggested before an attempt, even if the clock has been put bac
 type Offset = Int where 0 <= it <= 11
 
 // Each task has a successor of its own, with days away of their own.
-data Drawn { routine: List<Offset>, rehearsed: Offset?, away: List<(Offset, Offset)> }
+data Drawn { real: List<Offset>, rehearsed: Offset?, away: List<(Offset, Offset)> }
 
 fn in_days(offset: Offset) -> Date { monday.plus_days(offset) else panic("that's near enough") }
 
@@ -87,7 +87,7 @@ test "each task gets all the days that fit, and shares none while it has a clear
   last_day = in_days(leaves_in)
   var tasks = Map<Text, Task>(), needs = Map<Text, Need>()
   for i, one in drawn {
-    var task = task_with(one.routine.map(in_days), successor_id: "{i}")
+    var task = task_with(one.real.map(in_days), successor_id: "{i}")
     if one.rehearsed is some(offset) { task.logbook.add(in_days(offset), :rehearsal) }
     away = one.away.map(((a, b)) => Stretch { first: in_days(a), last: in_days(b) })
     needs["{i}"] = Need(task, 1 + i % 3, time_until(last_day, away))
@@ -102,7 +102,7 @@ test "each task gets all the days that fit, and shares none while it has a clear
   for i, one in drawn {
     free = List
       .filled_by(leaves_in + 1, it => it)
-      .filter(it => not one.routine.any(listed => listed == it) and one.rehearsed != it)
+      .filter(it => not one.real.any(listed => listed == it) and one.rehearsed != it)
       .filter(it => not one.away.any(((a, b)) => a <= it <= b))
       .map(it => in_days(it))
     dates = shares["{i}"]

@@ -114,7 +114,13 @@ export mutation add(
   access.check_successor(db, user, successor_id)
   var task = Task { title, successor_id, know_how }
   if first is some(date) {
-    schedule.add_routine(edit task.logbook, date, repeat, handover.today(tx.now), handover.last_day)
+    schedule.add_real_dates(
+      edit task.logbook,
+      date,
+      repeat,
+      handover.today(tx.now),
+      handover.last_day,
+    )
   } else if repeat is not :once {
     fail calls.invalid("Say when it next comes around.", field: "first")
   }

@@ -68,7 +68,7 @@ test "a rehearsal goes back as one, unless another date has taken its place" {
     tab = asking_to_undo(plant, valves, "Mar 5, 2027")
     expect says(tab, "The occasion stays on Mar 5, 2027.")
     tab.click("Undo record")
-    expect plant.dates_and_kinds(valves) == ["2027-03-05 rehearsal", "2027-05-20 routine"]
+    expect plant.dates_and_kinds(valves) == ["2027-03-05 rehearsal", "2027-05-20 real"]
     expect tab.is_visible("Record Mar 5, 2027") and plant.progress(valves).outlook == :short(1)
   })
 }
@@ -122,7 +122,7 @@ test "an earlier successor's occasion goes back too, and the new successor can u
 test "it goes back even if the clock has since been put back, and that date couldn't be entered" {
   var logbook = Logbook {}
   (done_on, listed) = (day("2027-03-01"), day("2037-03-01"))
-  logbook.add(done_on, :routine)
+  logbook.add(done_on, :real)
   logbook.record("sam", done_on, :passed, "", listed_for: listed)
   _ = clear_and_put_back(edit logbook, done_on, day("2027-02-28"))
   expect logbook.dates() == [listed]

@@ -38,7 +38,7 @@ view AgendaScreen() at "/dates" in Shell {
 view AppointmentCard(appointment: Appointment) {
   live date = appointment.date
 
-  <li class="card" class.soon={appointment.days_away < 7}>
+  <li class="card" class.soon={appointment.days_until < 7}>
     <time datetime="{@date}">
       <small>{locale.date(@date, :short_month)}</small>
       <strong>"{@date.day}"</strong>
@@ -54,7 +54,7 @@ view AppointmentCard(appointment: Appointment) {
         else => <p class="stage"><Icon name={icons.circle_check}/>"It's yours now"</p>
       }
       <small class="when">
-        {how_soon(appointment.days_away)}
+        {how_soon(appointment.days_until)}
         if appointment.kind is :rehearsal { " · rehearsal" }
         if appointment.standing is not :successors_own { " · from {appointment.engineer}" }
       </small>
