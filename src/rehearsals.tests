@@ -165,3 +165,19 @@ test "with too few days left, she's offered those that there are, and has to kee
     expect tab.texts(css(".verdict strong")) == ["1 occasion missing"]
   })
 }
+
+test "on a rehearsal's own day, both of its badges fit in its row" with test_tabs {
+  play(() => {
+    var plant = new_plant()
+    shutdown = plant.add_task("Shutdown", "2027-07-19", :yearly)
+    plant.marta.send(Server.rehearsals.add(shutdown, [some(day("2027-05-20"))]))
+    plant.skip_days(80)
+    tab = plant.marta.open_tab("/tasks/{shutdown}")
+    for width in [390, 820, 1280] {
+      tab.resize(width, 1300)
+      tab.screenshot("rehearsal_today_{width}")
+      expect tab.texts(css("td .badge")) == ["Today", "Rehearsal"]
+      expect not tab.overflows_horizontally(css("td:has(.badge), td .badge"))
+    }
+  })
+}

@@ -21,7 +21,7 @@ DateRow is fields.Fields
 pub view DatesTable(page: TaskPage, on.record: Recording) {
   var moving: Date? = none
   live columns = [
-    data_table.column("date", "Date", width: 260),
+    data_table.column("date", "Date", width: 260, cell_class: "wrap"),
     data_table.column("standing", "What it's for", cell_class: "wrap", has_data: false),
     data_table.actions_column("Actions", width: 300),
   ]
