@@ -116,7 +116,12 @@ proof fn part_is_true(
 }
 
 // What's left out of a successor's copy makes no difference to the outlook.
-proof fn copy_has_same_outlook(outlook: Outlook, task: Task, saved: Task, situation: Situation) {
+pub proof fn copy_has_same_outlook(
+  outlook: Outlook,
+  task: Task,
+  saved: Task,
+  situation: Situation,
+) {
   require access.is_copy_of(task, saved)
   claim is_outlook_of(outlook, task, situation) == is_outlook_of(outlook, saved, situation)
 
