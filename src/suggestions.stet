@@ -25,11 +25,10 @@ pub fn Need.new(task: Task, wanted: Int, time_left: TimeLeft) -> Need {
         and follows_attempts(task.logbook, task.successor_id, date))
   }
 
-  TimeLeft { today, last_day, away } = time_left
   latest = task.logbook.latest_attempt(task.successor_id)
-  days = today.through(last_day).filter(date => {
+  days = time_left.today.through(time_left.last_day).filter(date => {
     not task.logbook.occasions.has(date)
-      and away.who(date) is none
+      and time_left.away.who(date) is none
       and not (latest is some(attempted) and date < attempted)
   })
 
