@@ -49,7 +49,9 @@ export query mine(request: Request, user: User, now: Now) -> Agenda {
         for entry in next_entries(task, overview.today) {
           invariant every listed in agenda.appointments { is_worth_keeping(listed, db, accounts) }
 
-          agenda.appointments.push(appointment(overview, task, entry))
+          next = appointment(overview, task, entry)
+          prove is_worth_keeping(next, db, accounts)
+          agenda.appointments.push(next)
         }
       }
 
